@@ -1,0 +1,60 @@
+// What a caller puts into the pipeline, and the ways in which that can be wrong.
+import graph
+
+// A job that makes one picture of a broadcast. A frame's *number* is its position in its
+// broadcast's display order, from 0.
+pub data Frame {
+  display_at: Duration,        // when it should be on the screen, counted from the pipeline's start
+  cost: Duration,              // how long one worker is expected to take over it
+  references: List<Int> = [],  // the numbers of the frames that it's made from, earlier or later
+}
+
+// A frame as it's submitted, which has to be after its references.
+pub data Packet {
+  stream: Size,  // which broadcast it belongs to
+  number: Size,
+  frame: Frame,
+  // How many times later packets will list it as a reference. Its picture is kept until they have.
+  uses: Size = 0,
+}
+
+pub table Problem    | description: Str {
+  unknown_reference  | "has a reference that wasn't submitted first, or has no uses left"
+  circular_reference | "needs itself, through its references"
+}
+
+// A frame that's refused isn't submitted, so it's never reported.
+pub data Refused { stream: Size, number: Size, problem: Problem }
+
+Refused is Shown {
+  fn text(self) -> Text { "frame {@number} of stream {@stream} {@problem.description}" }
+}
+
+// Turns a whole broadcast, in display order, into packets in an order that can be submitted. A
+// frame is only moved forward as far as the first frame that needs it.
+pub fn decode_order(stream: Size, frames: [Frame]) -> List<Packet> fails Refused {
+  var uses = List<Size>.filled(frames.size, 0)
+  for number, frame in frames {
+    for reference in frame.references {
+      if not 0 <= reference < frames.size {
+        fail Refused { stream, number, problem: :unknown_reference }
+      }
+
+      uses[reference] += 1
+    }
+  }
+
+  needs = graph.Graph.of(frames, (edit edges, frame) => edges.add_all(frame.references))
+  var packets = List<Packet>(), is_listed = List.filled(frames.size, false)
+  for number in needs.postorder(List.filled_by(frames.size, number => number)) {
+    frame = frames[number]
+    if not frame.references.all(reference => is_listed[reference]) {
+      fail Refused { stream, number, problem: :circular_reference }
+    }
+
+    is_listed[number] = true
+    packets.push(Packet { stream, number, frame, uses: uses[number] })
+  }
+
+  packets
+}

@@ -1,0 +1,41 @@
+fn frames_with(references: [List<Int>]) -> List<Frame> {
+  List.filled_by(references.size, n => Frame {
+    display_at: 40ms * n,
+    cost: 1ms,
+    references: references[n],
+  })
+}
+
+test "a reference goes just ahead of the first frame that needs it" {
+  packets = decode_order(0, frames_with([[], [0, 3], [0, 3], [0], [3, 5], []]))
+  expect packets.map(packet => packet.number) == [0, 3, 1, 2, 5, 4]
+  expect packets.map(packet => packet.uses) == [3, 3, 0, 0, 1, 0]
+}
+
+test "an empty broadcast has no packets" { expect decode_order(0, []).is_empty() }
+
+test "a reference has to be in the broadcast" {
+  expect decode_order(7, frames_with([[], [each(-1, 2)]])) fails Refused {
+    stream: 7,
+    number: 1,
+    problem: :unknown_reference,
+  }
+}
+
+test "a frame can't need itself" {
+  expect decode_order(0, frames_with([[0]])) fails Refused { problem: :circular_reference, .. }
+  expect decode_order(0, frames_with([[2], [0], [1]])) fails Refused {
+    problem: :circular_reference,
+    ..,
+  }
+}
+
+test "a long chain of forward references doesn't run out of stack" {
+  chain = List<List<Int>>.filled_by(100_000, n => if n < 99_999 { [n + 1] } else { [] })
+  expect decode_order(0, frames_with(chain))[0].number == 99_999
+}
+
+test "a refusal names the frame" {
+  expect "{Refused { stream: 2, number: 5, problem: :circular_reference }}"
+    == "frame 5 of stream 2 needs itself, through its references"
+}
