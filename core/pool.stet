@@ -1,0 +1,60 @@
+// A fixed number of buffers, each with a count of the holds on it. A buffer is only handed out
+// again once its last hold has been released.
+
+// A buffer's index in the pool. The memory itself is the caller's.
+pub type Buffer = Size
+
+pub type Pool { holds: List<Size>, free: List<Buffer> }
+  // The free list has exactly the buffers that nobody holds, once each.
+  claim every buffer in @free { buffer < @holds.size and @holds[buffer] == 0 }
+  claim every buffer, count in @holds { count > 0 or @free.has(buffer) }
+  claim every i in 0..@free.size {
+    every j in 0..i { @free[i] != @free[j] }
+  }
+
+pub fn Pool.new(size: Size) -> Pool {
+  claim result.holds.size == size and every count in result.holds { count == 0 }
+
+  Pool { holds: List<Size>.filled(size, 0), free: List<Buffer>.filled_by(size, buffer => buffer) }
+}
+
+pub fn Pool.free_count(self) -> Size { @free.size }
+
+// Returns a buffer with one hold on it, or none if they're all held.
+pub fn Pool.acquire(edit self) -> Buffer? {
+  // Nobody is given a buffer that someone else still holds, or refused while there's a free one.
+  claim if result is some(buffer) {
+    buffer < @holds.size and (old @holds)[buffer] == 0 and @holds[buffer] == 1
+  } else {
+    every count in old @holds { count > 0 }
+  }
+
+  claim @holds.size == old @holds.size
+  claim every other, count in old @holds { result == other or @holds[other] == count }
+
+  buffer = try @free.pop()
+  @holds[buffer] = 1
+  buffer
+}
+
+// Adds a hold to a buffer that's already held.
+pub fn Pool.hold(edit self, buffer: Buffer) {
+  require buffer < @holds.size and @holds[buffer] > 0
+  claim differ_only_at(old @holds, @holds, buffer, 1)
+
+  @holds[buffer] += 1
+}
+
+pub fn Pool.release(edit self, buffer: Buffer) {
+  require buffer < @holds.size and @holds[buffer] > 0
+  claim differ_only_at(old @holds, @holds, buffer, -1)
+
+  @holds[buffer] -= 1
+  if @holds[buffer] == 0 { @free.push(buffer) }
+}
+
+spec fn differ_only_at(before: [Size], after: [Size], buffer: Int, change: Int) -> Bool {
+  after.size == before.size and every other, count in before {
+    after[other] == count + if other == buffer { change } else { 0 }
+  }
+}
