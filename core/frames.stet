@@ -21,6 +21,13 @@ pub data Packet {
 pub table Problem    | description: Str {
   unknown_reference  | "has a reference that wasn't submitted first, or has no uses left"
   circular_reference | "needs itself, through its references"
+  stream_closed      | "comes after its stream was closed"
+  duplicate          | "has already been submitted"
+  negative_cost      | "has a negative cost"
+  never_displayed    | "has `forever` as its display time"
+  out_of_order       | "has a display time that's out of order with its neighbors' times"
+  too_far_ahead      | "is a whole `window` ahead of a frame that hasn't been submitted"
+  too_many_kept      | "would leave more frames waiting for uses than `buffers` and `window` can hold"
 }
 
 // A frame that's refused isn't submitted, so it's never reported.

@@ -1,0 +1,19 @@
+// What comes out of the pipeline: one report for each frame.
+
+pub type Reason =
+  | overload  // The workers were needed for frames that mattered more.
+  | too_late  // It couldn't be ready in time, even if it had been given the next free worker.
+  | failed  // Its worker couldn't prepare it.
+  | lost_reference(Size)  // The frame with this number, which it needs, was dropped.
+
+// A late frame has its picture too, and says how long after its display time it was delivered.
+pub type Outcome = shown | late(Duration) | dropped(Reason)
+
+pub data Report {
+  stream: Size,
+  number: Size,
+  outcome: Outcome,
+  // How long the viewer has been waiting for a new picture, counted from the display time of the
+  // first frame that didn't bring one. It's 0s while frames are shown one after another.
+  freeze: Duration,
+}

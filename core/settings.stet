@@ -1,0 +1,15 @@
+// The pipeline's bounds, and how fussy its viewers are.
+import ./slots { slot_count }
+
+pub type Count = Size where it >= 1
+pub type Window = Int where 1 <= it <= slot_count
+pub type Span = Duration where it >= 0s
+
+pub data Settings {
+  streams: Count = 1,  // how many broadcasts can play at once
+  workers: Count,  // how many frames can be prepared at once
+  buffers: Count,  // how many pictures can exist at once, for all of the streams together
+  window: Window = slot_count,  // how far ahead of its next report a stream accepts frames
+  tolerance: Span = 5ms,  // a frame that's delivered no later than this still counts as shown
+  max_freeze: Span = 200ms,  // a freeze that's longer than this is worse than losing more frames
+}

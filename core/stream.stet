@@ -1,0 +1,295 @@
+// One broadcast's frames, from their submission to their report. This module keeps the pipeline's
+// promises about references, buffers and order, whichever frames its caller starts or drops.
+import ./frames { Packet, Problem, Refused }
+import ./pool { Buffer, Pool }
+import ./reports { Outcome, Reason, Report }
+import ./settings { Settings }
+import ./slots { Slot, Slots, no_slots, slot_count, slot_of }
+
+pub type Stage =
+  | vacant
+  | waiting
+  | running(Duration)  // It's expected to finish at this time.
+  | ready(Buffer)      // This holds the buffer until the frame is delivered.
+  | dropped(Reason)
+
+pub type Entry {
+  pub readonly stage: Stage = :vacant,
+  pub readonly display_at: Duration = 0s,
+  pub readonly cost: Duration = 0s,
+  pub readonly needs: Slots = no_slots,       // its references that haven't finished
+  pub readonly dependents: Slots = no_slots,  // the waiting frames that have it in their `needs`
+  references: List<Int> = [],
+}
+
+// What's remembered of a frame that others refer to. It can outlast the frame's own report.
+type Reference {
+  picture: Picture,
+  uses_to_come: Size,      // by frames that haven't been submitted
+  uses_waiting: Size = 0,  // by frames that have been submitted, and haven't started
+}
+
+type Picture = unfinished | held(Buffer) | lost
+
+// The frames are numbered from `next`, and each is in the slot that its number gives.
+pub type Stream {
+  index: Size,
+  settings: Settings,
+  next: Size = 0,  // the number of the frame that's to be reported next
+  pub readonly entries: List<Entry>,
+  pub readonly submitted: Slots = no_slots,
+  pub readonly waiting: Slots = no_slots,
+  pub readonly running: Slots = no_slots,
+  pub readonly ready: Slots = no_slots,
+  pub readonly queue: List<Slot> = [],  // the waiting frames, each after its references
+  references: Map<Int, Reference> = Map(),
+  kept_count: Size = 0,                    // how many references have uses to come
+  pub readonly awaited: Slots = no_slots,  // those of them that haven't been reported
+  last_display_at: Duration? = none,
+  pub readonly frozen_since: Duration? = none,
+  is_closed: Bool = false,
+} where entries.size == slot_count
+
+pub fn Stream.new(index: Size, settings: Settings) -> Stream {
+  Stream { index, settings, entries: List.filled(slot_count, Entry {}) }
+}
+
+pub fn Stream.head(self) -> Slot { slot_of(@next) }
+
+pub fn Stream.number_in(self, slot: Slot) -> Size {
+  @next + (slot + slot_count - @head()) % slot_count
+}
+
+pub fn Stream.is_done(self) -> Bool { @is_closed and @submitted.is_empty() }
+
+// Adds a frame. Returns false, and changes nothing, if it has to wait for earlier ones' reports.
+pub fn Stream.submit(edit self, packet: Packet, edit pool: Pool) -> Bool fails Refused {
+  if @problem_with(packet) is some(problem) {
+    fail Refused { stream: @index, number: packet.number, problem }
+  }
+
+  if packet.number - @next >= @settings.window { return false }
+
+  slot = slot_of(packet.number)
+  var needs = no_slots, lost: Size? = none
+  for number in packet.frame.references {
+    edit reference = @reference(number)
+    reference.uses_to_come -= 1
+    reference.uses_waiting += 1
+    match reference.picture {
+      :unfinished => needs.add(slot_of(number))
+      :held(_) => {}
+      :lost => lost = number
+    }
+
+    if reference.uses_to_come == 0 {
+      @kept_count -= 1
+      if number >= @next { @awaited.remove(slot_of(number)) }
+    }
+  }
+
+  if packet.uses > 0 {
+    @references[packet.number] = Reference { picture: :unfinished, uses_to_come: packet.uses }
+    @kept_count += 1
+    @awaited.add(slot)
+  }
+
+  for needed in copy needs { @entries[needed].dependents.add(slot) }
+  edit entry = @entries[slot]
+  entry.display_at = packet.frame.display_at
+  entry.cost = packet.frame.cost
+  entry.needs = needs
+  entry.references.clear()
+  entry.references.extend(packet.frame.references)
+  @set_stage(slot, :waiting)
+  if lost is some(number) { @drop(slot, :lost_reference(number), edit pool) }
+  true
+}
+
+fn Stream.problem_with(self, packet: Packet) -> Problem? {
+  Packet { number, frame, .. } = packet
+  if @is_closed { return :stream_closed }
+  if frame.cost < 0s { return :negative_cost }
+  if frame.display_at >= forever { return :never_displayed }
+  if number < @next { return :duplicate }
+
+  // The window can't move past a missing frame, so waiting for room would never end.
+  first_missing = @next + @submitted.run_from(@head())
+  if number - first_missing >= @settings.window { return :too_far_ahead }
+  if number - @next >= @settings.window { return none }
+
+  slot = slot_of(number)
+  if @submitted.has(slot) { return :duplicate }
+  if not @is_in_order(slot, frame.display_at) { return :out_of_order }
+
+  var kept_count = @kept_count + Int(packet.uses > 0)
+  for at, reference in frame.references {
+    uses_to_come = @references.get(reference)?.uses_to_come else 0
+    uses = 1 + frame.references[..at].count(earlier => earlier == reference)
+    if uses > uses_to_come { return :unknown_reference }
+    if uses == uses_to_come { kept_count -= 1 }
+  }
+
+  // Without this, uses that never come would fill memory with records of dropped frames.
+  if kept_count > @settings.buffers + @settings.window { :too_many_kept } else { none }
+}
+
+fn Stream.is_in_order(self, slot: Slot, display_at: Duration) -> Bool {
+  previous = @submitted.before(slot, @head()).last_from(@head())
+  following = @submitted.after(slot, @head()).first_from(@head())
+  earliest = previous.map(other => @entries[other].display_at) else @last_display_at else display_at
+  latest = following.map(other => @entries[other].display_at) else display_at
+  earliest <= display_at <= latest
+}
+
+// Says that no more frames will come. Uses that were still expected are given up.
+pub fn Stream.close(edit self, edit pool: Pool) {
+  @is_closed = true
+  @kept_count = 0
+  @awaited = no_slots
+  for number in @references.keys() {
+    @reference(number).uses_to_come = 0
+    @forget_if_unused(number, edit pool)
+  }
+
+  @skip_missing()
+}
+
+// Starts a frame, and returns its references' buffers, with a hold on each for the caller.
+pub fn Stream.start(
+  edit self,
+  slot: Slot,
+  expected_end: Duration,
+  edit pool: Pool,
+) -> List<Buffer> {
+  require @waiting.has(slot), @entries[slot].needs.is_empty()
+
+  inputs = @entries[slot].references.map(number => {
+    :held(buffer) = @reference(number).picture else panic("its references have finished")
+    buffer
+  })
+
+  for buffer in inputs { pool.hold(buffer) }
+  @stop_waiting(slot, edit pool)
+  @set_stage(slot, :running(expected_end))
+  inputs
+}
+
+// Whether a frame that was started is still wanted. It isn't if it has been dropped since.
+pub fn Stream.is_running(self, number: Size) -> Bool {
+  0 <= number - @next < slot_count and @running.has(slot_of(number))
+}
+
+// Records that a running frame's picture is in `buffer`, and adds the holds that keep it there.
+pub fn Stream.finish(edit self, slot: Slot, buffer: Buffer, edit pool: Pool) {
+  require @running.has(slot)
+
+  pool.hold(buffer)
+  @set_stage(slot, :ready(buffer))
+  if edit @references.get(@number_in(slot)) is some(reference) {
+    pool.hold(buffer)
+    reference.picture = :held(buffer)
+  }
+
+  for dependent in replace(edit @entries[slot].dependents, no_slots) {
+    @entries[dependent].needs.remove(slot)
+  }
+}
+
+// Drops an unfinished frame, and everything that needs it.
+pub fn Stream.drop(edit self, slot: Slot, reason: Reason, edit pool: Pool) {
+  require @waiting.has(slot) or @running.has(slot)
+
+  @drop_alone(slot, reason, edit pool)
+  var broken = Slots.of(slot)
+  while broken.next() is some(lost) {
+    for dependent in copy @entries[lost].dependents {
+      @drop_alone(dependent, :lost_reference(@number_in(lost)), edit pool)
+      broken.add(dependent)
+    }
+  }
+}
+
+fn Stream.drop_alone(edit self, slot: Slot, reason: Reason, edit pool: Pool) {
+  if @waiting.has(slot) { @stop_waiting(slot, edit pool) }
+  if edit @references.get(@number_in(slot)) is some(reference) { reference.picture = :lost }
+  @set_stage(slot, :dropped(reason))
+}
+
+// Ends a waiting frame's interest in its references.
+fn Stream.stop_waiting(edit self, slot: Slot, edit pool: Pool) {
+  for needed in replace(edit @entries[slot].needs, no_slots) {
+    @entries[needed].dependents.remove(slot)
+  }
+
+  for at in 0..@entries[slot].references.size {
+    number = @entries[slot].references[at]
+    @reference(number).uses_waiting -= 1
+    @forget_if_unused(number, edit pool)
+  }
+}
+
+fn Stream.forget_if_unused(edit self, number: Int, edit pool: Pool) {
+  reference = @reference(number)
+  if reference.uses_to_come > 0 or reference.uses_waiting > 0 { return }
+  if reference.picture is :held(buffer) { pool.release(buffer) }
+  _ = @references.swap_remove(number)
+}
+
+// Reports the next frame, if it's due and either ready or dropped. If it has a picture, the hold on
+// that passes to the caller.
+pub fn Stream.deliver(edit self, now: Duration) -> (Report, Buffer?)? {
+  Entry { stage, display_at, .. } = @entries[@head()]
+  if now < display_at { return none }
+
+  delay = now - display_at
+  (outcome, picture): (Outcome, Buffer?) = match stage {
+    :vacant | :waiting | :running(_) => return none
+    :ready(buffer) => (if delay <= @settings.tolerance { :shown } else { :late(delay) }, buffer)
+    :dropped(reason) => (:dropped(reason), none)
+  }
+
+  frozen_since = @frozen_since else if outcome is :shown { now } else { display_at }
+  report = Report { stream: @index, number: @next, outcome, freeze: now - frozen_since }
+  @frozen_since = if picture is none { frozen_since } else { none }
+  @last_display_at = display_at
+  @awaited.remove(@head())
+  @set_stage(@head(), :vacant)
+  @next += 1
+  @skip_missing()
+  (report, picture)
+}
+
+// Once the stream is closed, there's no point in waiting for a frame that wasn't submitted.
+fn Stream.skip_missing(edit self) {
+  if @is_closed and @submitted.first_from(@head()) is some(slot) { @next = @number_in(slot) }
+}
+
+fn Stream.reference(self, number: Int) -> edit Reference {
+  @references.get(number) else panic("a reference is remembered while it has uses left")
+}
+
+// Every change of stage comes through here, to keep the sets and the queue in step with it.
+fn Stream.set_stage(edit self, slot: Slot, stage: Stage) {
+  match replace(edit @entries[slot].stage, stage) {
+    :vacant => @submitted.add(slot)
+    :waiting => {
+      @waiting.remove(slot)
+      @queue.remove(@queue.find(slot) else panic("a waiting frame is in the queue"))
+    }
+    :running(_) => @running.remove(slot)
+    :ready(_) => @ready.remove(slot)
+    :dropped(_) => {}
+  }
+
+  match stage {
+    :vacant => @submitted.remove(slot)
+    :waiting => {
+      @waiting.add(slot)
+      @queue.push(slot)
+    }
+    :running(_) => @running.add(slot)
+    :ready(_) => @ready.add(slot)
+    :dropped(_) => {}
+  }
+}
