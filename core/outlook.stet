@@ -1,0 +1,103 @@
+// Which of a stream's waiting frames are worth preparing, and when each has to start. It's worked
+// out afresh for every plan, so a frame that one plan gives up on can come back in the next.
+import ./pace { Pace }
+import ./settings { Settings }
+import ./slots { Slot, Slots, no_slots, slot_count }
+import ./stream { Stream }
+
+// The frames that are wanted for their own sake. Any other is only wanted if one of these needs it.
+pub data Goals {
+  on_time: Slots = no_slots,  // to be finished by their display times
+  soon: Slots = no_slots,  // needed by frames that are still to come, so they may be a little late
+}
+
+type Timing {
+  cost: Duration = 0s,
+  earliest_end: Duration = 0s,  // if it and its references each had a worker as soon as they could
+  latest_start: Duration = forever,  // to meet its own goal, and those of the frames that need it
+  chain: Slots = no_slots,  // itself, and all that needs it, directly or not
+}
+
+pub type Outlook {
+  max_freeze: Duration,
+  pub readonly timings: List<Timing>,
+  pub readonly goals: Goals = Goals {},
+  pub readonly wanted: Slots = no_slots,
+} where timings.size == slot_count
+
+pub fn Outlook.new(settings: Settings) -> Outlook {
+  Outlook { max_freeze: settings.max_freeze, timings: List.filled(slot_count, Timing {}) }
+}
+
+// Aims for every goal that's within reach, given that no worker is free until `first_start`. A
+// frame that would be late by no more than `leeway` counts as on time.
+pub fn Outlook.reset(
+  edit self,
+  stream: Stream,
+  first_start: Duration,
+  leeway: Duration,
+  pace: Pace,
+) {
+  @goals = Goals {}
+  @wanted = no_slots
+  for slot in stream.queue {
+    entry = stream.entries[slot]
+    var start = first_start
+    for needed in copy entry.needs {
+      start = max(start, match stream.entries[needed].stage {
+        :running(expected_end) => expected_end
+        else => @timings[needed].earliest_end
+      })
+    }
+
+    cost = pace.predict(entry.cost)
+    @timings[slot] = Timing { cost, earliest_end: start + cost, chain: Slots.of(slot) }
+    delay = start + cost - entry.display_at
+    if delay <= leeway { @goals.on_time.add(slot) }
+    if delay <= @max_freeze and stream.awaited.has(slot) { @goals.soon.add(slot) }
+  }
+
+  for slot in reverse stream.queue {
+    _ = @update(stream, slot)
+    for needed in copy stream.entries[slot].needs {
+      @timings[needed].chain = @timings[needed].chain.union(@timings[slot].chain)
+    }
+  }
+}
+
+pub fn Outlook.cost(self, slot: Slot) -> Duration { @timings[slot].cost }
+
+// This is `forever` for a frame that isn't wanted.
+pub fn Outlook.latest_start(self, slot: Slot) -> Duration { @timings[slot].latest_start }
+
+// Returns the frame of these that has to start first. It's never one that needs another of them.
+pub fn Outlook.most_urgent(self, among: Slots) -> Slot? {
+  var others = among.within(@wanted)
+  var best = try others.next()
+  while others.next() is some(slot) {
+    if @latest_start(slot) < @latest_start(best) { best = slot }
+  }
+
+  best
+}
+
+// Works out a frame's latest start from those of its dependents, and returns whether it changed.
+fn Outlook.update(edit self, stream: Stream, slot: Slot) -> Bool {
+  var end = @own_deadline(stream, slot)
+  for dependent in stream.entries[slot].dependents.within(@wanted) {
+    end = min(end, @latest_start(dependent))
+  }
+
+  if end == forever { @wanted.remove(slot) } else { @wanted.add(slot) }
+  latest_start = if end == forever { forever } else { end - @cost(slot) }
+  replace(edit @timings[slot].latest_start, latest_start) != latest_start
+}
+
+fn Outlook.own_deadline(self, stream: Stream, slot: Slot) -> Duration {
+  display_at = stream.entries[slot].display_at
+  if @goals.on_time.has(slot) { return max(display_at, @timings[slot].earliest_end) }
+  if not @goals.soon.has(slot) { return forever }
+
+  // `max_freeze` can be `forever`, which here would mean that the frame isn't wanted.
+  min(display_at + @max_freeze, forever - 1us)
+}
