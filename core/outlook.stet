@@ -52,9 +52,10 @@ pub fn Outlook.reset(
 
     cost = pace.predict(entry.cost)
     @timings[slot] = Timing { cost, earliest_end: start + cost, chain: Slots.of(slot) }
-    delay = start + cost - entry.display_at
-    if delay <= leeway { @goals.on_time.add(slot) }
-    if delay <= @max_freeze and stream.awaited.has(slot) { @goals.soon.add(slot) }
+    if start + cost <= deadline(entry.display_at, leeway) { @goals.on_time.add(slot) }
+    if stream.awaited.has(slot) and start + cost <= deadline(entry.display_at, @max_freeze) {
+      @goals.soon.add(slot)
+    }
   }
 
   for slot in reverse stream.queue {
@@ -96,8 +97,10 @@ fn Outlook.update(edit self, stream: Stream, slot: Slot) -> Bool {
 fn Outlook.own_deadline(self, stream: Stream, slot: Slot) -> Duration {
   display_at = stream.entries[slot].display_at
   if @goals.on_time.has(slot) { return max(display_at, @timings[slot].earliest_end) }
-  if not @goals.soon.has(slot) { return forever }
+  if @goals.soon.has(slot) { deadline(display_at, @max_freeze) } else { forever }
+}
 
-  // `max_freeze` can be `forever`, which here would mean that the frame isn't wanted.
-  min(display_at + @max_freeze, forever - 1us)
+// The allowance can be `forever`, but as a deadline that would mean that the frame isn't wanted.
+fn deadline(display_at: Duration, allowance: Duration) -> Duration {
+  min(display_at + allowance, forever - 1us)
 }

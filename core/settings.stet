@@ -13,3 +13,7 @@ pub data Settings {
   tolerance: Span = 5ms,  // a frame that's delivered no later than this still counts as shown
   max_freeze: Span = 200ms,  // a freeze that's longer than this is worse than losing more frames
 }
+
+// The tolerance is spent in two halves. A plan may expect a frame to be this late, and the frame
+// may then start this long after the plan said.
+pub fn Settings.leeway(self) -> Duration { @tolerance / 2 }

@@ -1,0 +1,36 @@
+import ./frames { Frame, decode_order }
+import ./pool { Pool }
+
+fn frame(display_ms: Int, cost_ms: Int, references: List<Int> = []) -> Frame {
+  Frame { display_at: 1ms * display_ms, cost: 1ms * cost_ms, references }
+}
+
+// Plans for idle workers at time 0, and returns each step's stream and frame number.
+fn planned(broadcasts: [List<Frame>], workers: Int = 1, buffers: Int = 64) -> List<(Int, Int)> {
+  options = Settings { streams: broadcasts.size, workers, buffers, tolerance: 0s }
+  var streams = List<Stream>(), pool = Pool(buffers), planner = Planner(options)
+  for index, frames in broadcasts {
+    streams.push(Stream(index, options))
+    for packet in decode_order(index, frames) { _ = streams[index].submit(packet, edit pool) }
+  }
+
+  planner.plan(streams, _ => 0s, Pace()).map(step => (Int(step.stream), Int(step.slot)))
+}
+
+test "frames go in the order in which they have to start, references first" {
+  news = [frame(100, 10), frame(140, 5, [0, 2]), frame(180, 10, [0])]
+  film = [frame(130, 60)]
+  expect planned([news, film]) == [(1, 0), (0, 0), (0, 2), (0, 1)]
+}
+
+test "a free frame still comes after its reference" {
+  expect planned([[frame(10, 0, [1]), frame(10, 0)]]) == [(0, 1), (0, 0)]
+}
+
+test "a frame that can't be on time isn't planned" {
+  expect planned([[frame(10, 11), frame(50, 11)]]) == [(0, 1)]
+}
+
+test "a plan looks as far ahead as the buffers allow" {
+  expect planned([[frame(10, 1), frame(20, 1), frame(30, 1)]], buffers: 2) == [(0, 0), (0, 1)]
+}
