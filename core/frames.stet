@@ -21,6 +21,7 @@ pub data Packet {
 pub table Problem    | description: Str {
   unknown_reference  | "has a reference that wasn't submitted first, or has no uses left"
   circular_reference | "needs itself, through its references"
+  unknown_stream     | "is for a stream that the settings have no room for"
   stream_closed      | "comes after its stream was closed"
   duplicate          | "has already been submitted"
   negative_cost      | "has a negative cost"

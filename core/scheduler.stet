@@ -1,0 +1,239 @@
+// The whole pipeline as one value, with no threads and no clock. Its caller says what time it is,
+// does the jobs that it hands out, and shows what it delivers.
+import ./frames { Packet, Refused }
+import ./pace { Pace }
+import ./planner { Planner, Step }
+import ./pool { Buffer, Pool }
+import ./reports { Report }
+import ./settings { Settings }
+import ./slots { Slot, slot_of }
+import ./stream { Stream }
+import ./tournament { Tournament }
+
+// Only the first eighth of a plan is followed before it's made again. That keeps the plan close to
+// what has really happened, at a cost for each frame that doesn't grow with the number of streams.
+const plan_parts = 8
+
+// A frame to prepare. Nobody else touches `output`, or changes `inputs`, until it's finished.
+pub unique type Job {
+  pub readonly stream: Size,
+  pub readonly number: Size,
+  pub readonly cost: Duration,
+  pub readonly inputs: List<Buffer>,  // the references' pictures, in the order that it lists them
+  pub readonly output: Buffer,
+  worker: Size,
+  started_at: Duration,
+}
+
+// A frame's report, and its picture unless it was dropped. That stays intact until it's released.
+pub unique type Delivery { pub readonly report: Report, pub readonly picture: Buffer? }
+
+pub type Scheduler {
+  pub readonly settings: Settings,
+  streams: List<Stream>,
+  open_count: Size,              // how many streams aren't done
+  agenda: Tournament<Duration>,  // for each stream, when its next frame has to be looked at
+  pool: Pool,
+  idle_workers: List<Size>,
+  busy_until: List<Duration?>,  // for each worker, when its job is expected to end
+  pace: Pace = Pace(),
+  planner: Planner,
+  steps: Deque<Step> = Deque(),  // what's left of the plan
+  trusted_steps: Int = 0,  // how many more of them to follow
+  trusted_until: Duration = forever,  // when the last of those has to start
+  has_news: Bool = false,  // whether frames have come, gone or finished since the plan was made
+}
+
+pub fn Scheduler.new(settings: Settings) -> Scheduler {
+  Scheduler {
+    settings,
+    streams: List.filled_by(settings.streams, index => Stream(index, settings)),
+    open_count: settings.streams,
+    agenda: Tournament<Duration>.new(settings.streams, forever),
+    pool: Pool(settings.buffers),
+    idle_workers: List<Size>.filled_by(settings.workers, worker => worker),
+    busy_until: List<Duration?>.filled(settings.workers, none),
+    planner: Planner(settings),
+  }
+}
+
+// Adds a frame. Returns false, and changes nothing, if its stream's window is full. Try again after
+// that stream's next delivery.
+pub fn Scheduler.submit(edit self, packet: Packet) -> Bool fails Refused {
+  Packet { stream, number, frame, .. } = packet
+  if stream >= @streams.size { fail Refused { stream, number, problem: :unknown_stream } }
+  if not @streams[stream].submit(packet, edit @pool) { return false }
+
+  @planner.forget(Step { stream, slot: slot_of(number) })
+  if frame.display_at - @pace.predict(frame.cost) < @trusted_until { @trusted_steps = 0 }
+  @note_change(stream)
+  true
+}
+
+// Says that a stream has no more frames. Those that it has are still reported.
+pub fn Scheduler.close(edit self, stream: Size) {
+  require stream < @settings.streams
+
+  if @streams[stream].is_done() { return }
+  @streams[stream].close(edit @pool)
+  if @streams[stream].is_done() { @open_count -= 1 }
+  @note_change(stream)
+}
+
+// Whether every stream has been closed, and every frame reported.
+pub fn Scheduler.is_done(self) -> Bool { @open_count == 0 }
+
+pub fn Scheduler.free_buffers(self) -> Size { @pool.free_count() }
+
+// Returns a job for an idle worker, if there's one that should start now. Ask again after any other
+// call that changes the scheduler, even a `deliver` that returned none.
+pub fn Scheduler.start(edit self, now: Duration) -> Job? {
+  if @idle_workers.is_empty() or @pool.free_count() == 0 { return none }
+
+  if @trusted_steps <= 0 and @has_news { @replan(now) }
+  var at = @find_startable()
+  is_plan_stale = if at is some(found) { now >= @lapses_at(@steps[found]) } else { @has_news }
+  if is_plan_stale {
+    @replan(now)
+    at = @find_startable()
+  }
+
+  @begin(@steps.remove(try at), now)
+}
+
+// Finds the plan's first frame whose references have finished. A buffer is kept back for each frame
+// that it overtakes, so that working ahead never takes one from a more urgent frame.
+fn Scheduler.find_startable(edit self) -> Int? {
+  var at = 0
+  while at < min(@steps.size, @pool.free_count()) {
+    step = @steps[at]
+    stream = @streams[step.stream]
+    if not stream.waiting.has(step.slot) or @planner.verdict(step) is :unseen {
+      @steps.remove(at)  // It has been dropped since the plan was made.
+    } else if stream.entries[step.slot].needs.is_empty() {
+      return at
+    } else {
+      at += 1
+    }
+  }
+
+  none
+}
+
+fn Scheduler.begin(edit self, step: Step, now: Duration) -> Job {
+  worker = @idle_workers.pop() else panic("there's an idle worker")
+  output = @pool.acquire() else panic("there's a free buffer")
+  edit stream = @streams[step.stream]
+  cost = stream.entries[step.slot].cost
+  expected_end = now + @pace.predict(cost)
+  inputs = stream.start(step.slot, expected_end, edit @pool)
+  number = stream.number_in(step.slot)
+  @busy_until[worker] = expected_end
+  @trusted_steps -= 1
+  @note_change(step.stream)
+  Job { stream: step.stream, number, cost, inputs, output, worker, started_at: now }
+}
+
+// Takes back a job. If it didn't succeed, its frame is dropped, along with all that needs it.
+pub fn Scheduler.finish(edit self, take job: Job, now: Duration, succeeded: Bool = true) {
+  edit stream = @streams[job.stream]
+  if stream.is_running(job.number) {
+    slot = slot_of(job.number)
+    if succeeded {
+      stream.finish(slot, job.output, edit @pool)
+    } else {
+      stream.drop(slot, :failed, edit @pool)
+    }
+  }
+
+  for input in job.inputs { @pool.release(input) }
+  @pool.release(job.output)
+  @idle_workers.push(job.worker)
+  @busy_until[job.worker] = none
+  if succeeded { @pace.learn(job.cost, now - job.started_at) }
+  @note_change(job.stream)
+}
+
+// When `deliver` should next be called, unless another call comes first. It's none if nothing will
+// be due until a frame is submitted or a job is finished.
+pub fn Scheduler.next_due(self) -> Duration? {
+  due = @agenda.least().key
+  if due == forever { none } else { due }
+}
+
+// Returns a frame that's due. Call it until it returns none, and release each delivery.
+pub fn Scheduler.deliver(edit self, now: Duration) -> Delivery? {
+  while @next_due() is some(due) and due <= now {
+    index = @agenda.least().index
+    if @streams[index].deliver(now) is some((report, picture)) {
+      if @streams[index].is_done() { @open_count -= 1 }
+      @agenda.set(index, @due_at(index))
+      return Delivery { report, picture }
+    }
+
+    @handle_overdue(Step { stream: index, slot: @streams[index].head() }, now)
+  }
+
+  none
+}
+
+pub fn Scheduler.release(edit self, take delivery: Delivery) {
+  if delivery.picture is some(buffer) { @pool.release(buffer) }
+}
+
+// Deals with a frame that isn't ready at its display time. It's dropped, unless a fresh plan finds
+// that it's still worth waiting for.
+fn Scheduler.handle_overdue(edit self, step: Step, now: Duration) {
+  if now < @overtaken_at(step.stream) and @planner.verdict(step) is not :unwanted {
+    return @replan(now)
+  }
+
+  @streams[step.stream].drop(step.slot, :too_late, edit @pool)
+  if @idle_workers.size == @settings.workers { @pace.doubt() }
+  @note_change(step.stream)
+}
+
+fn Scheduler.replan(edit self, now: Duration) {
+  // A job that has overrun is expected to overrun by as much again.
+  steps =
+    @planner.plan(@streams, worker => now + ((@busy_until[worker] else now) - now).abs(), @pace)
+  @trusted_steps = steps.size.ceil_div(plan_parts)
+  @trusted_until = steps.get(@trusted_steps - 1).map(step => @lapses_at(step)) else forever
+  @steps = Deque.of(steps)
+  @has_news = false
+  for index in 0..@streams.size { @agenda.set(index, @due_at(index)) }
+}
+
+fn Scheduler.note_change(edit self, stream: Size) {
+  @has_news = true
+  @agenda.set(stream, @due_at(stream))
+}
+
+// When a stream's next frame will be ready to report, or will have to be given up on.
+fn Scheduler.due_at(self, index: Size) -> Duration {
+  slot = @streams[index].head()
+  entry = @streams[index].entries[slot]
+  match entry.stage {
+    :vacant => forever
+    :ready(_) | :dropped(_) => entry.display_at
+    :running(_) => @overtaken_at(index)
+    :waiting => {
+      max(entry.display_at, min(@lapses_at(Step { stream: index, slot }), @overtaken_at(index)))
+    }
+  }
+}
+
+// When it becomes too late to start a waiting frame on the strength of the current plan.
+fn Scheduler.lapses_at(self, step: Step) -> Duration {
+  match @planner.verdict(step) {
+    :start_by(time) => time + @settings.leeway() + 1us
+    :unseen | :unwanted => -forever
+  }
+}
+
+// When a stream's first ready frame has to go out. An unfinished frame can't hold it up past then.
+fn Scheduler.overtaken_at(self, index: Size) -> Duration {
+  stream = @streams[index]
+  slot = stream.ready.first_from(stream.head()) else return forever
+  stream.entries[slot].display_at + @settings.leeway()
+}

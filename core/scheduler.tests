@@ -1,0 +1,96 @@
+import ./frames { Frame, decode_order }
+
+fn frame(display_ms: Int, cost_ms: Int, references: List<Int> = []) -> Frame {
+  Frame { display_at: 1ms * display_ms, cost: 1ms * cost_ms, references }
+}
+
+fn loaded(frames: [Frame], workers: Int = 2, buffers: Int = 8) -> Scheduler {
+  var scheduler = Scheduler(Settings { workers, buffers, tolerance: 0s })
+  for packet in decode_order(0, frames) { expect scheduler.submit(packet) }
+  scheduler.close(0)
+  scheduler
+}
+
+fn Scheduler.must_start(edit self, number: Size, now: Duration) -> Job {
+  job = @start(now) else panic("frame {number} didn't start")
+  expect job.number == number
+  job
+}
+
+fn Scheduler.outcomes(edit self, now: Duration) -> List<reports.Outcome> {
+  var outcomes = List<reports.Outcome>()
+  while take @deliver(now) is some(delivery) {
+    outcomes.push(delivery.report.outcome)
+    @release(delivery)
+  }
+
+  outcomes
+}
+
+test "a frame waits for its reference, and reads its buffer" {
+  var scheduler = loaded([frame(50, 10), frame(90, 10, [0])])
+  first = scheduler.must_start(0, 0s)
+  picture = first.output
+  expect scheduler.start(0s) is none
+
+  scheduler.finish(first, 10ms)
+  second = scheduler.must_start(1, 10ms)
+  expect second.inputs == [picture] and second.output != picture
+
+  scheduler.finish(second, 20ms)
+  expect scheduler.next_due() == 50ms and scheduler.outcomes(50ms) == [:shown]
+  expect scheduler.outcomes(91ms) == [:late(1ms)]
+  expect scheduler.is_done() and scheduler.next_due() is none and scheduler.free_buffers() == 8
+}
+
+test "a failed job takes its dependents with it" {
+  var scheduler = loaded([frame(50, 10), frame(90, 10, [0])])
+  scheduler.finish(scheduler.must_start(0, 0s), 10ms, succeeded: false)
+  expect scheduler.start(10ms) is none
+  expect scheduler.outcomes(90ms) == [:dropped(:failed), :dropped(:lost_reference(0))]
+}
+
+test "a late reference is prepared for a frame that can be on time, and not otherwise" {
+  var scheduler = loaded([frame(0, 30), frame(40, 10, [0])])
+  expect scheduler.outcomes(0s) == []
+  scheduler.finish(scheduler.must_start(0, 0s), 30ms)
+  expect scheduler.outcomes(30ms) == [:late(30ms)]
+
+  var hopeless = loaded([frame(0, 30), frame(39, 10, [0])])
+  expect hopeless.start(0s) is none and hopeless.outcomes(0s) == [:dropped(:too_late)]
+}
+
+test "a stuck job doesn't hold up a frame that's ready, and keeps its buffer till it ends" {
+  var scheduler = loaded([frame(50, 10), frame(60, 5, [0]), frame(90, 10)])
+  stuck = scheduler.must_start(0, 0s)
+  scheduler.finish(scheduler.must_start(2, 0s), 10ms)
+  expect scheduler.outcomes(89ms) == []
+  expect scheduler.outcomes(90ms) == [:dropped(:too_late), :dropped(:lost_reference(0)), :shown]
+  expect scheduler.free_buffers() == 7
+
+  scheduler.finish(stuck, 1s)
+  expect scheduler.outcomes(1s) == [] and scheduler.free_buffers() == 8
+}
+
+test "working ahead doesn't take the buffer that a more urgent frame will need" {
+  var scheduler = loaded([frame(50, 10), frame(60, 10, [0]), frame(900, 10)], buffers: 2)
+  first = scheduler.must_start(0, 0s)
+  expect scheduler.start(0s) is none
+  scheduler.finish(first, 10ms)
+  _ = scheduler.must_start(1, 10ms)
+}
+
+test "a frame isn't started on a plan that time has overtaken" {
+  var scheduler = loaded(List.filled_by(20, n => frame(50 + 40 * n, 10)), workers: 1, buffers: 20)
+  scheduler.finish(scheduler.must_start(0, 0s), 10ms)
+  _ = scheduler.must_start(2, 81ms)
+}
+
+test "a stream has to exist" {
+  expect loaded([]).is_done()
+  var scheduler = Scheduler(Settings { workers: 1, buffers: 1 })
+  expect scheduler.submit(Packet { stream: 1, number: 0, frame: frame(0, 0) }) fails Refused {
+    problem: :unknown_stream,
+    ..,
+  }
+}
