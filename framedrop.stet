@@ -4,13 +4,44 @@
 pub module
 
 import ./core/frames
+import ./core/pool
+import ./core/rehearsal
+import ./core/reports
+import ./core/scheduler
+import ./core/settings
 
+pub type Span = settings.Span
+
+pub type Window = settings.Window
+
+pub type Count = settings.Count
+
+// What goes in.
+pub type Settings = settings.Settings
 pub type Frame = frames.Frame
 pub type Packet = frames.Packet
-pub type Problem = frames.Problem
 pub type Refused = frames.Refused
+pub type Problem = frames.Problem
+
+// What comes out.
+pub type Report = reports.Report
+pub type Outcome = reports.Outcome
+pub type Reason = reports.Reason
+pub type Tally = reports.Tally
+
+// For a program that has its own threads, clock and picture memory.
+pub type Scheduler = scheduler.Scheduler
+pub type Job = scheduler.Job
+pub type Delivery = scheduler.Delivery
+pub type Buffer = pool.Buffer
 
 // Turns a whole broadcast, in display order, into packets in an order that can be submitted.
 pub fn decode_order(stream: Size, broadcast: [Frame]) -> List<Packet> fails Refused {
   frames.decode_order(stream, broadcast)
+}
+
+// Returns what would be reported if each frame took exactly as long as it costs. It takes no real
+// time, and always gives the same answer.
+pub fn rehearse(options: Settings, broadcasts: [List<Frame>]) -> List<Report> fails Refused {
+  rehearsal.rehearse(options, broadcasts)
 }

@@ -17,3 +17,28 @@ pub data Report {
   // first frame that didn't bring one. It's 0s while frames are shown one after another.
   freeze: Duration,
 }
+
+// Totals over any number of reports.
+pub data Tally { shown: Int = 0, late: Int = 0, dropped: Int = 0, longest_freeze: Duration = 0s }
+
+pub fn Tally.of(reports: [Report]) -> Tally {
+  var tally = Tally {}
+  for report in reports { tally.add(report) }
+  tally
+}
+
+pub fn Tally.add(edit self, report: Report) {
+  match report.outcome {
+    :shown => @shown += 1
+    :late(_) => @late += 1
+    :dropped(_) => @dropped += 1
+  }
+
+  @longest_freeze = max(@longest_freeze, report.freeze)
+}
+
+Tally is Shown {
+  fn text(self) -> Text {
+    "{@shown} shown, {@late} late, {@dropped} dropped, longest freeze {@longest_freeze.ms()} ms"
+  }
+}
