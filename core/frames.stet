@@ -25,7 +25,7 @@ pub table Problem    | description: Str {
   stream_closed      | "comes after its stream was closed"
   duplicate          | "has already been submitted"
   negative_cost      | "has a negative cost"
-  never_displayed    | "has `forever` as its display time"
+  never_displayed    | "has a display time of `forever` or later"
   out_of_order       | "has a display time that's out of order with its neighbors' times"
   too_far_ahead      | "is a whole `window` ahead of a frame that hasn't been submitted"
   too_many_kept      | "would leave more frames waiting for uses than `buffers` and `window` can hold"

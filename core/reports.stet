@@ -3,6 +3,7 @@
 pub type Reason =
   | overload  // The workers were needed for frames that mattered more.
   | too_late  // It couldn't be ready in time, even if it had been given the next free worker.
+  | no_buffer  // A worker was free, but there was no buffer to put its picture in.
   | failed  // Its worker couldn't prepare it.
   | lost_reference(Size)  // The frame with this number, which it needs, was dropped.
 

@@ -34,6 +34,7 @@ pub type Scheduler {
   open_count: Size,              // how many streams aren't done
   agenda: Tournament<Duration>,  // for each stream, when its next frame has to be looked at
   pool: Pool,
+  lent_count: Size = 0,  // how many delivered pictures haven't been released
   idle_workers: List<Size>,
   busy_until: List<Duration?>,  // for each worker, when its job is expected to end
   pace: Pace = Pace(),
@@ -41,6 +42,7 @@ pub type Scheduler {
   steps: Deque<Step> = Deque(),  // what's left of the plan
   trusted_steps: Int = 0,  // how many more of them to follow
   trusted_until: Duration = forever,  // when the last of those has to start
+  was_jammed: Bool = false,  // when the plan was made
   has_news: Bool = false,  // whether frames have come, gone or finished since the plan was made
 }
 
@@ -88,9 +90,10 @@ pub fn Scheduler.free_buffers(self) -> Size { @pool.free_count() }
 // Returns a job for an idle worker, if there's one that should start now. Ask again after any other
 // call that changes the scheduler, even a `deliver` that returned none.
 pub fn Scheduler.start(edit self, now: Duration) -> Job? {
-  if @idle_workers.is_empty() or @pool.free_count() == 0 { return none }
+  if @idle_workers.is_empty() { return none }
+  if (@trusted_steps <= 0 and @has_news) or @is_jammed() != @was_jammed { @replan(now) }
+  if @pool.free_count() == 0 { return none }
 
-  if @trusted_steps <= 0 and @has_news { @replan(now) }
   var at = @find_startable()
   is_plan_stale = if at is some(found) { now >= @lapses_at(@steps[found]) } else { @has_news }
   if is_plan_stale {
@@ -158,7 +161,7 @@ pub fn Scheduler.finish(edit self, take job: Job, now: Duration, succeeded: Bool
 // be due until a frame is submitted or a job is finished.
 pub fn Scheduler.next_due(self) -> Duration? {
   due = @agenda.least().key
-  if due == forever { none } else { due }
+  if due >= forever { none } else { due }
 }
 
 // Returns a frame that's due. Call it until it returns none, and release each delivery.
@@ -167,6 +170,7 @@ pub fn Scheduler.deliver(edit self, now: Duration) -> Delivery? {
     index = @agenda.least().index
     if @streams[index].deliver(now) is some((report, picture)) {
       if @streams[index].is_done() { @open_count -= 1 }
+      if picture is not none { @lent_count += 1 }
       @agenda.set(index, @due_at(index))
       return Delivery { report, picture }
     }
@@ -178,25 +182,42 @@ pub fn Scheduler.deliver(edit self, now: Duration) -> Delivery? {
 }
 
 pub fn Scheduler.release(edit self, take delivery: Delivery) {
-  if delivery.picture is some(buffer) { @pool.release(buffer) }
+  buffer = delivery.picture else return
+  @pool.release(buffer)
+  @lent_count -= 1
 }
 
 // Deals with a frame that isn't ready at its display time. It's dropped, unless a fresh plan finds
 // that it's still worth waiting for.
 fn Scheduler.handle_overdue(edit self, step: Step, now: Duration) {
-  if now < @overtaken_at(step.stream) and @planner.verdict(step) is not :unwanted {
-    return @replan(now)
-  }
+  is_given_up = @planner.verdict(step) is :unwanted and (not @was_jammed or @is_jammed())
+  if not is_given_up and now < @overtaken_at(step.stream) { return @replan(now) }
 
-  @streams[step.stream].drop(step.slot, :too_late, edit @pool)
+  @streams[step.stream].drop(
+    step.slot,
+    if @was_jammed { :no_buffer } else { :too_late },
+    edit @pool,
+  )
   if @idle_workers.size == @settings.workers { @pace.doubt() }
   @note_change(step.stream)
 }
 
+// Whether every buffer is held for a frame that needs a buffer itself, so that only a drop can free
+// one. Nothing is worth waiting for then, and frames are dropped as they fall due until it clears.
+fn Scheduler.is_jammed(self) -> Bool {
+  @pool.free_count() == 0
+    and @idle_workers.size == @settings.workers
+    and @lent_count == 0
+    and not @streams.any(stream => stream.ready.has(stream.head()))
+}
+
 fn Scheduler.replan(edit self, now: Duration) {
+  @was_jammed = @is_jammed()
+  start = if @was_jammed { forever } else { now }
+
   // A job that has overrun is expected to overrun by as much again.
   steps =
-    @planner.plan(@streams, worker => now + ((@busy_until[worker] else now) - now).abs(), @pace)
+    @planner.plan(@streams, worker => start + ((@busy_until[worker] else now) - now).abs(), @pace)
   @trusted_steps = steps.size.ceil_div(plan_parts)
   @trusted_until = steps.get(@trusted_steps - 1).map(step => @lapses_at(step)) else forever
   @steps = Deque.of(steps)

@@ -94,3 +94,16 @@ test "a stream has to exist" {
     ..,
   }
 }
+
+// The audit found this one. The second frame was wanted for as long as `max_freeze`.
+test "a pool that's full of references doesn't hold up the stream" {
+  var scheduler = Scheduler(Settings { workers: 1, buffers: 1, max_freeze: forever })
+  for packet in decode_order(0, [frame(50, 10), frame(90, 10, [0]), frame(130, 10, [1])])[..2] {
+    expect scheduler.submit(packet)
+  }
+
+  scheduler.finish(scheduler.must_start(0, 0s), 10ms)
+  expect scheduler.outcomes(50ms) == [:shown] and scheduler.start(50ms) is none
+  expect scheduler.next_due() == 90ms and scheduler.outcomes(90ms) == [:dropped(:no_buffer)]
+  expect scheduler.free_buffers() == 1
+}
