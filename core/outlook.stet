@@ -11,7 +11,18 @@ pub data Goals {
   soon: Slots = no_slots,  // needed by frames that are still to come, so they may be a little late
 }
 
-type Timing {
+// Returns the goals that are left when these frames are given up altogether.
+pub fn Goals.without(self, frames: Slots) -> Goals {
+  Goals { on_time: @on_time.without(frames), soon: @soon.without(frames) }
+}
+
+// Returns the goals that are left when a frame is excused from the tighter of its deadlines.
+pub fn Goals.excusing(self, slot: Slot) -> Goals {
+  if not @on_time.has(slot) { return @without(Slots.of(slot)) }
+  Goals { on_time: @on_time.without(Slots.of(slot)), soon: @soon }
+}
+
+pub data Timing {
   cost: Duration = 0s,
   earliest_end: Duration = 0s,  // if it and its references each had a worker as soon as they could
   latest_start: Duration = forever,  // to meet its own goal, and those of the frames that need it
@@ -19,7 +30,7 @@ type Timing {
 }
 
 pub type Outlook {
-  max_freeze: Duration,
+  pub readonly max_freeze: Duration,
   pub readonly timings: List<Timing>,
   pub readonly goals: Goals = Goals {},
   pub readonly wanted: Slots = no_slots,
@@ -64,6 +75,28 @@ pub fn Outlook.reset(
       @timings[needed].chain = @timings[needed].chain.union(@timings[slot].chain)
     }
   }
+}
+
+// Changes the goals, to some of those that `reset` found.
+pub fn Outlook.aim_for(edit self, stream: Stream, goals: Goals) {
+  var stale =
+    goals.on_time.differing_from(@goals.on_time).union(goals.soon.differing_from(@goals.soon))
+  @goals = goals
+  for slot in reverse stream.queue {
+    if stale.has(slot) and @update(stream, slot) { stale = stale.union(stream.entries[slot].needs) }
+  }
+}
+
+// Returns the frame that will be late if this one misses its latest start. That's either itself or
+// one that needs it.
+pub fn Outlook.first_to_suffer(self, stream: Stream, slot: Slot) -> Slot {
+  var sufferer = slot
+  while @most_urgent(stream.entries[sufferer].dependents) is some(dependent)
+      and @latest_start(dependent) < @own_deadline(stream, sufferer) {
+    sufferer = dependent
+  }
+
+  sufferer
 }
 
 pub fn Outlook.cost(self, slot: Slot) -> Duration { @timings[slot].cost }

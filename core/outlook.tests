@@ -42,3 +42,20 @@ test "a late frame is wanted for a while, if frames to come will need it" {
   expect outlook_at(group(1), 270ms).wanted == Slots.of(0)
   expect outlook_at(group(1), 271ms).wanted.is_empty()
 }
+
+test "giving up a frame gives its references more time, and that can be undone" {
+  stream = group()
+  var outlook = outlook_at(stream, 0s)
+  all = outlook.goals
+  expect outlook.first_to_suffer(stream, 0) == 1
+
+  outlook.aim_for(stream, all.excusing(1))
+  expect outlook.latest_start(3) == 125ms and outlook.first_to_suffer(stream, 3) == 2
+  expect outlook.latest_start(0) == 70ms and outlook.first_to_suffer(stream, 0) == 0
+
+  outlook.aim_for(stream, all.without(outlook.timings[3].chain))
+  expect outlook.wanted == Slots.of(0)
+
+  outlook.aim_for(stream, all)
+  expect outlook == outlook_at(stream, 0s)
+}

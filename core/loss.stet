@@ -1,0 +1,63 @@
+// What it would cost the viewers to go without a frame.
+import ./outlook { Outlook }
+import ./slots { Slot, Slots }
+import ./stream { Stream }
+
+// Losses are compared field by field, so the order of the fields is the shedding policy.
+pub data Loss {
+  excess_freeze: Duration,  // how far `freeze` goes past `max_freeze`
+  frames: Int,              // how many frames would have been on time, and now won't be
+  freeze: Duration,         // the longest that the picture would stand still around any of them
+  // minus the frame's cost, so that of two equal losses the dearer frame goes
+  time_spent: Duration,
+}
+
+Loss is Ordered
+
+pub const nothing_to_lose = Loss {
+  excess_freeze: forever,
+  frames: Int.max_value(),
+  freeze: forever,
+  time_spent: 0s,
+}
+
+// The loss of a frame and of everything that needs it, on top of what's been given up already.
+pub fn loss_of(stream: Stream, outlook: Outlook, slot: Slot) -> Loss {
+  chain = outlook.timings[slot].chain
+  lost = chain.within(outlook.goals.on_time)
+  shown = outlook.goals.on_time.without(lost).union(stream.running).union(stream.ready)
+  var freeze = longest_freeze(stream, shown, lost)
+
+  // There's no telling how many frames still to come will need these, so a long freeze is assumed.
+  if not chain.within(outlook.goals.soon).is_empty() { freeze += outlook.max_freeze + 1us }
+
+  Loss {
+    excess_freeze: max(freeze - outlook.max_freeze, 0s),
+    frames: lost.size(),
+    freeze,
+    time_spent: -outlook.cost(slot),
+  }
+}
+
+// The longest of the gaps between shown frames that has a lost frame in it.
+fn longest_freeze(stream: Stream, shown: Slots, lost: Slots) -> Duration {
+  head = stream.head()
+  var longest = 0s, rest = lost
+  while rest.first_from(head) is some(slot) {
+    start = match shown.before(slot, head).last_from(head) {
+      some(previous) => first_display(stream, stream.submitted.after(previous, head))
+      none => stream.frozen_since else first_display(stream, stream.submitted)
+    }
+
+    end = shown.after(slot, head).first_from(head) else stream.submitted.last_from(head) else slot
+    longest = max(longest, stream.entries[end].display_at - start)
+    rest = rest.after(end, head)
+  }
+
+  longest
+}
+
+fn first_display(stream: Stream, frames: Slots) -> Duration {
+  slot = frames.first_from(stream.head()) else panic("the lost frame is among them")
+  stream.entries[slot].display_at
+}
