@@ -14,10 +14,11 @@ pub data Loss {
 
 Loss is Ordered
 
+// This is greater than any real loss.
 pub const nothing_to_lose = Loss {
-  excess_freeze: forever,
+  excess_freeze: forever * 1000,
   frames: Int.max_value(),
-  freeze: forever,
+  freeze: 0s,
   time_spent: 0s,
 }
 
@@ -25,17 +26,27 @@ pub const nothing_to_lose = Loss {
 pub fn loss_of(stream: Stream, outlook: Outlook, slot: Slot) -> Loss {
   chain = outlook.timings[slot].chain
   lost = chain.within(outlook.goals.on_time)
+  time_spent = -outlook.cost(slot)
+  if not chain.within(outlook.goals.soon).is_empty() {
+    // There's no telling how many frames still to come will need these, so the freeze is taken to
+    // be endless. It's worse still for a viewer who has been waiting already.
+    waited =
+      stream.frozen_since.map(since => first_display(stream, stream.submitted) - since) else 0s
+    return Loss {
+      excess_freeze: forever + waited,
+      frames: lost.size(),
+      freeze: forever,
+      time_spent,
+    }
+  }
+
   shown = outlook.goals.on_time.without(lost).union(stream.running).union(stream.ready)
-  var freeze = longest_freeze(stream, shown, lost)
-
-  // There's no telling how many frames still to come will need these, so a long freeze is assumed.
-  if not chain.within(outlook.goals.soon).is_empty() { freeze += outlook.max_freeze + 1us }
-
+  freeze = longest_freeze(stream, shown, lost)
   Loss {
     excess_freeze: max(freeze - outlook.max_freeze, 0s),
     frames: lost.size(),
     freeze,
-    time_spent: -outlook.cost(slot),
+    time_spent,
   }
 }
 

@@ -41,5 +41,5 @@ test "a frame that's been given up isn't counted again, but it lengthens a freez
 }
 
 test "a frame that others will need is never a cheap loss" {
-  expect loss_in_group(0, count: 1) == (1, 200001us, 1us)
+  expect loss_in_group(0, count: 1) == (1, forever, forever)
 }

@@ -1,26 +1,43 @@
-// Plans the order in which frames are started, by dealing them out to the workers on paper, most
-// urgent first. A plan changes nothing in the streams.
-import ./outlook { Outlook }
+// Plans which frames are started, and in what order, by dealing them out to the workers on paper,
+// most urgent first. Whenever one would start too late, the least loss that makes room is taken.
+//
+// A plan changes nothing in the streams. A frame that it gives up is only dropped at its display
+// time, so a later plan can take it back if the machine turns out to have time for it.
+import ./loss { Loss, loss_of, nothing_to_lose }
+import ./outlook { Goals, Outlook }
 import ./pace { Pace }
 import ./settings { Settings }
-import ./slots { Slot, Slots, no_slots }
+import ./slots { Slot, Slots, no_slots, slot_count }
 import ./stream { Stream }
 import ./tournament { Tournament }
 
 pub data Step { stream: Size, slot: Slot }
 
+// Where a frame was last dealt: to which worker, and as which step.
+type Place { worker: Size = 0, position: Size = 0 }
+
 // A stream's part of the plan.
 type Lane {
   outlook: Outlook,
-  seen: Slots = no_slots,    // the frames that were waiting when the plan was made
-  placed: Slots = no_slots,  // the ones that have been dealt to a worker
+  seen: Slots = no_slots,  // the frames that were waiting when the plan was made
+  // those that could have been on time, with the workers to themselves
+  reachable: Slots = no_slots,
+  placed: Slots = no_slots,  // those that were dealt to a worker, even if they were then given up
+  places: [Place; slot_count] = [Place {}; slot_count],
+  cheapest: Slot = 0,           // the placed frame whose loss is in `losses`
+  is_reweighing: Bool = false,  // whether it's in `reweighing`
+  outbid: Slots = no_slots,     // frames that were given up for others, while they were reachable
 }
 
 pub type Planner {
   settings: Settings,
   lanes: List<Lane>,
-  urgency: Tournament<Duration>,  // for each stream, when its next unplaced frame has to start
-  free_at: Tournament<Duration>,  // for each worker, when it will have finished what it was dealt
+  urgency: Tournament<Duration>,    // for each stream, when its next unplaced frame has to start
+  free_at: Tournament<Duration>,    // for each worker, when it will have finished what it was dealt
+  losses: Tournament<Loss>,         // for each stream, the least loss among its placed frames
+  reweighing: List<Size> = [],      // the streams whose entries in `losses` are out of date
+  placed_count: Int = 0,            // not counting frames that were given up
+  tried: List<(Size, Goals)> = [],  // for `make_room` to undo its trial
 }
 
 pub fn Planner.new(settings: Settings) -> Planner {
@@ -29,6 +46,7 @@ pub fn Planner.new(settings: Settings) -> Planner {
     lanes: List.filled(settings.streams, Lane { outlook: Outlook(settings) }),
     urgency: Tournament<Duration>.new(settings.streams, forever),
     free_at: Tournament<Duration>.new(settings.workers, 0s),
+    losses: Tournament<Loss>.new(settings.streams, nothing_to_lose),
   }
 }
 
@@ -44,31 +62,171 @@ pub fn Planner.plan(
   for index, edit lane in @lanes {
     lane.outlook.reset(streams[index], @free_at.least().key, @settings.leeway(), pace)
     lane.seen = streams[index].waiting
+    lane.reachable = lane.outlook.goals.on_time
     lane.placed = no_slots
   }
 
   @urgency.set_all(index => @lanes[index].urgency())
+  @losses.set_all(_ => nothing_to_lose)
+  @placed_count = 0
 
   // No more frames than there are buffers can be prepared ahead, so those that come later have
   // little bearing on what's done now.
   var steps = List<Step>()
-  while steps.size < @settings.buffers {
+  while @placed_count < @settings.buffers {
     stream = @urgency.least().index
-    slot = @lanes[stream].next_to_place() else break
-    @place(Step { stream, slot })
-    steps.push(Step { stream, slot })
+    step = Step { stream, slot: @lanes[stream].next_to_place() else break }
+    if @fits(step) {
+      @place(step, steps.size)
+      steps.push(step)
+    } else {
+      @make_room(streams, step)
+    }
   }
 
-  steps
+  for edit lane in @lanes {
+    lane.outbid = lane.outbid.union(lane.reachable).without(lane.outlook.goals.on_time)
+  }
+
+  var kept = List<Step>()
+  for position, step in steps {
+    lane = @lanes[step.stream]
+    if lane.counted().has(step.slot) and lane.places[step.slot].position == position {
+      kept.push(step)
+    }
+  }
+
+  kept
 }
 
-fn Planner.place(edit self, step: Step) {
+// A frame that isn't wanted any more needs no room, so it counts as fitting.
+fn Planner.fits(self, step: Step) -> Bool {
+  @free_at.least().key <= @latest_start(step) or @latest_start(step) == forever
+}
+
+fn Planner.latest_start(self, step: Step) -> Duration {
+  @lanes[step.stream].outlook.latest_start(step.slot)
+}
+
+fn Planner.chain(self, step: Step) -> Slots { @lanes[step.stream].outlook.timings[step.slot].chain }
+
+fn Planner.place(edit self, step: Step, position: Size) {
   edit lane = @lanes[step.stream]
   worker = @free_at.least()
   @free_at.set(worker.index, worker.key + lane.outlook.cost(step.slot))
   lane.placed.add(step.slot)
-  @urgency.set(step.stream, lane.urgency())
+  lane.places[step.slot] = Place { worker: worker.index, position }
+  @placed_count += 1
+  @note_change(step.stream)
 }
+
+// Makes one sacrifice, because `step` would start too late. Either a frame that's ahead of it goes
+// behind it, or it misses the deadline that's pressing it, whichever is the lesser loss.
+//
+// It tries giving up the cheapest frames until there's room, and acts only on the last of them.
+// That one can't be avoided, and it may well make the cheaper ones pointless.
+fn Planner.make_room(edit self, streams: [Stream], step: Step) {
+  needed_by = @latest_start(step)
+  loop {
+    outlook = @lanes[step.stream].outlook
+    sufferer = outlook.first_to_suffer(streams[step.stream], step.slot)
+    own_loss = loss_of(streams[step.stream], outlook, sufferer)
+    victim = @cheapest_placed(streams, own_loss) else {
+      @undo_trial(streams)
+      return @excuse(streams, step.stream, sufferer)
+    }
+
+    @try_without(streams, victim)
+    if @fits(step) {
+      @undo_trial(streams)
+      return @postpone(streams, victim, needed_by)
+    }
+  }
+}
+
+fn Planner.try_without(edit self, streams: [Stream], step: Step) {
+  goals = @lanes[step.stream].outlook.goals
+  @tried.push((step.stream, goals))
+  @aim_for(streams, step.stream, goals.without(@chain(step)))
+}
+
+fn Planner.undo_trial(edit self, streams: [Stream]) {
+  while @tried.pop() is some((stream, goals)) { @aim_for(streams, stream, goals) }
+}
+
+// Returns the placed frame that's the least loss, if that's less than `limit`.
+fn Planner.cheapest_placed(edit self, streams: [Stream], limit: Loss) -> Step? {
+  while @reweighing.pop() is some(index) {
+    edit lane = @lanes[index]
+    var least = nothing_to_lose
+    for slot in lane.counted() {
+      loss = loss_of(streams[index], lane.outlook, slot)
+      if loss < least { (least, lane.cheapest) = (loss, slot) }
+    }
+
+    lane.is_reweighing = false
+    @losses.set(index, least)
+  }
+
+  least = @losses.least()
+  if least.key < limit {
+    Step { stream: least.index, slot: @lanes[least.index].cheapest }
+  } else {
+    none
+  }
+}
+
+// Takes a frame back from its worker, and gives up each deadline that needs it to start by `time`.
+// If that leaves any, it's dealt out again in its turn, and so is late rather than lost.
+fn Planner.postpone(edit self, streams: [Stream], step: Step, time: Duration) {
+  // A chain that's put off again and again would play ever further behind, on time that others
+  // need.
+  if time > streams[step.stream].entries[step.slot].display_at + @settings.max_freeze {
+    @aim_for(streams, step.stream, @lanes[step.stream].outlook.goals.without(@chain(step)))
+  }
+
+  while @latest_start(step) <= time {
+    sufferer = @lanes[step.stream].outlook.first_to_suffer(streams[step.stream], step.slot)
+    @excuse(streams, step.stream, sufferer)
+  }
+
+  counted = @lanes[step.stream].counted()
+  @lanes[step.stream].placed = @lanes[step.stream].placed.without(@chain(step))
+  @recount(step.stream, counted)
+}
+
+fn Planner.excuse(edit self, streams: [Stream], index: Size, slot: Slot) {
+  @aim_for(streams, index, @lanes[index].outlook.goals.excusing(slot))
+}
+
+fn Planner.aim_for(edit self, streams: [Stream], index: Size, goals: Goals) {
+  counted = @lanes[index].counted()
+  @lanes[index].outlook.aim_for(streams[index], goals)
+  @recount(index, counted)
+}
+
+// Brings the workers' loads up to date, given which of a stream's frames they have been counting.
+fn Planner.recount(edit self, index: Size, counted: Slots) {
+  lane = @lanes[index]
+  for slot in lane.counted().differing_from(counted) {
+    change = if counted.has(slot) { -1 } else { 1 }
+    worker = lane.places[slot].worker
+    @free_at.set(worker, @free_at.key(worker) + lane.outlook.cost(slot) * change)
+    @placed_count += change
+  }
+
+  @note_change(index)
+}
+
+// Losses are only weighed when one has to be taken, so a machine that keeps up never pays for it.
+fn Planner.note_change(edit self, index: Size) {
+  edit lane = @lanes[index]
+  @urgency.set(index, lane.urgency())
+  if not replace(edit lane.is_reweighing, true) { @reweighing.push(index) }
+}
+
+// The frames that take up a worker's time.
+fn Lane.counted(self) -> Slots { @placed.within(@outlook.wanted) }
 
 fn Lane.next_to_place(self) -> Slot? { @outlook.most_urgent(@seen.without(@placed)) }
 
@@ -89,5 +247,11 @@ pub fn Planner.verdict(self, step: Step) -> Verdict {
   }
 }
 
+// Whether a frame was given up for the sake of others, when it could last have been on time.
+pub fn Planner.was_outbid(self, step: Step) -> Bool { @lanes[step.stream].outbid.has(step.slot) }
+
 // Call this when a slot gets a new frame, so that it isn't mistaken for the one that was planned.
-pub fn Planner.forget(edit self, step: Step) { @lanes[step.stream].seen.remove(step.slot) }
+pub fn Planner.forget(edit self, step: Step) {
+  @lanes[step.stream].seen.remove(step.slot)
+  @lanes[step.stream].outbid.remove(step.slot)
+}

@@ -4,7 +4,7 @@ import ./frames { Packet, Refused }
 import ./pace { Pace }
 import ./planner { Planner, Step }
 import ./pool { Buffer, Pool }
-import ./reports { Report }
+import ./reports { Reason, Report }
 import ./settings { Settings }
 import ./slots { Slot, slot_of }
 import ./stream { Stream }
@@ -95,7 +95,12 @@ pub fn Scheduler.start(edit self, now: Duration) -> Job? {
   if @pool.free_count() == 0 { return none }
 
   var at = @find_startable()
-  is_plan_stale = if at is some(found) { now >= @lapses_at(@steps[found]) } else { @has_news }
+  is_plan_stale = if at is some(found) {
+    now >= @lapses_at(@steps[found])
+  } else {
+    @has_news and @steps.size < @pool.free_count()
+  }
+
   if is_plan_stale {
     @replan(now)
     at = @find_startable()
@@ -193,13 +198,13 @@ fn Scheduler.handle_overdue(edit self, step: Step, now: Duration) {
   is_given_up = @planner.verdict(step) is :unwanted and (not @was_jammed or @is_jammed())
   if not is_given_up and now < @overtaken_at(step.stream) { return @replan(now) }
 
-  @streams[step.stream].drop(
-    step.slot,
-    if @was_jammed { :no_buffer } else { :too_late },
-    edit @pool,
-  )
+  @streams[step.stream].drop(step.slot, @reason_to_drop(step), edit @pool)
   if @idle_workers.size == @settings.workers { @pace.doubt() }
   @note_change(step.stream)
+}
+
+fn Scheduler.reason_to_drop(self, step: Step) -> Reason {
+  if @planner.was_outbid(step) { :overload } else if @was_jammed { :no_buffer } else { :too_late }
 }
 
 // Whether every buffer is held for a frame that needs a buffer itself, so that only a drop can free
@@ -222,7 +227,8 @@ fn Scheduler.replan(edit self, now: Duration) {
   @trusted_until = steps.get(@trusted_steps - 1).map(step => @lapses_at(step)) else forever
   @steps = Deque.of(steps)
   @has_news = false
-  for index in 0..@streams.size { @agenda.set(index, @due_at(index)) }
+  due = List.filled_by(@streams.size, index => @due_at(index))
+  @agenda.set_all(index => due[index])
 }
 
 fn Scheduler.note_change(edit self, stream: Size) {
