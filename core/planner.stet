@@ -6,6 +6,7 @@
 import ./loss { Loss, loss_of, nothing_to_lose }
 import ./outlook { Goals, Outlook }
 import ./pace { Pace }
+import ./reports { Reason }
 import ./settings { Settings }
 import ./slots { Slot, Slots, no_slots, slot_count }
 import ./stream { Stream }
@@ -26,6 +27,7 @@ type Lane {
   places: [Place; slot_count] = [Place {}; slot_count],
   cheapest: Slot = 0,           // the placed frame whose loss is in `losses`
   is_reweighing: Bool = false,  // whether it's in `reweighing`
+  starved: Slots = no_slots,    // frames that lost their chance while a worker had no buffer
   outbid: Slots = no_slots,     // frames that were given up for others, while they were reachable
 }
 
@@ -51,15 +53,20 @@ pub fn Planner.new(settings: Settings) -> Planner {
 }
 
 // Returns the next frames to start, each after its references. `free_at` says when each worker can
-// begin.
+// begin, and `was_starved` whether the last plan fell behind for want of buffers.
 pub fn Planner.plan(
   edit self,
   streams: [Stream],
   free_at: fn(Size) -> Duration,
   pace: Pace,
+  was_starved: Bool = false,
 ) -> List<Step> {
   @free_at.set_all(free_at)
   for index, edit lane in @lanes {
+    if was_starved {
+      lane.starved = lane.starved.union(lane.outlook.goals.on_time.within(lane.seen))
+    }
+
     lane.outlook.reset(streams[index], @free_at.least().key, @settings.leeway(), pace)
     lane.seen = streams[index].waiting
     lane.reachable = lane.outlook.goals.on_time
@@ -85,6 +92,7 @@ pub fn Planner.plan(
   }
 
   for edit lane in @lanes {
+    lane.starved = lane.starved.without(lane.outlook.goals.on_time)
     lane.outbid = lane.outbid.union(lane.reachable).without(lane.outlook.goals.on_time)
   }
 
@@ -247,11 +255,17 @@ pub fn Planner.verdict(self, step: Step) -> Verdict {
   }
 }
 
-// Whether a frame was given up for the sake of others, when it could last have been on time.
-pub fn Planner.was_outbid(self, step: Step) -> Bool { @lanes[step.stream].outbid.has(step.slot) }
+// Why a frame isn't on time.
+pub fn Planner.reason(self, step: Step) -> Reason {
+  lane = @lanes[step.stream]
+  if lane.starved.has(step.slot) { return :no_buffer }
+  if lane.outbid.has(step.slot) { :overload } else { :too_late }
+}
 
 // Call this when a slot gets a new frame, so that it isn't mistaken for the one that was planned.
 pub fn Planner.forget(edit self, step: Step) {
-  @lanes[step.stream].seen.remove(step.slot)
-  @lanes[step.stream].outbid.remove(step.slot)
+  edit lane = @lanes[step.stream]
+  lane.seen.remove(step.slot)
+  lane.starved.remove(step.slot)
+  lane.outbid.remove(step.slot)
 }

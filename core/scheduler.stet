@@ -42,6 +42,7 @@ pub type Scheduler {
   steps: Deque<Step> = Deque(),  // what's left of the plan
   trusted_steps: Int = 0,  // how many more of them to follow
   trusted_until: Duration = forever,  // when the last of those has to start
+  lacked_buffer: Bool = false,  // when an idle worker last asked for a job
   was_jammed: Bool = false,  // when the plan was made
   has_news: Bool = false,  // whether frames have come, gone or finished since the plan was made
 }
@@ -92,7 +93,10 @@ pub fn Scheduler.free_buffers(self) -> Size { @pool.free_count() }
 pub fn Scheduler.start(edit self, now: Duration) -> Job? {
   if @idle_workers.is_empty() { return none }
   if (@trusted_steps <= 0 and @has_news) or @is_jammed() != @was_jammed { @replan(now) }
-  if @pool.free_count() == 0 { return none }
+  if @pool.free_count() == 0 {
+    @lacked_buffer = true
+    return none
+  }
 
   var at = @find_startable()
   is_plan_stale = if at is some(found) {
@@ -106,6 +110,7 @@ pub fn Scheduler.start(edit self, now: Duration) -> Job? {
     at = @find_startable()
   }
 
+  @lacked_buffer = false
   @begin(@steps.remove(try at), now)
 }
 
@@ -198,13 +203,18 @@ fn Scheduler.handle_overdue(edit self, step: Step, now: Duration) {
   is_given_up = @planner.verdict(step) is :unwanted and (not @was_jammed or @is_jammed())
   if not is_given_up and now < @overtaken_at(step.stream) { return @replan(now) }
 
-  @streams[step.stream].drop(step.slot, @reason_to_drop(step), edit @pool)
+  reason = if @was_jammed { Reason.no_buffer } else { @planner.reason(step) }
+  @streams[step.stream].drop(step.slot, reason, edit @pool)
   if @idle_workers.size == @settings.workers { @pace.doubt() }
   @note_change(step.stream)
 }
 
-fn Scheduler.reason_to_drop(self, step: Step) -> Reason {
-  if @planner.was_outbid(step) { :overload } else if @was_jammed { :no_buffer } else { :too_late }
+// Whether the plan's most urgent frame has missed its start for no reason but the lack of a buffer.
+fn Scheduler.is_starved(self, now: Duration) -> Bool {
+  step = @steps.first() else return false
+  @lacked_buffer
+    and now >= @lapses_at(step)
+    and @streams[step.stream].entries[step.slot].needs.is_empty()
 }
 
 // Whether every buffer is held for a frame that needs a buffer itself, so that only a drop can free
@@ -221,8 +231,12 @@ fn Scheduler.replan(edit self, now: Duration) {
   start = if @was_jammed { forever } else { now }
 
   // A job that has overrun is expected to overrun by as much again.
-  steps =
-    @planner.plan(@streams, worker => start + ((@busy_until[worker] else now) - now).abs(), @pace)
+  steps = @planner.plan(
+    @streams,
+    worker => start + ((@busy_until[worker] else now) - now).abs(),
+    @pace,
+    was_starved: @was_jammed or @is_starved(now),
+  )
   @trusted_steps = steps.size.ceil_div(plan_parts)
   @trusted_until = steps.get(@trusted_steps - 1).map(step => @lapses_at(step)) else forever
   @steps = Deque.of(steps)

@@ -69,3 +69,11 @@ test "previews that are all opened at once start late, and lose no chain" {
   tally = Tally.of(rehearse(machine, recipe.broadcasts(8, spread: 0s)))
   expect tally.dropped == 0 and 0 < tally.late < 40
 }
+
+test "a pool that's too small still shows what it can, and takes the blame" {
+  (buffers, least_shown) = each((4, 150), (8, 400), (12, 900))
+  reports = rehearse(Settings { ..machine, buffers }, at_load(30).broadcasts(8))
+  expect Tally.of(reports).shown >= least_shown
+  expect reports.count(report => report.outcome is :dropped(:overload | :too_late))
+    < reports.count(report => report.outcome is :dropped(:no_buffer)) / 10
+}
