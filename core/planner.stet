@@ -14,6 +14,9 @@ import ./tournament { Tournament }
 
 pub data Step { stream: Size, slot: Slot }
 
+// A step of a finished plan, and the time until which it can safely be left.
+pub data Booking { step: Step, not_before: Duration }
+
 // Where a frame was last dealt: to which worker, and as which step.
 type Place { worker: Size = 0, position: Size = 0 }
 
@@ -60,7 +63,7 @@ pub fn Planner.plan(
   free_at: fn(Size) -> Duration,
   pace: Pace,
   was_starved: Bool = false,
-) -> List<Step> {
+) -> Deque<Booking> {
   @free_at.set_all(free_at)
   for index, edit lane in @lanes {
     if was_starved {
@@ -96,15 +99,24 @@ pub fn Planner.plan(
     lane.outbid = lane.outbid.union(lane.reachable).without(lane.outlook.goals.on_time)
   }
 
-  var kept = List<Step>()
-  for position, step in steps {
+  @book(streams, steps)
+}
+
+// Keeps the steps that still stand. Each can be left for as long as one worker alone could do it
+// and all that follow it in time, with the lead to spare.
+fn Planner.book(self, streams: [Stream], steps: [Step]) -> Deque<Booking> {
+  var bookings = Deque<Booking>(), start_by = forever
+  for position, step in reverse steps {
     lane = @lanes[step.stream]
-    if lane.counted().has(step.slot) and lane.places[step.slot].position == position {
-      kept.push(step)
-    }
+    if not lane.counted().has(step.slot) or lane.places[step.slot].position != position { continue }
+
+    // A frame that's been allowed to be late shouldn't be made later for no reason.
+    start_by = min(start_by, streams[step.stream].entries[step.slot].display_at)
+    start_by = min(start_by - lane.outlook.cost(step.slot), @latest_start(step))
+    bookings.push_front(Booking { step, not_before: start_by - @settings.lead })
   }
 
-  kept
+  bookings
 }
 
 // A frame that isn't wanted any more needs no room, so it counts as fitting.

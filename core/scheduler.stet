@@ -2,7 +2,7 @@
 // does the jobs that it hands out, and shows what it delivers.
 import ./frames { Packet, Refused }
 import ./pace { Pace }
-import ./planner { Planner, Step }
+import ./planner { Booking, Planner, Step }
 import ./pool { Buffer, Pool }
 import ./reports { Reason, Report }
 import ./settings { Settings }
@@ -39,9 +39,12 @@ pub type Scheduler {
   busy_until: List<Duration?>,  // for each worker, when its job is expected to end
   pace: Pace = Pace(),
   planner: Planner,
-  steps: Deque<Step> = Deque(),  // what's left of the plan
-  trusted_steps: Int = 0,  // how many more of them to follow
-  trusted_until: Duration = forever,  // when the last of those has to start
+  bookings: Deque<Booking> = Deque(),  // what's left of the plan
+  trusted_steps: Int = 0,              // how many more of them to follow
+  trusted_until: Duration = forever,   // when the last of those has to start
+  // How many frames may be submitted before the plan is made again, however distant they are.
+  trusted_submits: Int = 0,
+  resting_until: Duration = forever,  // when an idle worker was told that it's too early
   lacked_buffer: Bool = false,  // when an idle worker last asked for a job
   was_jammed: Bool = false,  // when the plan was made
   has_news: Bool = false,  // whether frames have come, gone or finished since the plan was made
@@ -68,7 +71,9 @@ pub fn Scheduler.submit(edit self, packet: Packet) -> Bool fails Refused {
   if not @streams[stream].submit(packet, edit @pool) { return false }
 
   @planner.forget(Step { stream, slot: slot_of(number) })
-  if frame.display_at - @pace.predict(frame.cost) < @trusted_until { @trusted_steps = 0 }
+  @trusted_submits -= 1
+  is_urgent = frame.display_at - @pace.predict(frame.cost) < @trusted_until
+  if is_urgent or @trusted_submits <= 0 { @trusted_steps = 0 }
   @note_change(stream)
   true
 }
@@ -91,6 +96,7 @@ pub fn Scheduler.free_buffers(self) -> Size { @pool.free_count() }
 // Returns a job for an idle worker, if there's one that should start now. Ask again after any other
 // call that changes the scheduler, even a `deliver` that returned none.
 pub fn Scheduler.start(edit self, now: Duration) -> Job? {
+  @resting_until = forever
   if @idle_workers.is_empty() { return none }
   if (@trusted_steps <= 0 and @has_news) or @is_jammed() != @was_jammed { @replan(now) }
   if @pool.free_count() == 0 {
@@ -100,9 +106,9 @@ pub fn Scheduler.start(edit self, now: Duration) -> Job? {
 
   var at = @find_startable()
   is_plan_stale = if at is some(found) {
-    now >= @lapses_at(@steps[found])
+    now >= @lapses_at(@bookings[found].step)
   } else {
-    @has_news and @steps.size < @pool.free_count()
+    @has_news and @bookings.size < @pool.free_count()
   }
 
   if is_plan_stale {
@@ -111,18 +117,24 @@ pub fn Scheduler.start(edit self, now: Duration) -> Job? {
   }
 
   @lacked_buffer = false
-  @begin(@steps.remove(try at), now)
+  position = try at
+  if now < @bookings[position].not_before {
+    @resting_until = @bookings[position].not_before
+    return none
+  }
+
+  @begin(@bookings.remove(position).step, now)
 }
 
 // Finds the plan's first frame whose references have finished. A buffer is kept back for each frame
 // that it overtakes, so that working ahead never takes one from a more urgent frame.
 fn Scheduler.find_startable(edit self) -> Int? {
   var at = 0
-  while at < min(@steps.size, @pool.free_count()) {
-    step = @steps[at]
+  while at < min(@bookings.size, @pool.free_count()) {
+    step = @bookings[at].step
     stream = @streams[step.stream]
     if not stream.waiting.has(step.slot) or @planner.verdict(step) is :unseen {
-      @steps.remove(at)  // It has been dropped since the plan was made.
+      @bookings.remove(at)  // It has been dropped since the plan was made.
     } else if stream.entries[step.slot].needs.is_empty() {
       return at
     } else {
@@ -167,16 +179,17 @@ pub fn Scheduler.finish(edit self, take job: Job, now: Duration, succeeded: Bool
   @note_change(job.stream)
 }
 
-// When `deliver` should next be called, unless another call comes first. It's none if nothing will
-// be due until a frame is submitted or a job is finished.
+// When `deliver` and `start` should next be called, unless another call comes first. It's none if
+// nothing will be due until a frame is submitted or a job is finished.
 pub fn Scheduler.next_due(self) -> Duration? {
-  due = @agenda.least().key
+  due = min(@agenda.least().key, @resting_until)
   if due >= forever { none } else { due }
 }
 
 // Returns a frame that's due. Call it until it returns none, and release each delivery.
 pub fn Scheduler.deliver(edit self, now: Duration) -> Delivery? {
-  while @next_due() is some(due) and due <= now {
+  if @resting_until <= now { @resting_until = forever }
+  while @agenda.least().key <= min(now, forever - 1us) {
     index = @agenda.least().index
     if @streams[index].deliver(now) is some((report, picture)) {
       if @streams[index].is_done() { @open_count -= 1 }
@@ -211,7 +224,7 @@ fn Scheduler.handle_overdue(edit self, step: Step, now: Duration) {
 
 // Whether the plan's most urgent frame has missed its start for no reason but the lack of a buffer.
 fn Scheduler.is_starved(self, now: Duration) -> Bool {
-  step = @steps.first() else return false
+  step = @bookings.first()?.step else return false
   @lacked_buffer
     and now >= @lapses_at(step)
     and @streams[step.stream].entries[step.slot].needs.is_empty()
@@ -231,15 +244,15 @@ fn Scheduler.replan(edit self, now: Duration) {
   start = if @was_jammed { forever } else { now }
 
   // A job that has overrun is expected to overrun by as much again.
-  steps = @planner.plan(
+  @bookings = @planner.plan(
     @streams,
     worker => start + ((@busy_until[worker] else now) - now).abs(),
     @pace,
     was_starved: @was_jammed or @is_starved(now),
   )
-  @trusted_steps = steps.size.ceil_div(plan_parts)
-  @trusted_until = steps.get(@trusted_steps - 1).map(step => @lapses_at(step)) else forever
-  @steps = Deque.of(steps)
+  @trusted_steps = @bookings.size.ceil_div(plan_parts)
+  @trusted_until = @bookings.get(@trusted_steps - 1).map(last => @lapses_at(last.step)) else forever
+  @trusted_submits = @bookings.size
   @has_news = false
   due = List.filled_by(@streams.size, index => @due_at(index))
   @agenda.set_all(index => due[index])

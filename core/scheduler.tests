@@ -107,3 +107,22 @@ test "a pool that's full of references doesn't hold up the stream" {
   expect scheduler.next_due() == 90ms and scheduler.outcomes(90ms) == [:dropped(:no_buffer)]
   expect scheduler.free_buffers() == 1
 }
+
+test "a distant frame leaves the buffers alone until it's within the lead" {
+  var scheduler = loaded([frame(60_000, 10)])
+  expect scheduler.start(0s) is none and scheduler.free_buffers() == 8
+  expect scheduler.next_due() == 58_990ms and scheduler.outcomes(58_990ms) == []
+  _ = scheduler.must_start(0, 58_990ms)
+}
+
+test "distant frames start sooner if there's much to do" {
+  var scheduler = loaded(List.filled(8, frame(60_000, 5000)), workers: 1)
+  expect scheduler.start(0s) is none and scheduler.next_due() == 19s
+}
+
+// The audit found this one too.
+test "a late frame isn't left for later, however long it may be late" {
+  var scheduler = Scheduler(Settings { workers: 1, buffers: 2, max_freeze: forever })
+  expect scheduler.submit(Packet { stream: 0, number: 0, frame: frame(0, 10), uses: 1 })
+  _ = scheduler.must_start(0, 0s)
+}

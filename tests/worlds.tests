@@ -15,6 +15,7 @@ pub fn random_world(edit rng: Rng, max_length: Size = 150) -> World {
     window: pick(edit rng, [1, 2, 4, 9, 30, 63, 64]),
     tolerance: pick(edit rng, [0s, 1us, 5ms, 5ms, 100ms, forever]),
     max_freeze: pick(edit rng, [0s, 50ms, 200ms, 200ms, forever]),
+    lead: pick(edit rng, [0s, 100ms, 1s, 1s, forever]),
   }
 
   World {
