@@ -3,6 +3,9 @@
 
 pub module
 
+part pipeline
+
+import tasks
 import ./core/frames
 import ./core/pool
 import ./core/rehearsal

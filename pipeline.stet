@@ -1,0 +1,207 @@
+// A scheduler that threads share, with the real clock and the pictures' memory.
+//
+// The program starts the threads, since a package can only do that if it's trusted. Each worker
+// thread calls `work`, and one more calls `play`, or `present` beside its own calls of `submit`.
+// Nothing of the caller's runs under the pipeline's lock.
+part of framedrop
+
+// A reference's picture, which workers share without copying. Its bytes are in `value`.
+pub type Picture = Frozen<List<u8>>
+
+// A job with its memory. The pool has an empty picture in place of `output` until it comes back.
+pub type Assignment { job: Job, inputs: List<Picture>, output: Picture }
+
+pub type Showing { delivery: Delivery, picture: Picture? }
+
+// What a thread should do next.
+pub type Turn<T: Owned> = act(T) | wait(tasks.Notify, Duration) | done
+
+// Make a port from this with `locked port Previews = framedrop.Pipeline`.
+pub port type Pipeline {
+  scheduler: Scheduler,
+  began: MonotonicTime,
+  pictures: List<Picture>,
+  no_picture: Picture = Frozen.of([]),
+  assignments: Deque<Assignment> = Deque(),  // jobs that no worker has picked up yet
+  presenter_wakes_at: Duration = forever,
+  for_workers: tasks.Notify,
+  for_presenter: tasks.Notify,
+  for_sources: List<tasks.Notify>,  // one for each stream
+}
+
+// Allocates all of the picture memory that it will ever use, and starts the clock that display
+// times are counted on.
+pub fn Pipeline.new(options: Settings, picture_bytes: Size) -> Pipeline uses Clock, tasks {
+  Pipeline {
+    scheduler: Scheduler(options),
+    pictures: List.filled_by(options.buffers, _ => Frozen.of(List.filled(picture_bytes, u8(0)))),
+    began: Clock.monotonic(),
+    for_workers: tasks.Notify.new(),
+    for_presenter: tasks.Notify.new(),
+    for_sources: List.filled_by(options.streams, _ => tasks.Notify.new()),
+  }
+}
+
+// The time on the pipeline's clock, as for working out when a new preview should start.
+pub fn Pipeline.now(self) -> Duration uses Clock { Clock.monotonic() - @began }
+
+pub fn Pipeline.stream_count(self) -> Size { @scheduler.settings.streams }
+
+// Says that a stream has no more frames. Those that it has are still reported, and the pipeline
+// ends once that's happened for every stream.
+pub fn Pipeline.close(edit self, stream: Size) uses Clock, tasks {
+  require stream < @scheduler.settings.streams
+
+  @scheduler.close(stream)
+  @for_sources[stream].wake_all()
+  @dispatch()
+}
+
+// Prepares frames until the pipeline ends. Run it on `workers` threads.
+//
+// `prepare` is given the job, its references' pictures in the order that the frame lists them, and
+// the buffer to fill, which still has an earlier picture in it. It returns false if it couldn't.
+pub fn work(pipeline: port Pipeline, prepare: fn(Job, [Picture], edit [u8]) -> Bool)
+    fails tasks.CancelReason uses tasks {
+  while take wait_for(() => pipeline.next_assignment()) is some(assignment) {
+    Assignment { job, inputs, output } = take assignment
+    var bytes = output.into_owned()
+    succeeded = prepare(job, inputs, edit bytes)
+    pipeline.finish(Assignment { job, inputs, output: Frozen.of(bytes) }, succeeded)
+  }
+}
+
+// Passes each frame to `show` as it falls due, until the pipeline ends. A dropped frame has no
+// picture. Run just one of these, or frames could be shown out of order.
+pub fn present<E>(pipeline: port Pipeline, show: fn(Report, [u8]?) fails E)
+    fails E | tasks.CancelReason uses tasks {
+  while take wait_for(() => pipeline.next_showing()) is some(showing) {
+    show(
+      showing.delivery.report,
+      if showing.picture is some(picture) { picture.value[..] } else { none },
+    ) catch e {
+      pipeline.release(showing)
+      fail e
+    }
+
+    pipeline.release(showing)
+  }
+}
+
+// Adds a frame, first waiting for room in its stream's window.
+pub fn submit(pipeline: port Pipeline, packet: Packet) fails Refused | tasks.CancelReason
+    uses tasks {
+  _ = wait_for(() => pipeline.offer(packet))
+}
+
+// Submits each broadcast to the stream with its index, closes every stream, and presents it all.
+//
+// If a frame is refused, its broadcast ends there. This only fails with that once the others have
+// been played, so that every frame that was submitted is reported.
+pub fn play<E>(pipeline: port Pipeline, broadcasts: [List<Frame>], show: fn(Report, [u8]?) fails E)
+    fails E | Refused | tasks.CancelReason uses tasks {
+  stream_count = pipeline.stream_count()
+  (_, refusals) = tasks.all(
+    () => present(pipeline, show),
+    () => tasks.map_index(max(broadcasts.size, stream_count), stream => {
+      refusal = submit_all(
+        pipeline,
+        stream,
+        if stream < broadcasts.size { broadcasts[stream][..] } else { [] },
+      )
+      if stream < stream_count { pipeline.close(stream) }
+      refusal
+    }),
+  )
+
+  for refusal in refusals {
+    if refusal is some(refused) { fail refused }
+  }
+}
+
+fn submit_all(pipeline: port Pipeline, stream: Size, broadcast: [Frame]) -> Refused? {
+  {
+    for packet in decode_order(stream, broadcast) { submit(pipeline, packet) }
+  } catch Refused(refused) {
+    return refused
+  }
+
+  none
+}
+
+// Asks for a turn until it's told to act, or that there's no more to do.
+fn wait_for<T: Owned, E>(ask: fn() -> Turn<T> fails E) -> T? fails E | tasks.CancelReason {
+  while tasks.may_wait() {
+    match take ask() {
+      :act(value) => return value
+      :done => return none
+      // A wake that comes after the question isn't missed, since nothing waits in between.
+      :wait(notify, timeout) => _ = notify.wait(timeout)
+    }
+  }
+
+  fail tasks.cancel_reason() else panic("only a canceled task may not wait")
+}
+
+internal fn Pipeline.offer(edit self, packet: Packet) -> Turn<()> fails Refused uses Clock, tasks {
+  if not @scheduler.submit(packet) { return :wait(@for_sources[packet.stream], forever) }
+  @dispatch()
+  :done
+}
+
+internal fn Pipeline.next_assignment(edit self) -> Turn<Assignment> {
+  if take @assignments.pop_front() is some(assignment) { return :act(assignment) }
+  if @scheduler.is_done() { :done } else { :wait(@for_workers, forever) }
+}
+
+internal fn Pipeline.finish(edit self, take assignment: Assignment, succeeded: Bool)
+    uses Clock, tasks {
+  @put_back(assignment, succeeded)
+  @dispatch()
+}
+
+// The inputs are let go of here, before their buffers can be handed out again. A picture that
+// still had another owner would be copied, and not reused.
+fn Pipeline.put_back(edit self, take assignment: Assignment, succeeded: Bool) {
+  Assignment { job, output, .. } = take assignment
+  @pictures[job.output] = output
+  @scheduler.finish(job, @now(), succeeded)
+}
+
+internal fn Pipeline.next_showing(edit self) -> Turn<Showing> uses Clock, tasks {
+  // The presenter is awake, and will ask again before it sleeps.
+  @presenter_wakes_at = -forever
+  if take @scheduler.deliver(@now()) is some(delivery) {
+    @for_sources[delivery.report.stream].wake_all()
+    picture = delivery.picture.map(buffer => @pictures[buffer])
+    return :act(Showing { delivery, picture })
+  }
+
+  @dispatch()
+  if @scheduler.is_done() { return :done }
+  @presenter_wakes_at = @scheduler.next_due() else forever
+  :wait(@for_presenter, @presenter_wakes_at - @now())
+}
+
+internal fn Pipeline.release(edit self, take showing: Showing) uses Clock, tasks {
+  var returned = showing
+  returned.picture = none
+  @scheduler.release(take returned.delivery)
+  @dispatch()
+}
+
+// Starts what can be started, and wakes the threads that have something new to do.
+fn Pipeline.dispatch(edit self) {
+  while take @scheduler.start(@now()) is some(job) {
+    inputs = job.inputs.map(buffer => @pictures[buffer])
+    output = replace(edit @pictures[job.output], @no_picture)
+    @assignments.push_back(Assignment { job, inputs, output })
+    @for_workers.wake_one()
+  }
+
+  is_done = @scheduler.is_done()
+  if is_done { @for_workers.wake_all() }
+  if is_done or (@scheduler.next_due() else forever) < @presenter_wakes_at {
+    @for_presenter.wake_all()
+  }
+}

@@ -1,0 +1,141 @@
+// The pipeline on several threads, with simulated time.
+import cores
+import framedrop { Frame, Job, Packet, Picture, Refused, Report, Settings, Tally }
+import sim
+import tasks
+import ../samples/broadcasts { Recipe }
+
+locked port Previews = framedrop.Pipeline
+
+// What the presenter saw.
+locked port Screen = Seen { add, all }
+
+type Seen { reports: List<Report> = [] }
+
+fn Seen.add(edit self, report: Report) { @reports.push(report) }
+
+fn Seen.all(self) -> List<Report> { @reports }
+
+fn label(stream: Size, number: Int) -> [u8; 2] { [u8(stream), u8(number)] }
+
+// Checks its references before and after the work, and only writes its label at the end.
+fn prepare(played: [List<Frame>], job: Job, references: [Picture], edit picture: [u8]) -> Bool {
+  labels = played[job.stream][job.number].references.map(number => label(job.stream, number).list())
+  picture.fill(255)
+  if tasks.sleep(job.cost) is not :woke { return false }
+  expect references.map(reference => copy reference.value) == labels
+  picture.copy_from(label(job.stream, job.number))
+  true
+}
+
+fn show(report: Report, picture: [u8]?) {
+  expect (picture is none) == (report.outcome is :dropped(_))
+  if picture is some(bytes) { expect bytes == label(report.stream, report.number) }
+  Screen.add(report)
+}
+
+fn play(settings: Settings, played: [List<Frame>]) {
+  with Previews = framedrop.Pipeline(settings, picture_bytes: 2) {
+    cores.each(settings.workers + 1, core => {
+      if core == 0 { return framedrop.play(Previews, played, show) }
+      framedrop.work(
+        Previews,
+        (job, references, edit picture) => prepare(played, job, references, edit picture),
+      )
+    })
+  }
+}
+
+fn numbers_in(stream: Size) -> List<Int> {
+  Screen.all().filter(report => report.stream == stream).map(report => Int(report.number))
+}
+
+test "every frame is shown, with its own picture, when the workers keep up" with Screen = Seen {} {
+  sim.set_max_delay(0ms)
+  play(
+    Settings { streams: 4, workers: 2, buffers: 16 },
+    Recipe { length: 100, mean_cost: 15ms }.broadcasts(3),
+  )
+  expect Tally.of(Screen.all()) == Tally { shown: 300 }
+}
+
+test "in any order of threads, each frame is reported once, in order and intact"
+    with Screen = Seen {} {
+  played =
+    Recipe { length: 14, mean_cost: 45ms, variation: 0.5, starts_at: 80ms }.broadcasts(3, 30ms)
+  settings = Settings { streams: 3, workers: 2, buffers: each(3, 12), window: 6 }
+  simulate(only: [], () => play(settings, played))
+  for stream in 0..3 {
+    expect numbers_in(stream) == List.filled_by(14, number => number)
+  }
+
+  expect 3 <= Tally.of(Screen.all()).dropped < 40
+}
+
+test "a refused frame ends its own broadcast, and the rest are still reported"
+    with Screen = Seen {} {
+  var played = Recipe { pattern: "I", length: 10, mean_cost: 1ms }.broadcasts(2)
+  played[0][4].cost = -1ms
+  expect play(Settings { streams: 2, workers: 1, buffers: 4 }, played) fails Refused {
+    stream: 0,
+    number: 4,
+    problem: :negative_cost,
+  }
+
+  expect numbers_in(0) == [0, 1, 2, 3] and numbers_in(1).size == 10
+}
+
+test "a cancel stops every thread, and isn't mistaken for the end" with Screen = Seen {} {
+  played = Recipe { length: 200, mean_cost: 10ms }.broadcasts(1)
+  expect tasks.limit_waits(
+    1s,
+    () => play(Settings { workers: 2, buffers: 8 }, played),
+  ) fails tasks.CancelReason.timed_out
+  expect 10 < numbers_in(0).size < 25
+}
+
+test "frames can be submitted as they arrive, and a worker can fail" with Screen = Seen {} {
+  sim.set_max_delay(0ms)
+  with Previews = framedrop.Pipeline(Settings { workers: 1, buffers: 2 }, picture_bytes: 0) {
+    _ = tasks.all(
+      () => framedrop.present(Previews, (report, _) => Screen.add(report)),
+      () => framedrop.work(Previews, (job, _, edit _) => job.number != 1),
+      () => {
+        for number in 0..3 {
+          _ = tasks.sleep(1m)
+          frame = Frame { display_at: Previews.now() + 20ms, cost: 5ms }
+          framedrop.submit(Previews, Packet { stream: 0, number, frame })
+        }
+
+        Previews.close(0)
+      },
+    )
+  }
+
+  expect Screen.all().map(report => report.outcome) == [:shown, :dropped(:failed), :shown]
+}
+
+data ScreenGone {}
+
+test "after its viewer fails, a pipeline can be presented again" with Screen = Seen {} {
+  sim.set_max_delay(0ms)
+  with Previews = framedrop.Pipeline(Settings { workers: 1, buffers: 1 }, picture_bytes: 0) {
+    for packet in framedrop.decode_order(
+      0,
+      Recipe { pattern: "I", length: 3, mean_cost: 1ms }.frames(),
+    ) {
+      framedrop.submit(Previews, packet)
+    }
+
+    Previews.close(0)
+    _ = tasks.all(
+      () => {
+        expect framedrop.present(Previews, (_, _) => fail ScreenGone {}) fails ScreenGone {}
+        framedrop.present(Previews, (report, _) => Screen.add(report))
+      },
+      () => framedrop.work(Previews, (_, _, edit _) => true),
+    )
+  }
+
+  expect numbers_in(0) == [1, 2] and Tally.of(Screen.all()).shown == 2
+}
