@@ -1,6 +1,6 @@
 // What it would cost the viewers to go without a frame.
 import ./outlook { Outlook }
-import ./slots { Slot, Slots }
+import ./slots { Slot, Slots, no_slots }
 import ./stream { Stream }
 
 // Losses are compared field by field, so the order of the fields is the shedding policy.
@@ -24,9 +24,19 @@ pub const nothing_to_lose = Loss {
 
 // The loss of a frame and of everything that needs it, on top of what's been given up already.
 pub fn loss_of(stream: Stream, outlook: Outlook, slot: Slot) -> Loss {
-  chain = outlook.timings[slot].chain
+  loss_of_chain(stream, outlook, outlook.timings[slot].chain, outlook.cost(slot))
+}
+
+// The same for several frames together, when it isn't time that's to be saved.
+pub fn loss_of_all(stream: Stream, outlook: Outlook, frames: Slots) -> Loss {
+  var chain = no_slots
+  for slot in copy frames { chain = chain.union(outlook.timings[slot].chain) }
+  loss_of_chain(stream, outlook, chain, 0s)
+}
+
+fn loss_of_chain(stream: Stream, outlook: Outlook, chain: Slots, cost: Duration) -> Loss {
   lost = chain.within(outlook.goals.on_time)
-  time_spent = -outlook.cost(slot)
+  time_spent = -cost
   if not chain.within(outlook.goals.soon).is_empty() {
     // There's no telling how many frames still to come will need these, so the freeze is taken to
     // be endless. It's worse still for a viewer who has been waiting already.

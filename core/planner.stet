@@ -3,7 +3,7 @@
 //
 // A plan changes nothing in the streams. A frame that it gives up is only dropped at its display
 // time, so a later plan can take it back if the machine turns out to have time for it.
-import ./loss { Loss, loss_of, nothing_to_lose }
+import ./loss { Loss, loss_of, loss_of_all, nothing_to_lose }
 import ./outlook { Goals, Outlook }
 import ./pace { Pace }
 import ./reports { Reason }
@@ -252,6 +252,20 @@ fn Lane.next_to_place(self) -> Slot? { @outlook.most_urgent(@seen.without(@place
 
 fn Lane.urgency(self) -> Duration {
   @next_to_place().map(slot => @outlook.latest_start(slot)) else forever
+}
+
+// Returns the frames whose loss is the least that would free a buffer, and their stream. The plan
+// has to be up to date.
+pub fn Planner.cheapest_buffer(self, streams: [Stream]) -> (Size, Slots)? {
+  var cheapest: (Size, Slots)? = none, least = nothing_to_lose
+  for index, stream in streams {
+    for users in stream.sole_users() {
+      loss = loss_of_all(stream, @lanes[index].outlook, users)
+      if loss < least { (least, cheapest) = (loss, (index, users)) }
+    }
+  }
+
+  cheapest
 }
 
 // What the latest plan has to say about a waiting frame.

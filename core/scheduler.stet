@@ -231,18 +231,35 @@ fn Scheduler.is_starved(self, now: Duration) -> Bool {
 }
 
 // Whether every buffer is held for a frame that needs a buffer itself, so that only a drop can free
-// one. Nothing is worth waiting for then, and frames are dropped as they fall due until it clears.
+// one.
 fn Scheduler.is_jammed(self) -> Bool {
   @pool.free_count() == 0
     and @idle_workers.size == @settings.workers
     and @lent_count == 0
-    and not @streams.any(stream => stream.ready.has(stream.head()))
+    and not @streams.any(stream => stream.has_picture_coming())
 }
 
+// Plans afresh, first clearing a jam at the least loss. If no one drop would clear it, nothing is
+// worth waiting for, and frames are dropped as they fall due until it's over.
 fn Scheduler.replan(edit self, now: Duration) {
-  @was_jammed = @is_jammed()
-  start = if @was_jammed { forever } else { now }
+  @was_jammed = false
+  @plan_from(now, now)
+  if not @is_jammed() { return }
 
+  if @planner.cheapest_buffer(@streams) is some((index, users)) {
+    for slot in copy users {
+      if @streams[index].waiting.has(slot) { @streams[index].drop(slot, :no_buffer, edit @pool) }
+    }
+
+    return @plan_from(now, now)
+  }
+
+  @was_jammed = true
+  @plan_from(forever, now)
+}
+
+// Makes a plan in which no worker begins before `start`.
+fn Scheduler.plan_from(edit self, start: Duration, now: Duration) {
   // A job that has overrun is expected to overrun by as much again.
   @bookings = @planner.plan(
     @streams,

@@ -126,3 +126,17 @@ test "a late frame isn't left for later, however long it may be late" {
   expect scheduler.submit(Packet { stream: 0, number: 0, frame: frame(0, 10), uses: 1 })
   _ = scheduler.must_start(0, 0s)
 }
+
+test "a jam is cleared by the least loss, and not by the frame that's due next" {
+  var scheduler = Scheduler(Settings { streams: 2, workers: 1, buffers: 2, tolerance: 0s })
+  long = [frame(10, 1), frame(50, 1, [0]), frame(90, 1, [1]), frame(100, 1)]
+  short = [frame(10, 1), frame(60, 1, [0]), frame(100, 1)]
+  for packet in decode_order(0, long) + decode_order(1, short) { expect scheduler.submit(packet) }
+  for _ in 0..2 { scheduler.finish(scheduler.must_start(0, 0s), 1ms) }
+  expect scheduler.outcomes(10ms) == [:shown, :shown]
+
+  job = scheduler.must_start(1, 10ms)
+  expect job.stream == 0
+  scheduler.finish(job, 11ms)
+  expect scheduler.outcomes(50ms) == [:shown] and scheduler.outcomes(60ms) == [:dropped(:no_buffer)]
+}

@@ -114,8 +114,7 @@ fn Stream.problem_with(self, packet: Packet) -> Problem? {
   if number < @next { return :duplicate }
 
   // The window can't move past a missing frame, so waiting for room would never end.
-  first_missing = @next + @submitted.run_from(@head())
-  if number - first_missing >= @settings.window { return :too_far_ahead }
+  if number - @first_missing() >= @settings.window { return :too_far_ahead }
   if number - @next >= @settings.window { return none }
 
   slot = slot_of(number)
@@ -234,6 +233,33 @@ fn Stream.forget_if_unused(edit self, number: Int, edit pool: Pool) {
   if reference.uses_to_come > 0 or reference.uses_waiting > 0 { return }
   if reference.picture is :held(buffer) { pool.release(buffer) }
   _ = @references.swap_remove(number)
+}
+
+// Whether a picture will go out without any more work being done.
+pub fn Stream.has_picture_coming(self) -> Bool {
+  slot = @ready.union(@running).union(@waiting).first_from(@head()) else return false
+  @ready.has(slot) and @number_in(slot) < @first_missing()
+}
+
+fn Stream.first_missing(self) -> Int { @next + @submitted.run_from(@head()) }
+
+// Returns a set of waiting frames for each buffer that's held for those frames alone.
+pub fn Stream.sole_users(self) -> List<Slots> {
+  var groups = List<Slots>()
+  for number, reference in @references {
+    if number >= @next or reference.uses_to_come > 0 or reference.picture is not :held(_) {
+      continue
+    }
+
+    var users = no_slots
+    for slot in @queue {
+      if @entries[slot].references.has(number) { users.add(slot) }
+    }
+
+    groups.push(users)
+  }
+
+  groups
 }
 
 // Reports the next frame, if it's due and either ready or dropped. If it has a picture, the hold on

@@ -77,3 +77,8 @@ test "a pool that's too small still shows what it can, and takes the blame" {
   expect reports.count(report => report.outcome is :dropped(:overload | :too_late))
     < reports.count(report => report.outcome is :dropped(:no_buffer)) / 10
 }
+
+test "a pool that's nearly enough freezes no stream for good" {
+  reports = rehearse(Settings { ..machine, buffers: each(10, 11, 12) }, at_load(50).broadcasts(8))
+  expect Tally.of(reports).longest_freeze < 1s
+}
