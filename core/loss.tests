@@ -42,3 +42,71 @@ test "a frame that's been given up isn't counted again, but it lengthens a freez
 test "a frame that others will need is never a cheap loss" {
   expect loss_in_group(0, count: 1) == (1, forever, forever)
 }
+
+// A frame of a generated stream. It refers to some of the eight before it.
+type Sketch { gap_ms: u8, references: u8, is_given_up: Bool }
+type Sketches = List<Sketch> where 1 <= it.size <= 64
+
+// The same loss, worked out with lists.
+fn plain_loss(group: [Frame], sketches: [Sketch], victim: Size) -> (Int, Duration) {
+  var is_broken = List<Bool>()
+  for number, frame in group {
+    is_broken.push(number == victim or frame.references.any(reference => is_broken[reference]))
+  }
+
+  var count = 0, longest = 0s, since: Duration? = none, has_lost = false
+  for number, frame in group {
+    if is_broken[number] and not sketches[number].is_given_up {
+      count += 1
+      has_lost = true
+    }
+
+    start = since else frame.display_at
+    if has_lost { longest = max(longest, frame.display_at - start) }
+    is_shown = not is_broken[number] and not sketches[number].is_given_up
+    (since, has_lost) = if is_shown { (none, false) } else { (some(start), has_lost) }
+  }
+
+  (count, longest)
+}
+
+test "a loss agrees with a plain version, anywhere in the ring" (sketches: Sketches, offset: Slot) {
+  var group = List<Frame>(), display_at = 1s, given_up = no_slots
+  for number, sketch in sketches {
+    display_at += 1ms * Int(sketch.gap_ms)
+    references = List
+      .filled_by(min(number, 8), back => back)
+      .filter(back => (sketch.references >> back) & 1 == 1)
+    group.push(Frame {
+      display_at,
+      cost: 1ms,
+      references: references.map(back => number - 1 - back),
+    })
+
+    if sketch.is_given_up { given_up.add(slots.slot_of(offset + number)) }
+  }
+
+  // Frames that are shown first move the ring's head along.
+  options = Settings { workers: 1, buffers: 1 }
+  var played = Stream(0, options), buffers = Pool(1), view = Outlook(options)
+  all = List.filled(offset, Frame { display_at: 0s, cost: 0s }) + group.map(frame => Frame {
+    ..frame,
+    references: frame.references.map(number => number + offset),
+  })
+
+  buffer = buffers.acquire() else panic("it's new")
+  for packet in decode_order(0, all) {
+    expect played.submit(packet, edit buffers)
+    if packet.number >= offset { continue }
+    _ = played.start(played.head(), 0s, edit buffers)
+    played.finish(played.head(), buffer, edit buffers)
+    _ = played.deliver(0s)
+  }
+
+  view.reset(played, 0s, 0s, Pace())
+  view.aim_for(played, view.goals.without(given_up))
+  for number in 0..group.size {
+    loss = loss_of(played, view, slots.slot_of(offset + number))
+    expect (loss.frames, loss.freeze) == plain_loss(group, sketches, number)
+  }
+}

@@ -4,10 +4,12 @@ import random
 
 // A pattern has a letter for each frame of a group of pictures, and repeats. An I needs nothing, a
 // P needs the I or P before it, and a B needs the I or P on each side of it.
+pub type Pattern = Text where it.size >= 1
+
 pub const mpeg2 = "IBBPBBPBBPBB"
 
 pub data Recipe {
-  pattern: Text = mpeg2,
+  pattern: Pattern = mpeg2,
   length: Size,  // in frames
   starts_at: Duration = 200ms,
   period: Duration = 40ms,

@@ -54,6 +54,13 @@ fn Auditor.started(edit self, job: Job) {
   @check_buffers(job)
 }
 
+// When costs are exact, no effort goes into a frame that will be late and that nobody needs.
+fn Auditor.check_worth(self, job: Job, now: Duration) {
+  is_needed = @world.broadcasts[job.stream].any(frame => frame.references.has(job.number))
+  delay = now + job.cost - @frame(job.stream, job.number).display_at
+  expect is_needed or delay <= @world.settings.tolerance
+}
+
 fn Auditor.check_buffers(self, job: Job) {
   expect @memory[job.output] == :half_made(job.stream, job.number)
   expect job.inputs.map(input => @memory[input])
@@ -180,6 +187,10 @@ fn audit(world: World, mischief: Mischief, edit rng: Rng) {
 
     while take scheduler.start(now) is some(job) {
       auditor.started(job)
+      if not mischief.has_bad_workers and not mischief.has_slow_viewer {
+        auditor.check_worth(job, now)
+      }
+
       took = if not mischief.has_bad_workers {
         job.cost
       } else if rng.chance(0.02) {

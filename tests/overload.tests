@@ -1,11 +1,11 @@
 // What viewers get when the machine can't keep up.
 import framedrop { Frame, Report, Settings, Tally, rehearse }
-import ../samples/broadcasts { Recipe }
+import ../samples/broadcasts { Pattern, Recipe }
 
 const machine = Settings { streams: 8, workers: 2, buffers: 48 }
 
 // Broadcasts of 12 s that ask for this percentage of the machine's time.
-fn at_load(percent: Int, pattern: Str = broadcasts.mpeg2) -> Recipe {
+fn at_load(percent: Int, pattern: Pattern = broadcasts.mpeg2) -> Recipe {
   Recipe { pattern, length: 300, mean_cost: 10ms * percent / 100, variation: 0.3 }
 }
 
@@ -51,7 +51,7 @@ test "when even the I frames don't all fit, the streams take turns" {
 }
 
 test "the workers' time goes into frames that are shown on time" {
-  pattern: Text = each("IBBPBBPBBPBB", "IPPPPPPPPPPP", "I")
+  pattern: Pattern = each("IBBPBBPBBPBB", "IPPPPPPPPPPP", "I")
   played = at_load(each(115, 160, 300), pattern).broadcasts(8)
   expect useful_percent(played, rehearse(machine, played)) >= 94
 }
