@@ -47,7 +47,7 @@ pub type Scheduler {
   resting_until: Duration = forever,  // when an idle worker was told that it's too early
   lacked_buffer: Bool = false,  // when an idle worker last asked for a job
   was_jammed: Bool = false,  // when the plan was made
-  has_news: Bool = false,  // whether frames have come, gone or finished since the plan was made
+  change_count: Int = 0,  // how often frames have come, gone or moved on since the plan was made
 }
 
 pub fn Scheduler.new(settings: Settings) -> Scheduler {
@@ -98,7 +98,7 @@ pub fn Scheduler.free_buffers(self) -> Size { @pool.free_count() }
 pub fn Scheduler.start(edit self, now: Duration) -> Job? {
   @resting_until = forever
   if @idle_workers.is_empty() { return none }
-  if (@trusted_steps <= 0 and @has_news) or @is_jammed() != @was_jammed { @replan(now) }
+  if (@trusted_steps <= 0 and @change_count > 0) or @is_jammed() != @was_jammed { @replan(now) }
   if @pool.free_count() == 0 {
     @lacked_buffer = true
     return none
@@ -108,7 +108,7 @@ pub fn Scheduler.start(edit self, now: Duration) -> Job? {
   is_plan_stale = if at is some(found) {
     now >= @lapses_at(@bookings[found].step)
   } else {
-    @has_news and @bookings.size < @pool.free_count()
+    @may_have_more_work()
   }
 
   if is_plan_stale {
@@ -124,6 +124,13 @@ pub fn Scheduler.start(edit self, now: Duration) -> Job? {
   }
 
   @begin(@bookings.remove(position).step, now)
+}
+
+// Whether a new plan might find a job for a worker that this one leaves idle. A long plan takes
+// more changes to earn that, or with more workers than ready frames it would be redone at every
+// call.
+fn Scheduler.may_have_more_work(self) -> Bool {
+  @bookings.size < min(@pool.free_count(), @change_count * plan_parts)
 }
 
 // Finds the plan's first frame whose references have finished. A buffer is kept back for each frame
@@ -270,13 +277,13 @@ fn Scheduler.plan_from(edit self, start: Duration, now: Duration) {
   @trusted_steps = @bookings.size.ceil_div(plan_parts)
   @trusted_until = @bookings.get(@trusted_steps - 1).map(last => @lapses_at(last.step)) else forever
   @trusted_submits = @bookings.size
-  @has_news = false
+  @change_count = 0
   due = List.filled_by(@streams.size, index => @due_at(index))
   @agenda.set_all(index => due[index])
 }
 
 fn Scheduler.note_change(edit self, stream: Size) {
-  @has_news = true
+  @change_count += 1
   @agenda.set(stream, @due_at(stream))
 }
 
