@@ -8,6 +8,10 @@ const smoothing = 1.0 / 16.0
 // slower than predicted.
 const max_surprise = 3.0
 
+// A frame that costs less than this counts for less, in proportion. Its time is mostly that of
+// waking a thread, which says nothing about the frames that matter to a plan.
+const full_weight_cost = 1ms
+
 pub type Pace { ratio: F64 }
 
 pub fn Pace.new() -> Pace { Pace { ratio: 1.0 } }
@@ -20,7 +24,8 @@ pub fn Pace.predict(self, cost: Duration) -> Duration {
 pub fn Pace.learn(edit self, cost: Duration, took: Duration) {
   if cost <= 0s { return }
   seen = min(F64(max(took, 1us).micros()) / F64(cost.micros()), @ratio * max_surprise)
-  @ratio += (seen - @ratio) * smoothing
+  weight = min(cost.float_seconds() / full_weight_cost.float_seconds(), 1.0)
+  @ratio += (seen - @ratio) * smoothing * weight
 }
 
 // Moves a gloomy estimate back toward the declared costs. If it made every frame look hopeless,

@@ -21,3 +21,13 @@ test "doubt takes it back to the declared costs, and no further" {
   for _ in 0..500 { pace.doubt() }
   expect pace.predict(10ms) == 10ms
 }
+
+test "tiny frames that are all overhead don't make big ones look slow" {
+  var pace = Pace()
+  for _ in 0..200 {
+    for _ in 0..10 { pace.learn(1us, 100us) }
+    pace.learn(20ms, 20ms)
+  }
+
+  expect pace.predict(20ms) < 21ms
+}

@@ -139,3 +139,21 @@ test "after its viewer fails, a pipeline can be presented again" with Screen = S
 
   expect numbers_in(0) == [1, 2] and Tally.of(Screen.all()).shown == 2
 }
+
+test "a machine that's slower than the costs say still loses only what nobody needs"
+    with Screen = Seen {} {
+  sim.set_max_delay(0ms)
+  recipe = Recipe { length: 200, mean_cost: 13ms }
+  with Previews = framedrop.Pipeline(Settings { streams: 4, workers: 2, buffers: 24 }, 0) {
+    cores.each(3, core => {
+      if core == 0 {
+        return framedrop.play(Previews, recipe.broadcasts(4), (report, _) => Screen.add(report))
+      }
+
+      framedrop.work(Previews, (job, _, edit _) => tasks.sleep(job.cost * 2) is :woke)
+    })
+  }
+
+  dropped = Screen.all().filter(report => report.outcome is :dropped(_))
+  expect 100 < dropped.size < 300 and dropped.all(report => recipe.letter(report.number) == 'B')
+}
