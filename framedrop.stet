@@ -1,5 +1,7 @@
 // A bounded pipeline for frames that depend on other frames. When it can't prepare them all in
 // time, it drops the ones that will be missed least.
+//
+// pipeline.stet runs it on threads, and README.md has an example.
 
 pub module
 
@@ -13,14 +15,11 @@ import ./core/reports
 import ./core/scheduler
 import ./core/settings
 
-pub type Span = settings.Span
-
-pub type Window = settings.Window
-
-pub type Count = settings.Count
-
 // What goes in.
 pub type Settings = settings.Settings
+pub type Count = settings.Count
+pub type Window = settings.Window
+pub type Span = settings.Span
 pub type Frame = frames.Frame
 pub type Packet = frames.Packet
 pub type Refused = frames.Refused

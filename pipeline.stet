@@ -8,6 +8,8 @@ part of framedrop
 // A reference's picture, which workers share without copying. Its bytes are in `value`.
 pub type Picture = Frozen<List<u8>>
 
+// These three only pass between this file's functions and the pipeline's internal operations.
+
 // A job with its memory. The pool has an empty picture in place of `output` until it comes back.
 pub type Assignment { job: Job, inputs: List<Picture>, output: Picture }
 

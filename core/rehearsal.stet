@@ -32,7 +32,8 @@ pub fn rehearse(settings: Settings, broadcasts: [List<Frame>]) -> List<Report> f
       running.push(Running { ends_at: now + job.cost, job }, ends_first)
     }
 
-    now = max(now, min(scheduler.next_due() else forever, running.peek()?.ends_at else forever))
+    events = [scheduler.next_due(), running.peek()?.ends_at].filter_map(time => time)
+    now = max(now, events.min() else panic("an unreported frame is due, or is being prepared"))
     while running.peek() is some(first) and first.ends_at <= now {
       Running { job, .. } = running.pop(ends_first) else panic("it was just seen")
       scheduler.finish(job, now)

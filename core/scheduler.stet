@@ -39,15 +39,18 @@ pub type Scheduler {
   busy_until: List<Duration?>,  // for each worker, when its job is expected to end
   pace: Pace = Pace(),
   planner: Planner,
+
+  // The current plan, and how much longer it can be trusted.
   bookings: Deque<Booking> = Deque(),  // what's left of the plan
-  trusted_steps: Int = 0,              // how many more of them to follow
-  trusted_until: Duration = forever,   // when the last of those has to start
-  // How many frames may be submitted before the plan is made again, however distant they are.
-  trusted_submits: Int = 0,
-  resting_until: Duration = forever,  // when an idle worker was told that it's too early
-  lacked_buffer: Bool = false,  // when an idle worker last asked for a job
-  was_jammed: Bool = false,  // when the plan was made
-  change_count: Int = 0,  // how often frames have come, gone or moved on since the plan was made
+  trusted_steps: Int = 0,  // how many more of them to follow
+  trusted_until: Duration = forever,  // when the last of those has to start
+  trusted_submits: Int = 0,  // how many more frames may come, however distant they are
+  change_count: Int = 0,  // how often frames have come, gone or moved on since it was made
+  was_jammed: Bool = false,  // whether it gave up on everything, because the pool was jammed
+
+  // Why the last call of `start` left a worker idle.
+  resting_until: Duration = forever,  // the next frame isn't needed before this time
+  lacked_buffer: Bool = false,
 }
 
 pub fn Scheduler.new(settings: Settings) -> Scheduler {
