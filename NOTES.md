@@ -16,3 +16,15 @@ SPEC.md is a short brief. These are the places where it had to be read one way o
 7. Overload costs the frames that matter least: one that others need outlasts one that nobody needs, unless that would freeze the picture for long.
 
 ## Other rules
+- A dropped frame is reported at its display time, or later, like any other.
+- Lateness is judged when a frame is delivered, so a slow `show` makes the frames behind it late.
+- A frame that's ready and due isn't held up by an earlier one that's unfinished. That one is dropped, even if it's running. Its job isn't interrupted, and keeps its buffers until it ends.
+- Otherwise a running frame is waited for, so a `prepare` that never returns stalls its stream.
+- A stream waits for a frame number that's missing. Closing the stream skips it, with no report, and gives up any `uses` that never came.
+- A reference whose users haven't been submitted yet is kept going for up to `max_freeze` past its time, and is the last thing to be shed.
+- If every buffer is held for frames that need a buffer themselves, the least loss that frees one is dropped at once.
+- Display times may tie, but may not go backward within a stream. A cost can't be negative.
+- A stream can have at most `buffers + window` frames whose `uses` are still to come. One more is refused.
+- If `play` has a frame refused, that broadcast ends there, the others play on, and the failure comes last. A reference that's circular or outside the broadcast refuses all of it.
+- If a thread is canceled or `show` fails, its call fails. The unreported frames stay in the pipeline, and another `present` goes on with them.
+- A buffer isn't cleared between frames.
