@@ -107,7 +107,7 @@ out to be late, on 8 streams of IPPP… at 160% load, it shows 3% fewer frames, 
 freeze from 1.4 s to 0.2 s. `max_freeze` is an aim, and not a promise: a chain that has to be cut stays
 frozen until its next I frame.
 
-Scheduling takes 5 to 11 µs a frame for an hour of 16 streams, and 10 to 22 µs for 1,000 streams
+Scheduling takes 4 to 11 µs a frame for an hour of 16 streams, and 7 to 22 µs for 1,000 streams
 (bench/main.stet, on one core). Picture buffers are allocated once and never copied.
 
 ## What's proved, and what's tested

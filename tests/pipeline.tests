@@ -64,12 +64,17 @@ test "in any order of threads, each frame is reported once, in order and intact"
   played =
     Recipe { length: 14, mean_cost: 45ms, variation: 0.5, starts_at: 80ms }.broadcasts(3, 30ms)
   settings = Settings { streams: 3, workers: 2, buffers: each(3, 12), window: 6 }
+
+  // Left to itself, the simulation can hold threads up for so long that no frame is in time.
+  is_prompt = each(true, false)
+  if is_prompt { sim.set_max_delay(2ms) }
   simulate(only: [], () => play(settings, played))
   for stream in 0..3 {
     expect numbers_in(stream) == List.filled_by(14, number => number)
   }
 
-  expect 3 <= Tally.of(Screen.all()).dropped < 40
+  dropped = Tally.of(Screen.all()).dropped
+  expect dropped >= 3 and (dropped < 40 or not is_prompt)
 }
 
 test "a refused frame ends its own broadcast, and the rest are still reported"
