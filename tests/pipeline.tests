@@ -120,6 +120,30 @@ test "frames can be submitted as they arrive, and a worker can fail" with Screen
   expect Screen.all().map(report => report.outcome) == [:shown, :dropped(:failed), :shown]
 }
 
+fn still(number: Size) -> Packet {
+  Packet { stream: 0, number, frame: Frame { display_at: 1h, cost: 1ms } }
+}
+
+test "closing a stream refuses every `submit` that's waiting for room in it" {
+  settings = Settings { workers: 1, buffers: 1, window: 1 }
+  simulate(only: [], () => {
+    with Previews = framedrop.Pipeline(settings, picture_bytes: 0) {
+      // Nothing is presented, so only the close can end their waits.
+      framedrop.submit(Previews, still(0))
+      tasks.limit_waits(10m, () => cores.each(3, core => {
+        if core == 0 {
+          _ = tasks.sleep(1m)
+          return Previews.close(0)
+        }
+
+        expect framedrop.submit(Previews, still(1)) fails Refused { problem: :stream_closed, .. }
+      }))
+
+      expect Previews.now() < 10m
+    }
+  })
+}
+
 data ScreenGone {}
 
 test "after its viewer fails, a pipeline can be presented again" with Screen = Seen {} {
