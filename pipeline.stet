@@ -162,8 +162,8 @@ internal fn Pipeline.finish(edit self, take assignment: Assignment, succeeded: B
   @dispatch()
 }
 
-// The inputs are let go of here, before their buffers can be handed out again. A picture that
-// still had another owner would be copied, and not reused.
+// The inputs are let go of here, under the lock, so no worker can have picked up their buffers yet.
+// A picture that still had another owner then would be copied, and not reused.
 fn Pipeline.put_back(edit self, take assignment: Assignment, succeeded: Bool) {
   Assignment { job, output, .. } = take assignment
   @pictures[job.output] = output
@@ -185,6 +185,7 @@ internal fn Pipeline.next_showing(edit self) -> Turn<Showing> uses Clock, tasks 
   :wait(@for_presenter, @presenter_wakes_at - @now())
 }
 
+// This too has to let go of the picture before the lock is given up.
 internal fn Pipeline.release(edit self, take showing: Showing) uses Clock, tasks {
   var returned = showing
   returned.picture = none
