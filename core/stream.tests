@@ -94,6 +94,31 @@ test "closing skips missing frames, and frees pictures whose uses never came" {
   expect rig.submit(packet(3)) fails Refused { problem: :stream_closed, .. }
 }
 
+test "a closed stream skips every gap, and not just the first" {
+  var rig = Rig(window: 6)
+  for number in [0, 2, 5] {
+    rig.submit(packet(number))
+    rig.prepare(number)
+  }
+
+  rig.stream.close(edit rig.pool)
+  expect List.filled_by(4, _ => rig.deliver(1h)?.number) == [0, 2, 5, none]
+  expect rig.stream.is_done()
+}
+
+test "a frame is awaited until its last use comes, it's reported or the stream is closed" {
+  var rig = Rig()
+  for number in 0..3 { rig.submit(packet(number, uses: 1)) }
+  rig.submit(packet(3, [1]))
+  expect (copy rig.stream.awaited).list() == [0, 2]
+
+  rig.prepare(0)
+  expect rig.deliver(0s) is not none and (copy rig.stream.awaited).list() == [2]
+
+  rig.stream.close(edit rig.pool)
+  expect rig.stream.awaited.is_empty()
+}
+
 fn timed(number: Size, display_at: Duration, cost: Duration = 1ms) -> Packet {
   Packet { stream: 0, number, frame: Frame { display_at, cost } }
 }
@@ -114,6 +139,7 @@ test "a bad frame is refused, and changes nothing" {
     (packet(1, [-1]), :unknown_reference),
     (timed(1, -1us), :out_of_order),
     (timed(1, 81ms), :out_of_order),
+    (timed(1, 80ms + 1us), :out_of_order),
     (timed(3, 79ms), :out_of_order),
     (timed(3, forever), :never_displayed),
     (timed(1, 40ms, -1us), :negative_cost),

@@ -1,64 +1,97 @@
 // An auditor that watches a scheduler from outside, and knows only the rules in NOTES.md. It keeps
 // a label in each buffer, in place of a picture.
-import framedrop { Delivery, Frame, Job, Outcome, Packet, Scheduler, decode_order }
+import framedrop { Delivery, Frame, Job, Outcome, Packet, Problem, Refused, Scheduler, Settings }
 import random { Rng }
+import ./sources { Accepted, careless_packets }
 import ./worlds { World, random_world }
 
 type Label = blank | half_made(Size, Size) | picture(Size, Size)
 
+// What has become of a frame that was accepted.
 type History {
-  submitted_at: Duration? = none,
+  submitted_at: Duration,
   is_started: Bool = false,
   finished_at: Duration? = none,
   has_failed: Bool = false,
   outcome: Outcome? = none,
 }
 
-type Auditor {
-  world: World,
-  histories: List<List<History>>,
-  reported: List<Size>,
-  memory: List<Label>,
-  busy_count: Int = 0,
+type StreamLog {
+  accepted: Accepted = Accepted(),
+  histories: Map<Int, History> = Map(),
+  reported: List<Size> = [],
+  closed_at: Duration? = none,
 }
 
-fn Auditor.new(world: World) -> Auditor {
+type Auditor { settings: Settings, logs: List<StreamLog>, memory: List<Label>, busy_count: Int = 0 }
+
+fn Auditor.new(settings: Settings) -> Auditor {
   Auditor {
-    world,
-    histories: world.broadcasts.map(frames => List.filled(frames.size, History {})),
-    reported: List<Size>.filled(world.broadcasts.size, 0),
-    memory: List.filled(world.settings.buffers, Label.blank),
+    settings,
+    logs: List.filled(settings.streams, StreamLog {}),
+    memory: List.filled(settings.buffers, Label.blank),
   }
 }
 
 fn Auditor.frame(self, stream: Size, number: Size) -> read Frame {
-  @world.broadcasts[stream][number]
+  (@logs[stream].accepted.packets.get(number) else panic("it was never accepted")).frame
 }
 
-fn Auditor.submitted(edit self, packet: Packet, now: Duration) {
-  expect packet.number < @reported[packet.stream] + @world.settings.window
-  @histories[packet.stream][packet.number].submitted_at = now
+fn Auditor.history(self, stream: Size, number: Int) -> edit History {
+  @logs[stream].histories.get(number) else panic("it was never accepted")
+}
+
+fn Auditor.problems(self, packet: Packet) -> List<Problem> {
+  log = @logs.get(packet.stream) else return [:unknown_stream]
+  if log.closed_at is none { log.accepted.problems(@settings, packet) } else { [:stream_closed] }
+}
+
+// Offers a packet, and returns false if it has to wait. A packet is accepted just when it's valid
+// and there's room, and is only told to wait if reports alone will make that room.
+fn Auditor.offer(edit self, edit scheduler: Scheduler, packet: Packet, now: Duration) -> Bool {
+  is_accepted = scheduler.submit(packet) catch refused {
+    expect refused == Refused { ..refused, stream: packet.stream, number: packet.number }
+    expect @problems(packet).has(refused.problem)
+    return true
+  }
+
+  log = @logs[packet.stream]
+  expect is_accepted == (packet.number < log.reported.size + @settings.window)
+  if not is_accepted {
+    expect log.closed_at is none and log.histories.has(log.reported.size)
+    return false
+  }
+
+  expect @problems(packet) == []
+  @logs[packet.stream].accepted.add(packet)
+  @logs[packet.stream].histories[packet.number] = History { submitted_at: now }
+  true
+}
+
+fn Auditor.closed(edit self, stream: Size, now: Duration) {
+  if @logs[stream].closed_at is none { @logs[stream].closed_at = now }
 }
 
 fn Auditor.started(edit self, job: Job) {
-  history = @histories[job.stream][job.number]
-  expect history.submitted_at is not none and not history.is_started and history.outcome is none
+  history = @history(job.stream, job.number)
+  expect not history.is_started and history.outcome is none
+  expect job.cost == @frame(job.stream, job.number).cost
   for reference in @frame(job.stream, job.number).references {
-    expect @histories[job.stream][reference].finished_at is not none
+    expect @history(job.stream, reference).finished_at is not none
   }
 
   @busy_count += 1
-  expect @busy_count <= @world.settings.workers
-  @histories[job.stream][job.number].is_started = true
+  expect @busy_count <= @settings.workers
+  @history(job.stream, job.number).is_started = true
   @memory[job.output] = :half_made(job.stream, job.number)
   @check_buffers(job)
 }
 
 // When costs are exact, no effort goes into a frame that will be late and that nobody needs.
 fn Auditor.check_worth(self, job: Job, now: Duration) {
-  is_needed = @world.broadcasts[job.stream].any(frame => frame.references.has(job.number))
+  is_needed = @logs[job.stream].accepted.packets[job.number].uses > 0
   delay = now + job.cost - @frame(job.stream, job.number).display_at
-  expect is_needed or delay <= @world.settings.tolerance
+  expect is_needed or delay <= @settings.tolerance
 }
 
 fn Auditor.check_buffers(self, job: Job) {
@@ -70,7 +103,7 @@ fn Auditor.check_buffers(self, job: Job) {
 fn Auditor.finished(edit self, job: Job, now: Duration, succeeded: Bool) {
   @check_buffers(job)
   @busy_count -= 1
-  edit history = @histories[job.stream][job.number]
+  edit history = @history(job.stream, job.number)
   if not succeeded {
     history.has_failed = true
     return
@@ -83,10 +116,16 @@ fn Auditor.finished(edit self, job: Job, now: Duration, succeeded: Bool) {
 fn Auditor.delivered(edit self, delivery: Delivery, now: Duration, is_prompt: Bool) {
   report = delivery.report
   frame = @frame(report.stream, report.number)
-  histories = @histories[report.stream]
-  history = histories[report.number]
-  tolerance = @world.settings.tolerance
-  expect report.number == @reported[report.stream] and now >= frame.display_at
+  log = @logs[report.stream]
+  history = @history(report.stream, report.number)
+  tolerance = @settings.tolerance
+  expect now >= frame.display_at
+
+  // It's the first frame that's unreported, and only a closed stream skips a missing one.
+  expect history.outcome is none
+  expect log.histories.all((number, other) => number >= report.number or other.outcome is not none)
+  expect report.number == log.reported.size or log.closed_at is not none
+
   expect (delivery.picture is none) == (report.outcome is :dropped(_))
   match report.outcome {
     :shown => { expect now - frame.display_at <= tolerance }
@@ -97,18 +136,20 @@ fn Auditor.delivered(edit self, delivery: Delivery, now: Duration, is_prompt: Bo
   }
 
   // Nothing holds up a frame that's ready in time, once all that come before it have been
-  // submitted.
+  // submitted or skipped.
   if is_prompt and history.finished_at is some(at) and at <= frame.display_at {
-    if histories[..report.number].all(
-      other => (other.submitted_at else forever) <= frame.display_at
-    ) {
+    earlier_count = log.histories.count(
+      (number, other) => number < report.number and other.submitted_at <= frame.display_at
+    )
+
+    if earlier_count == report.number or (log.closed_at else forever) <= frame.display_at {
       expect report.outcome is :shown
     }
   }
 
   @check_picture(delivery)
-  @histories[report.stream][report.number].outcome = report.outcome
-  @reported[report.stream] += 1
+  @history(report.stream, report.number).outcome = report.outcome
+  @logs[report.stream].reported.push(report.number)
 }
 
 fn Auditor.check_picture(self, delivery: Delivery) {
@@ -117,32 +158,52 @@ fn Auditor.check_picture(self, delivery: Delivery) {
   }
 }
 
+fn Auditor.is_done(self) -> Bool {
+  @logs.all(log => log.closed_at is not none and log.reported.size == log.histories.size)
+}
+
 fn Auditor.check_ending(self) {
-  for stream, histories in @histories {
-    expect @reported[stream] == histories.size
-    for number, history in histories {
+  for stream, log in @logs {
+    for number, history in log.histories {
+      expect history.outcome is not none
       if @frame(stream, number).references
-          .any(other => histories[other].outcome is some(:dropped(_))) {
+          .any(other => log.histories[other].outcome is some(:dropped(_))) {
         expect history.outcome is some(:dropped(_)) and not history.is_started
       }
 
       if history.outcome is some(:dropped(:lost_reference(other))) {
-        expect histories[other].outcome is some(:dropped(_))
+        expect log.histories[other].outcome is some(:dropped(_))
       }
     }
   }
 }
 
 // How badly the scheduler's caller behaves. With no mischief, every job takes just what it costs.
-type Mischief { has_bad_workers: Bool, has_slow_source: Bool, has_slow_viewer: Bool }
+type Mischief {
+  has_bad_workers: Bool,
+  has_slow_source: Bool,
+  has_careless_source: Bool,
+  has_slow_viewer: Bool,
+}
 
 type Running { ends_at: Duration, job: Job }
 type Viewing { ends_at: Duration, delivery: Delivery }
 
 fn audit(world: World, mischief: Mischief, edit rng: Rng) {
-  var auditor = Auditor(world), scheduler = Scheduler(world.settings), now = 0s
-  var unsent =
-    List.filled_by(world.broadcasts.size, n => Deque.of(decode_order(n, world.broadcasts[n])))
+  var auditor = Auditor(world.settings), scheduler = Scheduler(world.settings), now = 0s
+  var unsent = List<Deque<Packet>>()
+  for stream, frames in world.broadcasts {
+    unsent.push(
+      Deque.of(
+        if mischief.has_careless_source {
+          careless_packets(edit rng, world.settings, stream, frames)
+        } else {
+          framedrop.decode_order(stream, frames)
+        }
+      )
+    )
+  }
+
   var running = List<Running>(), viewing = List<Viewing>(), source_resumes_at = 0s
   var time_worked = 0s
   var rounds_left = 100 + 30 * world.broadcasts.sum(frames => frames.size)
@@ -174,15 +235,19 @@ fn audit(world: World, mischief: Mischief, edit rng: Rng) {
     for stream, edit packets in unsent {
       while now >= source_resumes_at
           and packets.first() is some(packet)
-          and scheduler.submit(packet) {
-        auditor.submitted(packet, now)
+          and auditor.offer(edit scheduler, packet, now) {
         packets.pop_front()
         if mischief.has_slow_source and rng.chance(0.3) {
           source_resumes_at = now + 1ms * rng.below(100)
         }
       }
 
-      if packets.is_empty() { scheduler.close(stream) }
+      // A careless source may also close its stream while it has more to offer, or close it again.
+      is_over = packets.is_empty() and auditor.logs[stream].closed_at is none
+      if is_over or (mischief.has_careless_source and rng.chance(0.002)) {
+        scheduler.close(stream)
+        auditor.closed(stream, now)
+      }
     }
 
     while take scheduler.start(now) is some(job) {
@@ -207,12 +272,17 @@ fn audit(world: World, mischief: Mischief, edit rng: Rng) {
     if scheduler.next_due() is some(due) { events.push(due) }
     if source_resumes_at > now { events.push(source_resumes_at) }
     if has_delivered { events.push(now) }
+    expect scheduler.is_done() == auditor.is_done()
     expect not events.is_empty() or scheduler.is_done()
     now = max(now, events.min() else now)
     if mischief.has_slow_viewer and rng.chance(0.05) { now += 1ms * rng.below(300) }
   }
 
   auditor.check_ending()
+  if not mischief.has_careless_source {
+    expect auditor.logs.map(log => log.reported.size) == world.broadcasts.map(frames => frames.size)
+  }
+
   expect scheduler.free_buffers() == world.settings.buffers
 
   // However few the buffers, it never waits long for a frame that isn't being worked on.
