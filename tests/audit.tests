@@ -1,6 +1,8 @@
 // An auditor that watches a scheduler from outside, and knows only the rules in NOTES.md. It keeps
 // a label in each buffer, in place of a picture.
-import framedrop { Delivery, Frame, Job, Outcome, Packet, Problem, Refused, Scheduler, Settings }
+import framedrop {
+  Delivery, Frame, Job, Outcome, Packet, Problem, Refused, Report, Scheduler, Settings,
+}
 import random { Rng }
 import ./sources { Accepted, careless_packets }
 import ./worlds { World, random_world }
@@ -147,9 +149,21 @@ fn Auditor.delivered(edit self, delivery: Delivery, now: Duration, is_prompt: Bo
     }
   }
 
+  expect report.freeze == @freeze_before(report, now)
   @check_picture(delivery)
   @history(report.stream, report.number).outcome = report.outcome
   @logs[report.stream].reported.push(report.number)
+}
+
+// How long it's been since the viewer first missed a picture, if there's been none since.
+fn Auditor.freeze_before(self, report: Report, now: Duration) -> Duration {
+  var first_missed: Size? = if report.outcome is :shown { none } else { report.number }
+  for number in reverse @logs[report.stream].reported {
+    if @history(report.stream, number).outcome is not :dropped(_) { break }
+    first_missed = number
+  }
+
+  first_missed.map(number => now - @frame(report.stream, number).display_at) else 0s
 }
 
 fn Auditor.check_picture(self, delivery: Delivery) {
