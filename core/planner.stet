@@ -17,6 +17,9 @@ pub data Step { stream: Size, slot: Slot }
 // A step of a finished plan, and the time until which it can safely be left.
 pub data Booking { step: Step, not_before: Duration }
 
+// What frames have had to wait for since the last plan, and until when.
+pub data Shortage { of_workers_until: Duration = -forever, of_buffers_until: Duration = -forever }
+
 // Where a frame was last dealt: to which worker, and as which step.
 type Place { worker: Size = 0, position: Size = 0 }
 
@@ -30,6 +33,7 @@ type Lane {
   places: [Place; slot_count] = [Place {}; slot_count],
   cheapest: Slot = 0,           // the placed frame whose loss is in `losses`
   is_reweighing: Bool = false,  // whether it's in `reweighing`
+  hoped_for: Slots = no_slots,  // frames that could still be on time, when they were last looked at
   starved: Slots = no_slots,    // frames that lost their chance while a worker had no buffer
   outbid: Slots = no_slots,     // frames that were given up for others, while they were reachable
 }
@@ -56,24 +60,29 @@ pub fn Planner.new(settings: Settings) -> Planner {
 }
 
 // Returns the next frames to start, each after its references. `free_at` says when each worker can
-// begin, and `was_starved` whether the last plan fell behind for want of buffers.
+// begin, and `was_starved` whether the last plan fell behind for want of buffers. Any other frame
+// that has missed its chance since then is blamed on the `shortage`.
 pub fn Planner.plan(
   edit self,
   streams: [Stream],
   free_at: fn(Size) -> Duration,
   pace: Pace,
   was_starved: Bool = false,
+  shortage: Shortage = Shortage {},
 ) -> Deque<Booking> {
   @free_at.set_all(free_at)
   for index, edit lane in @lanes {
     if was_starved {
-      lane.starved = lane.starved.union(lane.outlook.goals.on_time.within(lane.seen))
+      lane.starved = lane.starved.union(lane.hoped_for.within(lane.seen))
     }
 
     lane.outlook.reset(streams[index], @free_at.least().key, @settings.leeway(), pace)
     lane.seen = streams[index].waiting
     lane.reachable = lane.outlook.goals.on_time
     lane.placed = no_slots
+    for slot in lane.hoped_for.within(lane.seen).without(lane.reachable) {
+      lane.blame(slot, streams[index].entries[slot].display_at - lane.outlook.cost(slot), shortage)
+    }
   }
 
   @urgency.set_all(index => @lanes[index].urgency())
@@ -95,6 +104,7 @@ pub fn Planner.plan(
   }
 
   for edit lane in @lanes {
+    lane.hoped_for = lane.outlook.goals.on_time
     lane.starved = lane.starved.without(lane.outlook.goals.on_time)
     lane.outbid = lane.outbid.union(lane.reachable).without(lane.outlook.goals.on_time)
   }
@@ -245,6 +255,12 @@ fn Planner.note_change(edit self, index: Size) {
   if not replace(edit lane.is_reweighing, true) { @reweighing.push(index) }
 }
 
+// Records why a frame that no plan gave up wasn't started by its last chance to be on time.
+fn Lane.blame(edit self, slot: Slot, last_chance: Duration, shortage: Shortage) {
+  if last_chance < shortage.of_buffers_until { @starved.add(slot) }
+  if last_chance < shortage.of_workers_until { @outbid.add(slot) }
+}
+
 // The frames that take up a worker's time.
 fn Lane.counted(self) -> Slots { @placed.within(@outlook.wanted) }
 
@@ -288,10 +304,20 @@ pub fn Planner.reason(self, step: Step) -> Reason {
   if lane.outbid.has(step.slot) { :overload } else { :too_late }
 }
 
+// Call this before `reason`, for a waiting frame that's to be dropped without another plan.
+pub fn Planner.blame(edit self, step: Step, last_chance: Duration, shortage: Shortage) {
+  edit lane = @lanes[step.stream]
+  if lane.hoped_for.has(step.slot) { lane.blame(step.slot, last_chance, shortage) }
+}
+
 // Call this when a slot gets a new frame, so that it isn't mistaken for the one that was planned.
 pub fn Planner.forget(edit self, step: Step) {
   edit lane = @lanes[step.stream]
   lane.seen.remove(step.slot)
+  lane.hoped_for.remove(step.slot)
   lane.starved.remove(step.slot)
   lane.outbid.remove(step.slot)
 }
+
+// Call this if a frame could be on time, in case it misses its chance before the next plan.
+pub fn Planner.hope_for(edit self, step: Step) { @lanes[step.stream].hoped_for.add(step.slot) }

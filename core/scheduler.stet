@@ -2,7 +2,7 @@
 // does the jobs that it hands out, and shows what it delivers.
 import ./frames { Packet, Refused }
 import ./pace { Pace }
-import ./planner { Booking, Planner, Step }
+import ./planner { Booking, Planner, Shortage, Step }
 import ./pool { Buffer, Pool }
 import ./reports { Reason, Report }
 import ./settings { Settings }
@@ -51,6 +51,10 @@ pub type Scheduler {
   // Why the last call of `start` left a worker idle.
   resting_until: Duration = forever,  // the next frame isn't needed before this time
   lacked_buffer: Bool = false,
+
+  // For giving the right reason, if a frame misses its chance between two plans.
+  shortage: Shortage = Shortage {},
+  unblocked: List<Step> = [],  // frames that may have become startable since the last `start`
 }
 
 pub fn Scheduler.new(settings: Settings) -> Scheduler {
@@ -69,13 +73,15 @@ pub fn Scheduler.new(settings: Settings) -> Scheduler {
 // Adds a frame. Returns false, and changes nothing, if its stream's window is full. Try again after
 // that stream's next delivery.
 pub fn Scheduler.submit(edit self, packet: Packet) -> Bool fails Refused {
-  Packet { stream, number, frame, .. } = packet
+  Packet { stream, number, .. } = packet
   if stream >= @streams.size { fail Refused { stream, number, problem: :unknown_stream } }
   if not @streams[stream].submit(packet, edit @pool) { return false }
 
-  @planner.forget(Step { stream, slot: slot_of(number) })
+  step = Step { stream, slot: slot_of(number) }
+  @planner.forget(step)
+  @unblocked.push(step)
   @trusted_submits -= 1
-  is_urgent = frame.display_at - @pace.predict(frame.cost) < @trusted_until
+  is_urgent = @last_chance(step) < @trusted_until
   if is_urgent or @trusted_submits <= 0 { @trusted_steps = 0 }
   @note_change(stream)
   true
@@ -100,16 +106,18 @@ pub fn Scheduler.free_buffers(self) -> Size { @pool.free_count() }
 // call that changes the scheduler, even a `deliver` that returned none.
 pub fn Scheduler.start(edit self, now: Duration) -> Job? {
   @resting_until = forever
+  @take_stock(now)
   if @idle_workers.is_empty() { return none }
-  if (@trusted_steps <= 0 and @change_count > 0) or @is_jammed() != @was_jammed { @replan(now) }
+  if @is_plan_used_up() or @is_jammed() != @was_jammed { @replan(now) }
   if @pool.free_count() == 0 {
     @lacked_buffer = true
+    @shortage.of_buffers_until = forever
     return none
   }
 
   var at = @find_startable()
   is_plan_stale = if at is some(found) {
-    now >= @lapses_at(@bookings[found].step)
+    @is_plan_used_up() or now >= @lapses_at(@bookings[found].step)
   } else {
     @may_have_more_work()
   }
@@ -129,6 +137,20 @@ pub fn Scheduler.start(edit self, now: Duration) -> Job? {
   @begin(@bookings.remove(position).step, now)
 }
 
+// Notes which frames became startable in time, and whether a shortage of buffers has ended.
+fn Scheduler.take_stock(edit self, now: Duration) {
+  while @unblocked.pop() is some(step) {
+    is_startable = @streams[step.stream].entries[step.slot].needs.is_empty()
+    if is_startable and now <= @last_chance(step) { @planner.hope_for(step) }
+  }
+
+  if @pool.free_count() > 0 {
+    @shortage.of_buffers_until = min(@shortage.of_buffers_until, now)
+  }
+}
+
+fn Scheduler.is_plan_used_up(self) -> Bool { @trusted_steps <= 0 and @change_count > 0 }
+
 // Whether a new plan might find a job for a worker that this one leaves idle. A long plan takes
 // more changes to earn that, or with more workers than ready frames it would be redone at every
 // call.
@@ -144,7 +166,10 @@ fn Scheduler.find_startable(edit self) -> Int? {
     step = @bookings[at].step
     stream = @streams[step.stream]
     if not stream.waiting.has(step.slot) or @planner.verdict(step) is :unseen {
-      @bookings.remove(at)  // It has been dropped since the plan was made.
+      // It has been dropped since the plan was made. That uses up a step, since new frames may be
+      // counting on another plan by the time that it was to start.
+      @bookings.remove(at)
+      @trusted_steps -= 1
     } else if stream.entries[step.slot].needs.is_empty() {
       return at
     } else {
@@ -164,6 +189,10 @@ fn Scheduler.begin(edit self, step: Step, now: Duration) -> Job {
   inputs = stream.start(step.slot, expected_end, edit @pool)
   number = stream.number_in(step.slot)
   @busy_until[worker] = expected_end
+  if @idle_workers.is_empty() {
+    @shortage.of_workers_until = max(@shortage.of_workers_until, expected_end)
+  }
+
   @trusted_steps -= 1
   @note_change(step.stream)
   Job { stream: step.stream, number, cost, inputs, output, worker, started_at: now }
@@ -175,6 +204,10 @@ pub fn Scheduler.finish(edit self, take job: Job, now: Duration, succeeded: Bool
   if stream.is_running(job.number) {
     slot = slot_of(job.number)
     if succeeded {
+      for dependent in copy stream.entries[slot].dependents {
+        @unblocked.push(Step { stream: job.stream, slot: dependent })
+      }
+
       stream.finish(slot, job.output, edit @pool)
     } else {
       stream.drop(slot, :failed, edit @pool)
@@ -226,6 +259,10 @@ fn Scheduler.handle_overdue(edit self, step: Step, now: Duration) {
   is_given_up = @planner.verdict(step) is :unwanted and (not @was_jammed or @is_jammed())
   if not is_given_up and now < @overtaken_at(step.stream) { return @replan(now) }
 
+  if @streams[step.stream].waiting.has(step.slot) {
+    @planner.blame(step, @last_chance(step), @shortage)
+  }
+
   reason = if @was_jammed { Reason.no_buffer } else { @planner.reason(step) }
   @streams[step.stream].drop(step.slot, reason, edit @pool)
   if @idle_workers.size == @settings.workers { @pace.doubt() }
@@ -276,6 +313,7 @@ fn Scheduler.plan_from(edit self, start: Duration, now: Duration) {
     worker => start + ((@busy_until[worker] else now) - now).abs(),
     @pace,
     was_starved: @was_jammed or @is_starved(now),
+    shortage: replace(edit @shortage, Shortage {}),
   )
   @trusted_steps = @bookings.size.ceil_div(plan_parts)
   @trusted_until = @bookings.get(@trusted_steps - 1).map(last => @lapses_at(last.step)) else forever
@@ -302,6 +340,12 @@ fn Scheduler.due_at(self, index: Size) -> Duration {
       max(entry.display_at, min(@lapses_at(Step { stream: index, slot }), @overtaken_at(index)))
     }
   }
+}
+
+// When a frame would have to start, to be finished by its display time.
+fn Scheduler.last_chance(self, step: Step) -> Duration {
+  entry = @streams[step.stream].entries[step.slot]
+  entry.display_at - @pace.predict(entry.cost)
 }
 
 // When it becomes too late to start a waiting frame on the strength of the current plan.

@@ -140,3 +140,45 @@ test "a jam is cleared by the least loss, and not by the frame that's due next" 
   scheduler.finish(job, 11ms)
   expect scheduler.outcomes(50ms) == [:shown] and scheduler.outcomes(60ms) == [:dropped(:no_buffer)]
 }
+
+// The audit found the rest, whose last drops were all reported as too late. With one buffer, a plan
+// only looks one frame ahead, and so never gives up the second.
+test "a frame that misses its chance between plans blames the worker that it didn't get" {
+  var scheduler = loaded([frame(140, 108), frame(140, 40)], workers: 1, buffers: 1)
+  scheduler.finish(scheduler.must_start(0, 0s), 108ms)
+  expect scheduler.start(108ms) is none
+  expect scheduler.outcomes(140ms) == [:shown, :dropped(:overload)]
+}
+
+fn Scheduler.must_submit(edit self, stream: Size, number: Size, frame: Frame, uses: Size = 0) {
+  expect @submit(Packet { stream, number, frame, uses })
+}
+
+test "a frame that no plan has seen blames the buffer that it didn't get" {
+  var scheduler = Scheduler(Settings { streams: 2, workers: 1, buffers: 2, tolerance: 0s })
+  for number, each in [frame(200, 1), frame(200, 1)] { scheduler.must_submit(0, number, each) }
+  for number in 0..2 {
+    scheduler.finish(scheduler.must_start(number, 1ms * number), 2ms)
+  }
+
+  for number, each in [frame(100, 50), frame(110, 1)] { scheduler.must_submit(1, number, each) }
+  expect scheduler.start(2ms) is none
+
+  scheduler.must_submit(1, 2, frame(120, 50))
+  expect scheduler.start(2ms) is none
+  expect scheduler.outcomes(120ms) == List.filled(3, reports.Outcome.dropped(:no_buffer))
+}
+
+test "an idle worker doesn't rest on a plan whose urgent frames have been dropped" {
+  var scheduler = Scheduler(Settings { streams: 2, workers: 2, buffers: 8 })
+  scheduler.must_submit(0, 0, frame(100, 10), uses: 1)
+  failing = scheduler.must_start(0, 0s)
+  scheduler.must_submit(0, 1, frame(140, 10, [0]))
+  for number in 0..2 { scheduler.must_submit(1, number, frame(60_000, 10)) }
+  expect scheduler.start(0s) is none
+
+  // This isn't urgent enough for a new plan, since there would be one after frame 1 started.
+  scheduler.must_submit(0, 2, frame(500, 10))
+  scheduler.finish(failing, 10ms, succeeded: false)
+  _ = scheduler.must_start(2, 10ms)
+}

@@ -1,7 +1,7 @@
 // An auditor that watches a scheduler from outside, and knows only the rules in NOTES.md. It keeps
 // a label in each buffer, in place of a picture.
 import framedrop {
-  Delivery, Frame, Job, Outcome, Packet, Problem, Refused, Report, Scheduler, Settings,
+  Delivery, Frame, Job, Outcome, Packet, Problem, Reason, Refused, Report, Scheduler, Settings,
 }
 import random { Rng }
 import ./sources { Accepted, careless_packets }
@@ -16,6 +16,11 @@ type History {
   finished_at: Duration? = none,
   has_failed: Bool = false,
   outcome: Outcome? = none,
+
+  // What happened while it waited, which limits the reasons that it can be dropped for.
+  saw_empty_pool: Bool = false,  // A worker was free, and no buffer was.
+  saw_rivals: Bool = false,      // There were more unfinished frames than workers.
+  had_chance: Bool = false,      // A worker was free when it could have started, and been on time.
 }
 
 type StreamLog {
@@ -25,7 +30,13 @@ type StreamLog {
   closed_at: Duration? = none,
 }
 
-type Auditor { settings: Settings, logs: List<StreamLog>, memory: List<Label>, busy_count: Int = 0 }
+type Auditor {
+  settings: Settings,
+  logs: List<StreamLog>,
+  memory: List<Label>,
+  waiting: Set<(Size, Size)> = Set(),  // the frames that haven't been started or reported
+  busy_count: Int = 0,
+}
 
 fn Auditor.new(settings: Settings) -> Auditor {
   Auditor {
@@ -67,6 +78,7 @@ fn Auditor.offer(edit self, edit scheduler: Scheduler, packet: Packet, now: Dura
   expect @problems(packet) == []
   @logs[packet.stream].accepted.add(packet)
   @logs[packet.stream].histories[packet.number] = History { submitted_at: now }
+  @waiting.add((packet.stream, packet.number))
   true
 }
 
@@ -85,8 +97,24 @@ fn Auditor.started(edit self, job: Job) {
   @busy_count += 1
   expect @busy_count <= @settings.workers
   @history(job.stream, job.number).is_started = true
+  @waiting.swap_remove((job.stream, job.number))
   @memory[job.output] = :half_made(job.stream, job.number)
   @check_buffers(job)
+}
+
+// Notes what the waiting frames are up against, just before the scheduler makes a decision.
+fn Auditor.survey(edit self, free_buffers: Size, now: Duration) {
+  has_free_worker = @busy_count < @settings.workers
+  unfinished_count = @waiting.size + @busy_count
+  for (stream, number) in copy @waiting {
+    frame = @frame(stream, number)
+    is_in_reach = now + frame.cost < frame.display_at
+      and frame.references.all(other => @history(stream, other).finished_at is not none)
+    edit history = @history(stream, number)
+    if has_free_worker and free_buffers == 0 { history.saw_empty_pool = true }
+    if has_free_worker and is_in_reach { history.had_chance = true }
+    if unfinished_count > @settings.workers { history.saw_rivals = true }
+  }
 }
 
 // When costs are exact, no effort goes into a frame that will be late and that nobody needs.
@@ -115,7 +143,7 @@ fn Auditor.finished(edit self, job: Job, now: Duration, succeeded: Bool) {
   @memory[job.output] = :picture(job.stream, job.number)
 }
 
-fn Auditor.delivered(edit self, delivery: Delivery, now: Duration, is_prompt: Bool) {
+fn Auditor.delivered(edit self, delivery: Delivery, now: Duration, mischief: Mischief) {
   report = delivery.report
   frame = @frame(report.stream, report.number)
   log = @logs[report.stream]
@@ -132,14 +160,12 @@ fn Auditor.delivered(edit self, delivery: Delivery, now: Duration, is_prompt: Bo
   match report.outcome {
     :shown => { expect now - frame.display_at <= tolerance }
     :late(delay) => { expect delay == now - frame.display_at and delay > tolerance }
-    :dropped(:failed) => { expect history.has_failed }
-    :dropped(:lost_reference(number)) => { expect frame.references.has(number) }
-    :dropped(_) => {}
+    :dropped(reason) => @check_reason(frame, history, reason, mischief)
   }
 
   // Nothing holds up a frame that's ready in time, once all that come before it have been
   // submitted or skipped.
-  if is_prompt and history.finished_at is some(at) and at <= frame.display_at {
+  if not mischief.has_slow_viewer and history.finished_at is some(at) and at <= frame.display_at {
     earlier_count = log.histories.count(
       (number, other) => number < report.number and other.submitted_at <= frame.display_at
     )
@@ -153,6 +179,25 @@ fn Auditor.delivered(edit self, delivery: Delivery, now: Duration, is_prompt: Bo
   @check_picture(delivery)
   @history(report.stream, report.number).outcome = report.outcome
   @logs[report.stream].reported.push(report.number)
+  @waiting.swap_remove((report.stream, report.number))
+}
+
+// A reason has to name something that really stood in the frame's way. Whether a frame could have
+// been on time is only known when costs are exact.
+fn Auditor.check_reason(self, frame: Frame, history: History, reason: Reason, mischief: Mischief) {
+  match reason {
+    :failed => { expect history.has_failed }
+    :lost_reference(number) => { expect frame.references.has(number) }
+    :no_buffer => { expect history.saw_empty_pool }
+    :too_late => if mischief.has_exact_costs() {
+      expect history.is_started or not history.had_chance
+    }
+    :overload => {
+      expect history.saw_rivals
+      least_delay = history.submitted_at + frame.cost - frame.display_at
+      if mischief.has_exact_costs() { expect least_delay <= @settings.tolerance }
+    }
+  }
 }
 
 // How long it's been since the viewer first missed a picture, if there's been none since.
@@ -200,6 +245,9 @@ type Mischief {
   has_slow_viewer: Bool,
 }
 
+// A slow viewer also holds up the clock, which makes jobs seem to take longer.
+fn Mischief.has_exact_costs(self) -> Bool { not @has_bad_workers and not @has_slow_viewer }
+
 type Running { ends_at: Duration, job: Job }
 type Viewing { ends_at: Duration, delivery: Delivery }
 
@@ -233,8 +281,10 @@ fn audit(world: World, mischief: Mischief, edit rng: Rng) {
     }
 
     var has_delivered = false
-    while take scheduler.deliver(now) is some(delivery) {
-      auditor.delivered(delivery, now, is_prompt: not mischief.has_slow_viewer)
+    loop {
+      auditor.survey(scheduler.free_buffers(), now)
+      delivery = scheduler.deliver(now) else break
+      auditor.delivered(delivery, now, mischief)
       view_time = if mischief.has_slow_viewer { 1ms * rng.below(60) } else { 0s }
       viewing.push(Viewing { ends_at: now + view_time, delivery })
       has_delivered = true
@@ -264,11 +314,11 @@ fn audit(world: World, mischief: Mischief, edit rng: Rng) {
       }
     }
 
-    while take scheduler.start(now) is some(job) {
+    loop {
+      auditor.survey(scheduler.free_buffers(), now)
+      job = scheduler.start(now) else break
       auditor.started(job)
-      if not mischief.has_bad_workers and not mischief.has_slow_viewer {
-        auditor.check_worth(job, now)
-      }
+      if mischief.has_exact_costs() { auditor.check_worth(job, now) }
 
       took = if not mischief.has_bad_workers {
         job.cost
@@ -305,6 +355,22 @@ fn audit(world: World, mischief: Mischief, edit rng: Rng) {
 }
 
 test "the rules hold in any world" (seed: u64, mischief: Mischief) {
+  var rng = random.new(seed)
+  audit(random_world(edit rng), mischief, edit rng)
+}
+
+// Each of these once had a drop with the wrong reason.
+test "the rules hold in the worlds that have broken them" {
+  (seed, is_awkward): (u64, Bool) =
+    each((59397, false), (3276800100, false), (18401272807348665183, true))
+
+  mischief = Mischief {
+    has_bad_workers: is_awkward,
+    has_slow_source: is_awkward,
+    has_careless_source: is_awkward,
+    has_slow_viewer: is_awkward,
+  }
+
   var rng = random.new(seed)
   audit(random_world(edit rng), mischief, edit rng)
 }
