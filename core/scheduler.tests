@@ -182,3 +182,18 @@ test "an idle worker doesn't rest on a plan whose urgent frames have been droppe
   scheduler.finish(failing, 10ms, succeeded: false)
   _ = scheduler.must_start(2, 10ms)
 }
+
+test "once a stream is closed, a picture beyond a gap will free its buffer, so there's no jam" {
+  var scheduler = Scheduler(Settings { streams: 2, workers: 1, buffers: 2, tolerance: 0s })
+  scheduler.must_submit(0, 0, frame(50, 1))
+  scheduler.must_submit(0, 2, frame(60, 1))
+  scheduler.close(0)
+  scheduler.must_submit(1, 0, frame(10, 1), uses: 1)
+  scheduler.must_submit(1, 1, frame(100, 1, [0]))
+  scheduler.finish(scheduler.must_start(0, 0s), 1ms)
+  scheduler.finish(scheduler.must_start(0, 1ms), 2ms, succeeded: false)
+  scheduler.finish(scheduler.must_start(2, 2ms), 3ms)
+  expect scheduler.outcomes(10ms) == [:shown] and scheduler.start(10ms) is none
+  expect scheduler.outcomes(60ms) == [:dropped(:failed), :shown]
+  _ = scheduler.must_start(1, 60ms)
+}

@@ -238,7 +238,7 @@ fn Stream.forget_if_unused(edit self, number: Int, edit pool: Pool) {
 // Whether a picture will go out without any more work being done.
 pub fn Stream.has_picture_coming(self) -> Bool {
   slot = @ready.union(@running).union(@waiting).first_from(@head()) else return false
-  @ready.has(slot) and @number_in(slot) < @first_missing()
+  @ready.has(slot) and (@is_closed or @number_in(slot) < @first_missing())
 }
 
 fn Stream.first_missing(self) -> Int { @next + @submitted.run_from(@head()) }
