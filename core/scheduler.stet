@@ -263,8 +263,7 @@ fn Scheduler.handle_overdue(edit self, step: Step, now: Duration) {
     @planner.blame(step, @last_chance(step), @shortage)
   }
 
-  reason = if @was_jammed { Reason.no_buffer } else { @planner.reason(step) }
-  @streams[step.stream].drop(step.slot, reason, edit @pool)
+  @streams[step.stream].drop(step.slot, @planner.reason(step), edit @pool)
   if @idle_workers.size == @settings.workers { @pace.doubt() }
   @note_change(step.stream)
 }

@@ -1,4 +1,4 @@
-import framedrop { Frame, Refused, Settings, Tally, rehearse }
+import framedrop { Frame, Reason, Refused, Settings, Tally, rehearse }
 import ../samples/broadcasts { Recipe }
 
 test "a machine that keeps up shows every frame" {
@@ -36,4 +36,21 @@ test "a tally counts each outcome, and the longest freeze" {
 
   tally = Tally.of(rehearse(Settings { workers: 1, buffers: 2 }, [frames]))
   expect "{tally}" == "1 shown, 1 late, 1 dropped, longest freeze 60 ms"
+}
+
+test "a frame doesn't inherit the reason of the one that had its slot" {
+  (settings, reason): (Settings, Reason) = each(
+    (Settings { workers: 1, buffers: 8 }, :overload),
+    (Settings { workers: 2, buffers: 1 }, :no_buffer),
+  )
+
+  // Only one of the first two can be on time, and neither of the two that reuse their slots.
+  frames = List.filled_by(66, number => Frame {
+    display_at: 100ms * max(number, 1),
+    cost: if number < 2 { 90ms } else if number < 64 { 1ms } else { 1h },
+  })
+
+  outcomes = rehearse(settings, [frames]).map(report => report.outcome)
+  expect outcomes[..2].has(:dropped(reason))
+  expect outcomes[64..].all(outcome => outcome == :dropped(:too_late))
 }
