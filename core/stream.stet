@@ -15,6 +15,7 @@ pub type Stage =
 
 pub type Entry {
   pub readonly stage: Stage = :vacant,
+  pub readonly number: Size = 0,
   pub readonly display_at: Duration = 0s,
   pub readonly cost: Duration = 0s,
   pub readonly needs: Slots = no_slots,       // its references that haven't finished
@@ -56,9 +57,8 @@ pub fn Stream.new(index: Size, settings: Settings) -> Stream {
 
 pub fn Stream.head(self) -> Slot { slot_of(@next) }
 
-pub fn Stream.number_in(self, slot: Slot) -> Size {
-  @next + (slot + slot_count - @head()) % slot_count
-}
+// The number of the frame that's in a slot, which mustn't be vacant.
+pub fn Stream.number_in(self, slot: Slot) -> Size { @entries[slot].number }
 
 pub fn Stream.is_done(self) -> Bool { @is_closed and @submitted.is_empty() }
 
@@ -96,6 +96,7 @@ pub fn Stream.submit(edit self, packet: Packet, edit pool: Pool) -> Bool fails R
 
   for needed in copy needs { @entries[needed].dependents.add(slot) }
   edit entry = @entries[slot]
+  entry.number = packet.number
   entry.display_at = packet.frame.display_at
   entry.cost = packet.frame.cost
   entry.needs = needs
@@ -176,7 +177,7 @@ pub fn Stream.start(
 
 // Whether a frame that was started is still wanted. It isn't if it has been dropped since.
 pub fn Stream.is_running(self, number: Size) -> Bool {
-  0 <= number - @next < slot_count and @running.has(slot_of(number))
+  @running.has(slot_of(number)) and @number_in(slot_of(number)) == number
 }
 
 // Records that a running frame's picture is in `buffer`, and adds the holds that keep it there.
