@@ -1,5 +1,8 @@
 // The whole pipeline as one value, with no threads and no clock. Its caller says what time it is,
 // does the jobs that it hands out, and shows what it delivers.
+
+part scheduler_promises
+
 import ./frames { Packet, Refused }
 import ./pace { Pace }
 import ./planner { Booking, Planner, Shortage, Step }
@@ -56,8 +59,18 @@ pub type Scheduler {
   shortage: Shortage = Shortage {},
   unblocked: List<Step> = [],  // frames that may have become startable since the last `start`
 }
+  claim @streams.size == @settings.streams
+  claim every index, stream in @streams { stream.index == index and stream.is_valid() }
+  claim @open_count == @streams.count(stream => not stream.is_done())
+  claim every method except [submit] { @has_same_packets(old self, but_for: none) }
+  claim every method except [deliver] { @has_same_reports(old self, but_for: none) }
+  claim every method except [submit, start, begin, finish] {
+    @has_only_dropped(old self, but_for: none)
+  }
 
 pub fn Scheduler.new(settings: Settings) -> Scheduler {
+  claim every stream in result.streams { stream.packets.is_empty() }
+
   Scheduler {
     settings,
     streams: List.filled_by(settings.streams, index => Stream(index, settings)),
@@ -73,6 +86,17 @@ pub fn Scheduler.new(settings: Settings) -> Scheduler {
 // Adds a frame. Returns false, and changes nothing, if its stream's window is full. Try again after
 // that stream's next delivery.
 pub fn Scheduler.submit(edit self, packet: Packet) -> Bool fails Refused {
+  claim if succeeds and result {
+    before = (old @streams)[packet.stream].packets
+    not before.has(packet.number)
+      and identical(@streams[packet.stream].packets, before.with_entry(packet.number, packet))
+  } else {
+    identical(self, old self)
+  }
+
+  claim @has_same_packets(old self, but_for: packet.stream)
+  claim @has_only_dropped(old self, but_for: (packet.stream, packet.number))
+
   Packet { stream, number, .. } = packet
   if stream >= @streams.size { fail Refused { stream, number, problem: :unknown_stream } }
   if not @streams[stream].submit(packet, edit @pool) { return false }
@@ -105,6 +129,12 @@ pub fn Scheduler.free_buffers(self) -> Size { @pool.free_count() }
 // Returns a job for an idle worker, if there's one that should start now. Ask again after any other
 // call that changes the scheduler, even a `deliver` that returned none.
 pub fn Scheduler.start(edit self, now: Duration) -> Job? {
+  claim if result is some(job) {
+    @has_only_dropped(old self, but_for: (job.stream, job.number))
+  } else {
+    @has_only_dropped(old self, but_for: none)
+  }
+
   @resting_until = forever
   @take_stock(now)
   if @idle_workers.is_empty() { return none }
@@ -181,6 +211,8 @@ fn Scheduler.find_startable(edit self) -> Int? {
 }
 
 fn Scheduler.begin(edit self, step: Step, now: Duration) -> Job {
+  claim @has_only_dropped(old self, but_for: (result.stream, result.number))
+
   worker = @idle_workers.pop() else panic("there's an idle worker")
   output = @pool.acquire() else panic("there's a free buffer")
   edit stream = @streams[step.stream]
@@ -200,6 +232,8 @@ fn Scheduler.begin(edit self, step: Step, now: Duration) -> Job {
 
 // Takes back a job. If it didn't succeed, its frame is dropped, along with all that needs it.
 pub fn Scheduler.finish(edit self, take job: Job, now: Duration, succeeded: Bool = true) {
+  claim @has_only_dropped(old self, but_for: (job.stream, job.number))
+
   edit stream = @streams[job.stream]
   if stream.is_running(job.number) {
     slot = slot_of(job.number)
@@ -231,6 +265,15 @@ pub fn Scheduler.next_due(self) -> Duration? {
 
 // Returns a frame that's due. Call it until it returns none, and release each delivery.
 pub fn Scheduler.deliver(edit self, now: Duration) -> Delivery? {
+  claim if result is some(delivery) {
+    index = delivery.report.stream
+    index < @streams.size
+      and @streams[index].reports == (old @streams)[index].reports + [delivery.report]
+      and @has_same_reports(old self, but_for: index)
+  } else {
+    @has_same_reports(old self, but_for: none)
+  }
+
   if @resting_until <= now { @resting_until = forever }
   while @agenda.least().key <= min(now, forever - 1us) {
     index = @agenda.least().index

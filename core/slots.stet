@@ -13,17 +13,33 @@ Slots is Equal
 
 pub const no_slots = Slots {}
 
-pub fn Slots.of(slot: Slot) -> Slots { Slots { bits: u64(1) << slot } }
+pub fn Slots.of(slot: Slot) -> Slots {
+  claim every other in 0..slot_count { result.has(other) == (other == slot) }
 
-pub fn Slots.is_empty(self) -> Bool { @bits == 0 }
+  Slots { bits: u64(1) << slot }
+}
+
+pub fn Slots.is_empty(self) -> Bool {
+  claim result == every slot in 0..slot_count { not @has(slot) }
+
+  @bits == 0
+}
 
 pub fn Slots.size(self) -> Int { @bits.count_ones() }
 
 pub fn Slots.has(self, slot: Slot) -> Bool { (@bits >> slot) & 1 == 1 }
 
-pub fn Slots.add(edit self, slot: Slot) { @bits |= u64(1) << slot }
+pub fn Slots.add(edit self, slot: Slot) {
+  claim every other in 0..slot_count { @has(other) == (other == slot or (old self).has(other)) }
 
-pub fn Slots.remove(edit self, slot: Slot) { @bits &= ~(u64(1) << slot) }
+  @bits |= u64(1) << slot
+}
+
+pub fn Slots.remove(edit self, slot: Slot) {
+  claim every other in 0..slot_count { @has(other) == (other != slot and (old self).has(other)) }
+
+  @bits &= ~(u64(1) << slot)
+}
 
 pub fn Slots.union(self, other: Slots) -> Slots { Slots { bits: @bits | other.bits } }
 
@@ -36,6 +52,11 @@ pub fn Slots.differing_from(self, other: Slots) -> Slots { Slots { bits: @bits ^
 // Removes the members one at a time, in no useful order.
 pub Slots is Iterator {
   fn next(edit self) -> Slot? {
+    claim if result is some(slot) { (old self).has(slot) } else { (old self).is_empty() }
+    claim every other in 0..slot_count {
+      @has(other) == (other != result and (old self).has(other))
+    }
+
     if @bits == 0 { return none }
     slot = @bits.trailing_zeros()
     @bits &= @bits - 1
@@ -45,9 +66,24 @@ pub Slots is Iterator {
 
 // The rest go by the ring's order, which starts at `head` and wraps around.
 
+// How far round the ring a slot is.
+pub spec fn distance(head: Slot, slot: Slot) -> Slot {
+  if slot >= head { slot - head } else { slot + slot_count - head }
+}
+
 pub fn Slots.first_from(self, head: Slot) -> Slot? {
+  claim if result is some(slot) { @has(slot) } else { @is_empty() }
+  claim every other in 0..slot_count {
+    if result is some(slot) and @has(other) { distance(head, slot) <= distance(head, other) }
+  }
+
   if @bits == 0 { return none }
-  (head + @bits.rotate_right(head).trailing_zeros()) % slot_count
+  turned = Slots { bits: @bits.rotate_right(head) }
+  prove every slot in 0..slot_count { @has(slot) == turned.has(distance(head, slot)) } by bits
+  first = turned.bits.trailing_zeros()
+  prove first < slot_count and turned.has(first)
+  prove every other in 0..first { not turned.has(other) }
+  (head + first) % slot_count
 }
 
 pub fn Slots.last_from(self, head: Slot) -> Slot? {
@@ -57,8 +93,8 @@ pub fn Slots.last_from(self, head: Slot) -> Slot? {
 
 // The members that come before `slot`.
 pub fn Slots.before(self, slot: Slot, head: Slot) -> Slots {
-  distance = (slot + slot_count - head) % slot_count
-  Slots { bits: @bits & ((u64(1) << distance) - 1).rotate_left(head) }
+  count = (slot + slot_count - head) % slot_count
+  Slots { bits: @bits & ((u64(1) << count) - 1).rotate_left(head) }
 }
 
 // The members that come after `slot`.

@@ -1,5 +1,8 @@
 // One broadcast's frames, from their submission to their report. This module keeps the pipeline's
 // promises about references, buffers and order, whichever frames its caller starts or drops.
+
+part stream_invariants, stream_promises
+
 import ./frames { Packet, Problem, Refused }
 import ./pool { Buffer, Pool }
 import ./reports { Outcome, Reason, Report }
@@ -34,7 +37,7 @@ type Picture = unfinished | held(Buffer) | lost
 
 // The frames are numbered from `next`, and each is in the slot that its number gives.
 pub type Stream {
-  index: Size,
+  pub readonly index: Size,
   settings: Settings,
   next: Size = 0,  // the number of the frame that's to be reported next
   pub readonly entries: List<Entry>,
@@ -49,9 +52,17 @@ pub type Stream {
   last_display_at: Duration? = none,
   pub readonly frozen_since: Duration? = none,
   is_closed: Bool = false,
+
+  // Its history, which only proofs can read.
+  pub readonly packets: ProofOnly<SpecMap<Int, Packet>> = proof_only(SpecMap()),  // all it accepted
+  stages: ProofOnly<SpecMap<Int, Stage>> = proof_only(SpecMap()),
+  pub readonly reports: ProofOnly<List<Report>> = proof_only([]),
 } where entries.size == slot_count
 
 pub fn Stream.new(index: Size, settings: Settings) -> Stream {
+  claim result.is_valid() and result.packets.is_empty() and not result.is_done()
+  claim result.index == index
+
   Stream { index, settings, entries: List.filled(slot_count, Entry {}) }
 }
 
@@ -64,6 +75,21 @@ pub fn Stream.is_done(self) -> Bool { @is_closed and @submitted.is_empty() }
 
 // Adds a frame. Returns false, and changes nothing, if it has to wait for earlier ones' reports.
 pub fn Stream.submit(edit self, packet: Packet, edit pool: Pool) -> Bool fails Refused {
+  proved require @is_valid()
+  claim @is_valid()
+  claim if succeeds and result {
+    not (old @packets).has(packet.number)
+      and identical(@packets, (old @packets).with_entry(packet.number, packet))
+  } else {
+    identical(self, old self) and identical(pool, old pool)
+  }
+
+  claim every number: Int {
+    number == packet.number or @is_same_or_dropped(old self, number)
+  }
+
+  claim @is_done() == (old self).is_done()
+
   if @problem_with(packet) is some(problem) {
     fail Refused { stream: @index, number: packet.number, problem }
   }
@@ -102,12 +128,19 @@ pub fn Stream.submit(edit self, packet: Packet, edit pool: Pool) -> Bool fails R
   entry.needs = needs
   entry.references.clear()
   entry.references.extend(packet.frame.references)
+  @packets = proof_only(@packets.with_entry(packet.number, packet))
   @set_stage(slot, :waiting)
   if lost is some(number) { @drop(slot, :lost_reference(number), edit pool) }
   true
 }
 
 fn Stream.problem_with(self, packet: Packet) -> Problem? {
+  claim if result is none {
+    not @is_closed
+      and packet.number >= @next
+      and if packet.number - @next < @settings.window { not @submitted.has(slot_of(packet.number)) }
+  }
+
   Packet { number, frame, .. } = packet
   if @is_closed { return :stream_closed }
   if frame.cost < 0s { return :negative_cost }
@@ -144,6 +177,10 @@ fn Stream.is_in_order(self, slot: Slot, display_at: Duration) -> Bool {
 
 // Says that no more frames will come. Uses that were still expected are given up.
 pub fn Stream.close(edit self, edit pool: Pool) {
+  proved require @is_valid()
+  claim @is_valid()
+  claim every number: Int { @stage_of(number) == (old self).stage_of(number) }
+
   @is_closed = true
   @kept_count = 0
   @awaited = no_slots
@@ -163,6 +200,18 @@ pub fn Stream.start(
   edit pool: Pool,
 ) -> List<Buffer> {
   require @waiting.has(slot), @entries[slot].needs.is_empty()
+  proved require @is_valid()
+  claim @is_valid()
+  claim every number: Int {
+    @stage_of(number)
+      == if number == old @number_in(slot) {
+        :running(expected_end)
+      } else {
+        (old self).stage_of(number)
+      }
+  }
+
+  claim @is_done() == (old self).is_done()
 
   inputs = @entries[slot].references.map(number => {
     :held(buffer) = @reference(number).picture else panic("its references have finished")
@@ -183,6 +232,14 @@ pub fn Stream.is_running(self, number: Size) -> Bool {
 // Records that a running frame's picture is in `buffer`, and adds the holds that keep it there.
 pub fn Stream.finish(edit self, slot: Slot, buffer: Buffer, edit pool: Pool) {
   require @running.has(slot)
+  proved require @is_valid()
+  claim @is_valid()
+  claim every number: Int {
+    @stage_of(number)
+      == if number == old @number_in(slot) { :ready(buffer) } else { (old self).stage_of(number) }
+  }
+
+  claim @is_done() == (old self).is_done()
 
   pool.hold(buffer)
   @set_stage(slot, :ready(buffer))
@@ -199,11 +256,21 @@ pub fn Stream.finish(edit self, slot: Slot, buffer: Buffer, edit pool: Pool) {
 // Drops an unfinished frame, and everything that needs it.
 pub fn Stream.drop(edit self, slot: Slot, reason: Reason, edit pool: Pool) {
   require @waiting.has(slot) or @running.has(slot)
+  proved require @is_valid()
+  claim @is_valid()
+  claim every number: Int { @is_same_or_dropped(old self, number) }
+  claim @is_done() == (old self).is_done()
 
   @drop_alone(slot, reason, edit pool)
   var broken = Slots.of(slot)
   while broken.next() is some(lost) {
+    invariant @is_valid() and @is_done() == (old self).is_done()
+    invariant every number: Int { @is_same_or_dropped(old self, number) }
+
     for dependent in copy @entries[lost].dependents {
+      invariant @is_valid() and @is_done() == (old self).is_done()
+      invariant every number: Int { @is_same_or_dropped(old self, number) }
+
       @drop_alone(dependent, :lost_reference(@number_in(lost)), edit pool)
       broken.add(dependent)
     }
@@ -211,6 +278,11 @@ pub fn Stream.drop(edit self, slot: Slot, reason: Reason, edit pool: Pool) {
 }
 
 fn Stream.drop_alone(edit self, slot: Slot, reason: Reason, edit pool: Pool) {
+  require @waiting.has(slot) or @running.has(slot)
+  proved require @is_valid()
+  claim @is_valid() and @is_done() == (old self).is_done()
+  claim every number: Int { @is_same_or_dropped(old self, number) }
+
   if @waiting.has(slot) { @stop_waiting(slot, edit pool) }
   if edit @references.get(@number_in(slot)) is some(reference) { reference.picture = :lost }
   @set_stage(slot, :dropped(reason))
@@ -266,6 +338,17 @@ pub fn Stream.sole_users(self) -> List<Slots> {
 // Reports the next frame, if it's due and either ready or dropped. If it has a picture, the hold on
 // that passes to the caller.
 pub fn Stream.deliver(edit self, now: Duration) -> (Report, Buffer?)? {
+  proved require @is_valid()
+  claim @is_valid()
+  claim if result is some((report, _)) {
+    report.stream == @index and @reports == old @reports + [report]
+  } else {
+    identical(self, old self)
+  }
+
+  claim every number: Int { @stage_of(number) == (old self).stage_of(number) }
+  claim if result is not none { not (old self).is_done() }
+
   Entry { stage, display_at, .. } = @entries[@head()]
   if now < display_at { return none }
 
@@ -283,12 +366,16 @@ pub fn Stream.deliver(edit self, now: Duration) -> (Report, Buffer?)? {
   @awaited.remove(@head())
   @set_stage(@head(), :vacant)
   @next += 1
+  @reports = proof_only(@reports + [report])
   @skip_missing()
   (report, picture)
 }
 
 // Once the stream is closed, there's no point in waiting for a frame that wasn't submitted.
 fn Stream.skip_missing(edit self) {
+  proved require @has_sound_ring() and @has_sound_reports()
+  claim @is_valid()
+
   if @is_closed and @submitted.first_from(@head()) is some(slot) { @next = @number_in(slot) }
 }
 
@@ -307,6 +394,10 @@ fn Stream.set_stage(edit self, slot: Slot, stage: Stage) {
     :running(_) => @running.remove(slot)
     :ready(_) => @ready.remove(slot)
     :dropped(_) => {}
+  }
+
+  if stage is not :vacant {
+    @stages = proof_only(@stages.with_entry(@number_in(slot), stage))
   }
 
   match stage {

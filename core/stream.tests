@@ -123,6 +123,17 @@ fn timed(number: Size, display_at: Duration, cost: Duration = 1ms) -> Packet {
   Packet { stream: 0, number, frame: Frame { display_at, cost } }
 }
 
+// Compares all but the history, which tests don't keep.
+fn Stream.is_same_as(self, other: Stream) -> Bool {
+  (@index, @settings, @next, @entries, @queue)
+      == (other.index, other.settings, other.next, other.entries, other.queue)
+    and (@submitted, @waiting, @running, @ready, @awaited)
+      == (other.submitted, other.waiting, other.running, other.ready, other.awaited)
+    and (@references, @kept_count) == (other.references, other.kept_count)
+    and (@last_display_at, @frozen_since, @is_closed)
+      == (other.last_display_at, other.frozen_since, other.is_closed)
+}
+
 test "a bad frame is refused, and changes nothing" {
   var rig = Rig()
   for each in [packet(0, uses: 1), packet(2)] { rig.submit(each) }
@@ -147,7 +158,7 @@ test "a bad frame is refused, and changes nothing" {
 
   before = copy rig
   expect rig.submit(bad) fails Refused { stream: 0, number: bad.number, problem }
-  expect rig == before
+  expect rig.stream.is_same_as(before.stream) and rig.pool == before.pool
 }
 
 test "uses that never come can't pile up" {

@@ -1,0 +1,41 @@
+// What a scheduler promises, whichever frames its planner picks. Its methods' claims tie each
+// stream's history to what the caller has put in and got out.
+part of scheduler
+
+pub proof fn each_frame_is_reported_once(scheduler: Scheduler) {
+  claim every stream in scheduler.streams {
+    stream.reports_each_frame_once() and stream.reports_truly()
+  }
+
+  claim scheduler.is_done() == every stream in scheduler.streams { stream.is_done() }
+
+  prove every each in scheduler.streams {
+    each.reports_each_frame_once() and each.reports_truly()
+  } by {
+    stream.promises_are_kept(each)
+  }
+}
+
+// Whether every stream, but for one, has accepted just the packets that it had in `before`.
+spec fn Scheduler.has_same_packets(self, before: Scheduler, but_for: Size?) -> Bool {
+  @streams.size == before.streams.size and every index, stream in @streams {
+    index == but_for or identical(stream.packets, before.streams[index].packets)
+  }
+}
+
+spec fn Scheduler.has_same_reports(self, before: Scheduler, but_for: Size?) -> Bool {
+  @streams.size == before.streams.size and every index, stream in @streams {
+    index == but_for or stream.reports == before.streams[index].reports
+  }
+}
+
+// Whether the only thing that has happened to any frame, but for one, is that it was dropped
+// unfinished.
+spec fn Scheduler.has_only_dropped(self, before: Scheduler, but_for: (Size, Size)?) -> Bool {
+  @streams.size == before.streams.size and every index, stream in @streams {
+    every number: Int {
+      (but_for is some((its_stream, its_number)) and index == its_stream and number == its_number)
+        or stream.is_same_or_dropped(before.streams[index], number)
+    }
+  }
+}
