@@ -135,6 +135,8 @@ pub fn Scheduler.start(edit self, now: Duration) -> Job? {
     @has_only_dropped(old self, but_for: none)
   }
 
+  claim if result is some(job) { @has_started(old self, job) }
+
   @resting_until = forever
   @take_stock(now)
   if @idle_workers.is_empty() { return none }
@@ -191,6 +193,10 @@ fn Scheduler.may_have_more_work(self) -> Bool {
 // Finds the plan's first frame whose references have finished. A buffer is kept back for each frame
 // that it overtakes, so that working ahead never takes one from a more urgent frame.
 fn Scheduler.find_startable(edit self) -> Int? {
+  claim if result is some(at) {
+    0 <= at < @bookings.size and @is_startable(@bookings[at].step)
+  }
+
   var at = 0
   while at < min(@bookings.size, @pool.free_count()) {
     step = @bookings[at].step
@@ -212,6 +218,8 @@ fn Scheduler.find_startable(edit self) -> Int? {
 
 fn Scheduler.begin(edit self, step: Step, now: Duration) -> Job {
   claim @has_only_dropped(old self, but_for: (result.stream, result.number))
+  proved require @is_startable(step)
+  claim @has_started(old self, result)
 
   worker = @idle_workers.pop() else panic("there's an idle worker")
   output = @pool.acquire() else panic("there's a free buffer")
@@ -233,6 +241,7 @@ fn Scheduler.begin(edit self, step: Step, now: Duration) -> Job {
 // Takes back a job. If it didn't succeed, its frame is dropped, along with all that needs it.
 pub fn Scheduler.finish(edit self, take job: Job, now: Duration, succeeded: Bool = true) {
   claim @has_only_dropped(old self, but_for: (job.stream, job.number))
+  claim @has_finished(old self, job, succeeded)
 
   edit stream = @streams[job.stream]
   if stream.is_running(job.number) {

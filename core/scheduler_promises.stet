@@ -16,6 +16,49 @@ pub proof fn each_frame_is_reported_once(scheduler: Scheduler) {
   }
 }
 
+pub proof fn references_come_first(scheduler: Scheduler) {
+  claim every each in scheduler.streams { each.starts_after_references() } by {
+    stream.promises_are_kept(each)
+  }
+}
+
+pub proof fn a_drop_takes_all_that_needs_it(scheduler: Scheduler) {
+  claim every each in scheduler.streams {
+    each.drops_all_dependents() and each.has_true_reasons()
+  } by {
+    stream.promises_are_kept(each)
+  }
+}
+
+spec fn Scheduler.is_startable(self, step: Step) -> Bool {
+  @streams.get(step.stream) is some(stream)
+    and stream.waiting.has(step.slot)
+    and stream.entries[step.slot].needs.is_empty()
+}
+
+// The job is for a frame that was waiting, and its inputs are its references' finished pictures.
+spec fn Scheduler.has_started(self, before: Scheduler, job: Job) -> Bool {
+  before.streams.get(job.stream) is some(was)
+    and @streams.get(job.stream) is some(stream)
+    and was.stage_of(job.number) is :waiting
+    and stream.stage_of(job.number) is :running(_)
+    and was.are_pictures_for(job.number, job.inputs)
+}
+
+// The job's frame has its picture or is dropped, unless it was dropped while the job ran.
+spec fn Scheduler.has_finished(self, before: Scheduler, job: Job, succeeded: Bool) -> Bool {
+  before.streams.get(job.stream) is some(was)
+    and @streams.get(job.stream) is some(stream)
+    and stream.stage_of(job.number)
+      == if was.stage_of(job.number) is not :running(_) {
+        was.stage_of(job.number)
+      } else if succeeded {
+        :ready(job.output)
+      } else {
+        :dropped(:failed)
+      }
+}
+
 // Whether every stream, but for one, has accepted just the packets that it had in `before`.
 spec fn Scheduler.has_same_packets(self, before: Scheduler, but_for: Size?) -> Bool {
   @streams.size == before.streams.size and every index, stream in @streams {

@@ -96,9 +96,25 @@ pub fn Stream.submit(edit self, packet: Packet, edit pool: Pool) -> Bool fails R
 
   if packet.number - @next >= @settings.window { return false }
 
-  slot = slot_of(packet.number)
+  (needs, lost) = @take_uses(packet.frame.references)
+  @enter(packet, needs)
+  if lost is some(number) {
+    @drop_alone(slot_of(packet.number), :lost_reference(number), edit pool)
+  }
+
+  true
+}
+
+// Counts a new frame's uses of its references. Returns the unfinished ones, and any that's lost.
+fn Stream.take_uses(edit self, numbers: [Int]) -> (Slots, Size?) {
+  claim every number: Int { @picture_of(number) == (old self).picture_of(number) }
+  claim @sorts_references(numbers, result.0, result.1)
+
   var needs = no_slots, lost: Size? = none
-  for number in packet.frame.references {
+  for at, number in numbers {
+    invariant every other: Int { @picture_of(other) == (old self).picture_of(other) }
+    invariant @sorts_references(numbers[..at], needs, lost)
+
     edit reference = @reference(number)
     reference.uses_to_come -= 1
     reference.uses_waiting += 1
@@ -114,24 +130,59 @@ pub fn Stream.submit(edit self, packet: Packet, edit pool: Pool) -> Bool fails R
     }
   }
 
+  (needs, lost)
+}
+
+// Puts a new frame in its slot, to wait for the frames that it needs.
+fn Stream.enter(edit self, packet: Packet, needs: Slots) {
+  spec its_slot = slot_of(packet.number)
+  proved require @is_sound() and not @is_closed
+  proved require @next <= packet.number < @next + slot_count and not @submitted.has(its_slot)
+  proved require @are_unfinished_among(packet.frame.references, needs)
+  claim @is_sound() and @has_entered(old self, packet, needs)
+
+  slot = slot_of(packet.number)
   if packet.uses > 0 {
     @references[packet.number] = Reference { picture: :unfinished, uses_to_come: packet.uses }
     @kept_count += 1
     @awaited.add(slot)
   }
 
-  for needed in copy needs { @entries[needed].dependents.add(slot) }
+  @link(slot, needs)
   edit entry = @entries[slot]
   entry.number = packet.number
   entry.display_at = packet.frame.display_at
   entry.cost = packet.frame.cost
-  entry.needs = needs
   entry.references.clear()
   entry.references.extend(packet.frame.references)
   @packets = proof_only(@packets.with_entry(packet.number, packet))
   @set_stage(slot, :waiting)
-  if lost is some(number) { @drop(slot, :lost_reference(number), edit pool) }
-  true
+
+  prove (old self).stage_of(packet.number) is :vacant
+  prove @has_entered(old self, packet, needs)
+  prove every number: Int {
+    number == packet.number or @references_of(number) == (old self).references_of(number)
+  }
+
+  prove @has_sound_ring()
+  prove @has_sound_reports()
+  prove @has_sound_pictures()
+  prove @has_mirrored_links()
+  prove @has_sound_links()
+  prove @has_true_reasons()
+  prove @starts_after_references()
+}
+
+// Makes a frame a dependent of each frame that it needs.
+fn Stream.link(edit self, slot: Slot, needs: Slots) {
+  claim @has_linked(old self, slot, needs, no_slots)
+
+  @entries[slot].needs = needs
+  for needed in copy needs {
+    invariant @has_linked(old self, slot, needs, _rest)
+
+    @entries[needed].dependents.add(slot)
+  }
 }
 
 fn Stream.problem_with(self, packet: Packet) -> Problem? {
@@ -185,6 +236,8 @@ pub fn Stream.close(edit self, edit pool: Pool) {
   @kept_count = 0
   @awaited = no_slots
   for number in @references.keys() {
+    invariant @has_only_forgotten(old self)
+
     @reference(number).uses_to_come = 0
     @forget_if_unused(number, edit pool)
   }
@@ -202,16 +255,10 @@ pub fn Stream.start(
   require @waiting.has(slot), @entries[slot].needs.is_empty()
   proved require @is_valid()
   claim @is_valid()
-  claim every number: Int {
-    @stage_of(number)
-      == if number == old @number_in(slot) {
-        :running(expected_end)
-      } else {
-        (old self).stage_of(number)
-      }
-  }
-
+  claim @has_moved_only(old self, slot, :running(expected_end))
   claim @is_done() == (old self).is_done()
+  proved require @waiting.has(slot) and @entries[slot].needs.is_empty()
+  claim (old self).are_pictures_for(old @number_in(slot), result)
 
   inputs = @entries[slot].references.map(number => {
     :held(buffer) = @reference(number).picture else panic("its references have finished")
@@ -234,11 +281,7 @@ pub fn Stream.finish(edit self, slot: Slot, buffer: Buffer, edit pool: Pool) {
   require @running.has(slot)
   proved require @is_valid()
   claim @is_valid()
-  claim every number: Int {
-    @stage_of(number)
-      == if number == old @number_in(slot) { :ready(buffer) } else { (old self).stage_of(number) }
-  }
-
+  claim @has_moved_only(old self, slot, :ready(buffer))
   claim @is_done() == (old self).is_done()
 
   pool.hold(buffer)
@@ -248,7 +291,30 @@ pub fn Stream.finish(edit self, slot: Slot, buffer: Buffer, edit pool: Pool) {
     reference.picture = :held(buffer)
   }
 
+  @free_dependents(slot)
+}
+
+// Stops a frame's dependents from waiting for it.
+fn Stream.free_dependents(edit self, slot: Slot) {
+  proved require @has_mirrored_links()
+  claim @has_same_frames(old self) and @has_mirrored_links()
+  claim every other in 0..slot_count {
+    every needed in 0..slot_count {
+      @needs(other, needed) == (needed != slot and (old self).needs(other, needed))
+    }
+  }
+
   for dependent in replace(edit @entries[slot].dependents, no_slots) {
+    invariant @has_same_frames(old self)
+    invariant every other in 0..slot_count {
+      every needed in 0..slot_count {
+        @needs(other, needed)
+            == ((needed != slot or _rest.has(other)) and (old self).needs(other, needed))
+          and @entries[needed].dependents.has(other)
+            == (needed != slot and (old self).needs(other, needed))
+      }
+    }
+
     @entries[dependent].needs.remove(slot)
   }
 }
@@ -256,20 +322,33 @@ pub fn Stream.finish(edit self, slot: Slot, buffer: Buffer, edit pool: Pool) {
 // Drops an unfinished frame, and everything that needs it.
 pub fn Stream.drop(edit self, slot: Slot, reason: Reason, edit pool: Pool) {
   require @waiting.has(slot) or @running.has(slot)
-  proved require @is_valid()
-  claim @is_valid()
-  claim every number: Int { @is_same_or_dropped(old self, number) }
-  claim @is_done() == (old self).is_done()
+  proved require @is_valid() and reason is not :lost_reference(_)
+  claim @is_valid() and @is_done() == (old self).is_done()
+  claim @has_dropped(old self, old @number_in(slot), reason)
 
   @drop_alone(slot, reason, edit pool)
   var broken = Slots.of(slot)
   while broken.next() is some(lost) {
-    invariant @is_valid() and @is_done() == (old self).is_done()
-    invariant every number: Int { @is_same_or_dropped(old self, number) }
+    invariant @is_sound() and @is_done() == (old self).is_done()
+    invariant @has_dropped(old self, old @number_in(slot), reason)
+    invariant every other in 0..slot_count { @awaits_references(other) }
+    invariant every other in 0..slot_count {
+      if broken.has(other) { @entries[other].stage is :dropped(_) } else { @has_no_orphans(other) }
+    }
 
     for dependent in copy @entries[lost].dependents {
-      invariant @is_valid() and @is_done() == (old self).is_done()
-      invariant every number: Int { @is_same_or_dropped(old self, number) }
+      invariant @is_sound() and @is_done() == (old self).is_done()
+      invariant @has_dropped(old self, old @number_in(slot), reason)
+      invariant every other in 0..slot_count { @awaits_references(other) }
+      invariant every other in 0..slot_count {
+        if broken.has(other) or other == lost {
+          @entries[other].stage is :dropped(_)
+        } else {
+          @has_no_orphans(other)
+        }
+      }
+
+      invariant every other in 0..slot_count { _rest.has(other) == @needs(other, lost) }
 
       @drop_alone(dependent, :lost_reference(@number_in(lost)), edit pool)
       broken.add(dependent)
@@ -278,10 +357,13 @@ pub fn Stream.drop(edit self, slot: Slot, reason: Reason, edit pool: Pool) {
 }
 
 fn Stream.drop_alone(edit self, slot: Slot, reason: Reason, edit pool: Pool) {
-  require @waiting.has(slot) or @running.has(slot)
-  proved require @is_valid()
-  claim @is_valid() and @is_done() == (old self).is_done()
-  claim every number: Int { @is_same_or_dropped(old self, number) }
+  proved require @is_sound() and is_unfinished(@entries[slot].stage)
+  proved require @is_true_reason(@number_in(slot), reason)
+  proved require every other in 0..slot_count { other == slot or @awaits_references(other) }
+  claim @is_sound() and @is_done() == (old self).is_done()
+  claim @has_moved_only(old self, slot, :dropped(reason))
+  claim every other in 0..slot_count { @awaits_references(other) }
+  claim @has_unlinked(old self, slot)
 
   if @waiting.has(slot) { @stop_waiting(slot, edit pool) }
   if edit @references.get(@number_in(slot)) is some(reference) { reference.picture = :lost }
@@ -290,11 +372,35 @@ fn Stream.drop_alone(edit self, slot: Slot, reason: Reason, edit pool: Pool) {
 
 // Ends a waiting frame's interest in its references.
 fn Stream.stop_waiting(edit self, slot: Slot, edit pool: Pool) {
+  proved require @has_mirrored_links()
+
+  @unlink(slot)
+  @end_uses(slot, edit pool)
+}
+
+fn Stream.unlink(edit self, slot: Slot) {
+  proved require @has_mirrored_links()
+  claim @has_same_frames(old self) and @has_mirrored_links() and @has_unlinked(old self, slot)
+
   for needed in replace(edit @entries[slot].needs, no_slots) {
+    invariant @has_same_frames(old self) and @has_unlinked(old self, slot)
+    invariant every dependent in 0..slot_count {
+      every other in 0..slot_count {
+        @entries[other].dependents.has(dependent)
+          == ((dependent != slot or _rest.has(other)) and (old self).needs(dependent, other))
+      }
+    }
+
     @entries[needed].dependents.remove(slot)
   }
+}
+
+fn Stream.end_uses(edit self, slot: Slot, edit pool: Pool) {
+  claim @has_only_forgotten(old self)
 
   for at in 0..@entries[slot].references.size {
+    invariant @has_only_forgotten(old self)
+
     number = @entries[slot].references[at]
     @reference(number).uses_waiting -= 1
     @forget_if_unused(number, edit pool)
@@ -374,7 +480,7 @@ pub fn Stream.deliver(edit self, now: Duration) -> (Report, Buffer?)? {
 // Once the stream is closed, there's no point in waiting for a frame that wasn't submitted.
 fn Stream.skip_missing(edit self) {
   proved require @has_sound_ring() and @has_sound_reports()
-  claim @is_valid()
+  claim @has_sound_ring() and @has_sound_reports() and @has_skipped_gaps()
 
   if @is_closed and @submitted.first_from(@head()) is some(slot) { @next = @number_in(slot) }
 }

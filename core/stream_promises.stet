@@ -29,6 +29,73 @@ spec fn is_outcome_of(outcome: Outcome, stage: Stage) -> Bool {
   if outcome is :dropped(reason) { stage == :dropped(reason) } else { stage is :ready(_) }
 }
 
+// The references that a frame's packet listed.
+pub spec fn Stream.references_of(self, number: Int) -> [Int] {
+  if @packets.get(number) is some(packet) { packet.frame.references } else { [] }
+}
+
+// A frame is only running or ready if all of its references have finished.
+pub spec fn Stream.starts_after_references(self) -> Bool {
+  every number: Int {
+    if @stage_of(number) is :running(_) | :ready(_) {
+      every reference in @references_of(number) { @stage_of(reference) is :ready(_) }
+    }
+  }
+}
+
+// Whether these are the buffers that a frame's references were finished in, in the order that it
+// lists them.
+pub spec fn Stream.are_pictures_for(self, number: Int, inputs: [Buffer]) -> Bool {
+  inputs.size == @references_of(number).size
+    and every at, reference in @references_of(number) { @stage_of(reference) == :ready(inputs[at]) }
+}
+
+// A frame that needs a dropped frame is dropped too, whichever came first.
+pub spec fn Stream.drops_all_dependents(self) -> Bool {
+  every number: Int {
+    every reference in @references_of(number) {
+      if @stage_of(reference) is :dropped(_) { @stage_of(number) is :dropped(_) }
+    }
+  }
+}
+
+// A frame is only dropped for a lost reference if it has that reference, and that was dropped.
+pub spec fn Stream.has_true_reasons(self) -> Bool {
+  every number: Int {
+    if @stage_of(number) is :dropped(reason) { @is_true_reason(number, reason) }
+  }
+}
+
+spec fn Stream.is_true_reason(self, number: Int, reason: Reason) -> Bool {
+  if reason is :lost_reference(lost) {
+    @references_of(number).has(lost) and @stage_of(lost) is :dropped(_)
+  }
+}
+
+// The rest compare a stream with how it was `before` a call.
+
+// Whether the frame in this slot has moved to this stage, and no other frame has moved.
+pub spec fn Stream.has_moved_only(self, before: Stream, slot: Slot, stage: Stage) -> Bool {
+  (every other in 0..slot_count {
+    @entries[other].number == before.entries[other].number
+      and @entries[other].stage == if other == slot { stage } else { before.entries[other].stage }
+  })
+    and every number: Int {
+      @stage_of(number)
+        == if number == before.entries[slot].number { stage } else { before.stage_of(number) }
+    }
+}
+
+// Whether this frame has been dropped for this reason, and any other only for a lost reference.
+pub spec fn Stream.has_dropped(self, before: Stream, first: Int, reason: Reason) -> Bool {
+  @stage_of(first) == :dropped(reason) and every number: Int {
+    @is_same_or_dropped(before, number)
+      and (number == first
+        or @stage_of(number) == before.stage_of(number)
+        or @stage_of(number) is :dropped(:lost_reference(_)))
+  }
+}
+
 // Whether a frame is at the same stage as it was in `before`, or else was unfinished and is
 // dropped.
 pub spec fn Stream.is_same_or_dropped(self, before: Stream, number: Int) -> Bool {
