@@ -12,6 +12,8 @@ pub type Pool { holds: List<Size>, free: List<Buffer> }
     every j in 0..i { @free[i] != @free[j] }
   }
 
+pub spec fn Pool.holds_on(self, buffer: Int) -> Int { @holds.get(buffer) else 0 }
+
 pub fn Pool.new(size: Size) -> Pool {
   claim result.holds.size == size and every count in result.holds { count == 0 }
 
@@ -51,6 +53,34 @@ pub fn Pool.release(edit self, buffer: Buffer) {
 
   @holds[buffer] -= 1
   if @holds[buffer] == 0 { @free.push(buffer) }
+}
+
+pub fn Pool.hold_all(edit self, buffers: [Buffer]) {
+  claim every buffer: Buffer {
+    @holds_on(buffer) == (old self).holds_on(buffer) + buffers.count_of(buffer)
+  }
+
+  for at, buffer in buffers {
+    invariant every other: Buffer {
+      @holds_on(other) == (old self).holds_on(other) + buffers[..at].count_of(other)
+    }
+
+    @hold(buffer)
+  }
+}
+
+pub fn Pool.release_all(edit self, buffers: [Buffer]) {
+  claim every buffer: Buffer {
+    @holds_on(buffer) == (old self).holds_on(buffer) - buffers.count_of(buffer)
+  }
+
+  for at, buffer in buffers {
+    invariant every other: Buffer {
+      @holds_on(other) == (old self).holds_on(other) - buffers[..at].count_of(other)
+    }
+
+    @release(buffer)
+  }
 }
 
 spec fn differ_only_at(before: [Size], after: [Size], buffer: Int, change: Int) -> Bool {

@@ -58,18 +58,27 @@ pub type Scheduler {
   // For giving the right reason, if a frame misses its chance between two plans.
   shortage: Shortage = Shortage {},
   unblocked: List<Step> = [],  // frames that may have become startable since the last `start`
+
+  // What the caller has been lent, and whether it has ever given back something else, such as
+  // another scheduler's job. Only proofs can read these.
+  loans: ProofOnly<List<Loan>> = proof_only([]),
+  was_misused: ProofOnly<Bool> = proof_only(false),
 }
   claim @streams.size == @settings.streams
   claim every index, stream in @streams { stream.index == index and stream.is_valid() }
   claim @open_count == @streams.count(stream => not stream.is_done())
+  claim @was_misused or @has_exact_holds()
+  claim every method except [start, begin, finish, deliver, release] { @has_same_loans(old self) }
   claim every method except [submit] { @has_same_packets(old self, but_for: none) }
+  claim every method except [close] { @has_closed(old self, only: none) }
   claim every method except [deliver] { @has_same_reports(old self, but_for: none) }
   claim every method except [submit, start, begin, finish] {
     @has_only_dropped(old self, but_for: none)
   }
 
 pub fn Scheduler.new(settings: Settings) -> Scheduler {
-  claim every stream in result.streams { stream.packets.is_empty() }
+  claim every stream in result.streams { stream.packets.is_empty() and not stream.is_closed }
+  claim result.loans == [] and not result.was_misused
 
   Scheduler {
     settings,
@@ -96,6 +105,9 @@ pub fn Scheduler.submit(edit self, packet: Packet) -> Bool fails Refused {
 
   claim @has_same_packets(old self, but_for: packet.stream)
   claim @has_only_dropped(old self, but_for: (packet.stream, packet.number))
+  claim if succeeds and result {
+    (old @streams)[packet.stream].has_promised(packet.frame.references)
+  }
 
   Packet { stream, number, .. } = packet
   if stream >= @streams.size { fail Refused { stream, number, problem: :unknown_stream } }
@@ -114,6 +126,7 @@ pub fn Scheduler.submit(edit self, packet: Packet) -> Bool fails Refused {
 // Says that a stream has no more frames. Those that it has are still reported.
 pub fn Scheduler.close(edit self, stream: Size) {
   require stream < @settings.streams
+  claim @has_closed(old self, only: stream)
 
   if @streams[stream].is_done() { return }
   @streams[stream].close(edit @pool)
@@ -136,6 +149,11 @@ pub fn Scheduler.start(edit self, now: Duration) -> Job? {
   }
 
   claim if result is some(job) { @has_started(old self, job) }
+  claim if result is some(job) {
+    @has_lent(old self, job.loan()) and @is_safe_to_overwrite(old self, job.output)
+  } else {
+    @has_same_loans(old self)
+  }
 
   @resting_until = forever
   @take_stock(now)
@@ -220,6 +238,7 @@ fn Scheduler.begin(edit self, step: Step, now: Duration) -> Job {
   claim @has_only_dropped(old self, but_for: (result.stream, result.number))
   proved require @is_startable(step)
   claim @has_started(old self, result)
+  claim @has_lent(old self, result.loan()) and @is_safe_to_overwrite(old self, result.output)
 
   worker = @idle_workers.pop() else panic("there's an idle worker")
   output = @pool.acquire() else panic("there's a free buffer")
@@ -234,7 +253,9 @@ fn Scheduler.begin(edit self, step: Step, now: Duration) -> Job {
   }
 
   @trusted_steps -= 1
+  @loans = proof_only(@loans + [inputs + [output]])
   @note_change(step.stream)
+  proof stays_unrequired(old self, self, output)
   Job { stream: step.stream, number, cost, inputs, output, worker, started_at: now }
 }
 
@@ -242,6 +263,7 @@ fn Scheduler.begin(edit self, step: Step, now: Duration) -> Job {
 pub fn Scheduler.finish(edit self, take job: Job, now: Duration, succeeded: Bool = true) {
   claim @has_only_dropped(old self, but_for: (job.stream, job.number))
   claim @has_finished(old self, job, succeeded)
+  claim @has_taken_back(old self, job.loan())
 
   edit stream = @streams[job.stream]
   if stream.is_running(job.number) {
@@ -257,8 +279,10 @@ pub fn Scheduler.finish(edit self, take job: Job, now: Duration, succeeded: Bool
     }
   }
 
-  for input in job.inputs { @pool.release(input) }
+  @pool.release_all(job.inputs)
   @pool.release(job.output)
+  @was_misused = proof_only(@was_misused or not @loans.has(job.loan()))
+  @loans = proof_only(repaid(@loans, job.loan()))
   @idle_workers.push(job.worker)
   @busy_until[job.worker] = none
   if succeeded { @pace.learn(job.cost, now - job.started_at) }
@@ -278,9 +302,16 @@ pub fn Scheduler.deliver(edit self, now: Duration) -> Delivery? {
     index = delivery.report.stream
     index < @streams.size
       and @streams[index].reports == (old @streams)[index].reports + [delivery.report]
+      and delivery.picture == @streams[index].picture_in(delivery.report.number)
       and @has_same_reports(old self, but_for: index)
   } else {
     @has_same_reports(old self, but_for: none)
+  }
+
+  claim if result is some(delivery) and delivery.picture is some(buffer) {
+    @has_lent(old self, [buffer])
+  } else {
+    @has_same_loans(old self)
   }
 
   if @resting_until <= now { @resting_until = forever }
@@ -288,7 +319,11 @@ pub fn Scheduler.deliver(edit self, now: Duration) -> Delivery? {
     index = @agenda.least().index
     if @streams[index].deliver(now) is some((report, picture)) {
       if @streams[index].is_done() { @open_count -= 1 }
-      if picture is not none { @lent_count += 1 }
+      if picture is some(buffer) {
+        @lent_count += 1
+        @loans = proof_only(@loans + [[buffer]])
+      }
+
       @agenda.set(index, @due_at(index))
       return Delivery { report, picture }
     }
@@ -300,9 +335,17 @@ pub fn Scheduler.deliver(edit self, now: Duration) -> Delivery? {
 }
 
 pub fn Scheduler.release(edit self, take delivery: Delivery) {
+  claim if delivery.picture is some(buffer) {
+    @has_taken_back(old self, [buffer])
+  } else {
+    @has_same_loans(old self)
+  }
+
   buffer = delivery.picture else return
   @pool.release(buffer)
   @lent_count -= 1
+  @was_misused = proof_only(@was_misused or not @loans.has([buffer]))
+  @loans = proof_only(repaid(@loans, [buffer]))
 }
 
 // Deals with a frame that isn't ready at its display time. It's dropped, unless a fresh plan finds

@@ -30,6 +30,79 @@ pub proof fn a_drop_takes_all_that_needs_it(scheduler: Scheduler) {
   }
 }
 
+// A buffer has a hold on it for as long as it's in use, and no longer.
+pub proof fn buffers_are_held_while_in_use(scheduler: Scheduler, buffer: Buffer) {
+  require not scheduler.was_misused
+  claim (scheduler.pool.holds_on(buffer) > 0) == scheduler.is_in_use(buffer)
+
+  prove every each in scheduler.streams {
+    each.holds_on(buffer) >= 0 and (each.holds_on(buffer) > 0) == each.requires(buffer)
+  } by {
+    stream.holds_what_it_requires(each, buffer)
+  }
+}
+
+// The buffers of one job, or of one delivery, that hasn't been given back.
+type Loan = List<Buffer>
+
+spec fn Job.loan(self) -> [Buffer] { @inputs + [@output] }
+
+spec fn Scheduler.is_in_use(self, buffer: Buffer) -> Bool {
+  (any stream in @streams { stream.requires(buffer) }) or any loan in @loans { loan.has(buffer) }
+}
+
+spec fn Scheduler.has_exact_holds(self) -> Bool {
+  every buffer: Buffer {
+    @pool.holds_on(buffer)
+      == @streams.sum(stream => stream.holds_on(buffer)) + @loans.sum(loan => loan.count_of(buffer))
+  }
+}
+
+// A job's output is in no other loan, and has no picture that any stream requires.
+spec fn Scheduler.is_safe_to_overwrite(self, before: Scheduler, output: Buffer) -> Bool {
+  @was_misused
+    or (not (any stream in @streams { stream.requires(output) })
+      and not any loan in before.loans { loan.has(output) })
+}
+
+proof fn stays_unrequired(before: Scheduler, after: Scheduler, buffer: Buffer) {
+  require before.pool.holds_on(buffer) == 0 and after.was_misused == before.was_misused
+  require after.streams.size == before.streams.size
+  require every index, each in after.streams {
+    each.holds_on(buffer) <= before.streams[index].holds_on(buffer)
+  }
+
+  claim after.is_safe_to_overwrite(before, buffer)
+
+  if not before.was_misused {
+    buffers_are_held_while_in_use(before, buffer)
+    prove every each in before.streams { each.holds_on(buffer) <= 0 } by {
+      stream.holds_what_it_requires(each, buffer)
+    }
+
+    prove every each in after.streams { not each.requires(buffer) } by {
+      stream.holds_what_it_requires(each, buffer)
+    }
+  }
+}
+
+spec fn Scheduler.has_same_loans(self, before: Scheduler) -> Bool {
+  @loans == before.loans and @was_misused == before.was_misused
+}
+
+spec fn Scheduler.has_lent(self, before: Scheduler, loan: [Buffer]) -> Bool {
+  @loans == before.loans + [loan] and @was_misused == before.was_misused
+}
+
+spec fn Scheduler.has_taken_back(self, before: Scheduler, loan: [Buffer]) -> Bool {
+  @loans == repaid(before.loans, loan)
+    and @was_misused == (before.was_misused or not before.loans.has(loan))
+}
+
+spec fn repaid(loans: [List<Buffer>], loan: [Buffer]) -> [List<Buffer>] {
+  if loans.find(loan) is some(at) { loans.without(at) } else { loans }
+}
+
 spec fn Scheduler.is_startable(self, step: Step) -> Bool {
   @streams.get(step.stream) is some(stream)
     and stream.waiting.has(step.slot)
@@ -63,6 +136,12 @@ spec fn Scheduler.has_finished(self, before: Scheduler, job: Job, succeeded: Boo
 spec fn Scheduler.has_same_packets(self, before: Scheduler, but_for: Size?) -> Bool {
   @streams.size == before.streams.size and every index, stream in @streams {
     index == but_for or identical(stream.packets, before.streams[index].packets)
+  }
+}
+
+spec fn Scheduler.has_closed(self, before: Scheduler, only: Size?) -> Bool {
+  @streams.size == before.streams.size and every index, stream in @streams {
+    stream.is_closed == (index == only or before.streams[index].is_closed)
   }
 }
 

@@ -51,7 +51,7 @@ pub type Stream {
   pub readonly awaited: Slots = no_slots,  // those of them that haven't been reported
   last_display_at: Duration? = none,
   pub readonly frozen_since: Duration? = none,
-  is_closed: Bool = false,
+  pub readonly is_closed: Bool = false,
 
   // Its history, which only proofs can read.
   pub readonly packets: ProofOnly<SpecMap<Int, Packet>> = proof_only(SpecMap()),  // all it accepted
@@ -62,6 +62,8 @@ pub type Stream {
 pub fn Stream.new(index: Size, settings: Settings) -> Stream {
   claim result.is_valid() and result.packets.is_empty() and not result.is_done()
   claim result.index == index
+  claim every buffer: Buffer { result.holds_on(buffer) == 0 }
+  claim not result.is_closed
 
   Stream { index, settings, entries: List.filled(slot_count, Entry {}) }
 }
@@ -89,6 +91,8 @@ pub fn Stream.submit(edit self, packet: Packet, edit pool: Pool) -> Bool fails R
   }
 
   claim @is_done() == (old self).is_done()
+  claim @has_balanced(old self, pool, old pool, lent: [])
+  claim if succeeds and result { (old self).has_promised(packet.frame.references) }
 
   if @problem_with(packet) is some(problem) {
     fail Refused { stream: @index, number: packet.number, problem }
@@ -107,12 +111,12 @@ pub fn Stream.submit(edit self, packet: Packet, edit pool: Pool) -> Bool fails R
 
 // Counts a new frame's uses of its references. Returns the unfinished ones, and any that's lost.
 fn Stream.take_uses(edit self, numbers: [Int]) -> (Slots, Size?) {
-  claim every number: Int { @picture_of(number) == (old self).picture_of(number) }
+  claim @has_taken_uses(old self, numbers)
   claim @sorts_references(numbers, result.0, result.1)
 
   var needs = no_slots, lost: Size? = none
   for at, number in numbers {
-    invariant every other: Int { @picture_of(other) == (old self).picture_of(other) }
+    invariant @has_taken_uses(old self, numbers[..at])
     invariant @sorts_references(numbers[..at], needs, lost)
 
     edit reference = @reference(number)
@@ -135,11 +139,27 @@ fn Stream.take_uses(edit self, numbers: [Int]) -> (Slots, Size?) {
 
 // Puts a new frame in its slot, to wait for the frames that it needs.
 fn Stream.enter(edit self, packet: Packet, needs: Slots) {
+  proved require @remembers_only_used() and every number: Int {
+    taken = packet.frame.references.count_of(number)
+    @uses_to_come(number) == @promised_uses(number) - taken
+      and @uses_waiting(number) == @uses_in_ring(number) + taken
+  }
+
+  claim @has_sound_uses() and @has_same_holds(old self)
+
   spec its_slot = slot_of(packet.number)
   proved require @is_sound() and not @is_closed
+  proved require every slot in 0..slot_count { @awaits_references(slot) and @has_no_orphans(slot) }
   proved require @next <= packet.number < @next + slot_count and not @submitted.has(its_slot)
   proved require @are_unfinished_among(packet.frame.references, needs)
   claim @is_sound() and @has_entered(old self, packet, needs)
+  claim every slot in 0..slot_count {
+    @has_no_orphans(slot) and (slot == its_slot or @awaits_references(slot))
+  }
+
+  claim if (old self).sorts_references(packet.frame.references, needs, none) {
+    @awaits_references(its_slot)
+  }
 
   slot = slot_of(packet.number)
   if packet.uses > 0 {
@@ -168,6 +188,12 @@ fn Stream.enter(edit self, packet: Packet, needs: Slots) {
   prove @has_sound_reports()
   prove @has_sound_pictures()
   prove @has_mirrored_links()
+  prove every needed in 0..slot_count {
+    if needs.has(needed) {
+      is_unfinished(@entries[needed].stage) and packet.frame.references.has(@entries[needed].number)
+    }
+  }
+
   prove @has_sound_links()
   prove @has_true_reasons()
   prove @starts_after_references()
@@ -231,18 +257,35 @@ pub fn Stream.close(edit self, edit pool: Pool) {
   proved require @is_valid()
   claim @is_valid()
   claim every number: Int { @stage_of(number) == (old self).stage_of(number) }
+  claim @has_balanced(old self, pool, old pool, lent: [])
 
   @is_closed = true
   @kept_count = 0
   @awaited = no_slots
-  for number in @references.keys() {
-    invariant @has_only_forgotten(old self)
+  @give_up_uses(edit pool)
+  @skip_missing()
+}
+
+fn Stream.give_up_uses(edit self, edit pool: Pool) {
+  proved require @remembers_only_used()
+  claim @remembers_only_used() and @has_only_forgotten(old self)
+  claim @has_balanced(old self, pool, old pool, lent: [])
+  claim every number: Int {
+    @uses_to_come(number) == 0 and @uses_waiting(number) == (old self).uses_waiting(number)
+  }
+
+  numbers = @references.keys()
+  for at, number in numbers {
+    invariant @remembers_only_used() and @has_only_forgotten(old self)
+    invariant @has_balanced(old self, pool, old pool, lent: [])
+    invariant every other: Int {
+      (@uses_to_come(other) == 0 or numbers[at..].has(other))
+        and @uses_waiting(other) == (old self).uses_waiting(other)
+    }
 
     @reference(number).uses_to_come = 0
     @forget_if_unused(number, edit pool)
   }
-
-  @skip_missing()
 }
 
 // Starts a frame, and returns its references' buffers, with a hold on each for the caller.
@@ -259,16 +302,28 @@ pub fn Stream.start(
   claim @is_done() == (old self).is_done()
   proved require @waiting.has(slot) and @entries[slot].needs.is_empty()
   claim (old self).are_pictures_for(old @number_in(slot), result)
+  claim @has_balanced(old self, pool, old pool, lent: result)
+  claim @has_no_new_holds(old self)
 
-  inputs = @entries[slot].references.map(number => {
+  inputs = @inputs_for(slot)
+  pool.hold_all(inputs)
+  @stop_waiting(slot, edit pool)
+  @set_stage(slot, :running(expected_end))
+
+  prove @has_moved_only(old self, slot, :running(expected_end)) and @has_unlinked(old self, slot)
+  prove @is_sound()
+  prove @has_sound_uses()
+  inputs
+}
+
+fn Stream.inputs_for(self, slot: Slot) -> List<Buffer> {
+  proved require @is_sound() and @submitted.has(slot)
+  claim @are_pictures_for(@number_in(slot), result)
+
+  @entries[slot].references.map(number => {
     :held(buffer) = @reference(number).picture else panic("its references have finished")
     buffer
   })
-
-  for buffer in inputs { pool.hold(buffer) }
-  @stop_waiting(slot, edit pool)
-  @set_stage(slot, :running(expected_end))
-  inputs
 }
 
 // Whether a frame that was started is still wanted. It isn't if it has been dropped since.
@@ -283,6 +338,7 @@ pub fn Stream.finish(edit self, slot: Slot, buffer: Buffer, edit pool: Pool) {
   claim @is_valid()
   claim @has_moved_only(old self, slot, :ready(buffer))
   claim @is_done() == (old self).is_done()
+  claim @has_balanced(old self, pool, old pool, lent: [])
 
   pool.hold(buffer)
   @set_stage(slot, :ready(buffer))
@@ -325,11 +381,13 @@ pub fn Stream.drop(edit self, slot: Slot, reason: Reason, edit pool: Pool) {
   proved require @is_valid() and reason is not :lost_reference(_)
   claim @is_valid() and @is_done() == (old self).is_done()
   claim @has_dropped(old self, old @number_in(slot), reason)
+  claim @has_balanced(old self, pool, old pool, lent: [])
 
   @drop_alone(slot, reason, edit pool)
   var broken = Slots.of(slot)
   while broken.next() is some(lost) {
-    invariant @is_sound() and @is_done() == (old self).is_done()
+    invariant @is_sound() and @has_sound_uses() and @is_done() == (old self).is_done()
+    invariant @has_balanced(old self, pool, old pool, lent: [])
     invariant @has_dropped(old self, old @number_in(slot), reason)
     invariant every other in 0..slot_count { @awaits_references(other) }
     invariant every other in 0..slot_count {
@@ -337,7 +395,8 @@ pub fn Stream.drop(edit self, slot: Slot, reason: Reason, edit pool: Pool) {
     }
 
     for dependent in copy @entries[lost].dependents {
-      invariant @is_sound() and @is_done() == (old self).is_done()
+      invariant @is_sound() and @has_sound_uses() and @is_done() == (old self).is_done()
+      invariant @has_balanced(old self, pool, old pool, lent: [])
       invariant @has_dropped(old self, old @number_in(slot), reason)
       invariant every other in 0..slot_count { @awaits_references(other) }
       invariant every other in 0..slot_count {
@@ -364,6 +423,9 @@ fn Stream.drop_alone(edit self, slot: Slot, reason: Reason, edit pool: Pool) {
   claim @has_moved_only(old self, slot, :dropped(reason))
   claim every other in 0..slot_count { @awaits_references(other) }
   claim @has_unlinked(old self, slot)
+  claim @has_balanced(old self, pool, old pool, lent: [])
+  proved require @has_sound_uses()
+  claim @has_sound_uses()
 
   if @waiting.has(slot) { @stop_waiting(slot, edit pool) }
   if edit @references.get(@number_in(slot)) is some(reference) { reference.picture = :lost }
@@ -372,7 +434,7 @@ fn Stream.drop_alone(edit self, slot: Slot, reason: Reason, edit pool: Pool) {
 
 // Ends a waiting frame's interest in its references.
 fn Stream.stop_waiting(edit self, slot: Slot, edit pool: Pool) {
-  proved require @has_mirrored_links()
+  proved require @has_mirrored_links() and @remembers_only_used()
 
   @unlink(slot)
   @end_uses(slot, edit pool)
@@ -396,10 +458,13 @@ fn Stream.unlink(edit self, slot: Slot) {
 }
 
 fn Stream.end_uses(edit self, slot: Slot, edit pool: Pool) {
-  claim @has_only_forgotten(old self)
+  proved require @remembers_only_used()
+  claim @remembers_only_used() and @has_ended_uses(old self, @entries[slot].references)
+  claim @has_balanced(old self, pool, old pool, lent: [])
 
   for at in 0..@entries[slot].references.size {
-    invariant @has_only_forgotten(old self)
+    invariant @remembers_only_used() and @has_ended_uses(old self, @entries[slot].references[..at])
+    invariant @has_balanced(old self, pool, old pool, lent: [])
 
     number = @entries[slot].references[at]
     @reference(number).uses_waiting -= 1
@@ -408,6 +473,10 @@ fn Stream.end_uses(edit self, slot: Slot, edit pool: Pool) {
 }
 
 fn Stream.forget_if_unused(edit self, number: Int, edit pool: Pool) {
+  claim @has_balanced(old self, pool, old pool, lent: [])
+  claim @has_ended_uses(old self, [])
+  claim @picture_of(number) is none or @uses_to_come(number) + @uses_waiting(number) > 0
+
   reference = @reference(number)
   if reference.uses_to_come > 0 or reference.uses_waiting > 0 { return }
   if reference.picture is :held(buffer) { pool.release(buffer) }
@@ -454,6 +523,11 @@ pub fn Stream.deliver(edit self, now: Duration) -> (Report, Buffer?)? {
 
   claim every number: Int { @stage_of(number) == (old self).stage_of(number) }
   claim if result is not none { not (old self).is_done() }
+  claim if result is some((report, picture)) {
+    picture == (old self).picture_in(report.number) and every buffer: Buffer {
+      @holds_on(buffer) == (old self).holds_on(buffer) - Int(picture == buffer)
+    }
+  }
 
   Entry { stage, display_at, .. } = @entries[@head()]
   if now < display_at { return none }
@@ -491,6 +565,9 @@ fn Stream.reference(self, number: Int) -> edit Reference {
 
 // Every change of stage comes through here, to keep the sets and the queue in step with it.
 fn Stream.set_stage(edit self, slot: Slot, stage: Stage) {
+  proved require @has_sound_sets()
+  claim @has_sound_sets() and @has_set_stage(old self, slot, stage)
+
   match replace(edit @entries[slot].stage, stage) {
     :vacant => @submitted.add(slot)
     :waiting => {

@@ -4,11 +4,14 @@ part of stream
 
 pub spec fn Stream.is_valid(self) -> Bool {
   opaque
-  @is_sound() and every slot in 0..slot_count { @awaits_references(slot) and @has_no_orphans(slot) }
+  @is_sound()
+    and @has_sound_uses()
+    and every slot in 0..slot_count { @awaits_references(slot) and @has_no_orphans(slot) }
 }
 
 // This much holds even while a drop is spreading.
 spec fn Stream.is_sound(self) -> Bool {
+  opaque
   @has_sound_ring()
     and @has_sound_reports()
     and @has_skipped_gaps()
@@ -29,21 +32,27 @@ pub proof fn promises_are_kept(stream: Stream) {
 
 // The ring has just the unreported frames, and the sets agree with their stages.
 spec fn Stream.has_sound_ring(self) -> Bool {
-  (every slot in 0..slot_count { @has_sound_slot(slot) })
+  @has_sound_sets()
+    and (every slot in 0..slot_count { @has_sound_slot(slot) })
     and every number: Int { @is_accounted_for(number) }
+}
+
+spec fn Stream.has_sound_sets(self) -> Bool {
+  every slot, entry in @entries {
+    @submitted.has(slot) == (entry.stage is not :vacant)
+      and @waiting.has(slot) == (entry.stage is :waiting)
+      and @running.has(slot) == (entry.stage is :running(_))
+      and @ready.has(slot) == (entry.stage is :ready(_))
+  }
 }
 
 spec fn Stream.has_sound_slot(self, slot: Slot) -> Bool {
   Entry { stage, number, .. } = @entries[slot]
-  @submitted.has(slot) == (stage is not :vacant)
-    and @waiting.has(slot) == (stage is :waiting)
-    and @running.has(slot) == (stage is :running(_))
-    and @ready.has(slot) == (stage is :ready(_))
-    and if stage is not :vacant {
-      @next <= number < @next + slot_count
-        and number % slot_count == slot
-        and @stage_of(number) == stage
-    }
+  if stage is not :vacant {
+    @next <= number < @next + slot_count
+      and number % slot_count == slot
+      and @stage_of(number) == stage
+  }
 }
 
 spec fn Stream.is_accounted_for(self, number: Int) -> Bool {
@@ -131,14 +140,120 @@ spec fn Stream.has_no_orphans(self, slot: Slot) -> Bool {
   }
 }
 
+spec fn Stream.uses_to_come(self, number: Int) -> Int {
+  @references.get(number)?.uses_to_come else 0
+}
+
+spec fn Stream.uses_waiting(self, number: Int) -> Int {
+  @references.get(number)?.uses_waiting else 0
+}
+
+spec fn Stream.uses_in_ring(self, number: Int) -> Int {
+  @entries.sum(entry => entry.uses_of(number))
+}
+
+spec fn Entry.uses_of(self, number: Int) -> Int {
+  if @stage is :waiting { @references.count_of(number) } else { 0 }
+}
+
+// A frame is remembered for just as long as it has uses left, and they're counted rightly.
+spec fn Stream.has_sound_uses(self) -> Bool {
+  opaque
+  @remembers_only_used() and every number: Int {
+    @uses_to_come(number) == @promised_uses(number)
+      and @uses_waiting(number) == @uses_in_ring(number)
+  }
+}
+
+spec fn Stream.remembers_only_used(self) -> Bool {
+  every number: Int {
+    @picture_of(number) is none or @uses_to_come(number) + @uses_waiting(number) > 0
+  }
+}
+
+// A stream has one hold on a picture until it's delivered, and one more while it's a reference.
+pub spec fn Stream.holds_on(self, buffer: Buffer) -> Int {
+  @holds_to_deliver(buffer) + @holds_for_uses(buffer)
+}
+
+spec fn Stream.holds_to_deliver(self, buffer: Buffer) -> Int {
+  @entries.count(entry => entry.stage == :ready(buffer))
+}
+
+spec fn Stream.holds_for_uses(self, buffer: Buffer) -> Int {
+  @references.entry_list().count(entry => entry.value.picture == :held(buffer))
+}
+
+pub proof fn holds_what_it_requires(stream: Stream, buffer: Buffer) {
+  require stream.is_valid()
+  claim (stream.holds_on(buffer) > 0) == stream.requires(buffer)
+
+  prove every number: Int {
+    if stream.stage_of(number) == :ready(buffer) and stream.is_required(number) {
+      stream.holds_on(buffer) > 0
+    }
+  } by {
+    is_remembered_while_needed(stream, number)
+    count_range(stream.entries, entry => entry.stage == :ready(buffer))
+    count_range(stream.references.entry_list(), entry => entry.value.picture == :held(buffer))
+  }
+
+  if stream.entries.first_where(entry => entry.stage == :ready(buffer)) is some(entry) {
+    prove stream.stage_of(entry.number) == :ready(buffer) and stream.is_required(entry.number)
+  }
+
+  if stream.references.entry_list().first_where(entry => entry.value.picture == :held(buffer))
+      is some(entry) {
+    is_remembered_while_needed(stream, entry.key)
+    prove stream.stage_of(entry.key) == :ready(buffer) and stream.is_required(entry.key)
+  }
+}
+
+proof fn is_remembered_while_needed(stream: Stream, number: Int) {
+  require stream.is_valid()
+  claim (stream.picture_of(number) is not none)
+    == (stream.promised_uses(number) > 0 or stream.has_waiting_user(number))
+
+  prove every other: Int {
+    if stream.stage_of(other) is :waiting and stream.references_of(other).has(number) {
+      stream.uses_in_ring(number) > 0
+    }
+  } by {
+    prove stream.is_in_ring(other)
+    prove stream.entries[other % slot_count].uses_of(number) > 0
+  }
+
+  if stream.entries.first_where(entry => entry.uses_of(number) > 0) is some(entry) {
+    prove stream.stage_of(entry.number) is :waiting
+      and stream.references_of(entry.number).has(number)
+  } else {
+    prove stream.uses_in_ring(number) == 0
+  }
+}
+
 // The rest say what one of the stream's helpers has done, given how it was `before`.
 
 spec fn Stream.has_same_frames(self, before: Stream) -> Bool {
-  every slot in 0..slot_count { is_same_frame(@entries[slot], before.entries[slot]) }
+  (every slot in 0..slot_count { is_same_frame(@entries[slot], before.entries[slot]) })
+    and (every number: Int { @uses_in_ring(number) == before.uses_in_ring(number) })
+    and every buffer: Buffer { @holds_to_deliver(buffer) == before.holds_to_deliver(buffer) }
 }
 
 spec fn is_same_frame(a: Entry, b: Entry) -> Bool {
   a.stage == b.stage and a.number == b.number and a.references == b.references
+}
+
+spec fn Stream.has_set_stage(self, before: Stream, slot: Slot, stage: Stage) -> Bool {
+  entry = before.entries[slot]
+  identical(@entries, before.entries.with_item_at(slot, Entry { ..entry, stage }))
+    and every number: Int {
+      @stage_of(number)
+        == if number == entry.number and stage is not :vacant {
+          stage
+        } else {
+          before.stage_of(number)
+        }
+    }
 }
 
 // It has been made a dependent of each of its needs, apart from the `rest`.
@@ -194,7 +309,8 @@ spec fn Stream.are_unfinished_among(self, numbers: [Int], needs: Slots) -> Bool 
 
 spec fn Stream.has_entered(self, before: Stream, packet: Packet, needs: Slots) -> Bool {
   slot = slot_of(packet.number)
-  identical(@packets, before.packets.with_entry(packet.number, packet))
+  not before.packets.has(packet.number)
+    and identical(@packets, before.packets.with_entry(packet.number, packet))
     and (every number: Int {
       @stage_of(number) == if number == packet.number { :waiting } else { before.stage_of(number) }
     })
@@ -208,4 +324,44 @@ spec fn Stream.has_entered(self, before: Stream, packet: Packet, needs: Slots) -
             == if other == slot { needs.has(needed) } else { before.needs(other, needed) }
         }
     }
+}
+
+// The pool's counts have changed by just as much as the stream's own holds, plus those that it has
+// `lent` to its caller.
+pub spec fn Stream.has_balanced(
+  self,
+  before: Stream,
+  pool: Pool,
+  pool_before: Pool,
+  lent: [Buffer],
+) -> Bool {
+  every buffer: Buffer {
+    pool.holds_on(buffer) - @holds_on(buffer)
+      == pool_before.holds_on(buffer) - before.holds_on(buffer) + lent.count_of(buffer)
+  }
+}
+
+spec fn Stream.has_same_holds(self, before: Stream) -> Bool {
+  every buffer: Buffer { @holds_on(buffer) == before.holds_on(buffer) }
+}
+
+pub spec fn Stream.has_no_new_holds(self, before: Stream) -> Bool {
+  every buffer: Buffer { @holds_on(buffer) <= before.holds_on(buffer) }
+}
+
+// These uses were to come, and are now waiting.
+spec fn Stream.has_taken_uses(self, before: Stream, numbers: [Int]) -> Bool {
+  @has_same_holds(before) and every number: Int {
+    @picture_of(number) == before.picture_of(number)
+      and @uses_to_come(number) == before.uses_to_come(number) - numbers.count_of(number)
+      and @uses_waiting(number) == before.uses_waiting(number) + numbers.count_of(number)
+  }
+}
+
+// These uses were waiting, and are now over.
+spec fn Stream.has_ended_uses(self, before: Stream, numbers: [Int]) -> Bool {
+  @has_only_forgotten(before) and @has_no_new_holds(before) and every number: Int {
+    @uses_to_come(number) == before.uses_to_come(number)
+      and @uses_waiting(number) == before.uses_waiting(number) - numbers.count_of(number)
+  }
 }

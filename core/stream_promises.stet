@@ -72,6 +72,39 @@ spec fn Stream.is_true_reason(self, number: Int, reason: Reason) -> Bool {
   }
 }
 
+// How many of the uses that a frame's packet promised can still come.
+spec fn Stream.promised_uses(self, number: Int) -> Int {
+  if @is_closed { return 0 }
+  (@packets.get(number)?.uses else 0)
+    - @packets.entry_list().sum(entry => entry.value.frame.references.count_of(number))
+}
+
+// Whether each of these uses was promised. So a picture that isn't required never is again.
+pub spec fn Stream.has_promised(self, numbers: [Int]) -> Bool {
+  every number in numbers { @promised_uses(number) >= numbers.count_of(number) }
+}
+
+// A frame's picture is required until it's been delivered, and every frame that needs it has
+// started or been dropped. That includes frames that are still to come.
+pub spec fn Stream.is_required(self, number: Int) -> Bool {
+  @times_reported(number) == 0 or @promised_uses(number) > 0 or @has_waiting_user(number)
+}
+
+spec fn Stream.has_waiting_user(self, number: Int) -> Bool {
+  any other: Int {
+    @stage_of(other) is :waiting and @references_of(other).has(number)
+  }
+}
+
+pub spec fn Stream.picture_in(self, number: Int) -> Buffer? {
+  if @stage_of(number) is :ready(buffer) { buffer } else { none }
+}
+
+// Whether a picture that's required is in this buffer.
+pub spec fn Stream.requires(self, buffer: Buffer) -> Bool {
+  any number: Int { @stage_of(number) == :ready(buffer) and @is_required(number) }
+}
+
 // The rest compare a stream with how it was `before` a call.
 
 // Whether the frame in this slot has moved to this stage, and no other frame has moved.
