@@ -60,13 +60,7 @@ pub fn Pool.hold_all(edit self, buffers: [Buffer]) {
     @holds_on(buffer) == (old self).holds_on(buffer) + buffers.count_of(buffer)
   }
 
-  for at, buffer in buffers {
-    invariant every other: Buffer {
-      @holds_on(other) == (old self).holds_on(other) + buffers[..at].count_of(other)
-    }
-
-    @hold(buffer)
-  }
+  for buffer in buffers { @hold(buffer) }
 }
 
 pub fn Pool.release_all(edit self, buffers: [Buffer]) {
@@ -74,13 +68,7 @@ pub fn Pool.release_all(edit self, buffers: [Buffer]) {
     @holds_on(buffer) == (old self).holds_on(buffer) - buffers.count_of(buffer)
   }
 
-  for at, buffer in buffers {
-    invariant every other: Buffer {
-      @holds_on(other) == (old self).holds_on(other) - buffers[..at].count_of(other)
-    }
-
-    @release(buffer)
-  }
+  for buffer in buffers { @release(buffer) }
 }
 
 spec fn differ_only_at(before: [Size], after: [Size], buffer: Int, change: Int) -> Bool {

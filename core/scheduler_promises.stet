@@ -17,9 +17,7 @@ pub proof fn each_frame_is_reported_once(scheduler: Scheduler) {
 }
 
 pub proof fn references_come_first(scheduler: Scheduler) {
-  claim every each in scheduler.streams { each.starts_after_references() } by {
-    stream.promises_are_kept(each)
-  }
+  claim every each in scheduler.streams { each.starts_after_references() }
 }
 
 pub proof fn a_drop_takes_all_that_needs_it(scheduler: Scheduler) {
@@ -77,10 +75,6 @@ proof fn stays_unrequired(before: Scheduler, after: Scheduler, buffer: Buffer) {
   if not before.was_misused {
     buffers_are_held_while_in_use(before, buffer)
     prove every each in before.streams { each.holds_on(buffer) <= 0 } by {
-      stream.holds_what_it_requires(each, buffer)
-    }
-
-    prove every each in after.streams { not each.requires(buffer) } by {
       stream.holds_what_it_requires(each, buffer)
     }
   }

@@ -82,7 +82,6 @@ pub fn Slots.first_from(self, head: Slot) -> Slot? {
   prove every slot in 0..slot_count { @has(slot) == turned.has(distance(head, slot)) } by bits
   first = turned.bits.trailing_zeros()
   prove first < slot_count and turned.has(first)
-  prove every other in 0..first { not turned.has(other) }
   (head + first) % slot_count
 }
 

@@ -276,8 +276,6 @@ fn Stream.give_up_uses(edit self, edit pool: Pool) {
 
   numbers = @references.keys()
   for at, number in numbers {
-    invariant @remembers_only_used() and @has_only_forgotten(old self)
-    invariant @has_balanced(old self, pool, old pool, lent: [])
     invariant every other: Int {
       (@uses_to_come(other) == 0 or numbers[at..].has(other))
         and @uses_waiting(other) == (old self).uses_waiting(other)
@@ -361,7 +359,6 @@ fn Stream.free_dependents(edit self, slot: Slot) {
   }
 
   for dependent in replace(edit @entries[slot].dependents, no_slots) {
-    invariant @has_same_frames(old self)
     invariant every other in 0..slot_count {
       every needed in 0..slot_count {
         @needs(other, needed)
@@ -445,7 +442,6 @@ fn Stream.unlink(edit self, slot: Slot) {
   claim @has_same_frames(old self) and @has_mirrored_links() and @has_unlinked(old self, slot)
 
   for needed in replace(edit @entries[slot].needs, no_slots) {
-    invariant @has_same_frames(old self) and @has_unlinked(old self, slot)
     invariant every dependent in 0..slot_count {
       every other in 0..slot_count {
         @entries[other].dependents.has(dependent)

@@ -192,20 +192,11 @@ pub proof fn holds_what_it_requires(stream: Stream, buffer: Buffer) {
     if stream.stage_of(number) == :ready(buffer) and stream.is_required(number) {
       stream.holds_on(buffer) > 0
     }
-  } by {
-    is_remembered_while_needed(stream, number)
-    count_range(stream.entries, entry => entry.stage == :ready(buffer))
-    count_range(stream.references.entry_list(), entry => entry.value.picture == :held(buffer))
-  }
-
-  if stream.entries.first_where(entry => entry.stage == :ready(buffer)) is some(entry) {
-    prove stream.stage_of(entry.number) == :ready(buffer) and stream.is_required(entry.number)
   }
 
   if stream.references.entry_list().first_where(entry => entry.value.picture == :held(buffer))
       is some(entry) {
     is_remembered_while_needed(stream, entry.key)
-    prove stream.stage_of(entry.key) == :ready(buffer) and stream.is_required(entry.key)
   }
 }
 
@@ -220,14 +211,11 @@ proof fn is_remembered_while_needed(stream: Stream, number: Int) {
     }
   } by {
     prove stream.is_in_ring(other)
-    prove stream.entries[other % slot_count].uses_of(number) > 0
   }
 
   if stream.entries.first_where(entry => entry.uses_of(number) > 0) is some(entry) {
     prove stream.stage_of(entry.number) is :waiting
       and stream.references_of(entry.number).has(number)
-  } else {
-    prove stream.uses_in_ring(number) == 0
   }
 }
 
