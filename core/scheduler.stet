@@ -68,10 +68,12 @@ pub type Scheduler {
   claim every index, stream in @streams { stream.index == index and stream.is_valid() }
   claim @open_count == @streams.count(stream => not stream.is_done())
   claim @was_misused or @has_exact_holds()
-  claim every method except [start, begin, finish, deliver, release] { @has_same_loans(old self) }
+  // The history is only changed by the calls that it records, and as their own claims say. Any call
+  // may drop an unfinished frame.
   claim every method except [submit] { @has_same_packets(old self, but_for: none) }
   claim every method except [close] { @has_closed(old self, only: none) }
   claim every method except [deliver] { @has_same_reports(old self, but_for: none) }
+  claim every method except [start, begin, finish, deliver, release] { @has_same_loans(old self) }
   claim every method except [submit, start, begin, finish] {
     @has_only_dropped(old self, but_for: none)
   }
@@ -96,17 +98,9 @@ pub fn Scheduler.new(settings: Settings) -> Scheduler {
 // that stream's next delivery.
 pub fn Scheduler.submit(edit self, packet: Packet) -> Bool fails Refused {
   claim if succeeds and result {
-    before = (old @streams)[packet.stream].packets
-    not before.has(packet.number)
-      and identical(@streams[packet.stream].packets, before.with_entry(packet.number, packet))
+    @has_accepted(old self, packet)
   } else {
     identical(self, old self)
-  }
-
-  claim @has_same_packets(old self, but_for: packet.stream)
-  claim @has_only_dropped(old self, but_for: (packet.stream, packet.number))
-  claim if succeeds and result {
-    (old @streams)[packet.stream].has_promised(packet.frame.references)
   }
 
   Packet { stream, number, .. } = packet
@@ -143,16 +137,9 @@ pub fn Scheduler.free_buffers(self) -> Size { @pool.free_count() }
 // call that changes the scheduler, even a `deliver` that returned none.
 pub fn Scheduler.start(edit self, now: Duration) -> Job? {
   claim if result is some(job) {
-    @has_only_dropped(old self, but_for: (job.stream, job.number))
+    @has_started(old self, job) and @is_safe_to_overwrite(old self, job.output)
   } else {
-    @has_only_dropped(old self, but_for: none)
-  }
-
-  claim if result is some(job) { @has_started(old self, job) }
-  claim if result is some(job) {
-    @has_lent(old self, job.loan()) and @is_safe_to_overwrite(old self, job.output)
-  } else {
-    @has_same_loans(old self)
+    @has_only_dropped(old self, but_for: none) and @has_same_loans(old self)
   }
 
   @resting_until = forever
@@ -235,10 +222,8 @@ fn Scheduler.find_startable(edit self) -> Int? {
 }
 
 fn Scheduler.begin(edit self, step: Step, now: Duration) -> Job {
-  claim @has_only_dropped(old self, but_for: (result.stream, result.number))
   proved require @is_startable(step)
-  claim @has_started(old self, result)
-  claim @has_lent(old self, result.loan()) and @is_safe_to_overwrite(old self, result.output)
+  claim @has_started(old self, result) and @is_safe_to_overwrite(old self, result.output)
 
   worker = @idle_workers.pop() else panic("there's an idle worker")
   output = @pool.acquire() else panic("there's a free buffer")
@@ -266,6 +251,7 @@ pub fn Scheduler.finish(edit self, take job: Job, now: Duration, succeeded: Bool
   claim @has_taken_back(old self, job.loan())
 
   edit stream = @streams[job.stream]
+  prove stream.is_running(job.number) == (stream.stage_of(job.number) is :running(_))
   if stream.is_running(job.number) {
     slot = slot_of(job.number)
     if succeeded {
@@ -299,19 +285,9 @@ pub fn Scheduler.next_due(self) -> Duration? {
 // Returns a frame that's due. Call it until it returns none, and release each delivery.
 pub fn Scheduler.deliver(edit self, now: Duration) -> Delivery? {
   claim if result is some(delivery) {
-    index = delivery.report.stream
-    index < @streams.size
-      and @streams[index].reports == (old @streams)[index].reports + [delivery.report]
-      and delivery.picture == @streams[index].picture_in(delivery.report.number)
-      and @has_same_reports(old self, but_for: index)
+    @has_delivered(old self, delivery)
   } else {
-    @has_same_reports(old self, but_for: none)
-  }
-
-  claim if result is some(delivery) and delivery.picture is some(buffer) {
-    @has_lent(old self, [buffer])
-  } else {
-    @has_same_loans(old self)
+    @has_same_reports(old self, but_for: none) and @has_same_loans(old self)
   }
 
   if @resting_until <= now { @resting_until = forever }

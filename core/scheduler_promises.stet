@@ -2,6 +2,7 @@
 // stream's history to what the caller has put in and got out.
 part of scheduler
 
+// No frame is reported twice, and once the scheduler is done, every one that it accepted has been.
 pub proof fn each_frame_is_reported_once(scheduler: Scheduler) {
   claim every stream in scheduler.streams {
     stream.reports_each_frame_once() and stream.reports_truly()
@@ -16,10 +17,12 @@ pub proof fn each_frame_is_reported_once(scheduler: Scheduler) {
   }
 }
 
+// A frame is only ever running or ready after all of its references have finished.
 pub proof fn references_come_first(scheduler: Scheduler) {
   claim every each in scheduler.streams { each.starts_after_references() }
 }
 
+// Whatever needs a dropped frame is dropped, and `lost_reference` always names such a frame.
 pub proof fn a_drop_takes_all_that_needs_it(scheduler: Scheduler) {
   claim every each in scheduler.streams {
     each.drops_all_dependents() and each.has_true_reasons()
@@ -80,19 +83,6 @@ proof fn stays_unrequired(before: Scheduler, after: Scheduler, buffer: Buffer) {
   }
 }
 
-spec fn Scheduler.has_same_loans(self, before: Scheduler) -> Bool {
-  @loans == before.loans and @was_misused == before.was_misused
-}
-
-spec fn Scheduler.has_lent(self, before: Scheduler, loan: [Buffer]) -> Bool {
-  @loans == before.loans + [loan] and @was_misused == before.was_misused
-}
-
-spec fn Scheduler.has_taken_back(self, before: Scheduler, loan: [Buffer]) -> Bool {
-  @loans == repaid(before.loans, loan)
-    and @was_misused == (before.was_misused or not before.loans.has(loan))
-}
-
 spec fn repaid(loans: [List<Buffer>], loan: [Buffer]) -> [List<Buffer>] {
   if loans.find(loan) is some(at) { loans.without(at) } else { loans }
 }
@@ -103,6 +93,31 @@ spec fn Scheduler.is_startable(self, step: Step) -> Bool {
     and stream.entries[step.slot].needs.is_empty()
 }
 
+// The rest compare a scheduler with how it was `before` a call.
+
+spec fn Scheduler.has_accepted(self, before: Scheduler, packet: Packet) -> Bool {
+  before.streams.get(packet.stream) is some(was)
+    and @streams.get(packet.stream) is some(stream)
+    and stream.has_accepted(was, packet)
+    and @has_same_packets(before, but_for: packet.stream)
+    and @has_only_dropped(before, but_for: (packet.stream, packet.number))
+}
+
+// The report is its stream's latest, and the picture is the one that its frame was finished in.
+spec fn Scheduler.has_delivered(self, before: Scheduler, delivery: Delivery) -> Bool {
+  report = delivery.report
+  before.streams.get(report.stream) is some(was)
+    and @streams.get(report.stream) is some(stream)
+    and stream.reports == was.reports + [report]
+    and delivery.picture == stream.picture_in(report.number)
+    and @has_same_reports(before, but_for: report.stream)
+    and if delivery.picture is some(buffer) {
+      @has_lent(before, [buffer])
+    } else {
+      @has_same_loans(before)
+    }
+}
+
 // The job is for a frame that was waiting, and its inputs are its references' finished pictures.
 spec fn Scheduler.has_started(self, before: Scheduler, job: Job) -> Bool {
   before.streams.get(job.stream) is some(was)
@@ -110,6 +125,8 @@ spec fn Scheduler.has_started(self, before: Scheduler, job: Job) -> Bool {
     and was.stage_of(job.number) is :waiting
     and stream.stage_of(job.number) is :running(_)
     and was.are_pictures_for(job.number, job.inputs)
+    and @has_only_dropped(before, but_for: (job.stream, job.number))
+    and @has_lent(before, job.loan())
 }
 
 // The job's frame has its picture or is dropped, unless it was dropped while the job ran.
@@ -154,4 +171,17 @@ spec fn Scheduler.has_only_dropped(self, before: Scheduler, but_for: (Size, Size
         or stream.is_same_or_dropped(before.streams[index], number)
     }
   }
+}
+
+spec fn Scheduler.has_same_loans(self, before: Scheduler) -> Bool {
+  @loans == before.loans and @was_misused == before.was_misused
+}
+
+spec fn Scheduler.has_lent(self, before: Scheduler, loan: [Buffer]) -> Bool {
+  @loans == before.loans + [loan] and @was_misused == before.was_misused
+}
+
+spec fn Scheduler.has_taken_back(self, before: Scheduler, loan: [Buffer]) -> Bool {
+  @loans == repaid(before.loans, loan)
+    and @was_misused == (before.was_misused or not before.loans.has(loan))
 }

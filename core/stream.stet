@@ -60,10 +60,9 @@ pub type Stream {
 } where entries.size == slot_count
 
 pub fn Stream.new(index: Size, settings: Settings) -> Stream {
-  claim result.is_valid() and result.packets.is_empty() and not result.is_done()
-  claim result.index == index
+  claim result.is_valid() and result.index == index
+  claim result.packets.is_empty() and not result.is_closed
   claim every buffer: Buffer { result.holds_on(buffer) == 0 }
-  claim not result.is_closed
 
   Stream { index, settings, entries: List.filled(slot_count, Entry {}) }
 }
@@ -78,21 +77,17 @@ pub fn Stream.is_done(self) -> Bool { @is_closed and @submitted.is_empty() }
 // Adds a frame. Returns false, and changes nothing, if it has to wait for earlier ones' reports.
 pub fn Stream.submit(edit self, packet: Packet, edit pool: Pool) -> Bool fails Refused {
   proved require @is_valid()
-  claim @is_valid()
-  claim if succeeds and result {
-    not (old @packets).has(packet.number)
-      and identical(@packets, (old @packets).with_entry(packet.number, packet))
-  } else {
-    identical(self, old self) and identical(pool, old pool)
-  }
-
+  claim @is_valid() and @is_done() == (old self).is_done()
+  claim @has_balanced(old self, pool, old pool, lent: [])
   claim every number: Int {
     number == packet.number or @is_same_or_dropped(old self, number)
   }
 
-  claim @is_done() == (old self).is_done()
-  claim @has_balanced(old self, pool, old pool, lent: [])
-  claim if succeeds and result { (old self).has_promised(packet.frame.references) }
+  claim if succeeds and result {
+    @has_accepted(old self, packet)
+  } else {
+    identical(self, old self) and identical(pool, old pool)
+  }
 
   if @problem_with(packet) is some(problem) {
     fail Refused { stream: @index, number: packet.number, problem }
@@ -139,27 +134,9 @@ fn Stream.take_uses(edit self, numbers: [Int]) -> (Slots, Size?) {
 
 // Puts a new frame in its slot, to wait for the frames that it needs.
 fn Stream.enter(edit self, packet: Packet, needs: Slots) {
-  proved require @remembers_only_used() and every number: Int {
-    taken = packet.frame.references.count_of(number)
-    @uses_to_come(number) == @promised_uses(number) - taken
-      and @uses_waiting(number) == @uses_in_ring(number) + taken
-  }
-
-  claim @has_sound_uses() and @has_same_holds(old self)
-
-  spec its_slot = slot_of(packet.number)
-  proved require @is_sound() and not @is_closed
-  proved require every slot in 0..slot_count { @awaits_references(slot) and @has_no_orphans(slot) }
-  proved require @next <= packet.number < @next + slot_count and not @submitted.has(its_slot)
-  proved require @are_unfinished_among(packet.frame.references, needs)
-  claim @is_sound() and @has_entered(old self, packet, needs)
-  claim every slot in 0..slot_count {
-    @has_no_orphans(slot) and (slot == its_slot or @awaits_references(slot))
-  }
-
-  claim if (old self).sorts_references(packet.frame.references, needs, none) {
-    @awaits_references(its_slot)
-  }
+  proved require @can_enter(packet, needs)
+  claim @is_sound() and @has_sound_uses() and @has_same_holds(old self)
+  claim @has_entered(old self, packet, needs) and @has_kept_waiting(old self, packet, needs)
 
   slot = slot_of(packet.number)
   if packet.uses > 0 {
@@ -178,6 +155,7 @@ fn Stream.enter(edit self, packet: Packet, needs: Slots) {
   @packets = proof_only(@packets.with_entry(packet.number, packet))
   @set_stage(slot, :waiting)
 
+  // The parts of `is_sound` are proved one at a time, since together they take too long.
   prove (old self).stage_of(packet.number) is :vacant
   prove @has_entered(old self, packet, needs)
   prove every number: Int {
@@ -294,14 +272,11 @@ pub fn Stream.start(
   edit pool: Pool,
 ) -> List<Buffer> {
   require @waiting.has(slot), @entries[slot].needs.is_empty()
-  proved require @is_valid()
-  claim @is_valid()
+  proved require @is_valid() and @waiting.has(slot) and @entries[slot].needs.is_empty()
+  claim @is_valid() and @is_done() == (old self).is_done()
   claim @has_moved_only(old self, slot, :running(expected_end))
-  claim @is_done() == (old self).is_done()
-  proved require @waiting.has(slot) and @entries[slot].needs.is_empty()
   claim (old self).are_pictures_for(old @number_in(slot), result)
-  claim @has_balanced(old self, pool, old pool, lent: result)
-  claim @has_no_new_holds(old self)
+  claim @has_balanced(old self, pool, old pool, lent: result) and @has_no_new_holds(old self)
 
   inputs = @inputs_for(slot)
   pool.hold_all(inputs)
@@ -333,13 +308,14 @@ pub fn Stream.is_running(self, number: Size) -> Bool {
 pub fn Stream.finish(edit self, slot: Slot, buffer: Buffer, edit pool: Pool) {
   require @running.has(slot)
   proved require @is_valid()
-  claim @is_valid()
+  claim @is_valid() and @is_done() == (old self).is_done()
   claim @has_moved_only(old self, slot, :ready(buffer))
-  claim @is_done() == (old self).is_done()
   claim @has_balanced(old self, pool, old pool, lent: [])
 
   pool.hold(buffer)
   @set_stage(slot, :ready(buffer))
+  prove @has_balanced(old self, pool, old pool, lent: [])
+  prove @picture_of(@number_in(slot)) is none | some(:unfinished)
   if edit @references.get(@number_in(slot)) is some(reference) {
     pool.hold(buffer)
     reference.picture = :held(buffer)
@@ -383,29 +359,17 @@ pub fn Stream.drop(edit self, slot: Slot, reason: Reason, edit pool: Pool) {
   @drop_alone(slot, reason, edit pool)
   var broken = Slots.of(slot)
   while broken.next() is some(lost) {
-    invariant @is_sound() and @has_sound_uses() and @is_done() == (old self).is_done()
-    invariant @has_balanced(old self, pool, old pool, lent: [])
+    invariant @is_spreading_drop(broken, none) and @is_done() == (old self).is_done()
     invariant @has_dropped(old self, old @number_in(slot), reason)
-    invariant every other in 0..slot_count { @awaits_references(other) }
-    invariant every other in 0..slot_count {
-      if broken.has(other) { @entries[other].stage is :dropped(_) } else { @has_no_orphans(other) }
-    }
+    invariant @has_balanced(old self, pool, old pool, lent: [])
 
     for dependent in copy @entries[lost].dependents {
-      invariant @is_sound() and @has_sound_uses() and @is_done() == (old self).is_done()
-      invariant @has_balanced(old self, pool, old pool, lent: [])
+      invariant @is_spreading_drop(broken, lost) and @is_done() == (old self).is_done()
       invariant @has_dropped(old self, old @number_in(slot), reason)
-      invariant every other in 0..slot_count { @awaits_references(other) }
-      invariant every other in 0..slot_count {
-        if broken.has(other) or other == lost {
-          @entries[other].stage is :dropped(_)
-        } else {
-          @has_no_orphans(other)
-        }
-      }
-
+      invariant @has_balanced(old self, pool, old pool, lent: [])
       invariant every other in 0..slot_count { _rest.has(other) == @needs(other, lost) }
 
+      prove @stage_of(@number_in(dependent)) is :waiting
       @drop_alone(dependent, :lost_reference(@number_in(lost)), edit pool)
       broken.add(dependent)
     }
@@ -413,16 +377,13 @@ pub fn Stream.drop(edit self, slot: Slot, reason: Reason, edit pool: Pool) {
 }
 
 fn Stream.drop_alone(edit self, slot: Slot, reason: Reason, edit pool: Pool) {
-  proved require @is_sound() and is_unfinished(@entries[slot].stage)
+  proved require @is_sound() and @has_sound_uses() and is_unfinished(@entries[slot].stage)
   proved require @is_true_reason(@number_in(slot), reason)
   proved require every other in 0..slot_count { other == slot or @awaits_references(other) }
-  claim @is_sound() and @is_done() == (old self).is_done()
-  claim @has_moved_only(old self, slot, :dropped(reason))
-  claim every other in 0..slot_count { @awaits_references(other) }
-  claim @has_unlinked(old self, slot)
+  claim @is_sound() and @has_sound_uses() and @is_done() == (old self).is_done()
+  claim @has_moved_only(old self, slot, :dropped(reason)) and @has_unlinked(old self, slot)
   claim @has_balanced(old self, pool, old pool, lent: [])
-  proved require @has_sound_uses()
-  claim @has_sound_uses()
+  claim every other in 0..slot_count { @awaits_references(other) }
 
   if @waiting.has(slot) { @stop_waiting(slot, edit pool) }
   if edit @references.get(@number_in(slot)) is some(reference) { reference.picture = :lost }
@@ -511,18 +472,11 @@ pub fn Stream.sole_users(self) -> List<Slots> {
 pub fn Stream.deliver(edit self, now: Duration) -> (Report, Buffer?)? {
   proved require @is_valid()
   claim @is_valid()
-  claim if result is some((report, _)) {
-    report.stream == @index and @reports == old @reports + [report]
+  claim every number: Int { @stage_of(number) == (old self).stage_of(number) }
+  claim if result is some((report, picture)) {
+    @has_delivered(old self, report, picture)
   } else {
     identical(self, old self)
-  }
-
-  claim every number: Int { @stage_of(number) == (old self).stage_of(number) }
-  claim if result is not none { not (old self).is_done() }
-  claim if result is some((report, picture)) {
-    picture == (old self).picture_in(report.number) and every buffer: Buffer {
-      @holds_on(buffer) == (old self).holds_on(buffer) - Int(picture == buffer)
-    }
   }
 
   Entry { stage, display_at, .. } = @entries[@head()]

@@ -21,6 +21,19 @@ spec fn Stream.is_sound(self) -> Bool {
     and @starts_after_references()
 }
 
+// The only frames that may still have dependents, though they've been dropped, are the `broken`
+// ones and the one that's being dealt with.
+spec fn Stream.is_spreading_drop(self, broken: Slots, current: Slot?) -> Bool {
+  @is_sound() and @has_sound_uses() and every slot in 0..slot_count {
+    @awaits_references(slot)
+      and if broken.has(slot) or slot == current {
+        @entries[slot].stage is :dropped(_)
+      } else {
+        @has_no_orphans(slot)
+      }
+  }
+}
+
 pub proof fn promises_are_kept(stream: Stream) {
   require stream.is_valid()
   claim stream.reports_each_frame_once()
@@ -293,6 +306,33 @@ spec fn Stream.are_unfinished_among(self, numbers: [Int], needs: Slots) -> Bool 
       }
     }
   }
+}
+
+// The stream is valid, except that it has counted this packet's uses already, and has room for it.
+spec fn Stream.can_enter(self, packet: Packet, needs: Slots) -> Bool {
+  @is_sound()
+    and not @is_closed
+    and @next <= packet.number < @next + slot_count
+    and not @submitted.has(slot_of(packet.number))
+    and @are_unfinished_among(packet.frame.references, needs)
+    and @remembers_only_used()
+    and (every slot in 0..slot_count { @awaits_references(slot) and @has_no_orphans(slot) })
+    and every number: Int {
+      taken = packet.frame.references.count_of(number)
+      @uses_to_come(number) == @promised_uses(number) - taken
+        and @uses_waiting(number) == @uses_in_ring(number) + taken
+    }
+}
+
+// Every frame still waits for its references, and so does the new one unless it has lost one.
+spec fn Stream.has_kept_waiting(self, before: Stream, packet: Packet, needs: Slots) -> Bool {
+  its_slot = slot_of(packet.number)
+  (every slot in 0..slot_count {
+    @has_no_orphans(slot) and (slot == its_slot or @awaits_references(slot))
+  })
+    and if before.sorts_references(packet.frame.references, needs, none) {
+      @awaits_references(its_slot)
+    }
 }
 
 spec fn Stream.has_entered(self, before: Stream, packet: Packet, needs: Slots) -> Bool {

@@ -80,7 +80,7 @@ spec fn Stream.promised_uses(self, number: Int) -> Int {
 }
 
 // Whether each of these uses was promised. So a picture that isn't required never is again.
-pub spec fn Stream.has_promised(self, numbers: [Int]) -> Bool {
+spec fn Stream.has_promised(self, numbers: [Int]) -> Bool {
   every number in numbers { @promised_uses(number) >= numbers.count_of(number) }
 }
 
@@ -106,6 +106,24 @@ pub spec fn Stream.requires(self, buffer: Buffer) -> Bool {
 }
 
 // The rest compare a stream with how it was `before` a call.
+
+// Whether it has added this packet, which is new, and only makes uses that were promised.
+pub spec fn Stream.has_accepted(self, before: Stream, packet: Packet) -> Bool {
+  not before.packets.has(packet.number)
+    and identical(@packets, before.packets.with_entry(packet.number, packet))
+    and before.has_promised(packet.frame.references)
+}
+
+// Whether it has made this report, and passed on one hold on that frame's picture, if it has one.
+pub spec fn Stream.has_delivered(self, before: Stream, report: Report, picture: Buffer?) -> Bool {
+  not before.is_done()
+    and report.stream == @index
+    and @reports == before.reports + [report]
+    and picture == before.picture_in(report.number)
+    and every buffer: Buffer {
+      @holds_on(buffer) == before.holds_on(buffer) - Int(picture == buffer)
+    }
+}
 
 // Whether the frame in this slot has moved to this stage, and no other frame has moved.
 pub spec fn Stream.has_moved_only(self, before: Stream, slot: Slot, stage: Stage) -> Bool {
