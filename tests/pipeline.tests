@@ -144,6 +144,69 @@ test "closing a stream refuses every `submit` that's waiting for room in it" {
   })
 }
 
+test "a close wakes threads that have nothing else to wait for" with Screen = Seen {} {
+  // Either nothing was submitted, or the one frame is behind a gap.
+  numbers: List<Int> = each([], [1])
+  simulate(only: [], () => {
+    with Previews = framedrop.Pipeline(Settings { workers: 1, buffers: 1 }, picture_bytes: 0) {
+      tasks.limit_waits(3h, () => cores.each(3, core => {
+        if core == 0 {
+          return framedrop.present(Previews, (report, _) => Screen.add(report))
+        }
+
+        if core == 1 { return framedrop.work(Previews, (_, _, edit _) => true) }
+        for number in numbers { framedrop.submit(Previews, still(number)) }
+        _ = tasks.sleep(2h)
+        Previews.close(0)
+      }))
+
+      expect Previews.now() < 3h
+    }
+  })
+
+  expect numbers_in(0) == numbers
+}
+
+test "a distant frame is started in time, though nothing else happens" with Screen = Seen {} {
+  sim.set_max_delay(0ms)
+  play(Settings { workers: 1, buffers: 1 }, [[Frame { display_at: 1h, cost: 10ms }]])
+  expect Tally.of(Screen.all()) == Tally { shown: 1 }
+}
+
+test "a buffer is reused as soon as it's shown, however slow the next `show` is"
+    with Screen = Seen {} {
+  sim.set_max_delay(0ms)
+  frames: List<Frame> = [
+    Frame { display_at: 100ms, cost: 1ms },
+    Frame { display_at: 100ms, cost: 1h },
+    Frame { display_at: 200ms, cost: 50ms },
+  ]
+
+  with Previews = framedrop.Pipeline(Settings { workers: 1, buffers: 1 }, picture_bytes: 0) {
+    _ = tasks.all(
+      () => framedrop.play(Previews, [frames], (report, _) => {
+        if report.number == 1 { _ = tasks.sleep(90ms) }
+        Screen.add(report)
+      }),
+      () => framedrop.work(Previews, (job, _, edit _) => tasks.sleep(job.cost) is :woke),
+    )
+  }
+
+  expect Screen.all().map(report => report.outcome) == [:shown, :dropped(:too_late), :shown]
+}
+
+test "a broadcast that has no stream is refused, once the others have played"
+    with Screen = Seen {} {
+  played = Recipe { pattern: "I", length: 3, mean_cost: 1ms }.broadcasts(2)
+  expect play(Settings { workers: 1, buffers: 4 }, played) fails Refused {
+    stream: 1,
+    number: 0,
+    problem: :unknown_stream,
+  }
+
+  expect numbers_in(0) == [0, 1, 2]
+}
+
 data ScreenGone {}
 
 test "after its viewer fails, a pipeline can be presented again" with Screen = Seen {} {
