@@ -108,21 +108,47 @@ freeze from 1.4 s to 0.2 s. `max_freeze` is an aim, and not a promise: a chain t
 frozen until its next I frame.
 
 Scheduling takes 4 to 11 µs a frame for an hour of 16 streams, and 7 to 22 µs for 1,000 streams
-(bench/main.stet, on one core). Picture buffers are allocated once and never copied.
+(bench/main.stet, on one core). Picture buffers are allocated once and never copied, unless `prepare`
+keeps one of its references after it returns.
 
 ## What's proved, and what's tested
 
-**Proved:** the pool never hands out a buffer that has a hold on it, never refuses while one has none,
-and taking or releasing a hold changes just that buffer's count, by one. That the scheduler takes and
-releases the right holds is only tested.
+**Proved** of `Scheduler`, which `Pipeline` and `rehearse` both drive, for any packets, any times, any
+order of calls and whichever frames its plan picks (core/scheduler_promises.stet and
+core/stream_promises.stet):
+- A frame is started at most once, and only after all of its references have finished. Its job's inputs
+  are the buffers that those were finished in.
+- When a frame is dropped, so is everything that needs it, even what's submitted later, and none of
+  that is ever started. `lost_reference` names one of the frame's references that was dropped.
+- A job is never given a buffer to fill while that's still in use: by a picture that hasn't been
+  delivered, by a frame that's waiting or was promised in `uses`, by another job, or by a delivery that
+  hasn't been released. A buffer that none of those is using has no hold on it, so none leaks.
+- No frame is reported twice, or unless it was accepted, and once `is_done` is true, every frame that
+  was accepted has been reported. Each broadcast's reports are in order of frame number. A frame is
+  reported as shown or late only if its job succeeded, and comes with that job's buffer.
+- A `submit` that's refused, or finds no room, changes nothing.
 
-**Checked on every call,** with a panic if not: a frame starts only when each of its references has a
-finished picture, and only a held buffer is held again or released.
+**Where those proofs stop:**
+- They say what never happens, so a scheduler that refused or dropped everything would meet them. That
+  valid packets are accepted, that frames are shown and that a broadcast ever ends are only tested.
+- They're about calls that return. That no call panics or loops forever is only tested.
+- The one about buffers assumes that each job and delivery goes back to the scheduler that gave it out,
+  and not to another one or a copy.
+- They're about buffers' numbers. The threads, and the pictures' bytes in `Pipeline`, are only tested.
+
+**Checked on every call,** with a panic if not: only a held buffer is held again or released, a job
+has an idle worker and a free buffer, and a stream that's closed exists.
 
 **Tested:** everything else.
 - An independent auditor checks rules 1 to 6 of NOTES.md on random broadcasts and settings, with
-  workers that fail or stall, a slow source and a slow viewer (tests/audit.tests).
+  workers that fail or stall, a slow viewer, and a source that's slow, leaves frames out, closes early,
+  promises uses that never come or offers bad packets (tests/audit.tests). It also checks every answer
+  of `submit`, and each report's timing and `freeze`.
+- The auditor checks that a drop's reason names something that stood in the frame's way. Where several
+  things did, it accepts any of them. It only judges `too_late` when jobs take just what they cost.
 - The choice of drops is tested by examples, under loads of up to 600%, and against plain versions of
   the policy and of the loss (tests/overload.tests, tests/plain.tests, core/loss.tests).
 - The threads are tested in many simulated orders, and for real with 1080p pictures
   (tests/pipeline.tests, test/real_threads.stet).
+- That no picture is copied is tested in simulation and for real (tests/copies.tests,
+  test/no_copies.stet).
