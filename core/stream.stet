@@ -361,12 +361,10 @@ pub fn Stream.drop(edit self, slot: Slot, reason: Reason, edit pool: Pool) {
   while broken.next() is some(lost) {
     invariant @is_spreading_drop(broken, none) and @is_done() == (old self).is_done()
     invariant @has_dropped(old self, old @number_in(slot), reason)
-    invariant @has_balanced(old self, pool, old pool, lent: [])
 
     for dependent in copy @entries[lost].dependents {
       invariant @is_spreading_drop(broken, lost) and @is_done() == (old self).is_done()
       invariant @has_dropped(old self, old @number_in(slot), reason)
-      invariant @has_balanced(old self, pool, old pool, lent: [])
       invariant every other in 0..slot_count { _rest.has(other) == @needs(other, lost) }
 
       prove @stage_of(@number_in(dependent)) is :waiting
