@@ -233,7 +233,7 @@ fn Stream.is_in_order(self, slot: Slot, display_at: Duration) -> Bool {
 // Says that no more frames will come. Uses that were still expected are given up.
 pub fn Stream.close(edit self, edit pool: Pool) {
   proved require @is_valid()
-  claim @is_valid()
+  claim @is_valid() and @is_closed
   claim every number: Int { @stage_of(number) == (old self).stage_of(number) }
   claim @has_balanced(old self, pool, old pool, lent: [])
 
