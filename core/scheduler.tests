@@ -197,3 +197,16 @@ test "once a stream is closed, a picture beyond a gap will free its buffer, so t
   expect scheduler.outcomes(60ms) == [:dropped(:failed), :shown]
   _ = scheduler.must_start(1, 60ms)
 }
+
+// Decoders often mark a frame that has no time with the least number that there is.
+test "a frame from the distant past doesn't hang the plans that come after it" {
+  var scheduler = Scheduler(Settings { workers: 1, buffers: 4 })
+  scheduler.must_submit(0, 0, frame(Int.min_value(), 1))
+  expect scheduler.outcomes(0s) == [:dropped(:too_late)]
+
+  for number in 1..3 {
+    scheduler.must_submit(0, number, frame(99 + number, 90), uses: 1)
+  }
+
+  expect scheduler.start(0s) is not none
+}
