@@ -35,6 +35,9 @@ pub fn loss_of_all(stream: Stream, outlook: Outlook, frames: Slots) -> Loss {
 }
 
 fn loss_of_chain(stream: Stream, outlook: Outlook, chain: Slots, cost: Duration) -> Loss {
+  // Or else the planner would try to make room by giving up a frame that isn't there.
+  claim result < nothing_to_lose
+
   lost = chain.within(outlook.goals.on_time)
   time_spent = -cost
   if not chain.within(outlook.goals.soon).is_empty() {

@@ -5,7 +5,7 @@ import random { Rng }
 
 pub data World { settings: Settings, broadcasts: List<List<Frame>> }
 
-fn pick<T: Copy>(edit rng: Rng, choices: [T]) -> T { choices[rng.below(choices.size)] }
+pub fn pick<T: Copy>(edit rng: Rng, choices: [T]) -> T { choices[rng.below(choices.size)] }
 
 pub fn random_world(edit rng: Rng, max_length: Size = 150) -> World {
   settings = Settings {
