@@ -16,7 +16,7 @@ Loss is Ordered
 
 // This is greater than any real loss.
 pub const nothing_to_lose = Loss {
-  excess_freeze: forever * 1000,
+  excess_freeze: Duration.from_ms(Int.max_value()),
   frames: Int.max_value(),
   freeze: 0s,
   time_spent: 0s,
