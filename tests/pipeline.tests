@@ -232,6 +232,25 @@ test "after its viewer fails, a pipeline can be presented again" with Screen = S
   expect numbers_in(0) == [1, 2] and Tally.of(Screen.all()).shown == 2
 }
 
+test "after its viewer fails, `play` leaves no stream open" with Screen = Seen {} {
+  sim.set_max_delay(0ms)
+  played = Recipe { pattern: "I", length: 10, mean_cost: 1ms }.broadcasts(1)
+  with Previews = framedrop.Pipeline(Settings { workers: 1, buffers: 4, window: 3 }, 0) {
+    _ = tasks.limit_waits(
+      1h,
+      () => tasks.all(
+        () => {
+          expect framedrop.play(Previews, played, (_, _) => fail ScreenGone {}) fails ScreenGone {}
+          framedrop.present(Previews, (report, _) => Screen.add(report))
+        },
+        () => framedrop.work(Previews, (_, _, edit _) => true),
+      ),
+    )
+  }
+
+  expect numbers_in(0) == [1, 2]
+}
+
 test "a machine that's slower than the costs say still loses only what nobody needs"
     with Screen = Seen {} {
   sim.set_max_delay(0ms)
