@@ -27,5 +27,5 @@ SPEC.md is a short brief. These are the places where it had to be read one way o
 - Display times may tie, but may not go backward within a stream. A cost can't be negative.
 - A stream can have at most `buffers + window` frames whose `uses` are still to come. One more is refused.
 - If `play` has a frame refused, that broadcast ends there, the others play on, and the failure comes last. A reference that's circular or outside the broadcast refuses all of it.
-- If a thread is canceled or `show` fails, its call fails. The unreported frames stay in the pipeline, and another `present` goes on with them.
+- If a thread is canceled or `show` fails, its call fails. The unreported frames stay in the pipeline, and another `present` goes on with them. A `play` that fails so closes every stream, and submits no more.
 - A buffer isn't cleared between frames.

@@ -99,7 +99,8 @@ pub fn submit(pipeline: port Pipeline, packet: Packet) fails Refused | tasks.Can
 // Submits each broadcast to the stream with its index, closes every stream, and presents it all.
 //
 // If a frame is refused, its broadcast ends there. This only fails with that once the others have
-// been played, so that every frame that was submitted is reported.
+// been played, so that every frame that was submitted is reported. If `show` fails or the thread is
+// canceled, every broadcast ends there, and a `present` can report what had been submitted.
 pub fn play<E>(pipeline: port Pipeline, broadcasts: [List<Frame>], show: fn(Report, [u8]?) fails E)
     fails E | Refused | tasks.CancelReason uses tasks {
   stream_count = pipeline.stream_count()
@@ -114,7 +115,10 @@ pub fn play<E>(pipeline: port Pipeline, broadcasts: [List<Frame>], show: fn(Repo
       if stream < stream_count { pipeline.close(stream) }
       refusal
     }),
-  )
+  ) catch e {
+    for stream in 0..stream_count { pipeline.close(stream) }
+    fail e
+  }
 
   for refusal in refusals {
     if refusal is some(refused) { fail refused }
