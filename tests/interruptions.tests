@@ -1,5 +1,5 @@
 // Threads that are stopped at any moment, and others that take over from them.
-import framedrop { Frame, Report, Settings }
+import framedrop { Frame, Packet, Report, Settings }
 import sim
 import tasks
 import ../samples/broadcasts { Recipe }
@@ -62,4 +62,41 @@ test "however `play` ends, another `present` reports the rest, and every thread 
   for numbers in Screen.all() {
     expect numbers.is_sorted() and Set.of(numbers).size == numbers.size
   }
+}
+
+fn soon(number: Size) -> Packet {
+  Packet { stream: 0, number, frame: Frame { display_at: Previews.now() + 900ms, cost: 1ms } }
+}
+
+test "a worker that's canceled as a job comes leaves that job to the others" with Screen = Seen {} {
+  // Either of the two may have been waiting for longer.
+  survivor_joins_at = each(0s, 10s)
+  simulate(only: [], () => {
+    with Previews = framedrop.Pipeline(Settings { workers: 2, buffers: 2 }, picture_bytes: 0) {
+      _ = tasks.limit_waits(
+        1h,
+        () => tasks.all(
+          () => framedrop.present(Previews, (report, _) => Screen.add(report)),
+          () => {
+            _ = tasks.sleep(survivor_joins_at)
+            work()
+          },
+          () => {
+            _ = tasks.sleep(5s)
+            tasks.cancel_when(
+              () => work(),
+              () => {
+                _ = tasks.sleep(1m)
+                framedrop.submit(Previews, soon(0))
+              },
+            ) catch _ {}
+
+            Previews.close(0)
+          },
+        ),
+      )
+    }
+  })
+
+  expect Screen.all()[0] == [0]
 }
