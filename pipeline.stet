@@ -203,7 +203,7 @@ fn Pipeline.dispatch(edit self) {
     inputs = job.inputs.map(buffer => @pictures[buffer])
     output = replace(edit @pictures[job.output], @no_picture)
     @assignments.push_back(Assignment { job, inputs, output })
-    @for_workers.wake_one()
+    @for_workers.wake_all()  // If just one were woken, it might be one that has been canceled.
   }
 
   is_done = @scheduler.is_done()
