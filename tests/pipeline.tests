@@ -195,6 +195,28 @@ test "a buffer is reused as soon as it's shown, however slow the next `show` is"
   expect Screen.all().map(report => report.outcome) == [:shown, :dropped(:too_late), :shown]
 }
 
+// Plays a broadcast of 25 frames a second, with a `show` that takes this long over each picture.
+fn play_slowly(settings: Settings, cost: Duration, showing: Duration) {
+  played = Recipe { pattern: "I", length: 12, mean_cost: cost }.broadcasts(1)
+  with Previews = framedrop.Pipeline(settings, picture_bytes: 0) {
+    _ = tasks.all(
+      () => framedrop.play(Previews, played, (report, picture) => {
+        if picture is not none { _ = tasks.sleep(showing) }
+        Screen.add(report)
+      }),
+      () => tasks.map_index(settings.workers, _ => {
+        framedrop.work(Previews, (job, _, edit _) => tasks.sleep(job.cost) is :woke)
+      }),
+    )
+  }
+}
+
+test "a frame is started on time while the one before it is being shown" with Screen = Seen {} {
+  sim.set_max_delay(0ms)
+  play_slowly(Settings { workers: 1, buffers: 2, lead: 0s }, cost: 20ms, showing: 30ms)
+  expect Tally.of(Screen.all()) == Tally { shown: 12 }
+}
+
 test "a broadcast that has no stream is refused, once the others have played"
     with Screen = Seen {} {
   played = Recipe { pattern: "I", length: 3, mean_cost: 1ms }.broadcasts(2)
