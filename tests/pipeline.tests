@@ -217,6 +217,21 @@ test "a frame is started on time while the one before it is being shown" with Sc
   expect Tally.of(Screen.all()) == Tally { shown: 12 }
 }
 
+// A time that's shorter than the 40 ms between frames.
+type Short = Int where 0 <= it < 40
+
+test "if the workers and the viewer each keep up, every frame is shown" (
+  cost: Short,
+  showing: Short,
+  lead: Short,
+  has_two_workers: Bool,
+) with Screen = Seen {} {
+  sim.set_max_delay(0ms)
+  settings = Settings { workers: 1 + Int(has_two_workers), buffers: 3, lead: 1ms * lead }
+  play_slowly(settings, 1ms * cost, 1ms * showing)
+  expect Tally.of(Screen.all()) == Tally { shown: 12 }
+}
+
 test "a broadcast that has no stream is refused, once the others have played"
     with Screen = Seen {} {
   played = Recipe { pattern: "I", length: 3, mean_cost: 1ms }.broadcasts(2)
