@@ -25,6 +25,7 @@ pub port type Pipeline {
   pictures: List<Picture>,
   no_picture: Picture = Frozen.of([]),
   assignments: Deque<Assignment> = Deque(),  // jobs that no worker has picked up yet
+  workers_wake_at: Duration = forever,       // No idle worker sleeps past this.
   presenter_wakes_at: Duration = forever,
   for_workers: tasks.Notify,
   for_presenter: tasks.Notify,
@@ -155,9 +156,11 @@ internal fn Pipeline.offer(edit self, packet: Packet) -> Turn<()> fails Refused 
   :done
 }
 
-internal fn Pipeline.next_assignment(edit self) -> Turn<Assignment> {
+// An idle worker keeps its own timer for the next job, since the presenter may be busy in `show`.
+internal fn Pipeline.next_assignment(edit self) -> Turn<Assignment> uses Clock, tasks {
+  if @workers_wake_at <= @now() { @dispatch() }
   if take @assignments.pop_front() is some(assignment) { return :act(assignment) }
-  if @scheduler.is_done() { :done } else { :wait(@for_workers, forever) }
+  if @scheduler.is_done() { :done } else { :wait(@for_workers, @workers_wake_at - @now()) }
 }
 
 internal fn Pipeline.finish(edit self, take assignment: Assignment, succeeded: Bool)
@@ -177,13 +180,14 @@ fn Pipeline.put_back(edit self, take assignment: Assignment, succeeded: Bool) {
 internal fn Pipeline.next_showing(edit self) -> Turn<Showing> uses Clock, tasks {
   // The presenter is awake, and will ask again before it sleeps.
   @presenter_wakes_at = -forever
-  if take @scheduler.deliver(@now()) is some(delivery) {
+  due = @scheduler.deliver(@now())
+  @dispatch()
+  if take due is some(delivery) {
     @for_sources[delivery.report.stream].wake_all()
     picture = delivery.picture.map(buffer => @pictures[buffer])
     return :act(Showing { delivery, picture })
   }
 
-  @dispatch()
   if @scheduler.is_done() { return :done }
   @presenter_wakes_at = @scheduler.next_due() else forever
   :wait(@for_presenter, @presenter_wakes_at - @now())
@@ -207,7 +211,9 @@ fn Pipeline.dispatch(edit self) {
   }
 
   is_done = @scheduler.is_done()
-  if is_done { @for_workers.wake_all() }
+  next_start = @scheduler.next_start() else forever
+  if is_done or next_start < @workers_wake_at { @for_workers.wake_all() }
+  @workers_wake_at = next_start
   if is_done or (@scheduler.next_due() else forever) < @presenter_wakes_at {
     @for_presenter.wake_all()
   }

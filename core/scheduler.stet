@@ -282,6 +282,11 @@ pub fn Scheduler.next_due(self) -> Duration? {
   if due >= forever { none } else { due }
 }
 
+// The same for `start` alone, for a caller whose viewer may be too busy to keep time.
+pub fn Scheduler.next_start(self) -> Duration? {
+  if @resting_until >= forever { none } else { @resting_until }
+}
+
 // Returns a frame that's due. Call it until it returns none, and release each delivery.
 pub fn Scheduler.deliver(edit self, now: Duration) -> Delivery? {
   claim if result is some(delivery) {
