@@ -1,0 +1,43 @@
+// One broadcast's job gets stuck, on a machine that has plenty left for the others.
+import framedrop { Frame, Report, Settings, Tally }
+import sim
+import tasks
+import ../samples/broadcasts { Recipe }
+
+locked port Previews = framedrop.Pipeline
+
+// What became of the frames of every stream but the first.
+locked port Others = Totals { add, tally }
+
+type Totals { sum: Tally = Tally {} }
+
+fn Totals.add(edit self, report: Report) {
+  if report.stream > 0 { @sum.add(report) }
+}
+
+fn Totals.tally(self) -> Tally { @sum }
+
+// Every job takes what it costs, except for this frame of the first stream.
+type Stall { number: Size, takes: Duration }
+
+fn play(settings: Settings, played: [List<Frame>], stall: Stall) {
+  sim.set_max_delay(0ms)
+  with Previews = framedrop.Pipeline(settings, picture_bytes: 0) {
+    _ = tasks.all(
+      () => framedrop.play(Previews, played, (report, _) => Others.add(report)),
+      () => tasks.map_index(settings.workers, _ => framedrop.work(Previews, (job, _, edit _) => {
+        is_stuck = job.stream == 0 and job.number == stall.number
+        tasks.sleep(if is_stuck { stall.takes } else { job.cost }) is :woke
+      })),
+    )
+  }
+}
+
+test "the frames behind a stuck job don't keep workers and buffers from another broadcast"
+    with Others = Totals {} {
+  chain = Recipe { pattern: "I" + "P".repeat(119), length: 120, mean_cost: 5ms }
+  other = Recipe { length: 120, mean_cost: 5ms }
+  settings = Settings { streams: 2, workers: 3, buffers: 12 }
+  play(settings, [chain.frames(), other.frames()], Stall { number: 20, takes: 5s })
+  expect Others.tally() == Tally { shown: 120 }
+}
