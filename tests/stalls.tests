@@ -1,8 +1,10 @@
 // One broadcast's job gets stuck, on a machine that has plenty left for the others.
 import framedrop { Frame, Report, Settings, Tally }
+import random { Rng }
 import sim
 import tasks
-import ../samples/broadcasts { Recipe }
+import ../samples/broadcasts { Pattern, Recipe }
+import ./worlds { pick }
 
 locked port Previews = framedrop.Pipeline
 
@@ -40,4 +42,28 @@ test "the frames behind a stuck job don't keep workers and buffers from another 
   settings = Settings { streams: 2, workers: 3, buffers: 12 }
   play(settings, [chain.frames(), other.frames()], Stall { number: 20, takes: 5s })
   expect Others.tally() == Tally { shown: 120 }
+}
+
+fn light_recipe(edit rng: Rng) -> Recipe {
+  pattern: Pattern = pick(edit rng, ["I", "IPPP", broadcasts.mpeg2, "I" + "P".repeat(99)])
+  period = pick(edit rng, [20ms, 40ms, 40ms, 500ms])
+  Recipe {
+    pattern,
+    length: 3s / period,
+    starts_at: 1ms * rng.between(200, 700),
+    period,
+    mean_cost: 100us * rng.between(1, 30),
+    variation: 0.3,
+  }
+}
+
+test "a stuck job costs the other broadcasts nothing, if there's a worker left for them" (seed: u64)
+    with Others = Totals {} {
+  var rng = random.new(seed)
+  streams = rng.between(2, 4)
+  played = List.filled_by(streams, n => light_recipe(edit rng).frames(n))
+  settings = Settings { streams, workers: rng.between(2, 4), buffers: streams * rng.between(6, 9) }
+  stall = Stall { number: rng.below(played[0].size), takes: 1ms * rng.below(4000) }
+  play(settings, played, stall)
+  expect Others.tally() == Tally { shown: played[1..].sum(frames => frames.size) }
 }
