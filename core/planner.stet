@@ -29,7 +29,8 @@ type Lane {
   seen: Slots = no_slots,  // the frames that were waiting when the plan was made
   // those that could have been on time, with the workers to themselves
   reachable: Slots = no_slots,
-  placed: Slots = no_slots,  // those that were dealt to a worker, even if they were then given up
+  blocked: Slots = no_slots,  // those that need a job that has stalled
+  placed: Slots = no_slots,   // those that were dealt to a worker, even if they were then given up
   places: [Place; slot_count] = [Place {}; slot_count],
   cheapest: Slot = 0,           // the placed frame whose loss is in `losses`
   is_reweighing: Bool = false,  // whether it's in `reweighing`
@@ -62,6 +63,9 @@ pub fn Planner.new(settings: Settings) -> Planner {
 // Returns the next frames to start, each after its references. `free_at` says when each worker can
 // begin, and `was_starved` whether the last plan fell behind for want of buffers. Any other frame
 // that has missed its chance since then is blamed on the `shortage`.
+//
+// Frames that need a stalled job are still wanted, but are dealt to nobody. There's no telling when
+// they can start, and meanwhile they would keep workers and buffers from frames that can.
 pub fn Planner.plan(
   edit self,
   streams: [Stream],
@@ -69,6 +73,7 @@ pub fn Planner.plan(
   pace: Pace,
   was_starved: Bool = false,
   shortage: Shortage = Shortage {},
+  stalled_if_due_by: Duration = -forever,
 ) -> Deque<Booking> {
   @free_at.set_all(free_at)
   for index, edit lane in @lanes {
@@ -79,6 +84,7 @@ pub fn Planner.plan(
     lane.outlook.reset(streams[index], @free_at.least().key, @settings.leeway(), pace)
     lane.seen = streams[index].waiting
     lane.reachable = lane.outlook.goals.on_time
+    lane.blocked = streams[index].dependents_of(streams[index].running_due_by(stalled_if_due_by))
     lane.placed = no_slots
     for slot in lane.hoped_for.within(lane.seen).without(lane.reachable) {
       lane.blame(slot, streams[index].entries[slot].display_at - lane.outlook.cost(slot), shortage)
@@ -264,7 +270,9 @@ fn Lane.blame(edit self, slot: Slot, last_chance: Duration, shortage: Shortage) 
 // The frames that take up a worker's time.
 fn Lane.counted(self) -> Slots { @placed.within(@outlook.wanted) }
 
-fn Lane.next_to_place(self) -> Slot? { @outlook.most_urgent(@seen.without(@placed)) }
+fn Lane.next_to_place(self) -> Slot? {
+  @outlook.most_urgent(@seen.without(@placed).without(@blocked))
+}
 
 fn Lane.urgency(self) -> Duration {
   @next_to_place().map(slot => @outlook.latest_start(slot)) else forever

@@ -17,6 +17,10 @@ import ./tournament { Tournament }
 // what has really happened, at a cost for each frame that doesn't grow with the number of streams.
 const plan_parts = 8
 
+// A job that has overrun by this much has stalled, and plans don't count on it ending. It's longer
+// than a busy machine usually holds a thread up, since a stall can take two more plans.
+const patience = 20ms
+
 // A frame to prepare. Nobody else touches `output`, or changes `inputs`, until it's finished.
 pub unique type Job {
   pub readonly stream: Size,
@@ -45,6 +49,7 @@ pub type Scheduler {
 
   // The current plan, and how much longer it can be trusted.
   bookings: Deque<Booking> = Deque(),  // what's left of the plan
+  planned_at: Duration = -forever,  // when it was made
   trusted_steps: Int = 0,  // how many more of them to follow
   trusted_until: Duration = forever,  // when the last of those has to start
   trusted_submits: Int = 0,  // how many more frames may come, however distant they are
@@ -52,7 +57,7 @@ pub type Scheduler {
   was_jammed: Bool = false,  // whether it gave up on everything, because the pool was jammed
 
   // Why the last call of `start` left a worker idle.
-  resting_until: Duration = forever,  // the next frame isn't needed before this time
+  resting_until: Duration = forever,  // there's nothing for it to do before this time
   lacked_buffer: Bool = false,
 
   // For giving the right reason, if a frame misses its chance between two plans.
@@ -153,25 +158,43 @@ pub fn Scheduler.start(edit self, now: Duration) -> Job? {
   }
 
   var at = @find_startable()
-  is_plan_stale = if at is some(found) {
-    @is_plan_used_up() or now >= @lapses_at(@bookings[found].step)
-  } else {
-    @may_have_more_work()
-  }
-
-  if is_plan_stale {
+  if @is_plan_stale(at, now) {
     @replan(now)
     at = @find_startable()
   }
 
   @lacked_buffer = false
-  position = try at
-  if now < @bookings[position].not_before {
-    @resting_until = @bookings[position].not_before
-    return none
+  if at is some(position) and now >= @bookings[position].not_before {
+    return @begin(@bookings.remove(position).step, now)
   }
 
-  @begin(@bookings.remove(position).step, now)
+  if not @bookings.is_empty() {
+    @resting_until =
+      min(at.map(position => @bookings[position].not_before) else forever, @next_stall())
+  }
+
+  none
+}
+
+// Whether to plan again before acting on the first booking that's startable, or on there being
+// none.
+fn Scheduler.is_plan_stale(self, startable: Int?, now: Duration) -> Bool {
+  position = startable else return @may_have_more_work() or now >= @next_stall()
+  Booking { step, not_before } = @bookings[position]
+  if @is_plan_used_up() or now >= @lapses_at(step) { return true }
+  now < not_before and now >= @next_stall()
+}
+
+// When the first of the jobs that the plan counts on will have stalled, if it hasn't ended by then.
+fn Scheduler.next_stall(self) -> Duration {
+  var first = forever
+  for busy_until in @busy_until {
+    if busy_until is some(end) and end + patience > @planned_at {
+      first = min(first, end + patience)
+    }
+  }
+
+  first
 }
 
 // Notes which frames became startable in time, and whether a shortage of buffers has ended.
@@ -270,7 +293,12 @@ pub fn Scheduler.finish(edit self, take job: Job, now: Duration, succeeded: Bool
   @was_misused = proof_only(@was_misused or not @loans.has(job.loan()))
   @loans = proof_only(repaid(@loans, job.loan()))
   @idle_workers.push(job.worker)
-  @busy_until[job.worker] = none
+
+  // If the plan took it to have stalled, that has no place for the frames that were waiting for it.
+  if @busy_until[job.worker].take() is some(end) and end + patience <= @planned_at {
+    @trusted_steps = 0
+  }
+
   if succeeded { @pace.learn(job.cost, now - job.started_at) }
   @note_change(job.stream)
 }
@@ -389,7 +417,9 @@ fn Scheduler.plan_from(edit self, start: Duration, now: Duration) {
     @pace,
     was_starved: @was_jammed or @is_starved(now),
     shortage: replace(edit @shortage, Shortage {}),
+    stalled_if_due_by: now - patience,
   )
+  @planned_at = now
   @trusted_steps = @bookings.size.ceil_div(plan_parts)
   @trusted_until = @bookings.get(@trusted_steps - 1).map(last => @lapses_at(last.step)) else forever
   @trusted_submits = @bookings.size

@@ -446,6 +446,27 @@ pub fn Stream.has_picture_coming(self) -> Bool {
 
 fn Stream.first_missing(self) -> Int { @next + @submitted.run_from(@head()) }
 
+// The running frames that were expected to have finished by this time.
+pub fn Stream.running_due_by(self, time: Duration) -> Slots {
+  var due = no_slots
+  for slot in copy @running {
+    if @entries[slot].stage is :running(expected_end) and expected_end <= time { due.add(slot) }
+  }
+
+  due
+}
+
+// The frames that are waiting for any of these, directly or not.
+pub fn Stream.dependents_of(self, frames: Slots) -> Slots {
+  var found = no_slots, unvisited = frames
+  while unvisited.next() is some(slot) {
+    unvisited = unvisited.union(@entries[slot].dependents.without(found))
+    found = found.union(@entries[slot].dependents)
+  }
+
+  found
+}
+
 // Returns a set of waiting frames for each buffer that's held for those frames alone.
 pub fn Stream.sole_users(self) -> List<Slots> {
   var groups = List<Slots>()
