@@ -210,3 +210,21 @@ test "a frame from the distant past doesn't hang the plans that come after it" {
 
   expect scheduler.start(0s) is not none
 }
+
+test "a slow spell is forgotten, even while another stream's job is stuck" {
+  var scheduler = Scheduler(Settings { streams: 2, workers: 2, buffers: 4 })
+  scheduler.must_submit(1, 0, frame(100, 10))
+  _stuck = scheduler.must_start(0, 0s)
+
+  // Frames come 30 ms before their time. The first few take 80 ms, and the rest only their 20.
+  var outcomes = List<reports.Outcome>()
+  for number in 0..60 {
+    now = 100ms * number
+    scheduler.must_submit(0, number, frame(100 * number + 30, 20))
+    took = if number < 8 { 80ms } else { 20ms }
+    if take scheduler.start(now) is some(job) { scheduler.finish(job, now + took) }
+    outcomes.append(scheduler.outcomes(now + max(took, 30ms)))
+  }
+
+  expect outcomes[30..] == List.filled(30, reports.Outcome.shown)
+}
