@@ -1,5 +1,5 @@
 // One broadcast's job gets stuck, on a machine that has plenty left for the others.
-import framedrop { Frame, Report, Settings, Tally }
+import framedrop { Frame, Packet, Report, Settings, Tally }
 import random { Rng }
 import sim
 import tasks
@@ -66,4 +66,41 @@ test "a stuck job costs the other broadcasts nothing, if there's a worker left f
   stall = Stall { number: rng.below(played[0].size), takes: 1ms * rng.below(4000) }
   play(settings, played, stall)
   expect Others.tally() == Tally { shown: played[1..].sum(frames => frames.size) }
+}
+
+type Slowdown = Int where 2 <= it <= 10
+type Spell = Int where 1 <= it <= 40
+
+// The source stays just ahead of its frames, so a gloomy estimate makes them all look hopeless.
+test "a live broadcast recovers from any slow spell, whatever another worker is doing" (
+  slowdown: Slowdown,
+  slow_frames: Spell,
+  other_cost: u16,
+  other_takes: u16,
+) with Others = Totals {} {
+  sim.set_max_delay(0ms)
+  other = Frame { display_at: 1ms * other_cost + 100ms, cost: 1ms * other_cost }
+  with Previews = framedrop.Pipeline(Settings { streams: 2, workers: 2, buffers: 4 }, 0) {
+    _ = tasks.all(
+      () => framedrop.present(Previews, (report, _) => {
+        if report.number >= 100 { Others.add(report) }
+      }),
+      () => tasks.map_index(2, _ => framedrop.work(Previews, (job, _, edit _) => {
+        pace = if job.number < slow_frames { slowdown } else { 1 }
+        tasks.sleep(if job.stream == 0 { 1ms * other_takes } else { job.cost * pace }) is :woke
+      })),
+      () => {
+        framedrop.submit(Previews, Packet { stream: 0, number: 0, frame: other })
+        for number in 0..120 {
+          frame = Frame { display_at: Previews.now() + 30ms, cost: 20ms }
+          framedrop.submit(Previews, Packet { stream: 1, number, frame })
+          _ = tasks.sleep(250ms)
+        }
+
+        for stream in 0..2 { Previews.close(stream) }
+      },
+    )
+  }
+
+  expect Others.tally() == Tally { shown: 20 }
 }
