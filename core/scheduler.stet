@@ -365,10 +365,10 @@ fn Scheduler.handle_overdue(edit self, step: Step, now: Duration) {
 
   if @streams[step.stream].waiting.has(step.slot) {
     @planner.blame(step, @last_chance(step), @shortage)
+    if @planner.reason(step) is :too_late and not @idle_workers.is_empty() { @pace.doubt() }
   }
 
   @streams[step.stream].drop(step.slot, @planner.reason(step), edit @pool)
-  if @idle_workers.size == @settings.workers { @pace.doubt() }
   @note_change(step.stream)
 }
 
