@@ -228,3 +228,14 @@ test "a slow spell is forgotten, even while another stream's job is stuck" {
 
   expect outcomes[30..] == List.filled(30, reports.Outcome.shown)
 }
+
+test "a worker doesn't rest on a plan that has missed more work than the lead can absorb" {
+  var scheduler = Scheduler(Settings { streams: 2, workers: 1, buffers: 64 })
+  for number in 0..40 { scheduler.must_submit(0, number, frame(60_000, 1)) }
+  expect scheduler.start(0s) is none
+
+  // None of these is urgent by itself, but together they take 10 s.
+  for number in 0..20 { scheduler.must_submit(1, number, frame(61_000, 500)) }
+  expect scheduler.start(0s) is none
+  expect (scheduler.next_due() else forever) <= 51s
+}
