@@ -292,6 +292,16 @@ pub fn Planner.cheapest_buffer(self, streams: [Stream]) -> (Size, Slots)? {
   cheapest
 }
 
+// How long the frames that the latest plan wants would take one worker, even those beyond its end.
+pub fn Planner.backlog(self) -> Duration {
+  var total = 0s
+  for lane in @lanes {
+    for slot in copy lane.outlook.wanted { total += lane.outlook.cost(slot) }
+  }
+
+  total
+}
+
 // What the latest plan has to say about a waiting frame.
 pub type Verdict = unseen | unwanted | start_by(Duration)
 

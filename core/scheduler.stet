@@ -49,11 +49,14 @@ pub type Scheduler {
 
   // The current plan, and how much longer it can be trusted.
   bookings: Deque<Booking> = Deque(),  // what's left of the plan
-  planned_at: Duration = -forever,  // when it was made
-  trusted_steps: Int = 0,  // how many more of them to follow
-  trusted_until: Duration = forever,  // when the last of those has to start
-  trusted_submits: Int = 0,  // how many more frames may come, however distant they are
-  change_count: Int = 0,  // how often frames have come, gone or moved on since it was made
+  planned_at: Duration = -forever,     // when it was made
+  trusted_steps: Int = 0,              // how many more of them to follow
+  trusted_until: Duration = forever,   // when the last of those has to start
+  trusted_submits: Int = 0,            // how many more frames may come, however distant they are
+  // if one worker did all that's waiting after `trusted_until`
+  backlog_ends_at: Duration = forever,
+  may_rest: Bool = true,     // whether all that has come since could be left until then
+  change_count: Int = 0,     // how often frames have come, gone or moved on since it was made
   was_jammed: Bool = false,  // whether it gave up on everything, because the pool was jammed
 
   // Why the last call of `start` left a worker idle.
@@ -116,6 +119,9 @@ pub fn Scheduler.submit(edit self, packet: Packet) -> Bool fails Refused {
   @planner.forget(step)
   @unblocked.push(step)
   @trusted_submits -= 1
+  @backlog_ends_at += @pace.predict(packet.frame.cost)
+  needed_by = packet.frame.display_at - @pace.predict(@streams[stream].cost_from(step.slot))
+  if needed_by < @backlog_ends_at { @may_rest = false }
   is_urgent = @last_chance(step) < @trusted_until
   if is_urgent or @trusted_submits <= 0 { @trusted_steps = 0 }
   @note_change(stream)
@@ -182,7 +188,7 @@ fn Scheduler.is_plan_stale(self, startable: Int?, now: Duration) -> Bool {
   position = startable else return @may_have_more_work() or now >= @next_stall()
   Booking { step, not_before } = @bookings[position]
   if @is_plan_used_up() or now >= @lapses_at(step) { return true }
-  now < not_before and now >= @next_stall()
+  now < not_before and (not @may_rest or now >= @next_stall())
 }
 
 // When the first of the jobs that the plan counts on will have stalled, if it hasn't ended by then.
@@ -423,6 +429,8 @@ fn Scheduler.plan_from(edit self, start: Duration, now: Duration) {
   @trusted_steps = @bookings.size.ceil_div(plan_parts)
   @trusted_until = @bookings.get(@trusted_steps - 1).map(last => @lapses_at(last.step)) else forever
   @trusted_submits = @bookings.size
+  @backlog_ends_at = @trusted_until + @planner.backlog()
+  @may_rest = true
   @change_count = 0
   due = List.filled_by(@streams.size, index => @due_at(index))
   @agenda.set_all(index => due[index])

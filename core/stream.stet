@@ -446,6 +446,13 @@ pub fn Stream.has_picture_coming(self) -> Bool {
 
 fn Stream.first_missing(self) -> Int { @next + @submitted.run_from(@head()) }
 
+// The cost of a frame, and of the waiting frames that are displayed after it, which it may need.
+pub fn Stream.cost_from(self, slot: Slot) -> Duration {
+  var cost = @entries[slot].cost
+  for later in @waiting.after(slot, @head()) { cost += @entries[later].cost }
+  cost
+}
+
 // The running frames that were expected to have finished by this time.
 pub fn Stream.running_due_by(self, time: Duration) -> Slots {
   var due = no_slots

@@ -46,7 +46,7 @@ fn play_out(edit scheduler: Scheduler) -> Tally {
   tally
 }
 
-test "frames that come well ahead are all shown, whenever the plans were made" (seed: u64) {
+fn expect_all_shown(seed: u64) {
   var rng = random.new(seed)
   lead = pick(edit rng, [0s, 100ms, 1s])
   var scheduler = Scheduler(Settings { streams: 3, workers: 1, buffers: 120, lead })
@@ -63,3 +63,10 @@ test "frames that come well ahead are all shown, whenever the plans were made" (
 
   expect play_out(edit scheduler) == Tally { shown: count }
 }
+
+test "frames that come well ahead are all shown, whenever the plans were made" (seed: u64) {
+  expect_all_shown(seed)
+}
+
+// The second has a dear reference, which goes ahead of other streams' frames that are due sooner.
+test "they're all shown in the cases that have lost some" { expect_all_shown(each(7, 10499)) }
