@@ -239,3 +239,16 @@ test "a worker doesn't rest on a plan that has missed more work than the lead ca
   expect scheduler.start(0s) is none
   expect (scheduler.next_due() else forever) <= 51s
 }
+
+test "a late reference isn't prepared once the frame that needed it has been dropped" {
+  // The first two can only be late, and the rest make the plan a long one.
+  frames = List.filled_by(43, number => match number {
+    0 | 1 => frame(0, 20)
+    2 => frame(45, 1, [0, 1])
+    else => frame(100 + 10 * number, 1)
+  })
+
+  var scheduler = loaded(frames, workers: 1, buffers: 64)
+  scheduler.finish(scheduler.must_start(0, 0s), 1ms, succeeded: false)
+  expect scheduler.start(1ms)?.number == 3
+}
