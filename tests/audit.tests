@@ -117,11 +117,31 @@ fn Auditor.survey(edit self, free_buffers: Size, now: Duration) {
   }
 }
 
-// When costs are exact, no effort goes into a frame that will be late and that nobody needs.
-fn Auditor.check_worth(self, job: Job, now: Duration) {
-  is_needed = @logs[job.stream].accepted.packets[job.number].uses > 0
-  delay = now + job.cost - @frame(job.stream, job.number).display_at
-  expect is_needed or delay <= @settings.tolerance
+// No effort goes into a frame that will be late, unless it's for one that can still be on time, or
+// is still to come. When costs aren't exact, the job may be expected to take no time at all.
+fn Auditor.check_worth(self, job: Job, now: Duration, mischief: Mischief) {
+  log = @logs[job.stream]
+  ends_at = if mischief.has_exact_costs() { now + job.cost } else { now }
+  var served = Set<Int>(), broken = Set<Int>(), is_worth_it = false
+
+  // Each packet comes after its references.
+  for number, packet in log.accepted.packets {
+    history = @history(job.stream, number)
+    references = packet.frame.references
+    if history.has_failed
+        or history.outcome is some(:dropped(_))
+        or references.any(other => broken.has(other)) {
+      broken.add(number)
+    } else if number == job.number or references.any(other => served.has(other)) {
+      served.add(number)
+      is_awaited = log.closed_at is none and log.accepted.uses_left.has(number)
+      if is_awaited or ends_at - packet.frame.display_at <= @settings.tolerance {
+        is_worth_it = true
+      }
+    }
+  }
+
+  expect is_worth_it
 }
 
 fn Auditor.check_buffers(self, job: Job) {
@@ -318,7 +338,7 @@ fn audit(world: World, mischief: Mischief, edit rng: Rng) {
       auditor.survey(scheduler.free_buffers(), now)
       job = scheduler.start(now) else break
       auditor.started(job)
-      if mischief.has_exact_costs() { auditor.check_worth(job, now) }
+      auditor.check_worth(job, now, mischief)
 
       took = if not mischief.has_bad_workers {
         job.cost

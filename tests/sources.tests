@@ -54,7 +54,7 @@ fn spoiled(edit rng: Rng, settings: Settings, take packet: Packet) -> Packet {
 // The packets that a stream has accepted.
 pub type Accepted {
   pub readonly packets: Map<Int, Packet> = Map(),
-  uses_left: Map<Int, Int> = Map(),  // only for those that have some
+  pub readonly uses_left: Map<Int, Int> = Map(),  // only for those that have some
   first_missing: Int = 0,
 }
 
