@@ -315,6 +315,14 @@ pub fn Planner.verdict(self, step: Step) -> Verdict {
   }
 }
 
+// Whether any of the goals that a frame was wanted for is left, after what's happened since the
+// plan.
+pub fn Planner.is_still_wanted(self, stream: Stream, step: Step) -> Bool {
+  lane = @lanes[step.stream]
+  goals = lane.outlook.goals.on_time.union(lane.outlook.goals.soon.within(stream.awaited))
+  not goals.within(@chain(step)).within(lane.seen).within(stream.waiting).is_empty()
+}
+
 // Why a frame isn't on time.
 pub fn Planner.reason(self, step: Step) -> Reason {
   lane = @lanes[step.stream]

@@ -188,6 +188,7 @@ fn Scheduler.is_plan_stale(self, startable: Int?, now: Duration) -> Bool {
   position = startable else return @may_have_more_work() or now >= @next_stall()
   Booking { step, not_before } = @bookings[position]
   if @is_plan_used_up() or now >= @lapses_at(step) { return true }
+  if not @planner.is_still_wanted(@streams[step.stream], step) { return true }
   now < not_before and (not @may_rest or now >= @next_stall())
 }
 
