@@ -82,3 +82,19 @@ test "a pool that's nearly enough freezes no stream for good" {
   reports = rehearse(Settings { ..machine, buffers: each(10, 11, 12) }, at_load(50).broadcasts(8))
   expect Tally.of(reports).longest_freeze < 1s
 }
+
+test "a long chain isn't lost so that one frame beside it can be on time" {
+  // Frame 1 needs nothing and is needed by nothing. The rest are a chain, whose first is late.
+  frames = List.filled_by(30, number => Frame {
+    display_at: 20ms + 40ms * number,
+    cost: if number == 0 { 70ms } else { 1ms },
+    references: match number {
+      0 | 1 => []
+      2 => [0]
+      else => [number - 1]
+    },
+  })
+
+  tally = Tally.of(rehearse(Settings { workers: each(1, 2), buffers: 8 }, [frames]))
+  expect tally.dropped <= 1 and tally.shown == 28
+}
