@@ -1,7 +1,7 @@
 // A machine that has time for every frame mustn't lose any.
-import framedrop { Frame, Scheduler, Settings, Tally, decode_order }
+import framedrop { Frame, Scheduler, Settings, Tally, decode_order, rehearse }
 import random { Rng }
-import ./worlds { pick }
+import ./worlds { World, pick, random_world }
 
 // It's due a minute or more from now, and takes at most 15 s to prepare.
 fn distant_broadcast(edit rng: Rng) -> List<Frame> {
@@ -70,3 +70,28 @@ test "frames that come well ahead are all shown, whenever the plans were made" (
 
 // The second has a dear reference, which goes ahead of other streams' frames that are due sooner.
 test "they're all shown in the cases that have lost some" { expect_all_shown(each(7, 10499)) }
+
+// When each frame would be finished, if it had a worker as soon as its references were.
+fn earliest_ends(frames: [Frame]) -> List<Duration> {
+  var ends = List.filled(frames.size, 0s)
+  for packet in decode_order(0, frames) {
+    start = packet.frame.references.map(reference => ends[reference]).max() else 0s
+    ends[packet.number] = start + max(packet.frame.cost, 1us)
+  }
+
+  ends
+}
+
+test "with a worker and a buffer each, and any freeze allowed, no frame in reach is dropped" (
+  seed: u64,
+) {
+  var rng = random.new(seed)
+  World { settings, broadcasts } = random_world(edit rng, max_length: 60)
+  ample = Settings { ..settings, workers: 240, buffers: 240, window: 64, max_freeze: forever }
+  ends = broadcasts.map(frames => earliest_ends(frames))
+  for report in rehearse(ample, broadcasts) {
+    if ends[report.stream][report.number] <= broadcasts[report.stream][report.number].display_at {
+      expect report.outcome is not :dropped(_)
+    }
+  }
+}
