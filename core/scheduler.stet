@@ -470,9 +470,14 @@ fn Scheduler.lapses_at(self, step: Step) -> Duration {
   }
 }
 
-// When a stream's first ready frame has to go out. An unfinished frame can't hold it up past then.
+// When a stream's next frame, which is unfinished, has to give way to the first that's ready. That
+// one is let be late, for up to `max_freeze`, rather than lose frames that come after it.
 fn Scheduler.overtaken_at(self, index: Size) -> Duration {
   stream = @streams[index]
-  slot = stream.ready.first_from(stream.head()) else return forever
-  stream.entries[slot].display_at + @settings.leeway()
+  ready = stream.ready.first_from(stream.head()) else return forever
+  longest_wait = stream.entries[stream.head()].display_at + @settings.max_freeze
+  max(
+    stream.entries[ready].display_at + @settings.leeway(),
+    min(stream.needed_until(stream.head()), longest_wait),
+  )
 }

@@ -16,6 +16,7 @@ type History {
   finished_at: Duration? = none,
   has_failed: Bool = false,
   outcome: Outcome? = none,
+  reported_at: Duration? = none,
 
   // What happened while it waited, which limits the reasons that it can be dropped for.
   saw_empty_pool: Bool = false,  // A worker was free, and no buffer was.
@@ -183,23 +184,45 @@ fn Auditor.delivered(edit self, delivery: Delivery, now: Duration, mischief: Mis
     :dropped(reason) => @check_reason(frame, history, reason, mischief)
   }
 
-  // Nothing holds up a frame that's ready in time, once all that come before it have been
-  // submitted or skipped.
+  // Only a reference that later frames need holds up a frame that's ready in time, once all that
+  // come before it have been submitted or skipped.
   if not mischief.has_slow_viewer and history.finished_at is some(at) and at <= frame.display_at {
     earlier_count = log.histories.count(
       (number, other) => number < report.number and other.submitted_at <= frame.display_at
     )
 
     if earlier_count == report.number or (log.closed_at else forever) <= frame.display_at {
-      expect report.outcome is :shown
+      expect report.outcome is :shown or @was_held_for_reference(report, now)
     }
   }
 
   expect report.freeze == @freeze_before(report, now)
   @check_picture(delivery)
   @history(report.stream, report.number).outcome = report.outcome
+  @history(report.stream, report.number).reported_at = now
   @logs[report.stream].reported.push(report.number)
   @waiting.swap_remove((report.stream, report.number))
+}
+
+// Whether a late frame has just been waiting, within `max_freeze`, for an earlier one that was
+// unfinished at its time, and was needed by a frame after it or by one that hadn't come yet.
+fn Auditor.was_held_for_reference(self, report: Report, now: Duration) -> Bool {
+  log = @logs[report.stream]
+  due = @frame(report.stream, report.number).display_at
+  var chain = Set<Int>()
+  for number, packet in log.accepted.packets {
+    history = log.histories[number]
+    was_waited_for = history.reported_at == now
+      and (history.finished_at else forever) > due
+      and min(now, forever) <= packet.frame.display_at + @settings.max_freeze
+    if was_waited_for or packet.frame.references.any(other => chain.has(other)) {
+      chain.add(number)
+      was_to_come = history.submitted_at > due or log.accepted.uses_left.has(number)
+      if number > report.number or was_to_come { return report.outcome is :late(_) }
+    }
+  }
+
+  false
 }
 
 // A reason has to name something that really stood in the frame's way. Whether a frame could have
