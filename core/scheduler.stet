@@ -153,6 +153,9 @@ pub fn Scheduler.start(edit self, now: Duration) -> Job? {
     @has_only_dropped(old self, but_for: none) and @has_same_loans(old self)
   }
 
+  // Nor is a job ever told to write over one of its own references.
+  claim if result is some(job) { @was_misused or not job.inputs.has(job.output) }
+
   @resting_until = forever
   @take_stock(now)
   if @idle_workers.is_empty() { return none }
@@ -254,6 +257,7 @@ fn Scheduler.find_startable(edit self) -> Int? {
 fn Scheduler.begin(edit self, step: Step, now: Duration) -> Job {
   proved require @is_startable(step)
   claim @has_started(old self, result) and @is_safe_to_overwrite(old self, result.output)
+  claim @was_misused or not result.inputs.has(result.output)
 
   worker = @idle_workers.pop() else panic("there's an idle worker")
   output = @pool.acquire() else panic("there's a free buffer")
@@ -271,6 +275,7 @@ fn Scheduler.begin(edit self, step: Step, now: Duration) -> Job {
   @loans = proof_only(@loans + [inputs + [output]])
   @note_change(step.stream)
   proof stays_unrequired(old self, self, output)
+  proof spares_inputs(old self, step.stream, number, inputs, output)
   Job { stream: step.stream, number, cost, inputs, output, worker, started_at: now }
 }
 

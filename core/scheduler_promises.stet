@@ -66,6 +66,27 @@ spec fn Scheduler.is_safe_to_overwrite(self, before: Scheduler, output: Buffer) 
       and not any loan in before.loans { loan.has(output) })
 }
 
+// A waiting frame's references are in use, so none of them is in a buffer that has no holds.
+proof fn spares_inputs(
+  scheduler: Scheduler,
+  index: Size,
+  number: Int,
+  inputs: [Buffer],
+  output: Buffer,
+) {
+  require scheduler.pool.holds_on(output) == 0 and index < scheduler.streams.size
+  require scheduler.streams[index].stage_of(number) is :waiting
+  require scheduler.streams[index].are_pictures_for(number, inputs)
+  claim scheduler.was_misused or not inputs.has(output)
+
+  if not scheduler.was_misused and inputs.find(output) is some(at) {
+    buffers_are_held_while_in_use(scheduler, output)
+    reference = scheduler.streams[index].references_of(number)[at]
+    prove scheduler.streams[index].is_required(reference)
+    prove scheduler.streams[index].requires(output)
+  }
+}
+
 proof fn stays_unrequired(before: Scheduler, after: Scheduler, buffer: Buffer) {
   require before.pool.holds_on(buffer) == 0 and after.was_misused == before.was_misused
   require after.streams.size == before.streams.size

@@ -107,11 +107,13 @@ pub spec fn Stream.requires(self, buffer: Buffer) -> Bool {
 
 // The rest compare a stream with how it was `before` a call.
 
-// Whether it has added this packet, which is new, and only makes uses that were promised.
+// Whether it has added this packet, which is new, and only makes uses that were promised. Its frame
+// waits for a job, unless it has already lost a reference.
 pub spec fn Stream.has_accepted(self, before: Stream, packet: Packet) -> Bool {
   not before.packets.has(packet.number)
     and identical(@packets, before.packets.with_entry(packet.number, packet))
     and before.has_promised(packet.frame.references)
+    and @stage_of(packet.number) is :waiting | :dropped(:lost_reference(_))
 }
 
 // Whether it has made this report, and passed on one hold on that frame's picture, if it has one.
