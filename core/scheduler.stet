@@ -74,6 +74,7 @@ pub type Scheduler {
 }
   claim @streams.size == @settings.streams
   claim every index, stream in @streams { stream.index == index and stream.is_valid() }
+  claim every stream in @streams { stream.settings == @settings }
   claim @open_count == @streams.count(stream => not stream.is_done())
   claim @was_misused or @has_exact_holds()
   // The history is only changed by the calls that it records, and as their own claims say. Any call
@@ -331,6 +332,7 @@ pub fn Scheduler.next_start(self) -> Duration? {
 pub fn Scheduler.deliver(edit self, now: Duration) -> Delivery? {
   claim if result is some(delivery) {
     @has_delivered(old self, delivery)
+      and @streams[delivery.report.stream].is_timely(delivery.report, now, @settings.tolerance)
   } else {
     @has_same_reports(old self, but_for: none) and @has_same_loans(old self)
   }

@@ -38,7 +38,7 @@ type Picture = unfinished | held(Buffer) | lost
 // The frames are numbered from `next`, and each is in the slot that its number gives.
 pub type Stream {
   pub readonly index: Size,
-  settings: Settings,
+  pub readonly settings: Settings,
   next: Size = 0,  // the number of the frame that's to be reported next
   pub readonly entries: List<Entry>,
   pub readonly submitted: Slots = no_slots,
@@ -60,7 +60,7 @@ pub type Stream {
 } where entries.size == slot_count
 
 pub fn Stream.new(index: Size, settings: Settings) -> Stream {
-  claim result.is_valid() and result.index == index
+  claim result.is_valid() and result.index == index and result.settings == settings
   claim result.packets.is_empty() and not result.is_closed
   claim every buffer: Buffer { result.holds_on(buffer) == 0 }
 
@@ -173,6 +173,7 @@ fn Stream.enter(edit self, packet: Packet, needs: Slots) {
   }
 
   prove @has_sound_links()
+  prove @has_sound_times()
   prove @has_true_reasons()
   prove @starts_after_references()
 }
@@ -508,7 +509,7 @@ pub fn Stream.deliver(edit self, now: Duration) -> (Report, Buffer?)? {
   claim @is_valid()
   claim every number: Int { @stage_of(number) == (old self).stage_of(number) }
   claim if result is some((report, picture)) {
-    @has_delivered(old self, report, picture)
+    @has_delivered(old self, report, picture) and @is_timely(report, now, @settings.tolerance)
   } else {
     identical(self, old self)
   }

@@ -17,6 +17,7 @@ spec fn Stream.is_sound(self) -> Bool {
     and @has_skipped_gaps()
     and @has_sound_pictures()
     and @has_sound_links()
+    and @has_sound_times()
     and @has_true_reasons()
     and @starts_after_references()
 }
@@ -91,6 +92,12 @@ spec fn Stream.has_sound_reports(self) -> Bool {
     and every number: Int {
       @times_reported(number) == Int(number < @next and @packets.has(number))
     }
+}
+
+spec fn Stream.has_sound_times(self) -> Bool {
+  every entry in @entries {
+    entry.stage is :vacant or entry.display_at == @display_time_of(entry.number)
+  }
 }
 
 // A closed stream never waits for a frame that wasn't submitted.
@@ -241,7 +248,10 @@ spec fn Stream.has_same_frames(self, before: Stream) -> Bool {
 }
 
 spec fn is_same_frame(a: Entry, b: Entry) -> Bool {
-  a.stage == b.stage and a.number == b.number and a.references == b.references
+  a.stage == b.stage
+    and a.number == b.number
+    and a.display_at == b.display_at
+    and a.references == b.references
 }
 
 spec fn Stream.has_set_stage(self, before: Stream, slot: Slot, stage: Stage) -> Bool {
@@ -343,6 +353,7 @@ spec fn Stream.has_entered(self, before: Stream, packet: Packet, needs: Slots) -
       @stage_of(number) == if number == packet.number { :waiting } else { before.stage_of(number) }
     })
     and @entries[slot].number == packet.number
+    and @entries[slot].display_at == packet.frame.display_at
     and @entries[slot].references == packet.frame.references
     and @entries[slot].stage is :waiting
     and every other in 0..slot_count {

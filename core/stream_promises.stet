@@ -29,6 +29,19 @@ spec fn is_outcome_of(outcome: Outcome, stage: Stage) -> Bool {
   if outcome is :dropped(reason) { stage == :dropped(reason) } else { stage is :ready(_) }
 }
 
+spec fn Stream.display_time_of(self, number: Int) -> Duration? {
+  @packets.get(number)?.frame.display_at
+}
+
+// A report is never made before its frame's time, and says truly whether and how much it's late.
+pub spec fn Stream.is_timely(self, report: Report, now: Duration, tolerance: Duration) -> Bool {
+  @display_time_of(report.number) is some(time) and now >= time and match report.outcome {
+    :shown => now - time <= tolerance
+    :late(delay) => delay == now - time and delay > tolerance
+    :dropped(_) => true
+  }
+}
+
 // The references that a frame's packet listed.
 pub spec fn Stream.references_of(self, number: Int) -> [Int] {
   if @packets.get(number) is some(packet) { packet.frame.references } else { [] }
