@@ -35,7 +35,8 @@ pub unique type Job {
 // A frame's report, and its picture unless it was dropped. That stays intact until it's released.
 pub unique type Delivery { pub readonly report: Report, pub readonly picture: Buffer? }
 
-pub type Scheduler {
+// Each job and delivery has to go back to the scheduler that gave it out, so there are no copies.
+pub unique type Scheduler {
   pub readonly settings: Settings,
   streams: List<Stream>,
   open_count: Size,              // how many streams aren't done
