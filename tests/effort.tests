@@ -28,3 +28,21 @@ test "making room for one dear broadcast among many cheap ones takes little work
   many = steps_per_frame([dear, Share { pattern: "I", count: 256, percent: 50 }])
   expect many < 3 * few
 }
+
+type Kind = Int where 0 <= it < 3
+type Percent = Int where 10 <= it <= 200
+
+// A dear frame takes less than the 40 ms between frames. README.md says what longer ones cost.
+type DearPercent = Int where 10 <= it <= 75
+
+const patterns: List<Pattern> = ["I", "IPPP", broadcasts.mpeg2]
+
+test "sixteen times the streams take about the same work for each frame" (
+  dear_percent: DearPercent,
+  cheap_kind: Kind,
+  cheap_percent: Percent,
+) {
+  dear = Share { pattern: "I", count: 1, percent: dear_percent }
+  cheap = Share { pattern: patterns[cheap_kind], count: 8, percent: cheap_percent }
+  expect steps_per_frame([dear, Share { ..cheap, count: 128 }]) < 3 * steps_per_frame([dear, cheap])
+}
