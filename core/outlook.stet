@@ -16,6 +16,14 @@ pub fn Goals.without(self, frames: Slots) -> Goals {
   Goals { on_time: @on_time.without(frames), soon: @soon.without(frames) }
 }
 
+pub fn Goals.within(self, frames: Slots) -> Goals {
+  Goals { on_time: @on_time.within(frames), soon: @soon.within(frames) }
+}
+
+pub fn Goals.union(self, other: Goals) -> Goals {
+  Goals { on_time: @on_time.union(other.on_time), soon: @soon.union(other.soon) }
+}
+
 // Returns the goals that are left when a frame is excused from the tighter of its deadlines.
 pub fn Goals.excusing(self, slot: Slot) -> Goals {
   if not @on_time.has(slot) { return @without(Slots.of(slot)) }

@@ -23,6 +23,9 @@ pub data Shortage { of_workers_until: Duration = -forever, of_buffers_until: Dur
 // Where a frame was last dealt: to which worker, and as which step.
 type Place { worker: Size = 0, position: Size = 0 }
 
+// A frame that's being done without, to see if that makes room, and the goals that went with it.
+type Trial { victim: Step, given_up: Goals }
+
 // A stream's part of the plan.
 type Lane {
   outlook: Outlook,
@@ -42,12 +45,11 @@ type Lane {
 pub type Planner {
   settings: Settings,
   lanes: List<Lane>,
-  urgency: Tournament<Duration>,    // for each stream, when its next unplaced frame has to start
-  free_at: Tournament<Duration>,    // for each worker, when it will have finished what it was dealt
-  losses: Tournament<Loss>,         // for each stream, the least loss among its placed frames
-  reweighing: List<Size> = [],      // the streams whose entries in `losses` are out of date
-  placed_count: Int = 0,            // not counting frames that were given up
-  tried: List<(Size, Goals)> = [],  // for `make_room` to undo its trial
+  urgency: Tournament<Duration>,  // for each stream, when its next unplaced frame has to start
+  free_at: Tournament<Duration>,  // for each worker, when it will have finished what it was dealt
+  losses: Tournament<Loss>,       // for each stream, the least loss among its placed frames
+  reweighing: List<Size> = [],    // the streams whose entries in `losses` are out of date
+  placed_count: Int = 0,          // not counting frames that were given up
 }
 
 pub fn Planner.new(settings: Settings) -> Planner {
@@ -156,38 +158,48 @@ fn Planner.place(edit self, step: Step, position: Size) {
   @note_change(step.stream)
 }
 
-// Makes one sacrifice, because `step` would start too late. Either a frame that's ahead of it goes
+// Makes a sacrifice, because `step` would start too late. Either frames that are ahead of it go
 // behind it, or it misses the deadline that's pressing it, whichever is the lesser loss.
 //
-// It tries giving up the cheapest frames until there's room, and acts only on the last of them.
-// That one can't be avoided, and it may well make the cheaper ones pointless.
+// It tries giving up the cheapest frames until there's room. The last of them can't be avoided, and
+// it may well make cheaper ones pointless, so it then takes back each that there's room for.
 fn Planner.make_room(edit self, streams: [Stream], step: Step) {
   needed_by = @latest_start(step)
-  loop {
+  var tried = List<Trial>()
+  while not @fits(step) {
     outlook = @lanes[step.stream].outlook
     sufferer = outlook.first_to_suffer(streams[step.stream], step.slot)
     own_loss = loss_of(streams[step.stream], outlook, sufferer)
     victim = @cheapest_placed(streams, own_loss) else {
-      @undo_trial(streams)
+      for trial in tried { @take_back(streams, trial) }
       return @excuse(streams, step.stream, sufferer)
     }
 
-    @try_without(streams, victim)
-    if @fits(step) {
-      @undo_trial(streams)
-      return @postpone(streams, victim, needed_by)
-    }
+    tried.push(@try_without(streams, victim))
+  }
+
+  var needed: List<Trial> = [tried.pop() else panic("it didn't fit at first")]
+  for trial in reverse tried {
+    @take_back(streams, trial)
+    if not @fits(step) { needed.push(@try_without(streams, trial.victim)) }
+  }
+
+  for trial in needed { @take_back(streams, trial) }
+  for trial in needed {
+    victim = trial.victim
+    if @lanes[victim.stream].counted().has(victim.slot) { @postpone(streams, victim, needed_by) }
   }
 }
 
-fn Planner.try_without(edit self, streams: [Stream], step: Step) {
-  goals = @lanes[step.stream].outlook.goals
-  @tried.push((step.stream, goals))
-  @aim_for(streams, step.stream, goals.without(@chain(step)))
+fn Planner.try_without(edit self, streams: [Stream], victim: Step) -> Trial {
+  goals = @lanes[victim.stream].outlook.goals
+  @aim_for(streams, victim.stream, goals.without(@chain(victim)))
+  Trial { victim, given_up: goals.within(@chain(victim)) }
 }
 
-fn Planner.undo_trial(edit self, streams: [Stream]) {
-  while @tried.pop() is some((stream, goals)) { @aim_for(streams, stream, goals) }
+fn Planner.take_back(edit self, streams: [Stream], trial: Trial) {
+  index = trial.victim.stream
+  @aim_for(streams, index, @lanes[index].outlook.goals.union(trial.given_up))
 }
 
 // Returns the placed frame that's the least loss, if that's less than `limit`.
