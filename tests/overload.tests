@@ -83,18 +83,25 @@ test "a pool that's nearly enough freezes no stream for good" {
   expect Tally.of(reports).longest_freeze < 1s
 }
 
-test "a long chain isn't lost so that one frame beside it can be on time" {
-  // Frame 1 needs nothing and is needed by nothing. The rest are a chain, whose first is late.
-  frames = List.filled_by(30, number => Frame {
+// Frame 1 needs nothing and is needed by nothing. The rest are a chain, whose first is late.
+fn chain_and_one(first_cost: Duration) -> List<Frame> {
+  List.filled_by(30, number => Frame {
     display_at: 20ms + 40ms * number,
-    cost: if number == 0 { 70ms } else { 1ms },
+    cost: if number == 0 { first_cost } else { 1ms },
     references: match number {
       0 | 1 => []
       2 => [0]
       else => [number - 1]
     },
   })
+}
 
-  tally = Tally.of(rehearse(Settings { workers: each(1, 2), buffers: 8 }, [frames]))
+test "a long chain isn't lost so that one frame beside it can be on time" {
+  tally = Tally.of(rehearse(Settings { workers: each(1, 2), buffers: 8 }, [chain_and_one(70ms)]))
   expect tally.dropped <= 1 and tally.shown == 28
+}
+
+test "nor is it lost to end a long freeze, if losing it would be a longer one" {
+  tally = Tally.of(rehearse(Settings { workers: 2, buffers: 8 }, [chain_and_one(300ms)]))
+  expect tally.dropped == 0 and tally.longest_freeze == 280ms
 }
