@@ -95,3 +95,24 @@ test "with a worker and a buffer each, and any freeze allowed, no frame in reach
     }
   }
 }
+
+type Lateness = Int where 0 <= it <= 1000
+type Position = Int where 1 <= it <= 5
+
+test "however late a long chain begins, a frame beside it costs it no drop and no longer freeze" (
+  late_ms: Lateness,
+  beside: Position,
+) {
+  frames = List.filled_by(60, number => Frame {
+    display_at: 40ms * number,
+    cost: if number == 0 { 1ms * late_ms } else { 1ms },
+    references: if number == 0 or number == beside {
+      []
+    } else {
+      [if number == beside + 1 { number - 2 } else { number - 1 }]
+    },
+  })
+
+  tally = Tally.of(rehearse(Settings { workers: 2, buffers: 64 }, [frames]))
+  expect tally.dropped == 0 and tally.longest_freeze <= 1ms * late_ms
+}
