@@ -19,7 +19,7 @@ SPEC.md is a short brief. These are the places where it had to be read one way o
 - A dropped frame is reported at its display time, or later, like any other.
 - A frame that had its chance of being on time, and missed it while waiting for a worker or a buffer, is dropped as `overload` or `no_buffer`, and not as `too_late`. If it waited for both, it may be either.
 - Lateness is judged when a frame is delivered, so a slow `show` makes the frames behind it late.
-- A frame that's ready and due isn't held up by an earlier one that's unfinished, unless frames after it need that one. Then it waits until the last of those is due, or the unfinished one is `max_freeze` past its time. A frame that's overtaken is dropped, even if it's running. Its job isn't interrupted, and keeps its buffers until it ends.
+- A frame that's ready and due isn't held up by an earlier one that's unfinished, unless frames after it need that one. Then it waits until the last of those is due, or the wait is longer than both `max_freeze` and the freeze that losing them would cause. A frame that's overtaken is dropped, even if it's running. Its job isn't interrupted, and keeps its buffers until it ends.
 - Otherwise a running frame is waited for, so a `prepare` that never returns stalls its stream. Once a job has overrun by 20 ms, the frames that need it are left out of plans, so other streams go on with the workers that are left.
 - A stream waits for a frame number that's missing. Closing the stream skips it, with no report, and gives up any `uses` that never came. A `submit` that's waiting for room in it is refused.
 - A reference whose users haven't been submitted yet is kept going for up to `max_freeze` past its time, and is the last thing to be shed.

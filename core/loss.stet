@@ -63,6 +63,20 @@ fn loss_of_chain(stream: Stream, outlook: Outlook, chain: Slots, cost: Duration)
   }
 }
 
+// How long a stream's next frame is worth waiting for, though that holds up one that's `ready`.
+// It's while a frame that needs it isn't due, and the wait is no worse a freeze than losing those.
+pub fn worth_waiting_until(stream: Stream, ready: Slot) -> Duration {
+  head = stream.head()
+  chain = stream.dependents_of(Slots.of(head)).union(Slots.of(head))
+  last = chain.last_from(head) else panic("the frame itself is among them")
+  is_awaited = not chain.within(stream.awaited).is_empty()
+  freeze = longest_freeze(stream, stream.submitted.without(chain), chain.after(ready, head))
+  min(
+    if is_awaited { forever } else { stream.entries[last].display_at },
+    stream.entries[head].display_at + max(freeze, stream.settings.max_freeze),
+  )
+}
+
 // The longest of the gaps between shown frames that has a lost frame in it.
 fn longest_freeze(stream: Stream, shown: Slots, lost: Slots) -> Duration {
   head = stream.head()

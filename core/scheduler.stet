@@ -4,6 +4,7 @@
 part scheduler_promises
 
 import ./frames { Packet, Refused }
+import ./loss { worth_waiting_until }
 import ./pace { Pace }
 import ./planner { Booking, Planner, Shortage, Step }
 import ./pool { Buffer, Pool }
@@ -478,14 +479,9 @@ fn Scheduler.lapses_at(self, step: Step) -> Duration {
   }
 }
 
-// When a stream's next frame, which is unfinished, has to give way to the first that's ready. That
-// one is let be late, for up to `max_freeze`, rather than lose frames that come after it.
+// When a stream's next frame, which is unfinished, has to give way to the first that's ready.
 fn Scheduler.overtaken_at(self, index: Size) -> Duration {
   stream = @streams[index]
   ready = stream.ready.first_from(stream.head()) else return forever
-  longest_wait = stream.entries[stream.head()].display_at + @settings.max_freeze
-  max(
-    stream.entries[ready].display_at + @settings.leeway(),
-    min(stream.needed_until(stream.head()), longest_wait),
-  )
+  max(stream.entries[ready].display_at + @settings.leeway(), worth_waiting_until(stream, ready))
 }

@@ -72,6 +72,17 @@ test "a stuck job doesn't hold up a frame that's ready, and keeps its buffer til
   expect scheduler.outcomes(1s) == [] and scheduler.free_buffers() == 8
 }
 
+test "a stuck reference holds up ready frames for `max_freeze`, if losing it is a shorter freeze" {
+  // Every other frame needs the first.
+  var scheduler = loaded(
+    List.filled_by(12, n => frame(50 + 40 * n, 5, if n % 2 == 0 and n > 0 { [0] } else { [] }))
+  )
+  _stuck = scheduler.must_start(0, 0s)
+  scheduler.finish(scheduler.must_start(1, 0s), 5ms)
+  expect scheduler.outcomes(249ms) == []
+  expect scheduler.outcomes(250ms)[..2] == [:dropped(:too_late), :late(160ms)]
+}
+
 test "working ahead doesn't take the buffer that a more urgent frame will need" {
   var scheduler = loaded([frame(50, 10), frame(60, 10, [0]), frame(900, 10)], buffers: 2)
   first = scheduler.must_start(0, 0s)

@@ -475,14 +475,6 @@ pub fn Stream.dependents_of(self, frames: Slots) -> Slots {
   found
 }
 
-// The last display time of an unfinished frame and all that need it, which is `forever` if some of
-// those are still to come.
-pub fn Stream.needed_until(self, slot: Slot) -> Duration {
-  chain = @dependents_of(Slots.of(slot)).union(Slots.of(slot))
-  if not chain.within(@awaited).is_empty() { return forever }
-  @entries[chain.last_from(@head()) else panic("the frame itself is among them")].display_at
-}
-
 // Returns a set of waiting frames for each buffer that's held for those frames alone.
 pub fn Stream.sole_users(self) -> List<Slots> {
   var groups = List<Slots>()

@@ -204,25 +204,48 @@ fn Auditor.delivered(edit self, delivery: Delivery, now: Duration, mischief: Mis
   @waiting.swap_remove((report.stream, report.number))
 }
 
-// Whether a late frame has just been waiting, within `max_freeze`, for an earlier one that was
-// unfinished at its time, and was needed by a frame after it or by one that hadn't come yet.
+// Whether a late frame has just been waiting for an earlier one that was unfinished at its time,
+// and was needed by a frame after it or by one that hadn't come yet. The wait can be `max_freeze`,
+// or as long as the freeze that losing those would cause.
 fn Auditor.was_held_for_reference(self, report: Report, now: Duration) -> Bool {
   log = @logs[report.stream]
   due = @frame(report.stream, report.number).display_at
-  var chain = Set<Int>()
-  for number, packet in log.accepted.packets {
-    history = log.histories[number]
-    was_waited_for = history.reported_at == now
-      and (history.finished_at else forever) > due
-      and min(now, forever) <= packet.frame.display_at + @settings.max_freeze
-    if was_waited_for or packet.frame.references.any(other => chain.has(other)) {
-      chain.add(number)
-      was_to_come = history.submitted_at > due or log.accepted.uses_left.has(number)
-      if number > report.number or was_to_come { return report.outcome is :late(_) }
-    }
+  report.outcome is :late(_) and log.histories.any((number, history) => {
+    if history.reported_at != now or (history.finished_at else forever) <= due { return false }
+
+    chain = log.chain_of(number)
+    longest_wait = max(@settings.max_freeze, log.freeze_without(chain, now))
+    min(now, forever) <= @frame(report.stream, number).display_at + longest_wait
+      and chain.any(other => {
+        other > report.number
+          or log.histories[other].submitted_at > due
+          or log.accepted.uses_left.has(other)
+      })
+  })
+}
+
+// A frame, and all that needs it. Each packet comes after its references.
+fn StreamLog.chain_of(self, first: Int) -> Set<Int> {
+  var chain = Set.of([first])
+  for number, packet in @accepted.packets {
+    if packet.frame.references.any(other => chain.has(other)) { chain.add(number) }
   }
 
-  false
+  chain
+}
+
+// The longest freeze that losing these frames would cause, among those that came before `now`.
+fn StreamLog.freeze_without(self, lost: Set<Int>, now: Duration) -> Duration {
+  var longest = 0s, since: Duration? = none
+  for number in @histories.keys().sorted() {
+    if @histories[number].submitted_at >= now { continue }
+    display_at = @accepted.packets[number].frame.display_at
+    start = since else display_at
+    longest = max(longest, display_at - start)
+    since = if lost.has(number) { start } else { none }
+  }
+
+  longest
 }
 
 // A reason has to name something that really stood in the frame's way. Whether a frame could have
