@@ -263,3 +263,19 @@ test "a late reference isn't prepared once the frame that needed it has been dro
   scheduler.finish(scheduler.must_start(0, 0s), 1ms, succeeded: false)
   expect scheduler.start(1ms)?.number == 3
 }
+
+// The audit found this one.
+test "a job that overruns doesn't blame a shortage of buffers that began once it had one" {
+  var scheduler = Scheduler(Settings { streams: 2, workers: 2, buffers: 12, tolerance: 0s })
+  for number in 1..12 {
+    scheduler.must_submit(0, number, frame(200 + number, 0))
+    scheduler.finish(scheduler.must_start(number, 0s), 0s)
+  }
+
+  scheduler.must_submit(0, 0, frame(100, 10))
+  for number in 0..11 { scheduler.must_submit(1, number, frame(150, 1)) }
+  _stuck = scheduler.must_start(0, 0s)
+  expect scheduler.start(0s) is none
+  expect scheduler.outcomes(150ms) == List.filled(11, reports.Outcome.dropped(:no_buffer))
+  expect scheduler.outcomes(201ms) == [:dropped(:too_late), :shown]
+}
