@@ -440,3 +440,15 @@ test "the rules hold in the worlds that have broken them" {
   var rng = random.new(seed)
   audit(random_world(edit rng), mischief, edit rng)
 }
+
+test "a running frame's reason is true, in the world where it wasn't" {
+  mischief = Mischief {
+    has_bad_workers: true,
+    has_slow_source: true,
+    has_careless_source: true,
+    has_slow_viewer: false,
+  }
+
+  var rng = random.new(3345175605661321647)
+  audit(random_world(edit rng), mischief, edit rng)
+}
