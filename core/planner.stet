@@ -80,7 +80,8 @@ pub fn Planner.plan(
   @free_at.set_all(free_at)
   for index, edit lane in @lanes {
     if was_starved {
-      lane.starved = lane.starved.union(lane.hoped_for.within(lane.seen))
+      lane.starved =
+        lane.starved.union(lane.hoped_for.within(lane.seen).within(streams[index].waiting))
     }
 
     lane.outlook.reset(streams[index], @free_at.least().key, @settings.leeway(), pace)
