@@ -51,15 +51,17 @@ pub unique type Scheduler {
 
   // The current plan, and how much longer it can be trusted.
   bookings: Deque<Booking> = Deque(),  // what's left of the plan
-  planned_at: Duration = -forever,     // when it was made
   trusted_steps: Int = 0,              // how many more of them to follow
   trusted_until: Duration = forever,   // when the last of those has to start
   trusted_submits: Int = 0,            // how many more frames may come, however distant they are
-  // if one worker did all that's waiting after `trusted_until`
-  backlog_ends_at: Duration = forever,
-  may_rest: Bool = true,     // whether all that has come since could be left until then
+  planned_at: Duration = -forever,
   change_count: Int = 0,     // how often frames have come, gone or moved on since it was made
   was_jammed: Bool = false,  // whether it gave up on everything, because the pool was jammed
+
+  // Workers may only rest on a plan if the frames that have come since can wait for the next one.
+  // They can if they aren't needed until one worker could have done everything that's waiting.
+  backlog_ends_at: Duration = forever,
+  may_rest: Bool = true,
 
   // Why the last call of `start` left a worker idle.
   resting_until: Duration = forever,  // there's nothing for it to do before this time
