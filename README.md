@@ -71,7 +71,7 @@ Display times count from when the pipeline was made, so leave the first frame ti
 | Play whole broadcasts | `play`, with a `work` on each worker thread, as above |
 | Submit frames as they arrive | `submit` for each `Packet`, which waits for room, and then `Previews.close(stream)`, with one `present` running beside them. A packet comes after its references, and says how many `uses` later packets will make of it. `decode_order` works that out for a list. |
 | See what a machine would manage | `rehearse(settings, broadcasts)`, which takes no real time, and `Tally.of(reports)` |
-| Bring your own threads, clock and memory | `Scheduler`, a plain value with `submit`, `start`, `finish`, `deliver`, `release` and `next_due`. core/rehearsal.stet drives one in 50 lines. |
+| Bring your own threads, clock and memory | `Scheduler`, a value with `submit`, `start`, `finish`, `deliver`, `release`, `next_due` and `next_start`. Give each job and delivery back to the one that gave it out. core/rehearsal.stet drives one in 50 lines. |
 
 A frame that breaks the rules fails with `Refused`, which says why, and isn't submitted.
 
@@ -108,8 +108,12 @@ freeze from 1.4 s to 0.2 s. `max_freeze` is an aim, and not a promise: a chain t
 frozen until its next I frame.
 
 Scheduling takes 4 to 11 µs a frame for an hour of 16 streams, and 7 to 22 µs for 1,000 streams
-(bench/main.stet, on one core). Picture buffers are allocated once and never copied, unless `prepare`
-keeps one of its references after it returns.
+(bench/main.stet, on one core). It grows with the number of streams in two cases. With 1,000 streams
+and only 48 buffers it's about 200 µs. With 1,000 cheap streams on one overloaded worker, beside one whose
+frames take longer than the time between frames, it's up to 400 µs.
+
+Picture buffers are allocated once and never copied, unless `prepare` keeps one of its references after
+it returns.
 
 ## What's proved, and what's tested
 
@@ -121,19 +125,23 @@ core/stream_promises.stet):
 - When a frame is dropped, so is everything that needs it, even what's submitted later, and none of
   that is ever started. `lost_reference` names one of the frame's references that was dropped.
 - A job is never given a buffer to fill while that's still in use: by a picture that hasn't been
-  delivered, by a frame that's waiting or was promised in `uses`, by another job, or by a delivery that
-  hasn't been released. A buffer that none of those is using has no hold on it, so none leaks.
+  delivered, by a frame that's waiting or was promised in `uses`, by another job or as that job's own
+  input, or by a delivery that hasn't been released. A buffer that none of those is using has no hold on
+  it.
 - No frame is reported twice, or unless it was accepted, and once `is_done` is true, every frame that
   was accepted has been reported. Each broadcast's reports are in order of frame number. A frame is
   reported as shown or late only if its job succeeded, and comes with that job's buffer.
+- No frame is reported before its display time. It's reported as shown only within `tolerance` of that,
+  and as late only after it, with its true delay.
 - A `submit` that's refused, or finds no room, changes nothing.
 
 **Where those proofs stop:**
 - They say what never happens, so a scheduler that refused or dropped everything would meet them. That
   valid packets are accepted, that frames are shown and that a broadcast ever ends are only tested.
 - They're about calls that return. That no call panics or loops forever is only tested.
-- The one about buffers assumes that each job and delivery goes back to the scheduler that gave it out,
-  and not to another one or a copy.
+- They assume that each job and delivery goes back to the scheduler that gave it out. A scheduler can't
+  be copied, but it takes another one's job for its own, and may then show or use a picture that isn't
+  finished. A job or a delivery that's never given back keeps its buffers for good.
 - They're about buffers' numbers. The threads, and the pictures' bytes in `Pipeline`, are only tested.
 
 **Checked on every call,** with a panic if not: only a held buffer is held again or released, a job
@@ -143,12 +151,15 @@ has an idle worker and a free buffer, and a stream that's closed exists.
 - An independent auditor checks rules 1 to 6 of NOTES.md on random broadcasts and settings, with
   workers that fail or stall, a slow viewer, and a source that's slow, leaves frames out, closes early,
   promises uses that never come or offers bad packets (tests/audit.tests). It also checks every answer
-  of `submit`, and each report's timing and `freeze`.
+  of `submit`, each report's timing and `freeze`, and that no job is for a chain that has broken.
+- Calls are tested in any order, and at the limits of every time and cost (tests/extremes.tests).
 - The auditor checks that a drop's reason names something that stood in the frame's way. Where several
   things did, it accepts any of them. It only judges `too_late` when jobs take just what they cost.
 - The choice of drops is tested by examples, under loads of up to 600%, and against plain versions of
   the policy and of the loss (tests/overload.tests, tests/plain.tests, core/loss.tests).
-- The threads are tested in many simulated orders, and for real with 1080p pictures
-  (tests/pipeline.tests, test/real_threads.stet).
+- That a machine with time to spare loses nothing, and that a stuck job costs other broadcasts nothing,
+  are tested on random light loads (tests/spare_time.tests, tests/stalls.tests).
+- The threads are tested in many simulated orders, with interruptions, and for real with 1080p pictures
+  (tests/pipeline.tests, tests/interruptions.tests, test/real_threads.stet).
 - That no picture is copied is tested in simulation and for real (tests/copies.tests,
   test/no_copies.stet).
