@@ -83,7 +83,6 @@ proof fn spares_inputs(
     buffers_are_held_while_in_use(scheduler, output)
     reference = scheduler.streams[index].references_of(number)[at]
     prove scheduler.streams[index].is_required(reference)
-    prove scheduler.streams[index].requires(output)
   }
 }
 
