@@ -1,27 +1,29 @@
 # Notes
 
 ## Open questions
-SPEC.md is a short brief. These are the places where it had to be read one way or another.
-- **What is a late frame?** Here it's one that is delivered with its picture, but more than `tolerance` after its display time. A frame that can't be on time is only prepared if a frame that needs it still can be.
-- **Which wins, fewest frames harmed or no long freeze?** Here the freeze does. Among the drops that keep a freeze within `max_freeze`, the one that harms the fewest frames is chosen. If there are none, the shortest freeze is.
-- **Is there one display order, or one for each broadcast?** One for each. A slow broadcast doesn't hold up the others.
-- **May a picture be given up while frames that need it are still to come?** Here it never is. So if such pictures fill the pool, every stream freezes: four broadcasts that each hang on one key frame, with four buffers, all stand still for 5 s or more, though three could play. The alternative is to drop one's later frames before they're submitted.
-- **Should each broadcast have a share of the buffers?** Here they go to whichever frame has to start first. A broadcast that works far ahead, to make time for a very dear frame, can take them all and cost the others frames.
-- **Is a greedy choice good enough?** Frames go in the order in which they have to start, and no other order is tried. So a long job can cost a short one its place, though the short one first would have saved both.
-- **Can staff stop one preview and open another in its place?** Here a closed stream plays out what it has, and can't be opened again.
-- **Should a program that drives its own `Scheduler` be stopped from losing a job, or mixing up two schedulers' jobs?** Here it's trusted. The first would make every caller hand jobs back on every path, and the second needs an id for each scheduler.
+- **What should a seek do with a frame that `submit` would refuse, such as one with a negative cost?** Here the whole seek is refused, and the old preview plays on. `play` would go as far as that frame, but a seek returns at once, so later there'd be nobody to tell.
+- **Is a job that no thread has picked up yet "running" when its preview is stopped?** Here it isn't. It's withdrawn, and never reaches `prepare`, since no more of a stopped preview's jobs may be handed out.
 
 ## Rules that must always hold
 1. A frame never starts before all of its references have finished.
-2. When a frame is dropped, so is everything that needs it, and no work is spent on those.
+2. When a frame is dropped, so is everything that needs it, and no work is spent on those. But a frame that was shown stays shown, even if a later one that it was made from is then stopped.
 3. A picture is never overwritten while a frame or the viewer still needs it.
-4. Every submitted frame is reported exactly once, as shown, late or dropped, and a drop has a reason.
-5. Each broadcast's frames come out in display order, and never before their time.
-6. The pipeline never uses more workers, buffers or waiting frames than it was given, and never gets stuck, however few those are.
+4. Every submitted frame is reported exactly once, as shown, late or dropped, and a drop has a reason. That holds however fast previews are switched.
+5. Each stream's frames come out in order of preview, and then in display order. Only a `stopped` report may come before its frame's time.
+6. The pipeline never uses more workers, buffers or waiting frames than it was given, and never gets stuck, however few those are. A stopped frame counts against its stream's window until its report is taken.
 7. Overload costs the frames that matter least: one that others need outlasts one that nobody needs, unless that would freeze the picture for long.
+8. Once a preview is stopped, no more of its jobs or pictures are handed out.
+9. No frame is ever made from, or shown with, another preview's picture.
 
 ## Other rules
-- A dropped frame is reported at its display time, or later, like any other.
+- A late frame is one that's delivered with its picture, but more than `tolerance` after its display time. A frame that can't be on time is only prepared if a frame that needs it still can be.
+- Among the drops that keep a freeze within `max_freeze`, the one that harms the fewest frames is chosen. If there are none, the shortest freeze is.
+- Each stream has its own display order, so a slow broadcast doesn't hold up the others.
+- A picture isn't given up while frames that need it are still to come, unless its preview is closed or stopped. If such pictures fill the pool, every stream freezes.
+- Buffers go to whichever frame has to start first, so a broadcast that works far ahead can take them all.
+- Frames go in the order in which they have to start, and no other order is tried. So a long job can cost a short one its place.
+- A program that drives its own `Scheduler` is trusted not to lose a job, or mix up two schedulers' jobs.
+- A dropped frame is reported at its display time, or later, like any other, unless it's stopped.
 - A frame that had its chance of being on time, and missed it while waiting for a worker or a buffer, is dropped as `overload` or `no_buffer`, and not as `too_late`. If it waited for both, it may be either.
 - Lateness is judged when a frame is delivered, so a slow `show` makes the frames behind it late.
 - A frame that's ready and due isn't held up by an earlier one that's unfinished, unless frames after it need that one. Then it waits until the last of those is due, or the wait is longer than both `max_freeze` and the freeze that losing them would cause. A frame that's overtaken is dropped, even if it's running. Its job isn't interrupted, and keeps its buffers until it ends. A job counts as running from when it's handed out, even if no thread has picked it up yet.
@@ -32,5 +34,17 @@ SPEC.md is a short brief. These are the places where it had to be read one way o
 - Display times may tie, but may not go backward within a stream. A cost can't be negative.
 - A stream can have at most `buffers + window` frames whose `uses` are still to come. One more is refused.
 - If `play` has a frame refused, that broadcast ends there, the others play on, and the failure comes last. A reference that's circular or outside the broadcast refuses all of it.
-- If a thread is canceled or `show` fails, its call fails. The unreported frames stay in the pipeline, and another `present` goes on with them. A `play` that fails in either way closes every stream, and submits no more.
+- If a thread is canceled or `show` fails, its call fails. The unreported frames stay in the pipeline, and another `present` goes on with them. A `play` that fails in either way closes every stream, whichever preview it's on, and submits no more.
 - A buffer isn't cleared between frames, so it may still have another broadcast's picture in it.
+
+### Stopping, switching and seeking
+- A stop reports each unreported frame as `stopped`, even one that was ready or already dropped, with no picture and a freeze of 0. Those reports are due at the time of the stop, and take their turn with other streams' frames by that time.
+- A stopped preview's running jobs keep their workers and buffers until they end, and their results are discarded. A picture that the viewer holds stays intact. Its other buffers are free at once, and so is its time.
+- A job or a picture that a thread had already taken may still reach `prepare` or `show` just after the stop returns.
+- Opening a preview stops the old one in the same step. Neither references, display times nor a freeze carry over.
+- A packet is refused as `stopped` if its preview was stopped or replaced, even one that had played to its end, and whatever else is wrong with it. Packets for a preview that isn't open yet, or from before its first frame, are refused too. Closing any preview but the current one does nothing.
+- `play` plays preview 0 of each stream, and presents any later ones too. A broadcast that's stopped ends there, which is no failure, and its frames that weren't submitted yet aren't reported. The same goes for a seek's.
+- A seek begins at the latest frame, at or before the one wanted, from which nothing needs an earlier frame. A circular or outside reference refuses it, even in the part that's skipped.
+- A seek never waits. Its frames are submitted as room comes, and its preview is closed after the last. It takes no other packets, which are refused as `stream_closed`. Closing it sooner plays out just what has been submitted.
+- Unless `stays_open` is set, a pipeline has ended as soon as its last report is taken, so it's too late to open a preview while showing that one. A rehearsal ignores `stays_open`.
+- Once a pipeline has ended or been told to, opening a preview is refused, and stopping or ending again isn't. Stopping or opening a stream that doesn't exist is refused. A refusal changes nothing.
