@@ -24,6 +24,7 @@ pub type Frame = frames.Frame
 pub type Packet = frames.Packet
 pub type Refused = frames.Refused
 pub type Problem = frames.Problem
+pub type PreviewRefused = frames.PreviewRefused
 
 // What comes out.
 pub type Report = reports.Report

@@ -23,6 +23,7 @@ pub table Problem    | description: Str {
   circular_reference | "needs itself, through its references"
   unknown_stream     | "is for a stream that the settings have no room for"
   stream_closed      | "comes after its stream was closed"
+  stopped            | "is for a preview that has been stopped"
   duplicate          | "has already been submitted"
   negative_cost      | "has a negative cost"
   never_displayed    | "has a display time of `forever` or later"
@@ -36,6 +37,17 @@ pub data Refused { stream: Size, number: Size, problem: Problem }
 
 Refused is Shown {
   fn text(self) -> Text { "frame {@number} of stream {@stream} {@problem.description}" }
+}
+
+// Why a stream wasn't stopped. Nothing has changed.
+pub type PreviewRefused = unknown_stream(Size)
+
+PreviewRefused is Shown {
+  fn text(self) -> Text {
+    match self {
+      :unknown_stream(stream) => "the settings have no room for stream {stream}"
+    }
+  }
 }
 
 // Turns a whole broadcast, in display order, into packets in an order that can be submitted. A

@@ -6,6 +6,7 @@ pub type Reason =
   | no_buffer  // A worker was free, but there was no buffer to put its picture in.
   | failed  // Its worker couldn't prepare it.
   | lost_reference(Size)  // The frame with this number, which it needs, was dropped.
+  | stopped  // Its preview was stopped before it was reported.
 
 // A late frame has its picture too, and says how long after its display time it was delivered.
 pub type Outcome = shown | late(Duration) | dropped(Reason)
@@ -20,7 +21,13 @@ pub data Report {
 }
 
 // Totals over any number of reports.
-pub data Tally { shown: Int = 0, late: Int = 0, dropped: Int = 0, longest_freeze: Duration = 0s }
+pub data Tally {
+  shown: Int = 0,
+  late: Int = 0,
+  dropped: Int = 0,  // not counting those that were stopped
+  stopped: Int = 0,
+  longest_freeze: Duration = 0s,
+}
 
 pub fn Tally.of(reports: [Report]) -> Tally {
   var tally = Tally {}
@@ -32,6 +39,7 @@ pub fn Tally.add(edit self, report: Report) {
   match report.outcome {
     :shown => @shown += 1
     :late(_) => @late += 1
+    :dropped(:stopped) => @stopped += 1
     :dropped(_) => @dropped += 1
   }
 
@@ -40,6 +48,8 @@ pub fn Tally.add(edit self, report: Report) {
 
 Tally is Shown {
   fn text(self) -> Text {
-    "{@shown} shown, {@late} late, {@dropped} dropped, longest freeze {@longest_freeze.ms()} ms"
+    var counts = "{@shown} shown, {@late} late, {@dropped} dropped"
+    if @stopped > 0 { counts.add(", {@stopped} stopped") }
+    "{counts}, longest freeze {@longest_freeze.ms()} ms"
   }
 }

@@ -3,7 +3,7 @@
 
 part scheduler_promises
 
-import ./frames { Packet, Refused }
+import ./frames { Packet, PreviewRefused, Refused }
 import ./loss { worth_waiting_until }
 import ./pace { Pace }
 import ./planner { Booking, Planner, Shortage, Step }
@@ -55,8 +55,9 @@ pub unique type Scheduler {
   trusted_until: Duration = forever,   // when the last of those has to start
   trusted_submits: Int = 0,            // how many more frames may come, however distant they are
   planned_at: Duration = -forever,
-  change_count: Int = 0,     // how often frames have come, gone or moved on since it was made
-  was_jammed: Bool = false,  // whether it gave up on everything, because the pool was jammed
+  change_count: Int = 0,         // how often frames have come, gone or moved on since it was made
+  was_jammed: Bool = false,      // whether it gave up on everything, because the pool was jammed
+  has_spare_time: Bool = false,  // whether frames that it made time for have since been stopped
 
   // Workers may only rest on a plan if the frames that have come since can wait for the next one.
   // They can if they aren't needed until one worker could have done everything that's waiting.
@@ -141,6 +142,23 @@ pub fn Scheduler.close(edit self, stream: Size) {
   if @streams[stream].is_done() { return }
   @streams[stream].close(edit @pool)
   if @streams[stream].is_done() { @open_count -= 1 }
+  @note_change(stream)
+}
+
+// Closes a stream's preview, and makes each of its unreported frames due at once, as `stopped`. Its
+// running jobs still have to be finished, and its deliveries released.
+pub fn Scheduler.stop(edit self, stream: Size, now: Duration) fails PreviewRefused {
+  if stream >= @streams.size { fail PreviewRefused.unknown_stream(stream) }
+  if @streams[stream].is_stopped { return }
+
+  if not @streams[stream].waiting.is_empty() {
+    @has_spare_time = true
+    @trusted_steps = 0
+  }
+
+  was_done = @streams[stream].is_done()
+  @streams[stream].stop(now, edit @pool)
+  if @streams[stream].is_done() and not was_done { @open_count -= 1 }
   @note_change(stream)
 }
 
@@ -378,7 +396,9 @@ pub fn Scheduler.release(edit self, take delivery: Delivery) {
 // Deals with a frame that isn't ready at its display time. It's dropped, unless a fresh plan finds
 // that it's still worth waiting for.
 fn Scheduler.handle_overdue(edit self, step: Step, now: Duration) {
-  is_given_up = @planner.verdict(step) is :unwanted and (not @was_jammed or @is_jammed())
+  is_given_up = @planner.verdict(step) is :unwanted
+    and not @has_spare_time
+    and (not @was_jammed or @is_jammed())
   if not is_given_up and now < @overtaken_at(step.stream) { return @replan(now) }
 
   if @streams[step.stream].waiting.has(step.slot) {
@@ -443,6 +463,7 @@ fn Scheduler.plan_from(edit self, start: Duration, now: Duration) {
   @trusted_submits = @bookings.size
   @backlog_ends_at = @trusted_until + @planner.backlog()
   @may_rest = true
+  @has_spare_time = false
   @change_count = 0
   due = List.filled_by(@streams.size, index => @due_at(index))
   @agenda.set_all(index => due[index])
@@ -455,6 +476,9 @@ fn Scheduler.note_change(edit self, stream: Size) {
 
 // When a stream's next frame will be ready to report, or will have to be given up on.
 fn Scheduler.due_at(self, index: Size) -> Duration {
+  // A key of `forever` would mean that nothing is due.
+  if @streams[index].stopped_at() is some(time) { return min(time, forever - 1us) }
+
   slot = @streams[index].head()
   entry = @streams[index].entries[slot]
   match entry.stage {

@@ -35,6 +35,9 @@ type Reference {
 
 type Picture = unfinished | held(Buffer) | lost
 
+// The report of a frame that was stopped, which is due from the time of the stop.
+type Stopped { report: Report, at: Duration }
+
 // The frames are numbered from `next`, and each is in the slot that its number gives.
 pub type Stream {
   pub readonly index: Size,
@@ -52,6 +55,8 @@ pub type Stream {
   last_display_at: Duration? = none,
   pub readonly frozen_since: Duration? = none,
   pub readonly is_closed: Bool = false,
+  pub readonly is_stopped: Bool = false,
+  stopped: Deque<Stopped> = Deque(),  // the reports that stops have made, until they're taken
 
   // Its history, which only proofs can read.
   pub readonly packets: ProofOnly<SpecMap<Int, Packet>> = proof_only(SpecMap()),  // all it accepted
@@ -72,7 +77,7 @@ pub fn Stream.head(self) -> Slot { slot_of(@next) }
 // The number of the frame that's in a slot, which mustn't be vacant.
 pub fn Stream.number_in(self, slot: Slot) -> Size { @entries[slot].number }
 
-pub fn Stream.is_done(self) -> Bool { @is_closed and @submitted.is_empty() }
+pub fn Stream.is_done(self) -> Bool { @is_closed and @submitted.is_empty() and @stopped.is_empty() }
 
 // Adds a frame. Returns false, and changes nothing, if it has to wait for earlier ones' reports.
 pub fn Stream.submit(edit self, packet: Packet, edit pool: Pool) -> Bool fails Refused {
@@ -198,6 +203,7 @@ fn Stream.problem_with(self, packet: Packet) -> Problem? {
   }
 
   Packet { number, frame, .. } = packet
+  if @is_stopped { return :stopped }
   if @is_closed { return :stream_closed }
   if frame.cost < 0s { return :negative_cost }
   if frame.display_at >= forever { return :never_displayed }
@@ -244,6 +250,26 @@ pub fn Stream.close(edit self, edit pool: Pool) {
   @give_up_uses(edit pool)
   @skip_missing()
 }
+
+// Closes the stream, makes a report for each frame that has had none, and lets go of every picture.
+pub fn Stream.stop(edit self, now: Duration, edit pool: Pool) {
+  @close(edit pool)
+  @is_stopped = true
+  while not @submitted.is_empty() {
+    match @entries[@head()].stage {
+      :waiting | :running(_) => @drop(@head(), :stopped, edit pool)
+      :ready(buffer) => pool.release(buffer)
+      :vacant | :dropped(_) => {}
+    }
+
+    report = Report { stream: @index, number: @next, outcome: :dropped(:stopped), freeze: 0s }
+    @stopped.push_back(Stopped { report, at: now })
+    @move_on(report)
+  }
+}
+
+// When the first of the stopped frames' reports fell due, if there are any.
+pub fn Stream.stopped_at(self) -> Duration? { @stopped.first()?.at }
 
 fn Stream.give_up_uses(edit self, edit pool: Pool) {
   proved require @remembers_only_used()
@@ -506,6 +532,8 @@ pub fn Stream.deliver(edit self, now: Duration) -> (Report, Buffer?)? {
     identical(self, old self)
   }
 
+  if @stopped.pop_front() is some(stopped) { return (stopped.report, none) }
+
   Entry { stage, display_at, .. } = @entries[@head()]
   if now < display_at { return none }
 
@@ -520,12 +548,17 @@ pub fn Stream.deliver(edit self, now: Duration) -> (Report, Buffer?)? {
   report = Report { stream: @index, number: @next, outcome, freeze: now - frozen_since }
   @frozen_since = if picture is none { frozen_since } else { none }
   @last_display_at = display_at
+  @move_on(report)
+  (report, picture)
+}
+
+// Takes the next frame out of the ring, now that it has this report.
+fn Stream.move_on(edit self, report: Report) {
   @awaited.remove(@head())
   @set_stage(@head(), :vacant)
   @next += 1
   @reports = proof_only(@reports + [report])
   @skip_missing()
-  (report, picture)
 }
 
 // Once the stream is closed, there's no point in waiting for a frame that wasn't submitted.

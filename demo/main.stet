@@ -34,6 +34,7 @@ table mark(outcome: Outcome) -> Str {
   :dropped(:too_late)          => "t"
   :dropped(:no_buffer)         => "b"
   :dropped(:failed)            => "!"
+  :dropped(:stopped)           => "s"
 }
 
 // This runs on a thread of its own, so that no job can hold up a frame that's due.

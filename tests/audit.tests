@@ -253,6 +253,7 @@ fn StreamLog.freeze_without(self, lost: Set<Int>, now: Duration) -> Duration {
 fn Auditor.check_reason(self, frame: Frame, history: History, reason: Reason, mischief: Mischief) {
   match reason {
     :failed => { expect history.has_failed }
+    :stopped => panic("nothing was stopped")
     :lost_reference(number) => { expect frame.references.has(number) }
     :no_buffer => { expect history.saw_empty_pool }
     :too_late => if mischief.has_exact_costs() {

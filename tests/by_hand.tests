@@ -1,0 +1,76 @@
+// Drives a scheduler on a make-believe clock that a test can pause. Jobs take just what they cost,
+// and the viewer releases each picture at once.
+import framedrop { Frame, Job, Outcome, Packet, Report, Scheduler, Settings, Tally, decode_order }
+
+pub const stopped = Outcome.dropped(:stopped)
+
+pub fn frame(display_ms: Int, cost_ms: Int, references: List<Int> = []) -> Frame {
+  Frame { display_at: 1ms * display_ms, cost: 1ms * cost_ms, references }
+}
+
+pub data Seen { report: Report, at: Duration }
+
+type Running { ends_at: Duration, job: Job }
+
+pub type Rig {
+  pub scheduler: Scheduler,
+  pub readonly now: Duration = 0s,
+  pub readonly seen: List<Seen> = [],
+  unsent: List<Deque<Packet>>,  // for each stream, the packets to submit as room comes
+  running: List<Running> = [],
+}
+
+pub fn Rig.new(settings: Settings = Settings { workers: 1, buffers: 6 }) -> Rig {
+  Rig { scheduler: Scheduler(settings), unsent: List.filled(settings.streams, Deque()) }
+}
+
+// Submits a broadcast as room comes, and then closes its stream.
+pub fn Rig.play(edit self, stream: Size, frames: [Frame]) {
+  @unsent[stream] = Deque.of(decode_order(stream, frames))
+  @top_up(stream)
+}
+
+fn Rig.top_up(edit self, stream: Size) {
+  while @unsent[stream].first() is some(packet) and @scheduler.submit(packet) {
+    @unsent[stream].pop_front()
+    if @unsent[stream].is_empty() { @scheduler.close(stream) }
+  }
+}
+
+pub fn Rig.stop(edit self, stream: Size) {
+  @unsent[stream].clear()
+  @scheduler.stop(stream, @now)
+}
+
+// Does everything that's due up to and including this time.
+pub fn Rig.run_until(edit self, time: Duration) {
+  loop {
+    while @running.find_where(each => each.ends_at <= @now) is some(at) {
+      Running { job, .. } = @running.remove(at)
+      @scheduler.finish(job, @now)
+    }
+
+    while take @scheduler.deliver(@now) is some(delivery) {
+      report = delivery.report
+      expect (delivery.picture is none) == (report.outcome is :dropped(_))
+      @seen.push(Seen { report, at: @now })
+      @scheduler.release(delivery)
+      @top_up(report.stream)
+    }
+
+    while take @scheduler.start(@now) is some(job) {
+      @running.push(Running { ends_at: @now + job.cost, job })
+    }
+
+    next_end = @running.map(each => each.ends_at).min() else forever
+    next = max(@now, min(@scheduler.next_due() else forever, next_end))
+    @now = min(next, time)
+    if next > time { return }
+  }
+}
+
+pub fn Rig.reports(self) -> List<Report> { @seen.map(seen => seen.report) }
+
+pub fn Rig.outcomes(self) -> List<Outcome> { @seen.map(seen => seen.report.outcome) }
+
+pub fn Rig.tally(self) -> Tally { Tally.of(@reports()) }
