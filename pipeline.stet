@@ -60,6 +60,23 @@ pub fn Pipeline.close(edit self, stream: Size) uses Clock, tasks {
   @dispatch()
 }
 
+// Closes a stream's preview, and reports each of its unreported frames at once, as `stopped`. It
+// never waits, so `show` may call it too.
+pub fn Pipeline.stop(edit self, stream: Size) fails PreviewRefused uses Clock, tasks {
+  @scheduler.stop(stream, @now())
+  @clear_up(stream)
+  @dispatch()
+}
+
+// Takes back a stopped stream's jobs that no worker has picked up, and wakes its sources.
+fn Pipeline.clear_up(edit self, stream: Size) {
+  for at in reverse 0..@assignments.size {
+    if @assignments[at].job.stream == stream { @put_back(@assignments.remove(at), false) }
+  }
+
+  @for_sources[stream].wake_all()
+}
+
 // Prepares frames until the pipeline ends. Run it on `workers` threads.
 //
 // `prepare` is given the job, its references' pictures in the order that the frame lists them, and
@@ -97,7 +114,8 @@ pub fn submit(pipeline: port Pipeline, packet: Packet) fails Refused | tasks.Can
   _ = wait_for(() => pipeline.offer(packet))
 }
 
-// Submits each broadcast to the stream with its index, closes every stream, and presents it all.
+// Submits each broadcast to the stream with its index, closes every stream, and presents it all. A
+// broadcast that's stopped just ends there.
 //
 // If a frame is refused, its broadcast ends there. This only fails with that once the others have
 // been played, so that every frame that was submitted is reported. If `show` fails or the thread is
@@ -130,7 +148,7 @@ fn submit_all(pipeline: port Pipeline, stream: Size, broadcast: [Frame]) -> Refu
   {
     for packet in decode_order(stream, broadcast) { submit(pipeline, packet) }
   } catch Refused(refused) {
-    return refused
+    if refused.problem is not :stopped { return refused }
   }
 
   none

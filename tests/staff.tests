@@ -1,0 +1,123 @@
+// Staff who stop, switch and seek previews on threads, with simulated time.
+import cores
+import framedrop { Frame, Job, Packet, PreviewRefused, Refused, Report, Settings, Tally }
+import sim
+import tasks
+import ../samples/broadcasts { Recipe }
+import ./by_hand { frame, stopped }
+
+locked port Previews = framedrop.Pipeline
+
+// What the presenter saw.
+locked port Screen = Seen { add, all }
+
+type Seen { reports: List<Report> = [] }
+
+fn Seen.add(edit self, report: Report) { @reports.push(report) }
+
+fn Seen.all(self) -> List<Report> { @reports }
+
+with Screen = Seen {}
+
+const small = Settings { workers: 1, buffers: 6 }
+
+fn work() {
+  framedrop.work(Previews, (job, _, edit _) => tasks.sleep(job.cost) is :woke)
+}
+
+fn present() {
+  framedrop.present(Previews, (report, _) => Screen.add(report))
+}
+
+fn sleep_until(time: Duration) { _ = tasks.sleep(time - Previews.now()) }
+
+// Runs each part on a thread of its own, and fails if any of them hasn't returned in an hour.
+fn threads<E: Copy>(count: Size, run: fn(Size) fails E) {
+  tasks.limit_waits(1h, () => cores.each(count, core => run(core)))
+}
+
+fn stills(length: Size) -> List<Frame> { Recipe { pattern: "I", length, mean_cost: 5ms }.frames() }
+
+fn tally_of(stream: Size) -> Tally {
+  Tally.of(Screen.all().filter(report => report.stream == stream))
+}
+
+test "a broadcast that's stopped while it's played just ends there, and the others play on" {
+  sim.set_max_delay(0ms)
+  with Previews = framedrop.Pipeline(Settings { ..small, streams: 2, window: 4 }, 0) {
+    threads(3, part => match part {
+      0 => framedrop.play(Previews, [stills(50), stills(50)], (report, _) => Screen.add(report))
+      1 => work()
+      else => {
+        sleep_until(300ms)
+        Previews.stop(0)
+      }
+    })
+  }
+
+  expect tally_of(0) == Tally { shown: 3, stopped: 4 } and tally_of(1) == Tally { shown: 50 }
+}
+
+test "a stream can be stopped while one of its frames is being shown" {
+  sim.set_max_delay(0ms)
+  with Previews = framedrop.Pipeline(small, picture_bytes: 0) {
+    threads(2, part => if part == 0 {
+      work()
+    } else {
+      framedrop.play(Previews, [stills(10)], (report, _) => {
+        Screen.add(report)
+        if report.number == 1 { Previews.stop(0) }
+      })
+    })
+
+    expect Previews.now() == 240ms
+  }
+
+  expect tally_of(0) == Tally { shown: 2, stopped: 8 }
+}
+
+test "a stop wakes the presenter, the workers and every source that's waiting for room" {
+  simulate(only: [], () => {
+    with Previews = framedrop.Pipeline(Settings { ..small, window: 1 }, picture_bytes: 0) {
+      packet = Packet { stream: 0, number: 0, frame: Frame { display_at: 24h, cost: 1ms } }
+      framedrop.submit(Previews, packet)
+      threads(5, part => match part {
+        0 => present()
+        1 => work()
+        2 | 3 => {
+          next = Packet { ..packet, number: 1 }
+          expect framedrop.submit(Previews, next) fails Refused { problem: :stopped, .. }
+        }
+        else => {
+          sleep_until(1m)
+          expect Previews.stop(1) fails PreviewRefused.unknown_stream(1)
+          Previews.stop(0)
+        }
+      })
+    }
+  })
+
+  expect Screen.all().map(report => report.outcome) == [stopped]
+}
+
+test "a stopped preview's job that no worker has picked up is never prepared" {
+  sim.set_max_delay(0ms)
+  with Previews = framedrop.Pipeline(Settings { streams: 2, workers: 2, buffers: 2 }, 0) {
+    for stream in 0..2 {
+      framedrop.submit(Previews, Packet { stream, number: 0, frame: frame(100, 10) })
+    }
+
+    Previews.stop(0)
+    Previews.close(1)
+    threads(2, part => if part == 0 {
+      present()
+    } else {
+      framedrop.work(Previews, (job, _, edit _) => {
+        expect job.stream == 1
+        true
+      })
+    })
+  }
+
+  expect tally_of(0) == Tally { stopped: 1 } and tally_of(1) == Tally { shown: 1 }
+}
