@@ -39,8 +39,9 @@ pub type Delivery = scheduler.Delivery
 pub type Buffer = pool.Buffer
 
 // Turns a whole broadcast, in display order, into packets in an order that can be submitted.
-pub fn decode_order(stream: Size, broadcast: [Frame]) -> List<Packet> fails Refused {
-  frames.decode_order(stream, broadcast)
+pub fn decode_order(stream: Size, broadcast: [Frame], preview: Size = 0) -> List<Packet>
+    fails Refused {
+  frames.decode_order(stream, broadcast, preview)
 }
 
 // Returns what would be reported if each frame took exactly as long as it costs. It takes no real

@@ -11,7 +11,8 @@ pub data Frame {
 
 // A frame as it's submitted, which has to be after its references.
 pub data Packet {
-  stream: Size,  // which broadcast it belongs to
+  stream: Size,       // which broadcast it belongs to
+  preview: Size = 0,  // which of the previews that have been opened on that stream
   number: Size,
   frame: Frame,
   // How many times later packets will list it as a reference. Its picture is kept until they have.
@@ -22,8 +23,10 @@ pub table Problem    | description: Str {
   unknown_reference  | "has a reference that wasn't submitted first, or has no uses left"
   circular_reference | "needs itself, through its references"
   unknown_stream     | "is for a stream that the settings have no room for"
+  unknown_preview    | "is for a preview that hasn't been opened"
   stream_closed      | "comes after its stream was closed"
   stopped            | "is for a preview that has been stopped"
+  before_first       | "comes before its preview's first frame"
   duplicate          | "has already been submitted"
   negative_cost      | "has a negative cost"
   never_displayed    | "has a display time of `forever` or later"
@@ -39,20 +42,22 @@ Refused is Shown {
   fn text(self) -> Text { "frame {@number} of stream {@stream} {@problem.description}" }
 }
 
-// Why a stream wasn't stopped. Nothing has changed.
-pub type PreviewRefused = unknown_stream(Size)
+// Why a stream wasn't stopped or switched. Nothing has changed.
+pub type PreviewRefused = unknown_stream(Size) | ended
 
 PreviewRefused is Shown {
   fn text(self) -> Text {
     match self {
       :unknown_stream(stream) => "the settings have no room for stream {stream}"
+      :ended => "the pipeline has ended"
     }
   }
 }
 
 // Turns a whole broadcast, in display order, into packets in an order that can be submitted. A
 // frame is only moved forward as far as the first frame that needs it.
-pub fn decode_order(stream: Size, frames: [Frame]) -> List<Packet> fails Refused {
+pub fn decode_order(stream: Size, frames: [Frame], preview: Size = 0) -> List<Packet>
+    fails Refused {
   var uses = List<Size>.filled(frames.size, 0)
   for number, frame in frames {
     for reference in frame.references {
@@ -73,7 +78,7 @@ pub fn decode_order(stream: Size, frames: [Frame]) -> List<Packet> fails Refused
     }
 
     is_listed[number] = true
-    packets.push(Packet { stream, number, frame, uses: uses[number] })
+    packets.push(Packet { stream, preview, number, frame, uses: uses[number] })
   }
 
   packets

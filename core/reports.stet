@@ -13,6 +13,7 @@ pub type Outcome = shown | late(Duration) | dropped(Reason)
 
 pub data Report {
   stream: Size,
+  preview: Size = 0,
   number: Size,
   outcome: Outcome,
   // How long the viewer has been waiting for a new picture, counted from the display time of the

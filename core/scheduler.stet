@@ -25,6 +25,7 @@ const patience = 20ms
 // A frame to prepare. Nobody else touches `output`, or changes `inputs`, until it's finished.
 pub unique type Job {
   pub readonly stream: Size,
+  pub readonly preview: Size,
   pub readonly number: Size,
   pub readonly cost: Duration,
   pub readonly inputs: List<Buffer>,  // the references' pictures, in the order that it lists them
@@ -134,12 +135,13 @@ pub fn Scheduler.submit(edit self, packet: Packet) -> Bool fails Refused {
   true
 }
 
-// Says that a stream has no more frames. Those that it has are still reported.
-pub fn Scheduler.close(edit self, stream: Size) {
+// Says that a preview has no more frames. Those that it has are still reported. It does nothing
+// unless that's the stream's current preview.
+pub fn Scheduler.close(edit self, stream: Size, preview: Size = 0) {
   require stream < @settings.streams
   claim @has_closed(old self, only: stream)
 
-  if @streams[stream].is_done() { return }
+  if preview != @streams[stream].preview or @streams[stream].is_done() { return }
   @streams[stream].close(edit @pool)
   if @streams[stream].is_done() { @open_count -= 1 }
   @note_change(stream)
@@ -160,6 +162,17 @@ pub fn Scheduler.stop(edit self, stream: Size, now: Duration) fails PreviewRefus
   @streams[stream].stop(now, edit @pool)
   if @streams[stream].is_done() and not was_done { @open_count -= 1 }
   @note_change(stream)
+}
+
+// Stops a stream's preview, and opens another that begins at frame `first`. Returns its number.
+pub fn Scheduler.open(edit self, stream: Size, now: Duration, first: Size = 0) -> Size
+    fails PreviewRefused {
+  if @is_done() { fail PreviewRefused.ended }
+
+  @stop(stream, now)
+  if @streams[stream].is_done() { @open_count += 1 }
+  @streams[stream].open(first)
+  @streams[stream].preview
 }
 
 // Whether every stream has been closed, and every frame reported.
@@ -299,7 +312,16 @@ fn Scheduler.begin(edit self, step: Step, now: Duration) -> Job {
   @note_change(step.stream)
   proof stays_unrequired(old self, self, output)
   proof spares_inputs(old self, step.stream, number, inputs, output)
-  Job { stream: step.stream, number, cost, inputs, output, worker, started_at: now }
+  Job {
+    stream: step.stream,
+    preview: @streams[step.stream].preview,
+    number,
+    cost,
+    inputs,
+    output,
+    worker,
+    started_at: now,
+  }
 }
 
 // Takes back a job. If it didn't succeed, its frame is dropped, along with all that needs it.
@@ -309,8 +331,9 @@ pub fn Scheduler.finish(edit self, take job: Job, now: Duration, succeeded: Bool
   claim @has_taken_back(old self, job.loan())
 
   edit stream = @streams[job.stream]
-  prove stream.is_running(job.number) == (stream.stage_of(job.number) is :running(_))
-  if stream.is_running(job.number) {
+  prove stream.is_running(stream.preview, job.number)
+    == (stream.stage_of(job.number) is :running(_))
+  if stream.is_running(job.preview, job.number) {
     slot = slot_of(job.number)
     if succeeded {
       for dependent in copy stream.entries[slot].dependents {

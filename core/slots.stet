@@ -5,7 +5,11 @@ pub const slot_count = 64
 
 pub type Slot = Int where 0 <= it < slot_count
 
-pub fn slot_of(number: Size) -> Slot { number % slot_count }
+// A frame's number, or the one after it. That may not fit a Size, since a preview can begin
+// anywhere.
+pub type Position = Int where it >= 0
+
+pub fn slot_of(number: Position) -> Slot { number % slot_count }
 
 pub type Slots { bits: u64 = 0 }
 

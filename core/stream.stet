@@ -1,5 +1,6 @@
-// One broadcast's frames, from their submission to their report. This module keeps the pipeline's
-// promises about references, buffers and order, whichever frames its caller starts or drops.
+// A stream's frames, one preview at a time, from their submission to their report. This module
+// keeps the pipeline's promises about references, buffers and order, whichever frames its caller
+// starts or drops.
 
 part stream_invariants, stream_promises
 
@@ -7,7 +8,7 @@ import ./frames { Packet, Problem, Refused }
 import ./pool { Buffer, Pool }
 import ./reports { Outcome, Reason, Report }
 import ./settings { Settings }
-import ./slots { Slot, Slots, no_slots, slot_count, slot_of }
+import ./slots { Position, Slot, Slots, no_slots, slot_count, slot_of }
 
 pub type Stage =
   | vacant
@@ -38,11 +39,14 @@ type Picture = unfinished | held(Buffer) | lost
 // The report of a frame that was stopped, which is due from the time of the stop.
 type Stopped { report: Report, at: Duration }
 
-// The frames are numbered from `next`, and each is in the slot that its number gives.
+// The current preview's frames are numbered from `next`, and each is in the slot that its number
+// gives. All that's left of earlier previews is their reports in `stopped`.
 pub type Stream {
   pub readonly index: Size,
   pub readonly settings: Settings,
-  next: Size = 0,  // the number of the frame that's to be reported next
+  pub readonly preview: Size = 0,
+  first: Size = 0,     // the number of the frame that the preview begins at
+  next: Position = 0,  // the number of the frame that's to be reported next
   pub readonly entries: List<Entry>,
   pub readonly submitted: Slots = no_slots,
   pub readonly waiting: Slots = no_slots,
@@ -98,7 +102,7 @@ pub fn Stream.submit(edit self, packet: Packet, edit pool: Pool) -> Bool fails R
     fail Refused { stream: @index, number: packet.number, problem }
   }
 
-  if packet.number - @next >= @settings.window { return false }
+  if not @has_room_for(packet.number) { return false }
 
   (needs, lost) = @take_uses(packet.frame.references)
   @enter(packet, needs)
@@ -107,6 +111,10 @@ pub fn Stream.submit(edit self, packet: Packet, edit pool: Pool) -> Bool fails R
   }
 
   true
+}
+
+fn Stream.has_room_for(self, number: Size) -> Bool {
+  @stopped.size + (number - @next) < @settings.window
 }
 
 // Counts a new frame's uses of its references. Returns the unfinished ones, and any that's lost.
@@ -199,19 +207,21 @@ fn Stream.problem_with(self, packet: Packet) -> Problem? {
   claim if result is none {
     not @is_closed
       and packet.number >= @next
-      and if packet.number - @next < @settings.window { not @submitted.has(slot_of(packet.number)) }
+      and if @has_room_for(packet.number) { not @submitted.has(slot_of(packet.number)) }
   }
 
   Packet { number, frame, .. } = packet
-  if @is_stopped { return :stopped }
+  if packet.preview > @preview { return :unknown_preview }
+  if packet.preview < @preview or @is_stopped { return :stopped }
   if @is_closed { return :stream_closed }
   if frame.cost < 0s { return :negative_cost }
   if frame.display_at >= forever { return :never_displayed }
+  if number < @first { return :before_first }
   if number < @next { return :duplicate }
 
   // The window can't move past a missing frame, so waiting for room would never end.
   if number - @first_missing() >= @settings.window { return :too_far_ahead }
-  if number - @next >= @settings.window { return none }
+  if not @has_room_for(number) { return none }
 
   slot = slot_of(number)
   if @submitted.has(slot) { return :duplicate }
@@ -262,9 +272,20 @@ pub fn Stream.stop(edit self, now: Duration, edit pool: Pool) {
       :vacant | :dropped(_) => {}
     }
 
-    report = Report { stream: @index, number: @next, outcome: :dropped(:stopped), freeze: 0s }
+    report = @report(:dropped(:stopped), freeze: 0s)
     @stopped.push_back(Stopped { report, at: now })
     @move_on(report)
+  }
+}
+
+// Follows a stopped preview with a new one.
+pub fn Stream.open(edit self, first: Size) {
+  self = Stream {
+    ..Stream(@index, @settings),
+    preview: @preview + 1,
+    first,
+    next: first,
+    stopped: replace(edit @stopped, Deque()),
   }
 }
 
@@ -327,8 +348,8 @@ fn Stream.inputs_for(self, slot: Slot) -> List<Buffer> {
 }
 
 // Whether a frame that was started is still wanted. It isn't if it has been dropped since.
-pub fn Stream.is_running(self, number: Size) -> Bool {
-  @running.has(slot_of(number)) and @number_in(slot_of(number)) == number
+pub fn Stream.is_running(self, preview: Size, number: Size) -> Bool {
+  preview == @preview and @running.has(slot_of(number)) and @number_in(slot_of(number)) == number
 }
 
 // Records that a running frame's picture is in `buffer`, and adds the holds that keep it there.
@@ -545,11 +566,15 @@ pub fn Stream.deliver(edit self, now: Duration) -> (Report, Buffer?)? {
   }
 
   frozen_since = @frozen_since else if outcome is :shown { now } else { display_at }
-  report = Report { stream: @index, number: @next, outcome, freeze: now - frozen_since }
+  report = @report(outcome, freeze: now - frozen_since)
   @frozen_since = if picture is none { frozen_since } else { none }
   @last_display_at = display_at
   @move_on(report)
   (report, picture)
+}
+
+fn Stream.report(self, outcome: Outcome, freeze: Duration) -> Report {
+  Report { stream: @index, preview: @preview, number: @next, outcome, freeze }
 }
 
 // Takes the next frame out of the ring, now that it has this report.

@@ -129,7 +129,8 @@ fn Stream.is_same_as(self, other: Stream) -> Bool {
       == (other.index, other.settings, other.next, other.entries, other.queue)
     and (@submitted, @waiting, @running, @ready, @awaited)
       == (other.submitted, other.waiting, other.running, other.ready, other.awaited)
-    and (@is_stopped, @stopped) == (other.is_stopped, other.stopped)
+    and (@preview, @first, @is_stopped, @stopped)
+      == (other.preview, other.first, other.is_stopped, other.stopped)
     and (@references, @kept_count) == (other.references, other.kept_count)
     and (@last_display_at, @frozen_since, @is_closed)
       == (other.last_display_at, other.frozen_since, other.is_closed)

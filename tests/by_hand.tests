@@ -24,22 +24,27 @@ pub fn Rig.new(settings: Settings = Settings { workers: 1, buffers: 6 }) -> Rig 
   Rig { scheduler: Scheduler(settings), unsent: List.filled(settings.streams, Deque()) }
 }
 
-// Submits a broadcast as room comes, and then closes its stream.
-pub fn Rig.play(edit self, stream: Size, frames: [Frame]) {
-  @unsent[stream] = Deque.of(decode_order(stream, frames))
+// Submits a broadcast as room comes, and then closes its preview.
+pub fn Rig.play(edit self, stream: Size, frames: [Frame], preview: Size = 0) {
+  @unsent[stream] = Deque.of(decode_order(stream, frames, preview))
   @top_up(stream)
 }
 
 fn Rig.top_up(edit self, stream: Size) {
   while @unsent[stream].first() is some(packet) and @scheduler.submit(packet) {
+    if @unsent[stream].size == 1 { @scheduler.close(stream, packet.preview) }
     @unsent[stream].pop_front()
-    if @unsent[stream].is_empty() { @scheduler.close(stream) }
   }
 }
 
 pub fn Rig.stop(edit self, stream: Size) {
   @unsent[stream].clear()
   @scheduler.stop(stream, @now)
+}
+
+pub fn Rig.open(edit self, stream: Size, first: Size = 0) -> Size {
+  @unsent[stream].clear()
+  @scheduler.open(stream, @now, first)
 }
 
 // Does everything that's due up to and including this time.
