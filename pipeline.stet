@@ -50,15 +50,19 @@ pub fn Pipeline.now(self) -> Duration uses Clock { Clock.monotonic() - @began }
 
 pub fn Pipeline.stream_count(self) -> Size { @scheduler.settings.streams }
 
-// Says that a stream has no more frames. Those that it has are still reported, and the pipeline
-// ends once that's happened for every stream.
-pub fn Pipeline.close(edit self, stream: Size) uses Clock, tasks {
+// Says that a preview has no more frames. Those that it has are still reported, and the pipeline
+// ends once that's happened for every stream. It does nothing unless that's the stream's current
+// preview.
+pub fn Pipeline.close_preview(edit self, stream: Size, preview: Size) uses Clock, tasks {
   require stream < @scheduler.settings.streams
 
-  @scheduler.close(stream)
+  @scheduler.close(stream, preview)
   @for_sources[stream].wake_all()
   @dispatch()
 }
+
+// Closes preview 0. A port's operations can't have defaults.
+pub fn Pipeline.close(edit self, stream: Size) uses Clock, tasks { @close_preview(stream, 0) }
 
 // Closes a stream's preview, and reports each of its unreported frames at once, as `stopped`. It
 // never waits, so `show` may call it too.
@@ -108,14 +112,19 @@ pub fn present<E>(pipeline: port Pipeline, show: fn(Report, [u8]?) fails E)
   }
 }
 
+// Stops a stream's preview, and opens another that begins at frame `first`. Returns its number.
+pub fn open(pipeline: port Pipeline, stream: Size, first: Size = 0) -> Size fails PreviewRefused {
+  pipeline.open(stream, first)
+}
+
 // Adds a frame, first waiting for room in its stream's window.
 pub fn submit(pipeline: port Pipeline, packet: Packet) fails Refused | tasks.CancelReason
     uses tasks {
   _ = wait_for(() => pipeline.offer(packet))
 }
 
-// Submits each broadcast to the stream with its index, closes every stream, and presents it all. A
-// broadcast that's stopped just ends there.
+// Submits each broadcast as preview 0 of the stream with its index, closes every preview 0, and
+// presents until the pipeline ends. A broadcast that's stopped just ends there.
 //
 // If a frame is refused, its broadcast ends there. This only fails with that once the others have
 // been played, so that every frame that was submitted is reported. If `show` fails or the thread is
@@ -135,7 +144,7 @@ pub fn play<E>(pipeline: port Pipeline, broadcasts: [List<Frame>], show: fn(Repo
       refusal
     }),
   ) catch e {
-    for stream in 0..stream_count { pipeline.close(stream) }
+    for stream in 0..stream_count { pipeline.close_current(stream) }
     fail e
   }
 
@@ -166,6 +175,18 @@ fn wait_for<T: Owned, E>(ask: fn() -> Turn<T> fails E) -> T? fails E | tasks.Can
   }
 
   fail tasks.cancel_reason() else panic("only a canceled task may not wait")
+}
+
+internal fn Pipeline.open(edit self, stream: Size, first: Size) -> Size fails PreviewRefused
+    uses Clock, tasks {
+  preview = @scheduler.open(stream, @now(), first)
+  @clear_up(stream)
+  @dispatch()
+  preview
+}
+
+internal fn Pipeline.close_current(edit self, stream: Size) uses Clock, tasks {
+  @close_preview(stream, @scheduler.preview(stream))
 }
 
 internal fn Pipeline.offer(edit self, packet: Packet) -> Turn<()> fails Refused uses Clock, tasks {

@@ -175,6 +175,9 @@ pub fn Scheduler.open(edit self, stream: Size, now: Duration, first: Size = 0) -
   @streams[stream].preview
 }
 
+// The number of a stream's current preview.
+pub fn Scheduler.preview(self, stream: Size) -> Size { @streams[stream].preview }
+
 // Whether every stream has been closed, and every frame reported.
 pub fn Scheduler.is_done(self) -> Bool { @open_count == 0 }
 

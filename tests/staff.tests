@@ -1,6 +1,6 @@
 // Staff who stop, switch and seek previews on threads, with simulated time.
 import cores
-import framedrop { Frame, Job, Packet, PreviewRefused, Refused, Report, Settings, Tally }
+import framedrop { Frame, Outcome, Packet, PreviewRefused, Refused, Report, Settings, Tally }
 import sim
 import tasks
 import ../samples/broadcasts { Recipe }
@@ -107,7 +107,12 @@ test "a stopped preview's job that no worker has picked up is never prepared" {
       framedrop.submit(Previews, Packet { stream, number: 0, frame: frame(100, 10) })
     }
 
-    Previews.stop(0)
+    if each(true, false) {
+      Previews.stop(0)
+    } else {
+      Previews.close_preview(0, framedrop.open(Previews, 0))
+    }
+
     Previews.close(1)
     threads(2, part => if part == 0 {
       present()
@@ -120,4 +125,71 @@ test "a stopped preview's job that no worker has picked up is never prepared" {
   }
 
   expect tally_of(0) == Tally { stopped: 1 } and tally_of(1) == Tally { shown: 1 }
+}
+
+fn still(preview: Size, number: Size, display_ms: Int) -> Packet {
+  Packet { stream: 0, preview, number, frame: frame(display_ms, 10) }
+}
+
+fn seen() -> List<(Size, Size, Outcome)> {
+  Screen.all().map(report => (report.preview, report.number, report.outcome))
+}
+
+test "a source that was waiting for room is refused, and its close leaves the new preview alone" {
+  sim.set_max_delay(0ms)
+  with Previews = framedrop.Pipeline(Settings { ..small, window: 4 }, picture_bytes: 0) {
+    threads(4, part => match part {
+      0 => present()
+      1 => work()
+      2 => {
+        for number in 0..4 {
+          framedrop.submit(Previews, still(0, number, 10_000 + 40 * number))
+        }
+
+        expect framedrop.submit(Previews, still(0, 4, 10_160)) fails Refused {
+          problem: :stopped,
+          ..,
+        }
+
+        expect Previews.now() == 1s
+        Previews.close(0)
+      }
+      else => {
+        sleep_until(1s)
+        expect framedrop.open(Previews, 0) == 1
+        sleep_until(1001ms)
+        expect Screen.all().size == 4
+        expect framedrop.submit(Previews, still(2, 0, 2000)) fails Refused {
+          problem: :unknown_preview,
+          ..,
+        }
+
+        framedrop.submit(Previews, still(1, 0, 2000))
+        Previews.close_preview(0, 1)
+      }
+    })
+  }
+
+  expect seen()
+    == [(0, 0, stopped), (0, 1, stopped), (0, 2, stopped), (0, 3, stopped), (1, 0, :shown)]
+}
+
+data ScreenGone {}
+
+test "a `play` that fails closes a stream that has been switched too" {
+  sim.set_max_delay(0ms)
+  with Previews = framedrop.Pipeline(small, picture_bytes: 0) {
+    threads(2, part => if part == 0 {
+      work()
+    } else {
+      expect framedrop.play(Previews, [stills(2)], (_, _) => {
+        framedrop.submit(Previews, still(framedrop.open(Previews, 0), 0, 900))
+        fail ScreenGone {}
+      }) fails ScreenGone {}
+
+      present()
+    })
+  }
+
+  expect seen() == [(0, 1, stopped), (1, 0, :shown)]
 }
