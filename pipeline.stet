@@ -51,8 +51,8 @@ pub fn Pipeline.now(self) -> Duration uses Clock { Clock.monotonic() - @began }
 pub fn Pipeline.stream_count(self) -> Size { @scheduler.settings.streams }
 
 // Says that a preview has no more frames. Those that it has are still reported, and the pipeline
-// ends once that's happened for every stream. It does nothing unless that's the stream's current
-// preview.
+// ends once that's happened for every stream, unless it `stays_open`. Only the current preview can
+// be closed.
 pub fn Pipeline.close_preview(edit self, stream: Size, preview: Size) uses Clock, tasks {
   require stream < @scheduler.settings.streams
 
@@ -69,6 +69,14 @@ pub fn Pipeline.close(edit self, stream: Size) uses Clock, tasks { @close_previe
 pub fn Pipeline.stop(edit self, stream: Size) fails PreviewRefused uses Clock, tasks {
   @scheduler.stop(stream, @now())
   @clear_up(stream)
+  @dispatch()
+}
+
+// Stops every stream, and opens no more previews. The pipeline ends once the stopped frames are
+// reported.
+pub fn Pipeline.end(edit self) uses Clock, tasks {
+  @scheduler.end(@now())
+  for stream in 0..@stream_count() { @clear_up(stream) }
   @dispatch()
 }
 

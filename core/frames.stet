@@ -49,7 +49,7 @@ PreviewRefused is Shown {
   fn text(self) -> Text {
     match self {
       :unknown_stream(stream) => "the settings have no room for stream {stream}"
-      :ended => "the pipeline has ended"
+      :ended => "the pipeline has ended, or has been told to"
     }
   }
 }

@@ -10,7 +10,9 @@ fn ends_first(a: Running, b: Running) -> Bool { a.ends_at < b.ends_at }
 
 // Plays each broadcast on the stream with its index, and returns the reports as they came out.
 pub fn rehearse(settings: Settings, broadcasts: [List<Frame>]) -> List<Report> fails Refused {
-  var scheduler = Scheduler(settings), unsent = List<Deque<Packet>>()
+  // No more previews can come, so there's nothing to stay open for.
+  var scheduler = Scheduler(Settings { ..settings, stays_open: false })
+  var unsent = List<Deque<Packet>>()
   for stream, frames in broadcasts {
     unsent.push(Deque.of(decode_order(stream, frames)))
     top_up(edit scheduler, stream, edit unsent[stream])

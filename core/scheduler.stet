@@ -42,6 +42,7 @@ pub unique type Scheduler {
   pub readonly settings: Settings,
   streams: List<Stream>,
   open_count: Size,              // how many streams aren't done
+  is_ending: Bool = false,       // whether it has been told to end
   agenda: Tournament<Duration>,  // for each stream, when its next frame has to be looked at
   pool: Pool,
   lent_count: Size = 0,  // how many delivered pictures haven't been released
@@ -151,6 +152,10 @@ pub fn Scheduler.close(edit self, stream: Size, preview: Size = 0) {
 // running jobs still have to be finished, and its deliveries released.
 pub fn Scheduler.stop(edit self, stream: Size, now: Duration) fails PreviewRefused {
   if stream >= @streams.size { fail PreviewRefused.unknown_stream(stream) }
+  @stop_stream(stream, now)
+}
+
+fn Scheduler.stop_stream(edit self, stream: Size, now: Duration) {
   if @streams[stream].is_stopped { return }
 
   if not @streams[stream].waiting.is_empty() {
@@ -167,7 +172,7 @@ pub fn Scheduler.stop(edit self, stream: Size, now: Duration) fails PreviewRefus
 // Stops a stream's preview, and opens another that begins at frame `first`. Returns its number.
 pub fn Scheduler.open(edit self, stream: Size, now: Duration, first: Size = 0) -> Size
     fails PreviewRefused {
-  if @is_done() { fail PreviewRefused.ended }
+  if @is_ending or @is_done() { fail PreviewRefused.ended }
 
   @stop(stream, now)
   if @streams[stream].is_done() { @open_count += 1 }
@@ -175,11 +180,20 @@ pub fn Scheduler.open(edit self, stream: Size, now: Duration, first: Size = 0) -
   @streams[stream].preview
 }
 
+// Stops every stream, and opens no more previews. It's done once the stopped frames are reported.
+pub fn Scheduler.end(edit self, now: Duration) {
+  @is_ending = true
+  for stream in 0..@streams.size { @stop_stream(stream, now) }
+}
+
 // The number of a stream's current preview.
 pub fn Scheduler.preview(self, stream: Size) -> Size { @streams[stream].preview }
 
-// Whether every stream has been closed, and every frame reported.
-pub fn Scheduler.is_done(self) -> Bool { @open_count == 0 }
+// Whether every stream has been closed, and every frame reported. One that `stays_open` also has to
+// have been told to end.
+pub fn Scheduler.is_done(self) -> Bool {
+  @open_count == 0 and (@is_ending or not @settings.stays_open)
+}
 
 pub fn Scheduler.free_buffers(self) -> Size { @pool.free_count() }
 

@@ -13,6 +13,7 @@ pub data Settings {
   tolerance: Span = 5ms,  // a frame that's delivered no later than this still counts as shown
   max_freeze: Span = 200ms,  // a freeze that's longer than this is worse than losing more frames
   lead: Span = 1s,  // how much sooner than it needs to a frame may start, and tie up a buffer
+  stays_open: Bool = false,  // whether to wait for more previews, once every stream has played out
 }
 
 // The tolerance is spent in two halves. A plan may expect a frame to be this late, and the frame

@@ -54,3 +54,8 @@ test "a frame doesn't inherit the reason of the one that had its slot" {
   expect outcomes[..2].has(:dropped(reason))
   expect outcomes[64..].all(outcome => outcome == :dropped(:too_late))
 }
+
+test "a rehearsal ends, even with the settings of a pipeline that stays open" {
+  settings = Settings { workers: 1, buffers: 1, stays_open: true }
+  expect Tally.of(rehearse(settings, [[Frame { display_at: 1s, cost: 1ms }]])) == Tally { shown: 1 }
+}

@@ -193,3 +193,27 @@ test "a `play` that fails closes a stream that has been switched too" {
 
   expect seen() == [(0, 1, stopped), (1, 0, :shown)]
 }
+
+test "ending wakes every thread, whether or not anything is playing" {
+  length = each(0, 3)
+  frames = List.filled(length, Frame { display_at: 24h, cost: 1ms })
+  simulate(only: [], () => {
+    settings = Settings { streams: 2, workers: 2, buffers: 6, window: 2, stays_open: true }
+    with Previews = framedrop.Pipeline(settings, picture_bytes: 0) {
+      threads(4, part => match part {
+        0 => {
+          framedrop.play(Previews, [frames, frames], (report, _) => Screen.add(report))
+          expect Previews.now() >= 10m
+        }
+        1 | 2 => work()
+        else => {
+          sleep_until(10m)
+          Previews.end()
+          expect framedrop.open(Previews, 0) fails PreviewRefused.ended
+        }
+      })
+    }
+  })
+
+  expect Tally.of(Screen.all()) == Tally { stopped: 2 * min(length, 2) }
+}

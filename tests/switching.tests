@@ -161,3 +161,31 @@ test "a preview can begin at the greatest number that there is" {
   rig.run_until(1s)
   expect rig.reports() == [report(1, last, if is_stopped { stopped } else { :shown })]
 }
+
+test "a scheduler that stays open waits for more previews, until it's told to end" {
+  var rig = Rig(Settings { workers: 1, buffers: 6, stays_open: true })
+  rig.play(0, [frame(100, 10)])
+  rig.run_until(1s)
+  expect not rig.scheduler.is_done() and rig.scheduler.next_due() is none
+
+  rig.play(0, [frame(1100, 10)], preview: rig.open(0))
+  rig.run_until(2s)
+  expect rig.tally() == Tally { shown: 2 } and not rig.scheduler.is_done()
+
+  rig.scheduler.end(2s)
+  expect rig.scheduler.is_done()
+}
+
+test "ending stops every stream, and no preview opens even while their reports are waiting" {
+  var rig = Rig(Settings { streams: 3, workers: 1, buffers: 6, stays_open: each(true, false) })
+  for stream in 0..2 { rig.play(stream, [frame(100, 10), frame(500, 10)]) }
+  rig.run_until(200ms)
+  for _ in 0..2 { rig.scheduler.end(200ms) }
+  expect not rig.scheduler.is_done()
+  expect rig.scheduler.open(2, 200ms) fails PreviewRefused.ended
+
+  rig.run_until(200ms)
+  expect rig.tally() == Tally { shown: 2, stopped: 2 }
+  expect rig.scheduler.is_done() and rig.scheduler.free_buffers() == 6
+  expect rig.scheduler.stop(0, 200ms) succeeds
+}
