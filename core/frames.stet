@@ -43,25 +43,31 @@ Refused is Shown {
 }
 
 // Why a stream wasn't stopped or switched. Nothing has changed.
-pub type PreviewRefused = unknown_stream(Size) | ended
+pub type PreviewRefused = unknown_stream(Size) | ended | outside_broadcast(Int)
 
 PreviewRefused is Shown {
   fn text(self) -> Text {
     match self {
       :unknown_stream(stream) => "the settings have no room for stream {stream}"
       :ended => "the pipeline has ended, or has been told to"
+      :outside_broadcast(wanted) => "the broadcast has no frame {wanted}"
     }
   }
 }
 
 // Turns a whole broadcast, in display order, into packets in an order that can be submitted. A
-// frame is only moved forward as far as the first frame that needs it.
-pub fn decode_order(stream: Size, frames: [Frame], preview: Size = 0) -> List<Packet>
-    fails Refused {
+// frame is only moved forward as far as the first frame that needs it. Those before `first` are
+// left out, and mustn't be needed.
+pub fn decode_order(
+  stream: Size,
+  frames: [Frame],
+  preview: Size = 0,
+  first: Size = 0,
+) -> List<Packet> fails Refused {
   var uses = List<Size>.filled(frames.size, 0)
-  for number, frame in frames {
-    for reference in frame.references {
-      if not 0 <= reference < frames.size {
+  for number in first..frames.size {
+    for reference in frames[number].references {
+      if not first <= reference < frames.size {
         fail Refused { stream, number, problem: :unknown_reference }
       }
 
@@ -71,7 +77,7 @@ pub fn decode_order(stream: Size, frames: [Frame], preview: Size = 0) -> List<Pa
 
   needs = graph.Graph.of(frames, (edit edges, frame) => edges.add_all(frame.references))
   var packets = List<Packet>(), is_listed = List.filled(frames.size, false)
-  for number in needs.postorder(List.filled_by(frames.size, number => number)) {
+  for number in needs.postorder(List.filled_by(frames.size - first, at => first + at)) {
     frame = frames[number]
     if not frame.references.all(reference => is_listed[reference]) {
       fail Refused { stream, number, problem: :circular_reference }

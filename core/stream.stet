@@ -45,8 +45,8 @@ pub type Stream {
   pub readonly index: Size,
   pub readonly settings: Settings,
   pub readonly preview: Size = 0,
-  first: Size = 0,     // the number of the frame that the preview begins at
-  next: Position = 0,  // the number of the frame that's to be reported next
+  first: Size,     // the number of the frame that the preview begins at
+  next: Position,  // the number of the frame that's to be reported next
   pub readonly entries: List<Entry>,
   pub readonly submitted: Slots = no_slots,
   pub readonly waiting: Slots = no_slots,
@@ -68,12 +68,12 @@ pub type Stream {
   pub readonly reports: ProofOnly<List<Report>> = proof_only([]),
 } where entries.size == slot_count
 
-pub fn Stream.new(index: Size, settings: Settings) -> Stream {
+pub fn Stream.new(index: Size, settings: Settings, first: Size = 0) -> Stream {
   claim result.is_valid() and result.index == index and result.settings == settings
   claim result.packets.is_empty() and not result.is_closed
   claim every buffer: Buffer { result.holds_on(buffer) == 0 }
 
-  Stream { index, settings, entries: List.filled(slot_count, Entry {}) }
+  Stream { index, settings, first, next: first, entries: List.filled(slot_count, Entry {}) }
 }
 
 pub fn Stream.head(self) -> Slot { slot_of(@next) }
@@ -281,10 +281,8 @@ pub fn Stream.stop(edit self, now: Duration, edit pool: Pool) {
 // Follows a stopped preview with a new one.
 pub fn Stream.open(edit self, first: Size) {
   self = Stream {
-    ..Stream(@index, @settings),
+    ..Stream(@index, @settings, first),
     preview: @preview + 1,
-    first,
-    next: first,
     stopped: replace(edit @stopped, Deque()),
   }
 }
