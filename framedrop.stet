@@ -8,6 +8,7 @@ pub module
 part pipeline
 
 import tasks
+import ./core/excerpt
 import ./core/frames
 import ./core/pool
 import ./core/rehearsal
@@ -37,6 +38,7 @@ pub type Scheduler = scheduler.Scheduler
 pub type Job = scheduler.Job
 pub type Delivery = scheduler.Delivery
 pub type Buffer = pool.Buffer
+pub type Excerpt = excerpt.Excerpt
 
 // Turns a whole broadcast, in display order, into packets in an order that can be submitted.
 pub fn decode_order(stream: Size, broadcast: [Frame], preview: Size = 0) -> List<Packet>

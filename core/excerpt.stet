@@ -5,11 +5,12 @@ import ./pool { Pool }
 import ./settings { Settings }
 import ./stream { Stream }
 
-// A preview that begins at `first` will accept all of the packets, in this order.
+// With these settings, a preview that begins at `first` accepts all of the packets, in this order.
 pub type Excerpt {
+  pub readonly settings: Settings,
   pub readonly stream: Size,
   pub readonly first: Size,
-  pub readonly packets: List<Packet>,
+  packets: List<Packet>,
 }
 
 pub fn Excerpt.new(
@@ -33,8 +34,10 @@ pub fn Excerpt.new(
   }
 
   try_out(Stream(stream, settings, first), packets)
-  Excerpt { stream, first, packets }
+  Excerpt { settings, stream, first, packets }
 }
+
+pub fn Excerpt.into_packets(take self) -> Deque<Packet> { Deque.of(take @packets) }
 
 // The latest frame, at or before the one wanted, such that nothing from there on needs an earlier
 // one.

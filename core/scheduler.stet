@@ -3,7 +3,8 @@
 
 part scheduler_promises
 
-import ./frames { Packet, PreviewRefused, Refused }
+import ./excerpt { Excerpt }
+import ./frames { Frame, Packet, PreviewRefused, Refused }
 import ./loss { worth_waiting_until }
 import ./pace { Pace }
 import ./planner { Booking, Planner, Shortage, Step }
@@ -41,6 +42,7 @@ pub unique type Delivery { pub readonly report: Report, pub readonly picture: Bu
 pub unique type Scheduler {
   pub readonly settings: Settings,
   streams: List<Stream>,
+  unsent: List<Deque<Packet>>,   // for each stream, what a seek has yet to submit
   open_count: Size,              // how many streams aren't done
   is_ending: Bool = false,       // whether it has been told to end
   agenda: Tournament<Duration>,  // for each stream, when its next frame has to be looked at
@@ -101,6 +103,7 @@ pub fn Scheduler.new(settings: Settings) -> Scheduler {
   Scheduler {
     settings,
     streams: List.filled_by(settings.streams, index => Stream(index, settings)),
+    unsent: List.filled(settings.streams, Deque<Packet>()),
     open_count: settings.streams,
     agenda: Tournament<Duration>.new(settings.streams, forever),
     pool: Pool(settings.buffers),
@@ -121,6 +124,17 @@ pub fn Scheduler.submit(edit self, packet: Packet) -> Bool fails Refused {
 
   Packet { stream, number, .. } = packet
   if stream >= @streams.size { fail Refused { stream, number, problem: :unknown_stream } }
+
+  // A seek's preview has been given all of its frames, and another could take one's place.
+  if not @unsent[stream].is_empty() and packet.preview == @preview(stream) {
+    fail Refused { stream, number, problem: :stream_closed }
+  }
+
+  @admit(packet)
+}
+
+fn Scheduler.admit(edit self, packet: Packet) -> Bool fails Refused {
+  Packet { stream, number, .. } = packet
   if not @streams[stream].submit(packet, edit @pool) { return false }
 
   step = Step { stream, slot: slot_of(number) }
@@ -143,6 +157,7 @@ pub fn Scheduler.close(edit self, stream: Size, preview: Size = 0) {
   claim @has_closed(old self, only: stream)
 
   if preview != @streams[stream].preview or @streams[stream].is_done() { return }
+  @unsent[stream] = Deque()
   @streams[stream].close(edit @pool)
   if @streams[stream].is_done() { @open_count -= 1 }
   @note_change(stream)
@@ -164,6 +179,7 @@ fn Scheduler.stop_stream(edit self, stream: Size, now: Duration) {
   }
 
   was_done = @streams[stream].is_done()
+  @unsent[stream] = Deque()
   @streams[stream].stop(now, edit @pool)
   if @streams[stream].is_done() and not was_done { @open_count -= 1 }
   @note_change(stream)
@@ -178,6 +194,43 @@ pub fn Scheduler.open(edit self, stream: Size, now: Duration, first: Size = 0) -
   if @streams[stream].is_done() { @open_count += 1 }
   @streams[stream].open(first)
   @streams[stream].preview
+}
+
+// Switches a stream to a whole broadcast, and returns the new preview's number. That begins at the
+// latest frame, at or before the one wanted, such that nothing from there on needs an earlier one.
+// Its first frame is due at `begins_at`. They're submitted as room comes, and then it's closed.
+pub fn Scheduler.seek(
+  edit self,
+  stream: Size,
+  broadcast: [Frame],
+  wanted: Int,
+  begins_at: Duration,
+  now: Duration,
+) -> Size fails Refused | PreviewRefused {
+  @switch_to(Excerpt(@settings, stream, broadcast, wanted, begins_at), now)
+}
+
+// The quick half of `seek`, for a caller that holds a lock.
+pub fn Scheduler.switch_to(edit self, take excerpt: Excerpt, now: Duration) -> Size
+    fails PreviewRefused {
+  require excerpt.settings == @settings
+
+  stream = excerpt.stream
+  preview = @open(stream, now, excerpt.first)
+  @unsent[stream] = excerpt.into_packets()
+  @top_up(stream)
+  preview
+}
+
+// Submits as many of a seek's packets as fit, and closes its preview after the last.
+fn Scheduler.top_up(edit self, stream: Size) {
+  while @unsent[stream].first() is some(next) {
+    packet = Packet { ..next, stream, preview: @preview(stream) }
+    has_room = @admit(packet) catch _ { panic("an excerpt's packets have been tried out") }
+    if not has_room { return }
+    @unsent[stream].pop_front()
+    if @unsent[stream].is_empty() { @close(stream, packet.preview) }
+  }
 }
 
 // Stops every stream, and opens no more previews. It's done once the stopped frames are reported.
@@ -399,6 +452,12 @@ pub fn Scheduler.deliver(edit self, now: Duration) -> Delivery? {
     @has_same_reports(old self, but_for: none) and @has_same_loans(old self)
   }
 
+  delivery = try @take_due(now)
+  @top_up(delivery.report.stream)
+  delivery
+}
+
+fn Scheduler.take_due(edit self, now: Duration) -> Delivery? {
   if @resting_until <= now { @resting_until = forever }
   while @agenda.least().key <= min(now, forever - 1us) {
     index = @agenda.least().index

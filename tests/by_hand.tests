@@ -47,6 +47,18 @@ pub fn Rig.open(edit self, stream: Size, first: Size = 0) -> Size {
   @scheduler.open(stream, @now, first)
 }
 
+pub fn Rig.seek(
+  edit self,
+  stream: Size,
+  broadcast: [Frame],
+  wanted: Int,
+  begins_at: Duration,
+) -> Size {
+  preview = @scheduler.seek(stream, broadcast, wanted, begins_at, @now)
+  @unsent[stream].clear()
+  preview
+}
+
 // Does everything that's due up to and including this time.
 pub fn Rig.run_until(edit self, time: Duration) {
   loop {
