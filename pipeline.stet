@@ -125,6 +125,20 @@ pub fn open(pipeline: port Pipeline, stream: Size, first: Size = 0) -> Size fail
   pipeline.open(stream, first)
 }
 
+// Switches a stream to a whole broadcast, and returns the new preview's number. That begins at the
+// latest frame, at or before the one wanted, such that nothing from there on needs an earlier one.
+// Its first frame is due at `begins_at`. This returns at once, so `show` may call it too, and the
+// pipeline then submits the frames as room comes and closes the preview.
+pub fn seek(
+  pipeline: port Pipeline,
+  stream: Size,
+  broadcast: [Frame],
+  wanted: Int,
+  begins_at: Duration,
+) -> Size fails Refused | PreviewRefused {
+  pipeline.switch_to(Excerpt(pipeline.settings(), stream, broadcast, wanted, begins_at))
+}
+
 // Adds a frame, first waiting for room in its stream's window.
 pub fn submit(pipeline: port Pipeline, packet: Packet) fails Refused | tasks.CancelReason
     uses tasks {
@@ -188,6 +202,17 @@ fn wait_for<T: Owned, E>(ask: fn() -> Turn<T> fails E) -> T? fails E | tasks.Can
 internal fn Pipeline.open(edit self, stream: Size, first: Size) -> Size fails PreviewRefused
     uses Clock, tasks {
   preview = @scheduler.open(stream, @now(), first)
+  @clear_up(stream)
+  @dispatch()
+  preview
+}
+
+internal fn Pipeline.settings(self) -> Settings { @scheduler.settings }
+
+internal fn Pipeline.switch_to(edit self, take cut: Excerpt) -> Size fails PreviewRefused
+    uses Clock, tasks {
+  stream = cut.stream
+  preview = @scheduler.switch_to(cut, @now())
   @clear_up(stream)
   @dispatch()
   preview

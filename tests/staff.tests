@@ -107,10 +107,10 @@ test "a stopped preview's job that no worker has picked up is never prepared" {
       framedrop.submit(Previews, Packet { stream, number: 0, frame: frame(100, 10) })
     }
 
-    if each(true, false) {
-      Previews.stop(0)
-    } else {
-      Previews.close_preview(0, framedrop.open(Previews, 0))
+    match each(0..3) {
+      0 => Previews.stop(0)
+      1 => Previews.close_preview(0, framedrop.open(Previews, 0))
+      else => _ = framedrop.seek(Previews, 0, [frame(0, 10)], 0, begins_at: 200ms)
     }
 
     Previews.close(1)
@@ -118,13 +118,15 @@ test "a stopped preview's job that no worker has picked up is never prepared" {
       present()
     } else {
       framedrop.work(Previews, (job, _, edit _) => {
-        expect job.stream == 1
+        expect job.stream == 1 or job.preview == 1
         true
       })
     })
   }
 
-  expect tally_of(0) == Tally { stopped: 1 } and tally_of(1) == Tally { shown: 1 }
+  expect Tally.of(Screen.all().filter(report => report.preview == 0))
+    == Tally { shown: 1, stopped: 1 }
+  expect tally_of(1) == Tally { shown: 1 }
 }
 
 fn still(preview: Size, number: Size, display_ms: Int) -> Packet {
@@ -216,4 +218,59 @@ test "ending wakes every thread, whether or not anything is playing" {
   })
 
   expect Tally.of(Screen.all()) == Tally { stopped: 2 * min(length, 2) }
+}
+
+test "a pipeline that stays open is switched after its broadcast has ended, and then told to end" {
+  sim.set_max_delay(0ms)
+  with Previews = framedrop.Pipeline(Settings { ..small, stays_open: true }, picture_bytes: 0) {
+    threads(3, part => match part {
+      0 => framedrop.play(Previews, [stills(21)], (report, _) => Screen.add(report))
+      1 => work()
+      else => {
+        sleep_until(5s)
+        expect tally_of(0) == Tally { shown: 21 }
+        expect framedrop.seek(Previews, 0, stills(50), 0, begins_at: 5200ms) == 1
+        sleep_until(5500ms)
+        Previews.end()
+      }
+    })
+
+    expect Previews.now() == 5500ms
+    expect framedrop.open(Previews, 0) fails PreviewRefused.ended
+  }
+
+  expect seen()[21..].map(((preview, number, _)) => (Int(preview), Int(number)))
+    == List.filled_by(50, n => (1, n))
+  expect seen()[21..].map(((_, _, outcome)) => outcome)
+    == List.filled(8, Outcome.shown) + List.filled(42, stopped)
+}
+
+test "`show` can seek to a broadcast that's longer than the window" {
+  sim.set_max_delay(0ms)
+  broadcast = Recipe { length: 200, mean_cost: 5ms }.frames()
+  with Previews = framedrop.Pipeline(Settings { ..small, window: 8 }, picture_bytes: 0) {
+    threads(2, part => if part == 0 {
+      work()
+    } else {
+      framedrop.play(Previews, [broadcast], (report, _) => {
+        Screen.add(report)
+        if report.preview == 0 and report.number == 2 {
+          expect framedrop.seek(
+            Previews,
+            0,
+            broadcast,
+            200,
+            1s,
+          ) fails PreviewRefused.outside_broadcast(200)
+        }
+
+        if report.preview == 0 and report.number == 5 {
+          _ = framedrop.seek(Previews, 0, broadcast, 100, begins_at: Previews.now() + 50ms)
+        }
+      })
+    })
+  }
+
+  expect Tally.of(Screen.all().filter(report => report.preview == 0)).shown == 6
+  expect Tally.of(Screen.all().filter(report => report.preview == 1)) == Tally { shown: 104 }
 }
