@@ -1,13 +1,19 @@
 // An auditor that watches a scheduler from outside, and knows only the rules in NOTES.md. It keeps
 // a label in each buffer, in place of a picture.
 import framedrop {
-  Delivery, Frame, Job, Outcome, Packet, Problem, Reason, Refused, Report, Scheduler, Settings,
+  Delivery, Frame, Job, Outcome, Packet, PreviewRefused, Problem, Reason, Refused, Report,
+  Scheduler, Settings,
 }
 import random { Rng }
-import ./sources { Accepted, careless_packets }
-import ./worlds { World, random_world }
+import ./sources { Accepted, careless_packets, renumbered, retimed, sought }
+import ./worlds { World, pick, random_world }
 
-type Label = blank | half_made(Size, Size) | picture(Size, Size)
+// A frame's stream, preview and number.
+type Name = (Size, Size, Size)
+
+type Label = blank | half_made(Name) | picture(Name)
+
+fn name_of(job: Job) -> Name { (job.stream, job.preview, job.number) }
 
 // What has become of a frame that was accepted.
 type History {
@@ -24,11 +30,23 @@ type History {
   had_chance: Bool = false,      // A worker was free when it could have started, and been on time.
 }
 
+// What has happened to a stream's current preview.
 type StreamLog {
+  preview: Size = 0,
   accepted: Accepted = Accepted(),
   histories: Map<Int, History> = Map(),
   reported: List<Size> = [],
   closed_at: Duration? = none,
+  is_stopped: Bool = false,
+  unsent: Deque<Packet> = Deque(),            // what a seek should still submit
+  owed: Deque<(Report, Duration)> = Deque(),  // the reports that stops call for, and when they were
+}
+
+// The frame to be reported next, unless the preview has been closed.
+fn StreamLog.next(self) -> Int { @accepted.first + @reported.size }
+
+fn StreamLog.has_room(self, packet: Packet, window: Int) -> Bool {
+  packet.number + @owed.size < @next() + window
 }
 
 type Auditor {
@@ -37,6 +55,8 @@ type Auditor {
   memory: List<Label>,
   waiting: Set<(Size, Size)> = Set(),  // the frames that haven't been started or reported
   busy_count: Int = 0,
+  inputs: Map<Name, List<Label>> = Map(),  // what each job that was started has to read
+  is_ending: Bool = false,
 }
 
 fn Auditor.new(settings: Settings) -> Auditor {
@@ -57,7 +77,10 @@ fn Auditor.history(self, stream: Size, number: Int) -> edit History {
 
 fn Auditor.problems(self, packet: Packet) -> List<Problem> {
   log = @logs.get(packet.stream) else return [:unknown_stream]
-  if log.closed_at is none { log.accepted.problems(@settings, packet) } else { [:stream_closed] }
+  if packet.preview > log.preview { return [:unknown_preview] }
+  if packet.preview < log.preview or log.is_stopped { return [:stopped] }
+  if log.closed_at is not none or not log.unsent.is_empty() { return [:stream_closed] }
+  log.accepted.problems(@settings, packet)
 }
 
 // Offers a packet, and returns false if it has to wait. A packet is accepted just when it's valid
@@ -70,24 +93,67 @@ fn Auditor.offer(edit self, edit scheduler: Scheduler, packet: Packet, now: Dura
   }
 
   log = @logs[packet.stream]
-  expect is_accepted == (packet.number < log.reported.size + @settings.window)
+  expect is_accepted == log.has_room(packet, @settings.window)
   if not is_accepted {
-    expect log.closed_at is none and log.histories.has(log.reported.size)
+    expect log.closed_at is none and packet.preview == log.preview and log.unsent.is_empty()
+    expect log.histories.has(log.next()) or packet.number < log.next() + @settings.window
     return false
   }
 
   expect @problems(packet) == []
-  @logs[packet.stream].accepted.add(packet)
-  @logs[packet.stream].histories[packet.number] = History { submitted_at: now }
-  @waiting.add((packet.stream, packet.number))
+  @accept(packet, now)
   true
 }
 
-fn Auditor.closed(edit self, stream: Size, now: Duration) {
-  if @logs[stream].closed_at is none { @logs[stream].closed_at = now }
+fn Auditor.accept(edit self, packet: Packet, now: Duration) {
+  @logs[packet.stream].accepted.add(packet)
+  @logs[packet.stream].histories[packet.number] = History { submitted_at: now }
+  @waiting.add((packet.stream, packet.number))
+}
+
+fn Auditor.closed(edit self, stream: Size, preview: Size, now: Duration) {
+  edit log = @logs[stream]
+  if preview != log.preview { return }
+  if log.closed_at is none { log.closed_at = now }
+  log.unsent.clear()
+}
+
+fn Auditor.stopped(edit self, stream: Size, now: Duration) {
+  preview = @logs[stream].preview
+  @closed(stream, preview, now)
+  @logs[stream].is_stopped = true
+  for number in @logs[stream].histories.keys().sorted() {
+    if @history(stream, number).outcome is not none { continue }
+    report = Report { stream, preview, number, outcome: :dropped(:stopped), freeze: 0s }
+    @logs[stream].owed.push_back((report, now))
+    @note_report(report, now)
+  }
+}
+
+fn Auditor.opened(edit self, stream: Size, first: Size, now: Duration) {
+  @stopped(stream, now)
+  log = @logs[stream]
+  log.check_ending()
+  @logs[stream] = StreamLog { preview: log.preview + 1, accepted: Accepted(first), owed: log.owed }
+}
+
+// A seek's frames are accepted as soon as there's room, and then its preview is closed.
+fn Auditor.top_up(edit self, stream: Size, now: Duration) {
+  while @logs[stream].unsent.first() is some(packet)
+      and @logs[stream].has_room(packet, @settings.window) {
+    @accept(packet, now)
+    @logs[stream].unsent.pop_front()
+    if @logs[stream].unsent.is_empty() { @closed(stream, @logs[stream].preview, now) }
+  }
+}
+
+// Whether this is the stream's current preview, and hasn't been stopped.
+fn Auditor.is_playing(self, stream: Size, preview: Size) -> Bool {
+  preview == @logs[stream].preview and not @logs[stream].is_stopped
 }
 
 fn Auditor.started(edit self, job: Job) {
+  expect @is_playing(job.stream, job.preview)
   history = @history(job.stream, job.number)
   expect not history.is_started and history.outcome is none
   expect job.cost == @frame(job.stream, job.number).cost
@@ -99,7 +165,9 @@ fn Auditor.started(edit self, job: Job) {
   expect @busy_count <= @settings.workers
   @history(job.stream, job.number).is_started = true
   @waiting.swap_remove((job.stream, job.number))
-  @memory[job.output] = :half_made(job.stream, job.number)
+  @memory[job.output] = :half_made(name_of(job))
+  @inputs[name_of(job)] = @frame(job.stream, job.number).references
+    .map(number => Label.picture((job.stream, job.preview, number)))
   @check_buffers(job)
 }
 
@@ -146,14 +214,15 @@ fn Auditor.check_worth(self, job: Job, now: Duration, mischief: Mischief) {
 }
 
 fn Auditor.check_buffers(self, job: Job) {
-  expect @memory[job.output] == :half_made(job.stream, job.number)
-  expect job.inputs.map(input => @memory[input])
-    == @frame(job.stream, job.number).references.map(number => Label.picture(job.stream, number))
+  expect @memory[job.output] == :half_made(name_of(job))
+  expect job.inputs.map(input => @memory[input]) == @inputs[name_of(job)]
 }
 
 fn Auditor.finished(edit self, job: Job, now: Duration, succeeded: Bool) {
   @check_buffers(job)
   @busy_count -= 1
+  if not @is_playing(job.stream, job.preview) { return }
+
   edit history = @history(job.stream, job.number)
   if not succeeded {
     history.has_failed = true
@@ -161,11 +230,24 @@ fn Auditor.finished(edit self, job: Job, now: Duration, succeeded: Bool) {
   }
 
   history.finished_at = now
-  @memory[job.output] = :picture(job.stream, job.number)
+  @memory[job.output] = :picture(name_of(job))
 }
 
 fn Auditor.delivered(edit self, delivery: Delivery, now: Duration, mischief: Mischief) {
+  if @logs[delivery.report.stream].owed.pop_front() is some((report, stopped_at)) {
+    expect delivery.report == report and delivery.picture is none
+    expect now == stopped_at or mischief.has_slow_viewer
+  } else {
+    @check_report(delivery, now, mischief)
+    @note_report(delivery.report, now)
+  }
+
+  @top_up(delivery.report.stream, now)
+}
+
+fn Auditor.check_report(self, delivery: Delivery, now: Duration, mischief: Mischief) {
   report = delivery.report
+  expect @is_playing(report.stream, report.preview)
   frame = @frame(report.stream, report.number)
   log = @logs[report.stream]
   history = @history(report.stream, report.number)
@@ -175,7 +257,7 @@ fn Auditor.delivered(edit self, delivery: Delivery, now: Duration, mischief: Mis
   // It's the first frame that's unreported, and only a closed stream skips a missing one.
   expect history.outcome is none
   expect log.histories.all((number, other) => number >= report.number or other.outcome is not none)
-  expect report.number == log.reported.size or log.closed_at is not none
+  expect report.number == log.next() or log.closed_at is not none
 
   expect (delivery.picture is none) == (report.outcome is :dropped(_))
   match report.outcome {
@@ -191,13 +273,17 @@ fn Auditor.delivered(edit self, delivery: Delivery, now: Duration, mischief: Mis
       (number, other) => number < report.number and other.submitted_at <= frame.display_at
     )
 
-    if earlier_count == report.number or (log.closed_at else forever) <= frame.display_at {
+    if earlier_count == report.number - log.accepted.first
+        or (log.closed_at else forever) <= frame.display_at {
       expect report.outcome is :shown or @was_held_for_reference(report, now)
     }
   }
 
   expect report.freeze == @freeze_before(report, now)
   @check_picture(delivery)
+}
+
+fn Auditor.note_report(edit self, report: Report, now: Duration) {
   @history(report.stream, report.number).outcome = report.outcome
   @history(report.stream, report.number).reported_at = now
   @logs[report.stream].reported.push(report.number)
@@ -253,7 +339,7 @@ fn StreamLog.freeze_without(self, lost: Set<Int>, now: Duration) -> Duration {
 fn Auditor.check_reason(self, frame: Frame, history: History, reason: Reason, mischief: Mischief) {
   match reason {
     :failed => { expect history.has_failed }
-    :stopped => panic("nothing was stopped")
+    :stopped => panic("no stop called for this report")
     :lost_reference(number) => { expect frame.references.has(number) }
     :no_buffer => { expect history.saw_empty_pool }
     :too_late => if mischief.has_exact_costs() {
@@ -280,26 +366,133 @@ fn Auditor.freeze_before(self, report: Report, now: Duration) -> Duration {
 
 fn Auditor.check_picture(self, delivery: Delivery) {
   if delivery.picture is some(buffer) {
-    expect @memory[buffer] == :picture(delivery.report.stream, delivery.report.number)
+    Report { stream, preview, number, .. } = delivery.report
+    expect @memory[buffer] == :picture((stream, preview, number))
   }
 }
 
 fn Auditor.is_done(self) -> Bool {
-  @logs.all(log => log.closed_at is not none and log.reported.size == log.histories.size)
+  @has_played_out() and (@is_ending or not @settings.stays_open)
 }
 
-fn Auditor.check_ending(self) {
-  for stream, log in @logs {
-    for number, history in log.histories {
-      expect history.outcome is not none
-      if @frame(stream, number).references
-          .any(other => log.histories[other].outcome is some(:dropped(_))) {
-        expect history.outcome is some(:dropped(_)) and not history.is_started
+fn Auditor.has_played_out(self) -> Bool {
+  @logs.all(
+    log => log.closed_at is not none
+      and log.reported.size == log.histories.size
+      and log.owed.is_empty()
+  )
+}
+
+fn StreamLog.check_ending(self) {
+  for number, history in @histories {
+    expect history.outcome is not none
+
+    // A reference may be stopped after it has been used.
+    if @accepted.packets[number].frame.references.any(
+      other => @histories[other].outcome is some(:dropped(reason)) and reason is not :stopped
+    ) {
+      expect history.outcome is some(:dropped(_)) and not history.is_started
+    }
+
+    if history.outcome is some(:dropped(:lost_reference(other))) {
+      expect @histories[other].outcome is some(:dropped(_))
+    }
+  }
+}
+
+fn Auditor.end(edit self, edit scheduler: Scheduler, now: Duration) {
+  scheduler.end(now)
+  @is_ending = true
+  for stream in 0..@settings.streams { @stopped(stream, now) }
+}
+
+// Opens a preview, and returns its number unless that's refused.
+fn Auditor.open(
+  edit self,
+  edit scheduler: Scheduler,
+  stream: Size,
+  first: Size,
+  now: Duration,
+) -> Size? {
+  if @is_ending or @is_done() {
+    expect scheduler.open(stream, now, first) fails PreviewRefused.ended
+    return none
+  }
+
+  @opened(stream, first, now)
+  expect scheduler.open(stream, now, first) == @logs[stream].preview
+  @logs[stream].preview
+}
+
+fn Auditor.seek(
+  edit self,
+  edit scheduler: Scheduler,
+  stream: Size,
+  frames: [Frame],
+  wanted: Int,
+  begins_at: Duration,
+  now: Duration,
+) {
+  if not 0 <= wanted < frames.size {
+    expect scheduler.seek(
+      stream, frames, wanted, begins_at, now,
+    ) fails PreviewRefused.outside_broadcast(wanted)
+    return
+  }
+
+  preview = @logs[stream].preview + 1
+  (first, packets) = sought(stream, preview, frames, wanted, begins_at)
+  var trial = Accepted(first)
+  for packet in packets {
+    if not trial.problems(@settings, packet).is_empty() {
+      expect scheduler.seek(stream, frames, wanted, begins_at, now) fails Refused { .. }
+      return
+    }
+
+    trial.add(packet)
+  }
+
+  if @is_ending or @is_done() {
+    expect scheduler.seek(stream, frames, wanted, begins_at, now) fails PreviewRefused.ended
+    return
+  }
+
+  expect scheduler.seek(stream, frames, wanted, begins_at, now) == preview
+  @opened(stream, first, now)
+  @logs[stream].unsent = Deque.of(packets)
+  @top_up(stream, now)
+}
+
+// Stops, switches or seeks one stream, or ends them all. The old source isn't told, so its packets
+// stay in `unsent`.
+fn Auditor.meddle(
+  edit self,
+  edit scheduler: Scheduler,
+  edit unsent: [Deque<Packet>],
+  world: World,
+  mischief: Mischief,
+  edit rng: Rng,
+  now: Duration,
+) {
+  stream = rng.below(@settings.streams)
+  frames = pick(edit rng, world.broadcasts)
+  begins_at = now + pick(edit rng, [-1s, 0s, 30ms, 200ms, 3s])
+  match rng.below(20) {
+    0 => @end(edit scheduler, now)
+    1..=5 => {
+      scheduler.stop(stream, now)
+      @stopped(stream, now)
+    }
+    6..=12 => @seek(edit scheduler, stream, frames, rng.between(-1, frames.size), begins_at, now)
+    else => {
+      first = pick(edit rng, [0, 0, 1, 63, 1000])
+      preview = @open(edit scheduler, stream, first, now) else return
+      packets = mischief.packets(edit rng, @settings, stream, retimed(frames, begins_at))
+      if mischief.has_careless_source and not packets.is_empty() {
+        unsent[stream].push_back(Packet { ..packets[0], preview: preview + rng.below(2) })
       }
 
-      if history.outcome is some(:dropped(:lost_reference(other))) {
-        expect log.histories[other].outcome is some(:dropped(_))
-      }
+      for packet in renumbered(packets, preview, first) { unsent[stream].push_back(packet) }
     }
   }
 }
@@ -315,26 +508,37 @@ type Mischief {
 // A slow viewer also holds up the clock, which makes jobs seem to take longer.
 fn Mischief.has_exact_costs(self) -> Bool { not @has_bad_workers and not @has_slow_viewer }
 
+fn Mischief.packets(
+  self,
+  edit rng: Rng,
+  settings: Settings,
+  stream: Size,
+  frames: [Frame],
+) -> List<Packet> {
+  if @has_careless_source {
+    careless_packets(edit rng, settings, stream, frames)
+  } else {
+    framedrop.decode_order(stream, frames)
+  }
+}
+
 type Running { ends_at: Duration, job: Job }
 type Viewing { ends_at: Duration, delivery: Delivery }
 
-fn audit(world: World, mischief: Mischief, edit rng: Rng) {
+// Staff step in up to `most_meddles` times.
+fn audit(world: World, mischief: Mischief, edit rng: Rng, most_meddles: Size = 0) {
   var auditor = Auditor(world.settings), scheduler = Scheduler(world.settings), now = 0s
   var unsent = List<Deque<Packet>>()
   for stream, frames in world.broadcasts {
-    unsent.push(
-      Deque.of(
-        if mischief.has_careless_source {
-          careless_packets(edit rng, world.settings, stream, frames)
-        } else {
-          framedrop.decode_order(stream, frames)
-        }
-      )
-    )
+    unsent.push(Deque.of(mischief.packets(edit rng, world.settings, stream, frames)))
   }
 
   var running = List<Running>(), viewing = List<Viewing>(), source_resumes_at = 0s
-  var time_worked = 0s
+  var time_worked = 0s, meddles_left = most_meddles
+  var last_display_at =
+    world.broadcasts.map(frames => frames.last()?.display_at else 0s).max() else 0s
+  longest =
+    world.broadcasts.map(frames => retimed(frames, 0s).last()?.display_at else 0s).max() else 0s
   var rounds_left = 100 + 30 * world.broadcasts.sum(frames => frames.size)
   while not scheduler.is_done() or not running.is_empty() or not viewing.is_empty() {
     rounds_left -= 1
@@ -363,6 +567,16 @@ fn audit(world: World, mischief: Mischief, edit rng: Rng) {
       scheduler.release(delivery)
     }
 
+    // Staff come in bursts.
+    var chance = 0.04
+    while meddles_left > 0 and rng.chance(chance) {
+      auditor.meddle(edit scheduler, edit unsent, world, mischief, edit rng, now)
+      meddles_left -= 1
+      chance = 0.4
+      last_display_at = max(last_display_at, now + 3s + longest)
+      rounds_left += 30 * (world.broadcasts.map(frames => frames.size).max() else 0)
+    }
+
     for stream, edit packets in unsent {
       while now >= source_resumes_at
           and packets.first() is some(packet)
@@ -374,11 +588,22 @@ fn audit(world: World, mischief: Mischief, edit rng: Rng) {
       }
 
       // A careless source may also close its stream while it has more to offer, or close it again.
-      is_over = packets.is_empty() and auditor.logs[stream].closed_at is none
+      log = auditor.logs[stream]
+      is_over = packets.is_empty() and log.closed_at is none and log.unsent.is_empty()
       if is_over or (mischief.has_careless_source and rng.chance(0.002)) {
-        scheduler.close(stream)
-        auditor.closed(stream, now)
+        preview = if is_over or log.preview == 0 {
+          log.preview
+        } else {
+          log.preview + rng.between(-1, 1)
+        }
+
+        scheduler.close(stream, preview)
+        auditor.closed(stream, preview, now)
       }
+    }
+
+    if world.settings.stays_open and meddles_left == 0 and auditor.has_played_out() {
+      auditor.end(edit scheduler, now)
     }
 
     loop {
@@ -403,27 +628,42 @@ fn audit(world: World, mischief: Mischief, edit rng: Rng) {
     if scheduler.next_due() is some(due) { events.push(due) }
     if source_resumes_at > now { events.push(source_resumes_at) }
     if has_delivered { events.push(now) }
+    if auditor.has_played_out() and not auditor.is_done() {
+      events.push(now + 1s)
+      rounds_left += 1
+    }
+
     expect scheduler.is_done() == auditor.is_done()
     expect not events.is_empty() or scheduler.is_done()
     now = max(now, events.min() else now)
     if mischief.has_slow_viewer and rng.chance(0.05) { now += 1ms * rng.below(300) }
   }
 
-  auditor.check_ending()
-  if not mischief.has_careless_source {
+  for log in auditor.logs { log.check_ending() }
+  if not mischief.has_careless_source and meddles_left == most_meddles {
     expect auditor.logs.map(log => log.reported.size) == world.broadcasts.map(frames => frames.size)
   }
 
   expect scheduler.free_buffers() == world.settings.buffers
 
   // However few the buffers, it never waits long for a frame that isn't being worked on.
-  last_display_at = world.broadcasts.map(frames => frames.last()?.display_at else 0s).max() else 0s
   expect now < last_display_at + time_worked + 5m
 }
 
 test "the rules hold in any world" (seed: u64, mischief: Mischief) {
   var rng = random.new(seed)
   audit(random_world(edit rng), mischief, edit rng)
+}
+
+test "the rules hold however staff stop, switch and seek" (
+  seed: u64,
+  mischief: Mischief,
+  stays_open: Bool,
+) {
+  var rng = random.new(seed)
+  var world = random_world(edit rng, max_length: 80)
+  world.settings.stays_open = stays_open
+  audit(world, mischief, edit rng, most_meddles: 12)
 }
 
 // Each of these once had a drop with the wrong reason.

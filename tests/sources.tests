@@ -51,14 +51,51 @@ fn spoiled(edit rng: Rng, settings: Settings, take packet: Packet) -> Packet {
   packet
 }
 
-// The packets that a stream has accepted.
+// The same frames with the same spacing, of which the first is due at this time.
+pub fn retimed(frames: [Frame], begins_at: Duration) -> List<Frame> {
+  frames.map(frame => Frame {
+    ..frame,
+    display_at: frame.display_at - frames[0].display_at + begins_at,
+  })
+}
+
+fn with_references_moved(frame: Frame, by: Int) -> Frame {
+  Frame { ..frame, references: frame.references.map(number => number + by) }
+}
+
+// The same packets for another preview, whose numbers begin at `first`.
+pub fn renumbered(packets: [Packet], preview: Size, first: Size) -> List<Packet> {
+  packets.map(packet => Packet {
+    ..packet,
+    preview,
+    number: packet.number + first,
+    frame: with_references_moved(packet.frame, first),
+  })
+}
+
+// Where a seek should begin, and what it should submit.
+pub fn sought(
+  stream: Size,
+  preview: Size,
+  frames: [Frame],
+  wanted: Size,
+  begins_at: Duration,
+) -> (Size, List<Packet>) {
+  var first = wanted
+  while frames[first..].any(frame => frame.references.any(number => number < first)) { first -= 1 }
+  rest = retimed(frames[first..], begins_at).map(frame => with_references_moved(frame, -first))
+  (first, renumbered(decode_order(stream, rest), preview, first))
+}
+
+// The packets that a preview has accepted.
 pub type Accepted {
   pub readonly packets: Map<Int, Packet> = Map(),
   pub readonly uses_left: Map<Int, Int> = Map(),  // only for those that have some
-  first_missing: Int = 0,
+  pub readonly first: Size,
+  first_missing: Int,
 }
 
-pub fn Accepted.new() -> Accepted { Accepted {} }
+pub fn Accepted.new(first: Size = 0) -> Accepted { Accepted { first, first_missing: first } }
 
 pub fn Accepted.add(edit self, packet: Packet) {
   @uses_left = @uses_left_after(packet)
@@ -89,6 +126,7 @@ pub fn Accepted.problems(self, settings: Settings, packet: Packet) -> List<Probl
   [
     (Problem.negative_cost, frame.cost < 0s),
     (Problem.never_displayed, frame.display_at >= forever),
+    (Problem.before_first, number < @first),
     (Problem.duplicate, @packets.has(number)),
     (Problem.too_far_ahead, number >= @first_missing + settings.window),
     (Problem.out_of_order, is_out_of_order),
