@@ -1,6 +1,6 @@
 // A caller who keeps to the types, and to nothing else. The auditor's callers are careless, but
 // they make their calls in a sensible order and at sensible times.
-import framedrop { Delivery, Job, Scheduler, decode_order, rehearse }
+import framedrop { Delivery, Job, Scheduler, Settings, decode_order, rehearse }
 import random { Rng }
 import ./worlds { World, pick, random_world }
 
@@ -79,5 +79,43 @@ test "every call returns, in any order and at any time, and the end can still be
     scheduler.release(scheduler.deliver(forever) else panic("every frame is due by now"))
   }
 
+  expect scheduler.is_done() and scheduler.free_buffers() == settings.buffers
+}
+
+test "stops, switches and seeks return at any time, and reports stay in order" (seed: u64) {
+  var rng = random.new(seed)
+  World { settings, broadcasts } = extreme_world(edit rng)
+  var scheduler = Scheduler(Settings { ..settings, stays_open: true }), jobs = List<Job>()
+  var latest = List<(Int, Int)>.filled(settings.streams, (0, -1))
+  times = [earliest, -forever, 0s, 0s, 100ms, 100ms, 1s, forever - 1us, forever, longest]
+  for step in 0..300 {
+    now = pick(edit rng, times)
+    stream = rng.below(settings.streams)
+    match rng.below(12) {
+      0 => scheduler.stop(stream, now)
+      1 => _ = scheduler.open(stream, now, first: pick(edit rng, [0, 5, 1 << 56]))
+      2 => _ = scheduler.seek(
+        stream,
+        broadcasts[stream],
+        rng.below(20),
+        pick(edit rng, times),
+        now,
+      ) catch _ {}
+      3..=6 => if take scheduler.start(now) is some(job) { jobs.push(job) }
+      7 | 8 => if not jobs.is_empty() {
+        scheduler.finish(jobs.swap_remove(rng.below(jobs.size)), now, rng.chance(0.9))
+      }
+      else => if take scheduler.deliver(now) is some(delivery) {
+        report = delivery.report
+        expect replace(edit latest[report.stream], (report.preview, report.number))
+          < latest[report.stream]
+        scheduler.release(delivery)
+      }
+    }
+  }
+
+  scheduler.end(pick(edit rng, times))
+  while take scheduler.deliver(forever) is some(delivery) { scheduler.release(delivery) }
+  for job in take jobs { scheduler.finish(job, forever) }
   expect scheduler.is_done() and scheduler.free_buffers() == settings.buffers
 }

@@ -1,5 +1,6 @@
 // Switching a stream to a whole broadcast, in a scheduler that's driven by hand.
 import framedrop { Frame, Packet, PreviewRefused, Refused, Settings, Tally }
+import random
 import ../samples/broadcasts { Recipe }
 import ./by_hand { Rig, Seen, frame }
 
@@ -93,4 +94,21 @@ test "a seek's preview takes no other packets, and an old source can't close it"
 
   rig.run_until(1h)
   expect seen_of(rig, 1).size == 36
+}
+
+test "seeking again and again costs a broadcast beside it nothing, if there's time for both" (
+  seed: u64,
+) {
+  var rng = random.new(seed)
+  var rig = Rig(Settings { streams: 2, workers: rng.between(1, 3), buffers: 16, stays_open: true })
+  broadcast = Recipe { length: 100, mean_cost: 1ms * rng.between(1, 5), variation: 0.3 }.frames()
+  rig.play(1, broadcast)
+  while rig.now < 4s {
+    _ = rig.seek(0, broadcast, rng.below(100), begins_at: rig.now + 1ms * rng.between(100, 500))
+    rig.run_until(rig.now + 1ms * rng.below([5, 100, 1000][rng.below(3)]))
+  }
+
+  rig.run_until(1m)
+  expect Tally.of(rig.reports().filter(report => report.stream == 1)) == Tally { shown: 100 }
+  expect rig.tally().late + rig.tally().dropped == 0
 }

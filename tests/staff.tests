@@ -1,6 +1,8 @@
 // Staff who stop, switch and seek previews on threads, with simulated time.
 import cores
-import framedrop { Frame, Outcome, Packet, PreviewRefused, Refused, Report, Settings, Tally }
+import framedrop {
+  Frame, Job, Outcome, Packet, Picture, PreviewRefused, Refused, Report, Settings, Tally,
+}
 import sim
 import tasks
 import ../samples/broadcasts { Recipe }
@@ -273,4 +275,75 @@ test "`show` can seek to a broadcast that's longer than the window" {
 
   expect Tally.of(Screen.all().filter(report => report.preview == 0)).shown == 6
   expect Tally.of(Screen.all().filter(report => report.preview == 1)) == Tally { shown: 104 }
+}
+
+// The frames that were accepted, as their previews and numbers.
+locked port Ledger = Accepted { add, all }
+
+type Accepted { frames: List<(Size, Size)> = [] }
+
+fn Accepted.add(edit self, preview: Size, number: Size) { @frames.push((preview, number)) }
+
+fn Accepted.all(self) -> List<(Size, Size)> { @frames }
+
+fn label(preview: Size, number: Size) -> List<u8> { [u8(preview), u8(number)] }
+
+// Opens a preview, and submits a short chain to it until that's refused.
+fn switch_to_chain() {
+  preview = framedrop.open(Previews, 0)
+  chain = Recipe {
+    pattern: "IPPP",
+    length: 4,
+    mean_cost: 8ms,
+    starts_at: Previews.now() + 25ms,
+    period: 10ms,
+  }
+
+  for packet in framedrop.decode_order(0, chain.frames(), preview) {
+    framedrop.submit(Previews, packet) catch Refused(refused) {
+      expect refused.problem is :stopped
+      break
+    }
+
+    Ledger.add(preview, packet.number)
+  }
+
+  Previews.close_preview(0, preview)
+}
+
+fn prepare_chain(job: Job, references: [Picture], edit picture: [u8]) -> Bool {
+  picture.fill(255)
+  if tasks.sleep(job.cost) is not :woke { return false }
+  for reference in references { expect reference.value == label(job.preview, job.number - 1) }
+  picture.copy_from(label(job.preview, job.number))
+  true
+}
+
+test "when several staff switch one stream at once, each frame is reported once, with its own picture"
+    with Ledger = Accepted {} {
+  sim.set_max_delay(2ms)
+  settings = Settings { workers: 2, buffers: each(3, 6), window: 3, stays_open: true }
+  simulate(only: [], () => {
+    with Previews = framedrop.Pipeline(settings, picture_bytes: 2) {
+      threads(7, part => match part {
+        0 => framedrop.present(Previews, (report, picture) => {
+          if report.number == 2 { Previews.stop(0) }
+          _ = tasks.sleep(3ms)
+          if picture is some(bytes) { expect bytes == label(report.preview, report.number) }
+          Screen.add(report)
+        })
+        1 | 2 => framedrop.work(Previews, prepare_chain)
+        3..=5 => for _ in 0..3 {
+          switch_to_chain()
+          _ = tasks.sleep(sim.one_of([0s, 5ms, 40ms, 150ms]))
+        }
+        else => {
+          sleep_until(1m)
+          Previews.end()
+        }
+      })
+    }
+  })
+
+  expect Screen.all().map(report => (report.preview, report.number)) == Ledger.all().sorted()
 }
