@@ -10,7 +10,7 @@ pub type Excerpt {
   pub readonly settings: Settings,
   pub readonly stream: Size,
   pub readonly first: Size,
-  packets: List<Packet>,
+  packets: Deque<Packet>,
 }
 
 pub fn Excerpt.new(
@@ -34,10 +34,10 @@ pub fn Excerpt.new(
   }
 
   try_out(Stream(stream, settings, first), packets)
-  Excerpt { settings, stream, first, packets }
+  Excerpt { settings, stream, first, packets: Deque.of(packets) }
 }
 
-pub fn Excerpt.into_packets(take self) -> Deque<Packet> { Deque.of(take @packets) }
+pub fn Excerpt.into_packets(take self) -> Deque<Packet> { take @packets }
 
 // The latest frame, at or before the one wanted, such that nothing from there on needs an earlier
 // one.
