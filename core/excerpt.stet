@@ -42,10 +42,23 @@ pub fn Excerpt.into_packets(take self) -> Deque<Packet> { take @packets }
 // The latest frame, at or before the one wanted, such that nothing from there on needs an earlier
 // one.
 fn starting_point(broadcast: [Frame], wanted: Size) -> Size {
+  claim result <= wanted and (result == 0 or stands_alone(broadcast, result))
+  claim every later in result + 1..min(wanted + 1, broadcast.size) {
+    not stands_alone(broadcast, later)
+  }
+
   var earliest_needed: Int = broadcast.size
   for number in reverse 1..broadcast.size {
-    for reference in broadcast[number].references {
-      earliest_needed = min(earliest_needed, reference)
+    invariant every from in 0..=broadcast.size {
+      (from <= earliest_needed) == needs_nothing_before(broadcast, number, from)
+    }
+
+    invariant every later in number..min(wanted + 1, broadcast.size) {
+      not stands_alone(broadcast, later)
+    }
+
+    if broadcast[number].references.min() is some(least) {
+      earliest_needed = min(earliest_needed, least)
     }
 
     if number <= wanted and earliest_needed >= number { return number }
@@ -54,9 +67,24 @@ fn starting_point(broadcast: [Frame], wanted: Size) -> Size {
   0
 }
 
+spec fn stands_alone(broadcast: [Frame], first: Int) -> Bool {
+  needs_nothing_before(broadcast, first, first)
+}
+
+// Whether no frame from `first` on has a reference below `limit`.
+spec fn needs_nothing_before(broadcast: [Frame], first: Int, limit: Int) -> Bool {
+  every number, frame in broadcast {
+    if number >= first {
+      every reference in frame.references { reference >= limit }
+    }
+  }
+}
+
 // Fails if a stream would refuse any of the packets. That doesn't depend on what becomes of the
 // frames, so they're just dropped to make room.
 fn try_out(take stream: Stream, packets: [Packet]) fails Refused {
+  proved require stream.is_valid()
+
   var pool = Pool(0)
   for packet in packets {
     while not stream.submit(packet, edit pool) {

@@ -83,21 +83,55 @@ pub unique type Scheduler {
 }
   claim @streams.size == @settings.streams
   claim every index, stream in @streams { stream.index == index and stream.is_valid() }
-  claim every stream in @streams { stream.settings == @settings }
+  claim every stream in @streams { stream.settings == @settings and stream.has_sound_ledger() }
+  claim every stream in @streams {
+    if stream.is_stopped { stream.is_over() }
+  }
+  claim @unsent.size == @streams.size
   claim @open_count == @streams.count(stream => not stream.is_done())
   claim @was_misused or @has_exact_holds()
   // The history is only changed by the calls that it records, and as their own claims say. Any call
   // may drop an unfinished frame.
-  claim every method except [submit] { @has_same_packets(old self, but_for: none) }
-  claim every method except [close] { @has_closed(old self, only: none) }
-  claim every method except [deliver] { @has_same_reports(old self, but_for: none) }
-  claim every method except [start, begin, finish, deliver, release] { @has_same_loans(old self) }
-  claim every method except [submit, start, begin, finish] {
-    @has_only_dropped(old self, but_for: none)
+  claim every method except [submit, admit, top_up, deliver, open, seek, switch_to] {
+    @has_same_packets(old self, but_for: none)
   }
+  claim every method except [
+    close,
+    top_up,
+    deliver,
+    stop,
+    stop_stream,
+    end,
+    open,
+    seek,
+    switch_to,
+  ] { @has_closed(old self, only: none) }
+  claim every method except [stop, stop_stream, end, open, seek, switch_to] {
+    @has_same_stops(old self)
+  }
+  claim every method except [seek, switch_to] { @has_no_new_seeks(old self) }
+  claim every method except [deliver, take_due] { @has_same_reports(old self, but_for: none) }
+  claim every method except [start, begin, finish, deliver, take_due, release] {
+    @has_same_loans(old self)
+  }
+  claim every method except [end] { @is_ending == old @is_ending }
+  claim every method except [
+    submit,
+    admit,
+    top_up,
+    deliver,
+    open,
+    seek,
+    switch_to,
+    start,
+    begin,
+    finish,
+  ] { @has_only_dropped(old self, but_for: none) }
 
 pub fn Scheduler.new(settings: Settings) -> Scheduler {
   claim every stream in result.streams { stream.packets.is_empty() and not stream.is_closed }
+  claim every stream in result.streams { stream.preview == 0 and stream.taken == [] }
+  claim every unsent in result.unsent { unsent.is_empty() }
   claim result.loans == [] and not result.was_misused
 
   Scheduler {
@@ -134,6 +168,14 @@ pub fn Scheduler.submit(edit self, packet: Packet) -> Bool fails Refused {
 }
 
 fn Scheduler.admit(edit self, packet: Packet) -> Bool fails Refused {
+  claim if succeeds and result {
+    @has_accepted(old self, packet)
+  } else {
+    identical(self, old self)
+  }
+
+  claim @has_same_streams(old self, but_for: packet.stream)
+
   Packet { stream, number, .. } = packet
   if not @streams[stream].submit(packet, edit @pool) { return false }
 
@@ -154,7 +196,9 @@ fn Scheduler.admit(edit self, packet: Packet) -> Bool fails Refused {
 // unless that's the stream's current preview.
 pub fn Scheduler.close(edit self, stream: Size, preview: Size = 0) {
   require stream < @settings.streams
-  claim @has_closed(old self, only: stream)
+  claim @has_closed(old self, only: if preview == @streams[stream].preview { stream } else { none })
+  claim @has_same_streams(old self, but_for: stream)
+  claim if preview != @streams[stream].preview { identical(self, old self) }
 
   if preview != @streams[stream].preview or @streams[stream].is_done() { return }
   @unsent[stream] = Deque()
@@ -166,11 +210,18 @@ pub fn Scheduler.close(edit self, stream: Size, preview: Size = 0) {
 // Closes a stream's preview, and makes each of its unreported frames due at once, as `stopped`. Its
 // running jobs still have to be finished, and its deliveries released.
 pub fn Scheduler.stop(edit self, stream: Size, now: Duration) fails PreviewRefused {
+  claim fails == (stream >= @streams.size)
+  claim if succeeds { @has_stopped(old self, stream) } else { identical(self, old self) }
+
   if stream >= @streams.size { fail PreviewRefused.unknown_stream(stream) }
   @stop_stream(stream, now)
 }
 
 fn Scheduler.stop_stream(edit self, stream: Size, now: Duration) {
+  require stream < @streams.size
+  claim @has_stopped(old self, stream)
+  claim if (old self).streams[stream].is_stopped { identical(self, old self) }
+
   if @streams[stream].is_stopped { return }
 
   if not @streams[stream].waiting.is_empty() {
@@ -188,6 +239,15 @@ fn Scheduler.stop_stream(edit self, stream: Size, now: Duration) {
 // Stops a stream's preview, and opens another that begins at frame `first`. Returns its number.
 pub fn Scheduler.open(edit self, stream: Size, now: Duration, first: Size = 0) -> Size
     fails PreviewRefused {
+  claim fails == (stream >= @streams.size or @is_ending or (old self).is_done())
+  claim if succeeds {
+    @has_opened(old self, stream, result)
+      and @streams[stream].packets.is_empty()
+      and not @streams[stream].is_closed
+  } else {
+    identical(self, old self)
+  }
+
   if @is_ending or @is_done() { fail PreviewRefused.ended }
 
   @stop(stream, now)
@@ -207,6 +267,8 @@ pub fn Scheduler.seek(
   begins_at: Duration,
   now: Duration,
 ) -> Size fails Refused | PreviewRefused {
+  claim if succeeds { @has_opened(old self, stream, result) } else { identical(self, old self) }
+
   @switch_to(Excerpt(@settings, stream, broadcast, wanted, begins_at), now)
 }
 
@@ -214,6 +276,11 @@ pub fn Scheduler.seek(
 pub fn Scheduler.switch_to(edit self, take excerpt: Excerpt, now: Duration) -> Size
     fails PreviewRefused {
   require excerpt.settings == @settings
+  claim if succeeds {
+    @has_opened(old self, old excerpt.stream, result)
+  } else {
+    identical(self, old self)
+  }
 
   stream = excerpt.stream
   preview = @open(stream, now, excerpt.first)
@@ -224,7 +291,12 @@ pub fn Scheduler.switch_to(edit self, take excerpt: Excerpt, now: Duration) -> S
 
 // Submits as many of a seek's packets as fit, and closes its preview after the last.
 fn Scheduler.top_up(edit self, stream: Size) {
+  require stream < @streams.size
+  claim @has_only_topped_up(old self, stream) and @has_same_streams(old self, but_for: stream)
+
   while @unsent[stream].first() is some(next) {
+    invariant @has_only_topped_up(old self, stream) and @has_same_streams(old self, but_for: stream)
+
     packet = Packet { ..next, stream, preview: @preview(stream) }
     has_room = @admit(packet) catch _ { panic("an excerpt's packets have been tried out") }
     if not has_room { return }
@@ -235,6 +307,8 @@ fn Scheduler.top_up(edit self, stream: Size) {
 
 // Stops every stream, and opens no more previews. It's done once the stopped frames are reported.
 pub fn Scheduler.end(edit self, now: Duration) {
+  claim @is_ending and every stream in @streams { stream.is_stopped }
+
   @is_ending = true
   for stream in 0..@streams.size { @stop_stream(stream, now) }
 }
@@ -398,6 +472,7 @@ fn Scheduler.begin(edit self, step: Step, now: Duration) -> Job {
 pub fn Scheduler.finish(edit self, take job: Job, now: Duration, succeeded: Bool = true) {
   claim @has_only_dropped(old self, but_for: (job.stream, job.number))
   claim @has_finished(old self, job, succeeded)
+  claim if not @is_playing(job.stream, job.preview) { identical(@streams, old @streams) }
   claim @has_taken_back(old self, job.loan())
 
   edit stream = @streams[job.stream]
@@ -446,11 +521,12 @@ pub fn Scheduler.next_start(self) -> Duration? {
 // Returns a frame that's due. Call it until it returns none, and release each delivery.
 pub fn Scheduler.deliver(edit self, now: Duration) -> Delivery? {
   claim if result is some(delivery) {
-    @has_delivered(old self, delivery)
-      and @streams[delivery.report.stream].is_timely(delivery.report, now, @settings.tolerance)
+    @has_delivered(old self, delivery, now)
   } else {
     @has_same_reports(old self, but_for: none) and @has_same_loans(old self)
   }
+
+  claim @has_only_topped_up(old self, result?.report.stream)
 
   delivery = try @take_due(now)
   @top_up(delivery.report.stream)
@@ -458,6 +534,12 @@ pub fn Scheduler.deliver(edit self, now: Duration) -> Delivery? {
 }
 
 fn Scheduler.take_due(edit self, now: Duration) -> Delivery? {
+  claim if result is some(delivery) {
+    @has_delivered(old self, delivery, now)
+  } else {
+    @has_same_reports(old self, but_for: none) and @has_same_loans(old self)
+  }
+
   if @resting_until <= now { @resting_until = forever }
   while @agenda.least().key <= min(now, forever - 1us) {
     index = @agenda.least().index

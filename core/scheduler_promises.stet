@@ -2,13 +2,22 @@
 // stream's history to what the caller has put in and got out.
 part of scheduler
 
-// No frame is reported twice, and once the scheduler is done, every one that it accepted has been.
+// No frame of any preview is reported twice, and once the scheduler is done, every one that it
+// accepted has been. A stream's reports are in order of preview, and then of number.
 pub proof fn each_frame_is_reported_once(scheduler: Scheduler) {
   claim every stream in scheduler.streams {
     stream.reports_each_frame_once() and stream.reports_truly()
   }
 
-  claim scheduler.is_done() == every stream in scheduler.streams { stream.is_done() }
+  claim every each in scheduler.streams {
+    each.gives_each_frame_once() and stream.are_in_order(each.taken)
+  } by {
+    stream.ledger_adds_up(each)
+  }
+
+  claim scheduler.is_done()
+    == ((every stream in scheduler.streams { stream.is_done() })
+      and (scheduler.is_ending or not scheduler.settings.stays_open))
 
   prove every each in scheduler.streams {
     each.reports_each_frame_once() and each.reports_truly()
@@ -40,6 +49,23 @@ pub proof fn buffers_are_held_while_in_use(scheduler: Scheduler, buffer: Buffer)
     each.holds_on(buffer) >= 0 and (each.holds_on(buffer) > 0) == each.requires(buffer)
   } by {
     stream.holds_what_it_requires(each, buffer)
+  }
+}
+
+// A stopped preview keeps no buffer, so only its jobs and deliveries that are still out can have
+// any.
+pub proof fn a_stop_frees_its_buffers(scheduler: Scheduler, buffer: Buffer) {
+  claim every each in scheduler.streams {
+    if each.is_stopped { not each.requires(buffer) }
+  }
+
+  prove every each in scheduler.streams {
+    if each.is_stopped { not each.requires(buffer) }
+  } by {
+    if each.is_stopped {
+      stream.holds_nothing_once_over(each)
+      stream.holds_what_it_requires(each, buffer)
+    }
   }
 }
 
@@ -113,6 +139,10 @@ spec fn Scheduler.is_startable(self, step: Step) -> Bool {
     and stream.entries[step.slot].needs.is_empty()
 }
 
+spec fn Scheduler.is_playing(self, index: Size, preview: Size) -> Bool {
+  @streams.get(index) is some(stream) and stream.preview == preview and not stream.is_stopped
+}
+
 // The rest compare a scheduler with how it was `before` a call.
 
 spec fn Scheduler.has_accepted(self, before: Scheduler, packet: Packet) -> Bool {
@@ -123,13 +153,49 @@ spec fn Scheduler.has_accepted(self, before: Scheduler, packet: Packet) -> Bool 
     and @has_only_dropped(before, but_for: (packet.stream, packet.number))
 }
 
-// The report is its stream's latest, and the picture is the one that its frame was finished in.
-spec fn Scheduler.has_delivered(self, before: Scheduler, delivery: Delivery) -> Bool {
+// It has stopped this stream, and left the others alone.
+spec fn Scheduler.has_stopped(self, before: Scheduler, index: Size) -> Bool {
+  @has_same_streams(before, but_for: index)
+    and @streams.get(index) is some(stream)
+    and stream.is_stopped
+}
+
+// The stream has gone on to its next preview, whose frames haven't started, and the others are as
+// they were.
+spec fn Scheduler.has_opened(self, before: Scheduler, index: Size, preview: Size) -> Bool {
+  @has_same_streams(before, but_for: index)
+    and before.streams.get(index) is some(was)
+    and @streams.get(index) is some(stream)
+    and stream.follows(was)
+    and stream.preview == preview
+    and every number: Int { stream.stage_of(number) is :vacant | :waiting | :dropped(_) }
+}
+
+// Only this stream has accepted packets or been closed, and only if a seek had some left for it.
+// The frames that were there have at most been dropped.
+spec fn Scheduler.has_only_topped_up(self, before: Scheduler, fed: Size?) -> Bool {
+  @streams.size == before.streams.size and every index, stream in @streams {
+    was = before.streams[index]
+    stream.has_only_grown(was)
+      and if index != fed or before.unsent[index].is_empty() {
+        stream.has_same_packets(was) and stream.is_closed == was.is_closed
+      }
+  }
+}
+
+// The report is its stream's latest, it's true, and it's on time.
+spec fn Scheduler.has_delivered(
+  self,
+  before: Scheduler,
+  delivery: Delivery,
+  now: Duration,
+) -> Bool {
   report = delivery.report
   before.streams.get(report.stream) is some(was)
     and @streams.get(report.stream) is some(stream)
-    and stream.reports == was.reports + [report]
-    and delivery.picture == stream.picture_in(report.number)
+    and stream.taken == was.taken + [report]
+    and stream.is_true_delivery(report, delivery.picture)
+    and stream.is_timely(report, now, @settings.tolerance)
     and @has_same_reports(before, but_for: report.stream)
     and if delivery.picture is some(buffer) {
       @has_lent(before, [buffer])
@@ -138,10 +204,12 @@ spec fn Scheduler.has_delivered(self, before: Scheduler, delivery: Delivery) -> 
     }
 }
 
-// The job is for a frame that was waiting, and its inputs are its references' finished pictures.
+// The job is for a waiting frame of a preview that's playing, and its inputs are its references'
+// finished pictures.
 spec fn Scheduler.has_started(self, before: Scheduler, job: Job) -> Bool {
   before.streams.get(job.stream) is some(was)
     and @streams.get(job.stream) is some(stream)
+    and @is_playing(job.stream, job.preview)
     and was.stage_of(job.number) is :waiting
     and stream.stage_of(job.number) is :running(_)
     and was.are_pictures_for(job.number, job.inputs)
@@ -149,12 +217,13 @@ spec fn Scheduler.has_started(self, before: Scheduler, job: Job) -> Bool {
     and @has_lent(before, job.loan())
 }
 
-// The job's frame has its picture or is dropped, unless it was dropped while the job ran.
+// The job's frame has its picture or is dropped, unless it was dropped or its preview was replaced
+// while the job ran.
 spec fn Scheduler.has_finished(self, before: Scheduler, job: Job, succeeded: Bool) -> Bool {
   before.streams.get(job.stream) is some(was)
     and @streams.get(job.stream) is some(stream)
     and stream.stage_of(job.number)
-      == if was.stage_of(job.number) is not :running(_) {
+      == if job.preview != was.preview or was.stage_of(job.number) is not :running(_) {
         was.stage_of(job.number)
       } else if succeeded {
         :ready(job.output)
@@ -166,8 +235,25 @@ spec fn Scheduler.has_finished(self, before: Scheduler, job: Job, succeeded: Boo
 // Whether every stream, but for one, has accepted just the packets that it had in `before`.
 spec fn Scheduler.has_same_packets(self, before: Scheduler, but_for: Size?) -> Bool {
   @streams.size == before.streams.size and every index, stream in @streams {
-    index == but_for or identical(stream.packets, before.streams[index].packets)
+    stream.is_same_preview(before.streams[index])
+      and (index == but_for or stream.has_same_packets(before.streams[index]))
   }
+}
+
+spec fn Scheduler.has_same_streams(self, before: Scheduler, but_for: Size) -> Bool {
+  @streams.size == before.streams.size and every index, stream in @streams {
+    index == but_for or identical(stream, before.streams[index])
+  }
+}
+
+spec fn Scheduler.has_same_stops(self, before: Scheduler) -> Bool {
+  @streams.size == before.streams.size
+    and every index, stream in @streams { stream.is_stopped == before.streams[index].is_stopped }
+}
+
+spec fn Scheduler.has_no_new_seeks(self, before: Scheduler) -> Bool {
+  @unsent.size == before.unsent.size
+    and every index, unsent in @unsent { unsent.size <= before.unsent[index].size }
 }
 
 spec fn Scheduler.has_closed(self, before: Scheduler, only: Size?) -> Bool {
@@ -178,7 +264,7 @@ spec fn Scheduler.has_closed(self, before: Scheduler, only: Size?) -> Bool {
 
 spec fn Scheduler.has_same_reports(self, before: Scheduler, but_for: Size?) -> Bool {
   @streams.size == before.streams.size and every index, stream in @streams {
-    index == but_for or stream.reports == before.streams[index].reports
+    index == but_for or stream.taken == before.streams[index].taken
   }
 }
 

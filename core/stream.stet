@@ -2,7 +2,7 @@
 // keeps the pipeline's promises about references, buffers and order, whichever frames its caller
 // starts or drops.
 
-part stream_invariants, stream_promises
+part stream_invariants, stream_ledger, stream_promises
 
 import ./frames { Packet, Problem, Refused }
 import ./pool { Buffer, Pool }
@@ -62,15 +62,24 @@ pub type Stream {
   pub readonly is_stopped: Bool = false,
   stopped: Deque<Stopped> = Deque(),  // the reports that stops have made, until they're taken
 
-  // Its history, which only proofs can read.
+  // The current preview's history, which only proofs can read.
   pub readonly packets: ProofOnly<SpecMap<Int, Packet>> = proof_only(SpecMap()),  // all it accepted
   stages: ProofOnly<SpecMap<Int, Stage>> = proof_only(SpecMap()),
   pub readonly reports: ProofOnly<List<Report>> = proof_only([]),
+
+  // The same for the previews before it, and all the reports that the caller has been given.
+  pub readonly earlier_packets: ProofOnly<List<SpecMap<Int, Packet>>> = proof_only([]),
+  earlier_reports: ProofOnly<List<Report>> = proof_only([]),
+  pub readonly taken: ProofOnly<List<Report>> = proof_only([]),
 } where entries.size == slot_count
 
 pub fn Stream.new(index: Size, settings: Settings, first: Size = 0) -> Stream {
   claim result.is_valid() and result.index == index and result.settings == settings
-  claim result.packets.is_empty() and not result.is_closed
+  claim result.packets.is_empty() and not result.is_closed and not result.is_stopped
+  claim result.has_sound_ledger()
+    and result.preview == 0
+    and result.taken == []
+    and result.reports == []
   claim every buffer: Buffer { result.holds_on(buffer) == 0 }
 
   Stream { index, settings, first, next: first, entries: List.filled(slot_count, Entry {}) }
@@ -81,12 +90,15 @@ pub fn Stream.head(self) -> Slot { slot_of(@next) }
 // The number of the frame that's in a slot, which mustn't be vacant.
 pub fn Stream.number_in(self, slot: Slot) -> Size { @entries[slot].number }
 
-pub fn Stream.is_done(self) -> Bool { @is_closed and @submitted.is_empty() and @stopped.is_empty() }
+// Whether the current preview has made its last report, which may be still to take.
+pub fn Stream.is_over(self) -> Bool { @is_closed and @submitted.is_empty() }
+
+pub fn Stream.is_done(self) -> Bool { @is_over() and @stopped.is_empty() }
 
 // Adds a frame. Returns false, and changes nothing, if it has to wait for earlier ones' reports.
 pub fn Stream.submit(edit self, packet: Packet, edit pool: Pool) -> Bool fails Refused {
   proved require @is_valid()
-  claim @is_valid() and @is_done() == (old self).is_done()
+  claim @is_valid() and @is_over() == (old self).is_over()
   claim @has_balanced(old self, pool, old pool, lent: [])
   claim every number: Int {
     number == packet.number or @is_same_or_dropped(old self, number)
@@ -206,6 +218,7 @@ fn Stream.link(edit self, slot: Slot, needs: Slots) {
 fn Stream.problem_with(self, packet: Packet) -> Problem? {
   claim if result is none {
     not @is_closed
+      and packet.preview == @preview
       and packet.number >= @next
       and if @has_room_for(packet.number) { not @submitted.has(slot_of(packet.number)) }
   }
@@ -250,7 +263,7 @@ fn Stream.is_in_order(self, slot: Slot, display_at: Duration) -> Bool {
 // Says that no more frames will come. Uses that were still expected are given up.
 pub fn Stream.close(edit self, edit pool: Pool) {
   proved require @is_valid()
-  claim @is_valid() and @is_closed
+  claim @is_valid() and @is_closed and if (old self).is_over() { @is_over() }
   claim every number: Int { @stage_of(number) == (old self).stage_of(number) }
   claim @has_balanced(old self, pool, old pool, lent: [])
 
@@ -263,27 +276,58 @@ pub fn Stream.close(edit self, edit pool: Pool) {
 
 // Closes the stream, makes a report for each frame that has had none, and lets go of every picture.
 pub fn Stream.stop(edit self, now: Duration, edit pool: Pool) {
+  proved require @is_valid() and @has_sound_ledger()
+  claim @is_valid() and @has_sound_ledger() and @is_stopped and @is_over()
+  claim every number: Int { @is_same_or_dropped(old self, number) }
+  claim @has_balanced(old self, pool, old pool, lent: [])
+  claim if (old self).is_done() { @is_done() }
+
   @close(edit pool)
   @is_stopped = true
   while not @submitted.is_empty() {
-    match @entries[@head()].stage {
-      :waiting | :running(_) => @drop(@head(), :stopped, edit pool)
-      :ready(buffer) => pool.release(buffer)
-      :vacant | :dropped(_) => {}
-    }
+    invariant @is_valid() and @has_sound_ledger()
+    invariant every number: Int { @is_same_or_dropped(old self, number) }
+    invariant @has_balanced(old self, pool, old pool, lent: [])
+    invariant if (old self).is_done() { @is_done() }
 
-    report = @report(:dropped(:stopped), freeze: 0s)
-    @stopped.push_back(Stopped { report, at: now })
-    @move_on(report)
+    @stop_next(now, edit pool)
   }
+}
+
+fn Stream.stop_next(edit self, now: Duration, edit pool: Pool) {
+  proved require @is_valid() and @has_sound_ledger() and @is_stopped and @is_closed
+  proved require not @submitted.is_empty()
+  claim @is_valid() and @has_sound_ledger()
+  claim every number: Int { @is_same_or_dropped(old self, number) }
+  claim @has_balanced(old self, pool, old pool, lent: [])
+
+  head = @head()
+  proof head_is_next(self)
+  if @waiting.has(head) or @running.has(head) { @drop(head, :stopped, edit pool) }
+  prove @stage_of(@next) is :ready(_) | :dropped(_)
+  proof head_is_next(self)
+  if @entries[head].stage is :ready(buffer) { pool.release(buffer) }
+
+  report = @report(:dropped(:stopped), freeze: 0s)
+  @stopped.push_back(Stopped { report, at: now })
+  @move_on(report)
 }
 
 // Follows a stopped preview with a new one.
 pub fn Stream.open(edit self, first: Size) {
+  proved require @is_valid() and @has_sound_ledger() and @is_over()
+  claim @is_valid() and @has_sound_ledger() and @follows(old self) and @packets.is_empty()
+  claim not @is_closed and @has_same_holds(old self)
+
+  proof holds_nothing_once_over(self)
+  proof counts_add_up(self)
   self = Stream {
     ..Stream(@index, @settings, first),
     preview: @preview + 1,
     stopped: replace(edit @stopped, Deque()),
+    earlier_packets: proof_only(@earlier_packets + [@packets]),
+    earlier_reports: proof_only(@earlier_reports + @reports),
+    taken: @taken,
   }
 }
 
@@ -319,7 +363,7 @@ pub fn Stream.start(
 ) -> List<Buffer> {
   require @waiting.has(slot), @entries[slot].needs.is_empty()
   proved require @is_valid() and @waiting.has(slot) and @entries[slot].needs.is_empty()
-  claim @is_valid() and @is_done() == (old self).is_done()
+  claim @is_valid() and @is_over() == (old self).is_over()
   claim @has_moved_only(old self, slot, :running(expected_end))
   claim (old self).are_pictures_for(old @number_in(slot), result)
   claim @has_balanced(old self, pool, old pool, lent: result) and @has_no_new_holds(old self)
@@ -354,7 +398,7 @@ pub fn Stream.is_running(self, preview: Size, number: Size) -> Bool {
 pub fn Stream.finish(edit self, slot: Slot, buffer: Buffer, edit pool: Pool) {
   require @running.has(slot)
   proved require @is_valid()
-  claim @is_valid() and @is_done() == (old self).is_done()
+  claim @is_valid() and @is_over() == (old self).is_over()
   claim @has_moved_only(old self, slot, :ready(buffer))
   claim @has_balanced(old self, pool, old pool, lent: [])
 
@@ -398,18 +442,18 @@ fn Stream.free_dependents(edit self, slot: Slot) {
 pub fn Stream.drop(edit self, slot: Slot, reason: Reason, edit pool: Pool) {
   require @waiting.has(slot) or @running.has(slot)
   proved require @is_valid() and reason is not :lost_reference(_)
-  claim @is_valid() and @is_done() == (old self).is_done()
+  claim @is_valid() and @is_over() == (old self).is_over()
   claim @has_dropped(old self, old @number_in(slot), reason)
   claim @has_balanced(old self, pool, old pool, lent: [])
 
   @drop_alone(slot, reason, edit pool)
   var broken = Slots.of(slot)
   while broken.next() is some(lost) {
-    invariant @is_spreading_drop(broken, none) and @is_done() == (old self).is_done()
+    invariant @is_spreading_drop(broken, none) and @is_over() == (old self).is_over()
     invariant @has_dropped(old self, old @number_in(slot), reason)
 
     for dependent in copy @entries[lost].dependents {
-      invariant @is_spreading_drop(broken, lost) and @is_done() == (old self).is_done()
+      invariant @is_spreading_drop(broken, lost) and @is_over() == (old self).is_over()
       invariant @has_dropped(old self, old @number_in(slot), reason)
       invariant every other in 0..slot_count { _rest.has(other) == @needs(other, lost) }
 
@@ -424,7 +468,7 @@ fn Stream.drop_alone(edit self, slot: Slot, reason: Reason, edit pool: Pool) {
   proved require @is_sound() and @has_sound_uses() and is_unfinished(@entries[slot].stage)
   proved require @is_true_reason(@number_in(slot), reason)
   proved require every other in 0..slot_count { other == slot or @awaits_references(other) }
-  claim @is_sound() and @has_sound_uses() and @is_done() == (old self).is_done()
+  claim @is_sound() and @has_sound_uses() and @is_over() == (old self).is_over()
   claim @has_moved_only(old self, slot, :dropped(reason)) and @has_unlinked(old self, slot)
   claim @has_balanced(old self, pool, old pool, lent: [])
   claim every other in 0..slot_count { @awaits_references(other) }
@@ -539,19 +583,28 @@ pub fn Stream.sole_users(self) -> List<Slots> {
   groups
 }
 
-// Reports the next frame, if it's due and either ready or dropped. If it has a picture, the hold on
-// that passes to the caller.
+// Returns the first report that a stop has made. Or else it reports the next frame, if that's due
+// and either ready or dropped. If it has a picture, the hold on that passes to the caller.
 pub fn Stream.deliver(edit self, now: Duration) -> (Report, Buffer?)? {
   proved require @is_valid()
-  claim @is_valid()
+  claim @is_valid() and if (old self).is_over() { @is_over() }
+  claim if (old self).has_sound_ledger() { @has_sound_ledger() }
   claim every number: Int { @stage_of(number) == (old self).stage_of(number) }
   claim if result is some((report, picture)) {
-    @has_delivered(old self, report, picture) and @is_timely(report, now, @settings.tolerance)
+    @has_delivered(old self, report, picture)
+      and if (old self).has_sound_ledger() and (not @is_stopped or (old self).is_over()) {
+        @is_true_delivery(report, picture) and @is_timely(report, now, @settings.tolerance)
+      }
   } else {
     identical(self, old self)
   }
 
-  if @stopped.pop_front() is some(stopped) { return (stopped.report, none) }
+  if @stopped.pop_front() is some(stopped) {
+    prove stopped == (old self).stopped[0] and @stopped.size == (old self).stopped.size - 1
+    prove every at in 0..@stopped.size { @stopped[at] == (old self).stopped[at + 1] }
+    @taken = proof_only(@taken + [stopped.report])
+    return (stopped.report, none)
+  }
 
   Entry { stage, display_at, .. } = @entries[@head()]
   if now < display_at { return none }
@@ -568,6 +621,7 @@ pub fn Stream.deliver(edit self, now: Duration) -> (Report, Buffer?)? {
   @frozen_since = if picture is none { frozen_since } else { none }
   @last_display_at = display_at
   @move_on(report)
+  @taken = proof_only(@taken + [report])
   (report, picture)
 }
 
@@ -577,6 +631,15 @@ fn Stream.report(self, outcome: Outcome, freeze: Duration) -> Report {
 
 // Takes the next frame out of the ring, now that it has this report.
 fn Stream.move_on(edit self, report: Report) {
+  proved require @is_valid() and @entries[@head()].stage is :ready(_) | :dropped(_)
+  proved require report.number == @next and @is_outcome_for(report)
+  claim @is_valid() and @reports == old @reports + [report]
+  claim every number: Int { @stage_of(number) == (old self).stage_of(number) }
+  claim every buffer: Buffer {
+    @holds_on(buffer)
+      == (old self).holds_on(buffer) - Int((old self).picture_in(report.number) == buffer)
+  }
+
   @awaited.remove(@head())
   @set_stage(@head(), :vacant)
   @next += 1

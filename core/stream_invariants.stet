@@ -84,6 +84,23 @@ spec fn Stream.is_in_ring(self, number: Int) -> Bool {
     and @entries[number % slot_count].stage is not :vacant
 }
 
+proof fn head_is_next(stream: Stream) {
+  require stream.is_valid()
+  claim stream.entries[stream.head()].stage == stream.stage_of(stream.next)
+  claim if stream.is_closed and not stream.submitted.is_empty() {
+    stream.stage_of(stream.next) is not :vacant
+  }
+
+  claim if stream.stage_of(stream.next) is not :vacant {
+    stream.number_in(stream.head()) == stream.next
+  }
+
+  claim (stream.waiting.has(stream.head()) or stream.running.has(stream.head()))
+    == is_unfinished(stream.stage_of(stream.next))
+
+  prove stream.has_sound_slot(stream.head()) and stream.is_accounted_for(stream.next)
+}
+
 // The frames that have been reported are those before `next`.
 spec fn Stream.has_sound_reports(self) -> Bool {
   @reports_truly()
@@ -217,6 +234,13 @@ pub proof fn holds_what_it_requires(stream: Stream, buffer: Buffer) {
   if stream.references.entry_list().first_where(entry => entry.value.picture == :held(buffer))
       is some(entry) {
     is_remembered_while_needed(stream, entry.key)
+  }
+}
+
+pub proof fn holds_nothing_once_over(stream: Stream) {
+  require stream.is_valid() and stream.is_over()
+  claim every buffer: Buffer { stream.holds_on(buffer) == 0 } by {
+    holds_what_it_requires(stream, buffer)
   }
 }
 
@@ -380,7 +404,7 @@ pub spec fn Stream.has_balanced(
   }
 }
 
-spec fn Stream.has_same_holds(self, before: Stream) -> Bool {
+pub spec fn Stream.has_same_holds(self, before: Stream) -> Bool {
   every buffer: Buffer { @holds_on(buffer) == before.holds_on(buffer) }
 }
 

@@ -1,4 +1,5 @@
-// What a stream promises, in terms of its history. stream_invariants.stet says why it's so.
+// What a stream promises, in terms of its current preview's history. stream_invariants.stet says
+// why it's so, and stream_ledger.stet adds up the previews.
 part of stream
 
 // What has become of a frame so far. It's vacant if the frame was never submitted, and stays ready
@@ -15,14 +16,41 @@ pub spec fn Stream.times_reported(self, number: Int) -> Int {
 pub spec fn Stream.reports_each_frame_once(self) -> Bool {
   every number: Int {
     @times_reported(number) <= Int(@packets.has(number))
-      and if @is_done() and @packets.has(number) { @times_reported(number) == 1 }
+      and if @is_over() and @packets.has(number) { @times_reported(number) == 1 }
   }
 }
 
 // The reports are in display order, and each says what became of its frame.
 pub spec fn Stream.reports_truly(self) -> Bool {
   (every at in 1..@reports.size { @reports[at - 1].number < @reports[at].number })
-    and every report in @reports { is_outcome_of(report.outcome, @stage_of(report.number)) }
+    and every report in @reports { @is_outcome_for(report) }
+}
+
+spec fn Stream.is_outcome_for(self, report: Report) -> Bool {
+  (@is_stopped and report.outcome is :dropped(:stopped))
+    or is_outcome_of(report.outcome, @stage_of(report.number))
+}
+
+// Whether a report says that its frame was stopped, and its preview really has been.
+spec fn Stream.is_stop_report(self, report: Report) -> Bool {
+  report.stream == @index
+    and report.outcome is :dropped(:stopped)
+    and report.freeze == 0s
+    and (report.preview < @preview or (report.preview == @preview and @is_stopped))
+}
+
+// A stopped preview gives out no pictures. Any other delivery says what became of its frame, and
+// has the buffer that the current preview finished it in.
+pub spec fn Stream.is_true_delivery(self, report: Report, picture: Buffer?) -> Bool {
+  report.stream == @index
+    and if @is_stop_report(report) {
+      picture is none
+    } else {
+      report.preview == @preview
+        and not @is_stopped
+        and is_outcome_of(report.outcome, @stage_of(report.number))
+        and picture == @picture_in(report.number)
+    }
 }
 
 spec fn is_outcome_of(outcome: Outcome, stage: Stage) -> Bool {
@@ -33,8 +61,10 @@ spec fn Stream.display_time_of(self, number: Int) -> Duration? {
   @packets.get(number)?.frame.display_at
 }
 
-// A report is never made before its frame's time, and says truly whether and how much it's late.
+// Only a stop makes a report before its frame's time. Any other says truly whether and how much
+// it's late.
 pub spec fn Stream.is_timely(self, report: Report, now: Duration, tolerance: Duration) -> Bool {
+  if @is_stop_report(report) { return true }
   @display_time_of(report.number) is some(time) and now >= time and match report.outcome {
     :shown => now - time <= tolerance
     :late(delay) => delay == now - time and delay > tolerance
@@ -123,21 +153,48 @@ pub spec fn Stream.requires(self, buffer: Buffer) -> Bool {
 // Whether it has added this packet, which is new, and only makes uses that were promised. Its frame
 // waits for a job, unless it has already lost a reference.
 pub spec fn Stream.has_accepted(self, before: Stream, packet: Packet) -> Bool {
-  not before.packets.has(packet.number)
+  packet.preview == @preview
+    and not before.is_closed
+    and not before.packets.has(packet.number)
     and identical(@packets, before.packets.with_entry(packet.number, packet))
     and before.has_promised(packet.frame.references)
     and @stage_of(packet.number) is :waiting | :dropped(:lost_reference(_))
 }
 
-// Whether it has made this report, and passed on one hold on that frame's picture, if it has one.
+// Whether it has given out this report, and passed on one hold on the picture, if there is one.
 pub spec fn Stream.has_delivered(self, before: Stream, report: Report, picture: Buffer?) -> Bool {
-  not before.is_done()
-    and report.stream == @index
-    and @reports == before.reports + [report]
-    and picture == before.picture_in(report.number)
-    and every buffer: Buffer {
-      @holds_on(buffer) == before.holds_on(buffer) - Int(picture == buffer)
+  not before.is_done() and @taken == before.taken + [report] and every buffer: Buffer {
+    @holds_on(buffer) == before.holds_on(buffer) - Int(picture == buffer)
+  }
+}
+
+// Whether it has gone on to the next preview, and remembers what the last one accepted.
+pub spec fn Stream.follows(self, before: Stream) -> Bool {
+  (@index, @settings, @preview) == (before.index, before.settings, before.preview + 1)
+    and identical(@earlier_packets, before.earlier_packets + [before.packets])
+    and @taken == before.taken
+    and not @is_stopped
+}
+
+// Whether it's on the same preview, and has accepted just the same packets.
+pub spec fn Stream.has_same_packets(self, before: Stream) -> Bool {
+  @is_same_preview(before) and identical(@packets, before.packets)
+}
+
+// Whether its frames have at most been dropped, and any new ones are waiting or dropped.
+pub spec fn Stream.has_only_grown(self, before: Stream) -> Bool {
+  @is_same_preview(before) and every number: Int {
+    if before.packets.has(number) {
+      identical(@packets.get(number), before.packets.get(number))
+        and @is_same_or_dropped(before, number)
+    } else {
+      @stage_of(number) is :vacant | :waiting | :dropped(_)
     }
+  }
+}
+
+pub spec fn Stream.is_same_preview(self, before: Stream) -> Bool {
+  @preview == before.preview and identical(@earlier_packets, before.earlier_packets)
 }
 
 // Whether the frame in this slot has moved to this stage, and no other frame has moved.
