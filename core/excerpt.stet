@@ -53,10 +53,6 @@ fn starting_point(broadcast: [Frame], wanted: Size) -> Size {
       (from <= earliest_needed) == needs_nothing_before(broadcast, number, from)
     }
 
-    invariant every later in number..min(wanted + 1, broadcast.size) {
-      not stands_alone(broadcast, later)
-    }
-
     if broadcast[number].references.min() is some(least) {
       earliest_needed = min(earliest_needed, least)
     }

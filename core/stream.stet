@@ -284,14 +284,7 @@ pub fn Stream.stop(edit self, now: Duration, edit pool: Pool) {
 
   @close(edit pool)
   @is_stopped = true
-  while not @submitted.is_empty() {
-    invariant @is_valid() and @has_sound_ledger()
-    invariant every number: Int { @is_same_or_dropped(old self, number) }
-    invariant @has_balanced(old self, pool, old pool, lent: [])
-    invariant if (old self).is_done() { @is_done() }
-
-    @stop_next(now, edit pool)
-  }
+  while not @submitted.is_empty() { @stop_next(now, edit pool) }
 }
 
 fn Stream.stop_next(edit self, now: Duration, edit pool: Pool) {
@@ -600,7 +593,6 @@ pub fn Stream.deliver(edit self, now: Duration) -> (Report, Buffer?)? {
   }
 
   if @stopped.pop_front() is some(stopped) {
-    prove stopped == (old self).stopped[0] and @stopped.size == (old self).stopped.size - 1
     prove every at in 0..@stopped.size { @stopped[at] == (old self).stopped[at + 1] }
     @taken = proof_only(@taken + [stopped.report])
     return (stopped.report, none)

@@ -97,8 +97,6 @@ proof fn head_is_next(stream: Stream) {
 
   claim (stream.waiting.has(stream.head()) or stream.running.has(stream.head()))
     == is_unfinished(stream.stage_of(stream.next))
-
-  prove stream.has_sound_slot(stream.head()) and stream.is_accounted_for(stream.next)
 }
 
 // The frames that have been reported are those before `next`.

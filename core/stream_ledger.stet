@@ -75,22 +75,5 @@ proof fn counts_add_up(stream: Stream) {
           Int(stream.was_accepted(preview, number))
         }
     }
-  } by {
-    count_adds_up(stream, preview, number)
   }
-}
-
-proof fn count_adds_up(stream: Stream, preview: Int, number: Int) {
-  require stream.has_sound_ledger()
-  claim times_in(stream.earlier_reports + stream.reports, preview, number)
-    == if preview == stream.preview {
-      stream.times_reported(number)
-    } else {
-      Int(stream.was_accepted(preview, number))
-    }
-
-  prove times_in(stream.reports, preview, number)
-    == if preview == stream.preview { stream.times_reported(number) } else { 0 }
-  prove times_in(stream.earlier_reports, preview, number)
-    == Int(preview != stream.preview and stream.was_accepted(preview, number))
 }
