@@ -4,6 +4,7 @@ A bounded, threaded pipeline for video frames that depend on other frames. It pl
 at once on a fixed number of workers and picture buffers. When it predicts that it can't prepare every
 frame in time, it drops the ones whose loss harms the fewest others, while avoiding long freezes.
 Frames come out in display order, each reported once as shown, late or dropped with a reason.
+Staff can stop, switch or seek one preview while the others play.
 
     stet build demo/main.stet -o tmp/demo && tmp/demo --streams 4 --workers 2 --buffers 24 --frames 48
 
@@ -71,7 +72,7 @@ Display times count from when the pipeline was made, so leave the first frame ti
 | Play whole broadcasts | `play`, with a `work` on each worker thread, as above |
 | Submit frames as they arrive | `submit` for each `Packet`, which waits for room, and then `Previews.close(stream)`, with one `present` running beside them. A packet comes after its references, and says how many `uses` later packets will make of it. `decode_order` works that out for a list. |
 | See what a machine would manage | `rehearse(settings, broadcasts)`, which takes no real time, and `Tally.of(reports)` |
-| Bring your own threads, clock and memory | `Scheduler`, a value with `submit`, `start`, `finish`, `deliver`, `release`, `next_due` and `next_start`. Give each job and delivery back to the one that gave it out. core/rehearsal.stet drives one in 50 lines. |
+| Bring your own threads, clock and memory | `Scheduler`, a value with `submit`, `close`, `start`, `finish`, `deliver`, `release`, `next_due` and `next_start`. Give each job and delivery back to the one that gave it out. core/rehearsal.stet drives one in 50 lines. |
 
 A frame that breaks the rules fails with `Refused`, which says why, and isn't submitted.
 
@@ -84,6 +85,7 @@ A frame that breaks the rules fails with `Refused`, which says why, and isn't su
 | `tolerance` | 5ms | How long after its time a frame still counts as shown |
 | `max_freeze` | 200ms | A freeze longer than this is worse than losing more frames |
 | `lead` | 1s | How much sooner than it needs to a frame may start |
+| `stays_open` | false | Whether to wait for more previews once every stream has played out, until it's told to `end` |
 
 | Dropped as | Because |
 |-|-|
@@ -92,6 +94,65 @@ A frame that breaks the rules fails with `Refused`, which says why, and isn't su
 | `too_late` | It couldn't be ready in time, even with the next free worker, or its job overran |
 | `no_buffer` | A worker was free, but no buffer was |
 | `failed` | `prepare` returned false |
+| `stopped` | Its preview was stopped before it was reported. A `Tally` counts these apart. |
+
+## Stopping, switching and seeking
+
+A stream plays one *preview* at a time, and they're numbered from 0. This seeks to frame 7 while frame 1
+is being shown, with the same `Previews` and `prepare` as above:
+
+```stet
+fn main() {
+  // Every third frame stands alone, and the others each need the one before.
+  film = List.filled_by(9, n => Frame {
+    display_at: 100ms + 40ms * n,
+    cost: 5ms,
+    references: if n % 3 == 0 { [] } else { [n - 1] },
+  })
+
+  with Previews =
+      framedrop.Pipeline(Settings { workers: 1, buffers: 6 }, picture_bytes: 320 * 240) {
+    cores.each(2, core => {
+      if core == 1 { return framedrop.work(Previews, prepare) }
+      framedrop.play(Previews, [film[..4]], (report, _picture) => {
+        Console.print("preview {report.preview}, frame {report.number}: {report.outcome}")
+        if report.preview == 0 and report.number == 1 {
+          _ = framedrop.seek(Previews, 0, film, wanted: 7, begins_at: Previews.now() + 50ms)
+        }
+      })
+    })
+  }
+}
+```
+
+Frame 7 needs frame 6, so the new preview begins there:
+
+    preview 0, frame 0: shown
+    preview 0, frame 1: shown
+    preview 0, frame 2: dropped(stopped)
+    preview 0, frame 3: dropped(stopped)
+    preview 1, frame 6: shown
+    preview 1, frame 7: shown
+    preview 1, frame 8: shown
+
+None of these calls waits, so any thread can make them, even from `show`.
+
+| To | On threads | With a `Scheduler` |
+|-|-|-|
+| Stop a stream's preview, and report the rest of it at once | `Previews.stop(stream)` | `stop(stream, now)` |
+| Switch to a whole broadcast, whose frames are then submitted for you | `seek(Previews, stream, broadcast, wanted, begins_at)` | `seek(stream, broadcast, wanted, begins_at, now)` |
+| Switch to a preview that you submit yourself, from frame `first` (0 by default) | `open(Previews, stream, first)` | `open(stream, now, first)` |
+| Close that preview | `Previews.close_preview(stream, preview)` | `close(stream, preview)` |
+| Stop every stream, for good | `Previews.end()` | `end(now)` |
+
+- `seek` and `open` stop the old preview, and return the new one's number. Put that in each packet's
+  `preview`, or pass it to `decode_order`. Jobs and reports have it too. `Previews.close(stream)` and
+  `play` mean preview 0.
+- A pipeline ends as soon as every stream is closed and reported, so a stop can end it. To open a preview
+  some time after that, set `stays_open`, and call `end` when you've finished.
+- A stream that doesn't exist, a pipeline that has ended or a wanted frame that's outside the broadcast
+  fails with `PreviewRefused`. A seek fails with `Refused` for a bad reference, or for any frame that it
+  would play and `submit` would refuse. Either way, the old preview plays on.
 
 ## How it chooses
 
@@ -112,46 +173,66 @@ Scheduling takes 4 to 11 µs a frame for an hour of 16 streams, and 7 to 22 µs 
 and only 48 buffers it's about 200 µs. With 1,000 cheap streams on one overloaded worker, beside one whose
 frames take longer than the time between frames, it's up to 400 µs.
 
+A seek takes about 20 ms for each hour of the broadcast, on the caller's thread and outside the lock. It
+keeps a packet for each frame that it has yet to submit. A stop or a switch causes a new plan, so with
+1,000 busy streams it costs a few milliseconds.
+
 Picture buffers are allocated once and never copied, unless `prepare` keeps one of its references after
 it returns.
 
 ## What's proved, and what's tested
 
 **Proved** of `Scheduler`, which `Pipeline` and `rehearse` both drive, for any packets, any times, any
-order of calls and whichever frames its plan picks (core/scheduler_promises.stet and
-core/stream_promises.stet):
+order of calls and whichever frames its plan picks (core/scheduler_promises.stet,
+core/stream_promises.stet and core/stream_ledger.stet):
 - A frame is started at most once, and only after all of its references have finished. Its job's inputs
-  are the buffers that those were finished in.
+  are the buffers that those were finished in, by jobs of the same preview.
 - When a frame is dropped, so is everything that needs it, even what's submitted later, and none of
-  that is ever started. `lost_reference` names one of the frame's references that was dropped.
+  that is ever started. `lost_reference` names one of the frame's references that was dropped. Being
+  reported as `stopped` doesn't count here, since that can happen to a picture that has been used.
 - A job is never given a buffer to fill while that's still in use: by a picture that hasn't been
   delivered, by a frame that's waiting or was promised in `uses`, by another job or as that job's own
   input, or by a delivery that hasn't been released. A buffer that none of those is using has no hold on
   it.
-- No frame is reported twice, or unless it was accepted, and once `is_done` is true, every frame that
-  was accepted has been reported. Each broadcast's reports are in order of frame number. A frame is
-  reported as shown or late only if its job succeeded, and comes with that job's buffer.
-- No frame is reported before its display time. It's reported as shown only within `tolerance` of that,
-  and as late only after it, with its true delay.
-- A `submit` that's refused, or finds no room, changes nothing.
+- However often streams are switched, no frame is reported twice, or unless it was accepted, and once
+  `is_done` is true, every frame that was accepted has been reported. Each stream's reports are in order
+  of preview, and then of frame number. A frame is reported as shown or late only if its job succeeded,
+  and comes with that job's buffer.
+- No frame is reported before its display time, unless its preview was stopped. It's reported as shown
+  only within `tolerance` of that, and as late only after it, with its true delay.
+- Once a preview is stopped or replaced, it accepts no packet and starts no job. All of its reports from
+  then on are `stopped`, with no picture and a freeze of 0. A job of its that ends changes no frame, and
+  it keeps no buffer but those of jobs and deliveries that are still out. Stopping or switching one
+  stream changes no frame of another.
+- A `submit` that's refused, or finds no room, changes nothing. Nor does a `stop`, `open` or `seek` that's
+  refused, or closing a preview that isn't the current one. `stop` is refused just when the stream
+  doesn't exist, and `open` just then or when the scheduler has ended or been told to.
+
+It's also proved that the function which picks where a seek begins returns the latest frame, at or
+before the one wanted, from which nothing needs an earlier one (core/excerpt.stet).
 
 **Where those proofs stop:**
 - They say what never happens, so a scheduler that refused or dropped everything would meet them. That
   valid packets are accepted, that frames are shown and that a broadcast ever ends are only tested.
+- That stopped frames come out at once and count against the window, that others get the freed time,
+  and that a seek submits the right frames with the right times are only tested.
 - They're about calls that return. That no call panics or loops forever is only tested.
 - They assume that each job and delivery goes back to the scheduler that gave it out. A scheduler can't
   be copied, but it takes another one's job for its own, and may then show or use a picture that isn't
   finished. A job or a delivery that's never given back keeps its buffers for good.
 - They're about buffers' numbers. The threads, and the pictures' bytes in `Pipeline`, are only tested.
+  So is its taking back a stopped preview's jobs that no worker has picked up.
 
 **Checked on every call,** with a panic if not: only a held buffer is held again or released, a job
-has an idle worker and a free buffer, and a stream that's closed exists.
+has an idle worker and a free buffer, a stream that's closed exists, and a seek's packets, which were
+tried out when it began, aren't refused later.
 
 **Tested:** everything else.
-- An independent auditor checks rules 1 to 6 of NOTES.md on random broadcasts and settings, with
+- An independent auditor checks rules 1 to 6, 8 and 9 of NOTES.md on random broadcasts and settings, with
   workers that fail or stall, a slow viewer, and a source that's slow, leaves frames out, closes early,
   promises uses that never come or offers bad packets (tests/audit.tests). It also checks every answer
   of `submit`, each report's timing and `freeze`, and that no job is for a chain that has broken.
+  It does all that again while staff stop, switch, seek and end at random.
 - Calls are tested in any order, and at the limits of every time and cost (tests/extremes.tests).
 - The auditor checks that a drop's reason names something that stood in the frame's way. Where several
   things did, it accepts any of them. It only judges `too_late` when jobs take just what they cost.
@@ -161,5 +242,8 @@ has an idle worker and a free buffer, and a stream that's closed exists.
   are tested on random light loads (tests/spare_time.tests, tests/stalls.tests).
 - The threads are tested in many simulated orders, with interruptions, and for real with 1080p pictures
   (tests/pipeline.tests, tests/interruptions.tests, test/real_threads.stet).
+- Stops, switches and seeks are tested by examples, with several staff at once in simulation, and on real
+  threads with hour-long broadcasts (tests/stopping.tests, tests/switching.tests, tests/seeking.tests,
+  tests/staff.tests, test/real_seeks.stet).
 - That no picture is copied is tested in simulation and for real (tests/copies.tests,
   test/no_copies.stet).

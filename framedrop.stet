@@ -38,7 +38,7 @@ pub type Scheduler = scheduler.Scheduler
 pub type Job = scheduler.Job
 pub type Delivery = scheduler.Delivery
 pub type Buffer = pool.Buffer
-pub type Excerpt = excerpt.Excerpt
+pub type Excerpt = excerpt.Excerpt  // the slow half of a seek, to make before taking a lock
 
 // Turns a whole broadcast, in display order, into packets in an order that can be submitted.
 pub fn decode_order(stream: Size, broadcast: [Frame], preview: Size = 0) -> List<Packet>
