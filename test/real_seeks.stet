@@ -27,11 +27,12 @@ fn prepare(frame: Frame, job: Job, references: [Picture], edit picture: [u8]) ->
   true
 }
 
-// It goes on until the pipeline is told to end.
+// It leaves off well before the end, so that even a slow machine shows some frames.
 fn browse(broadcast: [Frame], seed: Int) {
   var rng = random.new(seed)
-  loop {
+  while Previews.now() < 3s {
     stream = rng.below(settings.streams)
+    if rng.chance(0.2) { Previews.stop(stream) }
     _ = framedrop.seek(
       Previews,
       stream,
@@ -40,7 +41,6 @@ fn browse(broadcast: [Frame], seed: Int) {
       Previews.now() + 60ms,
     )
     _ = Timer.sleep(1ms * rng.below(80))
-    if rng.chance(0.2) { Previews.stop(stream) }
   }
 }
 
