@@ -1,8 +1,8 @@
 # Notes
 
 ## Open questions
-- **What should a seek do with a frame that `submit` would refuse, such as one with a negative cost?** Here the whole seek is refused, and the old preview plays on. `play` would go as far as that frame, but a seek returns at once, so later there'd be nobody to tell.
-- **Is a job that no thread has picked up yet "running" when its preview is stopped?** Here it isn't. It's withdrawn, and never reaches `prepare`, since no more of a stopped preview's jobs may be handed out.
+- **May an essential frame be lost when a rule below leaves no other way?** The ticket only names its own job failing. Here it's also dropped as `lost_reference` if a frame that it needs has failed, or was dropped before anything said that an essential frame needed it (rule 2), as `stopped` (rule 8), and as `no_buffer` if the pool can't hold what it needs (rules 3 and 6).
+- **May a finished ordinary picture be thrown away for an essential frame?** Here it may, as `no_buffer`, but only if no job has been given it as an input. Otherwise work would have been spent on a frame whose reference was dropped (rule 2), so the essential frame waits for a buffer.
 
 ## Rules that must always hold
 1. A frame never starts before all of its references have finished.
@@ -11,22 +11,24 @@
 4. Every submitted frame is reported exactly once, as shown, late or dropped, and a drop has a reason. That holds however fast previews are switched.
 5. Each stream's frames come out in order of preview, and then in display order. Only a `stopped` report may come before its frame's time.
 6. The pipeline never uses more workers, buffers or waiting frames than it was given, and never gets stuck, however few those are. A stopped frame counts against its stream's window until its report is taken.
-7. Overload costs the frames that matter least: one that others need outlasts one that nobody needs, unless that would freeze the picture for long.
+7. Overload costs the frames that matter least: among ordinary frames, one that others need outlasts one that nobody needs, unless that would freeze the picture for long.
 8. Once a preview is stopped, no more of its jobs or pictures are handed out.
 9. No frame is ever made from, or shown with, another preview's picture.
+10. Overload never costs staff an essential frame.
+11. Programs that mark nothing get the same reports, as fast, as if there were no mark.
 
 ## Other rules
-- A late frame is one that's delivered with its picture, but more than `tolerance` after its display time. A frame that can't be on time is only prepared if a frame that needs it still can be.
+- A late frame is one that's delivered with its picture, but more than `tolerance` after its display time. A frame that can't be on time is only prepared if it's protected (see Essential frames), or a frame that needs it still can be.
 - Among the drops that keep a freeze within `max_freeze`, the one that harms the fewest frames is chosen. If there are none, the shortest freeze is.
 - Each stream has its own display order, so a slow broadcast doesn't hold up the others.
 - A picture isn't given up while frames that need it are still to come, unless its preview is closed or stopped. If such pictures fill the pool, every stream freezes.
 - Buffers go to whichever frame has to start first, so a broadcast that works far ahead can take them all.
-- Frames go in the order in which they have to start, and no other order is tried. So a long job can cost a short one its place.
+- Ordinary frames go in the order in which they have to start, and no other order is tried. So a long job can cost a short one its place.
 - A program that drives its own `Scheduler` is trusted not to lose a job, or mix up two schedulers' jobs.
 - A dropped frame is reported at its display time, or later, like any other, unless it's stopped.
 - A frame that had its chance of being on time, and missed it while waiting for a worker or a buffer, is dropped as `overload` or `no_buffer`, and not as `too_late`. If it waited for both, it may be either.
 - Lateness is judged when a frame is delivered, so a slow `show` makes the frames behind it late.
-- A frame that's ready and due isn't held up by an earlier one that's unfinished, unless frames after it need that one. Then it waits until the last of those is due, or the wait is longer than both `max_freeze` and the freeze that losing them would cause. A frame that's overtaken is dropped, even if it's running. Its job isn't interrupted, and keeps its buffers until it ends. A job counts as running from when it's handed out, even if no thread has picked it up yet.
+- An ordinary frame that's ready and due isn't held up by an earlier ordinary one that's unfinished, unless frames after it need that one. Then it waits until the last of those is due, or the wait is longer than both `max_freeze` and the freeze that losing them would cause. A frame that's overtaken is dropped, even if it's running. Its job isn't interrupted, and keeps its buffers until it ends. A job counts as running from when it's handed out, even if no thread has picked it up yet.
 - Otherwise a running frame is waited for, so a `prepare` that never returns stalls its stream. Once a job has overrun by 20 ms, the frames that need it are left out of plans, so other streams go on with the workers that are left.
 - A stream waits for a frame number that's missing. Closing the stream skips it, with no report, and gives up any `uses` that never came. A `submit` that's waiting for room in it is refused.
 - A reference whose users haven't been submitted yet is kept going for up to `max_freeze` past its time, and is the last thing to be shed.
@@ -40,11 +42,22 @@
 ### Stopping, switching and seeking
 - A stop reports each unreported frame as `stopped`, even one that was ready or already dropped, with no picture and a freeze of 0. Those reports are due at the time of the stop, and take their turn with other streams' frames by that time.
 - A stopped preview's running jobs keep their workers and buffers until they end, and their results are discarded. A picture that the viewer holds stays intact. Its other buffers are free at once, and so is its time.
+- A stopped preview's job that no thread has picked up yet is withdrawn, and never reaches `prepare`.
 - A job or a picture that a thread had already taken may still reach `prepare` or `show` just after the stop returns.
 - Opening a preview stops the old one in the same step. Neither references, display times nor a freeze carry over.
 - A packet is refused as `stopped` if its preview was stopped or replaced, even one that had played to its end, and whatever else is wrong with it. Packets for a preview that isn't open yet, or from before its first frame, are refused too. Closing any preview but the current one does nothing.
 - `play` plays preview 0 of each stream, and presents any later ones too. A broadcast that's stopped ends there, which is no failure, and its frames that weren't submitted yet aren't reported. The same goes for a seek's.
-- A seek begins at the latest frame, at or before the one wanted, from which nothing needs an earlier frame. A circular or outside reference refuses it, even in the part that's skipped.
+- A seek begins at the latest frame, at or before the one wanted, from which nothing needs an earlier frame. A circular or outside reference refuses it, even in the part that's skipped. So does any frame that it would play and `submit` would refuse, and the old preview plays on.
 - A seek never waits. Its frames are submitted as room comes, and its preview is closed after the last. It takes no other packets, which are refused as `stream_closed`. Closing it sooner plays out just what has been submitted.
 - Unless `stays_open` is set, a pipeline has ended as soon as its last report is taken, so it's too late to open a preview while showing that one. A rehearsal ignores `stays_open`.
 - Once a pipeline has ended or been told to, opening a preview is refused, and stopping or ending again isn't. Stopping or opening a stream that doesn't exist is refused. A refusal changes nothing.
+
+### Essential frames
+- An essential frame is *protected*, and so is each frame that it needs, directly or not. A protected frame is prepared however late it is, and later frames of its stream wait for it. One that isn't essential itself may be late, unless that would hold up one that is.
+- A whole broadcast's frames are protected from the start, however far ahead the essential one is. A packet is protected once the essential frame is submitted, or from the start if it has `is_for_essential`. Until the essential frame is in the window, those are kept on time themselves. A frame stops being protected if the essential frame is dropped, or its stream is closed without it.
+- Ordinary frames give way to a protected frame's latest start, by what jobs are expected to take. A running job isn't interrupted, so one that overruns, or that began before the essential frame was submitted, can make it late.
+- When protected frames can't all be on time, those that are due first go first.
+- An essential frame that's ready and due overtakes any unfinished frame that isn't protected, whatever needs that.
+- If a protected frame has to start and no buffer is free, the least ordinary loss that frees one is dropped as `no_buffer`.
+- Buffers are kept back so that protected frames can be finished, one stream after another if need be. An ordinary frame that misses its chance that way is dropped as `no_buffer`.
+- If the pool is full of pictures whose `uses` are still to come, an essential frame waits for those packets. It's only dropped as `no_buffer` if every stream that holds a buffer is waiting for a protected frame, and no ordinary frame can free one.
