@@ -7,6 +7,7 @@ pub data Frame {
   display_at: Duration,        // when it should be on the screen, counted from the pipeline's start
   cost: Duration,              // how long one worker is expected to take over it
   references: List<Int> = [],  // the numbers of the frames that it's made from, earlier or later
+  is_essential: Bool = false,  // whether to wait for it, rather than drop it under overload
 }
 
 // A frame as it's submitted, which has to be after its references.
@@ -17,6 +18,9 @@ pub data Packet {
   frame: Frame,
   // How many times later packets will list it as a reference. Its picture is kept until they have.
   uses: Size = 0,
+  // Whether a later packet that's essential needs it, directly or not. Without this, it could be
+  // dropped before that one comes.
+  is_for_essential: Bool = false,
 }
 
 pub table Problem    | description: Str {
@@ -85,6 +89,16 @@ pub fn decode_order(
 
     is_listed[number] = true
     packets.push(Packet { stream, preview, number, frame, uses: uses[number] })
+  }
+
+  // This goes backward, since each packet comes after its references.
+  var is_for_essential = List.filled(frames.size, false)
+  for at in reverse 0..packets.size {
+    edit packet = packets[at]
+    packet.is_for_essential = is_for_essential[packet.number]
+    if packet.frame.is_essential or packet.is_for_essential {
+      for reference in packet.frame.references { is_for_essential[reference] = true }
+    }
   }
 
   packets

@@ -12,6 +12,15 @@ test "a reference goes just ahead of the first frame that needs it" {
   expect packets.map(packet => packet.uses) == [3, 3, 0, 0, 1, 0]
 }
 
+test "each frame that an essential one needs says so, directly or not" {
+  var frames = frames_with([[], [0, 3], [0, 3], [0], [3, 6], [3, 6], [3], [6]])
+  expect not decode_order(0, frames).any(packet => packet.is_for_essential)
+
+  frames[4].is_essential = true
+  expect decode_order(0, frames).filter(packet => packet.is_for_essential).map(each => each.number)
+    == [0, 3, 6]
+}
+
 test "an empty broadcast has no packets" { expect decode_order(0, []).is_empty() }
 
 test "a reference has to be in the broadcast" {

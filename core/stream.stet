@@ -54,8 +54,10 @@ pub type Stream {
   pub readonly ready: Slots = no_slots,
   pub readonly queue: List<Slot> = [],  // the waiting frames, each after its references
   references: Map<Int, Reference> = Map(),
-  kept_count: Size = 0,                    // how many references have uses to come
+  kept_count: Size = 0,  // how many references have uses to come
   pub readonly awaited: Slots = no_slots,  // those of them that haven't been reported
+  pub readonly essential: Slots = no_slots,  // the unreported frames that are marked
+  for_essential: Slots = no_slots,  // those whose packets said that an essential frame needs them
   last_display_at: Duration? = none,
   pub readonly frozen_since: Duration? = none,
   pub readonly is_closed: Bool = false,
@@ -170,6 +172,8 @@ fn Stream.enter(edit self, packet: Packet, needs: Slots) {
     @awaited.add(slot)
   }
 
+  if packet.frame.is_essential { @essential.add(slot) }
+  if packet.is_for_essential { @for_essential.add(slot) }
   @link(slot, needs)
   edit entry = @entries[slot]
   entry.number = packet.number
@@ -557,6 +561,24 @@ pub fn Stream.dependents_of(self, frames: Slots) -> Slots {
   found
 }
 
+// The unfinished frames that overload mustn't cost: essential ones, and all that those need.
+pub fn Stream.protected(self) -> Slots { @with_needs(@essential.union(@promised())) }
+
+// The frames that an essential frame may need, which hasn't been submitted yet.
+pub fn Stream.promised(self) -> Slots { @for_essential.within(@awaited) }
+
+// Those of these frames that are unfinished, and all that they're waiting for, directly or not.
+pub fn Stream.with_needs(self, frames: Slots) -> Slots {
+  var found = frames.within(@waiting.union(@running))
+  var unvisited = copy found
+  while unvisited.next() is some(slot) {
+    unvisited = unvisited.union(@entries[slot].needs.without(found))
+    found = found.union(@entries[slot].needs)
+  }
+
+  found
+}
+
 // Returns a set of waiting frames for each buffer that's held for those frames alone.
 pub fn Stream.sole_users(self) -> List<Slots> {
   var groups = List<Slots>()
@@ -633,6 +655,8 @@ fn Stream.move_on(edit self, report: Report) {
   }
 
   @awaited.remove(@head())
+  @essential.remove(@head())
+  @for_essential.remove(@head())
   @set_stage(@head(), :vacant)
   @next += 1
   @reports = proof_only(@reports + [report])

@@ -119,6 +119,49 @@ test "a frame is awaited until its last use comes, it's reported or the stream i
   expect rig.stream.awaited.is_empty()
 }
 
+fn essential(take packet: Packet) -> Packet {
+  packet.frame.is_essential = true
+  packet
+}
+
+fn Rig.protected(self) -> List<Slot> { @stream.protected().list() }
+
+test "an essential frame protects what it needs, until that's finished or it's dropped itself" {
+  var rig = Rig(window: 5)
+  for each in [packet(0, uses: 2), packet(3, [0], 1), packet(2, uses: 1), packet(4, [0])] {
+    rig.submit(each)
+  }
+
+  expect rig.protected() == []
+  rig.submit(essential(packet(1, [2, 3])))
+  expect rig.protected() == [0, 1, 2, 3]
+  rig.prepare(0)
+  expect rig.protected() == [1, 2, 3]
+  rig.stream.drop(2, :failed, edit rig.pool)
+  expect rig.protected() == []
+}
+
+test "a frame is protected for an essential one that's still to come, unless that never does" {
+  var rig = Rig()
+  rig.submit(packet(0, uses: 1))
+  rig.submit(Packet { ..packet(1, [0], 1), is_for_essential: true })
+  expect rig.protected() == [0, 1]
+  rig.stream.close(edit rig.pool)
+  expect rig.protected() == []
+}
+
+test "a frame doesn't inherit the mark of the one that had its slot" {
+  var rig = Rig(window: 1)
+  for number in 0..64 {
+    rig.submit(Packet { ..essential(packet(number)), is_for_essential: true })
+    rig.prepare(number)
+    expect rig.deliver(1h) is not none
+  }
+
+  rig.submit(packet(64, uses: 1))
+  expect rig.protected() == []
+}
+
 fn timed(number: Size, display_at: Duration, cost: Duration = 1ms) -> Packet {
   Packet { stream: 0, number, frame: Frame { display_at, cost } }
 }
@@ -131,6 +174,7 @@ fn Stream.is_same_as(self, other: Stream) -> Bool {
       == (other.submitted, other.waiting, other.running, other.ready, other.awaited)
     and (@preview, @first, @is_stopped, @stopped)
       == (other.preview, other.first, other.is_stopped, other.stopped)
+    and (@essential, @for_essential) == (other.essential, other.for_essential)
     and (@references, @kept_count) == (other.references, other.kept_count)
     and (@last_display_at, @frozen_since, @is_closed)
       == (other.last_display_at, other.frozen_since, other.is_closed)
