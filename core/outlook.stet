@@ -42,6 +42,8 @@ pub type Outlook {
   pub readonly timings: List<Timing>,
   pub readonly goals: Goals = Goals {},
   pub readonly wanted: Slots = no_slots,
+  pub readonly protected: Slots = no_slots,  // These are wanted, whatever the goals are.
+  reserved_starts: [Duration; slot_count] = [forever; slot_count],  // only for the protected
 } where timings.size == slot_count
 
 pub fn Outlook.new(settings: Settings) -> Outlook {
@@ -59,6 +61,7 @@ pub fn Outlook.reset(
 ) {
   @goals = Goals {}
   @wanted = no_slots
+  @protected = no_slots
   for slot in stream.queue {
     entry = stream.entries[slot]
     var start = first_start
@@ -83,6 +86,25 @@ pub fn Outlook.reset(
       @timings[needed].chain = @timings[needed].chain.union(@timings[slot].chain)
     }
   }
+}
+
+// Call this after `reset`, to hold each protected frame to its reserved start. It also gets the
+// goal of being on time, or as nearly as it can, since the frames after it will wait.
+pub fn Outlook.protect(edit self, stream: Stream, reserved_start: fn(Slot) -> Duration) {
+  @protected = stream.protected().within(stream.waiting)
+  if @protected.is_empty() { return }
+
+  @goals.on_time = @goals.on_time.union(@protected)
+  for slot in reverse stream.queue {
+    if not @protected.has(slot) { continue }
+    @reserved_starts[slot] = reserved_start(slot)
+    _ = @update(stream, slot)
+  }
+}
+
+// Whether a frame's latest start is its reserved one, which no excuse can put off.
+pub fn Outlook.is_reserved(self, slot: Slot) -> Bool {
+  @protected.has(slot) and @latest_start(slot) == @reserved_starts[slot]
 }
 
 // Changes the goals, to some of those that `reset` found.
@@ -130,8 +152,10 @@ fn Outlook.update(edit self, stream: Stream, slot: Slot) -> Bool {
     end = min(end, @latest_start(dependent))
   }
 
-  if end == forever { @wanted.remove(slot) } else { @wanted.add(slot) }
-  latest_start = if end == forever { forever } else { end - @cost(slot) }
+  is_protected = @protected.has(slot)
+  if end == forever and not is_protected { @wanted.remove(slot) } else { @wanted.add(slot) }
+  var latest_start = if end == forever { forever } else { end - @cost(slot) }
+  if is_protected { latest_start = min(latest_start, @reserved_starts[slot]) }
   replace(edit @timings[slot].latest_start, latest_start) != latest_start
 }
 

@@ -2,11 +2,13 @@
 // most urgent first. Whenever one would start too late, the least loss that makes room is taken.
 //
 // A plan changes nothing in the streams. A frame that it gives up is only dropped at its display
-// time, so a later plan can take it back if the machine turns out to have time for it.
+// time, so a later plan can take it back if the machine turns out to have time for it. A protected
+// frame is never given up.
 import ./loss { Loss, loss_of, loss_of_all, nothing_to_lose }
 import ./outlook { Goals, Outlook }
 import ./pace { Pace }
 import ./reports { Reason }
+import ./reservations { Reservations }
 import ./settings { Settings }
 import ./slots { Slot, Slots, no_slots, slot_count }
 import ./stream { Stream }
@@ -76,6 +78,7 @@ pub fn Planner.plan(
   was_starved: Bool = false,
   shortage: Shortage = Shortage {},
   stalled_if_due_by: Duration = -forever,
+  reserved: Reservations = Reservations.empty(),
 ) -> Deque<Booking> {
   @free_at.set_all(free_at)
   for index, edit lane in @lanes {
@@ -85,6 +88,11 @@ pub fn Planner.plan(
     }
 
     lane.outlook.reset(streams[index], @free_at.least().key, @settings.leeway(), pace)
+    lane.outlook.protect(streams[index], slot => reserved.latest_start(Step {
+      stream: index,
+      slot,
+    }))
+
     lane.seen = streams[index].waiting
     lane.reachable = lane.outlook.goals.on_time
     lane.blocked = streams[index].dependents_of(streams[index].running_due_by(stalled_if_due_by))
@@ -104,12 +112,17 @@ pub fn Planner.plan(
   while @placed_count < @settings.buffers {
     stream = @urgency.least().index
     step = Step { stream, slot: @lanes[stream].next_to_place() else break }
-    if @fits(step) {
-      @place(step, steps.size)
-      steps.push(step)
-    } else {
-      @make_room(streams, step)
+    if not @fits(step) {
+      if not @lanes[stream].outlook.is_reserved(step.slot) {
+        @make_room(streams, step)
+        continue
+      }
+
+      @make_way(streams, step)
     }
+
+    @place(step, steps.size)
+    steps.push(step)
   }
 
   for edit lane in @lanes {
@@ -185,6 +198,27 @@ fn Planner.make_room(edit self, streams: [Stream], step: Step) {
     if not @fits(step) { needed.push(@try_without(streams, trial.victim)) }
   }
 
+  @postpone_all(streams, needed, needed_by)
+}
+
+// Puts ordinary frames behind one that would miss its reserved start, at any loss. If that can't be
+// enough, it's still left with the earliest start that it can have.
+fn Planner.make_way(edit self, streams: [Stream], step: Step) {
+  var tried = List<Trial>(), needed = List<Trial>()
+  while not @fits(step) and @cheapest_placed(streams, nothing_to_lose) is some(victim) {
+    tried.push(@try_without(streams, victim))
+  }
+
+  start = max(@latest_start(step), @free_at.least().key)
+  for trial in reverse tried {
+    @take_back(streams, trial)
+    if @free_at.least().key > start { needed.push(@try_without(streams, trial.victim)) }
+  }
+
+  @postpone_all(streams, needed, @latest_start(step))
+}
+
+fn Planner.postpone_all(edit self, streams: [Stream], needed: [Trial], needed_by: Duration) {
   for trial in needed { @take_back(streams, trial) }
   for trial in needed {
     victim = trial.victim
@@ -203,12 +237,12 @@ fn Planner.take_back(edit self, streams: [Stream], trial: Trial) {
   @aim_for(streams, index, @lanes[index].outlook.goals.union(trial.given_up))
 }
 
-// Returns the placed frame that's the least loss, if that's less than `limit`.
+// Returns the placed frame that's the least loss and isn't protected, if that's less than `limit`.
 fn Planner.cheapest_placed(edit self, streams: [Stream], limit: Loss) -> Step? {
   while @reweighing.pop() is some(index) {
     edit lane = @lanes[index]
     var least = nothing_to_lose
-    for slot in lane.counted() {
+    for slot in lane.counted().without(lane.outlook.protected) {
       loss = loss_of(streams[index], lane.outlook, slot)
       if loss < least { (least, lane.cheapest) = (loss, slot) }
     }
@@ -297,6 +331,7 @@ pub fn Planner.cheapest_buffer(self, streams: [Stream]) -> (Size, Slots)? {
   var cheapest: (Size, Slots)? = none, least = nothing_to_lose
   for index, stream in streams {
     for users in stream.sole_users() {
+      if not users.within(stream.protected()).is_empty() { continue }
       loss = loss_of_all(stream, @lanes[index].outlook, users)
       if loss < least { (least, cheapest) = (loss, (index, users)) }
     }
@@ -334,6 +369,13 @@ pub fn Planner.is_still_wanted(self, stream: Stream, step: Step) -> Bool {
   lane = @lanes[step.stream]
   goals = lane.outlook.goals.on_time.union(lane.outlook.goals.soon.within(stream.awaited))
   not goals.within(@chain(step)).within(lane.seen).within(stream.waiting).is_empty()
+}
+
+// Whether the plan protects a frame that has no call for that any more.
+pub fn Planner.is_overprotective(self, stream: Stream) -> Bool {
+  lane = @lanes[stream.index]
+  planned = lane.outlook.protected.within(lane.seen).within(stream.waiting)
+  not planned.is_empty() and not planned.without(stream.protected()).is_empty()
 }
 
 // Why a frame isn't on time.

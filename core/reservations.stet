@@ -18,6 +18,8 @@ pub type Reservations {
   latest_starts: Map<Size, [Duration; slot_count]> = Map(),  // by stream, and then by slot
 }
 
+pub fn Reservations.empty() -> Reservations { Reservations {} }
+
 // `free_at` says when each worker can begin.
 pub fn Reservations.new(
   streams: [Stream],

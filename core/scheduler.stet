@@ -10,6 +10,7 @@ import ./pace { Pace }
 import ./planner { Booking, Planner, Shortage, Step }
 import ./pool { Buffer, Pool }
 import ./reports { Reason, Report }
+import ./reservations { Reservations }
 import ./settings { Settings }
 import ./slots { Slot, slot_of }
 import ./stream { Stream }
@@ -52,6 +53,7 @@ pub unique type Scheduler {
   busy_until: List<Duration?>,  // for each worker, when its job is expected to end
   pace: Pace = Pace(),
   planner: Planner,
+  reserved: Reservations = Reservations.empty(),  // made afresh with each plan
 
   // The current plan, and how much longer it can be trusted.
   bookings: Deque<Booking> = Deque(),  // what's left of the plan
@@ -370,9 +372,14 @@ pub fn Scheduler.start(edit self, now: Duration) -> Job? {
 fn Scheduler.is_plan_stale(self, startable: Int?, now: Duration) -> Bool {
   position = startable else return @may_have_more_work() or now >= @next_stall()
   Booking { step, not_before } = @bookings[position]
-  if @is_plan_used_up() or now >= @lapses_at(step) { return true }
+  if @is_plan_used_up() { return true }
+  if now >= @lapses_at(step) and not @is_protected(step) { return true }
   if not @planner.is_still_wanted(@streams[step.stream], step) { return true }
   now < not_before and (not @may_rest or now >= @next_stall())
+}
+
+fn Scheduler.is_protected(self, step: Step) -> Bool {
+  @streams[step.stream].protected().has(step.slot)
 }
 
 // When the first of the jobs that the plan counts on will have stalled, if it hasn't ended by then.
@@ -577,6 +584,8 @@ pub fn Scheduler.release(edit self, take delivery: Delivery) {
 // Deals with a frame that isn't ready at its display time. It's dropped, unless a fresh plan finds
 // that it's still worth waiting for.
 fn Scheduler.handle_overdue(edit self, step: Step, now: Duration) {
+  require not @is_protected(step)
+
   is_given_up = @planner.verdict(step) is :unwanted
     and not @has_spare_time
     and (not @was_jammed or @is_jammed())
@@ -629,20 +638,27 @@ fn Scheduler.replan(edit self, now: Duration) {
 
 // Makes a plan in which no worker begins before `start`.
 fn Scheduler.plan_from(edit self, start: Duration, now: Duration) {
-  // A job that has overrun is expected to overrun by as much again.
+  @reserved = Reservations(
+    @streams,
+    @busy_until.map(end => now + time_left(end, now)),
+    @pace,
+    now,
+    now - patience,
+  )
   @bookings = @planner.plan(
     @streams,
-    worker => start + ((@busy_until[worker] else now) - now).abs(),
+    worker => start + time_left(@busy_until[worker], now),
     @pace,
     was_starved: @was_jammed or @is_starved(now),
     shortage: replace(edit @shortage, Shortage {}),
     stalled_if_due_by: now - patience,
+    reserved: @reserved,
   )
   @planned_at = now
   @trusted_steps = @bookings.size.ceil_div(plan_parts)
   @trusted_until = @bookings.get(@trusted_steps - 1).map(last => @lapses_at(last.step)) else forever
   @trusted_submits = @bookings.size
-  @backlog_ends_at = @trusted_until + @planner.backlog()
+  @backlog_ends_at = max(@trusted_until, now) + @planner.backlog()
   @may_rest = true
   @has_spare_time = false
   @change_count = 0
@@ -650,7 +666,13 @@ fn Scheduler.plan_from(edit self, start: Duration, now: Duration) {
   @agenda.set_all(index => due[index])
 }
 
+// A job that has overrun is expected to overrun by as much again.
+fn time_left(expected_end: Duration?, now: Duration) -> Duration {
+  ((expected_end else now) - now).abs()
+}
+
 fn Scheduler.note_change(edit self, stream: Size) {
+  if @planner.is_overprotective(@streams[stream]) { @trusted_steps = 0 }
   @change_count += 1
   @agenda.set(stream, @due_at(stream))
 }
@@ -661,6 +683,8 @@ fn Scheduler.due_at(self, index: Size) -> Duration {
   if @streams[index].stopped_at() is some(time) { return min(time, forever - 1us) }
 
   slot = @streams[index].head()
+  if @is_protected(Step { stream: index, slot }) { return forever }
+
   entry = @streams[index].entries[slot]
   match entry.stage {
     :vacant => forever
@@ -686,9 +710,16 @@ fn Scheduler.lapses_at(self, step: Step) -> Duration {
   }
 }
 
-// When a stream's next frame, which is unfinished, has to give way to the first that's ready.
+// When a stream's next frame, which is unfinished, has to give way to one that's ready. It needn't
+// for one that would still have to wait for a protected frame.
 fn Scheduler.overtaken_at(self, index: Size) -> Duration {
   stream = @streams[index]
-  ready = stream.ready.first_from(stream.head()) else return forever
-  max(stream.entries[ready].display_at + @settings.leeway(), worth_waiting_until(stream, ready))
+  head = stream.head()
+  ready = stream.ready.without(stream.held_up())
+  first = ready.first_from(head) else return forever
+  essential = ready.within(stream.essential).first_from(head)
+  min(
+    max(stream.entries[first].display_at + @settings.leeway(), worth_waiting_until(stream, first)),
+    essential.map(slot => stream.entries[slot].display_at + @settings.leeway()) else forever,
+  )
 }

@@ -564,6 +564,12 @@ pub fn Stream.dependents_of(self, frames: Slots) -> Slots {
 // The unfinished frames that overload mustn't cost: essential ones, and all that those need.
 pub fn Stream.protected(self) -> Slots { @with_needs(@essential.union(@promised())) }
 
+// The frames that can't be reported until a protected one has been finished.
+pub fn Stream.held_up(self) -> Slots {
+  first = @protected().first_from(@head()) else return no_slots
+  @submitted.after(first, @head())
+}
+
 // The frames that an essential frame may need, which hasn't been submitted yet.
 pub fn Stream.promised(self) -> Slots { @for_essential.within(@awaited) }
 

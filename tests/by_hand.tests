@@ -1,5 +1,5 @@
 // Drives a scheduler on a make-believe clock that a test can pause. Jobs take just what they cost,
-// and the viewer releases each picture at once.
+// unless it says otherwise, and the viewer releases each picture at once.
 import framedrop { Frame, Job, Outcome, Packet, Report, Scheduler, Settings, Tally, decode_order }
 
 pub const stopped = Outcome.dropped(:stopped)
@@ -8,12 +8,18 @@ pub fn frame(display_ms: Int, cost_ms: Int, references: List<Int> = []) -> Frame
   Frame { display_at: 1ms * display_ms, cost: 1ms * cost_ms, references }
 }
 
+pub fn essential(display_ms: Int, cost_ms: Int, references: List<Int> = []) -> Frame {
+  Frame { ..frame(display_ms, cost_ms, references), is_essential: true }
+}
+
 pub data Seen { report: Report, at: Duration }
 
 type Running { ends_at: Duration, job: Job }
 
 pub type Rig {
   pub scheduler: Scheduler,
+  pub overruns: Map<(Size, Size), Duration> = Map(),  // by stream and number
+  pub failures: Set<(Size, Size)> = Set(),
   pub readonly now: Duration = 0s,
   pub readonly seen: List<Seen> = [],
   unsent: List<Deque<Packet>>,  // for each stream, the packets to submit as room comes
@@ -64,7 +70,8 @@ pub fn Rig.run_until(edit self, time: Duration) {
   loop {
     while @running.find_where(each => each.ends_at <= @now) is some(at) {
       Running { job, .. } = @running.remove(at)
-      @scheduler.finish(job, @now)
+      succeeded = not @failures.has((job.stream, job.number))
+      @scheduler.finish(job, @now, succeeded)
     }
 
     while take @scheduler.deliver(@now) is some(delivery) {
@@ -76,7 +83,8 @@ pub fn Rig.run_until(edit self, time: Duration) {
     }
 
     while take @scheduler.start(@now) is some(job) {
-      @running.push(Running { ends_at: @now + job.cost, job })
+      overrun = @overruns.get((job.stream, job.number)) else 0s
+      @running.push(Running { ends_at: @now + job.cost + overrun, job })
     }
 
     next_end = @running.map(each => each.ends_at).min() else forever
@@ -89,5 +97,9 @@ pub fn Rig.run_until(edit self, time: Duration) {
 pub fn Rig.reports(self) -> List<Report> { @seen.map(seen => seen.report) }
 
 pub fn Rig.outcomes(self) -> List<Outcome> { @seen.map(seen => seen.report.outcome) }
+
+pub fn Rig.outcomes_of(self, stream: Size) -> List<Outcome> {
+  @reports().filter(report => report.stream == stream).map(report => report.outcome)
+}
 
 pub fn Rig.tally(self) -> Tally { Tally.of(@reports()) }
