@@ -102,6 +102,11 @@ pub fn Outlook.protect(edit self, stream: Stream, reserved_start: fn(Slot) -> Du
   }
 }
 
+// This is `forever` for a frame that isn't protected.
+pub fn Outlook.reserved_start(self, slot: Slot) -> Duration {
+  if @protected.has(slot) { @reserved_starts[slot] } else { forever }
+}
+
 // Whether a frame's latest start is its reserved one, which no excuse can put off.
 pub fn Outlook.is_reserved(self, slot: Slot) -> Bool {
   @protected.has(slot) and @latest_start(slot) == @reserved_starts[slot]

@@ -371,6 +371,11 @@ pub fn Planner.is_still_wanted(self, stream: Stream, step: Step) -> Bool {
   not goals.within(@chain(step)).within(lane.seen).within(stream.waiting).is_empty()
 }
 
+// When a frame has to start for the essential frames' sake, if the latest plan protects it.
+pub fn Planner.reserved_start(self, step: Step) -> Duration {
+  @lanes[step.stream].outlook.reserved_start(step.slot)
+}
+
 // Whether the plan protects a frame that has no call for that any more.
 pub fn Planner.is_overprotective(self, stream: Stream) -> Bool {
   lane = @lanes[stream.index]

@@ -2,20 +2,39 @@
 // their deadlines, so each has a latest start that leaves room for all of the others.
 import ./pace { Pace }
 import ./planner { Step }
-import ./slots { Slot, slot_count }
+import ./reports { Reason }
+import ./slots { Slot, Slots, slot_count }
 import ./stream { Stream }
 import ./tournament { Tournament }
 
-pub data Reservation {
+type Reservation {
   step: Step,
+  number: Size,
   cost: Duration,
   earliest_start: Duration,  // if it and its references each had a worker at once
   due: Duration,             // when it has to be finished
   is_blocked: Bool,          // whether it needs a job that has stalled, and so is dealt to nobody
+  latest_start: Duration = forever,
 }
+
+// When it will take a worker, if it's left for as long as it can be.
+fn Reservation.start(self) -> Duration { max(@latest_start, @earliest_start) }
+
+fn Reservation.is_waiting(self, streams: [Stream]) -> Bool {
+  stream = streams[@step.stream]
+  stream.waiting.has(@step.slot) and stream.number_in(@step.slot) == @number
+}
+
+// A time from which protected frames need all that's left, and whether of workers or of buffers.
+pub data Squeeze { at: Duration, reason: Reason }
 
 pub type Reservations {
   latest_starts: Map<Size, [Duration; slot_count]> = Map(),  // by stream, and then by slot
+  queue: Deque<Reservation> = Deque(),  // those that were dealt, by their starts
+
+  // Frames that have been protected since have no reservations yet.
+  pub readonly unplanned_from: Duration = forever,  // None of them has to start before this, alone.
+  backlog: Duration = 0s,  // how long all the protected frames, old and new, would take one worker
 }
 
 pub fn Reservations.empty() -> Reservations { Reservations {} }
@@ -38,14 +57,83 @@ pub fn Reservations.new(
   if wanted.is_empty() { return reservations }
 
   wanted.sort_by_int(each => -each.due.micros())
-  reservations.deal_backward(streams, wanted, free_at)
+  reservations.deal_backward(streams, edit wanted, free_at)
+  wanted.retain(each => not each.is_blocked)
+  wanted.sort_by(each => (each.start(), each.latest_start))
+  reservations.queue = Deque.of(wanted)
   reservations
 }
+
+pub fn Reservations.is_empty(self) -> Bool { @queue.is_empty() }
 
 // This is in the past for a frame that will be late. The frame has to be protected and waiting.
 pub fn Reservations.latest_start(self, step: Step) -> Duration {
   @latest_starts[step.stream][step.slot]
 }
+
+// Call this when frames that are waiting have just been protected.
+pub fn Reservations.note_unplanned(edit self, stream: Stream, frames: Slots, pace: Pace) {
+  first = frames.first_from(stream.head()) else return
+  var chain = 0s
+  for slot in stream.protected() {
+    cost = pace.predict(stream.entries[slot].cost)
+    chain += cost
+    if frames.has(slot) { @backlog += cost }
+  }
+
+  @unplanned_from = min(@unplanned_from, stream.entries[first].display_at - chain)
+}
+
+// Until when workers can be kept busy with other jobs, before those need reservations too.
+pub fn Reservations.good_until(self, workers: Size) -> Duration {
+  if @unplanned_from == forever { forever } else { @unplanned_from - @backlog / workers }
+}
+
+// Forgets the first reservations, if their frames have started or been dropped.
+pub fn Reservations.tidy(edit self, streams: [Stream]) {
+  while @queue.first() is some(first) and not first.is_waiting(streams) { @queue.pop_front() }
+}
+
+// Returns the first frame whose references have finished.
+pub fn Reservations.first_startable(self, streams: [Stream]) -> Step? {
+  for each in @queue {
+    needs = streams[each.step.stream].entries[each.step.slot].needs
+    if each.is_waiting(streams) and needs.is_empty() { return each.step }
+  }
+
+  none
+}
+
+// Returns the first time before `limit` at which the reservations leave no worker or no buffer for
+// another job that starts now. `free_at` says when each worker can begin.
+pub fn Reservations.squeeze_before(
+  self,
+  limit: Duration,
+  streams: [Stream],
+  free_at: fn() -> List<Duration>,
+  free_buffers: Size,
+  now: Duration,
+) -> Squeeze? {
+  if (@queue.first()?.start() else forever) >= limit { return none }
+
+  var ends = Heap.of(free_at(), is_sooner), buffers_left: Int = free_buffers
+  workers = ends.size
+  for each in @queue {
+    at = max(each.start(), now)
+    if at >= limit { break }
+    if not each.is_waiting(streams) { continue }
+
+    while ends.peek() is some(end) and end <= at { ends.pop(is_sooner) }
+    ends.push(at + each.cost, is_sooner)
+    buffers_left -= 1
+    if ends.size >= workers { return Squeeze { at, reason: :overload } }
+    if buffers_left <= 0 { return Squeeze { at, reason: :no_buffer } }
+  }
+
+  none
+}
+
+fn is_sooner(a: Duration, b: Duration) -> Bool { a < b }
 
 // A stream's protected frames that are waiting, each before its references.
 fn wanted_by(
@@ -72,6 +160,7 @@ fn wanted_by(
     step = Step { stream: stream.index, slot }
     wanted.push(Reservation {
       step,
+      number: stream.number_in(slot),
       cost,
       earliest_start,
       due: forever,
@@ -109,13 +198,13 @@ fn deadlines(stream: Stream) -> [Duration; slot_count] {
 fn Reservations.deal_backward(
   edit self,
   streams: [Stream],
-  wanted: [Reservation],
+  edit wanted: [Reservation],
   free_at: [Duration],
 ) {
   // For each worker, whether it's full, and minus the time from which it's taken.
   var workers = Tournament<(Bool, Duration)>.new(free_at.size, (false, -forever))
   first_free = free_at.min() else panic("there's a worker")
-  for each in wanted {
+  for edit each in wanted {
     Step { stream, slot } = each.step
     edit starts = @latest_starts.get_or_insert_by(stream, () => [forever; slot_count])
     var end = each.due
@@ -133,5 +222,8 @@ fn Reservations.deal_backward(
       workers.set(worker.index, (is_full, -starts[slot]))
       if not is_full { break }
     }
+
+    each.latest_start = starts[slot]
+    @backlog += each.cost
   }
 }

@@ -1,7 +1,7 @@
 // The whole pipeline as one value, with no threads and no clock. Its caller says what time it is,
 // does the jobs that it hands out, and shows what it delivers.
 
-part scheduler_promises
+part scheduler_promises, scheduler_protection
 
 import ./excerpt { Excerpt }
 import ./frames { Frame, Packet, PreviewRefused, Refused }
@@ -10,7 +10,7 @@ import ./pace { Pace }
 import ./planner { Booking, Planner, Shortage, Step }
 import ./pool { Buffer, Pool }
 import ./reports { Reason, Report }
-import ./reservations { Reservations }
+import ./reservations { Reservations, Squeeze }
 import ./settings { Settings }
 import ./slots { Slot, slot_of }
 import ./stream { Stream }
@@ -179,7 +179,14 @@ fn Scheduler.admit(edit self, packet: Packet) -> Bool fails Refused {
   claim @has_same_streams(old self, but_for: packet.stream)
 
   Packet { stream, number, .. } = packet
+  was_protected = @streams[stream].protected()
   if not @streams[stream].submit(packet, edit @pool) { return false }
+
+  @reserved.note_unplanned(
+    @streams[stream],
+    @streams[stream].protected().without(was_protected),
+    @pace,
+  )
 
   step = Step { stream, slot: slot_of(number) }
   @planner.forget(step)
@@ -348,10 +355,10 @@ pub fn Scheduler.start(edit self, now: Duration) -> Job? {
     return none
   }
 
-  var at = @find_startable()
+  var at = @find_startable(now)
   if @is_plan_stale(at, now) {
     @replan(now)
-    at = @find_startable()
+    at = @find_startable(now)
   }
 
   @lacked_buffer = false
@@ -364,22 +371,20 @@ pub fn Scheduler.start(edit self, now: Duration) -> Job? {
       min(at.map(position => @bookings[position].not_before) else forever, @next_stall())
   }
 
-  none
+  // The plan may stop short of a protected frame, or have put frames first that weren't let start.
+  @begin(try @due_reservation(now), now)
 }
 
 // Whether to plan again before acting on the first booking that's startable, or on there being
 // none.
 fn Scheduler.is_plan_stale(self, startable: Int?, now: Duration) -> Bool {
+  if @is_ahead_of_reservations(startable.map(at => @bookings[at].step), now) { return true }
   position = startable else return @may_have_more_work() or now >= @next_stall()
   Booking { step, not_before } = @bookings[position]
   if @is_plan_used_up() { return true }
   if now >= @lapses_at(step) and not @is_protected(step) { return true }
   if not @planner.is_still_wanted(@streams[step.stream], step) { return true }
   now < not_before and (not @may_rest or now >= @next_stall())
-}
-
-fn Scheduler.is_protected(self, step: Step) -> Bool {
-  @streams[step.stream].protected().has(step.slot)
 }
 
 // When the first of the jobs that the plan counts on will have stalled, if it hasn't ended by then.
@@ -401,6 +406,7 @@ fn Scheduler.take_stock(edit self, now: Duration) {
     if is_startable and now <= @last_chance(step) { @planner.hope_for(step) }
   }
 
+  @reserved.tidy(@streams)
   if @pool.free_count() > 0 {
     @shortage.of_buffers_until = min(@shortage.of_buffers_until, now)
   }
@@ -416,14 +422,15 @@ fn Scheduler.may_have_more_work(self) -> Bool {
 }
 
 // Finds the plan's first frame whose references have finished. A buffer is kept back for each frame
-// that it overtakes, so that working ahead never takes one from a more urgent frame.
-fn Scheduler.find_startable(edit self) -> Int? {
+// that it overtakes, so that working ahead never takes one from a more urgent frame. Any that would
+// be in a protected frame's way is passed over.
+fn Scheduler.find_startable(edit self, now: Duration) -> Int? {
   claim if result is some(at) {
     0 <= at < @bookings.size and @is_startable(@bookings[at].step)
   }
 
-  var at = 0
-  while at < min(@bookings.size, @pool.free_count()) {
+  var at = 0, kept_back = 0, squeeze: Squeeze? = none
+  while at < @bookings.size and kept_back < @pool.free_count() {
     step = @bookings[at].step
     stream = @streams[step.stream]
     if not stream.waiting.has(step.slot) or @planner.verdict(step) is :unseen {
@@ -431,10 +438,13 @@ fn Scheduler.find_startable(edit self) -> Int? {
       // counting on another plan by the time that it was to start.
       @bookings.remove(at)
       @trusted_steps -= 1
-    } else if stream.entries[step.slot].needs.is_empty() {
-      return at
-    } else {
+    } else if not stream.entries[step.slot].needs.is_empty() {
+      kept_back += 1
       at += 1
+    } else if @has_to_give_way(step, edit squeeze, now) {
+      at += 1
+    } else {
+      return at
     }
   }
 
@@ -638,13 +648,7 @@ fn Scheduler.replan(edit self, now: Duration) {
 
 // Makes a plan in which no worker begins before `start`.
 fn Scheduler.plan_from(edit self, start: Duration, now: Duration) {
-  @reserved = Reservations(
-    @streams,
-    @busy_until.map(end => now + time_left(end, now)),
-    @pace,
-    now,
-    now - patience,
-  )
+  @reserved = Reservations(@streams, @free_at(now), @pace, now, stalled_if_due_by: now - patience)
   @bookings = @planner.plan(
     @streams,
     worker => start + time_left(@busy_until[worker], now),
@@ -664,6 +668,11 @@ fn Scheduler.plan_from(edit self, start: Duration, now: Duration) {
   @change_count = 0
   due = List.filled_by(@streams.size, index => @due_at(index))
   @agenda.set_all(index => due[index])
+}
+
+// When each worker is expected to be free.
+fn Scheduler.free_at(self, now: Duration) -> List<Duration> {
+  @busy_until.map(end => now + time_left(end, now))
 }
 
 // A job that has overrun is expected to overrun by as much again.

@@ -78,6 +78,48 @@ test "what an essential frame needs is prepared, however late that is" {
   expect rig.outcomes() == [:late(100ms), :late(120ms), :dropped(:too_late), :late(40ms)]
 }
 
+test "a reference may be late, so that another stream's essential frame isn't" {
+  rig = played([[frame(100, 90), essential(1000, 10, [0])], [essential(110, 90)]])
+  expect rig.outcomes_of(0) == [:late(80ms), :shown] and rig.outcomes_of(1) == [:shown]
+}
+
+test "a frame gives way to an essential one that the plan doesn't reach" {
+  rig = played([[frame(100, 90), essential(140, 90)]], Settings { ..small, buffers: 1 })
+  expect rig.outcomes() == [overload, :shown]
+}
+
+test "a frame gives way once an overrun has used up the time to spare" {
+  distant = List.filled(40, frame(900, 1))
+  var rig = playing([[frame(10, 10), frame(100, 50)], [essential(110, 40)], distant], Settings {
+    ..small,
+    buffers: 64,
+  })
+
+  rig.overruns[(0, 0)] = 15ms
+  rig.run_until(1h)
+  expect rig.outcomes_of(1) == [:shown]
+}
+
+test "an idle worker is kept for essential frames that are waiting for their reference" {
+  fork: List<Frame> = [frame(50, 50), essential(90, 40, [0]), essential(90, 40, [0])]
+  rig = played([fork, [frame(900, 400)]], Settings { ..small, workers: 2 })
+  expect rig.tally() == Tally { shown: 4 }
+}
+
+test "a long job doesn't take the buffer that an essential frame is about to need" {
+  rig = played([[frame(500, 490)], [essential(100, 10)]], Settings { workers: 2, buffers: 1 })
+  expect rig.outcomes_of(0) == [:dropped(:no_buffer)] and rig.outcomes_of(1) == [:shown]
+}
+
+test "a plan isn't followed into the way of an essential frame that has come since" {
+  var rig = Rig(Settings { streams: 2, workers: 1, buffers: 64 })
+  rig.play(0, [frame(10, 10), frame(310, 300)] + List.filled(40, frame(900, 1)))
+  rig.run_until(5ms)
+  rig.play(1, [essential(200, 10)])
+  rig.run_until(1h)
+  expect rig.outcomes_of(1) == [:shown]
+}
+
 test "a short essential frame goes ahead of a long one that's due later" {
   expect played([[essential(200, 150)], [essential(100, 10)]]).tally() == Tally { shown: 2 }
 }
