@@ -1,6 +1,6 @@
 // What it would cost the viewers to go without a frame.
 import ./outlook { Outlook }
-import ./slots { Slot, Slots, no_slots }
+import ./slots { Slot, Slots }
 import ./stream { Stream }
 
 // Losses are compared field by field, so the order of the fields is the shedding policy.
@@ -27,10 +27,10 @@ pub fn loss_of(stream: Stream, outlook: Outlook, slot: Slot) -> Loss {
   loss_of_chain(stream, outlook, outlook.timings[slot].chain, outlook.cost(slot))
 }
 
-// The same for several frames together, when it isn't time that's to be saved.
+// The same for several frames together, when it isn't time that's to be saved. They may be ready.
 pub fn loss_of_all(stream: Stream, outlook: Outlook, frames: Slots) -> Loss {
-  var chain = no_slots
-  for slot in copy frames { chain = chain.union(outlook.timings[slot].chain) }
+  var chain = copy frames
+  for slot in frames.without(stream.ready) { chain = chain.union(outlook.timings[slot].chain) }
   loss_of_chain(stream, outlook, chain, 0s)
 }
 
@@ -38,9 +38,9 @@ fn loss_of_chain(stream: Stream, outlook: Outlook, chain: Slots, cost: Duration)
   // Or else the planner would try to make room by giving up a frame that isn't there.
   claim result < nothing_to_lose
 
-  lost = chain.within(outlook.goals.on_time)
+  lost = chain.within(outlook.goals.on_time.union(stream.ready))
   time_spent = -cost
-  if not chain.within(outlook.goals.soon).is_empty() {
+  if not chain.within(outlook.goals.soon.union(stream.ready.within(stream.awaited))).is_empty() {
     // There's no telling how many frames still to come will need these, so the freeze is taken to
     // be endless. It's worse still for a viewer who has been waiting already.
     waited =
@@ -53,7 +53,7 @@ fn loss_of_chain(stream: Stream, outlook: Outlook, chain: Slots, cost: Duration)
     }
   }
 
-  shown = outlook.goals.on_time.without(lost).union(stream.running).union(stream.ready)
+  shown = outlook.goals.on_time.union(stream.running).union(stream.ready).without(lost)
   freeze = longest_freeze(stream, shown, lost)
   Loss {
     excess_freeze: max(freeze - outlook.max_freeze, 0s),

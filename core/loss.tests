@@ -3,6 +3,7 @@ import ./outlook { Goals }
 import ./pace { Pace }
 import ./pool { Pool }
 import ./settings { Settings }
+import ./slots { no_slots }
 
 // IBBPBBPI, 40 ms apart, of which the first `count` packets have come.
 fn loss_in_group(

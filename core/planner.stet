@@ -7,6 +7,7 @@
 import ./loss { Loss, loss_of, loss_of_all, nothing_to_lose }
 import ./outlook { Goals, Outlook }
 import ./pace { Pace }
+import ./pool { Pool }
 import ./reports { Reason }
 import ./reservations { Reservations }
 import ./settings { Settings }
@@ -325,15 +326,26 @@ fn Lane.urgency(self) -> Duration {
   @next_to_place().map(slot => @outlook.latest_start(slot)) else forever
 }
 
-// Returns the frames whose loss is the least that would free a buffer, and their stream. The plan
-// has to be up to date.
-pub fn Planner.cheapest_buffer(self, streams: [Stream]) -> (Size, Slots)? {
+// Returns the ordinary frames whose loss is the least that would free a buffer, and their stream.
+// With `may_discard`, one of them may be ready. The plan has to be up to date.
+pub fn Planner.cheapest_buffer(
+  self,
+  streams: [Stream],
+  pool: Pool,
+  may_discard: Bool = false,
+) -> (Size, Slots)? {
   var cheapest: (Size, Slots)? = none, least = nothing_to_lose
   for index, stream in streams {
-    for users in stream.sole_users() {
-      if not users.within(stream.protected()).is_empty() { continue }
-      loss = loss_of_all(stream, @lanes[index].outlook, users)
-      if loss < least { (least, cheapest) = (loss, (index, users)) }
+    var groups = stream.sole_users(pool)
+    for slot in if may_discard { stream.spare() } else { no_slots } {
+      groups.push(stream.users_of(stream.number_in(slot)).union(Slots.of(slot)))
+    }
+
+    protected = stream.protected()
+    for frames in groups {
+      if not frames.within(protected).is_empty() { continue }
+      loss = loss_of_all(stream, @lanes[index].outlook, frames)
+      if loss < least { (least, cheapest) = (loss, (index, frames)) }
     }
   }
 

@@ -22,6 +22,8 @@ pub fn Pool.new(size: Size) -> Pool {
 
 pub fn Pool.free_count(self) -> Size { @free.size }
 
+pub fn Pool.is_shared(self, buffer: Buffer) -> Bool { @holds[buffer] > 1 }
+
 // Returns a buffer with one hold on it, or none if they're all held.
 pub fn Pool.acquire(edit self) -> Buffer? {
   // Nobody is given a buffer that someone else still holds, or refused while there's a free one.

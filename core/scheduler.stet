@@ -12,7 +12,7 @@ import ./pool { Buffer, Pool }
 import ./reports { Reason, Report }
 import ./reservations { Reservations, Squeeze }
 import ./settings { Settings }
-import ./slots { Slot, slot_of }
+import ./slots { Slot, Slots, slot_of }
 import ./stream { Stream }
 import ./tournament { Tournament }
 
@@ -349,6 +349,7 @@ pub fn Scheduler.start(edit self, now: Duration) -> Job? {
   @take_stock(now)
   if @idle_workers.is_empty() { return none }
   if @is_plan_used_up() or @is_jammed() != @was_jammed { @replan(now) }
+  if @pool.free_count() == 0 { @reclaim_buffer(now) }
   if @pool.free_count() == 0 {
     @lacked_buffer = true
     @shortage.of_buffers_until = forever
@@ -634,16 +635,20 @@ fn Scheduler.replan(edit self, now: Duration) {
   @plan_from(now, now)
   if not @is_jammed() { return }
 
-  if @planner.cheapest_buffer(@streams) is some((index, users)) {
-    for slot in copy users {
-      if @streams[index].waiting.has(slot) { @streams[index].drop(slot, :no_buffer, edit @pool) }
-    }
-
+  if @planner.cheapest_buffer(@streams, @pool) is some((index, users)) {
+    @drop_users(index, users)
     return @plan_from(now, now)
   }
 
   @was_jammed = true
   @plan_from(forever, now)
+}
+
+// Drops those of these frames that are waiting, so that they hold no buffer.
+fn Scheduler.drop_users(edit self, index: Size, users: Slots) {
+  for slot in copy users {
+    if @streams[index].waiting.has(slot) { @streams[index].drop(slot, :no_buffer, edit @pool) }
+  }
 }
 
 // Makes a plan in which no worker begins before `start`.

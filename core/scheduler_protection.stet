@@ -58,3 +58,35 @@ fn Scheduler.due_reservation(edit self, now: Duration) -> Step? {
   @resting_until = min(@resting_until, start)
   none
 }
+
+// Frees a buffer at the least loss, if a protected frame has to start now.
+fn Scheduler.reclaim_buffer(edit self, now: Duration) {
+  if @is_ahead_of_reservations(none, now) { @replan(now) }
+  if @due_reservation(now) is none { return }
+  if @change_count > 0 { @replan(now) }
+  if @pool.free_count() > 0 or @due_reservation(now) is none { return }
+
+  if @planner.cheapest_buffer(@streams, @pool, may_discard: true) is some((index, frames)) {
+    @drop_users(index, frames)
+    for slot in frames.within(@streams[index].ready) { @streams[index].discard(slot, edit @pool) }
+    @note_change(index)
+  } else if @deadlocked_stream() is some(index) {
+    @streams[index].drop(@streams[index].head(), :no_buffer, edit @pool)
+    @note_change(index)
+  }
+}
+
+// If every buffer is held by a stream whose next frame is protected and needs one, neither time nor
+// a packet can be counted on to free any. This then returns the stream that has to lose that frame.
+fn Scheduler.deadlocked_stream(self) -> Size? {
+  if not @is_jammed() { return none }
+
+  var loser: Size? = none
+  for index, stream in @streams {
+    if not stream.has_pictures() { continue }
+    if not stream.protected().has(stream.head()) { return none }
+    loser = index
+  }
+
+  loser
+}

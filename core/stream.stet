@@ -58,6 +58,7 @@ pub type Stream {
   pub readonly awaited: Slots = no_slots,  // those of them that haven't been reported
   pub readonly essential: Slots = no_slots,  // the unreported frames that are marked
   for_essential: Slots = no_slots,  // those whose packets said that an essential frame needs them
+  used: Slots = no_slots,  // the unreported frames whose pictures have been given to a job
   last_display_at: Duration? = none,
   pub readonly frozen_since: Duration? = none,
   pub readonly is_closed: Bool = false,
@@ -367,6 +368,7 @@ pub fn Stream.start(
 
   inputs = @inputs_for(slot)
   pool.hold_all(inputs)
+  @note_uses(slot)
   @stop_waiting(slot, edit pool)
   @set_stage(slot, :running(expected_end))
 
@@ -374,6 +376,12 @@ pub fn Stream.start(
   prove @is_sound()
   prove @has_sound_uses()
   inputs
+}
+
+fn Stream.note_uses(edit self, slot: Slot) {
+  for number in @entries[slot].references {
+    if number >= @next { @used.add(slot_of(number)) }
+  }
 }
 
 fn Stream.inputs_for(self, slot: Slot) -> List<Buffer> {
@@ -459,6 +467,21 @@ pub fn Stream.drop(edit self, slot: Slot, reason: Reason, edit pool: Pool) {
       broken.add(dependent)
     }
   }
+}
+
+// Drops a ready frame that no frame is waiting for, and frees its buffer.
+pub fn Stream.discard(edit self, slot: Slot, edit pool: Pool) {
+  require @spare().has(slot)
+
+  :ready(buffer) = @entries[slot].stage else panic("a spare frame is ready")
+  if edit @references.get(@number_in(slot)) is some(reference) {
+    if reference.uses_waiting > 0 { panic("its users have been dropped") }
+    reference.picture = :lost
+    pool.release(buffer)
+  }
+
+  pool.release(buffer)
+  @set_stage(slot, :dropped(:no_buffer))
 }
 
 fn Stream.drop_alone(edit self, slot: Slot, reason: Reason, edit pool: Pool) {
@@ -586,22 +609,35 @@ pub fn Stream.with_needs(self, frames: Slots) -> Slots {
 }
 
 // Returns a set of waiting frames for each buffer that's held for those frames alone.
-pub fn Stream.sole_users(self) -> List<Slots> {
+pub fn Stream.sole_users(self, pool: Pool) -> List<Slots> {
   var groups = List<Slots>()
   for number, reference in @references {
-    if number >= @next or reference.uses_to_come > 0 or reference.picture is not :held(_) {
-      continue
+    if number >= @next or reference.uses_to_come > 0 { continue }
+    if reference.picture is :held(buffer) and not pool.is_shared(buffer) {
+      groups.push(@users_of(number))
     }
-
-    var users = no_slots
-    for slot in @queue {
-      if @entries[slot].references.has(number) { users.add(slot) }
-    }
-
-    groups.push(users)
   }
 
   groups
+}
+
+// The waiting frames that list this one as a reference.
+pub fn Stream.users_of(self, number: Int) -> Slots {
+  var users = no_slots
+  for slot in @queue {
+    if @entries[slot].references.has(number) { users.add(slot) }
+  }
+
+  users
+}
+
+// The ready frames that can still be dropped, since they're ordinary and no job has read them.
+pub fn Stream.spare(self) -> Slots {
+  @ready.without(@used).without(@essential).without(@promised())
+}
+
+pub fn Stream.has_pictures(self) -> Bool {
+  not @ready.is_empty() or @references.any((_, reference) => reference.picture is :held(_))
 }
 
 // Returns the first report that a stop has made. Or else it reports the next frame, if that's due
@@ -663,6 +699,7 @@ fn Stream.move_on(edit self, report: Report) {
   @awaited.remove(@head())
   @essential.remove(@head())
   @for_essential.remove(@head())
+  @used.remove(@head())
   @set_stage(@head(), :vacant)
   @next += 1
   @reports = proof_only(@reports + [report])

@@ -162,6 +162,22 @@ test "a frame doesn't inherit the mark of the one that had its slot" {
   expect rig.protected() == []
 }
 
+test "a picture can be discarded unless a job has read it, and is then lost to later frames" {
+  var rig = Rig()
+  for each in [packet(0, uses: 1), packet(1, [0], 1), essential(packet(2))] {
+    rig.submit(each)
+    rig.prepare(each.number)
+  }
+
+  expect rig.stream.spare() == Slots.of(1)
+  rig.stream.discard(1, edit rig.pool)
+  expect rig.pool.free_count() == 1 and rig.stream.spare().is_empty()
+
+  rig.submit(packet(3, [1]))
+  expect List.filled_by(4, n => rig.deliver(40ms * n)?.outcome)
+    == [:shown, :dropped(:no_buffer), :shown, :dropped(:lost_reference(1))]
+}
+
 fn timed(number: Size, display_at: Duration, cost: Duration = 1ms) -> Packet {
   Packet { stream: 0, number, frame: Frame { display_at, cost } }
 }
@@ -174,7 +190,7 @@ fn Stream.is_same_as(self, other: Stream) -> Bool {
       == (other.submitted, other.waiting, other.running, other.ready, other.awaited)
     and (@preview, @first, @is_stopped, @stopped)
       == (other.preview, other.first, other.is_stopped, other.stopped)
-    and (@essential, @for_essential) == (other.essential, other.for_essential)
+    and (@essential, @for_essential, @used) == (other.essential, other.for_essential, other.used)
     and (@references, @kept_count) == (other.references, other.kept_count)
     and (@last_display_at, @frozen_since, @is_closed)
       == (other.last_display_at, other.frozen_since, other.is_closed)

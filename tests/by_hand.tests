@@ -2,6 +2,7 @@
 // unless it says otherwise, and the viewer releases each picture at once.
 import framedrop { Frame, Job, Outcome, Packet, Report, Scheduler, Settings, Tally, decode_order }
 
+pub const small = Settings { workers: 1, buffers: 6 }
 pub const stopped = Outcome.dropped(:stopped)
 
 pub fn frame(display_ms: Int, cost_ms: Int, references: List<Int> = []) -> Frame {
@@ -26,7 +27,7 @@ pub type Rig {
   running: List<Running> = [],
 }
 
-pub fn Rig.new(settings: Settings = Settings { workers: 1, buffers: 6 }) -> Rig {
+pub fn Rig.new(settings: Settings = small) -> Rig {
   Rig { scheduler: Scheduler(settings), unsent: List.filled(settings.streams, Deque()) }
 }
 
@@ -103,3 +104,16 @@ pub fn Rig.outcomes_of(self, stream: Size) -> List<Outcome> {
 }
 
 pub fn Rig.tally(self) -> Tally { Tally.of(@reports()) }
+
+pub fn playing(broadcasts: [List<Frame>], settings: Settings = small) -> Rig {
+  var rig = Rig(Settings { ..settings, streams: broadcasts.size })
+  for stream, frames in broadcasts { rig.play(stream, frames) }
+  rig
+}
+
+pub fn played(broadcasts: [List<Frame>], settings: Settings = small) -> Rig {
+  var rig = playing(broadcasts, settings)
+  rig.run_until(1h)
+  expect rig.scheduler.is_done()
+  rig
+}

@@ -1,23 +1,9 @@
 // Frames that staff would rather wait for, in a scheduler that's driven by hand or rehearsed.
 import framedrop { Frame, Outcome, Packet, Report, Settings, Tally, rehearse }
 import ../samples/broadcasts { Recipe }
-import ./by_hand { Rig, essential, frame, stopped }
+import ./by_hand { Rig, essential, frame, played, playing, small, stopped }
 
-const small = Settings { workers: 1, buffers: 6 }
 const overload = Outcome.dropped(:overload)
-
-fn playing(broadcasts: [List<Frame>], settings: Settings = small) -> Rig {
-  var rig = Rig(Settings { ..settings, streams: broadcasts.size })
-  for stream, frames in broadcasts { rig.play(stream, frames) }
-  rig
-}
-
-fn played(broadcasts: [List<Frame>], settings: Settings = small) -> Rig {
-  var rig = playing(broadcasts, settings)
-  rig.run_until(1h)
-  expect rig.scheduler.is_done()
-  rig
-}
 
 fn times(rig: Rig) -> List<Duration> { rig.seen.map(seen => seen.at) }
 

@@ -1,0 +1,76 @@
+// Essential frames when buffers are short.
+import framedrop { Frame, Outcome, Packet, Settings, Tally }
+import ./by_hand { Rig, essential, frame, played, small }
+
+const no_buffer = Outcome.dropped(:no_buffer)
+
+// The first stream has had time to fill the pool, before the second is given an essential frame.
+fn interrupted(first: [Frame], buffers: Int) -> Rig {
+  var rig = Rig(Settings { streams: 2, workers: 1, buffers })
+  rig.play(0, first)
+  rig.run_until(100ms)
+  expect rig.scheduler.free_buffers() == 0
+
+  rig.play(1, [essential(200, 10)])
+  rig.run_until(1h)
+  expect rig.outcomes_of(1) == [:shown]
+  rig
+}
+
+test "a ready picture gives up its buffer, if it's the least loss" {
+  frames: List<Frame> = [frame(900, 10), frame(940, 10), frame(980, 10), frame(2000, 1, [0, 2])]
+  expect interrupted(frames, buffers: 3).outcomes_of(0) == [:shown, no_buffer, :shown, :shown]
+}
+
+test "but not if another buffer is free in time" {
+  expect interrupted([frame(190, 10), frame(900, 10)], buffers: 2).tally() == Tally { shown: 3 }
+}
+
+test "nor if a job has read it" {
+  frames: List<Frame> = [frame(900, 10), frame(940, 10, [0]), frame(980, 10, [1])]
+  expect interrupted(frames, buffers: 2).outcomes_of(0) == [:shown, no_buffer, no_buffer]
+}
+
+test "frames that are waiting give up their reference's buffer" {
+  frames: List<Frame> = [frame(50, 10), frame(900, 10, [0]), frame(940, 10, [0, 1])]
+  expect interrupted(frames, buffers: 2).outcomes_of(0)[0] == :shown
+}
+
+test "later frames that fill the pool don't leave an essential one stuck" {
+  var rig = Rig(Settings { ..small, buffers: 2 })
+  for number in 1..3 {
+    expect rig.scheduler.submit(Packet { stream: 0, number, frame: frame(100 + 40 * number, 10) })
+  }
+
+  rig.run_until(1s)
+  expect rig.scheduler.submit(Packet { stream: 0, number: 0, frame: essential(100, 10) })
+  rig.run_until(1h)
+  expect rig.outcomes()[0] == :late(910ms) and rig.outcomes().count(each => each == no_buffer) == 1
+}
+
+test "an essential frame waits for a buffer that another essential one is in" {
+  rig = played([[essential(500, 495)], [essential(500, 1)]], Settings { workers: 2, buffers: 1 })
+  expect rig.tally().dropped == 0
+}
+
+test "it waits for the packets that the pool is full for" {
+  var rig = Rig(Settings { streams: 2, workers: 1, buffers: 1 })
+  expect rig.scheduler.submit(Packet { stream: 0, number: 0, frame: frame(10, 10), uses: 1 })
+  rig.run_until(50ms)
+  rig.play(1, [essential(100, 10)])
+  rig.run_until(1s)
+  rig.scheduler.close(0)
+  rig.run_until(1h)
+  expect rig.outcomes() == [:shown, :late(910ms)]
+}
+
+test "one that needs more buffers than there are is dropped, and its stream goes on" {
+  frames: List<Frame> = [
+    frame(100, 10),
+    essential(140, 10, [0, 2]),
+    frame(180, 10),
+    essential(220, 10),
+  ]
+  rig = played([frames], Settings { ..small, buffers: 2 })
+  expect rig.outcomes() == [:shown, no_buffer, :shown, :shown]
+}
