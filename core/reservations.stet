@@ -94,11 +94,11 @@ pub fn Reservations.tidy(edit self, streams: [Stream]) {
   while @queue.first() is some(first) and not first.is_waiting(streams) { @queue.pop_front() }
 }
 
-// Returns the first frame whose references have finished.
-pub fn Reservations.first_startable(self, streams: [Stream]) -> Step? {
+// Returns the first frame whose references have finished, and which passes the test.
+pub fn Reservations.first_startable(self, streams: [Stream], test: fn(Step) -> Bool) -> Step? {
   for each in @queue {
     needs = streams[each.step.stream].entries[each.step.slot].needs
-    if each.is_waiting(streams) and needs.is_empty() { return each.step }
+    if each.is_waiting(streams) and needs.is_empty() and test(each.step) { return each.step }
   }
 
   none

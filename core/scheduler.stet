@@ -3,6 +3,7 @@
 
 part scheduler_promises, scheduler_protection
 
+import ./banker { is_safe_to_start }
 import ./excerpt { Excerpt }
 import ./frames { Frame, Packet, PreviewRefused, Refused }
 import ./loss { worth_waiting_until }
@@ -373,7 +374,9 @@ pub fn Scheduler.start(edit self, now: Duration) -> Job? {
   }
 
   // The plan may stop short of a protected frame, or have put frames first that weren't let start.
-  @begin(try @due_reservation(now), now)
+  if @due_reservation(now) is some(step) { return @begin(step, now) }
+  if not @bookings.is_empty() and @resting_until == forever { @give_up_if_stuck(now) }
+  none
 }
 
 // Whether to plan again before acting on the first booking that's startable, or on there being

@@ -23,9 +23,17 @@ fn Scheduler.is_ahead_of_reservations(self, chosen: Step?, now: Duration) -> Boo
       or @planner.reserved_start(step) + cost > @reserved.unplanned_from)
 }
 
+// Whether starting a frame now would be in a protected frame's way.
+fn Scheduler.has_to_give_way(edit self, step: Step, edit squeeze: Squeeze?, now: Duration) -> Bool {
+  if @is_squeezed_out(step, edit squeeze, now) { return true }
+  if is_safe_to_start(@streams, step, @pool.free_count()) { return false }
+  @shortage.of_buffers_until = forever
+  true
+}
+
 // Whether a frame that started now would still be running when its worker or its buffer is needed
 // for a protected frame. `squeeze` keeps that time for the next frame that's tried.
-fn Scheduler.has_to_give_way(edit self, step: Step, edit squeeze: Squeeze?, now: Duration) -> Bool {
+fn Scheduler.is_squeezed_out(edit self, step: Step, edit squeeze: Squeeze?, now: Duration) -> Bool {
   if @reserved.is_empty() { return false }
 
   // A protected frame has its own reservation from then on.
@@ -52,11 +60,23 @@ fn Scheduler.due_reservation(edit self, now: Duration) -> Step? {
   claim if result is some(step) { @is_startable(step) }
 
   @resting_until = min(@resting_until, @reserved.good_until(@settings.workers))
-  step = try @reserved.first_startable(@streams)
+  step = try @reserved.first_startable(@streams, step => {
+    now < @planner.reserved_start(step) or is_safe_to_start(@streams, step, @pool.free_count())
+  })
+
   start = @planner.reserved_start(step)
   if start <= now { return step }
   @resting_until = min(@resting_until, start)
   none
+}
+
+// With no job running and none to wait for, the protected frames need a window to move on. So
+// ordinary frames, which have had to give way, are dropped as they fall due.
+fn Scheduler.give_up_if_stuck(edit self, now: Duration) {
+  if @idle_workers.size < @settings.workers or @reserved.is_empty() { return }
+  @shortage.of_buffers_until = forever
+  @plan_from(forever, now)
+  @trusted_steps = 0
 }
 
 // Frees a buffer at the least loss, if a protected frame has to start now.
@@ -77,15 +97,17 @@ fn Scheduler.reclaim_buffer(edit self, now: Duration) {
 }
 
 // If every buffer is held by a stream whose next frame is protected and needs one, neither time nor
-// a packet can be counted on to free any. This then returns the stream that has to lose that frame.
+// a packet can be counted on to free any. This then returns the stream that has to lose that frame,
+// which is the one that needs the most.
 fn Scheduler.deadlocked_stream(self) -> Size? {
   if not @is_jammed() { return none }
 
-  var loser: Size? = none
+  var loser: Size? = none, most = 0
   for index, stream in @streams {
     if not stream.has_pictures() { continue }
     if not stream.protected().has(stream.head()) { return none }
-    loser = index
+    peak = stream.demand().peak
+    if peak > most { (loser, most) = (index, peak) }
   }
 
   loser

@@ -2,7 +2,7 @@
 // keeps the pipeline's promises about references, buffers and order, whichever frames its caller
 // starts or drops.
 
-part stream_invariants, stream_ledger, stream_promises
+part stream_demand, stream_invariants, stream_ledger, stream_promises
 
 import ./frames { Packet, Problem, Refused }
 import ./pool { Buffer, Pool }
@@ -32,6 +32,7 @@ type Reference {
   picture: Picture,
   uses_to_come: Size,      // by frames that haven't been submitted
   uses_waiting: Size = 0,  // by frames that have been submitted, and haven't started
+  is_for_essential: Bool,
 }
 
 type Picture = unfinished | held(Buffer) | lost
@@ -168,7 +169,12 @@ fn Stream.enter(edit self, packet: Packet, needs: Slots) {
 
   slot = slot_of(packet.number)
   if packet.uses > 0 {
-    @references[packet.number] = Reference { picture: :unfinished, uses_to_come: packet.uses }
+    @references[packet.number] = Reference {
+      picture: :unfinished,
+      uses_to_come: packet.uses,
+      is_for_essential: packet.is_for_essential,
+    }
+
     @kept_count += 1
     @awaited.add(slot)
   }

@@ -1,6 +1,7 @@
 // Essential frames when buffers are short.
 import framedrop { Frame, Outcome, Packet, Settings, Tally }
-import ./by_hand { Rig, essential, frame, played, small }
+import ../samples/broadcasts { Recipe }
+import ./by_hand { Rig, essential, frame, played, playing, small }
 
 const no_buffer = Outcome.dropped(:no_buffer)
 
@@ -73,4 +74,46 @@ test "one that needs more buffers than there are is dropped, and its stream goes
   ]
   rig = played([frames], Settings { ..small, buffers: 2 })
   expect rig.outcomes() == [:shown, no_buffer, :shown, :shown]
+}
+
+test "streams take turns, if the pool can't hold all of their references at once" {
+  pair: List<Frame> = [frame(100, 10), essential(140, 10, [0])]
+  rig = played([pair, pair], Settings { workers: each(1, 2), buffers: 2, window: each(1, 64) })
+  expect rig.tally().dropped == 0
+}
+
+test "eight MPEG-2 previews lose no essential frame, with as few buffers as one of them needs" {
+  var played_frames = Recipe { length: 96, mean_cost: 10ms, variation: 0.3 }.broadcasts(8)
+  for edit frames in played_frames {
+    for number in 5..frames.size by 10 { frames[number].is_essential = true }
+  }
+
+  rig = played(played_frames, Settings {
+    workers: 2,
+    buffers: each(3, 4, 8, 12),
+    window: each(4, 64),
+  })
+
+  expect rig.reports().all(report => report.number % 10 != 5 or report.outcome is not :dropped(_))
+}
+
+test "a chain doesn't fill the pool while an essential frame before it waits for a stuck job" {
+  chain = List.filled_by(20, n => frame(220 + 40 * n, 5, if n == 0 { [] } else { [n + 2] }))
+  group: List<Frame> = [frame(100, 10), essential(140, 10, [0, 2]), frame(180, 10, [0])]
+  var rig = playing([group + chain], Settings { ..small, workers: 2 })
+  rig.overruns[(0, 0)] = 2s
+  rig.run_until(1h)
+  expect rig.outcomes()[1] == :late(1890ms)
+}
+
+test "a frame that can never have enough buffers doesn't cost another stream its essential one" {
+  hopeless: List<Frame> = [
+    frame(50, 10),
+    frame(60, 10),
+    frame(70, 10),
+    essential(140, 10, [0, 1, 2]),
+  ]
+  pair: List<Frame> = [frame(100, 10), essential(140, 10, [0])]
+  rig = played([pair, hopeless, pair], Settings { workers: each(1, 3), buffers: 3 })
+  expect rig.outcomes_of(1)[3] == no_buffer and rig.tally().dropped == 1
 }
