@@ -97,14 +97,13 @@ pub fn Outlook.protect(edit self, stream: Stream, reserved_start: fn(Slot) -> Du
   @goals.on_time = @goals.on_time.union(@protected)
   for slot in reverse stream.queue {
     if not @protected.has(slot) { continue }
-    @reserved_starts[slot] = reserved_start(slot)
+
+    // It can't start before its references end, or a late chain would seem to need every worker.
+    has_needs = not stream.entries[slot].needs.is_empty()
+    earliest_start = if has_needs { @timings[slot].earliest_end - @cost(slot) } else { -forever }
+    @reserved_starts[slot] = max(reserved_start(slot), earliest_start)
     _ = @update(stream, slot)
   }
-}
-
-// This is `forever` for a frame that isn't protected.
-pub fn Outlook.reserved_start(self, slot: Slot) -> Duration {
-  if @protected.has(slot) { @reserved_starts[slot] } else { forever }
 }
 
 // Whether a frame's latest start is its reserved one, which no excuse can put off.

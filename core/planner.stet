@@ -89,13 +89,13 @@ pub fn Planner.plan(
     }
 
     lane.outlook.reset(streams[index], @free_at.least().key, @settings.leeway(), pace)
+    lane.reachable = lane.outlook.goals.on_time
     lane.outlook.protect(streams[index], slot => reserved.latest_start(Step {
       stream: index,
       slot,
     }))
 
     lane.seen = streams[index].waiting
-    lane.reachable = lane.outlook.goals.on_time
     lane.blocked = streams[index].dependents_of(streams[index].running_due_by(stalled_if_due_by))
     lane.placed = no_slots
     for slot in lane.hoped_for.within(lane.seen).without(lane.reachable) {
@@ -127,9 +127,9 @@ pub fn Planner.plan(
   }
 
   for edit lane in @lanes {
-    lane.hoped_for = lane.outlook.goals.on_time
-    lane.starved = lane.starved.without(lane.outlook.goals.on_time)
-    lane.outbid = lane.outbid.union(lane.reachable).without(lane.outlook.goals.on_time)
+    lane.hoped_for = lane.outlook.goals.on_time.within(lane.reachable)
+    lane.starved = lane.starved.without(lane.hoped_for)
+    lane.outbid = lane.outbid.union(lane.reachable).without(lane.hoped_for)
   }
 
   @book(streams, steps)
@@ -381,11 +381,6 @@ pub fn Planner.is_still_wanted(self, stream: Stream, step: Step) -> Bool {
   lane = @lanes[step.stream]
   goals = lane.outlook.goals.on_time.union(lane.outlook.goals.soon.within(stream.awaited))
   not goals.within(@chain(step)).within(lane.seen).within(stream.waiting).is_empty()
-}
-
-// When a frame has to start for the essential frames' sake, if the latest plan protects it.
-pub fn Planner.reserved_start(self, step: Step) -> Duration {
-  @lanes[step.stream].outlook.reserved_start(step.slot)
 }
 
 // Whether the plan protects a frame that has no call for that any more.

@@ -66,9 +66,9 @@ pub fn Reservations.new(
 
 pub fn Reservations.is_empty(self) -> Bool { @queue.is_empty() }
 
-// This is in the past for a frame that will be late. The frame has to be protected and waiting.
+// This is in the past for a frame that will be late, and `forever` for one with no reservation.
 pub fn Reservations.latest_start(self, step: Step) -> Duration {
-  @latest_starts[step.stream][step.slot]
+  @latest_starts.get(step.stream).map(starts => starts[step.slot]) else forever
 }
 
 // Call this when frames that are waiting have just been protected.

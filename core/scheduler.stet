@@ -382,7 +382,7 @@ pub fn Scheduler.start(edit self, now: Duration) -> Job? {
 // Whether to plan again before acting on the first booking that's startable, or on there being
 // none.
 fn Scheduler.is_plan_stale(self, startable: Int?, now: Duration) -> Bool {
-  if @is_ahead_of_reservations(startable.map(at => @bookings[at].step), now) { return true }
+  if @are_reservations_stale(startable.map(at => @bookings[at].step), now) { return true }
   position = startable else return @may_have_more_work() or now >= @next_stall()
   Booking { step, not_before } = @bookings[position]
   if @is_plan_used_up() { return true }
@@ -411,7 +411,7 @@ fn Scheduler.take_stock(edit self, now: Duration) {
   }
 
   @reserved.tidy(@streams)
-  if @pool.free_count() > 0 {
+  if @pool.free_count() > 0 or @idle_workers.is_empty() {
     @shortage.of_buffers_until = min(@shortage.of_buffers_until, now)
   }
 }

@@ -10,17 +10,20 @@ fn Scheduler.expected_cost(self, step: Step) -> Duration {
   @pace.predict(@streams[step.stream].entries[step.slot].cost)
 }
 
-// Whether starting this frame, or none, could be too much for frames that were protected after the
-// plan was made. It can't be if it would have to go before them anyway.
-fn Scheduler.is_ahead_of_reservations(self, chosen: Step?, now: Duration) -> Bool {
-  if @reserved.unplanned_from == forever { return false }
-
+// Whether the reservations have to be made again, before this frame is started or none is.
+fn Scheduler.are_reservations_stale(self, chosen: Step?, now: Duration) -> Bool {
   good_until = @reserved.good_until(@settings.workers)
-  step = chosen else return now >= good_until
-  cost = @expected_cost(step)
-  now + cost > good_until
-    and (now < @planner.reserved_start(step)
-      or @planner.reserved_start(step) + cost > @reserved.unplanned_from)
+  step = chosen else {
+    // Jobs that ended early may have left a late frame far back in the queue.
+    is_idle = @idle_workers.size == @settings.workers and not @reserved.is_empty()
+    return (is_idle and @change_count > 0) or (good_until < forever and now >= good_until)
+  }
+
+  // It would have to go before any newer frames anyway, if it's pressing and is due before them.
+  (start, cost) = (@reserved.latest_start(step), @expected_cost(step))
+  good_until < forever
+    and now + cost > good_until
+    and (now < start or start + cost > @reserved.unplanned_from)
 }
 
 // Whether starting a frame now would be in a protected frame's way.
@@ -37,7 +40,7 @@ fn Scheduler.is_squeezed_out(edit self, step: Step, edit squeeze: Squeeze?, now:
   if @reserved.is_empty() { return false }
 
   // A protected frame has its own reservation from then on.
-  until = min(now + @expected_cost(step), @planner.reserved_start(step))
+  until = min(now + @expected_cost(step), @reserved.latest_start(step))
   if squeeze is none {
     squeeze =
       @reserved.squeeze_before(until, @streams, () => @free_at(now), @pool.free_count(), now)
@@ -61,10 +64,10 @@ fn Scheduler.due_reservation(edit self, now: Duration) -> Step? {
 
   @resting_until = min(@resting_until, @reserved.good_until(@settings.workers))
   step = try @reserved.first_startable(@streams, step => {
-    now < @planner.reserved_start(step) or is_safe_to_start(@streams, step, @pool.free_count())
+    now < @reserved.latest_start(step) or is_safe_to_start(@streams, step, @pool.free_count())
   })
 
-  start = @planner.reserved_start(step)
+  start = @reserved.latest_start(step)
   if start <= now { return step }
   @resting_until = min(@resting_until, start)
   none
@@ -81,7 +84,7 @@ fn Scheduler.give_up_if_stuck(edit self, now: Duration) {
 
 // Frees a buffer at the least loss, if a protected frame has to start now.
 fn Scheduler.reclaim_buffer(edit self, now: Duration) {
-  if @is_ahead_of_reservations(none, now) { @replan(now) }
+  if @are_reservations_stale(none, now) { @replan(now) }
   if @due_reservation(now) is none { return }
   if @change_count > 0 { @replan(now) }
   if @pool.free_count() > 0 or @due_reservation(now) is none { return }

@@ -28,6 +28,11 @@ type History {
   saw_empty_pool: Bool = false,  // A worker was free, and no buffer was.
   saw_rivals: Bool = false,      // There were more unfinished frames than workers.
   had_chance: Bool = false,      // A worker was free when it could have started, and been on time.
+
+  // A worker was free, and a protected frame of any stream was waiting, so buffers could be kept
+  // back.
+  saw_protected: Bool = false,
+  protected_until: Duration = -forever,
 }
 
 // What has happened to a stream's current preview.
@@ -47,6 +52,34 @@ fn StreamLog.next(self) -> Int { @accepted.first + @reported.size }
 
 fn StreamLog.has_room(self, packet: Packet, window: Int) -> Bool {
   packet.number + @owed.size < @next() + window
+}
+
+// The frames that are neither finished nor lost, and are essential or needed by one that is. A
+// packet can say that one still to come needs it. Each packet comes after its references.
+fn StreamLog.protected(self) -> Set<Int> {
+  var protected = Set<Int>(), lost = Set<Int>(), needed = Set<Int>()
+  if not @accepted.has_marks { return protected }
+
+  for number, packet in @accepted.packets {
+    history = @histories[number]
+    if history.has_failed
+        or history.outcome is some(:dropped(_))
+        or packet.frame.references.any(other => lost.has(other)) {
+      lost.add(number)
+    }
+  }
+
+  for number in reverse @accepted.packets.keys() {
+    if lost.has(number) or @histories[number].finished_at is not none { continue }
+    packet = @accepted.packets[number]
+    is_awaited = @closed_at is none and @accepted.uses_left.has(number)
+    if packet.frame.is_essential or needed.has(number) or (packet.is_for_essential and is_awaited) {
+      protected.add(number)
+      needed.extend(packet.frame.references)
+    }
+  }
+
+  protected
 }
 
 type Auditor {
@@ -175,6 +208,22 @@ fn Auditor.started(edit self, job: Job) {
 fn Auditor.survey(edit self, free_buffers: Size, now: Duration) {
   has_free_worker = @busy_count < @settings.workers
   unfinished_count = @waiting.size + @busy_count
+  protected = @logs.map(log => log.protected())
+  is_protecting = has_free_worker and protected.any(numbers => not numbers.is_empty())
+  for stream, edit log in @logs {
+    if not log.accepted.has_marks and not is_protecting { continue }
+    for number, edit history in log.histories {
+      if history.outcome is not none { continue }
+      if protected[stream].has(number) {
+        history.protected_until = forever
+      } else {
+        history.protected_until = min(history.protected_until, now)
+      }
+
+      if is_protecting { history.saw_protected = true }
+    }
+  }
+
   for (stream, number) in copy @waiting {
     frame = @frame(stream, number)
     is_in_reach = now + frame.cost < frame.display_at
@@ -186,8 +235,9 @@ fn Auditor.survey(edit self, free_buffers: Size, now: Duration) {
   }
 }
 
-// No effort goes into a frame that will be late, unless it's for one that can still be on time, or
-// is still to come. When costs aren't exact, the job may be expected to take no time at all.
+// No effort goes into a frame that will be late, unless it's for one that's essential, can still be
+// on time, or is still to come. When costs aren't exact, the job may be expected to take no time at
+// all.
 fn Auditor.check_worth(self, job: Job, now: Duration, mischief: Mischief) {
   log = @logs[job.stream]
   ends_at = if mischief.has_exact_costs() { now + job.cost } else { now }
@@ -204,7 +254,9 @@ fn Auditor.check_worth(self, job: Job, now: Duration, mischief: Mischief) {
     } else if number == job.number or references.any(other => served.has(other)) {
       served.add(number)
       is_awaited = log.closed_at is none and log.accepted.uses_left.has(number)
-      if is_awaited or ends_at - packet.frame.display_at <= @settings.tolerance {
+      if is_awaited
+          or packet.frame.is_essential
+          or ends_at - packet.frame.display_at <= @settings.tolerance {
         is_worth_it = true
       }
     }
@@ -266,8 +318,9 @@ fn Auditor.check_report(self, delivery: Delivery, now: Duration, mischief: Misch
     :dropped(reason) => @check_reason(frame, history, reason, mischief)
   }
 
-  // Only a reference that later frames need holds up a frame that's ready in time, once all that
-  // come before it have been submitted or skipped.
+  // Only a protected frame holds up an essential one that's ready in time, once all that come
+  // before it have been submitted or skipped. A reference that later frames need can hold up any
+  // other.
   if not mischief.has_slow_viewer and history.finished_at is some(at) and at <= frame.display_at {
     earlier_count = log.histories.count(
       (number, other) => number < report.number and other.submitted_at <= frame.display_at
@@ -275,7 +328,12 @@ fn Auditor.check_report(self, delivery: Delivery, now: Duration, mischief: Misch
 
     if earlier_count == report.number - log.accepted.first
         or (log.closed_at else forever) <= frame.display_at {
-      expect report.outcome is :shown or @was_held_for_reference(report, now)
+      expect report.outcome is :shown
+        or @was_held_for_protected(report)
+        or (not frame.is_essential and @was_held_for_reference(report, now))
+        or (not frame.is_essential
+          and report.outcome is :dropped(:no_buffer)
+          and history.saw_protected)
     }
   }
 
@@ -284,10 +342,21 @@ fn Auditor.check_report(self, delivery: Delivery, now: Duration, mischief: Misch
 }
 
 fn Auditor.note_report(edit self, report: Report, now: Duration) {
-  @history(report.stream, report.number).outcome = report.outcome
-  @history(report.stream, report.number).reported_at = now
+  edit history = @history(report.stream, report.number)
+  history.outcome = report.outcome
+  history.reported_at = now
+  history.protected_until = min(history.protected_until, now)
   @logs[report.stream].reported.push(report.number)
   @waiting.swap_remove((report.stream, report.number))
+}
+
+// Whether a late frame had to wait for an earlier one that was protected after its time.
+fn Auditor.was_held_for_protected(self, report: Report) -> Bool {
+  due = @frame(report.stream, report.number).display_at
+  report.outcome is :late(_)
+    and @logs[report.stream].histories.any(
+      (number, history) => number < report.number and history.protected_until > due
+    )
 }
 
 // Whether a late frame has just been waiting for an earlier one that was unfinished at its time,
@@ -337,11 +406,14 @@ fn StreamLog.freeze_without(self, lost: Set<Int>, now: Duration) -> Duration {
 // A reason has to name something that really stood in the frame's way. Whether a frame could have
 // been on time is only known when costs are exact.
 fn Auditor.check_reason(self, frame: Frame, history: History, reason: Reason, mischief: Mischief) {
+  if frame.is_essential { expect reason is not :overload | :too_late }
   match reason {
     :failed => { expect history.has_failed }
     :stopped => panic("no stop called for this report")
     :lost_reference(number) => { expect frame.references.has(number) }
-    :no_buffer => { expect history.saw_empty_pool }
+    :no_buffer => {
+      expect history.saw_empty_pool or (history.saw_protected and not frame.is_essential)
+    }
     :too_late => if mischief.has_exact_costs() {
       expect history.is_started or not history.had_chance
     }
@@ -664,6 +736,29 @@ test "the rules hold however staff stop, switch and seek" (
   var world = random_world(edit rng, max_length: 80)
   world.settings.stays_open = stays_open
   audit(world, mischief, edit rng, most_meddles: 12)
+}
+
+test "the rules hold with essential frames" (seed: u64, mischief: Mischief, has_staff: Bool) {
+  var rng = random.new(seed)
+  var world = random_world(edit rng, max_length: 80)
+  world.mark(edit rng)
+  audit(world, mischief, edit rng, most_meddles: if has_staff { 6 } else { 0 })
+}
+
+// These had drops with the wrong reasons, and 933 got stuck once two long jobs had ended early.
+test "the rules hold in the marked worlds that have broken them" {
+  seed = each(32, 930, 933, 4484, 12061)
+  mischief = Mischief {
+    has_bad_workers: seed % 2 == 1,
+    has_slow_source: seed / 2 % 2 == 1,
+    has_careless_source: seed / 4 % 2 == 1,
+    has_slow_viewer: seed / 8 % 2 == 1,
+  }
+
+  var rng = random.new(seed)
+  var world = random_world(edit rng, max_length: [8, 25, 80][seed / 32 % 3])
+  world.mark(edit rng)
+  audit(world, mischief, edit rng, most_meddles: if seed / 16 % 2 == 1 { 6 } else { 0 })
 }
 
 // Each of these once had a drop with the wrong reason.

@@ -106,6 +106,14 @@ test "a plan isn't followed into the way of an essential frame that has come sin
   expect rig.outcomes_of(1) == [:shown]
 }
 
+test "an essential chain that can't keep up leaves the other workers to other streams" {
+  chain = List.filled_by(50, n => essential(40 * n, 100, if n == 0 { [] } else { [n - 1] }))
+  other = Recipe { length: 100, mean_cost: 10ms }.frames()
+  rig = played([chain, other], Settings { workers: 2, buffers: 12 })
+  expect rig.outcomes_of(1) == List.filled(100, Outcome.shown)
+  expect rig.outcomes_of(0)[49] == :late(5s - 49 * 40ms)
+}
+
 test "a short essential frame goes ahead of a long one that's due later" {
   expect played([[essential(200, 150)], [essential(100, 10)]]).tally() == Tally { shown: 2 }
 }

@@ -3,7 +3,8 @@ import framedrop { Frame, Packet, Problem, Settings, decode_order }
 import random { Rng }
 
 // A broadcast's packets as a careless source would send them: out of their usual order, with some
-// left out or spoiled, with uses that never come, and perhaps stopping early.
+// left out or spoiled, with uses that never come or aren't said to be essential, and perhaps
+// stopping early.
 pub fn careless_packets(
   edit rng: Rng,
   settings: Settings,
@@ -27,6 +28,7 @@ pub fn careless_packets(
   var offered = List<Packet>()
   for at, edit packet in packets {
     if rng.chance(overpromising) { packet.uses += rng.between(1, 2) }
+    if at % 7 == 3 { packet.is_for_essential = false }
     if rng.chance(0.1) { offered.push(spoiled(edit rng, settings, packet)) }
     if at < gaps_from or rng.chance(0.8) { offered.push(packet) }
   }
@@ -92,6 +94,7 @@ pub type Accepted {
   pub readonly packets: Map<Int, Packet> = Map(),
   pub readonly uses_left: Map<Int, Int> = Map(),  // only for those that have some
   pub readonly first: Size,
+  pub readonly has_marks: Bool = false,
   first_missing: Int,
 }
 
@@ -100,6 +103,7 @@ pub fn Accepted.new(first: Size = 0) -> Accepted { Accepted { first, first_missi
 pub fn Accepted.add(edit self, packet: Packet) {
   @uses_left = @uses_left_after(packet)
   @packets[packet.number] = packet
+  if packet.frame.is_essential or packet.is_for_essential { @has_marks = true }
   while @packets.has(@first_missing) { @first_missing += 1 }
 }
 

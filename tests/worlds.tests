@@ -27,6 +27,14 @@ pub fn random_world(edit rng: Rng, max_length: Size = 150) -> World {
   }
 }
 
+// Marks a few, some or all of the frames as essential.
+pub fn World.mark(edit self, edit rng: Rng) {
+  for edit frames in @broadcasts {
+    share = pick(edit rng, [0.0, 0.02, 0.1, 0.1, 0.4, 1.0])
+    for edit frame in frames { frame.is_essential = rng.chance(share) }
+  }
+}
+
 fn random_broadcast(edit rng: Rng, settings: Settings, max_length: Size) -> List<Frame> {
   typical_cost = pick(edit rng, [1ms, 10ms, 30ms, 90ms])
   var frames = List<Frame>(), display_at = pick(edit rng, [-1s, 0s, 100ms, 3s])
