@@ -35,7 +35,7 @@ type Lane {
   seen: Slots = no_slots,  // the frames that were waiting when the plan was made
   // those that could have been on time, with the workers to themselves
   reachable: Slots = no_slots,
-  blocked: Slots = no_slots,  // those that need a job that has stalled
+  blocked: Slots = no_slots,  // those that wait for a stall to end
   placed: Slots = no_slots,   // those that were dealt to a worker, even if they were then given up
   places: [Place; slot_count] = [Place {}; slot_count],
   cheapest: Slot = 0,           // the placed frame whose loss is in `losses`
@@ -96,7 +96,7 @@ pub fn Planner.plan(
     }))
 
     lane.seen = streams[index].waiting
-    lane.blocked = streams[index].dependents_of(streams[index].running_due_by(stalled_if_due_by))
+    lane.blocked = streams[index].blocked(stalled_if_due_by)
     lane.placed = no_slots
     for slot in lane.hoped_for.within(lane.seen).without(lane.reachable) {
       lane.blame(slot, streams[index].entries[slot].display_at - lane.outlook.cost(slot), shortage)

@@ -13,7 +13,7 @@ type Reservation {
   cost: Duration,
   earliest_start: Duration,  // if it and its references each had a worker at once
   due: Duration,             // when it has to be finished
-  is_blocked: Bool,          // whether it needs a job that has stalled, and so is dealt to nobody
+  is_blocked: Bool,          // whether it waits for a stall to end, and so is dealt to nobody
   latest_start: Duration = forever,
 }
 
@@ -143,7 +143,7 @@ fn wanted_by(
   stalled_if_due_by: Duration,
 ) -> List<Reservation> {
   protected = stream.protected()
-  blocked = stream.dependents_of(stream.running_due_by(stalled_if_due_by))
+  blocked = stream.blocked(stalled_if_due_by)
   var wanted = List<Reservation>(), ends = [now; slot_count], due = deadlines(stream)
   for slot in stream.queue {
     if not protected.has(slot) { continue }

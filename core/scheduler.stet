@@ -70,6 +70,8 @@ pub unique type Scheduler {
   // They can if they aren't needed until one worker could have done everything that's waiting.
   backlog_ends_at: Duration = forever,
   may_rest: Bool = true,
+  // whether the plan leaves out frames, to save buffers for other streams
+  holds_back: Bool = false,
 
   // Why the last call of `start` left a worker idle.
   resting_until: Duration = forever,  // there's nothing for it to do before this time
@@ -364,6 +366,7 @@ pub fn Scheduler.start(edit self, now: Duration) -> Job? {
   }
 
   @lacked_buffer = false
+  if @holds_back { @shortage.of_buffers_until = forever }
   if at is some(position) and now >= @bookings[position].not_before {
     return @begin(@bookings.remove(position).step, now)
   }
@@ -523,6 +526,7 @@ pub fn Scheduler.finish(edit self, take job: Job, now: Duration, succeeded: Bool
     @trusted_steps = 0
   }
 
+  if @holds_back { @may_rest = false }
   if succeeded { @pace.learn(job.cost, now - job.started_at) }
   @note_change(job.stream)
 }
@@ -672,6 +676,7 @@ fn Scheduler.plan_from(edit self, start: Duration, now: Duration) {
   @trusted_submits = @bookings.size
   @backlog_ends_at = max(@trusted_until, now) + @planner.backlog()
   @may_rest = true
+  @holds_back = @streams.any(stream => not stream.held_back(now - patience).is_empty())
   @has_spare_time = false
   @change_count = 0
   due = List.filled_by(@streams.size, index => @due_at(index))

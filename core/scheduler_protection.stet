@@ -14,9 +14,10 @@ fn Scheduler.expected_cost(self, step: Step) -> Duration {
 fn Scheduler.are_reservations_stale(self, chosen: Step?, now: Duration) -> Bool {
   good_until = @reserved.good_until(@settings.workers)
   step = chosen else {
-    // Jobs that ended early may have left a late frame far back in the queue.
-    is_idle = @idle_workers.size == @settings.workers and not @reserved.is_empty()
-    return (is_idle and @change_count > 0) or (good_until < forever and now >= good_until)
+    // Jobs that have ended may have left a late frame far back in the queue, or out of it.
+    has_waited = @change_count > 0 and (@holds_back or not @reserved.is_empty())
+    return (has_waited and @idle_workers.size == @settings.workers)
+      or (good_until < forever and now >= good_until)
   }
 
   // It would have to go before any newer frames anyway, if it's pressing and is due before them.

@@ -570,7 +570,7 @@ pub fn Stream.cost_from(self, slot: Slot) -> Duration {
 }
 
 // The running frames that were expected to have finished by this time.
-pub fn Stream.running_due_by(self, time: Duration) -> Slots {
+fn Stream.running_due_by(self, time: Duration) -> Slots {
   var due = no_slots
   for slot in copy @running {
     if @entries[slot].stage is :running(expected_end) and expected_end <= time { due.add(slot) }
@@ -597,6 +597,23 @@ pub fn Stream.protected(self) -> Slots { @with_needs(@essential.union(@promised(
 pub fn Stream.held_up(self) -> Slots {
   first = @protected().first_from(@head()) else return no_slots
   @submitted.after(first, @head())
+}
+
+// The frames that mustn't start yet, since they would wait for a protected frame that was due by
+// this time, and their stream has had its share of the pool. Or else it could freeze every other
+// stream.
+pub fn Stream.held_back(self, time: Duration) -> Slots {
+  first = @protected().first_from(@head()) else return no_slots
+  has_share = @ready.union(@running).size() >= @settings.buffers.ceil_div(@settings.streams)
+  if @entries[first].display_at > time or not has_share { return no_slots }
+  @waiting.after(first, @head()).without(@with_needs(Slots.of(first)))
+}
+
+// The frames for which there's no telling when they can start, if whatever was due by this time has
+// stalled.
+pub fn Stream.blocked(self, time: Duration) -> Slots {
+  stalled = @running_due_by(time).union(@held_back(time))
+  @dependents_of(stalled).union(stalled.within(@waiting))
 }
 
 // The frames that an essential frame may need, which hasn't been submitted yet.

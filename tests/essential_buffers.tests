@@ -117,3 +117,19 @@ test "a frame that can never have enough buffers doesn't cost another stream its
   rig = played([pair, hopeless, pair], Settings { workers: each(1, 3), buffers: 3 })
   expect rig.outcomes_of(1)[3] == no_buffer and rig.tally().dropped == 1
 }
+
+test "frames that wait for a slow essential one leave the other streams their share of the pool" {
+  (cost, overrun) = each((5ms, 5s), (5s, 0s))
+  var slow = Recipe { pattern: "I", length: 200, mean_cost: 5ms }.frames()
+  slow[20].cost = cost
+  for number in 20..200 by each(1, 500) { slow[number].is_essential = true }
+
+  other = Recipe { length: 200, mean_cost: 5ms }.frames()
+  var rig = playing([slow, other], Settings { workers: 3, buffers: 12 })
+  rig.overruns[(0, 20)] = overrun
+  rig.run_until(1h)
+
+  // Once the job has ended, at 5 s or so, the late essential frames after it come first.
+  expect rig.outcomes_of(1)[..120] == List.filled(120, Outcome.shown)
+  expect rig.outcomes_of(0)[20] is :late(_) and rig.outcomes_of(0)[199] is :shown
+}
