@@ -154,6 +154,7 @@ pub fn submit(pipeline: port Pipeline, packet: Packet) fails Refused | tasks.Can
 pub fn play<E>(pipeline: port Pipeline, broadcasts: [List<Frame>], show: fn(Report, [u8]?) fails E)
     fails E | Refused | tasks.CancelReason uses tasks {
   stream_count = pipeline.stream_count()
+  unsent = fill_windows(pipeline, broadcasts)
   (_, refusals) = tasks.all(
     () => present(pipeline, show),
     () => tasks.map_index(max(broadcasts.size, stream_count), stream => {
@@ -161,6 +162,7 @@ pub fn play<E>(pipeline: port Pipeline, broadcasts: [List<Frame>], show: fn(Repo
         pipeline,
         stream,
         if stream < broadcasts.size { broadcasts[stream][..] } else { [] },
+        unsent,
       )
       if stream < stream_count { pipeline.close(stream) }
       refusal
@@ -175,9 +177,36 @@ pub fn play<E>(pipeline: port Pipeline, broadcasts: [List<Frame>], show: fn(Repo
   }
 }
 
-fn submit_all(pipeline: port Pipeline, stream: Size, broadcast: [Frame]) -> Refused? {
+// If any frame is essential, this submits every stream's first window in one step, and returns
+// what's left of each. Or else a job could start just before the frame came that it should give way
+// to.
+fn fill_windows(pipeline: port Pipeline, broadcasts: [List<Frame>]) -> Map<Size, List<Packet>> {
+  var unsent = Map<Size, List<Packet>>()
+  if not broadcasts.any(broadcast => broadcast.any(frame => frame.is_essential)) { return unsent }
+
+  // What's refused here will be refused again in its turn.
+  for stream, broadcast in broadcasts {
+    unsent[stream] = decode_order(stream, broadcast) catch _ { continue }
+  }
+
+  window = pipeline.settings().window
+  counts = pipeline.offer_all(unsent.map((_, packets) => copy packets.first_items(window)))
+  for at, stream in unsent.keys() { unsent[stream].remove_range(0, counts[at]) }
+  unsent
+}
+
+fn submit_all(
+  pipeline: port Pipeline,
+  stream: Size,
+  broadcast: [Frame],
+  unsent: Map<Size, List<Packet>>,
+) -> Refused? {
   {
-    for packet in decode_order(stream, broadcast) { submit(pipeline, packet) }
+    if unsent.get(stream) is some(packets) {
+      for packet in packets { submit(pipeline, packet) }
+    } else {
+      for packet in decode_order(stream, broadcast) { submit(pipeline, packet) }
+    }
   } catch Refused(refused) {
     if refused.problem is not :stopped { return refused }
   }
@@ -226,6 +255,21 @@ internal fn Pipeline.offer(edit self, packet: Packet) -> Turn<()> fails Refused 
   if not @scheduler.submit(packet) { return :wait(@for_sources[packet.stream], forever) }
   @dispatch()
   :done
+}
+
+// Submits each list as far as a packet that's refused or finds no room, and returns how far that
+// is.
+internal fn Pipeline.offer_all(edit self, lists: [List<Packet>]) -> List<Size> uses Clock, tasks {
+  var counts = List<Size>.filled(lists.size, 0)
+  for at, packets in lists {
+    for packet in packets {
+      if not (@scheduler.submit(packet) catch _ { false }) { break }
+      counts[at] += 1
+    }
+  }
+
+  @dispatch()
+  counts
 }
 
 // An idle worker keeps its own timer for the next job, since the presenter may be busy in `show`.

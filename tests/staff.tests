@@ -6,7 +6,7 @@ import framedrop {
 import sim
 import tasks
 import ../samples/broadcasts { Recipe }
-import ./by_hand { frame, stopped }
+import ./by_hand { essential, frame, stopped }
 
 locked port Previews = framedrop.Pipeline
 
@@ -346,4 +346,89 @@ test "when several staff switch one stream at once, each frame is reported once,
   })
 
   expect Screen.all().map(report => (report.preview, report.number)) == Ledger.all().sorted()
+}
+
+test "a seek's essential frame is waited for, and a seek marks nothing by itself" {
+  sim.set_max_delay(0ms)
+  is_essential = each(true, false)
+  var broadcast = List.filled_by(50, number => frame(40 * number, 100))
+  broadcast[20].is_essential = is_essential
+  with Previews = framedrop.Pipeline(Settings { ..small, stays_open: true }, picture_bytes: 0) {
+    threads(3, part => match part {
+      0 => framedrop.present(Previews, (report, picture) => {
+        if report.number == 20 {
+          expect (picture is not none) == is_essential
+          expect Previews.now() == if is_essential { 1100ms } else { 1s }
+        }
+
+        Screen.add(report)
+      })
+      1 => work()
+      else => {
+        sleep_until(1s)
+        _ = framedrop.seek(Previews, 0, broadcast, wanted: 20, begins_at: 1s)
+        sleep_until(5s)
+        Previews.end()
+      }
+    })
+  }
+
+  expect seen()[0] == (1, 20, if is_essential { :late(100ms) } else { :dropped(:too_late) })
+}
+
+test "`play` starts no job before it has seen the essential frames that it would make late" {
+  sim.set_max_delay(0ms)
+  broadcasts: List<List<Frame>> =
+    each([[frame(100, 90), essential(140, 90)], []], [[frame(100, 90)], [essential(140, 90)]])
+
+  with Previews = framedrop.Pipeline(Settings { ..small, streams: 2 }, picture_bytes: 0) {
+    threads(2, part => if part == 0 {
+      work()
+    } else {
+      framedrop.play(Previews, broadcasts, (report, _) => Screen.add(report))
+    })
+  }
+
+  expect Screen.all().map(report => report.outcome) == [:dropped(:overload), :shown]
+}
+
+test "a marked broadcast that's refused ends there, and the others play on" {
+  sim.set_max_delay(0ms)
+  (bad, problem, shown): (Frame, framedrop.Problem, Int) =
+    each((frame(140, -1), :negative_cost, 1), (frame(140, 1, [1]), :circular_reference, 0))
+
+  with Previews = framedrop.Pipeline(Settings { ..small, streams: 2, window: 4 }, 0) {
+    threads(2, part => if part == 0 {
+      work()
+    } else {
+      expect framedrop.play(Previews, [[essential(100, 1), bad], stills(50)], (report, _) => {
+        Screen.add(report)
+      }) fails Refused { stream: 0, number: 1, problem }
+    })
+  }
+
+  expect tally_of(0) == Tally { shown } and tally_of(1) == Tally { shown: 50 }
+}
+
+test "when several staff seek to essential frames at once, under overload, each gets theirs" {
+  sim.set_max_delay(2ms)
+  var broadcast = Recipe { length: 18, mean_cost: 40ms }.frames()
+  broadcast[7].is_essential = true
+  settings = Settings { streams: 3, workers: 2, buffers: each(3, 18), window: 4, stays_open: true }
+  simulate(only: [], () => {
+    with Previews = framedrop.Pipeline(settings, picture_bytes: 0) {
+      threads(7, part => match part {
+        0..=2 => _ = framedrop.seek(Previews, part, broadcast, 7, begins_at: Previews.now())
+        3 | 4 => work()
+        5 => present()
+        else => {
+          sleep_until(1m)
+          Previews.end()
+        }
+      })
+    }
+  })
+
+  wanted = Tally.of(Screen.all().filter(report => report.number == 7))
+  expect wanted.shown + wanted.late == 3
 }
