@@ -13,18 +13,21 @@ fn Scheduler.expected_cost(self, step: Step) -> Duration {
 // Whether the reservations have to be made again, before this frame is started or none is.
 fn Scheduler.are_reservations_stale(self, chosen: Step?, now: Duration) -> Bool {
   good_until = @reserved.good_until(@settings.workers)
-  step = chosen else {
-    // Jobs that have ended may have left a late frame far back in the queue, or out of it.
-    has_waited = @change_count > 0 and (@holds_back or not @reserved.is_empty())
-    return (has_waited and @idle_workers.size == @settings.workers)
-      or (good_until < forever and now >= good_until)
-  }
+  step =
+    chosen else return (good_until < forever and now >= good_until) or @may_have_missed_a_frame()
 
   // It would have to go before any newer frames anyway, if it's pressing and is due before them.
   (start, cost) = (@reserved.latest_start(step), @expected_cost(step))
   good_until < forever
     and now + cost > good_until
     and (now < start or start + cost > @reserved.unplanned_from)
+}
+
+// Jobs that have ended may have left a late frame far back in the reservations, or out of them.
+// That only calls for a plan if nothing else is going on, which would lead to one.
+fn Scheduler.may_have_missed_a_frame(self) -> Bool {
+  if @change_count == 0 or @idle_workers.size < @settings.workers { return false }
+  @holds_back or (not @reserved.is_empty() and (@pool.free_count() > 0 or @is_jammed()))
 }
 
 // Whether starting a frame now would be in a protected frame's way.

@@ -46,3 +46,20 @@ test "sixteen times the streams take about the same work for each frame" (
   cheap = Share { pattern: patterns[cheap_kind], count: 8, percent: cheap_percent }
   expect steps_per_frame([dear, Share { ..cheap, count: 128 }]) < 3 * steps_per_frame([dear, cheap])
 }
+
+test "essential frames take little work for each, whether or not they can all be on time" {
+  (percent, gap) = each((90, 1), (150, 25), (600, 25))
+  steps = [8, 128].map(count => {
+    recipe = Recipe { length: 72, mean_cost: 40ms * percent / (100 * count), variation: 0.3 }
+    var played = recipe.broadcasts(count)
+    for stream, edit frames in played {
+      for number, edit frame in frames { frame.is_essential = (number + stream) % gap == 0 }
+    }
+
+    before = steps_so_far()
+    reports = rehearse(Settings { streams: count, workers: 1, buffers: 6 * count }, played)
+    (steps_so_far() - before) / reports.size
+  })
+
+  expect steps[1] < 3 * steps[0]
+}

@@ -41,7 +41,20 @@ test "every call returns, in any order and at any time, and the end can still be
   seed: u64,
 ) {
   var rng = random.new(seed)
-  World { settings, broadcasts } = extreme_world(edit rng)
+  call_at_random(extreme_world(edit rng), edit rng)
+}
+
+test "so it is with essential frames" (seed: u64) {
+  var rng = random.new(seed)
+  var world = extreme_world(edit rng)
+  world.mark(edit rng)
+  expect rehearse(world.settings, world.broadcasts).size
+    == world.broadcasts.sum(frames => frames.size)
+  call_at_random(world, edit rng)
+}
+
+fn call_at_random(world: World, edit rng: Rng) {
+  World { settings, broadcasts } = world
   var scheduler = Scheduler(settings), jobs = List<Job>(), lent = List<Delivery>()
   var unsent = List.filled_by(broadcasts.size, n => Deque.of(decode_order(n, broadcasts[n])))
   var now = 0s, unreported = 0
