@@ -89,6 +89,7 @@ pub unique type Scheduler {
   claim @streams.size == @settings.streams
   claim every index, stream in @streams { stream.index == index and stream.is_valid() }
   claim every stream in @streams { stream.settings == @settings and stream.has_sound_ledger() }
+  claim every stream in @streams { stream.has_sound_marks() }
   claim every stream in @streams {
     if stream.is_stopped { stream.is_over() }
   }
@@ -116,7 +117,7 @@ pub unique type Scheduler {
   }
   claim every method except [seek, switch_to] { @has_no_new_seeks(old self) }
   claim every method except [deliver, take_due] { @has_same_reports(old self, but_for: none) }
-  claim every method except [start, begin, finish, deliver, take_due, release] {
+  claim every method except [start, start_planned, begin, finish, deliver, take_due, release] {
     @has_same_loans(old self)
   }
   claim every method except [end] { @is_ending == old @is_ending }
@@ -129,9 +130,23 @@ pub unique type Scheduler {
     seek,
     switch_to,
     start,
+    start_planned,
+    reclaim_buffer,
     begin,
     finish,
   ] { @has_only_dropped(old self, but_for: none) }
+  // Only a stop, a failed job or a deadlock can cost an essential frame that's been accepted.
+  claim every method except [
+    stop,
+    stop_stream,
+    end,
+    open,
+    seek,
+    switch_to,
+    finish,
+    start,
+    reclaim_buffer,
+  ] { @has_spared_essentials(old self) }
 
 pub fn Scheduler.new(settings: Settings) -> Scheduler {
   claim every stream in result.streams { stream.packets.is_empty() and not stream.is_closed }
@@ -340,10 +355,14 @@ pub fn Scheduler.free_buffers(self) -> Size { @pool.free_count() }
 // call that changes the scheduler, even a `deliver` that returned none.
 pub fn Scheduler.start(edit self, now: Duration) -> Job? {
   claim if result is some(job) {
-    @has_started(old self, job) and @is_safe_to_overwrite(old self, job.output)
+    @has_started(old self, job)
+      and @has_only_discarded(old self, but_for: (job.stream, job.number))
+      and @is_safe_to_overwrite(old self, job.output)
   } else {
-    @has_only_dropped(old self, but_for: none) and @has_same_loans(old self)
+    @has_only_discarded(old self, but_for: none) and @has_same_loans(old self)
   }
+
+  claim @has_spared_essentials(old self) or (old self).is_out_of_buffers()
 
   // Nor is a job ever told to write over one of its own references.
   claim if result is some(job) { @was_misused or not job.inputs.has(job.output) }
@@ -353,6 +372,19 @@ pub fn Scheduler.start(edit self, now: Duration) -> Job? {
   if @idle_workers.is_empty() { return none }
   if @is_plan_used_up() or @is_jammed() != @was_jammed { @replan(now) }
   if @pool.free_count() == 0 { @reclaim_buffer(now) }
+  @start_planned(now)
+}
+
+fn Scheduler.start_planned(edit self, now: Duration) -> Job? {
+  claim if result is some(job) {
+    @has_started(old self, job)
+      and @has_only_dropped(old self, but_for: (job.stream, job.number))
+      and @is_safe_to_overwrite(old self, job.output)
+      and (@was_misused or not job.inputs.has(job.output))
+  } else {
+    @has_only_dropped(old self, but_for: none) and @has_same_loans(old self)
+  }
+
   if @pool.free_count() == 0 {
     @lacked_buffer = true
     @shortage.of_buffers_until = forever
@@ -461,6 +493,7 @@ fn Scheduler.find_startable(edit self, now: Duration) -> Int? {
 fn Scheduler.begin(edit self, step: Step, now: Duration) -> Job {
   proved require @is_startable(step)
   claim @has_started(old self, result) and @is_safe_to_overwrite(old self, result.output)
+  claim @has_only_dropped(old self, but_for: (result.stream, result.number))
   claim @was_misused or not result.inputs.has(result.output)
 
   worker = @idle_workers.pop() else panic("there's an idle worker")
@@ -496,6 +529,7 @@ fn Scheduler.begin(edit self, step: Step, now: Duration) -> Job {
 pub fn Scheduler.finish(edit self, take job: Job, now: Duration, succeeded: Bool = true) {
   claim @has_only_dropped(old self, but_for: (job.stream, job.number))
   claim @has_finished(old self, job, succeeded)
+  claim if succeeded { @has_spared_essentials(old self) }
   claim if not @is_playing(job.stream, job.preview) { identical(@streams, old @streams) }
   claim @has_taken_back(old self, job.loan())
 
@@ -602,8 +636,6 @@ pub fn Scheduler.release(edit self, take delivery: Delivery) {
 // Deals with a frame that isn't ready at its display time. It's dropped, unless a fresh plan finds
 // that it's still worth waiting for.
 fn Scheduler.handle_overdue(edit self, step: Step, now: Duration) {
-  require not @is_protected(step)
-
   is_given_up = @planner.verdict(step) is :unwanted
     and not @has_spare_time
     and (not @was_jammed or @is_jammed())
@@ -614,7 +646,7 @@ fn Scheduler.handle_overdue(edit self, step: Step, now: Duration) {
     if @planner.reason(step) is :too_late and not @idle_workers.is_empty() { @pace.doubt() }
   }
 
-  @streams[step.stream].drop(step.slot, @planner.reason(step), edit @pool)
+  @streams[step.stream].shed(step.slot, @planner.reason(step), edit @pool)
   @note_change(step.stream)
 }
 
@@ -654,7 +686,7 @@ fn Scheduler.replan(edit self, now: Duration) {
 // Drops those of these frames that are waiting, so that they hold no buffer.
 fn Scheduler.drop_users(edit self, index: Size, users: Slots) {
   for slot in copy users {
-    if @streams[index].waiting.has(slot) { @streams[index].drop(slot, :no_buffer, edit @pool) }
+    if @streams[index].waiting.has(slot) { @streams[index].shed(slot, :no_buffer, edit @pool) }
   }
 }
 

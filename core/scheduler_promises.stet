@@ -40,6 +40,11 @@ pub proof fn a_drop_takes_all_that_needs_it(scheduler: Scheduler) {
   }
 }
 
+// A picture is only discarded if no job was ever started from it.
+pub proof fn no_work_is_spent_on_a_broken_chain(scheduler: Scheduler) {
+  claim every each in scheduler.streams { each.wastes_no_work() }
+}
+
 // A buffer has a hold on it for as long as it's in use, and no longer.
 pub proof fn buffers_are_held_while_in_use(scheduler: Scheduler, buffer: Buffer) {
   require not scheduler.was_misused
@@ -139,6 +144,11 @@ spec fn Scheduler.is_startable(self, step: Step) -> Bool {
     and stream.entries[step.slot].needs.is_empty()
 }
 
+// No job or delivery is out, which could give a buffer back, and none is free.
+spec fn Scheduler.is_out_of_buffers(self) -> Bool {
+  @idle_workers.size == @settings.workers and @lent_count == 0 and @pool.free_count() == 0
+}
+
 spec fn Scheduler.is_playing(self, index: Size, preview: Size) -> Bool {
   @streams.get(index) is some(stream) and stream.preview == preview and not stream.is_stopped
 }
@@ -213,7 +223,6 @@ spec fn Scheduler.has_started(self, before: Scheduler, job: Job) -> Bool {
     and was.stage_of(job.number) is :waiting
     and stream.stage_of(job.number) is :running(_)
     and was.are_pictures_for(job.number, job.inputs)
-    and @has_only_dropped(before, but_for: (job.stream, job.number))
     and @has_lent(before, job.loan())
 }
 
@@ -277,6 +286,21 @@ spec fn Scheduler.has_only_dropped(self, before: Scheduler, but_for: (Size, Size
         or stream.is_same_or_dropped(before.streams[index], number)
     }
   }
+}
+
+// The same, except that an ordinary frame that was ready may have been dropped too.
+spec fn Scheduler.has_only_discarded(self, before: Scheduler, but_for: (Size, Size)?) -> Bool {
+  @streams.size == before.streams.size and every index, stream in @streams {
+    every number: Int {
+      (but_for is some((its_stream, its_number)) and index == its_stream and number == its_number)
+        or stream.is_same_or_discarded(before.streams[index], number)
+    }
+  }
+}
+
+spec fn Scheduler.has_spared_essentials(self, before: Scheduler) -> Bool {
+  @streams.size == before.streams.size
+    and every index, stream in @streams { stream.has_spared_essentials(before.streams[index]) }
 }
 
 spec fn Scheduler.has_same_loans(self, before: Scheduler) -> Bool {

@@ -88,6 +88,10 @@ fn Scheduler.give_up_if_stuck(edit self, now: Duration) {
 
 // Frees a buffer at the least loss, if a protected frame has to start now.
 fn Scheduler.reclaim_buffer(edit self, now: Duration) {
+  proved require @pool.free_count() == 0
+  claim @has_only_discarded(old self, but_for: none)
+  claim @has_spared_essentials(old self) or (old self).is_out_of_buffers()
+
   if @are_reservations_stale(none, now) { @replan(now) }
   if @due_reservation(now) is none { return }
   if @change_count > 0 { @replan(now) }
@@ -95,7 +99,12 @@ fn Scheduler.reclaim_buffer(edit self, now: Duration) {
 
   if @planner.cheapest_buffer(@streams, @pool, may_discard: true) is some((index, frames)) {
     @drop_users(index, frames)
-    for slot in frames.within(@streams[index].ready) { @streams[index].discard(slot, edit @pool) }
+    prove @has_spared_essentials(old self)
+    if frames.within(@streams[index].ready).first_from(0) is some(slot) {
+      @streams[index].discard(slot, edit @pool)
+    }
+
+    prove @has_spared_essentials(old self)
     @note_change(index)
   } else if @deadlocked_stream() is some(index) {
     @streams[index].drop(@streams[index].head(), :no_buffer, edit @pool)
@@ -107,6 +116,8 @@ fn Scheduler.reclaim_buffer(edit self, now: Duration) {
 // a packet can be counted on to free any. This then returns the stream that has to lose that frame,
 // which is the one that needs the most.
 fn Scheduler.deadlocked_stream(self) -> Size? {
+  claim if result is not none { @is_out_of_buffers() }
+
   if not @is_jammed() { return none }
 
   var loser: Size? = none, most = 0

@@ -45,11 +45,23 @@ pub fn Slots.remove(edit self, slot: Slot) {
   @bits &= ~(u64(1) << slot)
 }
 
-pub fn Slots.union(self, other: Slots) -> Slots { Slots { bits: @bits | other.bits } }
+pub fn Slots.union(self, other: Slots) -> Slots {
+  claim every slot in 0..slot_count { result.has(slot) == (@has(slot) or other.has(slot)) }
 
-pub fn Slots.within(self, other: Slots) -> Slots { Slots { bits: @bits & other.bits } }
+  Slots { bits: @bits | other.bits }
+}
 
-pub fn Slots.without(self, other: Slots) -> Slots { Slots { bits: @bits & ~other.bits } }
+pub fn Slots.within(self, other: Slots) -> Slots {
+  claim every slot in 0..slot_count { result.has(slot) == (@has(slot) and other.has(slot)) }
+
+  Slots { bits: @bits & other.bits }
+}
+
+pub fn Slots.without(self, other: Slots) -> Slots {
+  claim every slot in 0..slot_count { result.has(slot) == (@has(slot) and not other.has(slot)) }
+
+  Slots { bits: @bits & ~other.bits }
+}
 
 pub fn Slots.differing_from(self, other: Slots) -> Slots { Slots { bits: @bits ^ other.bits } }
 

@@ -2,7 +2,7 @@
 // keeps the pipeline's promises about references, buffers and order, whichever frames its caller
 // starts or drops.
 
-part stream_demand, stream_invariants, stream_ledger, stream_promises
+part stream_demand, stream_invariants, stream_ledger, stream_marks, stream_promises
 
 import ./frames { Packet, Problem, Refused }
 import ./pool { Buffer, Pool }
@@ -69,6 +69,7 @@ pub type Stream {
   // The current preview's history, which only proofs can read.
   pub readonly packets: ProofOnly<SpecMap<Int, Packet>> = proof_only(SpecMap()),  // all it accepted
   stages: ProofOnly<SpecMap<Int, Stage>> = proof_only(SpecMap()),
+  started: ProofOnly<SpecSet<Int>> = proof_only(SpecSet()),
   pub readonly reports: ProofOnly<List<Report>> = proof_only([]),
 
   // The same for the previews before it, and all the reports that the caller has been given.
@@ -85,6 +86,7 @@ pub fn Stream.new(index: Size, settings: Settings, first: Size = 0) -> Stream {
     and result.taken == []
     and result.reports == []
   claim every buffer: Buffer { result.holds_on(buffer) == 0 }
+  claim result.has_sound_marks()
 
   Stream { index, settings, first, next: first, entries: List.filled(slot_count, Entry {}) }
 }
@@ -104,6 +106,8 @@ pub fn Stream.submit(edit self, packet: Packet, edit pool: Pool) -> Bool fails R
   proved require @is_valid()
   claim @is_valid() and @is_over() == (old self).is_over()
   claim @has_balanced(old self, pool, old pool, lent: [])
+  claim if (old self).has_sound_marks() { @has_sound_marks() }
+  claim @has_spared_essentials(old self)
   claim every number: Int {
     number == packet.number or @is_same_or_dropped(old self, number)
   }
@@ -275,6 +279,7 @@ fn Stream.is_in_order(self, slot: Slot, display_at: Duration) -> Bool {
 pub fn Stream.close(edit self, edit pool: Pool) {
   proved require @is_valid()
   claim @is_valid() and @is_closed and if (old self).is_over() { @is_over() }
+  claim if (old self).has_sound_marks() { @has_sound_marks() }
   claim every number: Int { @stage_of(number) == (old self).stage_of(number) }
   claim @has_balanced(old self, pool, old pool, lent: [])
 
@@ -292,6 +297,7 @@ pub fn Stream.stop(edit self, now: Duration, edit pool: Pool) {
   claim every number: Int { @is_same_or_dropped(old self, number) }
   claim @has_balanced(old self, pool, old pool, lent: [])
   claim if (old self).is_done() { @is_done() }
+  claim if (old self).has_sound_marks() { @has_sound_marks() }
 
   @close(edit pool)
   @is_stopped = true
@@ -302,6 +308,7 @@ fn Stream.stop_next(edit self, now: Duration, edit pool: Pool) {
   proved require @is_valid() and @has_sound_ledger() and @is_stopped and @is_closed
   proved require not @submitted.is_empty()
   claim @is_valid() and @has_sound_ledger()
+  claim if (old self).has_sound_marks() { @has_sound_marks() }
   claim every number: Int { @is_same_or_dropped(old self, number) }
   claim @has_balanced(old self, pool, old pool, lent: [])
 
@@ -321,7 +328,7 @@ fn Stream.stop_next(edit self, now: Duration, edit pool: Pool) {
 pub fn Stream.open(edit self, first: Size) {
   proved require @is_valid() and @has_sound_ledger() and @is_over()
   claim @is_valid() and @has_sound_ledger() and @follows(old self) and @packets.is_empty()
-  claim not @is_closed and @has_same_holds(old self)
+  claim not @is_closed and @has_same_holds(old self) and @has_sound_marks()
 
   proof holds_nothing_once_over(self)
   proof counts_add_up(self)
@@ -369,6 +376,7 @@ pub fn Stream.start(
   proved require @is_valid() and @waiting.has(slot) and @entries[slot].needs.is_empty()
   claim @is_valid() and @is_over() == (old self).is_over()
   claim @has_moved_only(old self, slot, :running(expected_end))
+  claim if (old self).has_sound_marks() { @has_sound_marks() }
   claim (old self).are_pictures_for(old @number_in(slot), result)
   claim @has_balanced(old self, pool, old pool, lent: result) and @has_no_new_holds(old self)
 
@@ -385,6 +393,11 @@ pub fn Stream.start(
 }
 
 fn Stream.note_uses(edit self, slot: Slot) {
+  claim @started == (old @started).with_key(@number_in(slot))
+  claim every other in 0..slot_count { @used.has(other) or not (old @used).has(other) }
+  claim every number in @entries[slot].references { number < @next or @used.has(slot_of(number)) }
+
+  @started = proof_only(@started.with_key(@number_in(slot)))
   for number in @entries[slot].references {
     if number >= @next { @used.add(slot_of(number)) }
   }
@@ -411,6 +424,7 @@ pub fn Stream.finish(edit self, slot: Slot, buffer: Buffer, edit pool: Pool) {
   proved require @is_valid()
   claim @is_valid() and @is_over() == (old self).is_over()
   claim @has_moved_only(old self, slot, :ready(buffer))
+  claim if (old self).has_sound_marks() { @has_sound_marks() }
   claim @has_balanced(old self, pool, old pool, lent: [])
 
   pool.hold(buffer)
@@ -449,10 +463,34 @@ fn Stream.free_dependents(edit self, slot: Slot) {
   }
 }
 
-// Drops an unfinished frame, and everything that needs it.
-pub fn Stream.drop(edit self, slot: Slot, reason: Reason, edit pool: Pool) {
+// Drops an unfinished frame that isn't protected, and so takes no essential one with it.
+pub fn Stream.shed(edit self, slot: Slot, reason: Reason, edit pool: Pool) {
+  require @waiting.has(slot) or @running.has(slot)
+  proved require @is_valid() and @has_sound_marks() and reason is not :lost_reference(_)
+  claim @is_valid() and @has_sound_marks() and @is_over() == (old self).is_over()
+  claim @has_dropped(old self, old @number_in(slot), reason) and @has_spared_essentials(old self)
+  claim @has_balanced(old self, pool, old pool, lent: [])
+
+  protected = @protected()
+  if protected.has(slot) { panic("a protected frame is waited for") }
+  @drop(slot, reason, edit pool, spared: proof_only(protected))
+}
+
+fn no_frames() -> ProofOnly<Slots> { proof_only(no_slots) }
+
+// Drops an unfinished frame, and everything that needs it, which is none of those to be `spared`.
+pub fn Stream.drop(
+  edit self,
+  slot: Slot,
+  reason: Reason,
+  edit pool: Pool,
+  spared: ProofOnly<Slots> = no_frames(),
+) {
   require @waiting.has(slot) or @running.has(slot)
   proved require @is_valid() and reason is not :lost_reference(_)
+  proved require @has_all_needs(spared) and not spared.has(slot)
+  claim @has_left_alone(old self, spared)
+  claim if (old self).has_sound_marks() { @has_sound_marks() }
   claim @is_valid() and @is_over() == (old self).is_over()
   claim @has_dropped(old self, old @number_in(slot), reason)
   claim @has_balanced(old self, pool, old pool, lent: [])
@@ -462,11 +500,15 @@ pub fn Stream.drop(edit self, slot: Slot, reason: Reason, edit pool: Pool) {
   while broken.next() is some(lost) {
     invariant @is_spreading_drop(broken, none) and @is_over() == (old self).is_over()
     invariant @has_dropped(old self, old @number_in(slot), reason)
+    invariant @has_all_needs(spared) and @has_left_alone(old self, spared)
+    invariant every other in 0..slot_count { not (broken.has(other) and spared.has(other)) }
 
     for dependent in copy @entries[lost].dependents {
       invariant @is_spreading_drop(broken, lost) and @is_over() == (old self).is_over()
       invariant @has_dropped(old self, old @number_in(slot), reason)
       invariant every other in 0..slot_count { _rest.has(other) == @needs(other, lost) }
+      invariant @has_all_needs(spared) and @has_left_alone(old self, spared)
+      invariant every other in 0..slot_count { not (broken.has(other) and spared.has(other)) }
 
       prove @stage_of(@number_in(dependent)) is :waiting
       @drop_alone(dependent, :lost_reference(@number_in(lost)), edit pool)
@@ -477,9 +519,23 @@ pub fn Stream.drop(edit self, slot: Slot, reason: Reason, edit pool: Pool) {
 
 // Drops a ready frame that no frame is waiting for, and frees its buffer.
 pub fn Stream.discard(edit self, slot: Slot, edit pool: Pool) {
-  require @spare().has(slot)
+  require @ready.has(slot), not @used.has(slot), not @essential.has(slot)
+  proved require @is_valid() and @has_sound_marks()
+  claim @is_valid() and @has_sound_marks() and @is_over() == (old self).is_over()
+  claim @has_moved_only(old self, slot, :dropped(:no_buffer)) and @has_spared_essentials(old self)
+  claim every number: Int { @is_same_or_discarded(old self, number) }
+  claim @has_balanced(old self, pool, old pool, lent: [])
 
   :ready(buffer) = @entries[slot].stage else panic("a spare frame is ready")
+  spec number = @number_in(slot)
+  prove @stage_of(number) == :ready(buffer) and number >= @next and number % slot_count == slot
+  prove not @is_essential(number)
+  prove every other: Int {
+    not (@started.has(other) and @references_of(other).has(number))
+  }
+
+  proof is_remembered_while_needed(self, number)
+  prove @picture_of(number) is none or @picture_of(number) == :held(buffer)
   if edit @references.get(@number_in(slot)) is some(reference) {
     if reference.uses_waiting > 0 { panic("its users have been dropped") }
     reference.picture = :lost
@@ -488,6 +544,22 @@ pub fn Stream.discard(edit self, slot: Slot, edit pool: Pool) {
 
   pool.release(buffer)
   @set_stage(slot, :dropped(:no_buffer))
+
+  prove @has_moved_only(old self, slot, :dropped(:no_buffer))
+  prove (old self).uses_in_ring(number) == 0
+  prove every other in 0..slot_count {
+    @entries[other].stage is not :waiting or not @entries[other].references.has(number)
+  }
+
+  prove @has_sound_ring()
+  prove @has_sound_reports()
+  prove @has_sound_pictures()
+  prove @has_sound_links()
+  prove @has_true_reasons()
+  prove @starts_after_references()
+  prove @is_sound()
+  prove @has_sound_uses()
+  prove every other in 0..slot_count { @awaits_references(other) and @has_no_orphans(other) }
 }
 
 fn Stream.drop_alone(edit self, slot: Slot, reason: Reason, edit pool: Pool) {
@@ -591,7 +663,14 @@ pub fn Stream.dependents_of(self, frames: Slots) -> Slots {
 }
 
 // The unfinished frames that overload mustn't cost: essential ones, and all that those need.
-pub fn Stream.protected(self) -> Slots { @with_needs(@essential.union(@promised())) }
+pub fn Stream.protected(self) -> Slots {
+  claim @has_all_needs(result)
+  claim every slot in 0..slot_count {
+    if @essential.has(slot) and (@waiting.has(slot) or @running.has(slot)) { result.has(slot) }
+  }
+
+  @with_needs(@essential.union(@promised()))
+}
 
 // The frames that can't be reported until a protected one has been finished.
 pub fn Stream.held_up(self) -> Slots {
@@ -621,9 +700,23 @@ pub fn Stream.promised(self) -> Slots { @for_essential.within(@awaited) }
 
 // Those of these frames that are unfinished, and all that they're waiting for, directly or not.
 pub fn Stream.with_needs(self, frames: Slots) -> Slots {
+  claim @has_all_needs(result)
+  claim every slot in 0..slot_count {
+    if frames.has(slot) and (@waiting.has(slot) or @running.has(slot)) { result.has(slot) }
+  }
+
   var found = frames.within(@waiting.union(@running))
   var unvisited = copy found
   while unvisited.next() is some(slot) {
+    invariant every other in 0..slot_count {
+      (if frames.has(other) and (@waiting.has(other) or @running.has(other)) { found.has(other) })
+        and every needed in 0..slot_count {
+          if found.has(other) and @needs(other, needed) {
+            unvisited.has(other) or found.has(needed)
+          }
+        }
+    }
+
     unvisited = unvisited.union(@entries[slot].needs.without(found))
     found = found.union(@entries[slot].needs)
   }
@@ -669,6 +762,7 @@ pub fn Stream.deliver(edit self, now: Duration) -> (Report, Buffer?)? {
   proved require @is_valid()
   claim @is_valid() and if (old self).is_over() { @is_over() }
   claim if (old self).has_sound_ledger() { @has_sound_ledger() }
+  claim if (old self).has_sound_marks() { @has_sound_marks() }
   claim every number: Int { @stage_of(number) == (old self).stage_of(number) }
   claim if result is some((report, picture)) {
     @has_delivered(old self, report, picture)
@@ -713,6 +807,7 @@ fn Stream.move_on(edit self, report: Report) {
   proved require @is_valid() and @entries[@head()].stage is :ready(_) | :dropped(_)
   proved require report.number == @next and @is_outcome_for(report)
   claim @is_valid() and @reports == old @reports + [report]
+  claim if (old self).has_sound_marks() { @has_sound_marks() }
   claim every number: Int { @stage_of(number) == (old self).stage_of(number) }
   claim every buffer: Buffer {
     @holds_on(buffer)
