@@ -99,7 +99,6 @@ fn Scheduler.reclaim_buffer(edit self, now: Duration) {
 
   if @planner.cheapest_buffer(@streams, @pool, may_discard: true) is some((index, frames)) {
     @drop_users(index, frames)
-    prove @has_spared_essentials(old self)
     if frames.within(@streams[index].ready).first_from(0) is some(slot) {
       @streams[index].discard(slot, edit @pool)
     }

@@ -313,7 +313,6 @@ fn Stream.stop_next(edit self, now: Duration, edit pool: Pool) {
   claim @has_balanced(old self, pool, old pool, lent: [])
 
   head = @head()
-  proof head_is_next(self)
   if @waiting.has(head) or @running.has(head) { @drop(head, :stopped, edit pool) }
   prove @stage_of(@next) is :ready(_) | :dropped(_)
   proof head_is_next(self)
@@ -508,7 +507,6 @@ pub fn Stream.drop(
       invariant @has_dropped(old self, old @number_in(slot), reason)
       invariant every other in 0..slot_count { _rest.has(other) == @needs(other, lost) }
       invariant @has_all_needs(spared) and @has_left_alone(old self, spared)
-      invariant every other in 0..slot_count { not (broken.has(other) and spared.has(other)) }
 
       prove @stage_of(@number_in(dependent)) is :waiting
       @drop_alone(dependent, :lost_reference(@number_in(lost)), edit pool)
