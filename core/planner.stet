@@ -180,10 +180,14 @@ fn Planner.place(edit self, step: Step, position: Size) {
 // it may well make cheaper ones pointless, so it then takes back each that there's room for.
 fn Planner.make_room(edit self, streams: [Stream], step: Step) {
   needed_by = @latest_start(step)
-  var tried = List<Trial>()
+  var tried = List<Trial>(), sufferer = step.slot
   while not @fits(step) {
+    // A trial can leave it with only its reserved start, and excusing that would change nothing.
     outlook = @lanes[step.stream].outlook
-    sufferer = outlook.first_to_suffer(streams[step.stream], step.slot)
+    if not outlook.is_reserved(step.slot) {
+      sufferer = outlook.first_to_suffer(streams[step.stream], step.slot)
+    }
+
     own_loss = loss_of(streams[step.stream], outlook, sufferer)
     victim = @cheapest_placed(streams, own_loss) else {
       for trial in tried { @take_back(streams, trial) }

@@ -114,6 +114,13 @@ test "an essential chain that can't keep up leaves the other workers to other st
   expect rig.outcomes_of(0)[49] == :late(5s - 49 * 40ms)
 }
 
+// Doing without frame 0 leaves frame 2 with no deadline to be excused from, and still no room.
+test "a plan ends, though an ordinary frame hurries an essential one that's behind another" {
+  hurried: List<Frame> = [frame(0, 100), frame(125, 1, [0, 2]), essential(160, 10)]
+  rig = played([hurried, [frame(300, 200), essential(2000, 1, [0])]])
+  expect rig.outcomes_of(0)[2] == :shown and rig.outcomes_of(1)[1] == :shown
+}
+
 test "a short essential frame goes ahead of a long one that's due later" {
   expect played([[essential(200, 150)], [essential(100, 10)]]).tally() == Tally { shown: 2 }
 }
