@@ -142,8 +142,9 @@ pub fn Outlook.latest_start(self, slot: Slot) -> Duration { @timings[slot].lates
 pub fn Outlook.most_urgent(self, among: Slots) -> Slot? {
   var others = among.within(@wanted)
   var best = try others.next()
+  var soonest = @latest_start(best)
   while others.next() is some(slot) {
-    if @latest_start(slot) < @latest_start(best) { best = slot }
+    if @latest_start(slot) < soonest { (best, soonest) = (slot, @latest_start(slot)) }
   }
 
   best
