@@ -32,7 +32,7 @@
 - Otherwise a running frame is waited for, so a `prepare` that never returns stalls its stream. Once a job has overrun by 20 ms, the frames that need it are left out of plans, so other streams go on with the workers that are left.
 - A stream waits for a frame number that's missing. Closing the stream skips it, with no report, and gives up any `uses` that never came. A `submit` that's waiting for room in it is refused.
 - A reference whose users haven't been submitted yet is kept going for up to `max_freeze` past its time, and is the last thing to be shed.
-- If every buffer is held for frames that need a buffer themselves, the least loss that frees one is dropped at once. If each is also held for `uses` that are still to come, frames are dropped as they fall due until one is free.
+- If every buffer is held for frames that need a buffer themselves, the least ordinary loss that frees one is dropped at once. If each is also held for `uses` that are still to come, frames are dropped as they fall due until one is free.
 - Display times may tie, but may not go backward within a stream. A cost can't be negative.
 - A stream can have at most `buffers + window` frames whose `uses` are still to come. One more is refused.
 - If `play` has a frame refused, that broadcast ends there, the others play on, and the failure comes last. A reference that's circular or outside the broadcast refuses all of it.
@@ -55,9 +55,10 @@
 ### Essential frames
 - An essential frame is *protected*, and so is each frame that it needs, directly or not. A protected frame is prepared however late it is, and later frames of its stream wait for it. One that isn't essential itself may be late, unless that would hold up one that is.
 - A whole broadcast's frames are protected from the start, however far ahead the essential one is. A packet is protected once the essential frame is submitted, or from the start if it has `is_for_essential`. Until the essential frame is in the window, those are kept on time themselves. A frame stops being protected if the essential frame is dropped, or its stream is closed without it.
-- Ordinary frames give way to a protected frame's latest start, by what jobs are expected to take. A running job isn't interrupted, so one that overruns, or that began before the essential frame was submitted, can make it late.
+- Ordinary frames give way to a protected frame's latest start, by what jobs are expected to take. A running job isn't interrupted, so one that overruns, or that began before the essential frame was in the window, can make it late. If any frame is essential, `play` fills every stream's window before it starts a job.
 - When protected frames can't all be on time, those that are due first go first.
 - An essential frame that's ready and due overtakes any unfinished frame that isn't protected, whatever needs that.
 - If a protected frame has to start and no buffer is free, the least ordinary loss that frees one is dropped as `no_buffer`.
 - Buffers are kept back so that protected frames can be finished, one stream after another if need be. An ordinary frame that misses its chance that way is dropped as `no_buffer`.
-- If the pool is full of pictures whose `uses` are still to come, an essential frame waits for those packets. It's only dropped as `no_buffer` if every stream that holds a buffer is waiting for a protected frame, and no ordinary frame can free one.
+- Once a protected frame is 20 ms overdue, its stream starts no frame after it that it doesn't need, while that stream has its even share of the buffers.
+- If the pool is full of pictures whose `uses` are still to come, an essential frame waits for those packets. It's only dropped as `no_buffer` if every stream that holds a buffer is waiting for a protected frame, and no ordinary frame can free one. The stream that needs the most then loses its next frame.

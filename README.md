@@ -4,7 +4,8 @@ A bounded, threaded pipeline for video frames that depend on other frames. It pl
 at once on a fixed number of workers and picture buffers. When it predicts that it can't prepare every
 frame in time, it drops the ones whose loss harms the fewest others, while avoiding long freezes.
 Frames come out in display order, each reported once as shown, late or dropped with a reason.
-Staff can stop, switch or seek one preview while the others play.
+Staff can stop, switch or seek one preview while the others play, and mark frames that they would rather
+wait for.
 
     stet build demo/main.stet -o tmp/demo && tmp/demo --streams 4 --workers 2 --buffers 24 --frames 48
 
@@ -92,7 +93,7 @@ A frame that breaks the rules fails with `Refused`, which says why, and isn't su
 | `overload` | The workers were needed for frames that mattered more |
 | `lost_reference(n)` | Frame n, which it needs, was dropped |
 | `too_late` | It couldn't be ready in time, even with the next free worker, or its job overran |
-| `no_buffer` | A worker was free, but no buffer was |
+| `no_buffer` | A worker was free, but no buffer was, or its buffer was needed for an essential frame |
 | `failed` | `prepare` returned false |
 | `stopped` | Its preview was stopped before it was reported. A `Tally` counts these apart. |
 
@@ -154,6 +155,53 @@ None of these calls waits, so any thread can make them, even from `show`.
   fails with `PreviewRefused`. A seek fails with `Refused` for a bad reference, or for any frame that it
   would play and `submit` would refuse. Either way, the old preview plays on.
 
+## Essential frames
+
+Set `is_essential` on a `Frame`, such as a title card, and overload won't drop it. That works in packets,
+`play`, `seek` and `rehearse`. A seek marks nothing by itself, so mark the frame that you want first.
+
+```stet
+fn main() {
+  // One worker can't have both of these on time.
+  frames: List<Frame> = [
+    Frame { display_at: 100ms, cost: 90ms },
+    Frame { display_at: 140ms, cost: 90ms, is_essential: true },
+  ]
+
+  for report in framedrop.rehearse(Settings { workers: 1, buffers: 6 }, [frames]) {
+    Console.print("frame {report.number}: {report.outcome}")
+  }
+}
+```
+
+Without the mark, it would be frame 1 that's dropped:
+
+    frame 0: dropped(overload)
+    frame 1: shown
+
+- Ordinary frames of any stream give way to keep it on time, even if more are lost or the picture
+  freezes for longer. Even one that's ready can lose its buffer, unless a job has read it.
+- If it can't be on time, it's prepared as soon as it can be, and reported as `late`. Later frames of its
+  stream wait for it, even if they're ready. When essential frames can't all be on time, those that are
+  due first go first.
+- The frames that it needs are kept for it too, directly or not. So a mark at the end of a long chain
+  keeps the whole chain, and marking more than the workers can do leaves nothing for other frames.
+- If you make your own packets, set `is_for_essential` on each that a later essential one needs, directly
+  or not. Otherwise it may be dropped before that one comes. `decode_order` sets it for you.
+
+An essential frame can still be dropped, but never as `overload` or `too_late`:
+
+| Dropped as | When |
+|-|-|
+| `failed` | Its own job failed |
+| `stopped` | Its preview was stopped |
+| `no_buffer` | The pool can't hold it and its references, and waiting would never end |
+| `lost_reference(n)` | Frame n was lost in one of these ways, or before the pipeline knew that it was needed |
+
+Streams take turns if the pool is too small for all of their essential frames, so 3 buffers are enough for
+any number of MPEG-2 streams. But a frame beyond the window is taken to need at most two more buffers, so
+a pool that's only just enough for a deeper web of references can still cost one.
+
 ## How it chooses
 
 Every few frames it deals the waiting frames out to the workers on paper, most urgent first, using
@@ -163,15 +211,21 @@ take a freeze past `max_freeze`, then by frames lost, then by the freeze's lengt
 time saved. A reference can be allowed to be late, if that saves the frames after it. A frame that's
 given up is only dropped at its display time, so a later plan can take it back.
 
+Essential frames, and all that they need, are first dealt out backward from their deadlines, which
+reserves their time. No job starts if it would run into a reservation, or could leave them short of
+buffers for good. That only covers what's in the window, and with several workers or a tight pool it now
+and then leaves one late that could have been on time.
+
 This is a greedy rule, and doesn't always find the best schedule. Against dropping whichever frame turns
 out to be late, on 8 streams of IPPP… at 160% load, it shows 3% fewer frames, and cuts the longest
 freeze from 1.4 s to 0.2 s. `max_freeze` is an aim, and not a promise: a chain that has to be cut stays
 frozen until its next I frame.
 
-Scheduling takes 4 to 11 µs a frame for an hour of 16 streams, and 7 to 22 µs for 1,000 streams
+Scheduling takes 2 to 7 µs a frame for an hour of 16 streams, and 4 to 13 µs for 1,000 streams
 (bench/main.stet, on one core). It grows with the number of streams in two cases. With 1,000 streams
 and only 48 buffers it's about 200 µs. With 1,000 cheap streams on one overloaded worker, beside one whose
-frames take longer than the time between frames, it's up to 400 µs.
+frames take longer than the time between frames, it's up to 400 µs. Marking one frame in 25 adds about 3 µs,
+and with every frame marked it's 20 to 40 µs. With 1,000 streams, 48 buffers and marks, it's about 600 µs.
 
 A seek takes about 20 ms for each hour of the broadcast, on the caller's thread and outside the lock. It
 keeps a packet for each frame that it has yet to submit. A stop or a switch causes a new plan, so with
@@ -184,7 +238,7 @@ it returns.
 
 **Proved** of `Scheduler`, which `Pipeline` and `rehearse` both drive, for any packets, any times, any
 order of calls and whichever frames its plan picks (core/scheduler_promises.stet,
-core/stream_promises.stet and core/stream_ledger.stet):
+core/stream_promises.stet, core/stream_ledger.stet and core/stream_marks.stet):
 - A frame is started at most once, and only after all of its references have finished. Its job's inputs
   are the buffers that those were finished in, by jobs of the same preview.
 - When a frame is dropped, so is everything that needs it, even what's submitted later, and none of
@@ -204,6 +258,9 @@ core/stream_promises.stet and core/stream_ledger.stet):
   then on are `stopped`, with no picture and a freeze of 0. A job of its that ends changes no frame, and
   it keeps no buffer but those of jobs and deliveries that are still out. Stopping or switching one
   stream changes no frame of another.
+- An essential frame that's waiting or running is only dropped by a stop or a switch, by finishing a job
+  that failed, or by a `start` that finds no buffer free, every worker idle and no picture lent. The only
+  ready frame that's ever dropped, but for a stop, is an ordinary one that no job has read.
 - A `submit` that's refused, or finds no room, changes nothing. Nor does a `stop`, `open` or `seek` that's
   refused, or closing a preview that isn't the current one. `stop` is refused just when the stream
   doesn't exist, and `open` just then or when the scheduler has ended or been told to.
@@ -216,6 +273,9 @@ before the one wanted, from which nothing needs an earlier one (core/excerpt.ste
   valid packets are accepted, that frames are shown and that a broadcast ever ends are only tested.
 - That stopped frames come out at once and count against the window, that others get the freed time,
   and that a seek submits the right frames with the right times are only tested.
+- That essential frames are on time, that `decode_order` says which packets they need, and that `start`
+  only gives one up when waiting wouldn't help are only tested. An essential packet whose reference is
+  already lost is dropped as it comes.
 - They're about calls that return. That no call panics or loops forever is only tested.
 - They assume that each job and delivery goes back to the scheduler that gave it out. A scheduler can't
   be copied, but it takes another one's job for its own, and may then show or use a picture that isn't
@@ -224,15 +284,16 @@ before the one wanted, from which nothing needs an earlier one (core/excerpt.ste
   So is its taking back a stopped preview's jobs that no worker has picked up.
 
 **Checked on every call,** with a panic if not: only a held buffer is held again or released, a job
-has an idle worker and a free buffer, a stream that's closed exists, and a seek's packets, which were
-tried out when it began, aren't refused later.
+has an idle worker and a free buffer, a stream that's closed exists, a seek's packets, which were
+tried out when it began, aren't refused later, and a frame that's picked to be shed isn't essential or needed
+by one that is. The proof about essential frames relies on that last check.
 
 **Tested:** everything else.
 - An independent auditor checks rules 1 to 6, 8 and 9 of NOTES.md on random broadcasts and settings, with
   workers that fail or stall, a slow viewer, and a source that's slow, leaves frames out, closes early,
   promises uses that never come or offers bad packets (tests/audit.tests). It also checks every answer
   of `submit`, each report's timing and `freeze`, and that no job is for a chain that has broken.
-  It does all that again while staff stop, switch, seek and end at random.
+  It does all that again while staff stop, switch, seek and end at random, and with frames marked.
 - Calls are tested in any order, and at the limits of every time and cost (tests/extremes.tests).
 - The auditor checks that a drop's reason names something that stood in the frame's way. Where several
   things did, it accepts any of them. It only judges `too_late` when jobs take just what they cost.
@@ -245,5 +306,9 @@ tried out when it began, aren't refused later.
 - Stops, switches and seeks are tested by examples, with several staff at once in simulation, and on real
   threads with hour-long broadcasts (tests/stopping.tests, tests/switching.tests, tests/seeking.tests,
   tests/staff.tests, test/real_seeks.stet).
+- Essential frames are tested by examples, with short pools, on random loads, on threads in simulation and
+  for real (tests/essential.tests, tests/essential_buffers.tests, tests/essential_loads.tests,
+  tests/staff.tests, test/real_essentials.stet). With one worker and ample buffers, they're checked to be
+  on time whenever a plain calculation says that they all can be.
 - That no picture is copied is tested in simulation and for real (tests/copies.tests,
   test/no_copies.stet).
