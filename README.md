@@ -259,7 +259,7 @@ core/stream_promises.stet, core/stream_ledger.stet and core/stream_marks.stet):
   it keeps no buffer but those of jobs and deliveries that are still out. Stopping or switching one
   stream changes no frame of another.
 - An essential frame that's waiting or running is only dropped by a stop or a switch, by finishing a job
-  that failed, or by a `start` that finds no buffer free, every worker idle and no picture lent. The only
+  that failed, or by a `start` that counts no buffer free, every worker idle and no picture lent. The only
   ready frame that's ever dropped, but for a stop, is an ordinary one that no job has read.
 - A `submit` that's refused, or finds no room, changes nothing. Nor does a `stop`, `open` or `seek` that's
   refused, or closing a preview that isn't the current one. `stop` is refused just when the stream
@@ -284,9 +284,10 @@ before the one wanted, from which nothing needs an earlier one (core/excerpt.ste
   So is its taking back a stopped preview's jobs that no worker has picked up.
 
 **Checked on every call,** with a panic if not: only a held buffer is held again or released, a job
-has an idle worker and a free buffer, a stream that's closed exists, a seek's packets, which were
-tried out when it began, aren't refused later, and a frame that's picked to be shed isn't essential or needed
-by one that is. The proof about essential frames relies on that last check.
+has an idle worker and a free buffer, a stream that's closed exists, and a seek's packets, which were
+tried out when it began, aren't refused later. So is a frame that's picked to be shed: it isn't essential or
+needed by one that is, and if it's ready, no job has read it or is waiting to. The proofs about essential
+frames rely on those checks.
 
 **Tested:** everything else.
 - An independent auditor checks rules 1 to 6, 8 and 9 of NOTES.md on random broadcasts and settings, with
