@@ -101,14 +101,17 @@ pub fn Outlook.protect(edit self, stream: Stream, reserved_start: fn(Slot) -> Du
     // It can't start before its references end, or a late chain would seem to need every worker.
     has_needs = not stream.entries[slot].needs.is_empty()
     earliest_start = if has_needs { @timings[slot].earliest_end - @cost(slot) } else { -forever }
-    @reserved_starts[slot] = max(reserved_start(slot), earliest_start)
+    @reserved_starts[slot] = deadline(max(reserved_start(slot), earliest_start), allowance: 0s)
     _ = @update(stream, slot)
   }
 }
 
-// Whether a frame's latest start is its reserved one, which no excuse can put off.
-pub fn Outlook.is_reserved(self, slot: Slot) -> Bool {
-  @protected.has(slot) and @latest_start(slot) == @reserved_starts[slot]
+// Whether a frame's latest start comes from a reservation, which no excuse can put off. At the
+// limits of time, that may be the reservation of a frame that needs it.
+pub fn Outlook.is_reserved(self, stream: Stream, slot: Slot) -> Bool {
+  @protected.has(slot)
+    and (@latest_start(slot) == @reserved_starts[slot]
+      or not @goals.on_time.union(@goals.soon).has(@first_to_suffer(stream, slot)))
 }
 
 // Changes the goals, to some of those that `reset` found.

@@ -114,7 +114,7 @@ pub fn Planner.plan(
     stream = @urgency.least().index
     step = Step { stream, slot: @lanes[stream].next_to_place() else break }
     if not @fits(step) {
-      if not @lanes[stream].outlook.is_reserved(step.slot) {
+      if not @lanes[stream].outlook.is_reserved(streams[stream], step.slot) {
         @make_room(streams, step)
         continue
       }
@@ -184,7 +184,7 @@ fn Planner.make_room(edit self, streams: [Stream], step: Step) {
   while not @fits(step) {
     // A trial can leave it with only its reserved start, and excusing that would change nothing.
     outlook = @lanes[step.stream].outlook
-    if not outlook.is_reserved(step.slot) {
+    if not outlook.is_reserved(streams[step.stream], step.slot) {
       sufferer = outlook.first_to_suffer(streams[step.stream], step.slot)
     }
 

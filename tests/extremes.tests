@@ -44,7 +44,11 @@ test "every call returns, in any order and at any time, and the end can still be
   call_at_random(extreme_world(edit rng), edit rng)
 }
 
-test "so it is with essential frames" (seed: u64) {
+test "so it is with essential frames" (seed: u64) { run_marked(seed) }
+
+test "so it is in the marked world where a plan never ended" { run_marked(8113101061729972788) }
+
+fn run_marked(seed: u64) {
   var rng = random.new(seed)
   var world = extreme_world(edit rng)
   world.mark(edit rng)
