@@ -487,6 +487,11 @@ fn Scheduler.find_startable(edit self, now: Duration) -> Int? {
     }
   }
 
+  // A late protected frame can keep its buffer back for longer than the frames behind it can wait.
+  if kept_back >= @pool.free_count() and not @reserved.is_empty() {
+    @shortage.of_buffers_until = forever
+  }
+
   none
 }
 

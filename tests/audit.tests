@@ -5,6 +5,7 @@ import framedrop {
   Scheduler, Settings,
 }
 import random { Rng }
+import ../samples/broadcasts { Pattern, Recipe }
 import ./sources { Accepted, careless_packets, renumbered, retimed, sought }
 import ./worlds { World, pick, random_world }
 
@@ -759,6 +760,32 @@ test "the rules hold in the marked worlds that have broken them" {
   var world = random_world(edit rng, max_length: [8, 25, 80][seed / 32 % 3])
   world.mark(edit rng)
   audit(world, mischief, edit rng, most_meddles: if seed / 16 % 2 == 1 { 6 } else { 0 })
+}
+
+test "a frame blames the buffer that was kept back for a late one, in the world where it didn't" {
+  var rng = random.new(2043956)
+  var world = random_world(edit rng, max_length: 8)
+  percent = rng.between(30, 500)
+  world.settings.streams = rng.between(1, 8)
+  world.settings.window = pick(edit rng, [4, 9, 64, 64])
+  world.settings.buffers = pick(edit rng, [3, 6, 12, 48])
+  mean_cost = 40ms * world.settings.workers * percent / (100 * world.settings.streams)
+  world.broadcasts = List.filled_by(world.settings.streams, stream => {
+    mpeg2 = broadcasts.mpeg2
+    pattern: Pattern = pick(edit rng, ["I", "IPPP", mpeg2, mpeg2, "I" + "P".repeat(49)])
+    starts_at = 1ms * rng.between(0, 700)
+    Recipe { pattern, length: 30, starts_at, mean_cost, variation: 0.3 }.frames(stream)
+  })
+
+  mischief = Mischief {
+    has_bad_workers: false,
+    has_slow_source: false,
+    has_careless_source: true,
+    has_slow_viewer: false,
+  }
+
+  world.mark(edit rng)
+  audit(world, mischief, edit rng, most_meddles: 6)
 }
 
 // Each of these once had a drop with the wrong reason.
