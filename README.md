@@ -236,31 +236,27 @@ it returns.
 
 ## What's proved, and what's tested
 
-**Proved** of `Scheduler`, which `Pipeline` and `rehearse` both drive, for any packets, any times, any
-order of calls and whichever frames its plan picks (core/scheduler_promises.stet,
-core/stream_promises.stet, core/stream_ledger.stet and core/stream_marks.stet):
-- A frame is started at most once, and only after all of its references have finished. Its job's inputs
-  are the buffers that those were finished in, by jobs of the same preview.
+**Proved** of `Scheduler`, which `Pipeline` and `rehearse` both drive, for any packets, any times and any
+order of calls (core/scheduler_promises.stet, core/stream_promises.stet, core/stream_ledger.stet and
+core/stream_marks.stet):
+- A frame is started at most once, and only after all of its references have finished. Its job is given
+  the buffers that they were finished in, by jobs of the same preview.
 - When a frame is dropped, so is everything that needs it, even what's submitted later, and none of
-  that is ever started. `lost_reference` names one of the frame's references that was dropped. Being
-  reported as `stopped` doesn't count here, since that can happen to a picture that has been used.
-- A job is never given a buffer to fill while that's still in use: by a picture that hasn't been
-  delivered, by a frame that's waiting or was promised in `uses`, by another job or as that job's own
-  input, or by a delivery that hasn't been released. A buffer that none of those is using has no hold on
-  it.
-- However often streams are switched, no frame is reported twice, or unless it was accepted, and once
-  `is_done` is true, every frame that was accepted has been reported. Each stream's reports are in order
-  of preview, and then of frame number. A frame is reported as shown or late only if its job succeeded,
-  and comes with that job's buffer.
-- No frame is reported before its display time, unless its preview was stopped. It's reported as shown
-  only within `tolerance` of that, and as late only after it, with its true delay.
+  that is ever started. `lost_reference` names one of the frame's references that was dropped. A
+  `stopped` report doesn't count as a drop here, since that frame's picture may already have been used.
+- A job is never given a buffer to fill that's still in use. It's in use while a job or the viewer has it,
+  while its picture is waiting to be delivered, and while a frame that's waiting or was promised in `uses`
+  needs it. After that it's free again.
+- Only frames that were accepted are reported, and none twice, however often streams are switched. Once
+  `is_done` is true, all of them have been. Each stream's reports are in order of preview, and then of
+  frame number.
+- A frame is reported as shown or late only if its job succeeded, and comes with that job's buffer.
+- No frame is reported before its display time, unless its preview was stopped. It's only `shown` within
+  `tolerance` of that time, and only `late` beyond it, with its true delay.
 - Once a preview is stopped or replaced, it accepts no packet and starts no job. All of its reports from
-  then on are `stopped`, with no picture and a freeze of 0. A job of its that ends changes no frame, and
+  then on are `stopped`, with no picture and a freeze of 0. Its running jobs' results are ignored, and
   it keeps no buffer but those of jobs and deliveries that are still out. Stopping or switching one
   stream changes no frame of another.
-- An essential frame that's waiting or running is only dropped by a stop or a switch, by finishing a job
-  that failed, or by a `start` that counts no buffer free, every worker idle and no picture lent. The only
-  ready frame that's ever dropped, but for a stop, is an ordinary one that no job has read.
 - A `submit` that's refused, or finds no room, changes nothing. Nor does a `stop`, `open` or `seek` that's
   refused, or closing a preview that isn't the current one. `stop` is refused just when the stream
   doesn't exist, and `open` just then or when the scheduler has ended or been told to.
@@ -268,26 +264,33 @@ core/stream_promises.stet, core/stream_ledger.stet and core/stream_marks.stet):
 It's also proved that the function which picks where a seek begins returns the latest frame, at or
 before the one wanted, from which nothing needs an earlier one (core/excerpt.stet).
 
+**Checked on every call.** The scheduler tests each frame that it picks to give up, and panics if it has
+picked wrongly. It's proved that with those checks, these hold:
+- An essential frame that's waiting or running is only dropped when its preview is stopped or replaced,
+  when some job fails, or when no buffer is free and no job or picture is out that could give one back.
+- Once a frame's picture is finished, only a stop can drop it, unless it's ordinary and no job has read it.
+
+It also checks that only a buffer in use is shared or released, that a job has an idle worker and a free
+buffer, that a stream being closed exists, and that a seek's frames aren't refused after it has begun.
+
 **Where those proofs stop:**
 - They say what never happens, so a scheduler that refused or dropped everything would meet them. That
   valid packets are accepted, that frames are shown and that a broadcast ever ends are only tested.
-- That stopped frames come out at once and count against the window, that others get the freed time,
-  and that a seek submits the right frames with the right times are only tested.
-- That essential frames are on time, that `decode_order` says which packets they need, and that `start`
-  only gives one up when waiting wouldn't help are only tested. An essential packet whose reference is
-  already lost is dropped as it comes.
+- They begin when a frame is accepted. That `play`, `rehearse` and `seek` submit the right frames, with
+  the right times and marks, is only tested. So is finding the frames that an essential one will need. If
+  one of those has been lost by the time it's submitted, it's dropped at once.
+- They don't say that an essential frame is on time, or that a failed job only costs the frames that need
+  it. Both are only tested, as is the scheduler's count of the jobs and pictures that are out.
+- They don't say that the scheduler avoids running out of buffers. It sometimes doesn't, and then loses an
+  essential frame that the pool was big enough for (REVIEWS.md).
+- That stopped frames come out at once and count against the window, and that others get the freed time,
+  are only tested.
 - They're about calls that return. That no call panics or loops forever is only tested.
 - They assume that each job and delivery goes back to the scheduler that gave it out. A scheduler can't
   be copied, but it takes another one's job for its own, and may then show or use a picture that isn't
   finished. A job or a delivery that's never given back keeps its buffers for good.
-- They're about buffers' numbers. The threads, and the pictures' bytes in `Pipeline`, are only tested.
-  So is its taking back a stopped preview's jobs that no worker has picked up.
-
-**Checked on every call,** with a panic if not: only a held buffer is held again or released, a job
-has an idle worker and a free buffer, a stream that's closed exists, and a seek's packets, which were
-tried out when it began, aren't refused later. So is a frame that's picked to be shed: it isn't essential or
-needed by one that is, and if it's ready, no job has read it or is waiting to. The proofs about essential
-frames rely on those checks.
+- They're about which buffer is used, and not what's in it. The threads, and the pictures' bytes in
+  `Pipeline`, are only tested. So is its taking back a stopped preview's jobs that no worker has picked up.
 
 **Tested:** everything else.
 - An independent auditor checks rules 1 to 6, 8 and 9 of NOTES.md on random broadcasts and settings, with
@@ -301,7 +304,8 @@ frames rely on those checks.
 - The choice of drops is tested by examples, under loads of up to 600%, and against plain versions of
   the policy and of the loss (tests/overload.tests, tests/plain.tests, core/loss.tests).
 - That a machine with time to spare loses nothing, and that a stuck job costs other broadcasts nothing,
-  are tested on random light loads (tests/spare_time.tests, tests/stalls.tests).
+  are tested on random light loads whose other jobs take just what they cost (tests/spare_time.tests,
+  tests/stalls.tests).
 - The threads are tested in many simulated orders, with interruptions, and for real with 1080p pictures
   (tests/pipeline.tests, tests/interruptions.tests, test/real_threads.stet).
 - Stops, switches and seeks are tested by examples, with several staff at once in simulation, and on real
@@ -309,7 +313,8 @@ frames rely on those checks.
   tests/staff.tests, test/real_seeks.stet).
 - Essential frames are tested by examples, with short pools, on random loads, on threads in simulation and
   for real (tests/essential.tests, tests/essential_buffers.tests, tests/essential_loads.tests,
-  tests/staff.tests, test/real_essentials.stet). With one worker and ample buffers, they're checked to be
-  on time whenever a plain calculation says that they all can be.
+  tests/staff.tests, test/real_essentials.stet). With one worker, ample buffers, the whole broadcast in the
+  window and jobs that take just what they cost, they're checked to be on time whenever a plain
+  calculation says that they all can be.
 - That no picture is copied is tested in simulation and for real (tests/copies.tests,
   test/no_copies.stet).
