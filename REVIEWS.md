@@ -82,3 +82,82 @@ README.md or NOTES.md names each of these, so they look deliberate. Each was see
 - **Marks can make a load worse that would have been shown in full.** That happened to 21 of 5,235 such
   loads, and in 5 of them essential frames were late. Most lost a few frames, but at 99% load with 2 buffers
   a stream, 42 of 900 were dropped and 260 were late.
+
+## 2027-01-09, a second review, of commit 79346d8
+
+The review above looked mostly at marks, and on a make-believe clock. This one looked at programs that mark
+nothing, and at real threads. Its bugs and gaps are in addition to those, and none needs a mark.
+
+**Tried,** through the demo and callers that aren't committed, on a machine with 4 cores:
+- Real threads with up to 1,000 streams and 200 workers, a viewer or a process that pauses, and sources whose
+  packets are late, out of order or missing.
+- Changing one setting at a time on 800 loads with time to spare, at 1 to 60 frames a second. More workers
+  or buffers, or another `tolerance` or `max_freeze`, never cost a frame in a rehearsal that had lost none.
+- 3,000 overloads of unlike streams, and about 7,500 whose I and P frames alone are known to fit.
+- 15,000 random runs with live sources, stops, seeks, overruns and extreme settings. Each gave the same
+  reports as commit 5a2d4ec, from before the mark. With marks added, none panicked or got stuck.
+
+As above, settings that aren't given have their defaults, and a job takes just what it costs. Bugs 1, 3 and
+4 depend on the machine's speed.
+
+### Bugs, worst first
+
+**1. With a few hundred streams, a pipeline that has once fallen behind never shows a frame on time again.**
+- Input: `play` on threads, with 300 streams, 4 workers and 1,800 buffers, of
+  `Recipe { length: 1500, starts_at: 1s, mean_cost: 160us }.broadcasts(300)`. That's a minute at 30% load.
+  `show` sleeps for 3 s, once, at frame 50 of stream 0.
+- Right answer: about 3 s of frames are lost, and then they're shown again, as they are with 100 streams at
+  the same load. Without the pause, none is dropped. SPEC.md asks it to avoid long freezes, and README.md
+  says that scheduling takes 4 to 13 µs a frame for 1,000 streams.
+- It did: nothing after frame 50 was shown on time, and 434,847 of 450,000 frames were dropped. The picture
+  froze for 109 s, and the reports fell ever further behind, so that `play` took 113 s.
+- The demo does it too. Run it with `--streams 255 --workers 4 --buffers 1530 --load 30 --frames 500`, and
+  after 3 s suspend it for 3 s. It drops 109,856 of 127,500 frames, against none.
+- A big enough load needs no pause. Play `Recipe { length: 150, mean_cost: 48us }.broadcasts(1000)` on
+  4 workers and 6,000 buffers. Those 6 s of video took 125 s, and not one frame was on time. `rehearse` shows
+  them all. If they start at 5 s and not 200 ms, none is dropped.
+
+**2. One missing packet in one broadcast freezes the others.**
+- Input: on threads, two streams, 2 workers and 12 buffers. Each has 250 frames that need nothing and cost
+  5 ms, due every 40 ms from 1 s. Each is submitted 100 ms before it's due, with no `uses`. Stream 0's source
+  leaves out frame 20, goes on offering the rest, and closes the stream after the last.
+- Right answer: stream 0 waits for its missing frame, and all 250 of stream 1's are shown, as they are if
+  stream 0's source sends nothing at all after frame 19. NOTES.md says that "a slow broadcast doesn't hold up
+  the others". It allows for pictures that later frames need, and for a broadcast that works far ahead, but
+  there's neither here.
+- It did: stream 1's frames 32 to 246 were dropped as `no_buffer`. It was frozen for 8.6 s, until stream 0
+  was closed. With 48 buffers it still lost 179.
+- If frame 20 does come, but 2 s late, stream 1 loses 36 frames.
+
+**3. Spare workers make a load that's shown in full mostly late or dropped.**
+- Input: the demo with `--streams 100 --buffers 600 --frames 150 --workers 128 --load 10`.
+- Right answer: all 15,000 are shown, as the very same frames are with `--workers 32 --load 40`. The jobs
+  only sleep, and a like load on 32 workers is still all shown beside 96 other threads that sleep and wake.
+- It did: only 4,112 and 5,756 were shown in two runs. The rest were late, or about 500 of them dropped.
+- With `play` of `Recipe { length: 150, starts_at: 1s, mean_cost: 8ms }.broadcasts(100)` and 600 buffers,
+  32 workers drop none, 128 drop 1,496, and 200 drop 8,635. `rehearse` shows all with each of those.
+
+**4. Streams that are waiting for their turn make scheduling 20 times slower, or more.**
+- Input: `rehearse` with 1,000 streams, 4 workers and 6,000 buffers, of
+  `Recipe { length: 250, mean_cost: 100us }.broadcasts(1000, spread: 1h)`. About three play at a time.
+- Right answer: about 2 s, which is what the same frames take when they all play at once. README.md gives
+  4 to 13 µs a frame, and names two cases where it grows with the streams. This is neither.
+- It did: 40 s, or 160 µs a frame. A like playlist of 1,000 clips of 10 s, end to end, took 111 s. The
+  reports were right.
+
+### For the owner to decide
+
+NOTES.md names both of these, so they look deliberate. Each was seen, and could hurt.
+
+- **A broadcast that works ahead can freeze another for good, with 6 buffers a stream.** Rehearse two streams
+  on 4 workers and 12 buffers. Each has 1,500 frames, due every 40 ms from 1 s, and each frame needs the one
+  before, but for every 100th. Stream 0's cost 45 ms, and stream 1's cost 135 ms. Alone, stream 0 shows 1,430.
+  Together, it shows 37 and is then frozen for the last 58 s, though stream 1 shows only 233. It also happens
+  on an almost idle machine: with 2 ms jobs, 2 workers and 12 buffers, a whole broadcast at 10 frames a second
+  cost a live MPEG-2 stream 689 of its 1,500 frames, when its B frames came 20 ms before they were due.
+  Should each stream be sure of a share of the pool?
+- **A long chain is kept going however long that freezes another stream.** Rehearse two streams on one worker
+  and 12 buffers, each of 1,500 frames due every 40 ms from 1 s. Stream 0's cost 40 ms, and each needs the one
+  before, but for every 250th. Stream 1's cost 5 ms and need nothing. Stream 1 freezes for 5.4 s, where
+  `max_freeze` is 200 ms, and the chain is cut near its end anyway. If stream 0 is all one chain, stream 1
+  freezes for 55 s. Should a reference whose users are still to come outrank any freeze?
