@@ -13,6 +13,26 @@ pub fn essential(display_ms: Int, cost_ms: Int, references: List<Int> = []) -> F
   Frame { ..frame(display_ms, cost_ms, references), is_essential: true }
 }
 
+// Frames that are due every 40 ms. Each needs the one before, but for the first of each `run`.
+pub fn chains(length: Size, run: Size, cost: Duration, starts_at: Duration = 1s) -> List<Frame> {
+  List.filled_by(length, number => Frame {
+    display_at: starts_at + 40ms * number,
+    cost,
+    references: if number % run == 0 { [] } else { [number - 1] },
+  })
+}
+
+// A packet of a live source, and when it's offered.
+pub data Arrival { at: Duration, packet: Packet }
+
+// Each frame is offered `ahead` of its display time.
+pub fn live(stream: Size, frames: [Frame], ahead: fn(Size) -> Duration) -> List<Arrival> {
+  decode_order(stream, frames).map(packet => Arrival {
+    at: packet.frame.display_at - ahead(packet.number),
+    packet,
+  })
+}
+
 pub data Seen { report: Report, at: Duration }
 
 type Running { ends_at: Duration, job: Job }
@@ -24,11 +44,16 @@ pub type Rig {
   pub readonly now: Duration = 0s,
   pub readonly seen: List<Seen> = [],
   unsent: List<Deque<Packet>>,  // for each stream, the packets to submit as room comes
+  arrivals: List<Deque<Arrival>>,
   running: List<Running> = [],
 }
 
 pub fn Rig.new(settings: Settings = small) -> Rig {
-  Rig { scheduler: Scheduler(settings), unsent: List.filled(settings.streams, Deque()) }
+  Rig {
+    scheduler: Scheduler(settings),
+    unsent: List.filled(settings.streams, Deque()),
+    arrivals: List.filled(settings.streams, Deque()),
+  }
 }
 
 // Submits a broadcast as room comes, and then closes its preview.
@@ -37,7 +62,20 @@ pub fn Rig.play(edit self, stream: Size, frames: [Frame], preview: Size = 0) {
   @top_up(stream)
 }
 
+// Offers each packet at its time, or once there's room, and goes on if it's refused. The preview is
+// closed after the last.
+pub fn Rig.send(edit self, stream: Size, arrivals: [Arrival]) {
+  @arrivals[stream] = Deque.of(arrivals.sorted_by(arrival => arrival.at))
+}
+
 fn Rig.top_up(edit self, stream: Size) {
+  while @arrivals[stream].first() is some(Arrival { at, packet })
+      and at <= @now
+      and (@scheduler.submit(packet) catch _ { true }) {
+    if @arrivals[stream].size == 1 { @scheduler.close(stream, packet.preview) }
+    @arrivals[stream].pop_front()
+  }
+
   while @unsent[stream].first() is some(packet) and @scheduler.submit(packet) {
     if @unsent[stream].size == 1 { @scheduler.close(stream, packet.preview) }
     @unsent[stream].pop_front()
@@ -75,6 +113,10 @@ pub fn Rig.run_until(edit self, time: Duration) {
       @scheduler.finish(job, @now, succeeded)
     }
 
+    for stream in 0..@arrivals.size {
+      if @arrivals[stream].first() is some(first) and first.at <= @now { @top_up(stream) }
+    }
+
     while take @scheduler.deliver(@now) is some(delivery) {
       report = delivery.report
       expect (delivery.picture is none) == (report.outcome is :dropped(_))
@@ -88,8 +130,9 @@ pub fn Rig.run_until(edit self, time: Duration) {
       @running.push(Running { ends_at: @now + job.cost + overrun, job })
     }
 
-    next_end = @running.map(each => each.ends_at).min() else forever
-    next = max(@now, min(@scheduler.next_due() else forever, next_end))
+    events = @running.map(each => each.ends_at)
+      + @arrivals.filter_map(arrivals => arrivals.first()?.at).filter(at => at > @now)
+    next = max(@now, min(@scheduler.next_due() else forever, events.min() else forever))
     @now = min(next, time)
     if next > time { return }
   }
@@ -104,6 +147,10 @@ pub fn Rig.outcomes_of(self, stream: Size) -> List<Outcome> {
 }
 
 pub fn Rig.tally(self) -> Tally { Tally.of(@reports()) }
+
+pub fn Rig.tally_of(self, stream: Size) -> Tally {
+  Tally.of(@reports().filter(report => report.stream == stream))
+}
 
 pub fn playing(broadcasts: [List<Frame>], settings: Settings = small) -> Rig {
   var rig = Rig(Settings { ..settings, streams: broadcasts.size })
