@@ -43,6 +43,7 @@ pub type Rig {
   pub failures: Set<(Size, Size)> = Set(),
   pub readonly now: Duration = 0s,
   pub readonly seen: List<Seen> = [],
+  pub readonly fewest_free: Size,  // the fewest buffers that have been free
   unsent: List<Deque<Packet>>,  // for each stream, the packets to submit as room comes
   arrivals: List<Deque<Arrival>>,
   running: List<Running> = [],
@@ -51,6 +52,7 @@ pub type Rig {
 pub fn Rig.new(settings: Settings = small) -> Rig {
   Rig {
     scheduler: Scheduler(settings),
+    fewest_free: settings.buffers,
     unsent: List.filled(settings.streams, Deque()),
     arrivals: List.filled(settings.streams, Deque()),
   }
@@ -58,6 +60,7 @@ pub fn Rig.new(settings: Settings = small) -> Rig {
 
 // Submits a broadcast as room comes, and then closes its preview.
 pub fn Rig.play(edit self, stream: Size, frames: [Frame], preview: Size = 0) {
+  if frames.is_empty() { return @scheduler.close(stream, preview) }
   @unsent[stream] = Deque.of(decode_order(stream, frames, preview))
   @top_up(stream)
 }
@@ -128,6 +131,7 @@ pub fn Rig.run_until(edit self, time: Duration) {
     while take @scheduler.start(@now) is some(job) {
       overrun = @overruns.get((job.stream, job.number)) else 0s
       @running.push(Running { ends_at: @now + job.cost + overrun, job })
+      @fewest_free = min(@fewest_free, @scheduler.free_buffers())
     }
 
     events = @running.map(each => each.ends_at)

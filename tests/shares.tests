@@ -1,7 +1,9 @@
 // One broadcast mustn't take the buffers that another needs.
 import framedrop { Frame, Settings, Tally }
-import ../samples/broadcasts { Recipe }
+import random { Rng }
+import ../samples/broadcasts { Pattern, Recipe }
 import ./by_hand { Rig, chains, frame, live, played }
+import ./worlds { pick }
 
 const two = Settings { streams: 2, workers: 2, buffers: 12 }
 
@@ -46,4 +48,111 @@ test "an idle stream has buffers for a seek" {
   _ = rig.seek(1, sought, wanted: 0, begins_at: 600ms)
   rig.run_until(1h)
   expect rig.tally() == Tally { shown: 103 }
+}
+
+// No frame of these has more than two references.
+fn light_recipe(edit rng: Rng, periods: [Duration]) -> Recipe {
+  pattern: Pattern = pick(edit rng, ["I", "IPPP", broadcasts.mpeg2, "I" + "P".repeat(99)])
+  period = pick(edit rng, periods)
+  Recipe {
+    pattern,
+    length: min(4s / period, 150),
+    starts_at: 1ms * rng.between(1200, 1400),
+    period,
+    mean_cost: min(period / 40, 1ms) * rng.between(1, 10) / 10,
+    variation: 0.3,
+  }
+}
+
+// Plays a broadcast that works as far ahead as it's let, and may have a packet missing or late.
+fn play_greedily(edit rig: Rig, stream: Size, edit rng: Rng) {
+  frames = light_recipe(edit rng, [2ms, 40ms, 40ms, 100ms]).frames(stream)
+  ahead = pick(edit rng, [200ms, 1h])
+  var arrivals = live(stream, frames, _ => 0s)
+  for at, edit arrival in arrivals { arrival.at = frames[at].display_at - ahead }
+
+  at = rng.below(arrivals.size)
+  match rng.below(4) {
+    0 => arrivals[at].at = 1m
+    1 => arrivals[at].at = frames[at].display_at + 1ms * rng.below(2000)
+    2 => arrivals.retain(arrival => arrival.packet.uses > 0 or arrival.packet.number < at)
+    else => {}
+  }
+
+  // It's only closed once the others have ended.
+  arrivals.push(by_hand.Arrival { ..arrivals[0], at: 2m })
+  rig.send(stream, arrivals)
+}
+
+// Plays a broadcast whole, live or from a seek, and returns its length.
+fn play_modestly(edit rig: Rig, stream: Size, edit rng: Rng) -> Size {
+  recipe = light_recipe(edit rng, [40ms])
+  frames = recipe.frames(stream)
+  anchors_ahead = 1ms * rng.between(140, 1100)
+  match rng.below(3) {
+    0 => rig.play(stream, frames)
+    1 => rig.send(stream, live(stream, frames, number => if recipe.letter(number) == 'B' {
+      20ms
+    } else {
+      anchors_ahead
+    }))
+    else => {
+      rig.run_until(max(rig.now, 1s))
+      _ = rig.seek(stream, frames, wanted: 0, begins_at: rig.now + 30ms)
+    }
+  }
+
+  frames.size
+}
+
+fn expect_no_harm(seed: u64) {
+  var rng = random.new(seed)
+  (streams, workers) = (rng.between(2, 5), rng.between(1, 3))
+  var rig = Rig(Settings { streams, workers, buffers: 6 * streams })
+  greedy = rng.between(1, streams - 1)
+  for stream in 0..greedy { play_greedily(edit rig, stream, edit rng) }
+  lengths = List.filled_by(streams - greedy, at => play_modestly(edit rig, greedy + at, edit rng))
+  rig.run_until(1h)
+  expect rig.scheduler.is_done()
+  for at, length in lengths { expect rig.tally_of(greedy + at) == Tally { shown: length } }
+}
+
+test "with time to spare and 6 buffers a stream, no broadcast costs another a frame" (seed: u64) {
+  expect_no_harm(seed)
+}
+
+test "idle streams keep half their even share, rounded down, whatever the others do" (seed: u64) {
+  var rng = random.new(seed)
+  (busy, idle) = (rng.between(1, 3), rng.between(1, 3))
+  streams = busy + idle
+  buffers = rng.between(6 * streams, 12 * streams)
+  var rig = Rig(Settings { streams, workers: rng.between(1, 4), buffers })
+  for stream in 0..busy { play_greedily(edit rig, stream, edit rng) }
+  rig.run_until(1h)
+  expect rig.fewest_free >= idle * (buffers / streams / 2)
+}
+
+test "essential frames leave them too, while they're working ahead or behind a missing packet" {
+  var frames = chains(150, run: each(1, 150), cost: 1ms)
+  for edit each in frames { each.is_essential = true }
+  var arrivals = live(0, frames, _ => 1s)
+  if each(true, false) { arrivals[20].at = 1m }
+
+  var rig = Rig(two)
+  rig.send(0, arrivals)
+  rig.run_until(50s)
+  expect rig.fewest_free == 3
+}
+
+test "a broadcast whose references alone need an idle stream's buffers may take just those" {
+  count = each(9, 10, 11)
+  keys = List.filled_by(count, number => number)
+  frames = List.filled_by(100, n => frame(1000 + 40 * n, 1, if n < count { [] } else { keys }))
+  rig = played([frames, []], two)
+  expect rig.tally() == Tally { shown: 100 } and rig.fewest_free == 11 - count
+}
+
+test "so may an essential frame that has to start" {
+  rig = played([List.filled(12, by_hand.essential(1000, 1)), []], two)
+  expect rig.tally() == Tally { shown: 12 }
 }
