@@ -1,8 +1,7 @@
 # Notes
 
 ## Open questions
-- **May an essential frame be lost when a rule below leaves no other way?** The ticket only names its own job failing. Here it's also dropped as `lost_reference` if a frame that it needs has failed, or was dropped before anything said that an essential frame needed it (rule 2), as `stopped` (rule 8), and as `no_buffer` if the pool can't hold what it needs (rules 3 and 6).
-- **May a finished ordinary picture be thrown away for an essential frame?** Here it may, as `no_buffer`, but only if no job has been given it as an input. Otherwise work would have been spent on a frame whose reference was dropped (rule 2), so the essential frame waits for a buffer.
+None.
 
 ## Rules that must always hold
 1. A frame never starts before all of its references have finished.
@@ -16,13 +15,13 @@
 9. No frame is ever made from, or shown with, another preview's picture.
 10. Overload never costs staff an essential frame.
 11. Programs that mark nothing get the same reports, as fast, as if there were no mark.
+12. With time to spare and the advised pool, one broadcast's missing packets, working ahead or wrong costs never freeze another.
 
 ## Other rules
 - A late frame is one that's delivered with its picture, but more than `tolerance` after its display time. A frame that can't be on time is only prepared if it's protected (see Essential frames), or a frame that needs it still can be.
 - Among the drops that keep a freeze within `max_freeze`, the one that harms the fewest frames is chosen. If there are none, the shortest freeze is.
-- Each stream has its own display order, so a slow broadcast doesn't hold up the others.
-- A picture isn't given up while frames that need it are still to come, unless its preview is closed or stopped. If such pictures fill the pool, every stream freezes.
-- Buffers go to whichever frame has to start first, so a broadcast that works far ahead can take them all.
+- Each stream has its own display order, so its reports never wait for another stream's.
+- A picture isn't given up while frames that need it are still to come, unless its preview is closed or stopped. If one stream's references alone fill the pool, every stream freezes.
 - Ordinary frames go in the order in which they have to start, and no other order is tried. So a long job can cost a short one its place.
 - A program that drives its own `Scheduler` is trusted not to lose a job, or mix up two schedulers' jobs.
 - A dropped frame is reported at its display time, or later, like any other, unless it's stopped.
@@ -39,6 +38,11 @@
 - If a thread is canceled or `show` fails, its call fails. The unreported frames stay in the pipeline, and another `present` goes on with them. A `play` that fails in either way closes every stream, whichever preview it's on, and submits no more.
 - A buffer isn't cleared between frames, so it may still have another broadcast's picture in it.
 
+### Sharing the pool
+- Each stream is sure of half its even share of the pool, rounded down, even while it's idle or closed. The other buffers are common, and go to whichever frame has to start first. A stopped preview's jobs and pictures count as its stream's until they're given back.
+- A stream only takes from another's share for a protected frame that has to start now, or for its next frame when every buffer that it has holds a reference that it can't do without by then. Frames behind a missing packet get none that way, but for protected ones until the first of them is 20 ms overdue.
+- A frame that starts before a more urgent one of its stream uses a common buffer if there's one, and then leaves the share for the others. So does a reference that comes when even the frame before it follows a missing one. Without a common buffer, that reference only takes the last of the share 20 ms before it must.
+
 ### Stopping, switching and seeking
 - A stop reports each unreported frame as `stopped`, even one that was ready or already dropped, with no picture and a freeze of 0. Those reports are due at the time of the stop, and take their turn with other streams' frames by that time.
 - A stopped preview's running jobs keep their workers and buffers until they end, and their results are discarded. A picture that the viewer holds stays intact. Its other buffers are free at once, and so is its time.
@@ -53,6 +57,8 @@
 - Once a pipeline has ended or been told to, opening a preview is refused, and stopping or ending again isn't. Stopping or opening a stream that doesn't exist is refused. A refusal changes nothing.
 
 ### Essential frames
+- An essential frame is only lost as `failed` if its own job fails, as `lost_reference` if a frame that it needs has failed or was dropped before anything said that it was needed (rule 2), as `stopped` (rule 8), or as `no_buffer` if the pool can't hold what it needs (rules 3 and 6).
+- A finished ordinary picture may be thrown away for an essential frame, as `no_buffer`, but only if no job has been given it as an input (rule 2). Otherwise the essential frame waits for a buffer.
 - An essential frame is *protected*, and so is each frame that it needs, directly or not. A protected frame is prepared however late it is, and later frames of its stream wait for it. One that isn't essential itself may be late, unless that would hold up one that is.
 - A whole broadcast's frames are protected from the start, however far ahead the essential one is. A packet is protected once the essential frame is submitted, or from the start if it has `is_for_essential`. Until the essential frame is in the window, those are kept on time themselves. A frame stops being protected if the essential frame is dropped, or its stream is closed without it.
 - Ordinary frames give way to a protected frame's latest start, by what jobs are expected to take. A running job isn't interrupted, so one that overruns, or that began before the essential frame was in the window, can make it late. If any frame is essential, `play` fills every stream's window before it starts a job.

@@ -11,6 +11,7 @@ import ./pool { Pool }
 import ./reports { Reason }
 import ./reservations { Reservations }
 import ./settings { Settings }
+import ./shares { Shares }
 import ./slots { Slot, Slots, no_slots, slot_count }
 import ./stream { Stream }
 import ./tournament { Tournament }
@@ -21,10 +22,14 @@ pub data Step { stream: Size, slot: Slot }
 pub data Booking { step: Step, not_before: Duration }
 
 // What frames have had to wait for since the last plan, and until when.
-pub data Shortage { of_workers_until: Duration = -forever, of_buffers_until: Duration = -forever }
+pub data Shortage {
+  of_workers_until: Duration = -forever,
+  of_buffers_until: Duration = -forever,
+  of_common_until: Duration = -forever,  // This only holds up a stream that has used its share.
+}
 
-// Where a frame was last dealt: to which worker, and as which step.
-type Place { worker: Size = 0, position: Size = 0 }
+// Where a frame was last dealt: to which worker, as which step, and until when it can be left.
+type Place { worker: Size = 0, position: Size = 0, not_before: Duration = forever }
 
 // A frame that's being done without, to see if that makes room, and the goals that went with it.
 type Trial { victim: Step, given_up: Goals }
@@ -37,12 +42,14 @@ type Lane {
   reachable: Slots = no_slots,
   blocked: Slots = no_slots,  // those that wait for a stall to end
   placed: Slots = no_slots,   // those that were dealt to a worker, even if they were then given up
+  is_stalled: Bool = false,   // whether it was waiting for a packet, with no room for more frames
   places: [Place; slot_count] = [Place {}; slot_count],
-  cheapest: Slot = 0,           // the placed frame whose loss is in `losses`
+  cheapest: Slot = 0,  // the placed frame whose loss is in `losses`
   is_reweighing: Bool = false,  // whether it's in `reweighing`
   hoped_for: Slots = no_slots,  // frames that could still be on time, when they were last looked at
-  starved: Slots = no_slots,    // frames that lost their chance while a worker had no buffer
-  outbid: Slots = no_slots,     // frames that were given up for others, while they were reachable
+  starved: Slots = no_slots,  // frames that lost their chance while a worker had no buffer
+  outbid: Slots = no_slots,  // frames that were given up for others, while they were reachable
+  full_until: Duration = -forever,  // until when it had used all of its share
 }
 
 pub type Planner {
@@ -80,6 +87,7 @@ pub fn Planner.plan(
   shortage: Shortage = Shortage {},
   stalled_if_due_by: Duration = -forever,
   reserved: Reservations = Reservations.empty(),
+  shares: Shares = Shares(),
 ) -> Deque<Booking> {
   @free_at.set_all(free_at)
   for index, edit lane in @lanes {
@@ -96,7 +104,8 @@ pub fn Planner.plan(
     }))
 
     lane.seen = streams[index].waiting
-    lane.blocked = streams[index].blocked(stalled_if_due_by)
+    lane.blocked = streams[index].blocked(stalled_if_due_by, shares)
+    lane.is_stalled = streams[index].is_stalled(stalled_if_due_by, shares)
     lane.placed = no_slots
     for slot in lane.hoped_for.within(lane.seen).without(lane.reachable) {
       lane.blame(slot, streams[index].entries[slot].display_at - lane.outlook.cost(slot), shortage)
@@ -137,7 +146,7 @@ pub fn Planner.plan(
 
 // Keeps the steps that still stand. Each can be left for as long as one worker alone could do it
 // and all that follow it in time, with the lead to spare.
-fn Planner.book(self, streams: [Stream], steps: [Step]) -> Deque<Booking> {
+fn Planner.book(edit self, streams: [Stream], steps: [Step]) -> Deque<Booking> {
   var bookings = Deque<Booking>(), start_by = forever
   for position, step in reverse steps {
     lane = @lanes[step.stream]
@@ -146,7 +155,9 @@ fn Planner.book(self, streams: [Stream], steps: [Step]) -> Deque<Booking> {
     // A frame that's been allowed to be late shouldn't be made later for no reason.
     start_by = min(start_by, streams[step.stream].entries[step.slot].display_at)
     start_by = min(start_by - lane.outlook.cost(step.slot), @latest_start(step))
-    bookings.push_front(Booking { step, not_before: start_by - @settings.lead })
+    not_before = start_by - @settings.lead
+    @lanes[step.stream].places[step.slot].not_before = not_before
+    bookings.push_front(Booking { step, not_before })
   }
 
   bookings
@@ -315,7 +326,8 @@ fn Planner.note_change(edit self, index: Size) {
 
 // Records why a frame that no plan gave up wasn't started by its last chance to be on time.
 fn Lane.blame(edit self, slot: Slot, last_chance: Duration, shortage: Shortage) {
-  if last_chance < shortage.of_buffers_until { @starved.add(slot) }
+  starved_until = max(shortage.of_buffers_until, min(shortage.of_common_until, @full_until))
+  if last_chance < starved_until { @starved.add(slot) }
   if last_chance < shortage.of_workers_until { @outbid.add(slot) }
 }
 
@@ -387,9 +399,53 @@ pub fn Planner.is_still_wanted(self, stream: Stream, step: Step) -> Bool {
   not goals.within(@chain(step)).within(lane.seen).within(stream.waiting).is_empty()
 }
 
-// Whether the plan protects a frame that has no call for that any more.
-pub fn Planner.is_overprotective(self, stream: Stream) -> Bool {
+// A stream's waiting frames that the plan would start if it went far enough, or hasn't seen.
+pub fn Planner.hopefuls(self, stream: Stream) -> Slots {
   lane = @lanes[stream.index]
+  if lane.is_stalled { return no_slots }
+  stream.waiting.without(lane.seen.without(lane.outlook.wanted.without(lane.blocked)))
+}
+
+// Returns the most urgent of some hopefuls, or one that's displayed before it and hasn't been seen.
+pub fn Planner.first_of(self, stream: Stream, frames: Slots) -> Slot? {
+  lane = @lanes[stream.index]
+  unseen = frames.without(lane.seen)
+  urgent =
+    lane.outlook.most_urgent(frames.without(unseen)) else return unseen.first_from(stream.head())
+  unseen.before(urgent, stream.head()).first_from(stream.head()) else urgent
+}
+
+// A booking for a hopeful, whether or not the plan got as far as that.
+pub fn Planner.booking(self, stream: Stream, slot: Slot) -> Booking {
+  claim result.step == Step { stream: stream.index, slot }
+
+  lane = @lanes[stream.index]
+  entry = stream.entries[slot]
+  not_before = if not lane.seen.has(slot) {
+    entry.display_at - stream.cost_from(slot) - @settings.lead
+  } else if lane.counted().has(slot) {
+    lane.places[slot].not_before
+  } else {
+    min(entry.display_at - lane.outlook.cost(slot), lane.outlook.latest_start(slot))
+      - @settings.lead
+  }
+
+  Booking { step: Step { stream: stream.index, slot }, not_before }
+}
+
+// Call this when a stream has used up its share.
+pub fn Planner.note_full(edit self, index: Size) { @lanes[index].full_until = forever }
+
+// Call this when it has had some left since this time, or sooner.
+pub fn Planner.note_room(edit self, index: Size, since: Duration) {
+  @lanes[index].full_until = min(@lanes[index].full_until, since)
+}
+
+// Whether the plan waits for a packet that has come, or protects a frame that has no call for that
+// any more.
+pub fn Planner.is_outdated(self, stream: Stream) -> Bool {
+  lane = @lanes[stream.index]
+  if lane.is_stalled and not stream.is_head_missing() { return true }
   planned = lane.outlook.protected.within(lane.seen).within(stream.waiting)
   not planned.is_empty() and not planned.without(stream.protected()).is_empty()
 }

@@ -1,10 +1,12 @@
 // A fixed number of buffers, each with a count of the holds on it. A buffer is only handed out
 // again once its last hold has been released.
+import ./settings { Count }
+import ./shares { Borrower, Shares }
 
 // A buffer's index in the pool. The memory itself is the caller's.
 pub type Buffer = Size
 
-pub type Pool { holds: List<Size>, free: List<Buffer> }
+pub type Pool { holds: List<Size>, free: List<Buffer>, pub readonly shares: Shares }
   // The free list has exactly the buffers that nobody holds, once each.
   claim every buffer in @free { buffer < @holds.size and @holds[buffer] == 0 }
   claim every buffer, count in @holds { count > 0 or @free.has(buffer) }
@@ -14,18 +16,23 @@ pub type Pool { holds: List<Size>, free: List<Buffer> }
 
 pub spec fn Pool.holds_on(self, buffer: Int) -> Int { @holds.get(buffer) else 0 }
 
-pub fn Pool.new(size: Size) -> Pool {
+pub fn Pool.new(size: Size, streams: Count = 1) -> Pool {
   claim result.holds.size == size and every count in result.holds { count == 0 }
 
-  Pool { holds: List<Size>.filled(size, 0), free: List<Buffer>.filled_by(size, buffer => buffer) }
+  Pool {
+    holds: List<Size>.filled(size, 0),
+    free: List<Buffer>.filled_by(size, buffer => buffer),
+    shares: Shares(size, streams),
+  }
 }
 
 pub fn Pool.free_count(self) -> Size { @free.size }
 
 pub fn Pool.is_shared(self, buffer: Buffer) -> Bool { @holds[buffer] > 1 }
 
-// Returns a buffer with one hold on it, or none if they're all held.
-pub fn Pool.acquire(edit self) -> Buffer? {
+// Returns a buffer with one hold on it, or none if they're all held. It counts as the borrower's
+// until it's free again.
+pub fn Pool.acquire(edit self, borrower: Borrower = Borrower {}) -> Buffer? {
   // Nobody is given a buffer that someone else still holds, or refused while there's a free one.
   claim if result is some(buffer) {
     buffer < @holds.size and (old @holds)[buffer] == 0 and @holds[buffer] == 1
@@ -38,6 +45,7 @@ pub fn Pool.acquire(edit self) -> Buffer? {
 
   buffer = try @free.pop()
   @holds[buffer] = 1
+  @shares.lend(buffer, borrower)
   buffer
 }
 
@@ -54,7 +62,10 @@ pub fn Pool.release(edit self, buffer: Buffer) {
   claim differ_only_at(old @holds, @holds, buffer, -1)
 
   @holds[buffer] -= 1
-  if @holds[buffer] == 0 { @free.push(buffer) }
+  if @holds[buffer] == 0 {
+    @free.push(buffer)
+    @shares.take_back(buffer)
+  }
 }
 
 pub fn Pool.hold_all(edit self, buffers: [Buffer]) {

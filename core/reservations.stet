@@ -3,6 +3,7 @@
 import ./pace { Pace }
 import ./planner { Step }
 import ./reports { Reason }
+import ./shares { Shares }
 import ./slots { Slot, Slots, slot_count }
 import ./stream { Stream }
 import ./tournament { Tournament }
@@ -46,11 +47,12 @@ pub fn Reservations.new(
   pace: Pace,
   now: Duration,
   stalled_if_due_by: Duration = -forever,
+  shares: Shares = Shares(),
 ) -> Reservations {
   var wanted = List<Reservation>()
   for stream in streams {
     if stream.protected().is_empty() { continue }
-    wanted.append(wanted_by(stream, pace, now, stalled_if_due_by))
+    wanted.append(wanted_by(stream, pace, now, stream.blocked(stalled_if_due_by, shares)))
   }
 
   var reservations = Reservations {}
@@ -136,14 +138,8 @@ pub fn Reservations.squeeze_before(
 fn is_sooner(a: Duration, b: Duration) -> Bool { a < b }
 
 // A stream's protected frames that are waiting, each before its references.
-fn wanted_by(
-  stream: Stream,
-  pace: Pace,
-  now: Duration,
-  stalled_if_due_by: Duration,
-) -> List<Reservation> {
+fn wanted_by(stream: Stream, pace: Pace, now: Duration, blocked: Slots) -> List<Reservation> {
   protected = stream.protected()
-  blocked = stream.blocked(stalled_if_due_by)
   var wanted = List<Reservation>(), ends = [now; slot_count], due = deadlines(stream)
   for slot in stream.queue {
     if not protected.has(slot) { continue }

@@ -1,18 +1,21 @@
 // The whole pipeline as one value, with no threads and no clock. Its caller says what time it is,
 // does the jobs that it hands out, and shows what it delivers.
 
-part scheduler_promises, scheduler_protection
+part scheduler_promises, scheduler_protection, scheduler_shares
 
 import ./banker { is_safe_to_start }
+import ./counters { Counters }
 import ./excerpt { Excerpt }
 import ./frames { Frame, Packet, PreviewRefused, Refused }
 import ./loss { worth_waiting_until }
+import ./openings { Openings }
 import ./pace { Pace }
 import ./planner { Booking, Planner, Shortage, Step }
 import ./pool { Buffer, Pool }
 import ./reports { Reason, Report }
 import ./reservations { Reservations, Squeeze }
 import ./settings { Settings }
+import ./shares { Borrower }
 import ./slots { Slot, Slots, slot_of }
 import ./stream { Stream }
 import ./tournament { Tournament }
@@ -40,6 +43,9 @@ pub unique type Job {
 // A frame's report, and its picture unless it was dropped. That stays intact until it's released.
 pub unique type Delivery { pub readonly report: Report, pub readonly picture: Buffer? }
 
+// A frame that can start, and its position among the bookings if that's where it was found.
+type Choice { booking: Booking, position: Int? = none, is_ahead: Bool = false }
+
 // Each job and delivery has to go back to the scheduler that gave it out, so there are no copies.
 pub unique type Scheduler {
   pub readonly settings: Settings,
@@ -49,6 +55,8 @@ pub unique type Scheduler {
   is_ending: Bool = false,       // whether it has been told to end
   agenda: Tournament<Duration>,  // for each stream, when its next frame has to be looked at
   pool: Pool,
+  openings: Openings,
+  overtaken: Counters,   // for each stream, how many frames `find_startable` has passed
   lent_count: Size = 0,  // how many delivered pictures haven't been released
   idle_workers: List<Size>,
   busy_until: List<Duration?>,  // for each worker, when its job is expected to end
@@ -160,7 +168,9 @@ pub fn Scheduler.new(settings: Settings) -> Scheduler {
     unsent: List.filled(settings.streams, Deque<Packet>()),
     open_count: settings.streams,
     agenda: Tournament<Duration>.new(settings.streams, forever),
-    pool: Pool(settings.buffers),
+    pool: Pool(settings.buffers, settings.streams),
+    openings: Openings(settings.streams),
+    overtaken: Counters(settings.streams),
     idle_workers: List<Size>.filled_by(settings.workers, worker => worker),
     busy_until: List<Duration?>.filled(settings.workers, none),
     planner: Planner(settings),
@@ -391,21 +401,24 @@ fn Scheduler.start_planned(edit self, now: Duration) -> Job? {
     return none
   }
 
-  var at = @find_startable(now)
-  if @is_plan_stale(at, now) {
+  var choice = @find_startable(now)
+  if @is_plan_stale(choice?.booking, now) {
     @replan(now)
-    at = @find_startable(now)
+    @resting_until = forever
+    choice = @find_startable(now)
   }
 
   @lacked_buffer = false
   if @holds_back { @shortage.of_buffers_until = forever }
-  if at is some(position) and now >= @bookings[position].not_before {
-    return @begin(@bookings.remove(position).step, now)
+  if choice is some(Choice { booking, position, is_ahead }) and now >= booking.not_before {
+    if position is some(at) { @bookings.remove(at) }
+    return @begin(booking.step, now, is_ahead)
   }
 
+  if @pool.shares.common <= 0 { @shortage.of_common_until = forever }
   if not @bookings.is_empty() {
     @resting_until =
-      min(at.map(position => @bookings[position].not_before) else forever, @next_stall())
+      min(@resting_until, min(choice?.booking.not_before else forever, @next_stall()))
   }
 
   // The plan may stop short of a protected frame, or have put frames first that weren't let start.
@@ -416,11 +429,10 @@ fn Scheduler.start_planned(edit self, now: Duration) -> Job? {
 
 // Whether to plan again before acting on the first booking that's startable, or on there being
 // none.
-fn Scheduler.is_plan_stale(self, startable: Int?, now: Duration) -> Bool {
-  if @are_reservations_stale(startable.map(at => @bookings[at].step), now) { return true }
-  position = startable else return @may_have_more_work() or now >= @next_stall()
-  Booking { step, not_before } = @bookings[position]
-  if @is_plan_used_up() { return true }
+fn Scheduler.is_plan_stale(self, startable: Booking?, now: Duration) -> Bool {
+  if @are_reservations_stale(startable?.step, now) { return true }
+  Booking { step, not_before } = startable else return @may_have_more_work() or now >= @next_stall()
+  if @is_plan_used_up() or @planner.verdict(step) is :unseen { return true }
   if now >= @lapses_at(step) and not @is_protected(step) { return true }
   if not @planner.is_still_wanted(@streams[step.stream], step) { return true }
   now < not_before and (not @may_rest or now >= @next_stall())
@@ -446,6 +458,11 @@ fn Scheduler.take_stock(edit self, now: Duration) {
   }
 
   @reserved.tidy(@streams)
+  if @has_stalled_reservation(now) { (@trusted_steps, @change_count) = (0, @change_count + 1) }
+  if @pool.shares.common > 0 or @idle_workers.is_empty() {
+    @shortage.of_common_until = min(@shortage.of_common_until, now)
+  }
+
   if @pool.free_count() > 0 or @idle_workers.is_empty() {
     @shortage.of_buffers_until = min(@shortage.of_buffers_until, now)
   }
@@ -460,16 +477,15 @@ fn Scheduler.may_have_more_work(self) -> Bool {
   @bookings.size < min(@pool.free_count(), @change_count * plan_parts)
 }
 
-// Finds the plan's first frame whose references have finished. A buffer is kept back for each frame
-// that it overtakes, so that working ahead never takes one from a more urgent frame. Any that would
-// be in a protected frame's way is passed over.
-fn Scheduler.find_startable(edit self, now: Duration) -> Int? {
-  claim if result is some(at) {
-    0 <= at < @bookings.size and @is_startable(@bookings[at].step)
-  }
+// Finds the plan's first frame whose references have finished, while there's a common buffer for
+// it. A buffer is kept back for each frame that it overtakes, so that working ahead never takes one
+// from a more urgent frame. Any that would be in a protected frame's way is passed over.
+fn Scheduler.find_startable(edit self, now: Duration) -> Choice? {
+  claim if result is some(choice) { @is_startable(choice.booking.step) }
 
-  var at = 0, kept_back = 0, squeeze: Squeeze? = none
-  while at < @bookings.size and kept_back < @pool.free_count() {
+  var at = 0, common = @pool.shares.common, squeeze: Squeeze? = none
+  @overtaken.clear()
+  while at < @bookings.size and common > 0 {
     step = @bookings[at].step
     stream = @streams[step.stream]
     if not stream.waiting.has(step.slot) or @planner.verdict(step) is :unseen {
@@ -478,31 +494,35 @@ fn Scheduler.find_startable(edit self, now: Duration) -> Int? {
       @bookings.remove(at)
       @trusted_steps -= 1
     } else if not stream.entries[step.slot].needs.is_empty() {
-      kept_back += 1
+      @overtaken.increment(step.stream)
+      if @overtaken.get(step.stream) > @pool.shares.own_room(step.stream) { common -= 1 }
       at += 1
     } else if @has_to_give_way(step, edit squeeze, now) {
       at += 1
     } else {
-      return at
+      is_ahead =
+        @overtaken.get(step.stream) > 0 or @streams[step.stream].early_until(step.slot) is not none
+      return Choice { booking: @bookings[at], position: at, is_ahead }
     }
   }
 
   // A late protected frame can keep its buffer back for longer than the frames behind it can wait.
-  if kept_back >= @pool.free_count() and not @reserved.is_empty() {
+  if common <= 0 < @pool.shares.common and not @reserved.is_empty() {
     @shortage.of_buffers_until = forever
   }
 
-  none
+  @find_opening(edit squeeze, now).map(booking => Choice { booking })
 }
 
-fn Scheduler.begin(edit self, step: Step, now: Duration) -> Job {
+fn Scheduler.begin(edit self, step: Step, now: Duration, is_ahead: Bool = false) -> Job {
   proved require @is_startable(step)
   claim @has_started(old self, result) and @is_safe_to_overwrite(old self, result.output)
   claim @has_only_dropped(old self, but_for: (result.stream, result.number))
   claim @was_misused or not result.inputs.has(result.output)
 
   worker = @idle_workers.pop() else panic("there's an idle worker")
-  output = @pool.acquire() else panic("there's a free buffer")
+  output =
+    @pool.acquire(Borrower { stream: step.stream, is_ahead }) else panic("there's a free buffer")
   edit stream = @streams[step.stream]
   cost = stream.entries[step.slot].cost
   expected_end = now + @pace.predict(cost)
@@ -615,6 +635,7 @@ fn Scheduler.take_due(edit self, now: Duration) -> Delivery? {
       }
 
       @agenda.set(index, @due_at(index))
+      @openings.note_change(index)
       return Delivery { report, picture }
     }
 
@@ -633,6 +654,7 @@ pub fn Scheduler.release(edit self, take delivery: Delivery) {
 
   buffer = delivery.picture else return
   @pool.release(buffer)
+  @openings.note_change(delivery.report.stream)
   @lent_count -= 1
   @was_misused = proof_only(@was_misused or not @loans.has([buffer]))
   @loans = proof_only(repaid(@loans, [buffer]))
@@ -659,15 +681,18 @@ fn Scheduler.handle_overdue(edit self, step: Step, now: Duration) {
 fn Scheduler.is_starved(self, now: Duration) -> Bool {
   step = @bookings.first()?.step else return false
   @lacked_buffer
+    and @streams[step.stream].waiting.has(step.slot)
     and now >= @lapses_at(step)
     and @streams[step.stream].entries[step.slot].needs.is_empty()
 }
 
 // Whether every buffer is held for a frame that needs a buffer itself, so that only a drop can free
 // one.
-fn Scheduler.is_jammed(self) -> Bool {
-  @pool.free_count() == 0
-    and @idle_workers.size == @settings.workers
+fn Scheduler.is_jammed(self) -> Bool { @pool.free_count() == 0 and @is_at_standstill() }
+
+// Whether no job or delivery is going to give a buffer back.
+fn Scheduler.is_at_standstill(self) -> Bool {
+  @idle_workers.size == @settings.workers
     and @lent_count == 0
     and not @streams.any(stream => stream.has_picture_coming())
 }
@@ -697,7 +722,14 @@ fn Scheduler.drop_users(edit self, index: Size, users: Slots) {
 
 // Makes a plan in which no worker begins before `start`.
 fn Scheduler.plan_from(edit self, start: Duration, now: Duration) {
-  @reserved = Reservations(@streams, @free_at(now), @pace, now, stalled_if_due_by: now - patience)
+  @reserved = Reservations(
+    @streams,
+    @free_at(now),
+    @pace,
+    now,
+    stalled_if_due_by: now - patience,
+    shares: @pool.shares,
+  )
   @bookings = @planner.plan(
     @streams,
     worker => start + time_left(@busy_until[worker], now),
@@ -706,6 +738,7 @@ fn Scheduler.plan_from(edit self, start: Duration, now: Duration) {
     shortage: replace(edit @shortage, Shortage {}),
     stalled_if_due_by: now - patience,
     reserved: @reserved,
+    shares: @pool.shares,
   )
   @planned_at = now
   @trusted_steps = @bookings.size.ceil_div(plan_parts)
@@ -718,6 +751,7 @@ fn Scheduler.plan_from(edit self, start: Duration, now: Duration) {
   @change_count = 0
   due = List.filled_by(@streams.size, index => @due_at(index))
   @agenda.set_all(index => due[index])
+  for index in 0..@streams.size { @openings.note_change(index) }
 }
 
 // When each worker is expected to be free.
@@ -731,9 +765,10 @@ fn time_left(expected_end: Duration?, now: Duration) -> Duration {
 }
 
 fn Scheduler.note_change(edit self, stream: Size) {
-  if @planner.is_overprotective(@streams[stream]) { @trusted_steps = 0 }
+  if @planner.is_outdated(@streams[stream]) { @trusted_steps = 0 }
   @change_count += 1
   @agenda.set(stream, @due_at(stream))
+  @openings.note_change(stream)
 }
 
 // When a stream's next frame will be ready to report, or will have to be given up on.

@@ -266,7 +266,8 @@ test "a late reference isn't prepared once the frame that needed it has been dro
 
 // The audit found this one.
 test "a job that overruns doesn't blame a shortage of buffers that began once it had one" {
-  var scheduler = Scheduler(Settings { streams: 2, workers: 2, buffers: 12, tolerance: 0s })
+  // With this many streams, none is sure of a buffer.
+  var scheduler = Scheduler(Settings { streams: 7, workers: 2, buffers: 12, tolerance: 0s })
   for number in 1..12 {
     scheduler.must_submit(0, number, frame(200 + number, 0))
     scheduler.finish(scheduler.must_start(number, 0s), 0s)

@@ -27,7 +27,7 @@ fn Scheduler.are_reservations_stale(self, chosen: Step?, now: Duration) -> Bool 
 // That only calls for a plan if nothing else is going on, which would lead to one.
 fn Scheduler.may_have_missed_a_frame(self) -> Bool {
   if @change_count == 0 or @idle_workers.size < @settings.workers { return false }
-  @holds_back or (not @reserved.is_empty() and (@pool.free_count() > 0 or @is_jammed()))
+  @holds_back or (not @reserved.is_empty() and (@pool.shares.common > 0 or @is_at_standstill()))
 }
 
 // Whether starting a frame now would be in a protected frame's way.
@@ -77,10 +77,11 @@ fn Scheduler.due_reservation(edit self, now: Duration) -> Step? {
   none
 }
 
-// With no job running and none to wait for, the protected frames need a window to move on. So
-// ordinary frames, which have had to give way, are dropped as they fall due.
+// With no job running and none to wait for, the protected frames need a window to move on, or a
+// stream needs its own buffers back. So ordinary frames are dropped as they fall due.
 fn Scheduler.give_up_if_stuck(edit self, now: Duration) {
-  if @idle_workers.size < @settings.workers or @reserved.is_empty() { return }
+  if @idle_workers.size < @settings.workers { return }
+  if @reserved.is_empty() and not @is_jammed_by_shares() { return }
   @shortage.of_buffers_until = forever
   @plan_from(forever, now)
   @trusted_steps = 0

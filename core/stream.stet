@@ -2,12 +2,13 @@
 // keeps the pipeline's promises about references, buffers and order, whichever frames its caller
 // starts or drops.
 
-part stream_demand, stream_invariants, stream_ledger, stream_marks, stream_promises
+part stream_demand, stream_invariants, stream_ledger, stream_marks, stream_promises, stream_room
 
 import ./frames { Packet, Problem, Refused }
 import ./pool { Buffer, Pool }
 import ./reports { Outcome, Reason, Report }
 import ./settings { Settings }
+import ./shares { Shares }
 import ./slots { Position, Slot, Slots, no_slots, slot_count, slot_of }
 
 pub type Stage =
@@ -688,7 +689,8 @@ pub fn Stream.held_back(self, time: Duration) -> Slots {
 
 // The frames for which there's no telling when they can start, if whatever was due by this time has
 // stalled.
-pub fn Stream.blocked(self, time: Duration) -> Slots {
+pub fn Stream.blocked(self, time: Duration, shares: Shares) -> Slots {
+  if @is_stalled(time, shares) { return @waiting }
   stalled = @running_due_by(time).union(@held_back(time))
   @dependents_of(stalled).union(stalled.within(@waiting))
 }

@@ -26,7 +26,7 @@ type History {
   reported_at: Duration? = none,
 
   // What happened while it waited, which limits the reasons that it can be dropped for.
-  saw_empty_pool: Bool = false,  // A worker was free, and no buffer was.
+  saw_empty_pool: Bool = false,  // A worker was free, and no buffer but others' shares.
   saw_rivals: Bool = false,      // There were more unfinished frames than workers.
   had_chance: Bool = false,      // A worker was free when it could have started, and been on time.
 
@@ -225,12 +225,13 @@ fn Auditor.survey(edit self, free_buffers: Size, now: Duration) {
     }
   }
 
+  others_shares = (@settings.streams - 1) * (@settings.buffers / @settings.streams / 2)
   for (stream, number) in copy @waiting {
     frame = @frame(stream, number)
     is_in_reach = now + frame.cost < frame.display_at
       and frame.references.all(other => @history(stream, other).finished_at is not none)
     edit history = @history(stream, number)
-    if has_free_worker and free_buffers == 0 { history.saw_empty_pool = true }
+    if has_free_worker and free_buffers <= others_shares { history.saw_empty_pool = true }
     if has_free_worker and is_in_reach { history.had_chance = true }
     if unfinished_count > @settings.workers { history.saw_rivals = true }
   }

@@ -27,10 +27,8 @@ pub data Arrival { at: Duration, packet: Packet }
 
 // Each frame is offered `ahead` of its display time.
 pub fn live(stream: Size, frames: [Frame], ahead: fn(Size) -> Duration) -> List<Arrival> {
-  decode_order(stream, frames).map(packet => Arrival {
-    at: packet.frame.display_at - ahead(packet.number),
-    packet,
-  })
+  decode_order(stream, frames)
+    .map(packet => Arrival { at: packet.frame.display_at - ahead(packet.number), packet })
 }
 
 pub data Seen { report: Report, at: Duration }
@@ -44,7 +42,7 @@ pub type Rig {
   pub readonly now: Duration = 0s,
   pub readonly seen: List<Seen> = [],
   pub readonly fewest_free: Size,  // the fewest buffers that have been free
-  unsent: List<Deque<Packet>>,  // for each stream, the packets to submit as room comes
+  unsent: List<Deque<Packet>>,     // for each stream, the packets to submit as room comes
   arrivals: List<Deque<Arrival>>,
   running: List<Running> = [],
 }

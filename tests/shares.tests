@@ -1,5 +1,5 @@
 // One broadcast mustn't take the buffers that another needs.
-import framedrop { Frame, Settings, Tally }
+import framedrop { Frame, Packet, Settings, Tally }
 import random { Rng }
 import ../samples/broadcasts { Pattern, Recipe }
 import ./by_hand { Rig, chains, frame, live, played }
@@ -75,7 +75,7 @@ fn play_greedily(edit rig: Rig, stream: Size, edit rng: Rng) {
   match rng.below(4) {
     0 => arrivals[at].at = 1m
     1 => arrivals[at].at = frames[at].display_at + 1ms * rng.below(2000)
-    2 => arrivals.retain(arrival => arrival.packet.uses > 0 or arrival.packet.number < at)
+    2 => arrivals.retain(arrival => arrival.packet.uses > 0 or arrival.packet.number <= at)
     else => {}
   }
 
@@ -107,7 +107,8 @@ fn play_modestly(edit rig: Rig, stream: Size, edit rng: Rng) -> Size {
 
 fn expect_no_harm(seed: u64) {
   var rng = random.new(seed)
-  (streams, workers) = (rng.between(2, 5), rng.between(1, 3))
+  streams = pick(edit rng, [2, 2, 2, 3, 3, 4, 5, 16])
+  workers = rng.between(1, 3) + streams / 5
   var rig = Rig(Settings { streams, workers, buffers: 6 * streams })
   greedy = rng.between(1, streams - 1)
   for stream in 0..greedy { play_greedily(edit rig, stream, edit rng) }
@@ -119,6 +120,35 @@ fn expect_no_harm(seed: u64) {
 
 test "with time to spare and 6 buffers a stream, no broadcast costs another a frame" (seed: u64) {
   expect_no_harm(seed)
+}
+
+// A sought stream had started an I frame a second early, which then took up a third of its share.
+test "none does in the case where one did" { expect_no_harm(17550676663962284956) }
+
+test "a live stream doesn't spend its share on references that come early" {
+  recipe = Recipe { length: 100, starts_at: 1200ms, mean_cost: 1ms }
+  var rig = Rig(two)
+  rig.play(0, chains(100, run: 1, cost: 1ms, starts_at: each(1s, 1500ms)))
+  rig.send(1, live(1, recipe.frames(), number => if recipe.letter(number) == 'B' {
+    20ms
+  } else {
+    1s
+  }))
+
+  rig.run_until(1h)
+  expect rig.tally() == Tally { shown: 200 }
+}
+
+test "a stream whose later frames have all of its buffers isn't stuck, however long it may freeze" {
+  var rig = Rig(Settings { ..two, max_freeze: forever })
+  for number in 1..12 {
+    expect rig.scheduler.submit(Packet { stream: 0, number, frame: frame(100 + number, 1) })
+  }
+
+  rig.run_until(50ms)
+  expect rig.scheduler.submit(Packet { stream: 0, number: 0, frame: frame(100, 1), uses: 1 })
+  rig.run_until(1s)
+  expect rig.seen.size == 12 and rig.outcomes()[0] == :dropped(:no_buffer) and rig.fewest_free == 3
 }
 
 test "idle streams keep half their even share, rounded down, whatever the others do" (seed: u64) {
