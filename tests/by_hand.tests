@@ -38,6 +38,7 @@ type Running { ends_at: Duration, job: Job }
 pub type Rig {
   pub scheduler: Scheduler,
   pub overruns: Map<(Size, Size), Duration> = Map(),  // by stream and number
+  pub percents: Map<Size, Int> = Map(),  // by stream, how much of their costs its jobs take
   pub failures: Set<(Size, Size)> = Set(),
   pub readonly now: Duration = 0s,
   pub readonly seen: List<Seen> = [],
@@ -128,7 +129,8 @@ pub fn Rig.run_until(edit self, time: Duration) {
 
     while take @scheduler.start(@now) is some(job) {
       overrun = @overruns.get((job.stream, job.number)) else 0s
-      @running.push(Running { ends_at: @now + job.cost + overrun, job })
+      takes = @percents.get(job.stream).map(percent => job.cost * percent / 100) else job.cost
+      @running.push(Running { ends_at: @now + takes + overrun, job })
       @fewest_free = min(@fewest_free, @scheduler.free_buffers())
     }
 
