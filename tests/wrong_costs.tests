@@ -1,6 +1,9 @@
 // Costs are only estimates, and one broadcast's mustn't spoil another.
-import framedrop { Settings, Tally }
+import framedrop { Frame, Settings, Tally }
+import random { Rng }
+import ../samples/broadcasts { Pattern, Recipe }
 import ./by_hand { Rig, chains, live }
+import ./worlds { pick }
 
 const two = Settings { streams: 2, workers: 4, buffers: 12 }
 
@@ -30,4 +33,77 @@ test "jobs that take half their cost don't make another broadcast's essential fr
   for number, outcome in rig.outcomes_of(0) {
     if dear[number].is_essential { expect outcome is :shown }
   }
+}
+
+// It really asks for this percentage of one worker.
+fn random_recipe(edit rng: Rng, percent: Int) -> Recipe {
+  pattern: Pattern = pick(edit rng, ["I", "IPPP", broadcasts.mpeg2, "I" + "P".repeat(49)])
+  starts_at = 1ms * pick(edit rng, [200, 230, 1010, 2000])
+  Recipe { pattern, length: 150, starts_at, mean_cost: 40ms * percent / 100, variation: 0.3 }
+}
+
+// Plays frames whole, or live with each packet `ahead` of the time of the frame in its place.
+fn feed(edit rig: Rig, stream: Size, frames: [Frame], ahead: Duration) {
+  var arrivals = live(stream, frames, _ => 0s)
+  for at, edit arrival in arrivals { arrival.at = frames[at].display_at - ahead }
+  rig.send(stream, arrivals)
+}
+
+// Plays random broadcasts that share this percentage of each worker. The first one's jobs take the
+// same time whatever it says, but may `misstate` that. Returns how many of the others' frames have
+// no picture on time.
+fn others_lose(seed: u64, load: Int, misstate: Bool) -> Int {
+  var rng = random.new(seed)
+  (streams, workers) = (rng.between(2, 5), rng.between(1, 3))
+  var rig = Rig(Settings { streams, workers, buffers: 6 * streams })
+  percent = pick(edit rng, [2, 20, 50, 200, 500, 5000])
+  for stream in 0..streams {
+    var frames = random_recipe(edit rng, min(load * workers / streams, load)).frames(stream)
+    if stream == 0 and misstate {
+      rig.percents[0] = percent
+      for edit each in frames { each.cost = each.cost * 100 / percent }
+    }
+
+    feed(edit rig, stream, frames, ahead: pick(edit rng, [100ms, 1h]))
+  }
+
+  rig.run_until(1h)
+  rig.reports().count(report => report.stream > 0 and report.outcome is not :shown)
+}
+
+test "with time to spare, no costs are so wrong that another broadcast loses a frame" (seed: u64) {
+  expect others_lose(seed, load: 20, misstate: true) == 0
+}
+
+test "a machine that's slower or quicker for every stream is soon learned" {
+  (percent, streams) = (each(25, 300), each(2, 8))
+  results = [100, percent].map(taken => {
+    var rig = Rig(Settings { streams, workers: 2, buffers: 6 * streams })
+    for stream in 0..streams {
+      rig.percents[stream] = taken
+      mean_cost = 80ms * 130 / (taken * streams)
+      recipe = Recipe { length: 300, starts_at: 1s * (1 + stream % 2), mean_cost, variation: 0.3 }
+      feed(edit rig, stream, recipe.frames(stream), ahead: if stream % 2 == 0 { 1h } else { 400ms })
+    }
+
+    rig.run_until(1h)
+    rig.tally().shown
+  })
+
+  expect results[1] >= results[0] * 95 / 100
+}
+
+test "a live broadcast that only seems hopeless is tried, whatever pace the others have shown" {
+  (others, own, cost) = each((500, 100, 20ms), (25, 25, 80ms))
+  streams = each(2, 4)
+  var rig = Rig(Settings { streams, workers: 4, buffers: 6 * streams })
+  for stream in 1..streams {
+    rig.percents[stream] = others
+    rig.play(stream, chains(200, run: 1, cost: 2ms))
+  }
+
+  rig.percents[0] = own
+  rig.send(0, live(0, chains(100, run: 1, cost, starts_at: 3s), _ => 40ms))
+  rig.run_until(1h)
+  expect rig.tally_of(0) == Tally { shown: 100 }
 }
