@@ -38,6 +38,11 @@ None.
 - If a thread is canceled or `show` fails, its call fails. The unreported frames stay in the pipeline, and another `present` goes on with them. A `play` that fails in either way closes every stream, whichever preview it's on, and submits no more.
 - A buffer isn't cleared between frames, so it may still have another broadcast's picture in it.
 
+### Wrong costs
+- Each stream's jobs are expected to take their costs times a pace of its own. The pace of all jobs together only counts as far as the stream's last job bears it out, so one broadcast's wrong costs don't change what's expected of another's.
+- Until a preview has finished a job, it has its stream's last pace, or else the one that the last two streams to run agree on. If that makes a frame hopeless, and its own cost or the machine's pace wouldn't, the frame is tried.
+- A stream whose frames are dropped as `too_late` is tried again now and then, in case it has become quicker.
+
 ### Sharing the pool
 - Each stream is sure of half its even share of the pool, rounded down, even while it's idle or closed. The other buffers are common, and go to whichever frame has to start first. A stopped preview's jobs and pictures count as its stream's until they're given back.
 - A stream only takes from another's share for a protected frame that has to start now, or for its next frame when every buffer that it has holds a reference that it can't do without by then. Frames behind a missing packet get none that way, but for protected ones until the first of them is 20 ms overdue.

@@ -6,7 +6,7 @@
 // frame is never given up.
 import ./loss { Loss, loss_of, loss_of_all, nothing_to_lose }
 import ./outlook { Goals, Outlook }
-import ./pace { Pace }
+import ./pace { Paces }
 import ./pool { Pool }
 import ./reports { Reason }
 import ./reservations { Reservations }
@@ -82,7 +82,7 @@ pub fn Planner.plan(
   edit self,
   streams: [Stream],
   free_at: fn(Size) -> Duration,
-  pace: Pace,
+  paces: Paces,
   was_starved: Bool = false,
   shortage: Shortage = Shortage {},
   stalled_if_due_by: Duration = -forever,
@@ -96,7 +96,7 @@ pub fn Planner.plan(
         lane.starved.union(lane.hoped_for.within(lane.seen).within(streams[index].waiting))
     }
 
-    lane.outlook.reset(streams[index], @free_at.least().key, @settings.leeway(), pace)
+    lane.outlook.reset(streams[index], @free_at.least().key, @settings.leeway(), paces.of(index))
     lane.reachable = lane.outlook.goals.on_time
     lane.outlook.protect(streams[index], slot => reserved.latest_start(Step {
       stream: index,

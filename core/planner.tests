@@ -14,7 +14,9 @@ fn planned(broadcasts: [List<Frame>], workers: Int = 1, buffers: Int = 64) -> Li
     for packet in decode_order(index, frames) { _ = streams[index].submit(packet, edit pool) }
   }
 
-  planner.plan(streams, _ => 0s, Pace()).map(each => (Int(each.step.stream), Int(each.step.slot)))
+  planner
+    .plan(streams, _ => 0s, Paces(streams.size))
+    .map(each => (Int(each.step.stream), Int(each.step.slot)))
 }
 
 test "frames go in the order in which they have to start, references first" {

@@ -1,6 +1,6 @@
 // The time that's set aside for protected frames. They're dealt out to the workers backward from
 // their deadlines, so each has a latest start that leaves room for all of the others.
-import ./pace { Pace }
+import ./pace { Pace, Paces }
 import ./planner { Step }
 import ./reports { Reason }
 import ./shares { Shares }
@@ -44,7 +44,7 @@ pub fn Reservations.empty() -> Reservations { Reservations {} }
 pub fn Reservations.new(
   streams: [Stream],
   free_at: [Duration],
-  pace: Pace,
+  paces: Paces,
   now: Duration,
   stalled_if_due_by: Duration = -forever,
   shares: Shares = Shares(),
@@ -52,7 +52,9 @@ pub fn Reservations.new(
   var wanted = List<Reservation>()
   for stream in streams {
     if stream.protected().is_empty() { continue }
-    wanted.append(wanted_by(stream, pace, now, stream.blocked(stalled_if_due_by, shares)))
+    wanted.append(
+      wanted_by(stream, paces.of(stream.index), now, stream.blocked(stalled_if_due_by, shares))
+    )
   }
 
   var reservations = Reservations {}

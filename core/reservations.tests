@@ -25,7 +25,7 @@ fn loaded(broadcasts: [List<Frame>], window: Int = 64) -> List<Stream> {
 
 // The protected frames' latest starts in milliseconds, stream by stream.
 fn starts(streams: [Stream], free_at: [Duration] = [0s]) -> List<Int> {
-  reserved = Reservations(streams, free_at, Pace(), 0s)
+  reserved = Reservations(streams, free_at, Paces(streams.size), 0s)
   streams.flat_map(each => {
     each.protected().map(slot => reserved.latest_start(Step { stream: each.index, slot }).ms())
   })

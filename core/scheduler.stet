@@ -9,7 +9,7 @@ import ./excerpt { Excerpt }
 import ./frames { Frame, Packet, PreviewRefused, Refused }
 import ./loss { worth_waiting_until }
 import ./openings { Openings }
-import ./pace { Pace }
+import ./pace { Paces }
 import ./planner { Booking, Planner, Shortage, Step }
 import ./pool { Buffer, Pool }
 import ./reports { Reason, Report }
@@ -60,7 +60,7 @@ pub unique type Scheduler {
   lent_count: Size = 0,  // how many delivered pictures haven't been released
   idle_workers: List<Size>,
   busy_until: List<Duration?>,  // for each worker, when its job is expected to end
-  pace: Pace = Pace(),
+  paces: Paces,
   planner: Planner,
   reserved: Reservations = Reservations.empty(),  // made afresh with each plan
 
@@ -173,6 +173,7 @@ pub fn Scheduler.new(settings: Settings) -> Scheduler {
     overtaken: Counters(settings.streams),
     idle_workers: List<Size>.filled_by(settings.workers, worker => worker),
     busy_until: List<Duration?>.filled(settings.workers, none),
+    paces: Paces(settings.streams),
     planner: Planner(settings),
   }
 }
@@ -210,18 +211,19 @@ fn Scheduler.admit(edit self, packet: Packet) -> Bool fails Refused {
   was_protected = @streams[stream].protected()
   if not @streams[stream].submit(packet, edit @pool) { return false }
 
+  pace = @paces.of(stream)
   @reserved.note_unplanned(
     @streams[stream],
     @streams[stream].protected().without(was_protected),
-    @pace,
+    pace,
   )
 
   step = Step { stream, slot: slot_of(number) }
   @planner.forget(step)
   @unblocked.push(step)
   @trusted_submits -= 1
-  @backlog_ends_at += @pace.predict(packet.frame.cost)
-  needed_by = packet.frame.display_at - @pace.predict(@streams[stream].cost_from(step.slot))
+  @backlog_ends_at += pace.predict(packet.frame.cost)
+  needed_by = packet.frame.display_at - pace.predict(@streams[stream].cost_from(step.slot))
   if needed_by < @backlog_ends_at { @may_rest = false }
   is_urgent = @last_chance(step) < @trusted_until
   if is_urgent or @trusted_submits <= 0 { @trusted_steps = 0 }
@@ -290,6 +292,7 @@ pub fn Scheduler.open(edit self, stream: Size, now: Duration, first: Size = 0) -
   @stop(stream, now)
   if @streams[stream].is_done() { @open_count += 1 }
   @streams[stream].open(first)
+  @paces.reopen(stream)
   @streams[stream].preview
 }
 
@@ -453,8 +456,10 @@ fn Scheduler.next_stall(self) -> Duration {
 // Notes which frames became startable in time, and whether a shortage of buffers has ended.
 fn Scheduler.take_stock(edit self, now: Duration) {
   while @unblocked.pop() is some(step) {
-    is_startable = @streams[step.stream].entries[step.slot].needs.is_empty()
-    if is_startable and now <= @last_chance(step) { @planner.hope_for(step) }
+    entry = @streams[step.stream].entries[step.slot]
+    if not entry.needs.is_empty() { continue }
+    if now > @last_chance(step) { @paces.hope(step.stream, entry.cost, entry.display_at - now) }
+    if now <= @last_chance(step) { @planner.hope_for(step) }
   }
 
   @reserved.tidy(@streams)
@@ -525,7 +530,7 @@ fn Scheduler.begin(edit self, step: Step, now: Duration, is_ahead: Bool = false)
     @pool.acquire(Borrower { stream: step.stream, is_ahead }) else panic("there's a free buffer")
   edit stream = @streams[step.stream]
   cost = stream.entries[step.slot].cost
-  expected_end = now + @pace.predict(cost)
+  expected_end = now + @paces.of(step.stream).predict(cost)
   inputs = stream.start(step.slot, expected_end, edit @pool)
   number = stream.number_in(step.slot)
   @busy_until[worker] = expected_end
@@ -586,7 +591,10 @@ pub fn Scheduler.finish(edit self, take job: Job, now: Duration, succeeded: Bool
   }
 
   if @holds_back { @may_rest = false }
-  if succeeded { @pace.learn(job.cost, now - job.started_at) }
+  if succeeded and job.preview == @preview(job.stream) {
+    @paces.learn(job.stream, job.cost, now - job.started_at)
+  }
+
   @note_change(job.stream)
 }
 
@@ -670,7 +678,9 @@ fn Scheduler.handle_overdue(edit self, step: Step, now: Duration) {
 
   if @streams[step.stream].waiting.has(step.slot) {
     @planner.blame(step, @last_chance(step), @shortage)
-    if @planner.reason(step) is :too_late and not @idle_workers.is_empty() { @pace.doubt() }
+    if @planner.reason(step) is :too_late {
+      @paces.doubt(step.stream, has_idle_worker: not @idle_workers.is_empty())
+    }
   }
 
   @streams[step.stream].shed(step.slot, @planner.reason(step), edit @pool)
@@ -725,7 +735,7 @@ fn Scheduler.plan_from(edit self, start: Duration, now: Duration) {
   @reserved = Reservations(
     @streams,
     @free_at(now),
-    @pace,
+    @paces,
     now,
     stalled_if_due_by: now - patience,
     shares: @pool.shares,
@@ -733,7 +743,7 @@ fn Scheduler.plan_from(edit self, start: Duration, now: Duration) {
   @bookings = @planner.plan(
     @streams,
     worker => start + time_left(@busy_until[worker], now),
-    @pace,
+    @paces,
     was_starved: @was_jammed or @is_starved(now),
     shortage: replace(edit @shortage, Shortage {}),
     stalled_if_due_by: now - patience,
@@ -792,8 +802,7 @@ fn Scheduler.due_at(self, index: Size) -> Duration {
 
 // When a frame would have to start, to be finished by its display time.
 fn Scheduler.last_chance(self, step: Step) -> Duration {
-  entry = @streams[step.stream].entries[step.slot]
-  entry.display_at - @pace.predict(entry.cost)
+  @streams[step.stream].entries[step.slot].display_at - @expected_cost(step)
 }
 
 // When it becomes too late to start a waiting frame on the strength of the current plan.

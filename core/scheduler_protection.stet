@@ -7,7 +7,7 @@ fn Scheduler.is_protected(self, step: Step) -> Bool {
 }
 
 fn Scheduler.expected_cost(self, step: Step) -> Duration {
-  @pace.predict(@streams[step.stream].entries[step.slot].cost)
+  @paces.of(step.stream).predict(@streams[step.stream].entries[step.slot].cost)
 }
 
 // Whether the reservations have to be made again, before this frame is started or none is.

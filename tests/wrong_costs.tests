@@ -2,7 +2,7 @@
 import framedrop { Frame, Settings, Tally }
 import random { Rng }
 import ../samples/broadcasts { Pattern, Recipe }
-import ./by_hand { Rig, chains, live }
+import ./by_hand { Rig, chains, live, playing }
 import ./worlds { pick }
 
 const two = Settings { streams: 2, workers: 4, buffers: 12 }
@@ -49,17 +49,20 @@ fn feed(edit rig: Rig, stream: Size, frames: [Frame], ahead: Duration) {
   rig.send(stream, arrivals)
 }
 
-// Plays random broadcasts that share this percentage of each worker. The first one's jobs take the
-// same time whatever it says, but may `misstate` that. Returns how many of the others' frames have
-// no picture on time.
-fn others_lose(seed: u64, load: Int, misstate: Bool) -> Int {
+// Plays random broadcasts that really need a fifth of the workers' time, though the first one's
+// costs are wrong. Returns how many of the others' frames aren't shown.
+fn others_lose(seed: u64) -> Int {
   var rng = random.new(seed)
-  (streams, workers) = (rng.between(2, 5), rng.between(1, 3))
+  (streams, workers) = (pick(edit rng, [2, 2, 3, 4, 5, 16]), rng.between(1, 3))
   var rig = Rig(Settings { streams, workers, buffers: 6 * streams })
   percent = pick(edit rng, [2, 20, 50, 200, 500, 5000])
   for stream in 0..streams {
-    var frames = random_recipe(edit rng, min(load * workers / streams, load)).frames(stream)
-    if stream == 0 and misstate {
+    var frames = random_recipe(edit rng, min(20 * workers / streams, 20)).frames(stream)
+    if rng.chance(0.2) {
+      for edit each in frames { each.is_essential = rng.chance(0.1) }
+    }
+
+    if stream == 0 {
       rig.percents[0] = percent
       for edit each in frames { each.cost = each.cost * 100 / percent }
     }
@@ -72,7 +75,7 @@ fn others_lose(seed: u64, load: Int, misstate: Bool) -> Int {
 }
 
 test "with time to spare, no costs are so wrong that another broadcast loses a frame" (seed: u64) {
-  expect others_lose(seed, load: 20, misstate: true) == 0
+  expect others_lose(seed) == 0
 }
 
 test "a machine that's slower or quicker for every stream is soon learned" {
@@ -106,4 +109,18 @@ test "a live broadcast that only seems hopeless is tried, whatever pace the othe
   rig.send(0, live(0, chains(100, run: 1, cost, starts_at: 3s), _ => 40ms))
   rig.run_until(1h)
   expect rig.tally_of(0) == Tally { shown: 100 }
+}
+
+test "under overload, the others show about as much as if the costs were right" {
+  (percent, load) = (each(2, 20, 500, 5000), each(90, 150, 300))
+  shown = [100, percent].map(taken => {
+    var both = Recipe { length: 500, mean_cost: 20ms * load / 100, variation: 0.3 }.broadcasts(2)
+    for edit each in both[0] { each.cost = each.cost * 100 / taken }
+    var rig = playing(both, Settings { ..two, workers: 1 })
+    rig.percents[0] = taken
+    rig.run_until(1h)
+    rig.tally_of(1).shown
+  })
+
+  expect shown[1] >= shown[0] - 15
 }
