@@ -16,6 +16,7 @@ None.
 10. Overload never costs staff an essential frame.
 11. Programs that mark nothing get the same reports, as fast, as if there were no mark.
 12. With time to spare and the advised pool, one broadcast's missing packets, working ahead or wrong costs never freeze another.
+13. A pause costs the frames around it, and not the rest of the broadcast.
 
 ## Other rules
 - A late frame is one that's delivered with its picture, but more than `tolerance` after its display time. A frame that can't be on time is only prepared if it's protected (see Essential frames), or a frame that needs it still can be.
@@ -27,6 +28,7 @@ None.
 - A dropped frame is reported at its display time, or later, like any other, unless it's stopped.
 - A frame that had its chance of being on time, and missed it while waiting for a worker or a buffer, is dropped as `overload` or `no_buffer`, and not as `too_late`. If it waited for both, it may be either.
 - Lateness is judged when a frame is delivered, so a slow `show` makes the frames behind it late.
+- With more than 16 streams, plans are made less often for 1 s after the viewer, the program or a stream's next packet has been 20 ms behind. A job, or the report of a frame that's overdue, can then wait up to 20 µs for each stream. A frame that misses its chance that way is dropped as `overload`.
 - An ordinary frame that's ready and due isn't held up by an earlier ordinary one that's unfinished, unless frames after it need that one. Then it waits until the last of those is due, or the wait is longer than both `max_freeze` and the freeze that losing them would cause. A frame that's overtaken is dropped, even if it's running. Its job isn't interrupted, and keeps its buffers until it ends. A job counts as running from when it's handed out, even if no thread has picked it up yet.
 - Otherwise a running frame is waited for, so a `prepare` that never returns stalls its stream. Once a job has overrun by 20 ms, the frames that need it are left out of plans, so other streams go on with the workers that are left.
 - A stream waits for a frame number that's missing. Closing the stream skips it, with no report, and gives up any `uses` that never came. A `submit` that's waiting for room in it is refused.

@@ -4,6 +4,7 @@
 part scheduler_promises, scheduler_protection, scheduler_shares
 
 import ./banker { is_safe_to_start }
+import ./catch_up { CatchUp }
 import ./counters { Counters }
 import ./excerpt { Excerpt }
 import ./frames { Frame, Packet, PreviewRefused, Refused }
@@ -73,6 +74,10 @@ pub unique type Scheduler {
   change_count: Int = 0,         // how often frames have come, gone or moved on since it was made
   was_jammed: Bool = false,      // whether it gave up on everything, because the pool was jammed
   has_spare_time: Bool = false,  // whether frames that it made time for have since been stopped
+
+  // For making fewer plans, if the caller falls behind.
+  caught_up_at: Duration = 0s,  // when `deliver` last found nothing due
+  catch_up: CatchUp,
 
   // Workers may only rest on a plan if the frames that have come since can wait for the next one.
   // They can if they aren't needed until one worker could have done everything that's waiting.
@@ -175,6 +180,7 @@ pub fn Scheduler.new(settings: Settings) -> Scheduler {
     busy_until: List<Duration?>.filled(settings.workers, none),
     paces: Paces(settings.streams),
     planner: Planner(settings),
+    catch_up: CatchUp(settings.streams),
   }
 }
 
@@ -383,9 +389,16 @@ pub fn Scheduler.start(edit self, now: Duration) -> Job? {
   @resting_until = forever
   @take_stock(now)
   if @idle_workers.is_empty() { return none }
-  if @is_plan_used_up() or @is_jammed() != @was_jammed { @replan(now) }
+  if @is_plan_used_up() or @is_jammed() != @was_jammed { _ = @try_replan(now) }
   if @pool.free_count() == 0 { @reclaim_buffer(now) }
-  @start_planned(now)
+  job = @start_planned(now)
+
+  // If it's time for a plan that has been put off, there's no use in being asked again at once.
+  if @resting_until <= now and @catch_up.put_off(@change_count, now) is some(until) {
+    @resting_until = until
+  }
+
+  job
 }
 
 fn Scheduler.start_planned(edit self, now: Duration) -> Job? {
@@ -405,11 +418,7 @@ fn Scheduler.start_planned(edit self, now: Duration) -> Job? {
   }
 
   var choice = @find_startable(now)
-  if @is_plan_stale(choice?.booking, now) {
-    @replan(now)
-    @resting_until = forever
-    choice = @find_startable(now)
-  }
+  if @is_plan_stale(choice?.booking, now) { choice = @find_afresh(now) }
 
   @lacked_buffer = false
   if @holds_back { @shortage.of_buffers_until = forever }
@@ -435,10 +444,32 @@ fn Scheduler.start_planned(edit self, now: Duration) -> Job? {
 fn Scheduler.is_plan_stale(self, startable: Booking?, now: Duration) -> Bool {
   if @are_reservations_stale(startable?.step, now) { return true }
   Booking { step, not_before } = startable else return @may_have_more_work() or now >= @next_stall()
-  if @is_plan_used_up() or @planner.verdict(step) is :unseen { return true }
-  if now >= @lapses_at(step) and not @is_protected(step) { return true }
-  if not @planner.is_still_wanted(@streams[step.stream], step) { return true }
+  if @is_plan_used_up() or not @is_still_planned(step, now) { return true }
   now < not_before and (not @may_rest or now >= @next_stall())
+}
+
+// Whether the plan's reasons for starting a frame still hold.
+fn Scheduler.is_still_planned(self, step: Step, now: Duration) -> Bool {
+  @planner.verdict(step) is not :unseen
+    and (now < @lapses_at(step) or @is_protected(step))
+    and @planner.is_still_wanted(@streams[step.stream], step)
+}
+
+// Finds a frame to start by a new plan. If that's put off, it goes on with what's left of the old
+// one.
+fn Scheduler.find_afresh(edit self, now: Duration) -> Choice? {
+  claim if result is some(choice) { @is_startable(choice.booking.step) }
+
+  @resting_until = forever
+  if @try_replan(now) { return @find_startable(now) }
+  loop {
+    choice = try @find_startable(now)
+    step = choice.booking.step
+    if @are_reservations_stale(step, now) { return none }
+    is_outdated = @planner.is_outdated(@streams[step.stream])
+    if @is_still_planned(step, now) and not is_outdated { return choice }
+    @bookings.remove(try choice.position)
+  }
 }
 
 // When the first of the jobs that the plan counts on will have stalled, if it hasn't ended by then.
@@ -455,8 +486,14 @@ fn Scheduler.next_stall(self) -> Duration {
 
 // Notes which frames became startable in time, and whether a shortage of buffers has ended.
 fn Scheduler.take_stock(edit self, now: Duration) {
+  @note_if_behind(now)
   while @unblocked.pop() is some(step) {
     entry = @streams[step.stream].entries[step.slot]
+    is_next = step.slot == @streams[step.stream].head() and entry.stage is not :vacant
+    if is_next and now > entry.display_at + patience and @planner.verdict(step) is :unseen {
+      @catch_up.note_behind(now)  // Its source is behind.
+    }
+
     if not entry.needs.is_empty() { continue }
     if now > @last_chance(step) { @paces.hope(step.stream, entry.cost, entry.display_at - now) }
     if now <= @last_chance(step) { @planner.hope_for(step) }
@@ -473,7 +510,13 @@ fn Scheduler.take_stock(edit self, now: Duration) {
   }
 }
 
-fn Scheduler.is_plan_used_up(self) -> Bool { @trusted_steps <= 0 and @change_count > 0 }
+fn Scheduler.note_if_behind(edit self, now: Duration) {
+  if now > max(@agenda.least().key, @caught_up_at) + patience { @catch_up.note_behind(now) }
+}
+
+fn Scheduler.is_plan_used_up(self) -> Bool {
+  (@trusted_steps <= 0 and @change_count > 0) or @catch_up.is_plan_owed()
+}
 
 // Whether a new plan might find a job for a worker that this one leaves idle. A long plan takes
 // more changes to earn that, or with more workers than ready frames it would be redone at every
@@ -516,6 +559,8 @@ fn Scheduler.find_startable(edit self, now: Duration) -> Choice? {
     @shortage.of_buffers_until = forever
   }
 
+  // Every frame in the plan has had to give way, and those beyond it are less urgent.
+  if common > 0 and squeeze is not none { return none }
   @find_opening(edit squeeze, now).map(booking => Choice { booking })
 }
 
@@ -633,6 +678,7 @@ fn Scheduler.take_due(edit self, now: Duration) -> Delivery? {
   }
 
   if @resting_until <= now { @resting_until = forever }
+  @note_if_behind(now)
   while @agenda.least().key <= min(now, forever - 1us) {
     index = @agenda.least().index
     if @streams[index].deliver(now) is some((report, picture)) {
@@ -650,6 +696,7 @@ fn Scheduler.take_due(edit self, now: Duration) -> Delivery? {
     @handle_overdue(Step { stream: index, slot: @streams[index].head() }, now)
   }
 
+  @caught_up_at = now
   none
 }
 
@@ -674,7 +721,10 @@ fn Scheduler.handle_overdue(edit self, step: Step, now: Duration) {
   is_given_up = @planner.verdict(step) is :unwanted
     and not @has_spare_time
     and (not @was_jammed or @is_jammed())
-  if not is_given_up and now < @overtaken_at(step.stream) { return @replan(now) }
+  if not is_given_up and now < @overtaken_at(step.stream) {
+    until = @catch_up.put_off(@change_count, now) else return @replan(now)
+    return @agenda.set(step.stream, min(until, @overtaken_at(step.stream)))
+  }
 
   if @streams[step.stream].waiting.has(step.slot) {
     @planner.blame(step, @last_chance(step), @shortage)
@@ -705,6 +755,19 @@ fn Scheduler.is_at_standstill(self) -> Bool {
   @idle_workers.size == @settings.workers
     and @lent_count == 0
     and not @streams.any(stream => stream.has_picture_coming())
+}
+
+// Returns false if the plan is put off. Any frame that misses its chance by that is one too many
+// for the machine.
+fn Scheduler.try_replan(edit self, now: Duration) -> Bool {
+  if @catch_up.put_off(@change_count, now) is some(until) {
+    @resting_until = min(@resting_until, until)
+    @shortage.of_workers_until = max(@shortage.of_workers_until, until)
+    return false
+  }
+
+  @replan(now)
+  true
 }
 
 // Plans afresh, first clearing a jam at the least loss. If no one drop would clear it, nothing is
@@ -751,6 +814,7 @@ fn Scheduler.plan_from(edit self, start: Duration, now: Duration) {
     shares: @pool.shares,
   )
   @planned_at = now
+  @catch_up.note_plan()
   @trusted_steps = @bookings.size.ceil_div(plan_parts)
   @trusted_until = @bookings.get(@trusted_steps - 1).map(last => @lapses_at(last.step)) else forever
   @trusted_submits = @bookings.size

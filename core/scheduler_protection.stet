@@ -68,7 +68,9 @@ fn Scheduler.due_reservation(edit self, now: Duration) -> Step? {
 
   @resting_until = min(@resting_until, @reserved.good_until(@settings.workers))
   step = try @reserved.first_startable(@streams, step => {
-    now < @reserved.latest_start(step) or is_safe_to_start(@streams, step, @pool.free_count())
+    // It may not be protected any more, if the plan that would say so has been put off.
+    now < @reserved.latest_start(step)
+      or (@is_protected(step) and is_safe_to_start(@streams, step, @pool.free_count()))
   })
 
   start = @reserved.latest_start(step)
@@ -93,9 +95,9 @@ fn Scheduler.reclaim_buffer(edit self, now: Duration) {
   claim @has_only_discarded(old self, but_for: none)
   claim @has_spared_essentials(old self) or (old self).is_out_of_buffers()
 
-  if @are_reservations_stale(none, now) { @replan(now) }
+  if @are_reservations_stale(none, now) and not @try_replan(now) { return }
   if @due_reservation(now) is none { return }
-  if @change_count > 0 { @replan(now) }
+  if @change_count > 0 and not @try_replan(now) { return }
   if @pool.free_count() > 0 or @due_reservation(now) is none { return }
 
   if @planner.cheapest_buffer(@streams, @pool, may_discard: true) is some((index, frames)) {

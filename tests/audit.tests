@@ -7,7 +7,7 @@ import framedrop {
 import random { Rng }
 import ../samples/broadcasts { Pattern, Recipe }
 import ./sources { Accepted, careless_packets, renumbered, retimed, sought }
-import ./worlds { World, pick, random_world }
+import ./worlds { World, pick, random_broadcast, random_world }
 
 // A frame's stream, preview and number.
 type Name = (Size, Size, Size)
@@ -420,7 +420,8 @@ fn Auditor.check_reason(self, frame: Frame, history: History, reason: Reason, mi
       expect history.is_started or not history.had_chance
     }
     :overload => {
-      expect history.saw_rivals
+      // With many streams, it may also have been waiting for a plan that was put off.
+      expect history.saw_rivals or @settings.streams > 16
       least_delay = history.submitted_at + frame.cost - frame.display_at
       if mischief.has_exact_costs() { expect least_delay <= @settings.tolerance }
     }
@@ -745,6 +746,18 @@ test "the rules hold with essential frames" (seed: u64, mischief: Mischief, has_
   var world = random_world(edit rng, max_length: 80)
   world.mark(edit rng)
   audit(world, mischief, edit rng, most_meddles: if has_staff { 6 } else { 0 })
+}
+
+// With more than 16 streams, a caller that falls behind has plans put off.
+test "the rules hold with many streams" (seed: u64, mischief: Mischief, has_marks: Bool) {
+  var rng = random.new(seed)
+  var world = random_world(edit rng, max_length: 8)
+  world.settings.streams = rng.between(20, 40)
+  world.settings.buffers *= pick(edit rng, [1, 10])
+  world.broadcasts =
+    List.filled_by(world.settings.streams, _ => random_broadcast(edit rng, world.settings, 8))
+  if has_marks { world.mark(edit rng) }
+  audit(world, mischief, edit rng, most_meddles: 3)
 }
 
 // These had drops with the wrong reasons, and 933 got stuck once two long jobs had ended early.

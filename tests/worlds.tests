@@ -35,7 +35,7 @@ pub fn World.mark(edit self, edit rng: Rng) {
   }
 }
 
-fn random_broadcast(edit rng: Rng, settings: Settings, max_length: Size) -> List<Frame> {
+pub fn random_broadcast(edit rng: Rng, settings: Settings, max_length: Size) -> List<Frame> {
   typical_cost = pick(edit rng, [1ms, 10ms, 30ms, 90ms])
   var frames = List<Frame>(), display_at = pick(edit rng, [-1s, 0s, 100ms, 3s])
   for _ in 0..rng.between(0, max_length) {
