@@ -1,7 +1,7 @@
 // Essential frames when buffers are short.
 import framedrop { Frame, Outcome, Packet, Settings, Tally }
 import ../samples/broadcasts { Recipe }
-import ./by_hand { Rig, essential, frame, played, playing, small }
+import ./by_hand { Rig, chains, essential, frame, played, playing, small }
 
 const no_buffer = Outcome.dropped(:no_buffer)
 
@@ -132,4 +132,13 @@ test "frames that wait for a slow essential one leave the other streams their sh
   // Once the job has ended, at 5 s or so, the late essential frames after it come first.
   expect rig.outcomes_of(1)[..120] == List.filled(120, Outcome.shown)
   expect rig.outcomes_of(0)[20] is :late(_) and rig.outcomes_of(0)[199] is :shown
+}
+
+test "two broadcasts take turns, though their essential frames are beyond the window" {
+  var frames = chains(121, run: 1, cost: 1ms, starts_at: 200ms)
+  frames[120] = Frame { ..frames[120], references: [0, 40, 80], is_essential: true }
+  expect played([frames], Settings { ..small, buffers: 4 }).tally() == Tally { shown: 121 }
+
+  rig = played([frames, frames], Settings { ..small, buffers: 5 })
+  for stream in 0..2 { expect rig.outcomes_of(stream)[120] is not :dropped(_) }
 }
