@@ -6,11 +6,13 @@ import ./stream { Demand, Stream }
 
 pub fn is_safe_to_start(streams: [Stream], step: Step, free_buffers: Size) -> Bool {
   stream = streams[step.stream]
-  if stream.protected().is_empty() { return true }
+  if stream.protected().is_empty() and not stream.expects_essential() { return true }
 
   before = stream.demand()
   after = stream.demand(started: Slots.of(step.slot))
-  if after.pinned <= before.pinned { return true }
+  if after.pinned == 0 or (after.pinned <= before.pinned and after.peak <= before.peak) {
+    return true
+  }
 
   // A stream that has begun, and can't finish as things are, goes as far as it can, in order.
   if before.next == step.slot {

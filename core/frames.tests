@@ -21,6 +21,17 @@ test "each frame that an essential one needs says so, directly or not" {
     == [0, 3, 6]
 }
 
+test "each packet says how many buffers its essential frames will need, while any picture is kept" {
+  var frames = frames_with([[], [0, 3], [0, 3], [0], [], [], [], [4, 5, 6], [7], [8]])
+  expect decode_order(0, frames).all(packet => packet.buffers_ahead is none)
+
+  for number in [2, 8] { frames[number].is_essential = true }
+  expect decode_order(0, frames).filter_map(packet => packet.buffers_ahead)
+    == [3, 3, 3, 0, 4, 4, 4, 2, 0, 0]
+  expect decode_order(0, frames, first: 4).filter_map(packet => packet.buffers_ahead)
+    == [4, 4, 4, 2, 0, 0]
+}
+
 test "an empty broadcast has no packets" { expect decode_order(0, []).is_empty() }
 
 test "a reference has to be in the broadcast" {

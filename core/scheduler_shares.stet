@@ -74,6 +74,3 @@ fn Scheduler.has_stalled_reservation(self, now: Duration) -> Bool {
   @reserved.first_startable(@streams, _ => true) is some(step)
     and @streams[step.stream].is_stalled(now - patience, @pool.shares)
 }
-
-// Whether only a drop can free a buffer, but for those that are kept for other streams.
-fn Scheduler.is_jammed_by_shares(self) -> Bool { @pool.shares.common <= 0 and @is_at_standstill() }

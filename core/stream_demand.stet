@@ -2,7 +2,8 @@
 // takes them one at a time in decode order, and supposes that its other waiting frames are dropped.
 part of stream
 
-// A frame that's still to come is taken to need one more reference, and a buffer for itself.
+// Unless its packets say otherwise, a frame that's still to come is taken to need one more
+// reference, and a buffer for itself.
 const unseen_need = 2
 
 pub data Demand {
@@ -11,6 +12,9 @@ pub data Demand {
   peak: Int = 0,       // the most buffers that it will need at once, until it has none pinned
   next: Slot? = none,  // the protected frame that's taken first
 }
+
+// Whether its packets say that a picture that's kept now may have to stay for an essential frame.
+pub fn Stream.expects_essential(self) -> Bool { not @is_closed and (@buffers_ahead else 0) > 0 }
 
 // The demand as it would be once these frames were `started`.
 pub fn Stream.demand(self, started: Slots = no_slots) -> Demand {
@@ -21,16 +25,18 @@ pub fn Stream.demand(self, started: Slots = no_slots) -> Demand {
     is_promising = is_promising or reference.is_for_essential
   }
 
+  if @buffers_ahead is not none { is_promising = @expects_essential() }
   pictures = @ready.union(@running).union(started)
   to_make = @protected().within(@waiting).without(started)
   if to_make.is_empty() and not is_promising { return Demand { loose: pictures.size() } }
 
   // This works back from when they've all been made.
   var made = pictures.union(to_make), needed = copy @awaited
+  if @expects_essential() { needed = needed.union(@submitted.without(@before_gap())) }
   var kept = made.within(needed), peak = 0
   if is_promising {
     count = kept.size() + reported.size
-    peak = max(min(count + unseen_need, @settings.buffers), count + 1)
+    peak = max(@buffers_ahead else min(count + unseen_need, @settings.buffers), count + 1)
   }
 
   order = @in_decode_order(to_make)

@@ -30,8 +30,8 @@ type History {
   saw_rivals: Bool = false,      // There were more unfinished frames than workers.
   had_chance: Bool = false,      // A worker was free when it could have started, and been on time.
 
-  // A worker was free, and a protected frame of any stream was waiting, so buffers could be kept
-  // back.
+  // A worker was free, and a protected frame of any stream was waiting or said to be coming, so
+  // buffers could be kept back.
   saw_protected: Bool = false,
   protected_until: Duration = -forever,
 }
@@ -210,7 +210,9 @@ fn Auditor.survey(edit self, free_buffers: Size, now: Duration) {
   has_free_worker = @busy_count < @settings.workers
   unfinished_count = @waiting.size + @busy_count
   protected = @logs.map(log => log.protected())
-  is_protecting = has_free_worker and protected.any(numbers => not numbers.is_empty())
+  is_protecting = has_free_worker
+    and (protected.any(numbers => not numbers.is_empty())
+      or @logs.any(log => log.closed_at is none and log.accepted.expects_essential))
   for stream, edit log in @logs {
     if not log.accepted.has_marks and not is_protecting { continue }
     for number, edit history in log.histories {

@@ -95,6 +95,7 @@ pub type Accepted {
   pub readonly uses_left: Map<Int, Int> = Map(),  // only for those that have some
   pub readonly first: Size,
   pub readonly has_marks: Bool = false,
+  pub readonly expects_essential: Bool = false,  // whether the latest packet asked for buffers
   first_missing: Int,
 }
 
@@ -104,6 +105,7 @@ pub fn Accepted.add(edit self, packet: Packet) {
   @uses_left = @uses_left_after(packet)
   @packets[packet.number] = packet
   if packet.frame.is_essential or packet.is_for_essential { @has_marks = true }
+  @expects_essential = (packet.buffers_ahead else 0) > 0
   while @packets.has(@first_missing) { @first_missing += 1 }
 }
 
