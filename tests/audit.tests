@@ -30,6 +30,9 @@ type History {
   saw_rivals: Bool = false,      // There were more unfinished frames than workers.
   had_chance: Bool = false,      // A worker was free when it could have started, and been on time.
 
+  // At its last chance of being on time, it lacked nothing but a buffer.
+  lacked_only_buffer: Bool = false,
+
   // A worker was free, and a protected frame of any stream was waiting or said to be coming, so
   // buffers could be kept back.
   saw_protected: Bool = false,
@@ -230,10 +233,15 @@ fn Auditor.survey(edit self, free_buffers: Size, now: Duration) {
   others_shares = (@settings.streams - 1) * (@settings.buffers / @settings.streams / 2)
   for (stream, number) in copy @waiting {
     frame = @frame(stream, number)
-    is_in_reach = now + frame.cost < frame.display_at
-      and frame.references.all(other => @history(stream, other).finished_at is not none)
+    is_startable = frame.references.all(other => @history(stream, other).finished_at is not none)
+    has_time = now + max(frame.cost, 1us) <= frame.display_at
+    is_in_reach = now + frame.cost < frame.display_at and is_startable
     edit history = @history(stream, number)
     if has_free_worker and free_buffers <= others_shares { history.saw_empty_pool = true }
+    if has_time {
+      history.lacked_only_buffer = is_startable and has_free_worker and free_buffers == 0
+    }
+
     if has_free_worker and is_in_reach { history.had_chance = true }
     if unfinished_count > @settings.workers { history.saw_rivals = true }
   }
@@ -411,6 +419,10 @@ fn StreamLog.freeze_without(self, lost: Set<Int>, now: Duration) -> Duration {
 // been on time is only known when costs are exact.
 fn Auditor.check_reason(self, frame: Frame, history: History, reason: Reason, mischief: Mischief) {
   if frame.is_essential { expect reason is not :overload | :too_late }
+  if history.lacked_only_buffer and not history.is_started and mischief.has_exact_costs() {
+    expect reason is not :overload | :too_late
+  }
+
   match reason {
     :failed => { expect history.has_failed }
     :stopped => panic("no stop called for this report")
