@@ -17,6 +17,7 @@ None.
 11. Programs that mark nothing get the same reports, as fast, as if there were no mark.
 12. With time to spare and the advised pool, one broadcast's missing packets, working ahead or wrong costs never freeze another.
 13. A pause costs the frames around it, and not the rest of the broadcast.
+14. A drop's reason names what was really short.
 
 ## Other rules
 - A late frame is one that's delivered with its picture, but more than `tolerance` after its display time. A frame that can't be on time is only prepared if it's protected (see Essential frames), or a frame that needs it still can be.
@@ -26,7 +27,7 @@ None.
 - Ordinary frames go in the order in which they have to start, and no other order is tried. So a long job can cost a short one its place.
 - A program that drives its own `Scheduler` is trusted not to lose a job, or mix up two schedulers' jobs.
 - A dropped frame is reported at its display time, or later, like any other, unless it's stopped.
-- A frame that had its chance of being on time, and missed it while waiting for a worker or a buffer, is dropped as `overload` or `no_buffer`, and not as `too_late`. If it waited for both, it may be either.
+- A frame that had its chance of being on time, and missed it while waiting for a worker or a buffer, is dropped as `overload` or `no_buffer`, and not as `too_late`. It's `no_buffer` if a worker was free at its last chance and no buffer was its stream's to take, even if a plan had given it up. A wait by its references counts as its own. If it waited for both, it may be either.
 - Lateness is judged when a frame is delivered, so a slow `show` makes the frames behind it late.
 - With more than 16 streams, plans are made less often for 1 s after the viewer, the program or a stream's next packet has been 20 ms behind. A job, or the report of a frame that's overdue, can then wait up to 20 µs for each stream. A frame that misses its chance that way is dropped as `overload`.
 - An ordinary frame that's ready and due isn't held up by an earlier ordinary one that's unfinished, unless frames after it need that one. Then it waits until the last of those is due, or the wait is longer than both `max_freeze` and the freeze that losing them would cause. A frame that's overtaken is dropped, even if it's running. Its job isn't interrupted, and keeps its buffers until it ends. A job counts as running from when it's handed out, even if no thread has picked it up yet.

@@ -43,6 +43,7 @@ pub type Outlook {
   pub readonly goals: Goals = Goals {},
   pub readonly wanted: Slots = no_slots,
   pub readonly protected: Slots = no_slots,  // These are wanted, whatever the goals are.
+  pub readonly missed: Slots = no_slots,  // those that can't be finished by their display times
   reserved_starts: [Duration; slot_count] = [forever; slot_count],  // only for the protected
 } where timings.size == slot_count
 
@@ -62,6 +63,7 @@ pub fn Outlook.reset(
   @goals = Goals {}
   @wanted = no_slots
   @protected = no_slots
+  @missed = no_slots
   for slot in stream.queue {
     entry = stream.entries[slot]
     var start = first_start
@@ -74,6 +76,7 @@ pub fn Outlook.reset(
 
     cost = pace.predict(entry.cost)
     @timings[slot] = Timing { cost, earliest_end: start + cost, chain: Slots.of(slot) }
+    if start + cost > entry.display_at { @missed.add(slot) }
     if start + cost <= deadline(entry.display_at, leeway) { @goals.on_time.add(slot) }
     if stream.awaited.has(slot) and start + cost <= deadline(entry.display_at, @max_freeze) {
       @goals.soon.add(slot)

@@ -6,7 +6,7 @@
 // frame is never given up.
 import ./loss { Loss, loss_of, loss_of_all, nothing_to_lose }
 import ./outlook { Goals, Outlook }
-import ./pace { Paces }
+import ./pace { Pace, Paces }
 import ./pool { Pool }
 import ./reports { Reason }
 import ./reservations { Reservations }
@@ -26,7 +26,10 @@ pub data Shortage {
   of_workers_until: Duration = -forever,
   of_buffers_until: Duration = -forever,
   of_common_until: Duration = -forever,  // This only holds up a stream that has used its share.
+  of_either_from: Duration = forever,    // when a worker was first left idle by one of those two
 }
+
+pub fn Shortage.is_of_buffers(self) -> Bool { max(@of_buffers_until, @of_common_until) == forever }
 
 // Where a frame was last dealt: to which worker, as which step, and until when it can be left.
 type Place { worker: Size = 0, position: Size = 0, not_before: Duration = forever }
@@ -107,8 +110,8 @@ pub fn Planner.plan(
     lane.blocked = streams[index].blocked(stalled_if_due_by, shares)
     lane.is_stalled = streams[index].is_stalled(stalled_if_due_by, shares)
     lane.placed = no_slots
-    for slot in lane.hoped_for.within(lane.seen).without(lane.reachable) {
-      lane.blame(slot, streams[index].entries[slot].display_at - lane.outlook.cost(slot), shortage)
+    for slot in lane.contenders().within(lane.seen).within(lane.outlook.missed) {
+      lane.blame(slot, last_chance(streams[index], slot, paces.of(index)), shortage)
     }
   }
 
@@ -137,7 +140,7 @@ pub fn Planner.plan(
 
   for edit lane in @lanes {
     lane.hoped_for = lane.outlook.goals.on_time.within(lane.reachable)
-    lane.starved = lane.starved.without(lane.hoped_for)
+    lane.starved = lane.starved.without(lane.hoped_for.without(lane.outlook.missed))
     lane.outbid = lane.outbid.union(lane.reachable).without(lane.hoped_for)
   }
 
@@ -324,11 +327,25 @@ fn Planner.note_change(edit self, index: Size) {
   if not replace(edit lane.is_reweighing, true) { @reweighing.push(index) }
 }
 
-// Records why a frame that no plan gave up wasn't started by its last chance to be on time.
-fn Lane.blame(edit self, slot: Slot, last_chance: Duration, shortage: Shortage) {
+// When a frame would have to start to be on time, or else the first of its unfinished references.
+fn last_chance(stream: Stream, slot: Slot, pace: Pace) -> Duration {
+  var start = stream.entries[slot].display_at
+  for each in stream.with_needs(Slots.of(slot)) { start -= pace.predict(stream.entries[each].cost) }
+  start
+}
+
+// The frames that have had a chance of being on time, whether or not a plan has given them up. One
+// that's given up may only be in others' way because they've all been waiting for buffers.
+fn Lane.contenders(self) -> Slots { @hoped_for.union(@outbid) }
+
+// Records why a frame wasn't started by its last chance to be on time.
+fn Lane.blame(edit self, slot: Slot, needed_by: Duration, shortage: Shortage) {
   starved_until = max(shortage.of_buffers_until, min(shortage.of_common_until, @full_until))
-  if last_chance < starved_until { @starved.add(slot) }
-  if last_chance < shortage.of_workers_until { @outbid.add(slot) }
+
+  // A frame that was given up for others isn't starved by a shortage that only began afterward.
+  was_in_time = not @outbid.has(slot) or shortage.of_either_from <= needed_by
+  if was_in_time and needed_by < starved_until { @starved.add(slot) }
+  if needed_by < shortage.of_workers_until { @outbid.add(slot) }
 }
 
 // The frames that take up a worker's time.
@@ -458,9 +475,11 @@ pub fn Planner.reason(self, step: Step) -> Reason {
 }
 
 // Call this before `reason`, for a waiting frame that's to be dropped without another plan.
-pub fn Planner.blame(edit self, step: Step, last_chance: Duration, shortage: Shortage) {
+pub fn Planner.blame(edit self, step: Step, stream: Stream, pace: Pace, shortage: Shortage) {
   edit lane = @lanes[step.stream]
-  if lane.hoped_for.has(step.slot) { lane.blame(step.slot, last_chance, shortage) }
+  if lane.contenders().has(step.slot) {
+    lane.blame(step.slot, last_chance(stream, step.slot, pace), shortage)
+  }
 }
 
 // Call this when a slot gets a new frame, so that it isn't mistaken for the one that was planned.

@@ -392,6 +392,9 @@ pub fn Scheduler.start(edit self, now: Duration) -> Job? {
   if @is_plan_used_up() or @is_jammed() != @was_jammed { _ = @try_replan(now) }
   if @pool.free_count() == 0 { @reclaim_buffer(now) }
   job = @start_planned(now)
+  if job is none and @shortage.is_of_buffers() {
+    @shortage.of_either_from = min(@shortage.of_either_from, now)
+  }
 
   // If it's time for a plan that has been put off, there's no use in being asked again at once.
   if @resting_until <= now and @catch_up.put_off(@change_count, now) is some(until) {
@@ -421,12 +424,12 @@ fn Scheduler.start_planned(edit self, now: Duration) -> Job? {
   if @is_plan_stale(choice?.booking, now) { choice = @find_afresh(now) }
 
   @lacked_buffer = false
-  if @holds_back { @shortage.of_buffers_until = forever }
   if choice is some(Choice { booking, position, is_ahead }) and now >= booking.not_before {
     if position is some(at) { @bookings.remove(at) }
     return @begin(booking.step, now, is_ahead)
   }
 
+  if @holds_back { @shortage.of_buffers_until = forever }
   if @pool.shares.common <= 0 { @shortage.of_common_until = forever }
   if not @bookings.is_empty() {
     @resting_until =
@@ -727,7 +730,7 @@ fn Scheduler.handle_overdue(edit self, step: Step, now: Duration) {
   }
 
   if @streams[step.stream].waiting.has(step.slot) {
-    @planner.blame(step, @last_chance(step), @shortage)
+    @planner.blame(step, @streams[step.stream], @paces.of(step.stream), @shortage)
     if @planner.reason(step) is :too_late {
       @paces.doubt(step.stream, has_idle_worker: not @idle_workers.is_empty())
     }

@@ -83,8 +83,7 @@ fn Scheduler.due_reservation(edit self, now: Duration) -> Step? {
 // stream needs its own buffers back. So ordinary frames are dropped as they fall due.
 fn Scheduler.give_up_if_stuck(edit self, now: Duration) {
   if @idle_workers.size < @settings.workers { return }
-  lacks_buffer = max(@shortage.of_buffers_until, @shortage.of_common_until) == forever
-  if @reserved.is_empty() and not (lacks_buffer and @is_at_standstill()) { return }
+  if @reserved.is_empty() and not (@shortage.is_of_buffers() and @is_at_standstill()) { return }
   @shortage.of_buffers_until = forever
   @plan_from(forever, now)
   @trusted_steps = 0
