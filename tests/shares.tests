@@ -174,6 +174,19 @@ test "essential frames leave them too, while they're working ahead or behind a m
   expect rig.fewest_free == 3
 }
 
+test "an essential frame whose packet is late waits for a buffer, rather than cut another's chain" {
+  var marked = chains(150, run: 1, cost: 1ms)
+  for number in 20..150 by each(1, 200) { marked[number].is_essential = true }
+  var arrivals = live(0, marked, _ => 200ms)
+  arrivals[20].at += each(210ms, 1010ms, 2010ms)
+
+  var rig = Rig(two)
+  rig.send(0, arrivals)
+  rig.play(1, chains(150, run: 150, cost: 1ms))
+  rig.run_until(1h)
+  expect rig.outcomes_of(0)[20] is :late(_) and rig.tally_of(1) == Tally { shown: 150 }
+}
+
 test "a broadcast whose references alone need an idle stream's buffers may take just those" {
   count = each(9, 10, 11)
   keys = List.filled_by(count, number => number)
