@@ -98,9 +98,11 @@ fn Scheduler.reclaim_buffer(edit self, now: Duration) {
   if @are_reservations_stale(none, now) and not @try_replan(now) { return }
   if @due_reservation(now) is none { return }
   if @change_count > 0 and not @try_replan(now) { return }
-  if @pool.free_count() > 0 or @due_reservation(now) is none { return }
+  if @pool.free_count() > 0 { return }
 
+  step = @due_reservation(now) else return
   if @planner.cheapest_buffer(@streams, @pool, may_discard: true) is some((index, frames)) {
+    if index != step.stream and @can_wait_for_buffer(@streams[step.stream], now) { return }
     @drop_users(index, frames)
     if frames.within(@streams[index].ready).first_from(0) is some(slot) {
       @streams[index].discard(slot, edit @pool)

@@ -74,3 +74,12 @@ fn Scheduler.has_stalled_reservation(self, now: Duration) -> Bool {
   @reserved.first_startable(@streams, _ => true) is some(step)
     and @streams[step.stream].is_stalled(now - patience, @pool.shares)
 }
+
+// Whether a protected frame's stream should wait for a buffer, rather than cut another's chain. It
+// should if it has had its share, is late already, and won't have to wait long.
+fn Scheduler.can_wait_for_buffer(self, stream: Stream, now: Duration) -> Bool {
+  0 < @pool.shares.each <= @pool.shares.count(stream.index)
+    and not stream.is_head_missing()
+    and stream.entries[stream.head()].display_at <= now
+    and @agenda.least().key < min(now + @settings.max_freeze, forever)
+}
