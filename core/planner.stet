@@ -331,7 +331,9 @@ fn Planner.note_change(edit self, index: Size) {
 fn last_chance(stream: Stream, slot: Slot, pace: Pace) -> Duration {
   var start = stream.entries[slot].display_at
   for each in stream.with_needs(Slots.of(slot)) { start -= pace.predict(stream.entries[each].cost) }
-  start
+
+  // A shortage that never was has ended at `-forever`, so nothing may come before that.
+  max(start, -forever)
 }
 
 // The frames that have had a chance of being on time, whether or not a plan has given them up. One

@@ -713,6 +713,9 @@ fn audit(world: World, mischief: Mischief, edit rng: Rng, most_meddles: Size = 0
       running.push(Running { ends_at: now + took, job })
     }
 
+    // The last call may have cleared a jam, though it started nothing.
+    auditor.survey(scheduler.free_buffers(), now)
+
     var events = running.map(each => each.ends_at) + viewing.map(each => each.ends_at)
     if scheduler.next_due() is some(due) { events.push(due) }
     if source_resumes_at > now { events.push(source_resumes_at) }
@@ -826,6 +829,22 @@ test "the rules hold in the worlds that have broken them" {
     has_slow_source: is_awkward,
     has_careless_source: is_awkward,
     has_slow_viewer: is_awkward,
+  }
+
+  var rng = random.new(seed)
+  audit(random_world(edit rng), mischief, edit rng)
+}
+
+// In the first, a jam had just freed the buffer. In the second, references that cost `forever` put
+// a frame's last chance before any shortage, even one that never was.
+test "a frame is only taken to lack a buffer if it did, in the worlds where that went wrong" {
+  (seed, is_awkward): (u64, Bool) =
+    each((11058460928250772978, false), (12812308573328488041, true))
+  mischief = Mischief {
+    has_bad_workers: is_awkward,
+    has_slow_source: false,
+    has_careless_source: is_awkward,
+    has_slow_viewer: false,
   }
 
   var rng = random.new(seed)
