@@ -387,6 +387,9 @@ pub fn Planner.cheapest_buffer(
   cheapest
 }
 
+// Whether the latest plan may have stopped before it had dealt out every frame that it wants.
+pub fn Planner.is_cut_short(self) -> Bool { @placed_count >= @settings.buffers }
+
 // How long the frames that the latest plan wants would take one worker, even those beyond its end.
 pub fn Planner.backlog(self) -> Duration {
   var total = 0s

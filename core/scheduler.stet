@@ -562,8 +562,9 @@ fn Scheduler.find_startable(edit self, now: Duration) -> Choice? {
     @shortage.of_buffers_until = forever
   }
 
-  // Every frame in the plan has had to give way, and those beyond it are less urgent.
-  if common > 0 and squeeze is not none { return none }
+  // With a common buffer left, only a frame beyond the plan could start, and not if the plan's own
+  // have had to give way.
+  if common > 0 and (not @planner.is_cut_short() or squeeze is not none) { return none }
   @find_opening(edit squeeze, now).map(booking => Choice { booking })
 }
 
