@@ -73,6 +73,6 @@ None.
 - When protected frames can't all be on time, those that are due first go first.
 - An essential frame that's ready and due overtakes any unfinished frame that isn't protected, whatever needs that.
 - If a protected frame has to start and no buffer is free, the least ordinary loss that frees one is dropped as `no_buffer`. But a stream that has its share, and whose next frame is overdue, waits rather than cause another stream that loss, if a report is due within `max_freeze`.
-- Buffers are kept back so that protected frames can be finished, one stream after another if need be. That includes frames beyond the window, by the latest packet's `buffers_ahead`, which is trusted. An ordinary frame that misses its chance that way is dropped as `no_buffer`.
+- Buffers are kept back so that protected frames can be finished, one stream after another if need be. That includes frames beyond the window, by the latest packet's `buffers_ahead`, which is trusted. Nothing gives way to a stream that's overdue only because it's waiting for its turn. An ordinary frame that misses its chance that way is dropped as `no_buffer`.
 - Once a protected frame is 20 ms overdue, its stream starts no frame after it that it doesn't need, while that stream has its even share of the buffers.
 - If the pool is full of pictures whose `uses` are still to come, an essential frame waits for those packets. It's only dropped as `no_buffer` if every stream that holds a buffer is waiting for a protected frame, and no ordinary frame can free one. The stream that needs the most then loses its next frame.

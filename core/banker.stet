@@ -24,6 +24,12 @@ pub fn is_safe_to_start(streams: [Stream], step: Step, free_buffers: Size) -> Bo
   }
 }
 
+// Whether a stream's protected frames can't go on until another stream has had its turn.
+pub fn waits_for_turn(streams: [Stream], index: Size, free_buffers: Size) -> Bool {
+  streams[index].demand().next is some(slot)
+    and not is_safe_to_start(streams, Step { stream: index, slot }, free_buffers)
+}
+
 fn can_finish(streams: [Stream], index: Size, own: Demand, free_buffers: Int) -> Bool {
   buffers = streams[index].settings.buffers
   need = still_needed(own, buffers)

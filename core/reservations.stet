@@ -16,6 +16,7 @@ type Reservation {
   due: Duration,             // when it has to be finished
   is_blocked: Bool,          // whether it waits for a stall to end, and so is dealt to nobody
   latest_start: Duration = forever,
+  is_on_hold: Bool = false,  // whether it's overdue, but its stream is waiting for its turn
 }
 
 // When it will take a worker, if it's left for as long as it can be.
@@ -66,6 +67,20 @@ pub fn Reservations.new(
   wanted.sort_by(each => (each.start(), each.latest_start))
   reservations.queue = Deque.of(wanted)
   reservations
+}
+
+// Nothing has to give way to a stream that's overdue and `waits_for_turn`, or the streams that it's
+// waiting for would show nothing meanwhile. It keeps its place in the queue.
+pub fn Reservations.put_on_hold(edit self, now: Duration, waits_for_turn: fn(Size) -> Bool) {
+  var is_waiting = Map<Size, Bool>()
+  for edit each in @queue {
+    stream = each.step.stream
+    if each.start() <= now and not is_waiting.has(stream) {
+      is_waiting[stream] = waits_for_turn(stream)
+    }
+
+    each.is_on_hold = is_waiting.get(stream) else false
+  }
 }
 
 pub fn Reservations.is_empty(self) -> Bool { @queue.is_empty() }
@@ -125,7 +140,7 @@ pub fn Reservations.squeeze_before(
   for each in @queue {
     at = max(each.start(), now)
     if at >= limit { break }
-    if not each.is_waiting(streams) { continue }
+    if each.is_on_hold or not each.is_waiting(streams) { continue }
 
     while ends.peek() is some(end) and end <= at { ends.pop(is_sooner) }
     ends.push(at + each.cost, is_sooner)

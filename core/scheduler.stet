@@ -3,7 +3,7 @@
 
 part scheduler_promises, scheduler_protection, scheduler_shares
 
-import ./banker { is_safe_to_start }
+import ./banker { is_safe_to_start, waits_for_turn }
 import ./catch_up { CatchUp }
 import ./counters { Counters }
 import ./excerpt { Excerpt }
@@ -807,6 +807,7 @@ fn Scheduler.plan_from(edit self, start: Duration, now: Duration) {
     stalled_if_due_by: now - patience,
     shares: @pool.shares,
   )
+  @reserved.put_on_hold(now, index => waits_for_turn(@streams, index, @pool.free_count()))
   @bookings = @planner.plan(
     @streams,
     worker => start + time_left(@busy_until[worker], now),

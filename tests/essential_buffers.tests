@@ -141,4 +141,7 @@ test "two broadcasts take turns, though their essential frames are beyond the wi
 
   rig = played([frames, frames], Settings { ..small, buffers: 5 })
   for stream in 0..2 { expect rig.outcomes_of(stream)[120] is not :dropped(_) }
+
+  // The one that goes first loses nothing to the other's waiting.
+  expect rig.tally_of(0) == Tally { shown: 121 } or rig.tally_of(1) == Tally { shown: 121 }
 }
