@@ -1,7 +1,7 @@
 # Notes
 
 ## Open questions
-None.
+- **Should a stream that needs more than its share be safe from another's working ahead?** The ticket makes each stream sure of 3 buffers, with the advised 6, and also says that one broadcast never freezes another. A pyramid of B frames needs 5. Here it has its 3, and takes more only if they're free, so it can lose frames while another stream has all the common buffers.
 
 ## Rules that must always hold
 1. A frame never starts before all of its references have finished.

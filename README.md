@@ -81,7 +81,7 @@ A frame that breaks the rules fails with `Refused`, which says why, and isn't su
 |-|-|-|
 | `streams` | 1 | How many broadcasts play at once |
 | `workers` | | How many frames are prepared at once |
-| `buffers` | | How many pictures exist, for all streams together. About 6 for each stream suits MPEG-2. |
+| `buffers` | | How many pictures exist, for all streams together. About 6 for each stream suits MPEG-2. Each stream is sure of half its even share. |
 | `window` | 64 | How many frames a stream accepts ahead of its next report. 64 is the most, and a frame can't need one that's displayed a whole window later. |
 | `tolerance` | 5ms | How long after its time a frame still counts as shown |
 | `max_freeze` | 200ms | A freeze longer than this is worse than losing more frames |
@@ -93,9 +93,22 @@ A frame that breaks the rules fails with `Refused`, which says why, and isn't su
 | `overload` | The workers were needed for frames that mattered more |
 | `lost_reference(n)` | Frame n, which it needs, was dropped |
 | `too_late` | It couldn't be ready in time, even with the next free worker, or its job overran |
-| `no_buffer` | A worker was free, but no buffer was, or its buffer was needed for an essential frame |
+| `no_buffer` | A worker was free, but no buffer was, other than those kept for other streams. Or its buffer was needed for an essential frame. |
 | `failed` | `prepare` returned false |
 | `stopped` | Its preview was stopped before it was reported. A `Tally` counts these apart. |
+
+A frame that lacked only a buffer is always `no_buffer`. One that waited for a worker too may be `overload`.
+
+## When one broadcast goes wrong
+
+- **Buffers.** Each stream is sure of half its even share of the pool, rounded down, even while it's idle.
+  With 6 a stream that's 3, which is enough for MPEG-2. So a broadcast that works far ahead, or waits for a
+  missing packet, doesn't freeze the others. It only takes from their shares for an essential frame that has
+  to start, or when its references alone need more.
+- **Costs** are only estimates. Each stream's are corrected by what its own jobs take, so wrong ones don't
+  change what's expected of another stream. A machine that's slower or quicker for all of them is learned too.
+- **A pause** of the viewer, a source or the whole program costs the frames around it. Then the pipeline
+  catches up.
 
 ## Stopping, switching and seeking
 
@@ -195,17 +208,30 @@ An essential frame can still be dropped, but never as `overload` or `too_late`:
 |-|-|
 | `failed` | Its own job failed |
 | `stopped` | Its preview was stopped |
-| `no_buffer` | The pool can't hold it and its references, and waiting would never end |
+| `no_buffer` | The pool is smaller than the rule below asks, and waiting would never end |
 | `lost_reference(n)` | Frame n was lost in one of these ways, or before the pipeline knew that it was needed |
 
-Streams take turns if the pool is too small for all of their essential frames, so 3 buffers are enough for
-any number of MPEG-2 streams. But a frame beyond the window is taken to need at most two more buffers, so
-a pool that's only just enough for a deeper web of references can still cost one.
+### How many buffers they need
+
+Say that a frame is *in use* at its own place in display order, back to the first frame that needs it,
+directly or not, and on to the last frame that lists it as a reference. **A whole broadcast needs as many
+buffers as the most frames that are in use at one place.** That's 2 for a chain, 3 for MPEG-2, and 4 if
+frame 120 needs frames 0, 40 and 80 and the rest need nothing.
+
+With a pool of that size it keeps its essential frames, however long it is, and whatever other whole
+broadcasts play. The streams take turns, so those frames may be very late, and ordinary ones are lost while
+a stream waits. With fewer buffers one can be lost, even if some cleverer order would have fitted.
+
+**Packets** from `decode_order` count as a whole broadcast, since each says in `buffers_ahead` how many
+buffers are still to be needed. If you make your own and leave that out, the frames that haven't been
+submitted are taken to need at most two buffers more than the pictures that are being kept for them. That
+covers chains and MPEG-2. A deeper web can then cost an essential frame, even another stream's. A packet that
+never comes holds up its stream's turn until the stream is closed.
 
 ## How it chooses
 
 Every few frames it deals the waiting frames out to the workers on paper, most urgent first, using
-the pace at which jobs have really been finishing. When one would start too late, it gives up the
+the pace at which each stream's jobs have really been finishing. When one would start too late, it gives up the
 least loss that makes room. A loss is a frame and all that needs it. Losses are ranked by how far they
 take a freeze past `max_freeze`, then by frames lost, then by the freeze's length, and then by the
 time saved. A reference can be allowed to be late, if that saves the frames after it. A frame that's
@@ -213,19 +239,18 @@ given up is only dropped at its display time, so a later plan can take it back.
 
 Essential frames, and all that they need, are first dealt out backward from their deadlines, which
 reserves their time. No job starts if it would run into a reservation, or could leave them short of
-buffers for good. That only covers what's in the window, and with several workers or a tight pool it now
-and then leaves one late that could have been on time.
+buffers for good. Time is only reserved for what's in the window, and with several workers or a tight pool
+one is now and then late that could have been on time.
 
 This is a greedy rule, and doesn't always find the best schedule. Against dropping whichever frame turns
 out to be late, on 8 streams of IPPP… at 160% load, it shows 3% fewer frames, and cuts the longest
 freeze from 1.4 s to 0.2 s. `max_freeze` is an aim, and not a promise: a chain that has to be cut stays
 frozen until its next I frame.
 
-Scheduling takes 2 to 7 µs a frame for an hour of 16 streams, and 4 to 13 µs for 1,000 streams
-(bench/main.stet, on one core). It grows with the number of streams in two cases. With 1,000 streams
-and only 48 buffers it's about 200 µs. With 1,000 cheap streams on one overloaded worker, beside one whose
-frames take longer than the time between frames, it's up to 400 µs. Marking one frame in 25 adds about 3 µs,
-and with every frame marked it's 20 to 40 µs. With 1,000 streams, 48 buffers and marks, it's about 600 µs.
+With whole broadcasts that all play at once on 6 buffers each, scheduling takes 2 to 7 µs a frame for an hour
+of 16 streams, and 4 to 13 µs for 1,000 streams (bench/main.stet, which rehearses on one core). Marking one
+frame in 25 adds about 3 µs, and with every frame marked it's 20 to 40 µs. Threads add the cost of a lock,
+and some loads are far slower (see Limits).
 
 A seek takes about 20 ms for each hour of the broadcast, on the caller's thread and outside the lock. It
 keeps a packet for each frame that it has yet to submit. A stop or a switch causes a new plan, so with
@@ -233,6 +258,38 @@ keeps a packet for each frame that it has yet to submit. A stop or a switch caus
 
 Picture buffers are allocated once and never copied, unless `prepare` keeps one of its references after
 it returns.
+
+## Limits
+
+These are known, and REVIEWS.md has inputs for most of them.
+
+**Frames and freezes**
+- A long chain is kept going however long that freezes another stream. On one worker, a chain that needs all
+  of its time froze a cheap stream for 55 s.
+- A stream is only sure of its share. If it needs more, as a pyramid of B frames or packets that come out of
+  order can, it may lose frames while another has the common buffers. A broadcast whose references alone fill
+  the pool, or whose `uses` never come, can still freeze the others.
+- While others are idle, a stream can work less far ahead than the whole pool would allow.
+- Far more workers than cores do harm on threads, though not in a rehearsal. On 4 cores, 100 streams that are
+  all shown with 32 workers have a third or more of their frames late or dropped with 128.
+
+**Marks**
+- There's no limit on how long an essential frame waits for a buffer. With 6 buffers for six streams, five of
+  which kept a reference for an hour, one mark froze every preview for that hour.
+- A running job is never interrupted, so an essential frame from a seek can be as late as the longest job.
+- An essential frame whose packet comes late can take another stream's buffers, and cost it a few frames.
+- Marks can make frames late or dropped in a load that would have been shown in full, most of all near 100%
+  load or with few buffers.
+
+**Scheduling time** grows with the number of streams in these cases.
+
+| Load | Each frame takes about |
+|-|-|
+| 300 streams that are submitted 100 ms ahead, or half of which are | 10 to 30 µs |
+| 1,000 streams that mostly wait for their turn, such as clips spread over an hour | 150 µs |
+| 1,000 streams and only 48 buffers | 200 µs |
+| 1,000 cheap streams on one overloaded worker, beside one whose frames take longer than the time between frames | 400 µs |
+| Marks, with fewer buffers than streams | 600 µs, and up to 15 ms for 50 overloaded streams with every frame marked. So 10 s of video can take minutes, and more streams take longer. |
 
 ## What's proved, and what's tested
 
@@ -281,8 +338,8 @@ buffer, that a stream being closed exists, and that a seek's frames aren't refus
   one of those has been lost by the time it's submitted, it's dropped at once.
 - They don't say that an essential frame is on time, or that a failed job only costs the frames that need
   it. Both are only tested, as is the scheduler's count of the jobs and pictures that are out.
-- They don't say that the scheduler avoids running out of buffers. It sometimes doesn't, and then loses an
-  essential frame that the pool was big enough for (REVIEWS.md).
+- They don't say that the scheduler avoids running out of buffers. The rule for how many are needed is only
+  tested, and so are the streams' shares, the pace of their jobs, and catching up after a pause.
 - That stopped frames come out at once and count against the window, and that others get the freed time,
   are only tested.
 - They're about calls that return. That no call panics or loops forever is only tested.
@@ -297,15 +354,25 @@ buffer, that a stream being closed exists, and that a seek's frames aren't refus
   workers that fail or stall, a slow viewer, and a source that's slow, leaves frames out, closes early,
   promises uses that never come or offers bad packets (tests/audit.tests). It also checks every answer
   of `submit`, each report's timing and `freeze`, and that no job is for a chain that has broken.
-  It does all that again while staff stop, switch, seek and end at random, and with frames marked.
+  It does all that again while staff stop, switch, seek and end at random, with frames marked, and with up
+  to 40 streams.
 - Calls are tested in any order, and at the limits of every time and cost (tests/extremes.tests).
 - The auditor checks that a drop's reason names something that stood in the frame's way. Where several
-  things did, it accepts any of them. It only judges `too_late` when jobs take just what they cost.
+  things did, it accepts any of them, unless the pool was empty and a worker free at the frame's last chance.
+  It only judges that, and `too_late`, when jobs take just what they cost. Light loads on short pools are
+  tested too (tests/reasons.tests).
 - The choice of drops is tested by examples, under loads of up to 600%, and against plain versions of
   the policy and of the loss (tests/overload.tests, tests/plain.tests, core/loss.tests).
 - That a machine with time to spare loses nothing, and that a stuck job costs other broadcasts nothing,
   are tested on random light loads whose other jobs take just what they cost (tests/spare_time.tests,
   tests/stalls.tests).
+- That one broadcast's missing packets, working ahead or wrong costs cost the others nothing is tested on
+  random light loads with 6 buffers a stream and at most two references a frame (tests/shares.tests,
+  tests/wrong_costs.tests).
+- Catching up is tested with 128 streams on a clock that charges for scheduling, and with 300 on real threads
+  (tests/pauses.tests, test/real_pause.stet).
+- The rule for essential frames' buffers is tested on random webs of references, against a plain count
+  (tests/essential_webs.tests).
 - The threads are tested in many simulated orders, with interruptions, and for real with 1080p pictures
   (tests/pipeline.tests, tests/interruptions.tests, test/real_threads.stet).
 - Stops, switches and seeks are tested by examples, with several staff at once in simulation, and on real
