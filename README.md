@@ -97,7 +97,7 @@ A frame that breaks the rules fails with `Refused`, which says why, and isn't su
 | `failed` | `prepare` returned false |
 | `stopped` | Its preview was stopped before it was reported. A `Tally` counts these apart. |
 
-A frame that lacked only a buffer is always `no_buffer`. One that waited for a worker too may be `overload`.
+A frame that lacked only a buffer is `no_buffer`. One that waited for a worker too may be `overload`.
 
 ## When one broadcast goes wrong
 
