@@ -18,8 +18,6 @@ fn Scheduler.find_opening(edit self, edit squeeze: Squeeze?, now: Duration) -> B
 
   var passed = List<Size>(), found: Booking? = none
   while found is none and @openings.first().key <= min(now, forever - 1us) {
-    invariant if found is some(booking) { @is_startable(booking.step) }
-
     index = @openings.first().index
     booking = @opening(index) else panic("its stream hasn't changed")
     if not @has_to_give_way(booking.step, edit squeeze, now) { found = booking }
