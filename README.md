@@ -81,7 +81,7 @@ A frame that breaks the rules fails with `Refused`, which says why, and isn't su
 |-|-|-|
 | `streams` | 1 | How many broadcasts play at once |
 | `workers` | | How many frames are prepared at once |
-| `buffers` | | How many pictures exist, for all streams together. About 6 for each stream suits MPEG-2. Each stream is sure of half its even share. |
+| `buffers` | | How many pictures exist, for all streams together. Allow 6 for each stream of MPEG-2, and 10 for pyramids of B frames. Each stream is sure of half its even share. |
 | `window` | 64 | How many frames a stream accepts ahead of its next report. 64 is the most, and a frame can't need one that's displayed a whole window later. |
 | `tolerance` | 5ms | How long after its time a frame still counts as shown |
 | `max_freeze` | 200ms | A freeze longer than this is worse than losing more frames |
@@ -261,8 +261,6 @@ it returns.
 
 ## Limits
 
-These are known, and REVIEWS.md has inputs for most of them.
-
 **Frames and freezes**
 - A long chain is kept going however long that freezes another stream. On one worker, a chain that needs all
   of its time froze a cheap stream for 55 s.
@@ -350,8 +348,8 @@ buffer, that a stream being closed exists, and that a seek's frames aren't refus
   `Pipeline`, are only tested. So is its taking back a stopped preview's jobs that no worker has picked up.
 
 **Tested:** everything else.
-- An independent auditor checks rules 1 to 6, 8 and 9 of NOTES.md on random broadcasts and settings, with
-  workers that fail or stall, a slow viewer, and a source that's slow, leaves frames out, closes early,
+- An independent auditor checks the rules about references, pictures, reports, order, bounds and stops
+  on random broadcasts and settings, with workers that fail or stall, a slow viewer, and a source that's slow, leaves frames out, closes early,
   promises uses that never come or offers bad packets (tests/audit.tests). It also checks every answer
   of `submit`, each report's timing and `freeze`, and that no job is for a chain that has broken.
   It does all that again while staff stop, switch, seek and end at random, with frames marked, and with up
