@@ -187,3 +187,11 @@ test "a packet's reference is only kept for it in advance if its own packet says
   rig.run_until(1h)
   expect rig.outcomes()[1] == if is_for_essential { :shown } else { :dropped(:lost_reference(0)) }
 }
+
+test "a job that's running isn't interrupted for a seek's essential frame" {
+  var rig = playing([[frame(4600, 4500)], []], Settings { ..small, buffers: 12 })
+  rig.run_until(200ms)
+  _ = rig.seek(1, [essential(0, 10)], wanted: 0, begins_at: 300ms)
+  rig.run_until(1h)
+  expect rig.outcomes_of(0) == [:shown] and rig.outcomes_of(1) == [:late(4210ms)]
+}

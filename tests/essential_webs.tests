@@ -1,8 +1,8 @@
 // README.md's rule for how many buffers a whole broadcast needs, to keep its essential frames.
-import framedrop { Frame, Settings }
+import framedrop { Frame, Settings, Tally }
 import random { Rng }
 import ../samples/broadcasts { Recipe }
-import ./by_hand { Rig, chains }
+import ./by_hand { Rig, chains, essential, frame, played }
 import ./worlds { pick, random_broadcast }
 
 // A frame is in use from the first frame that needs it, directly or not, to the last that lists it,
@@ -29,6 +29,19 @@ test "the rule gives what README.md says" {
   var distant = chains(121, run: 1, cost: 1ms)
   distant[120].references = [0, 40, 80]
   expect buffers_needed(distant) == 4
+}
+
+test "a small web is shown in full with the buffers that the rule asks for" {
+  frames: List<Frame> = [
+    frame(1000, 10),
+    frame(1040, 10),
+    frame(1080, 10, [1]),
+    frame(1120, 10, [0, 1]),
+    essential(1160, 10, [2, 3]),
+  ]
+
+  expect buffers_needed(frames) == 4
+  expect played([frames], Settings { workers: 1, buffers: 4 }).tally() == Tally { shown: 5 }
 }
 
 // Some frames also need a few that came long before, which may be many windows.

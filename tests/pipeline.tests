@@ -305,3 +305,23 @@ test "a machine that's slower than the costs say still loses only what nobody ne
   dropped = Screen.all().filter(report => report.outcome is :dropped(_))
   expect 100 < dropped.size < 300 and dropped.all(report => recipe.letter(report.number) == 'B')
 }
+
+test "a buffer isn't cleared between frames, even of different streams" {
+  sim.set_max_delay(0ms)
+  played: List<List<Frame>> = [100ms, 300ms].map(display_at => [Frame { display_at, cost: 1ms }])
+  settings = Settings { streams: 2, workers: 1, buffers: 1, lead: 50ms }
+  var pictures = List<List<u8>>()
+  with Previews = framedrop.Pipeline(settings, picture_bytes: 4) {
+    _ = tasks.all(
+      () => framedrop.play(Previews, played, (_, picture) => {
+        pictures.push(copy (picture else panic("both are shown")))
+      }),
+      () => framedrop.work(Previews, (job, _, edit picture) => {
+        picture[job.stream] = u8(7 + job.stream)
+        tasks.sleep(job.cost) is :woke
+      }),
+    )
+  }
+
+  expect pictures == [[7, 0, 0, 0], [7, 8, 0, 0]]
+}

@@ -1,5 +1,5 @@
 // A drop's reason has to name what was really short, or staff would buy the wrong thing.
-import framedrop { Frame, Reason, Settings, Tally, rehearse }
+import framedrop { Frame, Outcome, Reason, Settings, Tally, rehearse }
 import random
 import ../samples/broadcasts { Pattern, Recipe }
 import ./by_hand { frame }
@@ -74,4 +74,11 @@ test "so it is when references leave a worker with no buffer to use" (seed: u64)
   for report in rehearse(settings, played) {
     if report.number < 39 { expect report.outcome is not :dropped(:overload | :too_late) }
   }
+}
+
+test "frames that are due together each need a buffer of their own" {
+  (buffers, last) = each((3, Outcome.shown), (2, Outcome.dropped(:no_buffer)))
+  rig = by_hand.played([List.filled(3, frame(1000, 10))], Settings { workers: 1, buffers })
+  expect rig.outcomes() == [:shown, :shown, last]
+  expect rig.seen.map(seen => (seen.report.number, seen.at)) == [(0, 1s), (1, 1s), (2, 1s)]
 }

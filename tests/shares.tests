@@ -199,3 +199,29 @@ test "so may an essential frame that has to start" {
   rig = played([List.filled(12, by_hand.essential(1000, 1)), []], two)
   expect rig.tally() == Tally { shown: 12 }
 }
+
+// Every fourth frame needs the one four before, and those between need one on each side.
+fn pyramid(length: Size, starts_at: Duration) -> List<Frame> {
+  List.filled_by(length, n => Frame {
+    display_at: starts_at + 40ms * n,
+    cost: 1ms,
+    references: match n % 4 {
+      0 => if n == 0 { [] } else { [n - 4] }
+      2 => [n - 2, n + 2]
+      else => [n - 1, n + 1]
+    },
+  })
+}
+
+test "a pyramid of B frames is only sure of its share, which is enough with 10 buffers a stream" {
+  (buffers, dropped, longest_freeze) = each((12, 25, 40ms), (20, 0, 0s))
+  var faulty = live(0, chains(250, run: 1, cost: 5ms), _ => 100ms)
+  faulty.remove(20)
+
+  var rig = Rig(Settings { ..two, buffers })
+  rig.send(0, faulty)
+  rig.play(1, pyramid(101, starts_at: 5s))
+  rig.run_until(1h)
+  expect rig.tally_of(1) == Tally { shown: 101 - dropped, dropped, longest_freeze }
+  expect rig.outcomes_of(1).count(outcome => outcome == :dropped(:no_buffer)) == dropped
+}
