@@ -60,7 +60,17 @@ pub fn Rig.new(settings: Settings = small) -> Rig {
 // Submits a broadcast as room comes, and then closes its preview.
 pub fn Rig.play(edit self, stream: Size, frames: [Frame], preview: Size = 0) {
   if frames.is_empty() { return @scheduler.close(stream, preview) }
-  @unsent[stream] = Deque.of(decode_order(stream, frames, preview))
+  @play_packets(stream, decode_order(stream, frames, preview))
+}
+
+// The same for a source that makes its own packets, and leaves out `buffers_ahead`.
+pub fn Rig.play_without_buffers_ahead(edit self, stream: Size, frames: [Frame]) {
+  @play_packets(stream, decode_order(stream, frames)
+    .map(each => Packet { ..each, buffers_ahead: none }))
+}
+
+fn Rig.play_packets(edit self, stream: Size, packets: [Packet]) {
+  @unsent[stream] = Deque.of(copy packets)
   @top_up(stream)
 }
 

@@ -88,12 +88,19 @@ test "eight MPEG-2 previews lose no essential frame, with as few buffers as one 
     for number in 5..frames.size by 10 { frames[number].is_essential = true }
   }
 
-  rig = played(played_frames, Settings {
-    workers: 2,
-    buffers: each(3, 4, 8, 12),
-    window: each(4, 64),
-  })
+  var rig =
+    Rig(Settings { streams: 8, workers: 2, buffers: each(3, 4, 8, 12), window: each(4, 64) })
+  says_buffers_ahead = each(true, false)
+  for stream, frames in played_frames {
+    if says_buffers_ahead {
+      rig.play(stream, frames)
+    } else {
+      rig.play_without_buffers_ahead(stream, frames)
+    }
+  }
 
+  rig.run_until(1h)
+  expect rig.scheduler.is_done()
   expect rig.reports().all(report => report.number % 10 != 5 or report.outcome is not :dropped(_))
 }
 
@@ -144,4 +151,14 @@ test "two broadcasts take turns, though their essential frames are beyond the wi
 
   // The one that goes first loses nothing to the other's waiting.
   expect rig.tally_of(0) == Tally { shown: 121 } or rig.tally_of(1) == Tally { shown: 121 }
+}
+
+test "two MPEG-2 streams take turns with three buffers, though their packets don't say they must" {
+  frames = Recipe { length: 24, starts_at: 1s, mean_cost: 1ms }.frames()
+    .map(each => Frame { ..each, cost: 1ms, is_essential: true })
+
+  var rig = Rig(Settings { streams: 2, workers: 1, buffers: 3, window: 4 })
+  for stream in 0..2 { rig.play_without_buffers_ahead(stream, frames) }
+  rig.run_until(1h)
+  expect rig.seen.size == 48 and rig.tally().dropped == 0
 }

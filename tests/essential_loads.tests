@@ -2,7 +2,7 @@
 import framedrop { Frame, Report, Settings, Tally, decode_order, rehearse }
 import random { Rng }
 import ../samples/broadcasts { Pattern, Recipe }
-import ./by_hand { playing }
+import ./by_hand { Rig, playing }
 import ./worlds { World, pick, random_world }
 
 fn essentials(played: [List<Frame>], reports: [Report]) -> Tally {
@@ -30,7 +30,7 @@ fn marked_load(edit rng: Rng, settings: Settings, percent: Int) -> List<List<Fra
   })
 }
 
-test "nor does it with three buffers or more, if a frame has two references at most" (seed: u64) {
+fn load_on_short_pool(seed: u64) -> World {
   var rng = random.new(seed)
   settings = Settings {
     streams: rng.between(1, 5),
@@ -39,8 +39,28 @@ test "nor does it with three buffers or more, if a frame has two references at m
     window: pick(edit rng, [4, 9, 64]),
   }
 
-  played = marked_load(edit rng, settings, percent: rng.between(30, 600))
+  World { settings, broadcasts: marked_load(edit rng, settings, percent: rng.between(30, 600)) }
+}
+
+test "nor does it with three buffers or more, if a frame has two references at most" (seed: u64) {
+  World { settings, broadcasts: played } = load_on_short_pool(seed)
   expect essentials(played, rehearse(settings, played)).dropped == 0
+}
+
+fn expect_kept_without_buffers_ahead(seed: u64) {
+  World { settings, broadcasts: played } = load_on_short_pool(seed)
+  var rig = Rig(settings)
+  for stream, frames in played { rig.play_without_buffers_ahead(stream, frames) }
+  rig.run_until(1h)
+  expect rig.scheduler.is_done() and essentials(played, rig.reports()).dropped == 0
+}
+
+test "that holds even if the packets leave out `buffers_ahead`" (seed: u64) {
+  expect_kept_without_buffers_ahead(seed)
+}
+
+test "it holds in a case that needs buffers kept back for frames that are still to come" {
+  expect_kept_without_buffers_ahead(2621039930224218501)
 }
 
 test "marks cost nothing on a machine with time to spare" (seed: u64) {
