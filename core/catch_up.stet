@@ -14,11 +14,14 @@ const aftermath = 1s
 
 pub type CatchUp {
   streams: Size,
-  behind_at: Duration = -forever,  // when the caller was last seen to be behind
-  put_off_at: Duration? = none,    // when the next plan was first put off
+  pub readonly caught_up_at: Duration = 0s,  // when the caller last found nothing due
+  behind_at: Duration = -forever,            // when the caller was last seen to be behind
+  put_off_at: Duration? = none,              // when the next plan was first put off
 }
 
 pub fn CatchUp.new(streams: Size) -> CatchUp { CatchUp { streams } }
+
+pub fn CatchUp.note_caught_up(edit self, now: Duration) { @caught_up_at = now }
 
 pub fn CatchUp.note_behind(edit self, now: Duration) { @behind_at = now }
 

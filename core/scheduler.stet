@@ -1,7 +1,7 @@
 // The whole pipeline as one value, with no threads and no clock. Its caller says what time it is,
 // does the jobs that it hands out, and shows what it delivers.
 
-part scheduler_promises, scheduler_protection, scheduler_shares
+part scheduler_promises, scheduler_protection, scheduler_replanning, scheduler_shares
 
 import ./banker { is_safe_to_start, waits_for_turn }
 import ./catch_up { CatchUp }
@@ -20,10 +20,7 @@ import ./shares { Borrower }
 import ./slots { Slot, Slots, slot_of }
 import ./stream { Stream }
 import ./tournament { Tournament }
-
-// Only the first eighth of a plan is followed before it's made again. That keeps the plan close to
-// what has really happened, at a cost for each frame that doesn't grow with the number of streams.
-const plan_parts = 8
+import ./trust { Trust }
 
 // A job that has overrun by this much has stalled, and plans don't count on it ending. It's longer
 // than a busy machine usually holds a thread up, since a stall can take two more plans.
@@ -65,26 +62,11 @@ pub unique type Scheduler {
   planner: Planner,
   reserved: Reservations = Reservations.empty(),  // made afresh with each plan
 
-  // The current plan, and how much longer it can be trusted.
+  // The current plan, and what decides when it's made again (scheduler_replanning.stet).
   bookings: Deque<Booking> = Deque(),  // what's left of the plan
-  trusted_steps: Int = 0,              // how many more of them to follow
-  trusted_until: Duration = forever,   // when the last of those has to start
-  trusted_submits: Int = 0,            // how many more frames may come, however distant they are
-  planned_at: Duration = -forever,
-  change_count: Int = 0,         // how often frames have come, gone or moved on since it was made
-  was_jammed: Bool = false,      // whether it gave up on everything, because the pool was jammed
-  has_spare_time: Bool = false,  // whether frames that it made time for have since been stopped
-
-  // For making fewer plans, if the caller falls behind.
-  caught_up_at: Duration = 0s,  // when `deliver` last found nothing due
+  was_jammed: Bool = false,            // whether it gave up, because the pool was jammed
+  trust: Trust = Trust.without_plan(),
   catch_up: CatchUp,
-
-  // Workers may only rest on a plan if the frames that have come since can wait for the next one.
-  // They can if they aren't needed until one worker could have done everything that's waiting.
-  backlog_ends_at: Duration = forever,
-  may_rest: Bool = true,
-  // whether the plan leaves out frames, to save buffers for other streams
-  holds_back: Bool = false,
 
   // Why the last call of `start` left a worker idle.
   resting_until: Duration = forever,  // there's nothing for it to do before this time
@@ -227,12 +209,11 @@ fn Scheduler.admit(edit self, packet: Packet) -> Bool fails Refused {
   step = Step { stream, slot: slot_of(number) }
   @planner.forget(step)
   @unblocked.push(step)
-  @trusted_submits -= 1
-  @backlog_ends_at += pace.predict(packet.frame.cost)
-  needed_by = packet.frame.display_at - pace.predict(@streams[stream].cost_from(step.slot))
-  if needed_by < @backlog_ends_at { @may_rest = false }
-  is_urgent = @last_chance(step) < @trusted_until
-  if is_urgent or @trusted_submits <= 0 { @trusted_steps = 0 }
+  @trust.note_submit(
+    cost: pace.predict(packet.frame.cost),
+    last_chance: @last_chance(step),
+    needed_by: packet.frame.display_at - pace.predict(@streams[stream].cost_from(step.slot)),
+  )
   @note_change(stream)
   true
 }
@@ -269,10 +250,7 @@ fn Scheduler.stop_stream(edit self, stream: Size, now: Duration) {
 
   if @streams[stream].is_stopped { return }
 
-  if not @streams[stream].waiting.is_empty() {
-    @has_spare_time = true
-    @trusted_steps = 0
-  }
+  if not @streams[stream].waiting.is_empty() { @trust.note_stop() }
 
   was_done = @streams[stream].is_done()
   @unsent[stream] = Deque()
@@ -387,9 +365,13 @@ pub fn Scheduler.start(edit self, now: Duration) -> Job? {
   claim if result is some(job) { @was_misused or not job.inputs.has(job.output) }
 
   @resting_until = forever
-  @take_stock(now)
+  @check_on_caller(now)
+  @check_unblocked(now)
+  @check_reservations(now)
+  @end_shortages(now)
   if @idle_workers.is_empty() { return none }
-  if @is_plan_used_up() or @is_jammed() != @was_jammed { _ = @try_replan(now) }
+
+  @replan_if_used_up(now)
   if @pool.free_count() == 0 { @reclaim_buffer(now) }
   job = @start_planned(now)
   if job is none and @shortage.is_of_buffers() {
@@ -397,9 +379,7 @@ pub fn Scheduler.start(edit self, now: Duration) -> Job? {
   }
 
   // If it's time for a plan that has been put off, there's no use in being asked again at once.
-  if @resting_until <= now and @catch_up.put_off(@change_count, now) is some(until) {
-    @resting_until = until
-  }
+  if @resting_until <= now and @put_off_plan(now) is some(until) { @resting_until = until }
 
   job
 }
@@ -429,7 +409,7 @@ fn Scheduler.start_planned(edit self, now: Duration) -> Job? {
     return @begin(booking.step, now, is_ahead)
   }
 
-  if @holds_back { @shortage.of_buffers_until = forever }
+  if @trust.defers_frames { @shortage.of_buffers_until = forever }
   if @pool.shares.common <= 0 { @shortage.of_common_until = forever }
   if not @bookings.is_empty() {
     @resting_until =
@@ -440,22 +420,6 @@ fn Scheduler.start_planned(edit self, now: Duration) -> Job? {
   if @due_reservation(now) is some(step) { return @begin(step, now) }
   if not @bookings.is_empty() and @resting_until == forever { @give_up_if_stuck(now) }
   none
-}
-
-// Whether to plan again before acting on the first booking that's startable, or on there being
-// none.
-fn Scheduler.is_plan_stale(self, startable: Booking?, now: Duration) -> Bool {
-  if @are_reservations_stale(startable?.step, now) { return true }
-  Booking { step, not_before } = startable else return @may_have_more_work() or now >= @next_stall()
-  if @is_plan_used_up() or not @is_still_planned(step, now) { return true }
-  now < not_before and (not @may_rest or now >= @next_stall())
-}
-
-// Whether the plan's reasons for starting a frame still hold.
-fn Scheduler.is_still_planned(self, step: Step, now: Duration) -> Bool {
-  @planner.verdict(step) is not :unseen
-    and (now < @lapses_at(step) or @is_protected(step))
-    and @planner.is_still_wanted(@streams[step.stream], step)
 }
 
 // Finds a frame to start by a new plan. If that's put off, it goes on with what's left of the old
@@ -475,35 +439,20 @@ fn Scheduler.find_afresh(edit self, now: Duration) -> Choice? {
   }
 }
 
-// When the first of the jobs that the plan counts on will have stalled, if it hasn't ended by then.
-fn Scheduler.next_stall(self) -> Duration {
-  var first = forever
-  for busy_until in @busy_until {
-    if busy_until is some(end) and end + patience > @planned_at {
-      first = min(first, end + patience)
-    }
-  }
-
-  first
-}
-
-// Notes which frames became startable in time, and whether a shortage of buffers has ended.
-fn Scheduler.take_stock(edit self, now: Duration) {
-  @note_if_behind(now)
+// Looks at each frame that has come, or had a reference finish, since the last `start`.
+fn Scheduler.check_unblocked(edit self, now: Duration) {
   while @unblocked.pop() is some(step) {
-    entry = @streams[step.stream].entries[step.slot]
-    is_next = step.slot == @streams[step.stream].head() and entry.stage is not :vacant
-    if is_next and now > entry.display_at + patience and @planner.verdict(step) is :unseen {
-      @catch_up.note_behind(now)  // Its source is behind.
-    }
+    if @has_come_late(step, now) { @catch_up.note_behind(now) }
 
+    entry = @streams[step.stream].entries[step.slot]
     if not entry.needs.is_empty() { continue }
     if now > @last_chance(step) { @paces.hope(step.stream, entry.cost, entry.display_at - now) }
     if now <= @last_chance(step) { @planner.hope_for(step) }
   }
+}
 
-  @reserved.tidy(@streams)
-  if @has_stalled_reservation(now) { (@trusted_steps, @change_count) = (0, @change_count + 1) }
+// A shortage of buffers is over once there's one to be had, or no worker to use it.
+fn Scheduler.end_shortages(edit self, now: Duration) {
   if @pool.shares.common > 0 or @idle_workers.is_empty() {
     @shortage.of_common_until = min(@shortage.of_common_until, now)
   }
@@ -511,21 +460,6 @@ fn Scheduler.take_stock(edit self, now: Duration) {
   if @pool.free_count() > 0 or @idle_workers.is_empty() {
     @shortage.of_buffers_until = min(@shortage.of_buffers_until, now)
   }
-}
-
-fn Scheduler.note_if_behind(edit self, now: Duration) {
-  if now > max(@agenda.least().key, @caught_up_at) + patience { @catch_up.note_behind(now) }
-}
-
-fn Scheduler.is_plan_used_up(self) -> Bool {
-  (@trusted_steps <= 0 and @change_count > 0) or @catch_up.is_plan_owed()
-}
-
-// Whether a new plan might find a job for a worker that this one leaves idle. A long plan takes
-// more changes to earn that, or with more workers than ready frames it would be redone at every
-// call.
-fn Scheduler.may_have_more_work(self) -> Bool {
-  @bookings.size < min(@pool.free_count(), @change_count * plan_parts)
 }
 
 // Finds the plan's first frame whose references have finished, while there's a common buffer for
@@ -543,7 +477,7 @@ fn Scheduler.find_startable(edit self, now: Duration) -> Choice? {
       // It has been dropped since the plan was made. That uses up a step, since new frames may be
       // counting on another plan by the time that it was to start.
       @bookings.remove(at)
-      @trusted_steps -= 1
+      @trust.note_step()
     } else if not stream.entries[step.slot].needs.is_empty() {
       @overtaken.increment(step.stream)
       if @overtaken.get(step.stream) > @pool.shares.own_room(step.stream) { common -= 1 }
@@ -587,7 +521,7 @@ fn Scheduler.begin(edit self, step: Step, now: Duration, is_ahead: Bool = false)
     @shortage.of_workers_until = max(@shortage.of_workers_until, expected_end)
   }
 
-  @trusted_steps -= 1
+  @trust.note_step()
   @loans = proof_only(@loans + [inputs + [output]])
   @note_change(step.stream)
   proof stays_unrequired(old self, self, output)
@@ -633,13 +567,7 @@ pub fn Scheduler.finish(edit self, take job: Job, now: Duration, succeeded: Bool
   @was_misused = proof_only(@was_misused or not @loans.has(job.loan()))
   @loans = proof_only(repaid(@loans, job.loan()))
   @idle_workers.push(job.worker)
-
-  // If the plan took it to have stalled, that has no place for the frames that were waiting for it.
-  if @busy_until[job.worker].take() is some(end) and end + patience <= @planned_at {
-    @trusted_steps = 0
-  }
-
-  if @holds_back { @may_rest = false }
+  @trust.note_job_end(stalls_at: @busy_until[job.worker].take().map(end => end + patience))
   if succeeded and job.preview == @preview(job.stream) {
     @paces.learn(job.stream, job.cost, now - job.started_at)
   }
@@ -682,7 +610,7 @@ fn Scheduler.take_due(edit self, now: Duration) -> Delivery? {
   }
 
   if @resting_until <= now { @resting_until = forever }
-  @note_if_behind(now)
+  @check_on_caller(now)
   while @agenda.least().key <= min(now, forever - 1us) {
     index = @agenda.least().index
     if @streams[index].deliver(now) is some((report, picture)) {
@@ -700,7 +628,7 @@ fn Scheduler.take_due(edit self, now: Duration) -> Delivery? {
     @handle_overdue(Step { stream: index, slot: @streams[index].head() }, now)
   }
 
-  @caught_up_at = now
+  @catch_up.note_caught_up(now)
   none
 }
 
@@ -722,13 +650,7 @@ pub fn Scheduler.release(edit self, take delivery: Delivery) {
 // Deals with a frame that isn't ready at its display time. It's dropped, unless a fresh plan finds
 // that it's still worth waiting for.
 fn Scheduler.handle_overdue(edit self, step: Step, now: Duration) {
-  is_given_up = @planner.verdict(step) is :unwanted
-    and not @has_spare_time
-    and (not @was_jammed or @is_jammed())
-  if not is_given_up and now < @overtaken_at(step.stream) {
-    until = @catch_up.put_off(@change_count, now) else return @replan(now)
-    return @agenda.set(step.stream, min(until, @overtaken_at(step.stream)))
-  }
+  if @replan_for_overdue(step, now) { return }
 
   if @streams[step.stream].waiting.has(step.slot) {
     @planner.blame(step, @streams[step.stream], @paces.of(step.stream), @shortage)
@@ -761,76 +683,11 @@ fn Scheduler.is_at_standstill(self) -> Bool {
     and not @streams.any(stream => stream.has_picture_coming())
 }
 
-// Returns false if the plan is put off. Any frame that misses its chance by that is one too many
-// for the machine.
-fn Scheduler.try_replan(edit self, now: Duration) -> Bool {
-  if @catch_up.put_off(@change_count, now) is some(until) {
-    @resting_until = min(@resting_until, until)
-    @shortage.of_workers_until = max(@shortage.of_workers_until, until)
-    return false
-  }
-
-  @replan(now)
-  true
-}
-
-// Plans afresh, first clearing a jam at the least loss. If no one drop would clear it, nothing is
-// worth waiting for, and frames are dropped as they fall due until it's over.
-fn Scheduler.replan(edit self, now: Duration) {
-  @was_jammed = false
-  @plan_from(now, now)
-  if not @is_jammed() { return }
-
-  if @planner.cheapest_buffer(@streams, @pool) is some((index, users)) {
-    @drop_users(index, users)
-    return @plan_from(now, now)
-  }
-
-  @was_jammed = true
-  @plan_from(forever, now)
-}
-
 // Drops those of these frames that are waiting, so that they hold no buffer.
 fn Scheduler.drop_users(edit self, index: Size, users: Slots) {
   for slot in copy users {
     if @streams[index].waiting.has(slot) { @streams[index].shed(slot, :no_buffer, edit @pool) }
   }
-}
-
-// Makes a plan in which no worker begins before `start`.
-fn Scheduler.plan_from(edit self, start: Duration, now: Duration) {
-  @reserved = Reservations(
-    @streams,
-    @free_at(now),
-    @paces,
-    now,
-    stalled_if_due_by: now - patience,
-    shares: @pool.shares,
-  )
-  @reserved.put_on_hold(now, index => waits_for_turn(@streams, index, @pool.free_count()))
-  @bookings = @planner.plan(
-    @streams,
-    worker => start + time_left(@busy_until[worker], now),
-    @paces,
-    was_starved: @was_jammed or @is_starved(now),
-    shortage: replace(edit @shortage, Shortage {}),
-    stalled_if_due_by: now - patience,
-    reserved: @reserved,
-    shares: @pool.shares,
-  )
-  @planned_at = now
-  @catch_up.note_plan()
-  @trusted_steps = @bookings.size.ceil_div(plan_parts)
-  @trusted_until = @bookings.get(@trusted_steps - 1).map(last => @lapses_at(last.step)) else forever
-  @trusted_submits = @bookings.size
-  @backlog_ends_at = max(@trusted_until, now) + @planner.backlog()
-  @may_rest = true
-  @holds_back = @streams.any(stream => not stream.held_back(now - patience).is_empty())
-  @has_spare_time = false
-  @change_count = 0
-  due = List.filled_by(@streams.size, index => @due_at(index))
-  @agenda.set_all(index => due[index])
-  for index in 0..@streams.size { @openings.note_change(index) }
 }
 
 // When each worker is expected to be free.
@@ -844,8 +701,7 @@ fn time_left(expected_end: Duration?, now: Duration) -> Duration {
 }
 
 fn Scheduler.note_change(edit self, stream: Size) {
-  if @planner.is_outdated(@streams[stream]) { @trusted_steps = 0 }
-  @change_count += 1
+  @trust.note_change(outdates_plan: @planner.is_outdated(@streams[stream]))
   @agenda.set(stream, @due_at(stream))
   @openings.note_change(stream)
 }

@@ -10,26 +10,6 @@ fn Scheduler.expected_cost(self, step: Step) -> Duration {
   @paces.of(step.stream).predict(@streams[step.stream].entries[step.slot].cost)
 }
 
-// Whether the reservations have to be made again, before this frame is started or none is.
-fn Scheduler.are_reservations_stale(self, chosen: Step?, now: Duration) -> Bool {
-  good_until = @reserved.good_until(@settings.workers)
-  step =
-    chosen else return (good_until < forever and now >= good_until) or @may_have_missed_a_frame()
-
-  // It would have to go before any newer frames anyway, if it's pressing and is due before them.
-  (start, cost) = (@reserved.latest_start(step), @expected_cost(step))
-  good_until < forever
-    and now + cost > good_until
-    and (now < start or start + cost > @reserved.unplanned_from)
-}
-
-// Jobs that have ended may have left a late frame far back in the reservations, or out of them.
-// That only calls for a plan if nothing else is going on, which would lead to one.
-fn Scheduler.may_have_missed_a_frame(self) -> Bool {
-  if @change_count == 0 or @idle_workers.size < @settings.workers { return false }
-  @holds_back or (not @reserved.is_empty() and (@pool.shares.common > 0 or @is_at_standstill()))
-}
-
 // Whether starting a frame now would be in a protected frame's way.
 fn Scheduler.has_to_give_way(edit self, step: Step, edit squeeze: Squeeze?, now: Duration) -> Bool {
   if @is_squeezed_out(step, edit squeeze, now) { return true }
@@ -79,26 +59,13 @@ fn Scheduler.due_reservation(edit self, now: Duration) -> Step? {
   none
 }
 
-// With no job running and none to wait for, the protected frames need a window to move on, or a
-// stream needs its own buffers back. So ordinary frames are dropped as they fall due.
-fn Scheduler.give_up_if_stuck(edit self, now: Duration) {
-  if @idle_workers.size < @settings.workers { return }
-  if @reserved.is_empty() and not (@shortage.is_of_buffers() and @is_at_standstill()) { return }
-  @shortage.of_buffers_until = forever
-  @plan_from(forever, now)
-  @trusted_steps = 0
-}
-
 // Frees a buffer at the least loss, if a protected frame has to start now.
 fn Scheduler.reclaim_buffer(edit self, now: Duration) {
   proved require @pool.free_count() == 0
   claim @has_only_discarded(old self, but_for: none)
   claim @has_spared_essentials(old self) or (old self).is_out_of_buffers()
 
-  if @are_reservations_stale(none, now) and not @try_replan(now) { return }
-  if @due_reservation(now) is none { return }
-  if @change_count > 0 and not @try_replan(now) { return }
-  if @pool.free_count() > 0 { return }
+  if not @replan_for_buffer(now) or @pool.free_count() > 0 { return }
 
   step = @due_reservation(now) else return
   if @planner.cheapest_buffer(@streams, @pool, may_discard: true) is some((index, frames)) {

@@ -67,12 +67,6 @@ fn Scheduler.may_fill_share_at(self, step: Step) -> Duration {
   min(@lapses_at(step), needed_at - @expected_cost(step)) - patience
 }
 
-// Whether the first reservation is for a stream that has since been stalled by a missing packet.
-fn Scheduler.has_stalled_reservation(self, now: Duration) -> Bool {
-  @reserved.first_startable(@streams, _ => true) is some(step)
-    and @streams[step.stream].is_stalled(now - patience, @pool.shares)
-}
-
 // Whether a protected frame's stream should wait for a buffer, rather than cut another's chain. It
 // should if it has had its share, is late already, and won't have to wait long.
 fn Scheduler.can_wait_for_buffer(self, stream: Stream, now: Duration) -> Bool {
