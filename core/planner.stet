@@ -6,9 +6,8 @@
 // frame is never given up.
 import ./loss { Loss, loss_of, loss_of_all, nothing_to_lose }
 import ./outlook { Goals, Outlook }
-import ./pace { Pace, Paces }
+import ./pace { Paces }
 import ./pool { Pool }
-import ./reports { Reason }
 import ./reservations { Reservations }
 import ./settings { Settings }
 import ./shares { Shares }
@@ -20,16 +19,6 @@ pub data Step { stream: Size, slot: Slot }
 
 // A step of a finished plan, and the time until which it can safely be left.
 pub data Booking { step: Step, not_before: Duration }
-
-// What frames have had to wait for since the last plan, and until when.
-pub data Shortage {
-  of_workers_until: Duration = -forever,
-  of_buffers_until: Duration = -forever,
-  of_common_until: Duration = -forever,  // This only holds up a stream that has used its share.
-  of_either_from: Duration = forever,    // when a worker was first left idle by one of those two
-}
-
-pub fn Shortage.is_of_buffers(self) -> Bool { max(@of_buffers_until, @of_common_until) == forever }
 
 // Where a frame was last dealt: to which worker, as which step, and until when it can be left.
 type Place { worker: Size = 0, position: Size = 0, not_before: Duration = forever }
@@ -47,12 +36,8 @@ type Lane {
   placed: Slots = no_slots,   // those that were dealt to a worker, even if they were then given up
   is_stalled: Bool = false,   // whether it was waiting for a packet, with no room for more frames
   places: [Place; slot_count] = [Place {}; slot_count],
-  cheapest: Slot = 0,  // the placed frame whose loss is in `losses`
+  cheapest: Slot = 0,           // the placed frame whose loss is in `losses`
   is_reweighing: Bool = false,  // whether it's in `reweighing`
-  hoped_for: Slots = no_slots,  // frames that could still be on time, when they were last looked at
-  starved: Slots = no_slots,  // frames that lost their chance while a worker had no buffer
-  outbid: Slots = no_slots,  // frames that were given up for others, while they were reachable
-  full_until: Duration = -forever,  // until when it had used all of its share
 }
 
 pub type Planner {
@@ -76,8 +61,7 @@ pub fn Planner.new(settings: Settings) -> Planner {
 }
 
 // Returns the next frames to start, each after its references. `free_at` says when each worker can
-// begin, and `was_starved` whether the last plan fell behind for want of buffers. Any other frame
-// that has missed its chance since then is blamed on the `shortage`.
+// begin.
 //
 // Frames that need a stalled job are still wanted, but are dealt to nobody. There's no telling when
 // they can start, and meanwhile they would keep workers and buffers from frames that can.
@@ -86,19 +70,12 @@ pub fn Planner.plan(
   streams: [Stream],
   free_at: fn(Size) -> Duration,
   paces: Paces,
-  was_starved: Bool = false,
-  shortage: Shortage = Shortage {},
   stalled_if_due_by: Duration = -forever,
   reserved: Reservations = Reservations.empty(),
   shares: Shares = Shares(),
 ) -> Deque<Booking> {
   @free_at.set_all(free_at)
   for index, edit lane in @lanes {
-    if was_starved {
-      lane.starved =
-        lane.starved.union(lane.hoped_for.within(lane.seen).within(streams[index].waiting))
-    }
-
     lane.outlook.reset(streams[index], @free_at.least().key, @settings.leeway(), paces.of(index))
     lane.reachable = lane.outlook.goals.on_time
     lane.outlook.protect(streams[index], slot => reserved.latest_start(Step {
@@ -110,9 +87,6 @@ pub fn Planner.plan(
     lane.blocked = streams[index].blocked(stalled_if_due_by, shares)
     lane.is_stalled = streams[index].is_stalled(stalled_if_due_by, shares)
     lane.placed = no_slots
-    for slot in lane.contenders().within(lane.seen).within(lane.outlook.missed) {
-      lane.blame(slot, last_chance(streams[index], slot, paces.of(index)), shortage)
-    }
   }
 
   @urgency.set_all(index => @lanes[index].urgency())
@@ -136,12 +110,6 @@ pub fn Planner.plan(
 
     @place(step, steps.size)
     steps.push(step)
-  }
-
-  for edit lane in @lanes {
-    lane.hoped_for = lane.outlook.goals.on_time.within(lane.reachable)
-    lane.starved = lane.starved.without(lane.hoped_for.without(lane.outlook.missed))
-    lane.outbid = lane.outbid.union(lane.reachable).without(lane.hoped_for)
   }
 
   @book(streams, steps)
@@ -327,29 +295,6 @@ fn Planner.note_change(edit self, index: Size) {
   if not replace(edit lane.is_reweighing, true) { @reweighing.push(index) }
 }
 
-// When a frame would have to start to be on time, or else the first of its unfinished references.
-fn last_chance(stream: Stream, slot: Slot, pace: Pace) -> Duration {
-  var start = stream.entries[slot].display_at
-  for each in stream.with_needs(Slots.of(slot)) { start -= pace.predict(stream.entries[each].cost) }
-
-  // A shortage that never was has ended at `-forever`, so nothing may come before that.
-  max(start, -forever)
-}
-
-// The frames that have had a chance of being on time, whether or not a plan has given them up. One
-// that's given up may only be in others' way because they've all been waiting for buffers.
-fn Lane.contenders(self) -> Slots { @hoped_for.union(@outbid) }
-
-// Records why a frame wasn't started by its last chance to be on time.
-fn Lane.blame(edit self, slot: Slot, needed_by: Duration, shortage: Shortage) {
-  starved_until = max(shortage.of_buffers_until, min(shortage.of_common_until, @full_until))
-
-  // A frame that was given up for others isn't starved by a shortage that only began afterward.
-  was_in_time = not @outbid.has(slot) or shortage.of_either_from <= needed_by
-  if was_in_time and needed_by < starved_until { @starved.add(slot) }
-  if needed_by < shortage.of_workers_until { @outbid.add(slot) }
-}
-
 // The frames that take up a worker's time.
 fn Lane.counted(self) -> Slots { @placed.within(@outlook.wanted) }
 
@@ -398,6 +343,24 @@ pub fn Planner.backlog(self) -> Duration {
   }
 
   total
+}
+
+// What the latest plan made of a stream's frames.
+pub data Prospects {
+  seen: Slots,       // those that were waiting when it was made
+  reachable: Slots,  // those that could have been on time, with the workers to themselves
+  on_time: Slots,    // those of them that it still means to have on time
+  missed: Slots,     // those that couldn't be finished by their display times
+}
+
+pub fn Planner.prospects(self, stream: Size) -> Prospects {
+  lane = @lanes[stream]
+  Prospects {
+    seen: lane.seen,
+    reachable: lane.reachable,
+    on_time: lane.outlook.goals.on_time.within(lane.reachable),
+    missed: lane.outlook.missed,
+  }
 }
 
 // What the latest plan has to say about a waiting frame.
@@ -455,14 +418,6 @@ pub fn Planner.booking(self, stream: Stream, slot: Slot) -> Booking {
   Booking { step: Step { stream: stream.index, slot }, not_before }
 }
 
-// Call this when a stream has used up its share.
-pub fn Planner.note_full(edit self, index: Size) { @lanes[index].full_until = forever }
-
-// Call this when it has had some left since this time, or sooner.
-pub fn Planner.note_room(edit self, index: Size, since: Duration) {
-  @lanes[index].full_until = min(@lanes[index].full_until, since)
-}
-
 // Whether the plan waits for a packet that has come, or protects a frame that has no call for that
 // any more.
 pub fn Planner.is_outdated(self, stream: Stream) -> Bool {
@@ -472,29 +427,5 @@ pub fn Planner.is_outdated(self, stream: Stream) -> Bool {
   not planned.is_empty() and not planned.without(stream.protected()).is_empty()
 }
 
-// Why a frame isn't on time.
-pub fn Planner.reason(self, step: Step) -> Reason {
-  lane = @lanes[step.stream]
-  if lane.starved.has(step.slot) { return :no_buffer }
-  if lane.outbid.has(step.slot) { :overload } else { :too_late }
-}
-
-// Call this before `reason`, for a waiting frame that's to be dropped without another plan.
-pub fn Planner.blame(edit self, step: Step, stream: Stream, pace: Pace, shortage: Shortage) {
-  edit lane = @lanes[step.stream]
-  if lane.contenders().has(step.slot) {
-    lane.blame(step.slot, last_chance(stream, step.slot, pace), shortage)
-  }
-}
-
 // Call this when a slot gets a new frame, so that it isn't mistaken for the one that was planned.
-pub fn Planner.forget(edit self, step: Step) {
-  edit lane = @lanes[step.stream]
-  lane.seen.remove(step.slot)
-  lane.hoped_for.remove(step.slot)
-  lane.starved.remove(step.slot)
-  lane.outbid.remove(step.slot)
-}
-
-// Call this if a frame could be on time, in case it misses its chance before the next plan.
-pub fn Planner.hope_for(edit self, step: Step) { @lanes[step.stream].hoped_for.add(step.slot) }
+pub fn Planner.forget(edit self, step: Step) { @lanes[step.stream].seen.remove(step.slot) }

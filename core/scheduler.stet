@@ -4,6 +4,7 @@
 part scheduler_promises, scheduler_protection, scheduler_replanning, scheduler_shares
 
 import ./banker { is_safe_to_start, waits_for_turn }
+import ./blame { Blame, Lack }
 import ./catch_up { CatchUp }
 import ./counters { Counters }
 import ./excerpt { Excerpt }
@@ -11,9 +12,9 @@ import ./frames { Frame, Packet, PreviewRefused, Refused }
 import ./loss { worth_waiting_until }
 import ./openings { Openings }
 import ./pace { Paces }
-import ./planner { Booking, Planner, Shortage, Step }
+import ./planner { Booking, Planner, Step }
 import ./pool { Buffer, Pool }
-import ./reports { Reason, Report }
+import ./reports { Report }
 import ./reservations { Reservations, Squeeze }
 import ./settings { Settings }
 import ./shares { Borrower }
@@ -54,7 +55,7 @@ pub unique type Scheduler {
   agenda: Tournament<Duration>,  // for each stream, when its next frame has to be looked at
   pool: Pool,
   openings: Openings,
-  overtaken: Counters,   // for each stream, how many frames `find_startable` has passed
+  overtaken: Counters,   // for each stream, how many frames `pick_from_plan` has passed
   lent_count: Size = 0,  // how many delivered pictures haven't been released
   idle_workers: List<Size>,
   busy_until: List<Duration?>,  // for each worker, when its job is expected to end
@@ -68,13 +69,9 @@ pub unique type Scheduler {
   trust: Trust = Trust.without_plan(),
   catch_up: CatchUp,
 
-  // Why the last call of `start` left a worker idle.
-  resting_until: Duration = forever,  // there's nothing for it to do before this time
-  lacked_buffer: Bool = false,
-
-  // For giving the right reason, if a frame misses its chance between two plans.
-  shortage: Shortage = Shortage {},
+  resting_until: Duration = forever,  // An idle worker has nothing to do before this time.
   unblocked: List<Step> = [],  // frames that may have become startable since the last `start`
+  blame: Blame,
 
   // What the caller has been lent, and whether it has ever given back something else, such as
   // another scheduler's job. Only proofs can read these.
@@ -163,6 +160,7 @@ pub fn Scheduler.new(settings: Settings) -> Scheduler {
     paces: Paces(settings.streams),
     planner: Planner(settings),
     catch_up: CatchUp(settings.streams),
+    blame: Blame(settings.streams),
   }
 }
 
@@ -208,6 +206,7 @@ fn Scheduler.admit(edit self, packet: Packet) -> Bool fails Refused {
 
   step = Step { stream, slot: slot_of(number) }
   @planner.forget(step)
+  @blame.forget(step)
   @unblocked.push(step)
   @trust.note_submit(
     cost: pace.predict(packet.frame.cost),
@@ -368,15 +367,13 @@ pub fn Scheduler.start(edit self, now: Duration) -> Job? {
   @check_on_caller(now)
   @check_unblocked(now)
   @check_reservations(now)
-  @end_shortages(now)
+  @blame.end_shortages(@pool.free_count(), @pool.shares.common, @idle_workers.size, now)
   if @idle_workers.is_empty() { return none }
 
   @replan_if_used_up(now)
   if @pool.free_count() == 0 { @reclaim_buffer(now) }
   job = @start_planned(now)
-  if job is none and @shortage.is_of_buffers() {
-    @shortage.of_either_from = min(@shortage.of_either_from, now)
-  }
+  if job is none { @blame.note_idle_worker(now) }
 
   // If it's time for a plan that has been put off, there's no use in being asked again at once.
   if @resting_until <= now and @put_off_plan(now) is some(until) { @resting_until = until }
@@ -395,22 +392,21 @@ fn Scheduler.start_planned(edit self, now: Duration) -> Job? {
   }
 
   if @pool.free_count() == 0 {
-    @lacked_buffer = true
-    @shortage.of_buffers_until = forever
+    @blame.note_lack(:free_buffer)
     return none
   }
 
-  var choice = @find_startable(now)
-  if @is_plan_stale(choice?.booking, now) { choice = @find_afresh(now) }
+  var choice = @pick_from_plan(now)
+  if @is_plan_stale(choice?.booking, now) { choice = @pick_afresh(now) }
 
-  @lacked_buffer = false
+  @blame.note_free_buffer()
   if choice is some(Choice { booking, position, is_ahead }) and now >= booking.not_before {
     if position is some(at) { @bookings.remove(at) }
     return @begin(booking.step, now, is_ahead)
   }
 
-  if @trust.defers_frames { @shortage.of_buffers_until = forever }
-  if @pool.shares.common <= 0 { @shortage.of_common_until = forever }
+  if @trust.defers_frames { @blame.note_lack(:spare_buffer) }
+  if @pool.shares.common <= 0 { @blame.note_lack(:common_buffer) }
   if not @bookings.is_empty() {
     @resting_until =
       min(@resting_until, min(choice?.booking.not_before else forever, @next_stall()))
@@ -422,15 +418,15 @@ fn Scheduler.start_planned(edit self, now: Duration) -> Job? {
   none
 }
 
-// Finds a frame to start by a new plan. If that's put off, it goes on with what's left of the old
+// Picks a frame to start by a new plan. If that's put off, it goes on with what's left of the old
 // one.
-fn Scheduler.find_afresh(edit self, now: Duration) -> Choice? {
+fn Scheduler.pick_afresh(edit self, now: Duration) -> Choice? {
   claim if result is some(choice) { @is_startable(choice.booking.step) }
 
   @resting_until = forever
-  if @try_replan(now) { return @find_startable(now) }
+  if @try_replan(now) { return @pick_from_plan(now) }
   loop {
-    choice = try @find_startable(now)
+    choice = try @pick_from_plan(now)
     step = choice.booking.step
     if @are_reservations_stale(step, now) { return none }
     is_outdated = @planner.is_outdated(@streams[step.stream])
@@ -447,25 +443,15 @@ fn Scheduler.check_unblocked(edit self, now: Duration) {
     entry = @streams[step.stream].entries[step.slot]
     if not entry.needs.is_empty() { continue }
     if now > @last_chance(step) { @paces.hope(step.stream, entry.cost, entry.display_at - now) }
-    if now <= @last_chance(step) { @planner.hope_for(step) }
+    if now <= @last_chance(step) { @blame.note_in_reach(step) }
   }
 }
 
-// A shortage of buffers is over once there's one to be had, or no worker to use it.
-fn Scheduler.end_shortages(edit self, now: Duration) {
-  if @pool.shares.common > 0 or @idle_workers.is_empty() {
-    @shortage.of_common_until = min(@shortage.of_common_until, now)
-  }
-
-  if @pool.free_count() > 0 or @idle_workers.is_empty() {
-    @shortage.of_buffers_until = min(@shortage.of_buffers_until, now)
-  }
-}
-
-// Finds the plan's first frame whose references have finished, while there's a common buffer for
-// it. A buffer is kept back for each frame that it overtakes, so that working ahead never takes one
-// from a more urgent frame. Any that would be in a protected frame's way is passed over.
-fn Scheduler.find_startable(edit self, now: Duration) -> Choice? {
+// Walks the plan to its first frame whose references have finished, while there's a common buffer
+// for it. A buffer is kept back for each frame that it overtakes, so that working ahead never takes
+// one from a more urgent frame. On the way, it removes the frames that have been dropped, and
+// passes over any that would be in a protected frame's way, noting what they lack.
+fn Scheduler.pick_from_plan(edit self, now: Duration) -> Choice? {
   claim if result is some(choice) { @is_startable(choice.booking.step) }
 
   var at = 0, common = @pool.shares.common, squeeze: Squeeze? = none
@@ -482,7 +468,8 @@ fn Scheduler.find_startable(edit self, now: Duration) -> Choice? {
       @overtaken.increment(step.stream)
       if @overtaken.get(step.stream) > @pool.shares.own_room(step.stream) { common -= 1 }
       at += 1
-    } else if @has_to_give_way(step, edit squeeze, now) {
+    } else if @lack_for(step, edit squeeze, now) is some(lack) {
+      @blame.note_lack(lack)
       at += 1
     } else {
       is_ahead =
@@ -493,13 +480,13 @@ fn Scheduler.find_startable(edit self, now: Duration) -> Choice? {
 
   // A late protected frame can keep its buffer back for longer than the frames behind it can wait.
   if common <= 0 < @pool.shares.common and not @reserved.is_empty() {
-    @shortage.of_buffers_until = forever
+    @blame.note_lack(:spare_buffer)
   }
 
   // With a common buffer left, only a frame beyond the plan could start, and not if the plan's own
   // have had to give way.
   if common > 0 and (not @planner.is_cut_short() or squeeze is not none) { return none }
-  @find_opening(edit squeeze, now).map(booking => Choice { booking })
+  @pick_opening(edit squeeze, now).map(booking => Choice { booking })
 }
 
 fn Scheduler.begin(edit self, step: Step, now: Duration, is_ahead: Bool = false) -> Job {
@@ -517,10 +504,7 @@ fn Scheduler.begin(edit self, step: Step, now: Duration, is_ahead: Bool = false)
   inputs = stream.start(step.slot, expected_end, edit @pool)
   number = stream.number_in(step.slot)
   @busy_until[worker] = expected_end
-  if @idle_workers.is_empty() {
-    @shortage.of_workers_until = max(@shortage.of_workers_until, expected_end)
-  }
-
+  if @idle_workers.is_empty() { @blame.note_lack(:worker(expected_end)) }
   @trust.note_step()
   @loans = proof_only(@loans + [inputs + [output]])
   @note_change(step.stream)
@@ -653,23 +637,14 @@ fn Scheduler.handle_overdue(edit self, step: Step, now: Duration) {
   if @replan_for_overdue(step, now) { return }
 
   if @streams[step.stream].waiting.has(step.slot) {
-    @planner.blame(step, @streams[step.stream], @paces.of(step.stream), @shortage)
-    if @planner.reason(step) is :too_late {
+    @blame.settle(step, @streams[step.stream], @paces.of(step.stream))
+    if @blame.reason(step) is :too_late {
       @paces.doubt(step.stream, has_idle_worker: not @idle_workers.is_empty())
     }
   }
 
-  @streams[step.stream].shed(step.slot, @planner.reason(step), edit @pool)
+  @streams[step.stream].shed(step.slot, @blame.reason(step), edit @pool)
   @note_change(step.stream)
-}
-
-// Whether the plan's most urgent frame has missed its start for no reason but the lack of a buffer.
-fn Scheduler.is_starved(self, now: Duration) -> Bool {
-  step = @bookings.first()?.step else return false
-  @lacked_buffer
-    and @streams[step.stream].waiting.has(step.slot)
-    and now >= @lapses_at(step)
-    and @streams[step.stream].entries[step.slot].needs.is_empty()
 }
 
 // Whether every buffer is held for a frame that needs a buffer itself, so that only a drop can free

@@ -10,18 +10,16 @@ fn Scheduler.expected_cost(self, step: Step) -> Duration {
   @paces.of(step.stream).predict(@streams[step.stream].entries[step.slot].cost)
 }
 
-// Whether starting a frame now would be in a protected frame's way.
-fn Scheduler.has_to_give_way(edit self, step: Step, edit squeeze: Squeeze?, now: Duration) -> Bool {
-  if @is_squeezed_out(step, edit squeeze, now) { return true }
-  if is_safe_to_start(@streams, step, @pool.free_count()) { return false }
-  @shortage.of_buffers_until = forever
-  true
+// What a frame lacks, if starting it now would be in a protected frame's way.
+fn Scheduler.lack_for(self, step: Step, edit squeeze: Squeeze?, now: Duration) -> Lack? {
+  if @squeezed_by(step, edit squeeze, now) is some(lack) { return lack }
+  if is_safe_to_start(@streams, step, @pool.free_count()) { none } else { :spare_buffer }
 }
 
-// Whether a frame that started now would still be running when its worker or its buffer is needed
-// for a protected frame. `squeeze` keeps that time for the next frame that's tried.
-fn Scheduler.is_squeezed_out(edit self, step: Step, edit squeeze: Squeeze?, now: Duration) -> Bool {
-  if @reserved.is_empty() { return false }
+// Whether it's its worker or its buffer that a protected frame would need, while a frame that
+// started now was still running. `squeeze` keeps that time for the next frame that's tried.
+fn Scheduler.squeezed_by(self, step: Step, edit squeeze: Squeeze?, now: Duration) -> Lack? {
+  if @reserved.is_empty() { return none }
 
   // A protected frame has its own reservation from then on.
   until = min(now + @expected_cost(step), @reserved.latest_start(step))
@@ -30,16 +28,9 @@ fn Scheduler.is_squeezed_out(edit self, step: Step, edit squeeze: Squeeze?, now:
       @reserved.squeeze_before(until, @streams, () => @free_at(now), @pool.free_count(), now)
   }
 
-  Squeeze { at, reason } = squeeze else return false
-  if until <= at { return false }
-
-  if reason is :no_buffer {
-    @shortage.of_buffers_until = forever
-  } else {
-    @shortage.of_workers_until = max(@shortage.of_workers_until, until)
-  }
-
-  true
+  Squeeze { at, reason } = try squeeze
+  if until <= at { return none }
+  if reason is :no_buffer { :spare_buffer } else { :worker(until) }
 }
 
 // Returns a protected frame that has to start now, or else notes when to look again.

@@ -136,7 +136,7 @@ fn Scheduler.put_off_plan(edit self, now: Duration) -> Duration? {
 fn Scheduler.try_replan(edit self, now: Duration) -> Bool {
   if @put_off_plan(now) is some(until) {
     @resting_until = min(@resting_until, until)
-    @shortage.of_workers_until = max(@shortage.of_workers_until, until)
+    @blame.note_lack(:worker(until))
     return false
   }
 
@@ -164,13 +164,17 @@ fn Scheduler.replan(edit self, now: Duration) {
 // stream needs its own buffers back. So ordinary frames are dropped as they fall due.
 fn Scheduler.give_up_if_stuck(edit self, now: Duration) {
   if @idle_workers.size < @settings.workers { return }
-  if @reserved.is_empty() and not (@shortage.is_of_buffers() and @is_at_standstill()) { return }
-  @shortage.of_buffers_until = forever
+  if @reserved.is_empty() and not (@blame.is_short_of_buffers() and @is_at_standstill()) { return }
+  @blame.note_lack(:spare_buffer)
   @make_plan(:give_up, now)
   @trust.withdraw()
 }
 
 fn Scheduler.make_plan(edit self, aim: Aim, now: Duration) {
+  if @was_jammed or (@blame.found_pool_empty and @has_missed_next_step(now)) {
+    @blame.note_starved_plan(@streams, @planner)
+  }
+
   free_at = @free_at(now)
   @reserved = Reservations(
     @streams,
@@ -186,12 +190,11 @@ fn Scheduler.make_plan(edit self, aim: Aim, now: Duration) {
     // The planner gives up each ordinary frame that no worker is free for in time.
     worker => if aim is :give_up { forever } else { free_at[worker] },
     @paces,
-    was_starved: @was_jammed or @is_starved(now),
-    shortage: replace(edit @shortage, Shortage {}),
     stalled_if_due_by: now - patience,
     reserved: @reserved,
     shares: @pool.shares,
   )
+  @blame.note_plan(@streams, @planner, @paces)
   @trust = Trust(
     @bookings.size,
     at => @lapses_at(@bookings[at].step),
@@ -204,4 +207,12 @@ fn Scheduler.make_plan(edit self, aim: Aim, now: Duration) {
   due = List.filled_by(@streams.size, index => @due_at(index))
   @agenda.set_all(index => due[index])
   for index in 0..@streams.size { @openings.note_change(index) }
+}
+
+// Whether the plan's most urgent frame has missed its start, though its references had finished.
+fn Scheduler.has_missed_next_step(self, now: Duration) -> Bool {
+  step = @bookings.first()?.step else return false
+  @streams[step.stream].waiting.has(step.slot)
+    and now >= @lapses_at(step)
+    and @streams[step.stream].entries[step.slot].needs.is_empty()
 }

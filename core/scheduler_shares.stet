@@ -2,25 +2,27 @@
 // own share, however far back in the plan its frames are.
 part of scheduler
 
-// Returns the frame that should have such a buffer now, or else notes when to look again.
-fn Scheduler.find_opening(edit self, edit squeeze: Squeeze?, now: Duration) -> Booking? {
+// Picks the frame that should have such a buffer now, or else notes when to look again. It also
+// notes what any frame that it passes over lacks.
+fn Scheduler.pick_opening(edit self, edit squeeze: Squeeze?, now: Duration) -> Booking? {
   claim if result is some(booking) { @is_startable(booking.step) }
 
   if @pool.shares.each == 0 { return none }
   while @openings.next_changed() is some(index) {
     @openings.set(index, @opening(index)?.not_before else forever)
-    if @pool.shares.own_room(index) == 0 {
-      @planner.note_full(index)
-    } else {
-      @planner.note_room(index, since: min(@shortage.of_common_until, now))
-    }
+    @blame.note_own_room(index, @pool.shares.own_room(index), now)
   }
 
   var passed = List<Size>(), found: Booking? = none
   while found is none and @openings.first().key <= min(now, forever - 1us) {
     index = @openings.first().index
     booking = @opening(index) else panic("its stream hasn't changed")
-    if not @has_to_give_way(booking.step, edit squeeze, now) { found = booking }
+    if @lack_for(booking.step, edit squeeze, now) is some(lack) {
+      @blame.note_lack(lack)
+    } else {
+      found = booking
+    }
+
     @openings.set(index, forever)
     passed.push(index)
   }
