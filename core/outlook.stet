@@ -4,6 +4,7 @@ import ./pace { Pace }
 import ./settings { Settings }
 import ./slots { Slot, Slots, no_slots, slot_count }
 import ./stream { Stream }
+import ./times { last_moment }
 
 // The frames that are wanted for their own sake. Any other is only wanted if one of these needs it.
 pub data Goals {
@@ -178,5 +179,5 @@ fn Outlook.own_deadline(self, stream: Stream, slot: Slot) -> Duration {
 
 // The allowance can be `forever`, but as a deadline that would mean that the frame isn't wanted.
 fn deadline(display_at: Duration, allowance: Duration) -> Duration {
-  min(display_at + allowance, forever - 1us)
+  min(display_at + allowance, last_moment)
 }

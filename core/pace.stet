@@ -104,7 +104,7 @@ pub fn Paces.reopen(edit self, stream: Size) {
 
 // Call this if a frame has less than its expected time left. A preview that hasn't run yet is then
 // expected to be as quick as it says, or as the machine has been, if that's enough.
-pub fn Paces.hope(edit self, stream: Size, cost: Duration, time_left: Duration) {
+pub fn Paces.assume_best(edit self, stream: Size, cost: Duration, time_left: Duration) {
   best = Pace { ratio: min(1.0, @machine.ratio) }
   if not @records[stream].has_run and best.predict(cost) <= time_left {
     @records[stream].latest = best.ratio

@@ -32,9 +32,10 @@ type Lane {
   seen: Slots = no_slots,  // the frames that were waiting when the plan was made
   // those that could have been on time, with the workers to themselves
   reachable: Slots = no_slots,
-  blocked: Slots = no_slots,  // those that wait for a stall to end
+  blocked: Slots = no_slots,  // those for which there's no telling when they can start
   placed: Slots = no_slots,   // those that were dealt to a worker, even if they were then given up
-  is_stalled: Bool = false,   // whether it was waiting for a packet, with no room for more frames
+  // whether it was waiting for a packet, with no room for more frames
+  is_stuck_at_gap: Bool = false,
   places: [Place; slot_count] = [Place {}; slot_count],
   cheapest: Slot = 0,           // the placed frame whose loss is in `losses`
   is_reweighing: Bool = false,  // whether it's in `reweighing`
@@ -63,14 +64,15 @@ pub fn Planner.new(settings: Settings) -> Planner {
 // Returns the next frames to start, each after its references. `free_at` says when each worker can
 // begin.
 //
-// Frames that need a stalled job are still wanted, but are dealt to nobody. There's no telling when
-// they can start, and meanwhile they would keep workers and buffers from frames that can.
+// Frames that are blocked, as by a stalled job, are still wanted, but are dealt to nobody. There's
+// no telling when they can start, and meanwhile they would keep workers and buffers from frames
+// that can.
 pub fn Planner.plan(
   edit self,
   streams: [Stream],
   free_at: fn(Size) -> Duration,
   paces: Paces,
-  stalled_if_due_by: Duration = -forever,
+  now: Duration,
   reserved: Reservations = Reservations.empty(),
   shares: Shares = Shares(),
 ) -> Deque<Booking> {
@@ -84,8 +86,8 @@ pub fn Planner.plan(
     }))
 
     lane.seen = streams[index].waiting
-    lane.blocked = streams[index].blocked(stalled_if_due_by, shares)
-    lane.is_stalled = streams[index].is_stalled(stalled_if_due_by, shares)
+    lane.blocked = streams[index].blocked(now, shares)
+    lane.is_stuck_at_gap = streams[index].is_stuck_at_gap(now, shares)
     lane.placed = no_slots
   }
 
@@ -385,13 +387,14 @@ pub fn Planner.is_still_wanted(self, stream: Stream, step: Step) -> Bool {
 }
 
 // A stream's waiting frames that the plan would start if it went far enough, or hasn't seen.
-pub fn Planner.hopefuls(self, stream: Stream) -> Slots {
+pub fn Planner.candidates(self, stream: Stream) -> Slots {
   lane = @lanes[stream.index]
-  if lane.is_stalled { return no_slots }
+  if lane.is_stuck_at_gap { return no_slots }
   stream.waiting.without(lane.seen.without(lane.outlook.wanted.without(lane.blocked)))
 }
 
-// Returns the most urgent of some hopefuls, or one that's displayed before it and hasn't been seen.
+// Returns the most urgent of some candidates, or one that's displayed before it and hasn't been
+// seen.
 pub fn Planner.first_of(self, stream: Stream, frames: Slots) -> Slot? {
   lane = @lanes[stream.index]
   unseen = frames.without(lane.seen)
@@ -400,7 +403,7 @@ pub fn Planner.first_of(self, stream: Stream, frames: Slots) -> Slot? {
   unseen.before(urgent, stream.head()).first_from(stream.head()) else urgent
 }
 
-// A booking for a hopeful, whether or not the plan got as far as that.
+// A booking for a candidate, whether or not the plan got as far as that.
 pub fn Planner.booking(self, stream: Stream, slot: Slot) -> Booking {
   claim result.step == Step { stream: stream.index, slot }
 
@@ -422,7 +425,7 @@ pub fn Planner.booking(self, stream: Stream, slot: Slot) -> Booking {
 // any more.
 pub fn Planner.is_outdated(self, stream: Stream) -> Bool {
   lane = @lanes[stream.index]
-  if lane.is_stalled and not stream.is_head_missing() { return true }
+  if lane.is_stuck_at_gap and not stream.is_head_missing() { return true }
   planned = lane.outlook.protected.within(lane.seen).within(stream.waiting)
   not planned.is_empty() and not planned.without(stream.protected()).is_empty()
 }

@@ -15,7 +15,7 @@ fn planned(broadcasts: [List<Frame>], workers: Int = 1, buffers: Int = 64) -> Li
   }
 
   planner
-    .plan(streams, _ => 0s, Paces(streams.size))
+    .plan(streams, _ => 0s, Paces(streams.size), now: 0s)
     .map(each => (Int(each.step.stream), Int(each.step.slot)))
 }
 

@@ -13,10 +13,10 @@ type Reservation {
   number: Size,
   cost: Duration,
   earliest_start: Duration,  // if it and its references each had a worker at once
-  due: Duration,             // when it has to be finished
-  is_blocked: Bool,          // whether it waits for a stall to end, and so is dealt to nobody
+  due: Duration,  // when it has to be finished
+  is_blocked: Bool,  // If so, there's no telling when it can start, and it's dealt to nobody.
   latest_start: Duration = forever,
-  is_on_hold: Bool = false,  // whether it's overdue, but its stream is waiting for its turn
+  waits_for_turn: Bool = false,  // whether it's overdue, but its stream is waiting for its turn
 }
 
 // When it will take a worker, if it's left for as long as it can be.
@@ -47,15 +47,12 @@ pub fn Reservations.new(
   free_at: [Duration],
   paces: Paces,
   now: Duration,
-  stalled_if_due_by: Duration = -forever,
   shares: Shares = Shares(),
 ) -> Reservations {
   var wanted = List<Reservation>()
   for stream in streams {
     if stream.protected().is_empty() { continue }
-    wanted.append(
-      wanted_by(stream, paces.of(stream.index), now, stream.blocked(stalled_if_due_by, shares))
-    )
+    wanted.append(wanted_by(stream, paces.of(stream.index), now, stream.blocked(now, shares)))
   }
 
   var reservations = Reservations {}
@@ -69,17 +66,17 @@ pub fn Reservations.new(
   reservations
 }
 
-// Nothing has to give way to a stream that's overdue and `waits_for_turn`, or the streams that it's
-// waiting for would show nothing meanwhile. It keeps its place in the queue.
-pub fn Reservations.put_on_hold(edit self, now: Duration, waits_for_turn: fn(Size) -> Bool) {
+// Nothing has to give way to a stream that's overdue and waits for its turn, or the streams that
+// it's waiting for would show nothing meanwhile. It keeps its place in the queue.
+pub fn Reservations.note_turns(edit self, now: Duration, stream_waits: fn(Size) -> Bool) {
   var is_waiting = Map<Size, Bool>()
   for edit each in @queue {
     stream = each.step.stream
     if each.start() <= now and not is_waiting.has(stream) {
-      is_waiting[stream] = waits_for_turn(stream)
+      is_waiting[stream] = stream_waits(stream)
     }
 
-    each.is_on_hold = is_waiting.get(stream) else false
+    each.waits_for_turn = is_waiting.get(stream) else false
   }
 }
 
@@ -140,7 +137,7 @@ pub fn Reservations.squeeze_before(
   for each in @queue {
     at = max(each.start(), now)
     if at >= limit { break }
-    if each.is_on_hold or not each.is_waiting(streams) { continue }
+    if each.waits_for_turn or not each.is_waiting(streams) { continue }
 
     while ends.peek() is some(end) and end <= at { ends.pop(is_sooner) }
     ends.push(at + each.cost, is_sooner)

@@ -20,12 +20,9 @@ import ./settings { Settings }
 import ./shares { Borrower }
 import ./slots { Slot, Slots, slot_of }
 import ./stream { Stream }
+import ./times { caller_grace, early_reference_margin, job_grace, last_moment, packet_grace }
 import ./tournament { Tournament }
 import ./trust { Trust }
-
-// A job that has overrun by this much has stalled, and plans don't count on it ending. It's longer
-// than a busy machine usually holds a thread up, since a stall can take two more plans.
-const patience = 20ms
 
 // A frame to prepare. Nobody else touches `output`, or changes `inputs`, until it's finished.
 pub unique type Job {
@@ -442,7 +439,10 @@ fn Scheduler.check_unblocked(edit self, now: Duration) {
 
     entry = @streams[step.stream].entries[step.slot]
     if not entry.needs.is_empty() { continue }
-    if now > @last_chance(step) { @paces.hope(step.stream, entry.cost, entry.display_at - now) }
+    if now > @last_chance(step) {
+      @paces.assume_best(step.stream, entry.cost, entry.display_at - now)
+    }
+
     if now <= @last_chance(step) { @blame.note_in_reach(step) }
   }
 }
@@ -551,7 +551,7 @@ pub fn Scheduler.finish(edit self, take job: Job, now: Duration, succeeded: Bool
   @was_misused = proof_only(@was_misused or not @loans.has(job.loan()))
   @loans = proof_only(repaid(@loans, job.loan()))
   @idle_workers.push(job.worker)
-  @trust.note_job_end(stalls_at: @busy_until[job.worker].take().map(end => end + patience))
+  @trust.note_job_end(stalls_at: @busy_until[job.worker].take().map(end => end + job_grace))
   if succeeded and job.preview == @preview(job.stream) {
     @paces.learn(job.stream, job.cost, now - job.started_at)
   }
@@ -595,7 +595,7 @@ fn Scheduler.take_due(edit self, now: Duration) -> Delivery? {
 
   if @resting_until <= now { @resting_until = forever }
   @check_on_caller(now)
-  while @agenda.least().key <= min(now, forever - 1us) {
+  while @agenda.least().key <= min(now, last_moment) {
     index = @agenda.least().index
     if @streams[index].deliver(now) is some((report, picture)) {
       if @streams[index].is_done() { @open_count -= 1 }
@@ -683,8 +683,7 @@ fn Scheduler.note_change(edit self, stream: Size) {
 
 // When a stream's next frame will be ready to report, or will have to be given up on.
 fn Scheduler.due_at(self, index: Size) -> Duration {
-  // A key of `forever` would mean that nothing is due.
-  if @streams[index].stopped_at() is some(time) { return min(time, forever - 1us) }
+  if @streams[index].stopped_at() is some(time) { return min(time, last_moment) }
 
   slot = @streams[index].head()
   if @is_protected(Step { stream: index, slot }) { return forever }
@@ -718,7 +717,7 @@ fn Scheduler.lapses_at(self, step: Step) -> Duration {
 fn Scheduler.overtaken_at(self, index: Size) -> Duration {
   stream = @streams[index]
   head = stream.head()
-  ready = stream.ready.without(stream.held_up())
+  ready = stream.ready.without(stream.behind_protected())
   first = ready.first_from(head) else return forever
   essential = ready.within(stream.essential).first_from(head)
   min(

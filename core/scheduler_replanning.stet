@@ -25,13 +25,13 @@ fn Scheduler.check_reservations(edit self, now: Duration) {
   @reserved.tidy(@streams)
 
   // A packet becomes overdue with no call to say so, so that change is noticed here.
-  if @has_stalled_reservation(now) { @trust.note_change(outdates_plan: true) }
+  if @is_reservation_stuck_at_gap(now) { @trust.note_change(outdates_plan: true) }
 }
 
-// Whether the first reservation is for a stream that has since been stalled by a missing packet.
-fn Scheduler.has_stalled_reservation(self, now: Duration) -> Bool {
+// Whether the first reservation is for a stream that has since got stuck at a missing packet.
+fn Scheduler.is_reservation_stuck_at_gap(self, now: Duration) -> Bool {
   @reserved.first_startable(@streams, _ => true) is some(step)
-    and @streams[step.stream].is_stalled(now - patience, @pool.shares)
+    and @streams[step.stream].is_stuck_at_gap(now, @pool.shares)
 }
 
 // Whether to plan again before acting on the first booking that's startable, or on there being
@@ -77,8 +77,8 @@ fn Scheduler.may_have_missed_a_frame(self) -> Bool {
 fn Scheduler.next_stall(self) -> Duration {
   var first = forever
   for busy_until in @busy_until {
-    if busy_until is some(end) and @trust.counts_on_job(end + patience) {
-      first = min(first, end + patience)
+    if busy_until is some(end) and @trust.counts_on_job(end + job_grace) {
+      first = min(first, end + job_grace)
     }
   }
 
@@ -112,7 +112,7 @@ fn Scheduler.replan_for_overdue(edit self, step: Step, now: Duration) -> Bool {
 
 // Notes whether the caller has left a frame that's due for too long.
 fn Scheduler.check_on_caller(edit self, now: Duration) {
-  if now > max(@agenda.least().key, @catch_up.caught_up_at) + patience {
+  if now > max(@agenda.least().key, @catch_up.caught_up_at) + caller_grace {
     @catch_up.note_behind(now)
   }
 }
@@ -122,7 +122,7 @@ fn Scheduler.has_come_late(self, step: Step, now: Duration) -> Bool {
   entry = @streams[step.stream].entries[step.slot]
   step.slot == @streams[step.stream].head()
     and entry.stage is not :vacant
-    and now > entry.display_at + patience
+    and now > entry.display_at + packet_grace
     and @planner.verdict(step) is :unseen
 }
 
@@ -176,30 +176,23 @@ fn Scheduler.make_plan(edit self, aim: Aim, now: Duration) {
   }
 
   free_at = @free_at(now)
-  @reserved = Reservations(
-    @streams,
-    free_at,
-    @paces,
-    now,
-    stalled_if_due_by: now - patience,
-    shares: @pool.shares,
-  )
-  @reserved.put_on_hold(now, index => waits_for_turn(@streams, index, @pool.free_count()))
+  @reserved = Reservations(@streams, free_at, @paces, now, @pool.shares)
+  @reserved.note_turns(now, index => waits_for_turn(@streams, index, @pool.free_count()))
   @bookings = @planner.plan(
     @streams,
     // The planner gives up each ordinary frame that no worker is free for in time.
     worker => if aim is :give_up { forever } else { free_at[worker] },
     @paces,
-    stalled_if_due_by: now - patience,
-    reserved: @reserved,
-    shares: @pool.shares,
+    now,
+    @reserved,
+    @pool.shares,
   )
   @blame.note_plan(@streams, @planner, @paces)
   @trust = Trust(
     @bookings.size,
     at => @lapses_at(@bookings[at].step),
     @planner.backlog(),
-    defers_frames: @streams.any(stream => not stream.held_back(now - patience).is_empty()),
+    defers_frames: @streams.any(stream => not stream.deferred(now).is_empty()),
     now,
   )
   @catch_up.note_plan()

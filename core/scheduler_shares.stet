@@ -14,7 +14,7 @@ fn Scheduler.pick_opening(edit self, edit squeeze: Squeeze?, now: Duration) -> B
   }
 
   var passed = List<Size>(), found: Booking? = none
-  while found is none and @openings.first().key <= min(now, forever - 1us) {
+  while found is none and @openings.first().key <= min(now, last_moment) {
     index = @openings.first().index
     booking = @opening(index) else panic("its stream hasn't changed")
     if @lack_for(booking.step, edit squeeze, now) is some(lack) {
@@ -38,7 +38,7 @@ fn Scheduler.opening(self, index: Size) -> Booking? {
   claim if result is some(booking) { @is_startable(booking.step) }
 
   stream = @streams[index]
-  var room = @pool.shares.own_room(index), rest = @planner.hopefuls(stream)
+  var room = @pool.shares.own_room(index), rest = @planner.candidates(stream)
   if room == 0 {
     slot = try stream.next_for_references(rest, buffers_held: @pool.shares.count(index))
     return @planner.booking(stream, slot)
@@ -66,7 +66,7 @@ fn Scheduler.opening(self, index: Size) -> Booking? {
 // between.
 fn Scheduler.may_fill_share_at(self, step: Step) -> Duration {
   needed_at = @streams[step.stream].early_until(step.slot) else return -forever
-  min(@lapses_at(step), needed_at - @expected_cost(step)) - patience
+  min(@lapses_at(step), needed_at - @expected_cost(step)) - early_reference_margin
 }
 
 // Whether a protected frame's stream should wait for a buffer, rather than cut another's chain. It

@@ -1,5 +1,5 @@
-// Who has the pool's buffers. Each stream is sure of a share of them, even while it's idle, and the
-// rest are common to all.
+// Who has the pool's buffers. Each stream is sure of its *share*, which is half of an even split,
+// even while it's idle. The rest are common to all.
 import ./pool { Buffer }
 import ./settings { Count }
 

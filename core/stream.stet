@@ -10,6 +10,7 @@ import ./reports { Outcome, Reason, Report }
 import ./settings { Settings }
 import ./shares { Shares }
 import ./slots { Position, Slot, Slots, no_slots, slot_count, slot_of }
+import ./times { job_grace, packet_grace, protected_grace }
 
 pub type Stage =
   | vacant
@@ -642,14 +643,16 @@ pub fn Stream.cost_from(self, slot: Slot) -> Duration {
   cost
 }
 
-// The running frames that were expected to have finished by this time.
-fn Stream.running_due_by(self, time: Duration) -> Slots {
-  var due = no_slots
+// The running frames whose jobs have stalled.
+fn Stream.stalled(self, now: Duration) -> Slots {
+  var stalled = no_slots
   for slot in copy @running {
-    if @entries[slot].stage is :running(expected_end) and expected_end <= time { due.add(slot) }
+    if @entries[slot].stage is :running(expected_end) and expected_end <= now - job_grace {
+      stalled.add(slot)
+    }
   }
 
-  due
+  stalled
 }
 
 // The frames that are waiting for any of these, directly or not.
@@ -674,27 +677,26 @@ pub fn Stream.protected(self) -> Slots {
 }
 
 // The frames that can't be reported until a protected one has been finished.
-pub fn Stream.held_up(self) -> Slots {
+pub fn Stream.behind_protected(self) -> Slots {
   first = @protected().first_from(@head()) else return no_slots
   @submitted.after(first, @head())
 }
 
-// The frames that mustn't start yet, since they would wait for a protected frame that was due by
-// this time, and their stream has had its share of the pool. Or else it could freeze every other
-// stream.
-pub fn Stream.held_back(self, time: Duration) -> Slots {
+// The frames that mustn't start yet, since they would wait for a protected frame that's late, and
+// their stream has an even split of the pool already. Or else it could freeze every other stream.
+pub fn Stream.deferred(self, now: Duration) -> Slots {
   first = @protected().first_from(@head()) else return no_slots
-  has_share = @ready.union(@running).size() >= @settings.buffers.ceil_div(@settings.streams)
-  if @entries[first].display_at > time or not has_share { return no_slots }
+  is_late = @entries[first].display_at <= now - protected_grace
+  even_split = @settings.buffers.ceil_div(@settings.streams)
+  if not is_late or @ready.union(@running).size() < even_split { return no_slots }
   @waiting.after(first, @head()).without(@with_needs(Slots.of(first)))
 }
 
-// The frames for which there's no telling when they can start, if whatever was due by this time has
-// stalled.
-pub fn Stream.blocked(self, time: Duration, shares: Shares) -> Slots {
-  if @is_stalled(time, shares) { return @waiting }
-  stalled = @running_due_by(time).union(@held_back(time))
-  @dependents_of(stalled).union(stalled.within(@waiting))
+// The frames for which there's no telling when they can start.
+pub fn Stream.blocked(self, now: Duration, shares: Shares) -> Slots {
+  if @is_stuck_at_gap(now, shares) { return @waiting }
+  deferred = @deferred(now)
+  @dependents_of(@stalled(now).union(deferred)).union(deferred)
 }
 
 // The frames that an essential frame may need, which hasn't been submitted yet.

@@ -10,13 +10,12 @@ fn Stream.before_gap(self) -> Slots {
 
 pub fn Stream.is_head_missing(self) -> Bool { not @submitted.has(@head()) }
 
-// Whether it's waiting for a packet that was due by this time, and can't have another buffer until
-// that comes.
-pub fn Stream.is_stalled(self, time: Duration, shares: Shares) -> Bool {
+// Whether it's waiting for a packet that's overdue, and can't have another buffer until that comes.
+pub fn Stream.is_stuck_at_gap(self, now: Duration, shares: Shares) -> Bool {
   @is_head_missing()
     and shares.is_at_limit(@index)
     and @submitted.first_from(@head()) is some(first)
-    and @entries[first].display_at <= time
+    and @entries[first].display_at <= now - packet_grace
 }
 
 // For a reference that has come so early that even the frame before it follows a missing one, this
