@@ -1,5 +1,6 @@
 // What a caller puts into the pipeline, and the ways in which that can be wrong.
 import graph
+import ./buffer_rule { count_buffers }
 
 // A job that makes one picture of a broadcast. A frame's *number* is its position in its
 // broadcast's display order, from 0.
@@ -22,7 +23,9 @@ pub data Packet {
   // dropped before that one comes.
   is_for_essential: Bool = false,
   // The most buffers that the stream will need at once after this packet, until its last essential
-  // frame or a point where it keeps no picture. That lets streams take turns with a short pool.
+  // frame or a point where it keeps no picture. That lets streams take turns with a short pool. So
+  // 0 says that no essential frame is counting on what's kept now, while none leaves that to be
+  // guessed.
   buffers_ahead: Size? = none,
 }
 
@@ -106,46 +109,4 @@ pub fn decode_order(
 
   if packets.any(packet => packet.frame.is_essential) { count_buffers(edit packets, first) }
   packets
-}
-
-// Sets `buffers_ahead` in a broadcast's packets. A frame is in use from the first frame that needs
-// it, directly or not, to the last that lists it, and at its own place.
-fn count_buffers(edit packets: [Packet], first: Size) {
-  // These go by a frame's place in display order, counted from `first`.
-  var begun = List.filled(packets.size, 0), last_use = List.filled_by(packets.size, place => place)
-  var is_listed = List.filled(packets.size + 1, false), is_protected = copy is_listed
-  var first_unlisted = 0, next_places = List<Int>()
-  for packet in packets {
-    place = packet.number - first
-    begun[first_unlisted] += 1
-    for reference in packet.frame.references {
-      last_use[reference - first] = max(last_use[reference - first], place)
-    }
-
-    is_protected[place] = packet.frame.is_essential or packet.is_for_essential
-    is_listed[place] = true
-    while is_listed[first_unlisted] { first_unlisted += 1 }
-    next_places.push(first_unlisted)
-  }
-
-  var ended = List.filled(packets.size, 0)
-  for place in last_use { ended[place] += 1 }
-
-  // The most that are in use from each place on, and the same but 0 if no picture is kept for it.
-  var peaks = List<Size>.filled(packets.size + 1, 0), carried = copy peaks, in_use = 0
-  for place in reverse 0..packets.size {
-    in_use += ended[place]
-    if is_protected[place] or carried[place + 1] > 0 {
-      peaks[place] = max(in_use, carried[place + 1])
-    }
-
-    in_use -= begun[place]
-    if in_use > 0 { carried[place] = peaks[place] }
-  }
-
-  for at, edit packet in packets {
-    // A packet that's ahead of its place is in use there, even if nothing was kept before it.
-    next = next_places[at]
-    packet.buffers_ahead = if packet.number - first > next { peaks[next] } else { carried[next] }
-  }
 }
