@@ -61,7 +61,7 @@ pub type Stream {
   pub readonly awaited: Slots = no_slots,  // those of them that haven't been reported
   pub readonly essential: Slots = no_slots,  // the unreported frames that are marked
   for_essential: Slots = no_slots,  // those whose packets said that an essential frame needs them
-  buffers_ahead: Size? = none,  // what the latest packet said
+  forecast: Forecast = :unsaid,
   used: Slots = no_slots,  // the unreported frames whose pictures have been given to a job
   last_display_at: Duration? = none,
   pub readonly frozen_since: Duration? = none,
@@ -188,7 +188,7 @@ fn Stream.enter(edit self, packet: Packet, needs: Slots) {
 
   if packet.frame.is_essential { @essential.add(slot) }
   if packet.is_for_essential { @for_essential.add(slot) }
-  @buffers_ahead = packet.buffers_ahead
+  @forecast = Forecast.of(packet)
   @link(slot, needs)
   edit entry = @entries[slot]
   entry.number = packet.number
@@ -290,6 +290,7 @@ pub fn Stream.close(edit self, edit pool: Pool) {
   @is_closed = true
   @kept_count = 0
   @awaited = no_slots
+  @forecast = :nothing
   @give_up_uses(edit pool)
   @skip_missing()
 }

@@ -178,6 +178,17 @@ test "a picture can be discarded unless a job has read it, and is then lost to l
     == [:shown, :dropped(:no_buffer), :shown, :dropped(:lost_reference(1))]
 }
 
+test "the buffers for an essential frame that's to come are as stated, or else guessed" {
+  (buffers_ahead, peak): (Size?, Int) = each((none, 3), (0, 0), (1, 2), (5, 5))
+  var rig = Rig(buffers: 8)
+  rig.submit(Packet { ..packet(0, uses: 1), is_for_essential: true, buffers_ahead })
+  rig.prepare(0)
+  expect rig.stream.demand().peak == peak and rig.stream.demand().pinned == Int(peak > 0)
+
+  rig.stream.close(edit rig.pool)
+  expect rig.stream.demand() == Demand { loose: 1 }
+}
+
 fn timed(number: Size, display_at: Duration, cost: Duration = 1ms) -> Packet {
   Packet { stream: 0, number, frame: Frame { display_at, cost } }
 }
@@ -191,7 +202,8 @@ fn Stream.is_same_as(self, other: Stream) -> Bool {
     and (@preview, @first, @is_stopped, @stopped)
       == (other.preview, other.first, other.is_stopped, other.stopped)
     and (@essential, @for_essential, @used) == (other.essential, other.for_essential, other.used)
-    and (@references, @kept_count) == (other.references, other.kept_count)
+    and (@references, @kept_count, @forecast)
+      == (other.references, other.kept_count, other.forecast)
     and (@last_display_at, @frozen_since, @is_closed)
       == (other.last_display_at, other.frozen_since, other.is_closed)
 }
