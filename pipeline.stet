@@ -68,8 +68,7 @@ pub fn Pipeline.close(edit self, stream: Size) uses Clock, tasks { @close_previe
 // never waits, so `show` may call it too.
 pub fn Pipeline.stop(edit self, stream: Size) fails PreviewRefused uses Clock, tasks {
   @scheduler.stop(stream, @now())
-  @clear_up(stream)
-  @dispatch()
+  @after_stop(stream)
 }
 
 // Stops every stream, and opens no more previews. The pipeline ends once the stopped frames are
@@ -77,6 +76,12 @@ pub fn Pipeline.stop(edit self, stream: Size) fails PreviewRefused uses Clock, t
 pub fn Pipeline.end(edit self) uses Clock, tasks {
   @scheduler.end(@now())
   for stream in 0..@stream_count() { @clear_up(stream) }
+  @dispatch()
+}
+
+// Call this once a stream's preview has been stopped or replaced.
+fn Pipeline.after_stop(edit self, stream: Size) {
+  @clear_up(stream)
   @dispatch()
 }
 
@@ -153,65 +158,72 @@ pub fn submit(pipeline: port Pipeline, packet: Packet) fails Refused | tasks.Can
 // canceled, every broadcast ends there, and a `present` can report what had been submitted.
 pub fn play<E>(pipeline: port Pipeline, broadcasts: [List<Frame>], show: fn(Report, [u8]?) fails E)
     fails E | Refused | tasks.CancelReason uses tasks {
-  stream_count = pipeline.stream_count()
-  unsent = fill_windows(pipeline, broadcasts)
-  (_, refusals) = tasks.all(
+  (_, refusal) = tasks.all(
     () => present(pipeline, show),
-    () => tasks.map_index(max(broadcasts.size, stream_count), stream => {
-      refusal = submit_all(
-        pipeline,
-        stream,
-        if stream < broadcasts.size { broadcasts[stream][..] } else { [] },
-        unsent,
-      )
-      if stream < stream_count { pipeline.close(stream) }
-      refusal
-    }),
+    () => submit_all(pipeline, broadcasts),
   ) catch e {
-    for stream in 0..stream_count { pipeline.close_current(stream) }
+    for stream in 0..pipeline.stream_count() { pipeline.close_current(stream) }
     fail e
   }
 
-  for refusal in refusals {
-    if refusal is some(refused) { fail refused }
-  }
+  if refusal is some(refused) { fail refused }
 }
 
-// If any frame is essential, this submits every stream's first window in one step, and returns
-// what's left of each. Or else a job could start just before the frame came that it should give way
-// to.
-fn fill_windows(pipeline: port Pipeline, broadcasts: [List<Frame>]) -> Map<Size, List<Packet>> {
-  var unsent = Map<Size, List<Packet>>()
-  if not broadcasts.any(broadcast => broadcast.any(frame => frame.is_essential)) { return unsent }
+// A broadcast that's being played. Its packets are only made when they're first wanted, so that one
+// stream needn't wait for those of all the others.
+type Source {
+  stream: Size,
+  frames: [Frame],  // those that haven't been made into packets
+  unsent: List<Packet> = [],
+  refusal: Refused? = none,
+}
 
+fn Source.make_packets(edit self) fails Refused {
+  if @frames.is_empty() { return }
+  @unsent = decode_order(@stream, @frames)
+  @frames = []
+}
+
+fn Source.submit_rest(edit self, pipeline: port Pipeline) fails Refused | tasks.CancelReason {
+  @make_packets()
+  for packet in replace(edit @unsent, []) { submit(pipeline, packet) }
+}
+
+// Submits each broadcast in a task of its own, and closes its preview. Returns the refusal of the
+// first stream that had one.
+fn submit_all(pipeline: port Pipeline, broadcasts: [List<Frame>]) -> Refused? {
+  stream_count = pipeline.stream_count()
+  var sources = List.filled_by(max(broadcasts.size, stream_count), stream => Source {
+    stream,
+    frames: if stream < broadcasts.size { broadcasts[stream][..] } else { [] },
+  })
+
+  if broadcasts.any(frames => frames.any(frame => frame.is_essential)) {
+    fill_windows(pipeline, edit sources)
+  }
+
+  tasks.each(edit sources, (stream, edit source) => {
+    source.submit_rest(pipeline) catch Refused(refused) {
+      if refused.problem is not :stopped { source.refusal = refused }
+    }
+
+    if stream < stream_count { pipeline.close(stream) }
+  })
+
+  sources.filter_map(source => source.refusal).first()
+}
+
+// Submits every stream's first window in one step. Or else a job could start just before the
+// essential frame came that it should give way to.
+fn fill_windows(pipeline: port Pipeline, edit sources: [Source]) {
   // What's refused here will be refused again in its turn.
-  for stream, broadcast in broadcasts {
-    unsent[stream] = decode_order(stream, broadcast) catch _ { continue }
+  for edit source in sources {
+    source.make_packets() catch _ {}
   }
 
   window = pipeline.settings().window
-  counts = pipeline.offer_all(unsent.map((_, packets) => copy packets.first_items(window)))
-  for at, stream in unsent.keys() { unsent[stream].remove_range(0, counts[at]) }
-  unsent
-}
-
-fn submit_all(
-  pipeline: port Pipeline,
-  stream: Size,
-  broadcast: [Frame],
-  unsent: Map<Size, List<Packet>>,
-) -> Refused? {
-  {
-    if unsent.get(stream) is some(packets) {
-      for packet in packets { submit(pipeline, packet) }
-    } else {
-      for packet in decode_order(stream, broadcast) { submit(pipeline, packet) }
-    }
-  } catch Refused(refused) {
-    if refused.problem is not :stopped { return refused }
-  }
-
-  none
+  counts = pipeline.offer_all(sources.map(source => copy source.unsent.first_items(window)))
+  for at, edit source in sources { source.unsent.remove_range(0, counts[at]) }
 }
 
 // Asks for a turn until it's told to act, or that there's no more to do.
@@ -231,8 +243,7 @@ fn wait_for<T: Owned, E>(ask: fn() -> Turn<T> fails E) -> T? fails E | tasks.Can
 internal fn Pipeline.open(edit self, stream: Size, first: Size) -> Size fails PreviewRefused
     uses Clock, tasks {
   preview = @scheduler.open(stream, @now(), first)
-  @clear_up(stream)
-  @dispatch()
+  @after_stop(stream)
   preview
 }
 
@@ -242,8 +253,7 @@ internal fn Pipeline.switch_to(edit self, take cut: Excerpt) -> Size fails Previ
     uses Clock, tasks {
   stream = cut.stream
   preview = @scheduler.switch_to(cut, @now())
-  @clear_up(stream)
-  @dispatch()
+  @after_stop(stream)
   preview
 }
 

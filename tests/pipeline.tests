@@ -81,6 +81,7 @@ test "a refused frame ends its own broadcast, and the rest are still reported"
     with Screen = Seen {} {
   var played = Recipe { pattern: "I", length: 10, mean_cost: 1ms }.broadcasts(2)
   played[0][4].cost = -1ms
+  played[1][9].is_essential = each(false, true)
   expect play(Settings { streams: 2, workers: 1, buffers: 4 }, played) fails Refused {
     stream: 0,
     number: 4,
