@@ -1,9 +1,6 @@
 import ./frames { Frame, decode_order }
 import ./pool { Pool }
-
-fn frame(display_ms: Int, cost_ms: Int, references: List<Int> = []) -> Frame {
-  Frame { display_at: 1ms * display_ms, cost: 1ms * cost_ms, references }
-}
+import ../tests/by_hand { frame }
 
 // Plans for idle workers at time 0, and returns each step's stream and frame number.
 fn planned(broadcasts: [List<Frame>], workers: Int = 1, buffers: Int = 64) -> List<(Int, Int)> {

@@ -1,14 +1,7 @@
 import ./frames { Frame, decode_order }
 import ./pool { Pool }
 import ./settings { Settings }
-
-fn frame(display_ms: Int, cost_ms: Int, references: List<Int> = []) -> Frame {
-  Frame { display_at: 1ms * display_ms, cost: 1ms * cost_ms, references }
-}
-
-fn essential(display_ms: Int, cost_ms: Int, references: List<Int> = []) -> Frame {
-  Frame { ..frame(display_ms, cost_ms, references), is_essential: true }
-}
+import ../tests/by_hand { essential, frame }
 
 // Streams that have been given as much of these broadcasts as fits their windows.
 fn loaded(broadcasts: [List<Frame>], window: Int = 64) -> List<Stream> {

@@ -1,8 +1,5 @@
 import ./frames { Frame, decode_order }
-
-fn frame(display_ms: Int, cost_ms: Int, references: List<Int> = []) -> Frame {
-  Frame { display_at: 1ms * display_ms, cost: 1ms * cost_ms, references }
-}
+import ../tests/by_hand { frame }
 
 fn loaded(frames: [Frame], workers: Int = 2, buffers: Int = 8) -> Scheduler {
   var scheduler = Scheduler(Settings { workers, buffers, tolerance: 0s })

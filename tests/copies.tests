@@ -2,18 +2,14 @@
 // silently copied. These tests make pictures so large that one copy is more work than all the rest.
 import cores
 import framedrop { Picture, Settings }
-import runtime
 import sim
 import ../samples/broadcasts { Recipe }
+import ./steps { steps_so_far }
 
 locked port Previews = framedrop.Pipeline
 
 const picture_bytes = 16 << 20
 const settings = Settings { streams: 2, workers: 2, buffers: 4 }
-
-fn steps_so_far() -> Int {
-  runtime.read(:test_steps) else panic("a test counts its steps")
-}
 
 // Plays broadcasts that reuse every buffer, and returns that work as a number of whole pictures.
 fn pictures_of_work(hoards_references: Bool) -> Int {

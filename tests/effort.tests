@@ -1,11 +1,7 @@
 // Scheduling holds the pipeline's lock, so its work for each frame mustn't grow with the streams.
 import framedrop { Settings, rehearse }
-import runtime
 import ../samples/broadcasts { Pattern, Recipe }
-
-fn steps_so_far() -> Int {
-  runtime.read(:test_steps) else panic("a test counts its steps")
-}
+import ./steps { steps_so_far }
 
 // Some broadcasts of the same kind, which together ask for this percentage of one worker.
 type Share { pattern: Pattern, count: Size, percent: Int }

@@ -1,8 +1,9 @@
 // Threads that are stopped at any moment, and others that take over from them.
-import framedrop { Frame, Packet, Report, Settings }
+import framedrop { Frame, Packet, Settings }
 import sim
 import tasks
 import ../samples/broadcasts { Recipe }
+import ./screen { Screen, ScreenGone, Seen, numbers_in }
 
 locked port Previews = framedrop.Pipeline
 
@@ -13,17 +14,6 @@ const recipe = Recipe { length: 14, mean_cost: 5ms, starts_at: 80ms }
 type Millisecond = Int where 0 <= it <= 700
 
 type Interruption = viewer_fails_at(Millisecond) | deadline_at(Millisecond)
-
-data ScreenGone {}
-
-// For each stream, the numbers of the frames that were reported.
-locked port Screen = Seen { add, all }
-
-type Seen { numbers: List<List<Int>> = List.filled(settings.streams, []) }
-
-fn Seen.add(edit self, report: Report) { @numbers[report.stream].push(report.number) }
-
-fn Seen.all(self) -> List<List<Int>> { @numbers }
 
 fn work() {
   framedrop.work(Previews, (job, _, edit _) => tasks.sleep(job.cost) is :woke)
@@ -59,7 +49,8 @@ test "however `play` ends, another `present` reports the rest, and every thread 
     }
   })
 
-  for numbers in Screen.all() {
+  for stream in 0..settings.streams {
+    numbers = numbers_in(stream)
     expect numbers.is_sorted() and Set.of(numbers).size == numbers.size
   }
 }
@@ -98,5 +89,5 @@ test "a worker that's canceled as a job comes leaves that job to the others" wit
     }
   })
 
-  expect Screen.all()[0] == [0]
+  expect numbers_in(0) == [0]
 }

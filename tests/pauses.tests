@@ -1,12 +1,8 @@
 // A pause costs the frames around it, and not the rest of the broadcast. Here the scheduler's own
 // work takes time, as it does on threads.
 import framedrop { Frame, Job, Packet, Scheduler, Settings, decode_order }
-import runtime
 import ../samples/broadcasts { Pattern, Recipe }
-
-fn steps_so_far() -> Int {
-  runtime.read(:test_steps) else panic("a test counts its steps")
-}
+import ./steps { steps_so_far }
 
 const streams = 128
 const pause_at = 1500ms

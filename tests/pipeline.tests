@@ -4,17 +4,9 @@ import framedrop { Frame, Job, Packet, Picture, Refused, Report, Settings, Tally
 import sim
 import tasks
 import ../samples/broadcasts { Recipe }
+import ./screen { Screen, ScreenGone, Seen, numbers_in }
 
 locked port Previews = framedrop.Pipeline
-
-// What the presenter saw.
-locked port Screen = Seen { add, all }
-
-type Seen { reports: List<Report> = [] }
-
-fn Seen.add(edit self, report: Report) { @reports.push(report) }
-
-fn Seen.all(self) -> List<Report> { @reports }
 
 fn label(stream: Size, number: Int) -> [u8; 2] { [u8(stream), u8(number)] }
 
@@ -44,10 +36,6 @@ fn play(settings: Settings, played: [List<Frame>]) {
       )
     })
   }
-}
-
-fn numbers_in(stream: Size) -> List<Int> {
-  Screen.all().filter(report => report.stream == stream).map(report => Int(report.number))
 }
 
 test "every frame is shown, with its own picture, when the workers keep up" with Screen = Seen {} {
@@ -244,8 +232,6 @@ test "a broadcast that has no stream is refused, once the others have played"
 
   expect numbers_in(0) == [0, 1, 2]
 }
-
-data ScreenGone {}
 
 test "after its viewer fails, a pipeline can be presented again" with Screen = Seen {} {
   sim.set_max_delay(0ms)

@@ -6,22 +6,12 @@ import framedrop {
 import sim
 import tasks
 import ../samples/broadcasts { Recipe }
-import ./by_hand { essential, frame, stopped }
+import ./by_hand { essential, frame, small, stopped }
+import ./screen { Screen, ScreenGone, Seen }
 
 locked port Previews = framedrop.Pipeline
 
-// What the presenter saw.
-locked port Screen = Seen { add, all }
-
-type Seen { reports: List<Report> = [] }
-
-fn Seen.add(edit self, report: Report) { @reports.push(report) }
-
-fn Seen.all(self) -> List<Report> { @reports }
-
 with Screen = Seen {}
-
-const small = Settings { workers: 1, buffers: 6 }
 
 fn work() {
   framedrop.work(Previews, (job, _, edit _) => tasks.sleep(job.cost) is :woke)
@@ -177,8 +167,6 @@ test "a source that was waiting for room is refused, and its close leaves the ne
   expect seen()
     == [(0, 0, stopped), (0, 1, stopped), (0, 2, stopped), (0, 3, stopped), (1, 0, :shown)]
 }
-
-data ScreenGone {}
 
 test "a `play` that fails closes a stream that has been switched too" {
   sim.set_max_delay(0ms)
