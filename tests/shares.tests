@@ -1,9 +1,9 @@
 // One broadcast mustn't take the buffers that another needs.
 import framedrop { Frame, Packet, Settings, Tally }
 import random { Rng }
-import ../samples/broadcasts { Pattern, Recipe }
+import ../samples/broadcasts { Recipe }
 import ./by_hand { Rig, chains, frame, live, played }
-import ./worlds { pick }
+import ./worlds { Choices, multiples, pick, random_recipe }
 
 const two = Settings { streams: 2, workers: 2, buffers: 12 }
 
@@ -50,23 +50,17 @@ test "an idle stream has buffers for a seek" {
   expect rig.tally() == Tally { shown: 103 }
 }
 
-// No frame of these has more than two references.
-fn light_recipe(edit rng: Rng, periods: [Duration]) -> Recipe {
-  pattern: Pattern = pick(edit rng, ["I", "IPPP", broadcasts.mpeg2, "I" + "P".repeat(99)])
-  period = pick(edit rng, periods)
-  Recipe {
-    pattern,
-    length: min(4s / period, 150),
-    starts_at: 1ms * rng.between(1200, 1400),
-    period,
-    mean_cost: min(period / 40, 1ms) * rng.between(1, 10) / 10,
-    variation: 0.3,
-  }
+const light = Choices {
+  starts: multiples(1ms, 1200, 1400),
+  mean_costs: multiples(100us, 1, 10),
+  playing_time: 4s,
 }
 
 // Plays a broadcast that works as far ahead as it's let, and may have a packet missing or late.
 fn play_greedily(edit rig: Rig, stream: Size, edit rng: Rng) {
-  frames = light_recipe(edit rng, [2ms, 40ms, 40ms, 100ms]).frames(stream)
+  var recipe = random_recipe(edit rng, Choices { ..light, periods: [2ms, 40ms, 40ms, 100ms] })
+  if recipe.period == 2ms { recipe.mean_cost /= 20 }  // That keeps its load as light.
+  frames = recipe.frames(stream)
   ahead = pick(edit rng, [200ms, 1h])
   var arrivals = live(stream, frames, _ => 0s)
   for at, edit arrival in arrivals { arrival.at = frames[at].display_at - ahead }
@@ -86,7 +80,7 @@ fn play_greedily(edit rig: Rig, stream: Size, edit rng: Rng) {
 
 // Plays a broadcast whole, live or from a seek, and returns its length.
 fn play_modestly(edit rig: Rig, stream: Size, edit rng: Rng) -> Size {
-  recipe = light_recipe(edit rng, [40ms])
+  recipe = random_recipe(edit rng, light)
   frames = recipe.frames(stream)
   anchors_ahead = 1ms * rng.between(140, 1100)
   match rng.below(3) {

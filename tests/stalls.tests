@@ -1,10 +1,10 @@
 // One broadcast's job gets stuck, on a machine that has plenty left for the others.
 import framedrop { Frame, Packet, Report, Settings, Tally }
-import random { Rng }
+import random
 import sim
 import tasks
-import ../samples/broadcasts { Pattern, Recipe }
-import ./worlds { pick }
+import ../samples/broadcasts { Recipe }
+import ./worlds { Choices, multiples, random_recipe }
 
 locked port Previews = framedrop.Pipeline
 
@@ -44,24 +44,18 @@ test "the frames behind a stuck job don't keep workers and buffers from another 
   expect Others.tally() == Tally { shown: 120 }
 }
 
-fn light_recipe(edit rng: Rng) -> Recipe {
-  pattern: Pattern = pick(edit rng, ["I", "IPPP", broadcasts.mpeg2, "I" + "P".repeat(99)])
-  period = pick(edit rng, [20ms, 40ms, 40ms, 500ms])
-  Recipe {
-    pattern,
-    length: 3s / period,
-    starts_at: 1ms * rng.between(200, 700),
-    period,
-    mean_cost: 100us * rng.between(1, 30),
-    variation: 0.3,
-  }
+const light = Choices {
+  periods: [20ms, 40ms, 40ms, 500ms],
+  starts: multiples(1ms, 200, 700),
+  mean_costs: multiples(100us, 1, 30),
+  playing_time: 3s,
 }
 
 test "a stuck job costs the other broadcasts nothing, if there's a worker left for them" (seed: u64)
     with Others = Totals {} {
   var rng = random.new(seed)
   streams = rng.between(2, 4)
-  played = List.filled_by(streams, n => light_recipe(edit rng).frames(n))
+  played = List.filled_by(streams, n => random_recipe(edit rng, light).frames(n))
   settings = Settings { streams, workers: rng.between(2, 4), buffers: streams * rng.between(6, 9) }
   stall = Stall { number: rng.below(played[0].size), takes: 1ms * rng.below(4000) }
   play(settings, played, stall)

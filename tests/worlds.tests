@@ -2,6 +2,7 @@
 // impossible frames, tied display times, long gaps, and references in both directions.
 import framedrop { Frame, Settings }
 import random { Rng }
+import ../samples/broadcasts { Pattern, Recipe }
 
 pub data World { settings: Settings, broadcasts: List<List<Frame>> }
 
@@ -69,4 +70,32 @@ pub fn random_broadcast(edit rng: Rng, settings: Settings, max_length: Size) -> 
   }
 
   frames
+}
+
+// The choices for a broadcast of a usual kind, in which no frame has more than two references.
+pub data Choices {
+  longest_chain: Size = 100,
+  periods: List<Duration> = [40ms],
+  starts: List<Duration>,
+  mean_costs: List<Duration>,
+  playing_time: Duration = forever,  // It never has more than 150 frames.
+}
+
+pub fn multiples(unit: Duration, least: Int, most: Int) -> List<Duration> {
+  List.filled_by(most - least + 1, at => unit * (least + at))
+}
+
+// Saved seeds depend on the order of these draws.
+pub fn random_recipe(edit rng: Rng, choices: Choices) -> Recipe {
+  chain = "I" + "P".repeat(choices.longest_chain - 1)
+  pattern: Pattern = pick(edit rng, ["I", "IPPP", broadcasts.mpeg2, chain])
+  period = pick(edit rng, choices.periods)
+  Recipe {
+    pattern,
+    length: min(choices.playing_time / period, 150),
+    starts_at: pick(edit rng, choices.starts),
+    period,
+    mean_cost: pick(edit rng, choices.mean_costs),
+    variation: 0.3,
+  }
 }

@@ -1,9 +1,9 @@
 // Costs are only estimates, and one broadcast's mustn't spoil another.
 import framedrop { Frame, Settings, Tally }
-import random { Rng }
-import ../samples/broadcasts { Pattern, Recipe }
+import random
+import ../samples/broadcasts { Recipe }
 import ./by_hand { Rig, chains, live, playing }
-import ./worlds { pick }
+import ./worlds { Choices, pick, random_recipe }
 
 const two = Settings { streams: 2, workers: 4, buffers: 12 }
 
@@ -35,13 +35,6 @@ test "jobs that take half their cost don't make another broadcast's essential fr
   }
 }
 
-// It really asks for this percentage of one worker.
-fn random_recipe(edit rng: Rng, percent: Int) -> Recipe {
-  pattern: Pattern = pick(edit rng, ["I", "IPPP", broadcasts.mpeg2, "I" + "P".repeat(49)])
-  starts_at = 1ms * pick(edit rng, [200, 230, 1010, 2000])
-  Recipe { pattern, length: 150, starts_at, mean_cost: 40ms * percent / 100, variation: 0.3 }
-}
-
 // Plays frames whole, or live with each packet `ahead` of the time of the frame in its place.
 fn feed(edit rig: Rig, stream: Size, frames: [Frame], ahead: Duration) {
   var arrivals = live(stream, frames, _ => 0s)
@@ -56,8 +49,14 @@ fn others_lose(seed: u64) -> Int {
   (streams, workers) = (pick(edit rng, [2, 2, 3, 4, 5, 16]), rng.between(1, 3))
   var rig = Rig(Settings { streams, workers, buffers: 6 * streams })
   percent = pick(edit rng, [2, 20, 50, 200, 500, 5000])
+  choices = Choices {
+    longest_chain: 50,
+    starts: [200ms, 230ms, 1010ms, 2s],
+    mean_costs: [40ms * min(20 * workers / streams, 20) / 100],
+  }
+
   for stream in 0..streams {
-    var frames = random_recipe(edit rng, min(20 * workers / streams, 20)).frames(stream)
+    var frames = random_recipe(edit rng, choices).frames(stream)
     if rng.chance(0.2) {
       for edit each in frames { each.is_essential = rng.chance(0.1) }
     }
