@@ -22,7 +22,7 @@ pub fn chains(length: Size, run: Size, cost: Duration, starts_at: Duration = 1s)
   })
 }
 
-// A packet of a live source, and when it's offered.
+// A packet, and when it's first offered.
 pub data Arrival { at: Duration, packet: Packet }
 
 // Each frame is offered `ahead` of its display time.
@@ -32,6 +32,8 @@ pub fn live(stream: Size, frames: [Frame], ahead: fn(Size) -> Duration) -> List<
 }
 
 pub data Seen { report: Report, at: Duration }
+
+type Source { unsent: Deque<Arrival> = Deque(), may_be_refused: Bool = false }
 
 type Running { ends_at: Duration, job: Job }
 
@@ -43,8 +45,7 @@ pub type Rig {
   pub readonly now: Duration = 0s,
   pub readonly seen: List<Seen> = [],
   pub readonly fewest_free: Size,  // the fewest buffers that have been free
-  unsent: List<Deque<Packet>>,     // for each stream, the packets to submit as room comes
-  arrivals: List<Deque<Arrival>>,
+  sources: List<Source>,           // for each stream
   running: List<Running> = [],
 }
 
@@ -52,8 +53,7 @@ pub fn Rig.new(settings: Settings = small) -> Rig {
   Rig {
     scheduler: Scheduler(settings),
     fewest_free: settings.buffers,
-    unsent: List.filled(settings.streams, Deque()),
-    arrivals: List.filled(settings.streams, Deque()),
+    sources: List.filled(settings.streams, Source {}),
   }
 }
 
@@ -70,37 +70,41 @@ pub fn Rig.play_without_buffers_ahead(edit self, stream: Size, frames: [Frame]) 
 }
 
 fn Rig.play_packets(edit self, stream: Size, packets: [Packet]) {
-  @unsent[stream] = Deque.of(copy packets)
+  @sources[stream] = Source {
+    unsent: Deque.of(packets.map(packet => Arrival { at: @now, packet })),
+  }
+
   @top_up(stream)
 }
 
 // Offers each packet at its time, or once there's room, and goes on if it's refused. The preview is
 // closed after the last.
 pub fn Rig.send(edit self, stream: Size, arrivals: [Arrival]) {
-  @arrivals[stream] = Deque.of(arrivals.sorted_by(arrival => arrival.at))
+  unsent = Deque.of(arrivals.sorted_by(arrival => arrival.at))
+  @sources[stream] = Source { unsent, may_be_refused: true }
 }
 
 fn Rig.top_up(edit self, stream: Size) {
-  while @arrivals[stream].first() is some(Arrival { at, packet })
-      and at <= @now
-      and (@scheduler.submit(packet) catch _ { true }) {
-    if @arrivals[stream].size == 1 { @scheduler.close(stream, packet.preview) }
-    @arrivals[stream].pop_front()
-  }
+  edit source = @sources[stream]
+  while source.unsent.first() is some(Arrival { at, packet }) and at <= @now {
+    had_room = @scheduler.submit(packet) catch refused {
+      if not source.may_be_refused { fail refused }
+      true
+    }
 
-  while @unsent[stream].first() is some(packet) and @scheduler.submit(packet) {
-    if @unsent[stream].size == 1 { @scheduler.close(stream, packet.preview) }
-    @unsent[stream].pop_front()
+    if not had_room { return }
+    if source.unsent.size == 1 { @scheduler.close(stream, packet.preview) }
+    source.unsent.pop_front()
   }
 }
 
 pub fn Rig.stop(edit self, stream: Size) {
-  @unsent[stream].clear()
+  @sources[stream] = Source {}
   @scheduler.stop(stream, @now)
 }
 
 pub fn Rig.open(edit self, stream: Size, first: Size = 0) -> Size {
-  @unsent[stream].clear()
+  @sources[stream] = Source {}
   @scheduler.open(stream, @now, first)
 }
 
@@ -112,7 +116,7 @@ pub fn Rig.seek(
   begins_at: Duration,
 ) -> Size {
   preview = @scheduler.seek(stream, broadcast, wanted, begins_at, @now)
-  @unsent[stream].clear()
+  @sources[stream] = Source {}
   preview
 }
 
@@ -125,9 +129,7 @@ pub fn Rig.run_until(edit self, time: Duration) {
       @scheduler.finish(job, @now, succeeded)
     }
 
-    for stream in 0..@arrivals.size {
-      if @arrivals[stream].first() is some(first) and first.at <= @now { @top_up(stream) }
-    }
+    for stream in 0..@sources.size { @top_up(stream) }
 
     while take @scheduler.deliver(@now) is some(delivery) {
       report = delivery.report
@@ -145,7 +147,7 @@ pub fn Rig.run_until(edit self, time: Duration) {
     }
 
     events = @running.map(each => each.ends_at)
-      + @arrivals.filter_map(arrivals => arrivals.first()?.at).filter(at => at > @now)
+      + @sources.filter_map(source => source.unsent.first()?.at).filter(at => at > @now)
     next = max(@now, min(@scheduler.next_due() else forever, events.min() else forever))
     @now = min(next, time)
     if next > time { return }

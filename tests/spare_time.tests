@@ -1,6 +1,7 @@
 // A machine that has time for every frame mustn't lose any.
-import framedrop { Frame, Scheduler, Settings, Tally, decode_order, rehearse }
+import framedrop { Frame, Settings, Tally, decode_order, rehearse }
 import random { Rng }
+import ./by_hand { Rig }
 import ./worlds { World, pick, random_world }
 
 // It's due a minute or more from now, and takes at most 15 s to prepare.
@@ -21,47 +22,23 @@ fn distant_broadcast(edit rng: Rng) -> List<Frame> {
   frames
 }
 
-// Does the jobs one at a time, each in just the time that it costs.
-fn play_out(edit scheduler: Scheduler) -> Tally {
-  var tally = Tally {}, now = 0s
-  var running: (framedrop.Job, Duration)? = none
-  while not scheduler.is_done() {
-    if running is some((_, ends_at)) and ends_at <= now and take running.take() is some((job, _)) {
-      scheduler.finish(job, now)
-    }
-
-    while take scheduler.deliver(now) is some(delivery) {
-      tally.add(delivery.report)
-      scheduler.release(delivery)
-    }
-
-    if take scheduler.start(now) is some(job) {
-      ends_at = now + job.cost
-      running = (job, ends_at)
-    }
-
-    now = max(now, min(scheduler.next_due() else forever, running?.1 else forever))
-  }
-
-  tally
-}
-
 fn expect_all_shown(seed: u64) {
   var rng = random.new(seed)
   lead = pick(edit rng, [0s, 100ms, 1s])
-  var scheduler = Scheduler(Settings { streams: 3, workers: 1, buffers: 120, lead })
+  var rig = Rig(Settings { streams: 3, workers: 1, buffers: 120, lead })
   var count = 0
   for stream in 0..3 {
     for packet in decode_order(stream, distant_broadcast(edit rng)) {
-      expect scheduler.submit(packet)
+      expect rig.scheduler.submit(packet)
       count += 1
-      if rng.chance(0.2) { expect scheduler.start(0s) is none }
+      if rng.chance(0.2) { expect rig.scheduler.start(0s) is none }
     }
 
-    scheduler.close(stream)
+    rig.scheduler.close(stream)
   }
 
-  expect play_out(edit scheduler) == Tally { shown: count }
+  rig.run_until(1h)
+  expect rig.scheduler.is_done() and rig.tally() == Tally { shown: count }
 }
 
 test "frames that come well ahead are all shown, whenever the plans were made" (seed: u64) {
