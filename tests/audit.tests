@@ -1,5 +1,5 @@
-// An auditor that watches a scheduler from outside, and knows only the rules in NOTES.md. It keeps
-// a label in each buffer, in place of a picture.
+// An auditor that watches a scheduler from outside, and knows only the rules in README.md and
+// NOTES.md. It keeps a label in each buffer, in place of a picture.
 import framedrop {
   Delivery, Frame, Job, Outcome, Packet, PreviewRefused, Problem, Reason, Refused, Report,
   Scheduler, Settings,
@@ -552,40 +552,6 @@ fn Auditor.seek(
   @top_up(stream, now)
 }
 
-// Stops, switches or seeks one stream, or ends them all. The old source isn't told, so its packets
-// stay in `unsent`.
-fn Auditor.meddle(
-  edit self,
-  edit scheduler: Scheduler,
-  edit unsent: [Deque<Packet>],
-  world: World,
-  mischief: Mischief,
-  edit rng: Rng,
-  now: Duration,
-) {
-  stream = rng.below(@settings.streams)
-  frames = pick(edit rng, world.broadcasts)
-  begins_at = now + pick(edit rng, [-1s, 0s, 30ms, 200ms, 3s])
-  match rng.below(20) {
-    0 => @end(edit scheduler, now)
-    1..=5 => {
-      scheduler.stop(stream, now)
-      @stopped(stream, now)
-    }
-    6..=12 => @seek(edit scheduler, stream, frames, rng.between(-1, frames.size), begins_at, now)
-    else => {
-      first = pick(edit rng, [0, 0, 1, 63, 1000])
-      preview = @open(edit scheduler, stream, first, now) else return
-      packets = mischief.packets(edit rng, @settings, stream, retimed(frames, begins_at))
-      if mischief.has_careless_source and not packets.is_empty() {
-        unsent[stream].push_back(Packet { ..packets[0], preview: preview + rng.below(2) })
-      }
-
-      for packet in renumbered(packets, preview, first) { unsent[stream].push_back(packet) }
-    }
-  }
-}
-
 // How badly the scheduler's caller behaves. With no mischief, every job takes just what it costs.
 type Mischief {
   has_bad_workers: Bool,
@@ -593,6 +559,23 @@ type Mischief {
   has_careless_source: Bool,
   has_slow_viewer: Bool,
 }
+
+const no_mischief = Mischief {
+  has_bad_workers: false,
+  has_slow_source: false,
+  has_careless_source: false,
+  has_slow_viewer: false,
+}
+
+const all_mischief = Mischief {
+  has_bad_workers: true,
+  has_slow_source: true,
+  has_careless_source: true,
+  has_slow_viewer: true,
+}
+
+const careless = Mischief { ..no_mischief, has_careless_source: true }
+const careless_with_bad_workers = Mischief { ..careless, has_bad_workers: true }
 
 // A slow viewer also holds up the clock, which makes jobs seem to take longer.
 fn Mischief.has_exact_costs(self) -> Bool { not @has_bad_workers and not @has_slow_viewer }
@@ -611,140 +594,236 @@ fn Mischief.packets(
   }
 }
 
+fn Mischief.time_taken(self, edit rng: Rng, cost: Duration) -> Duration {
+  if not @has_bad_workers { return cost }
+  if rng.chance(0.02) { 3s } else { cost * rng.below(25) / 10 }
+}
+
 type Running { ends_at: Duration, job: Job }
 type Viewing { ends_at: Duration, delivery: Delivery }
 
-// Staff step in up to `most_meddles` times.
-fn audit(world: World, mischief: Mischief, edit rng: Rng, most_meddles: Size = 0) {
-  var auditor = Auditor(world.settings), scheduler = Scheduler(world.settings), now = 0s
+// A scheduler's caller, which tells the auditor all that it does. Saved seeds depend on the order
+// in which it draws from `rng`.
+type Caller {
+  world: World,
+  mischief: Mischief,
+  rng: Rng,
+  auditor: Auditor,
+  scheduler: Scheduler,
+  now: Duration = 0s,
+  unsent: List<Deque<Packet>>,
+  source_resumes_at: Duration = 0s,
+  running: List<Running> = [],
+  viewing: List<Viewing> = [],
+  meddles_left: Int,
+
+  // These set how long it may take.
+  rounds_left: Int,
+  last_display_at: Duration,
+  time_worked: Duration = 0s,
+}
+
+fn Caller.new(world: World, mischief: Mischief, take rng: Rng, most_meddles: Size) -> Caller {
   var unsent = List<Deque<Packet>>()
   for stream, frames in world.broadcasts {
     unsent.push(Deque.of(mischief.packets(edit rng, world.settings, stream, frames)))
   }
 
-  var running = List<Running>(), viewing = List<Viewing>(), source_resumes_at = 0s
-  var time_worked = 0s, meddles_left = most_meddles
-  var last_display_at =
-    world.broadcasts.map(frames => frames.last()?.display_at else 0s).max() else 0s
-  longest =
-    world.broadcasts.map(frames => retimed(frames, 0s).last()?.display_at else 0s).max() else 0s
-  var rounds_left = 100 + 30 * world.broadcasts.sum(frames => frames.size)
-  while not scheduler.is_done() or not running.is_empty() or not viewing.is_empty() {
-    rounds_left -= 1
-    expect rounds_left > 0
+  Caller {
+    world,
+    mischief,
+    rng,
+    auditor: Auditor(world.settings),
+    scheduler: Scheduler(world.settings),
+    unsent,
+    meddles_left: most_meddles,
+    rounds_left: 100 + 30 * world.broadcasts.sum(frames => frames.size),
+    last_display_at: world.broadcasts.map(frames => ends_at(frames)).max() else 0s,
+  }
+}
 
-    while running.find_where(each => each.ends_at <= now) is some(at) {
-      Running { job, .. } = running.swap_remove(at)
-      succeeded = not (mischief.has_bad_workers and rng.chance(0.03))
-      auditor.finished(job, now, succeeded)
-      scheduler.finish(job, now, succeeded)
-    }
+fn ends_at(frames: [Frame]) -> Duration { frames.last()?.display_at else 0s }
 
-    var has_delivered = false
-    loop {
-      auditor.survey(scheduler.free_buffers(), now)
-      delivery = scheduler.deliver(now) else break
-      auditor.delivered(delivery, now, mischief)
-      view_time = if mischief.has_slow_viewer { 1ms * rng.below(60) } else { 0s }
-      viewing.push(Viewing { ends_at: now + view_time, delivery })
-      has_delivered = true
-    }
+// Staff step in up to `most_meddles` times.
+fn audit(world: World, mischief: Mischief, take rng: Rng, most_meddles: Size = 0) {
+  var caller = Caller(world, mischief, rng, most_meddles)
+  while not caller.is_done() { caller.play_round() }
 
-    while viewing.find_where(each => each.ends_at <= now) is some(at) {
-      Viewing { delivery, .. } = viewing.swap_remove(at)
-      auditor.check_picture(delivery)
-      scheduler.release(delivery)
-    }
-
-    // Staff come in bursts.
-    var chance = 0.04
-    while meddles_left > 0 and rng.chance(chance) {
-      auditor.meddle(edit scheduler, edit unsent, world, mischief, edit rng, now)
-      meddles_left -= 1
-      chance = 0.4
-      last_display_at = max(last_display_at, now + 3s + longest)
-      rounds_left += 30 * (world.broadcasts.map(frames => frames.size).max() else 0)
-    }
-
-    for stream, edit packets in unsent {
-      while now >= source_resumes_at
-          and packets.first() is some(packet)
-          and auditor.offer(edit scheduler, packet, now) {
-        packets.pop_front()
-        if mischief.has_slow_source and rng.chance(0.3) {
-          source_resumes_at = now + 1ms * rng.below(100)
-        }
-      }
-
-      // A careless source may also close its stream while it has more to offer, or close it again.
-      log = auditor.logs[stream]
-      is_over = packets.is_empty() and log.closed_at is none and log.unsent.is_empty()
-      if is_over or (mischief.has_careless_source and rng.chance(0.002)) {
-        preview = if is_over or log.preview == 0 {
-          log.preview
-        } else {
-          log.preview + rng.between(-1, 1)
-        }
-
-        scheduler.close(stream, preview)
-        auditor.closed(stream, preview, now)
-      }
-    }
-
-    if world.settings.stays_open and meddles_left == 0 and auditor.has_played_out() {
-      auditor.end(edit scheduler, now)
-    }
-
-    loop {
-      auditor.survey(scheduler.free_buffers(), now)
-      job = scheduler.start(now) else break
-      auditor.started(job)
-      auditor.check_worth(job, now, mischief)
-
-      took = if not mischief.has_bad_workers {
-        job.cost
-      } else if rng.chance(0.02) {
-        3s
-      } else {
-        job.cost * rng.below(25) / 10
-      }
-
-      time_worked += took
-      running.push(Running { ends_at: now + took, job })
-    }
-
-    // The last call may have cleared a jam, though it started nothing.
-    auditor.survey(scheduler.free_buffers(), now)
-
-    var events = running.map(each => each.ends_at) + viewing.map(each => each.ends_at)
-    if scheduler.next_due() is some(due) { events.push(due) }
-    if source_resumes_at > now { events.push(source_resumes_at) }
-    if has_delivered { events.push(now) }
-    if auditor.has_played_out() and not auditor.is_done() {
-      events.push(now + 1s)
-      rounds_left += 1
-    }
-
-    expect scheduler.is_done() == auditor.is_done()
-    expect not events.is_empty() or scheduler.is_done()
-    now = max(now, events.min() else now)
-    if mischief.has_slow_viewer and rng.chance(0.05) { now += 1ms * rng.below(300) }
+  logs = caller.auditor.logs
+  for log in logs { log.check_ending() }
+  if not mischief.has_careless_source and caller.meddles_left == most_meddles {
+    expect logs.map(log => log.reported.size) == world.broadcasts.map(frames => frames.size)
   }
 
-  for log in auditor.logs { log.check_ending() }
-  if not mischief.has_careless_source and meddles_left == most_meddles {
-    expect auditor.logs.map(log => log.reported.size) == world.broadcasts.map(frames => frames.size)
-  }
-
-  expect scheduler.free_buffers() == world.settings.buffers
+  expect caller.scheduler.free_buffers() == world.settings.buffers
 
   // However few the buffers, it never waits long for a frame that isn't being worked on.
-  expect now < last_display_at + time_worked + 5m
+  expect caller.now < caller.last_display_at + caller.time_worked + 5m
+}
+
+fn Caller.is_done(self) -> Bool {
+  @scheduler.is_done() and @running.is_empty() and @viewing.is_empty()
+}
+
+fn Caller.play_round(edit self) {
+  @rounds_left -= 1
+  expect @rounds_left > 0
+
+  @finish_jobs()
+  has_delivered = @take_deliveries()
+  @release_pictures()
+  @let_staff_meddle()
+  for stream in 0..@unsent.size {
+    @offer_packets(stream)
+    @close_if_over(stream)
+  }
+
+  if @world.settings.stays_open and @meddles_left == 0 and @auditor.has_played_out() {
+    @auditor.end(edit @scheduler, @now)
+  }
+
+  @start_jobs()
+  expect @scheduler.is_done() == @auditor.is_done()
+  @wait_for_event(has_delivered)
+}
+
+fn Caller.survey(edit self) { @auditor.survey(@scheduler.free_buffers(), @now) }
+
+fn Caller.finish_jobs(edit self) {
+  while @running.find_where(each => each.ends_at <= @now) is some(at) {
+    Running { job, .. } = @running.swap_remove(at)
+    succeeded = not (@mischief.has_bad_workers and @rng.chance(0.03))
+    @auditor.finished(job, @now, succeeded)
+    @scheduler.finish(job, @now, succeeded)
+  }
+}
+
+// Returns whether there were any.
+fn Caller.take_deliveries(edit self) -> Bool {
+  var has_delivered = false
+  loop {
+    @survey()
+    delivery = @scheduler.deliver(@now) else return has_delivered
+    @auditor.delivered(delivery, @now, @mischief)
+    view_time = if @mischief.has_slow_viewer { 1ms * @rng.below(60) } else { 0s }
+    @viewing.push(Viewing { ends_at: @now + view_time, delivery })
+    has_delivered = true
+  }
+}
+
+fn Caller.release_pictures(edit self) {
+  while @viewing.find_where(each => each.ends_at <= @now) is some(at) {
+    Viewing { delivery, .. } = @viewing.swap_remove(at)
+    @auditor.check_picture(delivery)
+    @scheduler.release(delivery)
+  }
+}
+
+// Staff come in bursts, and each time they may begin another broadcast.
+fn Caller.let_staff_meddle(edit self) {
+  var chance = 0.04
+  while @meddles_left > 0 and @rng.chance(chance) {
+    @meddle()
+    @meddles_left -= 1
+    chance = 0.4
+
+    longest = @world.broadcasts.map(frames => ends_at(retimed(frames, 0s))).max() else 0s
+    @last_display_at = max(@last_display_at, @now + 3s + longest)
+    @rounds_left += 30 * (@world.broadcasts.map(frames => frames.size).max() else 0)
+  }
+}
+
+// Stops, switches or seeks one stream, or ends them all. The old source isn't told, so its packets
+// stay in `unsent`.
+fn Caller.meddle(edit self) {
+  stream = @rng.below(@world.settings.streams)
+  frames = pick(edit @rng, @world.broadcasts)
+  begins_at = @now + pick(edit @rng, [-1s, 0s, 30ms, 200ms, 3s])
+  match @rng.below(20) {
+    0 => @auditor.end(edit @scheduler, @now)
+    1..=5 => {
+      @scheduler.stop(stream, @now)
+      @auditor.stopped(stream, @now)
+    }
+    6..=12 => {
+      wanted = @rng.between(-1, frames.size)
+      @auditor.seek(edit @scheduler, stream, frames, wanted, begins_at, @now)
+    }
+    else => @switch_to(stream, retimed(frames, begins_at))
+  }
+}
+
+fn Caller.switch_to(edit self, stream: Size, frames: [Frame]) {
+  first = pick(edit @rng, [0, 0, 1, 63, 1000])
+  preview = @auditor.open(edit @scheduler, stream, first, @now) else return
+  packets = @mischief.packets(edit @rng, @world.settings, stream, frames)
+  if @mischief.has_careless_source and not packets.is_empty() {
+    @unsent[stream].push_back(Packet { ..packets[0], preview: preview + @rng.below(2) })
+  }
+
+  for packet in renumbered(packets, preview, first) { @unsent[stream].push_back(packet) }
+}
+
+fn Caller.offer_packets(edit self, stream: Size) {
+  while @now >= @source_resumes_at
+      and @unsent[stream].first() is some(packet)
+      and @auditor.offer(edit @scheduler, packet, @now) {
+    @unsent[stream].pop_front()
+    if @mischief.has_slow_source and @rng.chance(0.3) {
+      @source_resumes_at = @now + 1ms * @rng.below(100)
+    }
+  }
+}
+
+// A careless source may also close its stream while it has more to offer, or close it again.
+fn Caller.close_if_over(edit self, stream: Size) {
+  log = @auditor.logs[stream]
+  is_over = @unsent[stream].is_empty() and log.closed_at is none and log.unsent.is_empty()
+  if not is_over and not (@mischief.has_careless_source and @rng.chance(0.002)) { return }
+
+  preview = log.preview + if is_over or log.preview == 0 { 0 } else { @rng.between(-1, 1) }
+  @scheduler.close(stream, preview)
+  @auditor.closed(stream, preview, @now)
+}
+
+fn Caller.start_jobs(edit self) {
+  loop {
+    @survey()
+    job = @scheduler.start(@now) else break
+    @auditor.started(job)
+    @auditor.check_worth(job, @now, @mischief)
+    took = @mischief.time_taken(edit @rng, job.cost)
+    @time_worked += took
+    @running.push(Running { ends_at: @now + took, job })
+  }
+
+  // The last call may have cleared a jam, though it started nothing.
+  @survey()
+}
+
+fn Caller.wait_for_event(edit self, has_delivered: Bool) {
+  var events = @running.map(each => each.ends_at) + @viewing.map(each => each.ends_at)
+  if @scheduler.next_due() is some(due) { events.push(due) }
+  if @source_resumes_at > @now { events.push(@source_resumes_at) }
+  if has_delivered { events.push(@now) }
+  if @auditor.has_played_out() and not @auditor.is_done() {
+    events.push(@now + 1s)
+    @rounds_left += 1
+  }
+
+  expect not events.is_empty() or @scheduler.is_done()
+  @now = max(@now, events.min() else @now)
+  if @mischief.has_slow_viewer and @rng.chance(0.05) { @now += 1ms * @rng.below(300) }
+}
+
+fn audit_random_world(seed: u64, mischief: Mischief) {
+  var rng = random.new(seed)
+  world = random_world(edit rng)
+  audit(world, mischief, rng)
 }
 
 test "the rules hold in any world" (seed: u64, mischief: Mischief) {
-  var rng = random.new(seed)
-  audit(random_world(edit rng), mischief, edit rng)
+  audit_random_world(seed, mischief)
 }
 
 test "the rules hold however staff stop, switch and seek" (
@@ -755,14 +834,14 @@ test "the rules hold however staff stop, switch and seek" (
   var rng = random.new(seed)
   var world = random_world(edit rng, max_length: 80)
   world.settings.stays_open = stays_open
-  audit(world, mischief, edit rng, most_meddles: 12)
+  audit(world, mischief, rng, most_meddles: 12)
 }
 
 test "the rules hold with essential frames" (seed: u64, mischief: Mischief, has_staff: Bool) {
   var rng = random.new(seed)
   var world = random_world(edit rng, max_length: 80)
   world.mark(edit rng)
-  audit(world, mischief, edit rng, most_meddles: if has_staff { 6 } else { 0 })
+  audit(world, mischief, rng, most_meddles: if has_staff { 6 } else { 0 })
 }
 
 // With more than 16 streams, a caller that falls behind has plans put off.
@@ -774,23 +853,23 @@ test "the rules hold with many streams" (seed: u64, mischief: Mischief, has_mark
   world.broadcasts =
     List.filled_by(world.settings.streams, _ => random_broadcast(edit rng, world.settings, 8))
   if has_marks { world.mark(edit rng) }
-  audit(world, mischief, edit rng, most_meddles: 3)
+  audit(world, mischief, rng, most_meddles: 3)
 }
 
 // These had drops with the wrong reasons, and 933 got stuck once two long jobs had ended early.
 test "the rules hold in the marked worlds that have broken them" {
-  seed = each(32, 930, 933, 4484, 12061)
-  mischief = Mischief {
-    has_bad_workers: seed % 2 == 1,
-    has_slow_source: seed / 2 % 2 == 1,
-    has_careless_source: seed / 4 % 2 == 1,
-    has_slow_viewer: seed / 8 % 2 == 1,
-  }
+  (seed, max_length, mischief, most_meddles): (u64, Size, Mischief, Size) = each(
+    (32, 25, no_mischief, 0),
+    (930, 80, Mischief { ..no_mischief, has_slow_source: true }, 0),
+    (933, 80, careless_with_bad_workers, 0),
+    (4484, 80, careless, 0),
+    (12061, 25, Mischief { ..all_mischief, has_slow_source: false }, 6),
+  )
 
   var rng = random.new(seed)
-  var world = random_world(edit rng, max_length: [8, 25, 80][seed / 32 % 3])
+  var world = random_world(edit rng, max_length)
   world.mark(edit rng)
-  audit(world, mischief, edit rng, most_meddles: if seed / 16 % 2 == 1 { 6 } else { 0 })
+  audit(world, mischief, rng, most_meddles)
 }
 
 test "a frame blames the buffer that was kept back for a late one, in the world where it didn't" {
@@ -808,57 +887,24 @@ test "a frame blames the buffer that was kept back for a late one, in the world 
     Recipe { pattern, length: 30, starts_at, mean_cost, variation: 0.3 }.frames(stream)
   })
 
-  mischief = Mischief {
-    has_bad_workers: false,
-    has_slow_source: false,
-    has_careless_source: true,
-    has_slow_viewer: false,
-  }
-
   world.mark(edit rng)
-  audit(world, mischief, edit rng, most_meddles: 6)
+  audit(world, careless, rng, most_meddles: 6)
 }
 
 // Each of these once had a drop with the wrong reason.
 test "the rules hold in the worlds that have broken them" {
-  (seed, is_awkward): (u64, Bool) =
-    each((59397, false), (3276800100, false), (18401272807348665183, true))
-
-  mischief = Mischief {
-    has_bad_workers: is_awkward,
-    has_slow_source: is_awkward,
-    has_careless_source: is_awkward,
-    has_slow_viewer: is_awkward,
-  }
-
-  var rng = random.new(seed)
-  audit(random_world(edit rng), mischief, edit rng)
+  audit_random_world(59397, no_mischief)
+  audit_random_world(3276800100, no_mischief)
+  audit_random_world(18401272807348665183, all_mischief)
 }
 
 // In the first, a jam had just freed the buffer. In the second, references that cost `forever` put
 // a frame's last chance before any shortage, even one that never was.
 test "a frame is only taken to lack a buffer if it did, in the worlds where that went wrong" {
-  (seed, is_awkward): (u64, Bool) =
-    each((11058460928250772978, false), (12812308573328488041, true))
-  mischief = Mischief {
-    has_bad_workers: is_awkward,
-    has_slow_source: false,
-    has_careless_source: is_awkward,
-    has_slow_viewer: false,
-  }
-
-  var rng = random.new(seed)
-  audit(random_world(edit rng), mischief, edit rng)
+  audit_random_world(11058460928250772978, no_mischief)
+  audit_random_world(12812308573328488041, careless_with_bad_workers)
 }
 
 test "a running frame's reason is true, in the world where it wasn't" {
-  mischief = Mischief {
-    has_bad_workers: true,
-    has_slow_source: true,
-    has_careless_source: true,
-    has_slow_viewer: false,
-  }
-
-  var rng = random.new(3345175605661321647)
-  audit(random_world(edit rng), mischief, edit rng)
+  audit_random_world(3345175605661321647, Mischief { ..all_mischief, has_slow_viewer: false })
 }
