@@ -116,6 +116,7 @@ fn Reference.is_kept_for_later(self) -> Bool { @uses_to_come > 0 and @picture is
 
 fn Stream.in_decode_order(self, frames: Slots) -> List<Slot> {
   var order = List<Slot>(), rest = copy frames
+  order.reserve(frames.size())
   while rest.first_from(@head()) is some(first) {
     var slot = first
     while @entries[slot].needs.within(rest).first_from(@head()) is some(needed) { slot = needed }
