@@ -25,7 +25,9 @@ pub fn count_buffers(edit packets: [Packet], first: Size) {
   spans = spans_of(packets, first)
   places = places_of(packets, first, spans)
 
-  // Each packet is sent for the frame that its span begins at, and `next` is the one after that.
+  // Each packet is sent for the frame that its span begins at. If that's an earlier frame, it's
+  // still to be made, and this picture is kept for it. Otherwise the stream goes on to the `next`
+  // one.
   var next = packets.size
   for at in reverse 0..packets.size {
     place = packets[at].number - first
