@@ -1,5 +1,5 @@
 // Plays 300 broadcasts on real threads at 30% load, with a viewer that sleeps once for 3 s. The
-// pipeline has to catch up, and show pictures again.
+// pipeline has to catch up, and show pictures again. test/real_pause.sh runs this.
 import cores
 import framedrop { Frame, Settings }
 import ../samples/broadcasts { Recipe }
